@@ -1,0 +1,6 @@
+// The kinds of text that people type. A form shows the message that follows each `where`.
+
+pub type Name = Text
+  where not it.is_blank() and it.char_count() <= 60, "Enter a name of up to 60 characters."
+
+pub type Team = Text where it.char_count() <= 60, "Keep the team's name to 60 characters."

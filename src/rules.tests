@@ -1,0 +1,35 @@
+// These tests break each rule on purpose. The mutations never do, so nothing else would notice if a
+// rule were weakened or removed.
+import ./state { Person }
+
+// Max manages Ann. Each person's account has the same id as they do.
+fn office() -> State {
+  var db = State {}
+  db.people.insert("max", Person { name: "Max", account_id: "max" })
+  db.people.insert("ann", Person { name: "Ann", manager_id: "max", account_id: "ann" })
+  db
+}
+
+// Returns the rule that stops this user from making an edit, if any does. Pat is the planner.
+fn broken_by(user_id: Str, before: State, make_edit: fn(edit State)) -> Text? {
+  role = if user_id == "pat" { Role.planner } else { Role.employee }
+  var after = copy before, tx = saved_state.fake_tx(user_id, Moment.epoch(), role.rank())
+  make_edit(edit after)
+  saved_state.run_rules(before, after, edit tx)
+  tx.broken_rule.map(rule => "{rule.text()}")
+}
+
+fn set_manager(edit db: State, id: Str, manager_id: Str) {
+  _ = db.people.update(id, person => { person.manager_id = Text(manager_id) })
+}
+
+test "only a planner changes the list of people" {
+  expect broken_by("pat", office(), db => set_manager(edit db, "max", "ann")) is none
+  expect broken_by("ann", office(), db => set_manager(edit db, "max", "ann"))
+    == "only a planner changes the list of people"
+}
+
+test "nobody is their own manager" {
+  expect broken_by("pat", office(), db => set_manager(edit db, "ann", "ann"))
+    == "nobody is their own manager"
+}
