@@ -4,3 +4,9 @@ pub type Name = Text
   where not it.is_blank() and it.char_count() <= 60, "Enter a name of up to 60 characters."
 
 pub type Team = Text where it.char_count() <= 60, "Keep the team's name to 60 characters."
+
+pub type Label = Text
+  where not it.is_blank() and it.char_count() <= 12, "Enter a label of up to 12 characters."
+
+pub type Area = Text
+  where not it.is_blank() and it.char_count() <= 60, "Enter an area of up to 60 characters."

@@ -22,3 +22,7 @@
 .drawer > * { margin-block: 0 }
 .drawer > header { flex-wrap: nowrap; align-items: start }
 .drawer > section { padding-top: 1.25rem; border-top: 1px solid var(--border) }
+
+.pair { display: grid; grid-template-columns: 1fr 1fr; gap: .75rem }
+.inline-form { display: grid; grid-template-columns: 1fr auto; align-items: end; gap: .5rem }
+.inline-form > .form-error, .inline-form > .field-error { grid-column: 1 / -1; order: 1 }

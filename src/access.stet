@@ -3,7 +3,7 @@
 import calls
 import server/backend { User }
 import ./roles { Role }
-import ./state { Person, State }
+import ./state { Desk, Person, State }
 
 // The person who is calling. Only this module can make one, so an export can't ask as someone else.
 pub check Viewer { pub readonly id: Text, pub readonly role: Role }
@@ -18,4 +18,8 @@ pub fn Viewer.is_planner(self) -> Bool { @role is not :employee }
 
 pub fn person(db: State, id: Str) -> Person {
   db.people.get(id) else fail calls.not_found("That person is no longer on the list.")
+}
+
+pub fn desk(db: State, id: Str) -> Desk {
+  db.desks.get(id) else fail calls.not_found("That desk has been removed.")
 }

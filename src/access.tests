@@ -10,7 +10,7 @@ import ./people { add_person }
 // finds each export by itself.
 test "each route keeps users apart" with scenarios {
   set_time_limit(5m)
-  access_test.run(play, set_up_users, [:shared("/_calls/reset/*")])
+  access_test.run(play, set_up_users, [:shared("/_calls/reset/*"), :shared("/_calls/floor/plan")])
 }
 
 // The test above lets a `:shared` route send anything. This one plays a scene twice, changing only
@@ -44,7 +44,7 @@ fn set_up_users(name: Str) -> Customer {
   Customer {
     people: [user],
     staff: [copy admin, copy planner],
-    staff_only: ["/_calls/logins/*", "/_calls/people/*"],
+    staff_only: ["/_calls/logins/*", "/_calls/people/*", "/_calls/desks/*"],
     refused: [(signed_out, "/_calls/account/me"), (planner, only_for_admins)],
     leavers: [(leaver, admin.new_call(Server.logins.set_disabled(leaver_id, true)))],
   }

@@ -5,6 +5,7 @@ import server/backend { Staff, Tx }
 import server/members
 import ../share/words { Name, Team }
 import ./access
+import ./desks
 import ./state { database, Person, State }
 
 pub data PersonDetails { name: Name, team: Team = "", manager_id: Text? = none }
@@ -57,6 +58,7 @@ export mutation remove(staff: Staff, edit db: State, edit tx: Tx, seen: Seen<Lis
     members.remove_account(edit tx, account_id, members.as_staff(staff), database)
   }
 
+  if db.desk_of(id) is some(desk_id) { desks.vacate(edit db, desk_id) }
   db.people.remove(id)
 }
 

@@ -12,6 +12,10 @@ pub fn check_change(before: State, after: State, edit tx: Tx) {
   kept_people =
     tx.keeps_rule("only a planner changes the list of people", is_planner or same_people)
   proved require kept_people
+
+  same_desks = after.desks.all_changes(before.desks, (_, _, _) => false)
+  kept_desks = tx.keeps_rule("only a planner changes the list of desks", is_planner or same_desks)
+  proved require kept_desks
 }
 
 // How the rows agree with each other. A new release also tests these on the rows that it finds.

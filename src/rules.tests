@@ -1,12 +1,15 @@
 // These tests break each rule on purpose. The mutations never do, so nothing else would notice if a
 // rule were weakened or removed.
-import ./state { Person }
+import ./state { Desk, Person }
 
 // Max manages Ann. Each person's account has the same id as they do.
 fn office() -> State {
   var db = State {}
   db.people.insert("max", Person { name: "Max", account_id: "max" })
   db.people.insert("ann", Person { name: "Ann", manager_id: "max", account_id: "ann" })
+  db.desks.insert("1", Desk { label: "1", area: "North", occupant_id: "ann" })
+  db.desks.insert("2", Desk { label: "2", area: "North", occupant_id: "max" })
+  db.desks.insert("3", Desk { label: "3", area: "North" })
   db
 }
 
@@ -32,4 +35,10 @@ test "only a planner changes the list of people" {
 test "nobody is their own manager" {
   expect broken_by("pat", office(), db => set_manager(edit db, "ann", "ann"))
     == "nobody is their own manager"
+}
+
+test "only a planner changes the list of desks" {
+  expect broken_by("pat", office(), db => db.desks.remove("3")) is none
+  expect broken_by("ann", office(), db => db.desks.remove("3"))
+    == "only a planner changes the list of desks"
 }

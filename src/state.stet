@@ -3,7 +3,7 @@ import unicode
 import server/members
 import server/saved_state
 import server/store
-import ../share/words { Name, Team }
+import ../share/words { Area, Label, Name, Team }
 import ./roles { Role }
 import ./rules
 
@@ -24,8 +24,23 @@ pub PersonIndexes is store.Indexes<Text, Person> {
   }
 }
 
+// A temporary desk is kept empty, for someone to wait at while the rest of their circle moves.
+pub data Desk { label: Label, area: Area, is_temporary: Bool = false, occupant_id: Text? = none }
+
+pub data DeskIndexes { label: store.Index<Text>, occupant: store.Index<Text> }
+
+pub DeskIndexes is store.Indexes<Text, Desk> {
+  fn add_keys(edit self, _id: Text, desk: Desk) {
+    @label.add_unique(unicode.name_key(desk.label))
+
+    // The store refuses any change that would give someone a second desk.
+    if desk.occupant_id is some(id) { @occupant.add_unique(id) }
+  }
+}
+
 pub type State {
   pub people: store.Table<Text, Person, store.InMemory, PersonIndexes> = store.Table(),
+  pub desks: store.Table<Text, Desk, store.InMemory, DeskIndexes> = store.Table(),
 }
 
 pub State is store.Tables
@@ -61,4 +76,12 @@ pub fn State.name_of(self, person_id: Str) -> Text {
 
 pub fn State.person_named(self, name: Str) -> Text? {
   (try @people.find(it => it.name, unicode.name_key(name))).0
+}
+
+pub fn State.desk_labeled(self, label: Str) -> Text? {
+  (try @desks.find(it => it.label, unicode.name_key(label))).0
+}
+
+pub fn State.desk_of(self, person_id: Str) -> Text? {
+  (try @desks.find(it => it.occupant, person_id)).0
 }

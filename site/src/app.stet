@@ -4,6 +4,8 @@ import calls { CallError }
 import site
 import ./layout { Lobby }
 import ./account_screen
+import ./desk_screen
+import ./floor_screen
 import ./home_screen
 import ./people_screen
 import ./reset_screens

@@ -36,6 +36,7 @@ pub view Shell(children: view()) in Layout {
       <a class="brand" href="/"><Icon name={icons.armchair}/>"Office Move"</a>
       <nav>
         <NavLink section=""><Icon name={icons.map_pin}/>"My move"</NavLink>
+        <NavLink section="floor"><Icon name={icons.layout_grid}/>"Floor"</NavLink>
         if @me.is_planner {
           <NavLink section="people"><Icon name={icons.users}/>"People"</NavLink>
         }

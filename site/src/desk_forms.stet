@@ -1,0 +1,99 @@
+// The planners' forms for listing desks and who sits at them.
+import calls
+import editing { Draft }
+import router
+import widgets/combobox
+import widgets/dialog
+import ../../src/desks { DeskDetails }
+import ../../src/floor { ShownDesk }
+import ../../src/people
+import ./layout { Field }
+import ./person_forms { as_option, matching }
+
+pub view AddDesksDialog(areas: [Text], on.close) {
+  <dialog.Dialog aria-label="New desks" on.close={on.close()}>
+    <h2>"New desks"</h2>
+    <form
+      on.submit={
+        await Server.desks.add(form)
+        await on.close()
+      }
+    >
+      <Field label="Area" name="area" list="areas" placeholder="North wing" required/>
+      <datalist id="areas">
+        for area in areas { <option value={area}></option> }
+      </datalist>
+      <div class="pair">
+        <Field label="First label" name="label" placeholder="N-01" required/>
+        <Field label="How many" name="count" type="number" value="1" required/>
+      </div>
+      <label><input name="is_temporary" type="checkbox"/>"Keep empty, as temporary desks"</label>
+      <footer>
+        <button type="button" on.click={on.close()}>"Cancel"</button>
+        <button class="primary">"Add"</button>
+      </footer>
+    </form>
+  </dialog.Dialog>
+}
+
+pub view SeatingForm(desk: ShownDesk) {
+  live everyone = Server.people.list()
+  live decision = calls.deciding_on(desk)
+  var typed = ""
+
+  if desk.occupant is not none {
+    <div>
+      <button on.click={await Server.desks.clear(@decision.seen)}>"Mark as empty"</button>
+    </div>
+  } else if not desk.is_temporary {
+    <form class="inline-form" on.submit={await Server.desks.seat(desk.id, form)}>
+      <label>
+        "Who sits here now?"
+        <combobox.SearchableSelect
+          name="person_id"
+          aria-label="Who sits here now?"
+          required
+          options={@everyone.map(listed => matching(listed.map(as_option), @typed))}
+          on.search={@typed = value}
+        />
+      </label>
+      <button>"Seat"</button>
+    </form>
+  }
+}
+
+pub view DeskEditor(desk: ShownDesk) {
+  var draft =
+    Draft.of(DeskDetails { label: desk.label, area: desk.area, is_temporary: desk.is_temporary })
+  live decision = calls.deciding_on(desk)
+
+  fn remove() {
+    if await dialog.confirm("Remove {desk.label}?", accept: "Remove", is_destructive: true) {
+      await Server.desks.remove(@decision.seen)
+      router.return_to("/floor")
+    }
+  }
+
+  <form
+    edits={edit @draft}
+    key={desk.id}
+    on.submit={
+      await Server.desks.update(desk.id, form)
+      router.return_to("/floor")
+    }
+  >
+    <div class="pair">
+      <Field label="Label" value={edit @draft.label} required/>
+      <Field label="Area" value={edit @draft.area} required/>
+    </div>
+    <label>
+      <input type="checkbox" checked={edit @draft.is_temporary}/>"Keep empty, as a temporary desk"
+    </label>
+    <footer>
+      <button type="button" class="ghost danger" on.click={await remove()}>
+        "Remove this desk"
+      </button>
+      <button>"Save"</button>
+    </footer>
+  </form>
+}

@@ -1,0 +1,32 @@
+// One desk, in a drawer over the floor plan.
+import avatar { Avatar }
+import router
+import ../../src/account
+import ../../src/floor
+import ./desk_forms { DeskEditor, SeatingForm }
+import ./floor_screen { FloorPlan }
+import ./layout { Drawer }
+
+view DeskScreen(id: Text) at "/floor/{id}" in FloorPlan {
+  live me = await Server.account.me()
+  live desks = await Server.floor.plan()
+
+  desk = @desks.first_where(listed => listed.id == id) else return
+
+  <Drawer title="Desk {desk.label}" subtitle={desk.area} on.close={router.return_to("/floor")}>
+    if desk.occupant is some(person) {
+      <p class="person"><Avatar name={person.name}/>"{person.name} sits here."</p>
+    } else {
+      <p>"Nobody sits here."</p>
+    }
+    if @me.is_planner {
+      <section class="stack">
+        <hgroup>
+          <h3>"Correct the list"</h3><p>"These change the plan at once, with no sign-off."</p>
+        </hgroup>
+        <SeatingForm desk={desk}/>
+        <DeskEditor desk={desk}/>
+      </section>
+    }
+  </Drawer>
+}

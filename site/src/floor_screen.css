@@ -1,0 +1,37 @@
+.search { width: min(18rem, 100%) }
+.legend { --gap: .35rem 1rem; padding: 0; list-style: none; font-size: .85rem; color: var(--muted-foreground) }
+.legend li { display: flex; align-items: center; gap: .35rem; margin: 0 }
+.swatch { width: .9rem; height: .9rem; border-radius: .25rem }
+
+.desks { display: grid; grid-template-columns: repeat(auto-fill, minmax(9.25rem, 1fr)); gap: 1.1rem .6rem; padding: 0; list-style: none }
+.desks li { display: grid; margin: 0 }
+
+.desk, .swatch {
+  --tone: var(--muted-foreground);
+  border: 1.5px solid color-mix(in srgb, var(--tone) 55%, transparent);
+  background: color-mix(in srgb, var(--tone) 9%, var(--card));
+}
+
+.desk {
+  position: relative;
+  display: grid;
+  grid-template-columns: 1fr auto;
+  grid-template-rows: 1.9rem auto 1fr;
+  min-height: 5.75rem;
+  padding: .55rem .65rem;
+  border-radius: var(--radius);
+  color: var(--foreground);
+  text-decoration: none;
+}
+
+/* This is the desk's chair, which is filled in if someone sits there. */
+.desk::after { content: ""; position: absolute; inset: calc(100% + 3px) 35% auto; height: .4rem; border-radius: 0 0 1rem 1rem; background: var(--border) }
+.desk:not(:has(.occupant.muted))::after { background: var(--muted-foreground) }
+.desk:hover { border-color: var(--tone); box-shadow: 0 2px 8px #0002 }
+.desk-label { font-variant-numeric: tabular-nums }
+.occupant, .desk small { grid-column: 1 / -1; overflow: hidden; text-overflow: ellipsis; white-space: nowrap }
+
+.taken { border-color: var(--border); background: var(--card) }
+.mine { --tone: var(--primary); border-color: var(--tone) }
+.free { --tone: var(--success) }
+.temporary { border-style: dashed; background: none }

@@ -1,0 +1,122 @@
+// The planners' list of desks, and of who sits at them.
+import calls { Edit, Seen }
+import unicode
+import server/backend { Staff, Tx }
+import ../share/words { Area, Label }
+import ./access
+import ./floor { ShownDesk }
+import ./state { Desk, State }
+
+pub type DeskCount = Int where 1 <= it <= 100, "Add from 1 to 100 desks at a time."
+pub data DeskDetails { label: Label, area: Area, is_temporary: Bool }
+
+// Adds a row of desks, numbered on from the first one's label.
+export mutation add(_: Staff, edit db: State, edit tx: Tx, first: DeskDetails, count: DeskCount) {
+  labels = numbered(unicode.trim(first.label), count) else fail calls.invalid(
+    "To add several, end the label with a number, such as A-01.",
+    field: "label",
+  )
+  for label in labels {
+    _ = add_one(edit db, edit tx, DeskDetails { ..first, label })
+  }
+}
+
+pub fn add_one(edit db: State, edit tx: Tx, details: DeskDetails) -> Text {
+  id = tx.new_id()
+  DeskDetails { label, area, is_temporary } = checked(db, id, details)
+  db.desks.insert(id, Desk { label, area, is_temporary })
+  id
+}
+
+export mutation update(
+  _: Staff,
+  edit db: State,
+  id: Text,
+  change: Edit<DeskDetails>,
+) -> DeskDetails {
+  desk = access.desk(db, id)
+  saved = DeskDetails { label: desk.label, area: desk.area, is_temporary: desk.is_temporary }
+  details = checked(db, id, change.over(saved))
+  DeskDetails { label, area, is_temporary } = details
+  if is_temporary != desk.is_temporary { check_unused(db, id) }
+  db.desks.put(id, Desk { ..desk, label, area, is_temporary })
+  details
+}
+
+export mutation remove(_: Staff, edit db: State, seen: Seen<ShownDesk>) {
+  _ = unchanged_desk(db, seen)
+  check_unused(db, seen.value.id)
+  db.desks.remove(seen.value.id)
+}
+
+// Records where someone sits today. This corrects the list, and isn't a move.
+export mutation seat(_: Staff, edit db: State, desk_id: Text, person_id: Text) {
+  seat_person(edit db, desk_id, person_id)
+}
+
+pub fn seat_person(edit db: State, desk_id: Str, person_id: Str) {
+  _ = access.person(db, person_id)
+  desk = access.desk(db, desk_id)
+  if desk.is_temporary {
+    fail calls.invalid("{desk.label} is a temporary desk, so it stays empty.")
+  }
+
+  check_unused(db, desk_id)
+  if db.desk_of(person_id) is some(old_desk_id) { vacate(edit db, old_desk_id) }
+  db.desks.put(desk_id, Desk { ..desk, occupant_id: Text(person_id) })
+}
+
+// Records that nobody sits at a desk.
+export mutation clear(_: Staff, edit db: State, seen: Seen<ShownDesk>) {
+  _ = unchanged_desk(db, seen)
+  vacate(edit db, seen.value.id)
+}
+
+pub fn vacate(edit db: State, id: Str) {
+  desk = access.desk(db, id)
+  db.desks.put(id, Desk { ..desk, occupant_id: none })
+}
+
+fn unchanged_desk(db: State, seen: Seen<ShownDesk>) -> Desk {
+  desk = access.desk(db, seen.value.id)
+  seen.check_unchanged(floor.shown(db, seen.value.id, desk))
+  desk
+}
+
+fn check_unused(db: State, id: Str) {
+  desk = access.desk(db, id)
+  if desk.occupant_id is some(person_id) {
+    fail calls.invalid("{db.name_of(person_id)} sits at {desk.label}.")
+  }
+}
+
+// Returns the details as they should be saved for the desk with this id.
+fn checked(db: State, id: Str, details: DeskDetails) -> DeskDetails {
+  label = Label.of(unicode.trim(details.label)) else fail calls.invalid("Enter a label.")
+  area = Area.of(unicode.trim(details.area)) else fail calls.invalid("Enter an area.")
+  if db.desk_labeled(label) is some(other_id) and other_id != id {
+    fail calls.invalid("There's already a desk called {label}.", field: "label")
+  }
+
+  DeskDetails { ..details, label, area }
+}
+
+// Counts on from a label's last digits, and keeps its leading zeros.
+fn numbered(first: Str, count: DeskCount) -> List<Label>? {
+  if count == 1 { return [try Label.of(first)] }
+  digits_at = (first.bytes.find_last_where(byte => not byte.is_digit()) else -1) + 1
+  (prefix, digits) = (first[..digits_at], first[digits_at..])
+  start = try digits.to_int()
+  var labels = List<Label>()
+  for offset in 0..count {
+    number = try start.checked_add(offset)
+    labels.push(try Label.of("{prefix}{number.zero_pad(digits.size)}"))
+  }
+
+  labels
+}
+
+expect numbered("2A-09", 3)?.join(" ") == "2A-09 2A-10 2A-11"
+expect numbered("99", 2)?.join(" ") == "99 100"
+expect numbered("Corner", 1)?.join(" ") == "Corner"
+expect numbered("Café", 2) is none

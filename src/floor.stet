@@ -1,0 +1,30 @@
+// The floor plan, which everyone in the office may see.
+import extra/text_order
+import server/backend { User }
+import ../share/words { Area, Label }
+import ./access
+import ./state { Desk, State }
+
+// A person or a desk, as another record mentions it.
+pub data Named { id: Text, name: Text }
+
+pub fn named_person(db: State, id: Str) -> Named { Named { id, name: db.name_of(id) } }
+
+pub data ShownDesk { key id: Text, label: Label, area: Area, is_temporary: Bool, occupant: Named? }
+
+pub fn shown(db: State, id: Str, desk: Desk) -> ShownDesk {
+  ShownDesk {
+    id,
+    label: desk.label,
+    area: desk.area,
+    is_temporary: desk.is_temporary,
+    occupant: desk.occupant_id.map(person_id => named_person(db, person_id)),
+  }
+}
+
+// Lists the desks by area and then by label, with A-2 before A-10.
+export query plan(user: User, db: State) -> List<ShownDesk> {
+  _ = access.viewer(db, user)
+  desks = db.desks.all().map(row => shown(db, row.key(), row.value()))
+  desks.sorted_by(desk => (text_order.sort_key(desk.area), text_order.sort_key(desk.label)))
+}
