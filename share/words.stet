@@ -10,3 +10,5 @@ pub type Label = Text
 
 pub type Area = Text
   where not it.is_blank() and it.char_count() <= 60, "Enter an area of up to 60 characters."
+
+pub type Note = Text where it.char_count() <= 500, "Keep it to 500 characters."

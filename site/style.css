@@ -26,3 +26,15 @@
 .pair { display: grid; grid-template-columns: 1fr 1fr; gap: .75rem }
 .inline-form { display: grid; grid-template-columns: 1fr auto; align-items: end; gap: .5rem }
 .inline-form > .form-error, .inline-form > .field-error { grid-column: 1 / -1; order: 1 }
+
+.route { display: inline-flex; align-items: center; gap: .35em; color: var(--muted-foreground); white-space: nowrap }
+.route.large { font-size: 1.5rem }
+.desk-tag { padding: .05em .45em; border: 1px solid var(--border); border-radius: .35em; background: var(--muted); color: var(--foreground); font-weight: 600; font-variant-numeric: tabular-nums }
+.desk-tag.target { border-color: transparent; background: var(--selected); color: var(--primary-text) }
+.note { padding-inline-start: .75rem; border-inline-start: 3px solid var(--border); white-space: pre-line; overflow-wrap: anywhere }
+.note small { display: block; color: var(--muted-foreground) }
+
+.how { display: grid; grid-template-columns: repeat(auto-fit, minmax(13rem, 1fr)); gap: 1.25rem; padding: 0; list-style: none; counter-reset: how }
+.how li { position: relative; margin: 0; padding-inline-start: 2.5rem; color: var(--muted-foreground); counter-increment: how }
+.how li::before { content: counter(how); position: absolute; inset-inline-start: 0; display: grid; place-items: center; width: 1.8rem; height: 1.8rem; border-radius: 50%; background: var(--selected); color: var(--primary-text); font-weight: 600 }
+.how b { display: block; color: var(--foreground) }

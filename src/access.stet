@@ -2,8 +2,9 @@
 // here.
 import calls
 import server/backend { User }
+import server/private_rows
 import ./roles { Role }
-import ./state { Desk, Person, State }
+import ./state { Desk, Notes, Person, State }
 
 // The person who is calling. Only this module can make one, so an export can't ask as someone else.
 pub check Viewer { pub readonly id: Text, pub readonly role: Role }
@@ -15,6 +16,26 @@ pub fn viewer(db: State, user: User) -> Viewer {
 }
 
 pub fn Viewer.is_planner(self) -> Bool { @role is not :employee }
+
+pub fn Viewer.check_is(self, person_id: Str) {
+  if @id != person_id { fail calls.forbidden("That isn't your request.") }
+}
+
+// This is the only way to read the notes on a request, as a claim in main.stet shows.
+pub fn notes(db: State, reader: Viewer, person_id: Str) -> Notes? {
+  claim if result is not none {
+    reader.id == person_id
+      or db.people.row(person_id)?.manager_id == reader.id
+      or reader.role is :planner | :admin
+  }
+
+  if not (reader.id == person_id or db.manager_of(person_id) == reader.id or reader.is_planner()) {
+    return none
+  }
+
+  stored = try db.notes.get(person_id)
+  copy (try stored.read(private_rows.read_as(person_id)))
+}
 
 pub fn person(db: State, id: Str) -> Person {
   db.people.get(id) else fail calls.not_found("That person is no longer on the list.")

@@ -1,16 +1,25 @@
+import calls { Seen }
 import server/access_test { Customer }
 import server/scenarios { anonymous }
 import server/two_worlds
 import ./account { signed_in }
+import ./desks { find_desk }
 import ./logins { invited }
 import ./main { play }
+import ./office { Office, open_office }
 import ./people { add_person }
+import ./requests
 
 // This fails if an employee can see or change what's another's, or use what's only for planners. It
 // finds each export by itself.
 test "each route keeps users apart" with scenarios {
   set_time_limit(5m)
-  access_test.run(play, set_up_users, [:shared("/_calls/reset/*"), :shared("/_calls/floor/plan")])
+  access_test.run(play, set_up_users, [
+    :shared("/_calls/reset/*"),
+    :shared("/_calls/floor/plan"),
+    :shared("/_calls/requests/prospect"),
+    :shared_input("/_calls/requests/ask", "desk_id"),
+  ])
 }
 
 // The test above lets a `:shared` route send anything. This one plays a scene twice, changing only
@@ -25,6 +34,20 @@ test "only planners can tell what someone's email address is" with scenarios {
       outsiders: [bo, anonymous()],
       () => admin.post_call(Server.logins.invite(ann_id, "ann@example.com", :employee)),
       () => admin.post_call(Server.logins.invite(ann_id, "amy@example.com", :employee)),
+    )
+  })
+}
+
+test "a colleague can't tell why someone asked for a desk" with scenarios {
+  set_time_limit(5m)
+  two_worlds.run(play, worlds => {
+    Office { ann, bo, .. } = open_office()
+    desk_id = find_desk(ann, "D2").id
+    _ = worlds.secretly_either(
+      owner: ann,
+      outsiders: [bo, anonymous()],
+      () => ann.post_call(Server.requests.ask(desk_id, Seen.of(none), "migraines")),
+      () => ann.post_call(Server.requests.ask(desk_id, Seen.of(none), "neighbors")),
     )
   })
 }

@@ -88,6 +88,10 @@ fn check_unused(db: State, id: Str) {
   if desk.occupant_id is some(person_id) {
     fail calls.invalid("{db.name_of(person_id)} sits at {desk.label}.")
   }
+
+  if db.promised_to(id) is some(person_id) {
+    fail calls.invalid("{desk.label} is already promised to {db.name_of(person_id)}.")
+  }
 }
 
 // Returns the details as they should be saved for the desk with this id.

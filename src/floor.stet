@@ -10,7 +10,17 @@ pub data Named { id: Text, name: Text }
 
 pub fn named_person(db: State, id: Str) -> Named { Named { id, name: db.name_of(id) } }
 
-pub data ShownDesk { key id: Text, label: Label, area: Area, is_temporary: Bool, occupant: Named? }
+pub fn named_desk(db: State, id: Str) -> Named { Named { id, name: db.label_of(id) } }
+
+pub data ShownDesk {
+  key id: Text,
+  label: Label,
+  area: Area,
+  is_temporary: Bool,
+  occupant: Named?,
+  occupant_wants: Named?,
+  promised_to: Named?,
+}
 
 pub fn shown(db: State, id: Str, desk: Desk) -> ShownDesk {
   ShownDesk {
@@ -19,7 +29,14 @@ pub fn shown(db: State, id: Str, desk: Desk) -> ShownDesk {
     area: desk.area,
     is_temporary: desk.is_temporary,
     occupant: desk.occupant_id.map(person_id => named_person(db, person_id)),
+    occupant_wants: wanted_by_occupant(db, desk),
+    promised_to: db.promised_to(id).map(person_id => named_person(db, person_id)),
   }
+}
+
+fn wanted_by_occupant(db: State, desk: Desk) -> Named? {
+  request = try db.open_request(try desk.occupant_id)
+  named_desk(db, request.desk_id)
 }
 
 // Lists the desks by area and then by label, with A-2 before A-10.

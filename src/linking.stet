@@ -48,6 +48,7 @@ fn take_line(edit unlinked: Map<Text, Wish>, desk_id: Str) -> List<Wish> {
   var line = List<Wish>(), freed: Text? = Text(desk_id)
   while freed is some(id) {
     invariant is_linked(line) and (line.is_empty() or freed == line[line.size - 1].from)
+
     wish = unlinked.swap_remove(id) else break
     freed = wish.from
     line.push(wish)

@@ -6,6 +6,7 @@ import server/members
 import ../share/words { Name, Team }
 import ./access
 import ./desks
+import ./requests
 import ./state { database, Person, State }
 
 pub data PersonDetails { name: Name, team: Team = "", manager_id: Text? = none }
@@ -59,6 +60,7 @@ export mutation remove(staff: Staff, edit db: State, edit tx: Tx, seen: Seen<Lis
   }
 
   if db.desk_of(id) is some(desk_id) { desks.vacate(edit db, desk_id) }
+  requests.forget(edit db, id)
   db.people.remove(id)
 }
 

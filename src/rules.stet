@@ -24,4 +24,12 @@ pub fn check_rows(before: State, after: State, edit checks: Checks) {
     after.people.all_changes(before.people, (id, _, person) => person?.manager_id != id)
   kept_managers = checks.keeps_rule("nobody is their own manager", has_other_manager)
   proved require kept_managers
+
+  promised_once = after.requests.all_changes(before.requests, (_, _, changed) => {
+    request = changed else return true
+    not request.is_open() or after.requests.count_by(it => it.promised_desk, request.desk_id) <= 1
+  })
+
+  kept_promises = checks.keeps_rule("two people are never promised the same desk", promised_once)
+  proved require kept_promises
 }

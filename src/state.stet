@@ -1,6 +1,7 @@
 // What the server saves. rules.stet has the rules that every change to it has to follow.
 import unicode
 import server/members
+import server/private_rows { Private }
 import server/saved_state
 import server/store
 import ../share/words { Area, Label, Name, Team }
@@ -38,9 +39,42 @@ pub DeskIndexes is store.Indexes<Text, Desk> {
   }
 }
 
+// `by` is a person's id.
+pub data Decision { by: Text, at: Moment }
+
+// A manager approves or refuses, and a planner cancels.
+pub type Status = pending | approved(Decision) | refused(Decision) | canceled(Decision)
+
+pub data Request { desk_id: Text, asked_at: Moment, status: Status = :pending }
+
+// While a request is open, its desk is promised to its person.
+pub fn Request.is_open(self) -> Bool { @status is :pending | :approved(_) }
+
+pub fn Request.decision(self) -> Decision? {
+  match @status {
+    :pending => none
+    :approved(decision) | :refused(decision) | :canceled(decision) => decision
+  }
+}
+
+pub data RequestIndexes { promised_desk: store.Index<Text> }
+
+pub RequestIndexes is store.Indexes<Text, Request> {
+  fn add_keys(edit self, _person_id: Text, request: Request) {
+    if request.is_open() { @promised_desk.add_unique(request.desk_id) }
+  }
+}
+
+// Why someone asked, and why they were turned down. Either may be personal.
+pub data Notes { reason: Text = "", answer: Text = "" }
+
 pub type State {
   pub people: store.Table<Text, Person, store.InMemory, PersonIndexes> = store.Table(),
   pub desks: store.Table<Text, Desk, store.InMemory, DeskIndexes> = store.Table(),
+
+  // The key of these two is the person's id.
+  pub requests: store.Table<Text, Request, store.InMemory, RequestIndexes> = store.Table(),
+  pub notes: store.Table<Text, Private<Notes>> = store.Table(),
 }
 
 pub State is store.Tables
@@ -74,8 +108,14 @@ pub fn State.name_of(self, person_id: Str) -> Text {
   @people.get(person_id)?.name else "Someone who has left"
 }
 
+pub fn State.manager_of(self, person_id: Str) -> Text? { @people.get(person_id)?.manager_id }
+
 pub fn State.person_named(self, name: Str) -> Text? {
   (try @people.find(it => it.name, unicode.name_key(name))).0
+}
+
+pub fn State.label_of(self, desk_id: Str) -> Text {
+  @desks.get(desk_id)?.label else "a removed desk"
 }
 
 pub fn State.desk_labeled(self, label: Str) -> Text? {
@@ -84,4 +124,13 @@ pub fn State.desk_labeled(self, label: Str) -> Text? {
 
 pub fn State.desk_of(self, person_id: Str) -> Text? {
   (try @desks.find(it => it.occupant, person_id)).0
+}
+
+pub fn State.promised_to(self, desk_id: Str) -> Text? {
+  (try @requests.find(it => it.promised_desk, desk_id)).0
+}
+
+pub fn State.open_request(self, person_id: Str) -> Request? {
+  request = try @requests.get(person_id)
+  if request.is_open() { request } else { none }
 }

@@ -3,6 +3,8 @@ import avatar { Avatar }
 import router
 import ../../src/account
 import ../../src/floor
+import ../../src/requests
+import ./ask_form { AskForm }
 import ./desk_forms { DeskEditor, SeatingForm }
 import ./floor_screen { FloorPlan }
 import ./layout { Drawer }
@@ -10,6 +12,7 @@ import ./layout { Drawer }
 view DeskScreen(id: Text) at "/floor/{id}" in FloorPlan {
   live me = await Server.account.me()
   live desks = await Server.floor.plan()
+  live prospect = await Server.requests.prospect(id)
 
   desk = @desks.first_where(listed => listed.id == id) else return
 
@@ -18,6 +21,9 @@ view DeskScreen(id: Text) at "/floor/{id}" in FloorPlan {
       <p class="person"><Avatar name={person.name}/>"{person.name} sits here."</p>
     } else {
       <p>"Nobody sits here."</p>
+    }
+    if desk.occupant?.id != @me.id {
+      <AskForm desk_id={id} label={desk.label} prospect={@prospect}/>
     }
     if @me.is_planner {
       <section class="stack">

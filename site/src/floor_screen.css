@@ -30,8 +30,11 @@
 .desk:hover { border-color: var(--tone); box-shadow: 0 2px 8px #0002 }
 .desk-label { font-variant-numeric: tabular-nums }
 .occupant, .desk small { grid-column: 1 / -1; overflow: hidden; text-overflow: ellipsis; white-space: nowrap }
+.desk small { color: var(--tone) }
 
 .taken { border-color: var(--border); background: var(--card) }
 .mine { --tone: var(--primary); border-color: var(--tone) }
 .free { --tone: var(--success) }
+.leaving { --tone: var(--warning) }
+.promised { --tone: light-dark(#7440b8, #c4a5f3) }
 .temporary { border-style: dashed; background: none }

@@ -11,6 +11,8 @@ import ./layout { Shell }
 table Availability | legend: Str {
   mine             | "Your desk"
   free             | "Free"
+  leaving          | "May come free"
+  promised         | "Promised"
   taken            | "Taken"
   temporary        | "Temporary"
 }
@@ -18,6 +20,8 @@ table Availability | legend: Str {
 fn availability(desk: ShownDesk, my_id: Str) -> Availability {
   if desk.occupant?.id == my_id { return :mine }
   if desk.is_temporary { return :temporary }
+  if desk.promised_to is not none { return :promised }
+  if desk.occupant_wants is not none { return :leaving }
   if desk.occupant is none { :free } else { :taken }
 }
 
@@ -104,6 +108,11 @@ view DeskTile(desk: ShownDesk, my_id: Str) {
       <span class="occupant muted">
         if desk.is_temporary { "Temporary" } else { "Empty" }
       </span>
+    }
+    if desk.promised_to is some(next) {
+      <small>"Next: {next.name}"</small>
+    } else if desk.occupant_wants is some(wanted) {
+      <small>"Asked for {wanted.name}"</small>
     }
   </a>
 }

@@ -1,10 +1,83 @@
 // The first screen, which is about a person's own move.
-import ../../src/account
+import calls
+import widgets/dialog
+import ../../src/requests { RequestWithNotes }
 import ./layout { Shell }
+import ./request_parts { Notes, Route, SignOff }
 
 view HomeScreen() at "/" in Shell {
-  live me = await Server.account.me()
+  live place = await Server.requests.mine()
 
   <title>"My move"</title>
-  <h1>"Hello, {@me.name}"</h1>
+  <header>
+    <hgroup>
+      <h1>"My move"</h1>
+      <p>
+        if @place.desk is some(desk) {
+          "You sit at {desk.name}. "
+        } else {
+          "You have no desk yet. "
+        }
+        if @place.manager is some(name) {
+          "{name} signs off on your moves."
+        } else {
+          "A planner has yet to name your manager."
+        }
+      </p>
+    </hgroup>
+  </header>
+  if @place.asked is some(asked) { <MyRequest asked={asked}/> } else { <HowItWorks/> }
+}
+
+view HowItWorks() {
+  <div class="card stack">
+    <h2>"Want a different desk?"</h2>
+    <ol class="how">
+      <li><b>"Pick a desk"</b>"It can be empty, or belong to someone who may move too."</li>
+      <li>
+        <b>"Managers sign off"</b>"Yours does, and so do those of everyone in your chain or circle."
+      </li>
+      <li>
+        <b>"Move on your turn"</b>
+        "You get numbered steps, so your new desk is empty when you arrive."
+      </li>
+    </ol>
+    <div><a class="button primary" href="/floor">"Choose a desk"</a></div>
+  </div>
+}
+
+view MyRequest(asked: RequestWithNotes) {
+  live request = asked.request
+  live decision = calls.deciding_on(@request)
+
+  fn withdraw() {
+    detail =
+      "Someone else can then ask for {@request.to.name}, and anyone who wants your desk is held up."
+    if await dialog.confirm(
+      "Withdraw your request?",
+      detail,
+      accept: "Withdraw it",
+      is_destructive: true,
+    ) {
+      await Server.requests.withdraw(@decision.seen)
+    }
+  }
+
+  <div class="card stack my-request">
+    <div class="row">
+      <Route from={@request.from} to={@request.to} class="large"/>
+      <span class="end"><SignOff request={@request}/></span>
+    </div>
+    <Notes asked={asked}/>
+    <div class="row">
+      <a class="button" href="/floor">"Choose another desk"</a>
+      if @request.stage is :pending | :approved {
+        <button class="ghost" on.click={await withdraw()}>"Withdraw"</button>
+      } else {
+        <button class="ghost" on.click={await Server.requests.withdraw(@decision.seen)}>
+          "Stay where I am"
+        </button>
+      }
+    </div>
+  </div>
 }

@@ -1,0 +1,45 @@
+// A small office for scenes to play in, and the things that its people do.
+import calls { Seen }
+import server/scenarios { TestClient }
+import ./account { signed_in }
+import ./desks { add_desks, find_desk, seat_at }
+import ./logins { invite_listed, invited }
+import ./people { add_person }
+import ./requests { ShownRequest }
+
+// Ann, Bo and Cy sit at D1, D2 and D3, and Max manages all three. D4 and D5 are empty.
+pub data Office {
+  admin: TestClient,
+  boss: TestClient,
+  ann: TestClient,
+  bo: TestClient,
+  cy: TestClient,
+}
+
+pub fn open_office() -> Office {
+  (admin, (boss, boss_id)) = (signed_in("admin"), invited("Max"))
+  add_desks(admin, "D1", 5)
+  ann = hire(admin, "Ann", boss_id, "D1")
+  bo = hire(admin, "Bo", boss_id, "D2")
+  cy = hire(admin, "Cy", boss_id, "D3")
+  Office { admin, boss, ann, bo, cy }
+}
+
+fn hire(admin: TestClient, name: Str, manager_id: Text, label: Str) -> TestClient {
+  id = add_person(admin, name, manager_id)
+  seat_at(admin, name, label)
+  invite_listed(admin, id, name)
+}
+
+pub fn ask_for(person: TestClient, label: Str, reason: Str = "") {
+  replacing = Seen.of(person.send(Server.requests.mine()).asked?.request)
+  person.send(Server.requests.ask(find_desk(person, label).id, replacing, reason))
+}
+
+pub fn request_of(person: TestClient) -> ShownRequest {
+  person.send(Server.requests.mine()).asked?.request else panic("they haven't asked")
+}
+
+pub fn withdraw_request(person: TestClient) {
+  person.send(Server.requests.withdraw(Seen.of(request_of(person))))
+}

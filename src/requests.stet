@@ -1,0 +1,132 @@
+// Asking for a desk. Each person has at most one request, and asking again replaces it.
+import calls { Seen }
+import unicode
+import server/backend { Tx, User }
+import server/private_rows { Private }
+import ../share/words { Note }
+import ./access
+import ./floor { Named, named_desk, named_person }
+import ./state { Notes, Request, State }
+
+pub type Stage = pending | approved | refused | canceled
+
+// What everyone may know about a request.
+pub data ShownRequest {
+  person: Named,
+  from: Named?,
+  to: Named,
+  asked_at: Moment,
+  stage: Stage,
+  decider: Text?,  // This is who decided, or else the manager who has yet to.
+  decided_at: Moment?,
+}
+
+pub fn shown(db: State, person_id: Str, request: Request) -> ShownRequest {
+  decision = request.decision()
+  decider_id = if decision is some(made) { some(made.by) } else { db.manager_of(person_id) }
+  ShownRequest {
+    person: named_person(db, person_id),
+    from: db.desk_of(person_id).map(id => named_desk(db, id)),
+    to: named_desk(db, request.desk_id),
+    asked_at: request.asked_at,
+    stage: match request.status {
+      :pending => :pending
+      :approved(_) => :approved
+      :refused(_) => :refused
+      :canceled(_) => :canceled
+    },
+    decider: decider_id.map(id => db.name_of(id)),
+    decided_at: decision?.at,
+  }
+}
+
+pub fn shown_for(db: State, person_id: Str) -> ShownRequest? {
+  shown(db, person_id, try db.requests.get(person_id))
+}
+
+// Returns the saved request, unless it has changed since it was on the caller's screen.
+pub fn unchanged(db: State, seen: Seen<ShownRequest>) -> Request {
+  person_id = seen.value.person.id
+  request = db.requests.get(person_id)
+    else fail calls.not_found("That request has been withdrawn or carried out.")
+  seen.check_unchanged(shown(db, person_id, request))
+  request
+}
+
+// A request, with what only its person, their manager and the planners may read.
+pub data RequestWithNotes { request: ShownRequest, reason: Text, answer: Text }
+
+pub fn with_notes(db: State, viewer: access.Viewer, person_id: Str) -> RequestWithNotes? {
+  notes = access.notes(db, viewer, person_id) else Notes {}
+  RequestWithNotes {
+    request: try shown_for(db, person_id),
+    reason: notes.reason,
+    answer: notes.answer,
+  }
+}
+
+pub data MyPlace { desk: Named?, manager: Text?, asked: RequestWithNotes? }
+
+export query mine(user: User, db: State) -> MyPlace {
+  viewer = access.viewer(db, user)
+  MyPlace {
+    desk: db.desk_of(viewer.id).map(id => named_desk(db, id)),
+    manager: db.manager_of(viewer.id).map(id => db.name_of(id)),
+    asked: with_notes(db, viewer, viewer.id),
+  }
+}
+
+// `replacing` is the request that the caller knew they had, so that an old tab can't throw away a
+// newer one.
+export mutation ask(
+  user: User,
+  edit db: State,
+  edit tx: Tx,
+  desk_id: Text,
+  replacing: Seen<ShownRequest?>,
+  reason: Note,
+) {
+  viewer = access.viewer(db, user)
+  replacing.check_unchanged(shown_for(db, viewer.id))
+  if obstacle(db, viewer.id, desk_id) is some(why) { fail calls.invalid(why) }
+  db.requests.put(viewer.id, Request { desk_id, asked_at: tx.now })
+  db.notes.put(viewer.id, Private(viewer.id, Notes { reason: unicode.trim(reason) }))
+}
+
+export mutation withdraw(user: User, edit db: State, seen: Seen<ShownRequest>) {
+  viewer = access.viewer(db, user)
+  viewer.check_is(seen.value.person.id)
+  _ = unchanged(db, seen)
+  forget(edit db, viewer.id)
+}
+
+pub fn forget(edit db: State, person_id: Str) {
+  db.requests.remove(person_id)
+  db.notes.remove(person_id)
+}
+
+// What the caller should know before they ask for a desk.
+pub data Prospect { obstacle: Text?, replacing: ShownRequest? }
+
+export query prospect(user: User, db: State, desk_id: Text) -> Prospect {
+  viewer = access.viewer(db, user)
+  Prospect { obstacle: obstacle(db, viewer.id, desk_id), replacing: shown_for(db, viewer.id) }
+}
+
+// Returns why this desk can't be promised to this person, or none if it can.
+pub fn obstacle(db: State, person_id: Str, desk_id: Str) -> Text? {
+  desk = db.desks.get(desk_id) else return "That desk has been removed."
+  if desk.occupant_id == person_id {
+    return "{db.name_of(person_id)} already sits at {desk.label}."
+  }
+
+  if desk.is_temporary {
+    return "{desk.label} is a temporary desk, so nobody can have it for good."
+  }
+
+  if db.promised_to(desk_id) is some(other_id) {
+    return "{desk.label} is already promised to {db.name_of(other_id)}."
+  }
+
+  none
+}
