@@ -3,10 +3,10 @@ import server/access_test { Customer }
 import server/scenarios { anonymous }
 import server/two_worlds
 import ./account { signed_in }
-import ./desks { find_desk }
+import ./desks { add_desks, find_desk }
 import ./logins { invited }
 import ./main { play }
-import ./office { Office, open_office }
+import ./office { ask_for, Office, open_office }
 import ./people { add_person }
 import ./requests
 
@@ -64,6 +64,8 @@ fn set_up_users(name: Str) -> Customer {
   expect signed_out.post("/_calls/sign_out", "").status() == 204
   ((planner, _), (leaver, leaver_id)) =
     (invited("planner-{name}", :planner), invited("left-{name}", :planner))
+  add_desks(admin, name, 1)
+  ask_for(user, name, reason: "the reason of {name}")
   Customer {
     people: [user],
     staff: [copy admin, copy planner],

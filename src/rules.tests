@@ -1,5 +1,7 @@
 // These tests break each rule on purpose. The mutations never do, so nothing else would notice if a
 // rule were weakened or removed.
+import server/saved_state
+import ./roles { Role }
 import ./state { Desk, Person }
 
 // Max manages Ann. Each person's account has the same id as they do.
@@ -29,7 +31,7 @@ fn set_manager(edit db: State, id: Str, manager_id: Str) {
 test "only a planner changes the list of people" {
   expect broken_by("pat", office(), db => set_manager(edit db, "max", "ann")) is none
   expect broken_by("ann", office(), db => set_manager(edit db, "max", "ann"))
-    == "only a planner changes the list of people"
+    == "only a planner changes the lists of people and desks"
 }
 
 test "nobody is their own manager" {
@@ -40,5 +42,5 @@ test "nobody is their own manager" {
 test "only a planner changes the list of desks" {
   expect broken_by("pat", office(), db => db.desks.remove("3")) is none
   expect broken_by("ann", office(), db => db.desks.remove("3"))
-    == "only a planner changes the list of desks"
+    == "only a planner changes the lists of people and desks"
 }

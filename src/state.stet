@@ -1,4 +1,4 @@
-// What the server saves. rules.stet has the rules that every change to it has to follow.
+// What the server saves, and the rules that every change to it has to follow.
 import unicode
 import server/members
 import server/private_rows { Private }
@@ -95,12 +95,31 @@ pub State is saved_state.Stored {
   keeps_jobs = true
   staff_role = Role.planner.rank()
 
+  // These run after every change, and one that breaks a rule saves nothing. A `proved require` also
+  // shows that no mutation can break its rule.
   fn rules(before: State, after: State, edit tx: saved_state.Tx) {
-    rules.check_change(before, after, edit tx)
+    is_planner = tx.role >= Role.planner.rank()
+
+    kept_lists = tx.keeps_rule(
+      "only a planner changes the lists of people and desks",
+      is_planner or (rules.same_people(before, after) and rules.same_desks(before, after)),
+    )
+    proved require kept_lists
   }
 
+  // These do the same, and a new release also tests them on the rows that it finds.
   fn invariants(before: State, after: State, edit checks: saved_state.Checks) {
-    rules.check_rows(before, after, edit checks)
+    kept_managers = checks.keeps_rule(
+      "nobody is their own manager",
+      rules.nobody_manages_themselves(before, after),
+    )
+    proved require kept_managers
+
+    kept_promises = checks.keeps_rule(
+      "two people are never promised the same desk",
+      rules.desks_are_promised_once(before, after),
+    )
+    proved require kept_promises
   }
 }
 

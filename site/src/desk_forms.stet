@@ -46,6 +46,7 @@ pub view SeatingForm(desk: ShownDesk) {
       <button on.click={await Server.desks.clear(@decision.seen)}>"Mark as empty"</button>
     </div>
   } else if not desk.is_temporary {
+    // allow(unchecked-edit): the server refuses this unless the desk is still empty.
     <form class="inline-form" on.submit={await Server.desks.seat(desk.id, form)}>
       <label>
         "Who sits here now?"
