@@ -16,6 +16,8 @@
 .account { max-width: 100% }
 .account .wide-only { overflow: hidden; text-overflow: ellipsis; white-space: nowrap }
 .person { display: inline-flex; align-items: center; gap: .5rem; font-weight: 500 }
+.person small { display: block; font-weight: 400 }
+.asker { min-width: 13rem }
 
 .drawer { width: min(28rem, 100vw) }
 .drawer[open] { display: flex; flex-direction: column; gap: 1.25rem }

@@ -21,6 +21,12 @@ pub fn Viewer.check_is(self, person_id: Str) {
   if @id != person_id { fail calls.forbidden("That isn't your request.") }
 }
 
+pub fn Viewer.check_manages(self, db: State, person_id: Str) {
+  if db.manager_of(person_id) != @id {
+    fail calls.forbidden("Only {db.name_of(person_id)}'s manager can decide that.")
+  }
+}
+
 // This is the only way to read the notes on a request, as a claim in main.stet shows.
 pub fn notes(db: State, reader: Viewer, person_id: Str) -> Notes? {
   claim if result is not none {

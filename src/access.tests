@@ -6,9 +6,10 @@ import ./account { signed_in }
 import ./desks { add_desks, find_desk }
 import ./logins { invited }
 import ./main { play }
-import ./office { ask_for, Office, open_office }
-import ./people { add_person }
+import ./office { approve_for, ask_for, Office, open_office, refuse_for, request_of }
+import ./people { add_person, change_manager }
 import ./requests
+import ./sign_offs
 
 // This fails if an employee can see or change what's another's, or use what's only for planners. It
 // finds each export by itself.
@@ -52,6 +53,22 @@ test "a colleague can't tell why someone asked for a desk" with scenarios {
   })
 }
 
+test "a colleague can't tell why a request was refused" with scenarios {
+  set_time_limit(5m)
+  two_worlds.run(play, worlds => {
+    Office { boss, ann, bo, .. } = open_office()
+    ask_for(ann, "D2")
+    ask_for(bo, "D1")
+    seen = Seen.of(request_of(ann))
+    _ = worlds.secretly_either(
+      owner: boss,
+      outsiders: [bo, anonymous()],
+      () => boss.post_call(Server.sign_offs.refuse(seen, "probation")),
+      () => boss.post_call(Server.sign_offs.refuse(seen, "promotion")),
+    )
+  })
+}
+
 // This lists what a planner may use, so that a route that's added later is refused too.
 const only_for_admins = """
   /_calls/logins/* except /_calls/logins/list /_calls/logins/invite /_calls/logins/withdraw
@@ -64,12 +81,18 @@ fn set_up_users(name: Str) -> Customer {
   expect signed_out.post("/_calls/sign_out", "").status() == 204
   ((planner, _), (leaver, leaver_id)) =
     (invited("planner-{name}", :planner), invited("left-{name}", :planner))
+  (manager, _) = invited("boss-{name}")
+  change_manager(admin, name, "boss-{name}")
   add_desks(admin, name, 1)
   ask_for(user, name, reason: "the reason of {name}")
+  refuse_for(manager, user)
+  approve_for(manager, user)
   Customer {
-    people: [user],
+    people: [manager, user],
     staff: [copy admin, copy planner],
-    staff_only: ["/_calls/logins/*", "/_calls/people/*", "/_calls/desks/*"],
+    staff_only: [
+      "/_calls/logins/*", "/_calls/people/*", "/_calls/desks/*", "/_calls/sign_offs/cancel",
+    ],
     refused: [(signed_out, "/_calls/account/me"), (planner, only_for_admins)],
     leavers: [(leaver, admin.new_call(Server.logins.set_disabled(leaver_id, true)))],
   }

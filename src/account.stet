@@ -3,16 +3,25 @@ import server/backend { Password, Session, User }
 import ./access
 import ./state { database, State }
 
-pub data Me { id: Text, name: Text, is_manager: Bool, is_planner: Bool, is_admin: Bool }
+pub data Me {
+  id: Text,
+  name: Text,
+  is_manager: Bool,
+  is_planner: Bool,
+  is_admin: Bool,
+  sign_offs_waiting: Int,
+}
 
 export query me(user: User, db: State) -> Me {
   viewer = access.viewer(db, user)
+  reports = db.reports_of(viewer.id)
   Me {
     id: viewer.id,
     name: db.name_of(viewer.id),
-    is_manager: db.people.count_by(it => it.manager, viewer.id) > 0,
+    is_manager: not reports.is_empty(),
     is_planner: viewer.is_planner(),
     is_admin: viewer.role is :admin,
+    sign_offs_waiting: reports.count(id => db.requests.get(id)?.status is some(:pending)),
   }
 }
 

@@ -6,6 +6,7 @@ import ./desks { add_desks, find_desk, seat_at }
 import ./logins { invite_listed, invited }
 import ./people { add_person }
 import ./requests { ShownRequest }
+import ./sign_offs
 
 // Ann, Bo and Cy sit at D1, D2 and D3, and Max manages all three. D4 and D5 are empty.
 pub data Office {
@@ -42,4 +43,12 @@ pub fn request_of(person: TestClient) -> ShownRequest {
 
 pub fn withdraw_request(person: TestClient) {
   person.send(Server.requests.withdraw(Seen.of(request_of(person))))
+}
+
+pub fn approve_for(manager: TestClient, person: TestClient) {
+  manager.send(Server.sign_offs.approve(Seen.of(request_of(person))))
+}
+
+pub fn refuse_for(manager: TestClient, person: TestClient) {
+  manager.send(Server.sign_offs.refuse(Seen.of(request_of(person)), ""))
 }

@@ -7,7 +7,7 @@ import ../share/words { Name, Team }
 import ./access
 import ./desks
 import ./requests
-import ./state { database, Person, State }
+import ./state { database, Person, Request, State }
 
 pub data PersonDetails { name: Name, team: Team = "", manager_id: Text? = none }
 pub data ListedPerson { key id: Text, details: PersonDetails, manager: Text? }
@@ -42,7 +42,16 @@ export mutation update(
   details = checked(db, id, change.over(listed(db, id, person).details))
   PersonDetails { name, team, manager_id } = details
   db.people.put(id, Person { ..person, name, team, manager_id })
+  if manager_id != person.manager_id { reopen_approval(edit db, id) }
   details
+}
+
+// The old manager's approval doesn't speak for the new one.
+fn reopen_approval(edit db: State, person_id: Str) {
+  request = db.requests.get(person_id) else return
+  if request.status is :approved(_) {
+    db.requests.put(person_id, Request { ..request, status: :pending })
+  }
 }
 
 // Takes someone who has left off the list, and deletes their account.

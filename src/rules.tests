@@ -2,7 +2,7 @@
 // rule were weakened or removed.
 import server/saved_state
 import ./roles { Role }
-import ./state { Desk, Person }
+import ./state { Decision, Desk, Person, Request, Status }
 
 // Max manages Ann. Each person's account has the same id as they do.
 fn office() -> State {
@@ -43,4 +43,44 @@ test "only a planner changes the list of desks" {
   expect broken_by("pat", office(), db => db.desks.remove("3")) is none
   expect broken_by("ann", office(), db => db.desks.remove("3"))
     == "only a planner changes the lists of people and desks"
+}
+
+fn by(person_id: Str) -> Decision { Decision { by: person_id, at: Moment.epoch() } }
+
+fn put_request(edit db: State, person_id: Str, desk_id: Str, status: Status = :pending) {
+  db.requests.put(person_id, Request { desk_id, asked_at: Moment.epoch(), status })
+}
+
+// Ann has asked for desk 3.
+fn with_request(status: Status) -> State {
+  var db = office()
+  put_request(edit db, "ann", "3", status)
+  db
+}
+
+test "two people are never promised the same desk" {
+  expect broken_by("max", with_request(:refused(by("max"))), db => put_request(edit db, "max", "3"))
+    is none
+  before = with_request(each(Status.pending, Status.approved(by("max"))))
+  expect broken_by("max", before, db => put_request(edit db, "max", "3"))
+    == "two people are never promised the same desk"
+}
+
+test "nobody asks or withdraws for someone else" {
+  (before, rule) = (with_request(:pending), "nobody asks or withdraws for someone else")
+  expect broken_by("ann", before, db => put_request(edit db, "ann", "2")) is none
+  expect broken_by(each("max", "pat"), before, db => put_request(edit db, "ann", "2")) == rule
+  expect broken_by("max", before, db => db.requests.remove("ann")) == rule
+}
+
+test "only a person's manager approves or refuses" {
+  (before, rule) = (with_request(:pending), "only a person's manager approves or refuses")
+  status = each(Status.approved(by("max")), Status.refused(by("max")))
+  expect broken_by("max", before, db => put_request(edit db, "ann", "3", status)) is none
+  expect broken_by(each("ann", "pat"), before, db => put_request(edit db, "ann", "3", status))
+    == rule
+  expect broken_by("ann", before, db => put_request(edit db, "ann", "3", :approved(by("ann"))))
+    == rule
+  expect broken_by("ann", with_request(status), db => put_request(edit db, "ann", "2", status))
+    == rule
 }

@@ -105,6 +105,18 @@ pub State is saved_state.Stored {
       is_planner or (rules.same_people(before, after) and rules.same_desks(before, after)),
     )
     proved require kept_lists
+
+    kept_asking = tx.keeps_rule(
+      "nobody asks or withdraws for someone else",
+      rules.people_ask_for_themselves(before, after, tx.user_id, is_planner),
+    )
+    proved require kept_asking
+
+    kept_deciding = tx.keeps_rule(
+      "only a person's manager approves or refuses",
+      rules.managers_decide(before, after, tx.user_id),
+    )
+    proved require kept_deciding
   }
 
   // These do the same, and a new release also tests them on the rows that it finds.
@@ -128,6 +140,10 @@ pub fn State.name_of(self, person_id: Str) -> Text {
 }
 
 pub fn State.manager_of(self, person_id: Str) -> Text? { @people.get(person_id)?.manager_id }
+
+pub fn State.reports_of(self, manager_id: Str) -> List<Text> {
+  @people.all_with_key(it => it.manager, manager_id).keys()
+}
 
 pub fn State.person_named(self, name: Str) -> Text? {
   (try @people.find(it => it.name, unicode.name_key(name))).0

@@ -37,6 +37,14 @@ pub view Shell(children: view()) in Layout {
       <nav>
         <NavLink section=""><Icon name={icons.map_pin}/>"My move"</NavLink>
         <NavLink section="floor"><Icon name={icons.layout_grid}/>"Floor"</NavLink>
+        if @me.is_manager {
+          <NavLink section="sign-offs">
+            <Icon name={icons.stamp}/>"Sign-offs"
+            if @me.sign_offs_waiting > 0 {
+              <span class="badge primary">"{@me.sign_offs_waiting}"</span>
+            }
+          </NavLink>
+        }
         if @me.is_planner {
           <NavLink section="people"><Icon name={icons.users}/>"People"</NavLink>
         }

@@ -1,5 +1,7 @@
 // The pieces that show a request, on whichever screen.
 import icons { Icon }
+import widgets/dialog
+import ../../share/words { Note }
 import ../../src/floor { Named }
 import ../../src/requests { RequestWithNotes, ShownRequest }
 
@@ -29,4 +31,27 @@ pub view Notes(asked: RequestWithNotes) {
   if not asked.answer.is_empty() {
     <p class="note"><small>"Answer "</small>{asked.answer}</p>
   }
+}
+
+// Asks whoever is turning a request down to say why.
+pub view AnswerDialog(question: Str, accept: Str, on.answer: Note, on.close) {
+  fn send(answer: Note) {
+    await on.answer(answer)
+    await on.close()
+  }
+
+  <dialog.Dialog aria-label={question} on.close={on.close()}>
+    <h2>{question}</h2>
+    <form on.submit={await send(form)}>
+      <label>
+        "Tell them why"
+        <textarea name="answer" aria-label="Tell them why" rows="2" autofocus></textarea>
+        <small>"Optional. Only they, their manager and the planners can read it."</small>
+      </label>
+      <footer>
+        <button type="button" on.click={on.close()}>"Go back"</button>
+        <button class="danger">{accept}</button>
+      </footer>
+    </form>
+  </dialog.Dialog>
 }

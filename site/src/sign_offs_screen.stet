@@ -1,0 +1,80 @@
+// A manager's list of requests to approve or refuse.
+import avatar { Avatar }
+import calls
+import widgets/relative_time { RelativeTime }
+import ../../src/requests { RequestWithNotes }
+import ../../src/sign_offs
+import ./layout { Shell }
+import ./request_parts { AnswerDialog, Notes, Route, SignOff }
+
+view SignOffsScreen() at "/sign-offs" in Shell {
+  live everything = await Server.sign_offs.list()
+  live waiting = @everything.filter(asked => asked.request.stage is :pending)
+  live decided = @everything.filter(asked => asked.request.stage is not :pending)
+
+  <title>"Sign-offs"</title>
+  <header>
+    <hgroup>
+      <h1>"Sign-offs"</h1>
+      <p>
+        "Requests from the people you manage. You can change your mind until a move is released."
+      </p>
+    </hgroup>
+  </header>
+  <div class="stack waiting">
+    if @waiting.is_empty() { <p class="empty">"Nobody is waiting for you."</p> }
+    for asked in @waiting key asked.request.person.id { <RequestCard asked={asked}/> }
+  </div>
+  if not @decided.is_empty() {
+    <section class="decided">
+      <h2>"Decided"</h2>
+      for asked in @decided key asked.request.person.id { <RequestCard asked={asked}/> }
+    </section>
+  }
+}
+
+view RequestCard(asked: RequestWithNotes) {
+  live request = asked.request
+  live name = @request.person.name
+  live decision = calls.deciding_on(@request)
+  var is_refusing = false
+
+  <article class="card stack">
+    <div class="row">
+      <span class="person asker">
+        <Avatar name={@name}/>
+        <span>
+          <span class="name">{@name}</span>
+          <small class="muted">
+            "Asked " <RelativeTime at={@request.asked_at} is_past={true}/>
+          </small>
+        </span>
+      </span>
+      <Route from={@request.from} to={@request.to}/>
+      <div class="row end">
+        if @request.stage is not :pending { <SignOff request={@request}/> }
+        if @request.stage is :pending | :approved {
+          <button aria-label="Refuse {@name}" on.click={@is_refusing = true}>"Refuse"</button>
+        }
+        if @request.stage is :pending | :refused {
+          <button
+            class.primary={@request.stage is :pending}
+            aria-label="Approve {@name}"
+            on.click={await Server.sign_offs.approve(@decision.seen)}
+          >
+            "Approve"
+          </button>
+        }
+      </div>
+    </div>
+    <Notes asked={asked}/>
+    if @is_refusing {
+      <AnswerDialog
+        question="Refuse {@name}'s move to {@request.to.name}?"
+        accept="Refuse the move"
+        on.answer={await Server.sign_offs.refuse(@decision.seen, value)}
+        on.close={@is_refusing = false}
+      />
+    }
+  </article>
+}

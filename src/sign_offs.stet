@@ -1,0 +1,71 @@
+// Deciding on requests. A manager can change their mind until the move is released.
+import calls { Seen }
+import unicode
+import server/backend { Staff, Tx, User }
+import server/private_rows { Private }
+import ../share/words { Note }
+import ./access { Viewer }
+import ./requests { RequestWithNotes, ShownRequest }
+import ./state { Decision, Notes, Request, State }
+
+// Lists the requests of the people whom the caller manages, oldest first.
+export query list(user: User, db: State) -> List<RequestWithNotes> {
+  viewer = access.viewer(db, user)
+  asked = db.reports_of(viewer.id).filter_map(id => requests.with_notes(db, viewer, id))
+  asked.sorted_by(it => it.request.asked_at)
+}
+
+export mutation approve(user: User, edit db: State, edit tx: Tx, seen: Seen<ShownRequest>) {
+  (viewer, person_id) = (access.viewer(db, user), seen.value.person.id)
+  request = for_manager(db, viewer, seen)
+
+  // A refusal let the desk go, so someone else may have it by now.
+  if not request.is_open() and requests.obstacle(db, person_id, request.desk_id) is some(why) {
+    fail calls.invalid(why)
+  }
+
+  decision = Decision { by: viewer.id, at: tx.now }
+  db.requests.put(person_id, Request { ..request, status: :approved(decision) })
+  save_answer(edit db, viewer, person_id, "")
+}
+
+export mutation refuse(
+  user: User,
+  edit db: State,
+  edit tx: Tx,
+  seen: Seen<ShownRequest>,
+  answer: Note,
+) {
+  (viewer, person_id) = (access.viewer(db, user), seen.value.person.id)
+  request = for_manager(db, viewer, seen)
+  decision = Decision { by: viewer.id, at: tx.now }
+  db.requests.put(person_id, Request { ..request, status: :refused(decision) })
+  save_answer(edit db, viewer, person_id, answer)
+}
+
+// Lets a planner free a desk, or a group that one request is holding up.
+export mutation cancel(
+  staff: Staff,
+  edit db: State,
+  edit tx: Tx,
+  seen: Seen<ShownRequest>,
+  answer: Note,
+) {
+  (viewer, person_id) = (access.viewer(db, User.of_staff(staff)), seen.value.person.id)
+  request = requests.unchanged(db, seen)
+  decision = Decision { by: viewer.id, at: tx.now }
+  db.requests.put(person_id, Request { ..request, status: :canceled(decision) })
+  save_answer(edit db, viewer, person_id, answer)
+}
+
+fn for_manager(db: State, viewer: Viewer, seen: Seen<ShownRequest>) -> Request {
+  viewer.check_manages(db, seen.value.person.id)
+  request = requests.unchanged(db, seen)
+  if request.status is :canceled(_) { fail calls.invalid("A planner has canceled that request.") }
+  request
+}
+
+fn save_answer(edit db: State, viewer: Viewer, person_id: Str, answer: Str) {
+  notes = access.notes(db, viewer, person_id) else Notes {}
+  db.notes.put(person_id, Private(person_id, Notes { ..notes, answer: unicode.trim(answer) }))
+}

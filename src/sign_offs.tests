@@ -1,0 +1,96 @@
+import test_tabs { css }
+import server/scenarios
+import ./main { play }
+import ./office {
+  approve_for, ask_for, Office, open_office, refuse_for, request_of, withdraw_request,
+}
+import ./people { change_manager }
+
+test "a manager approves one request, and refuses another with a reason" with scenarios, test_tabs {
+  play(() => {
+    Office { boss, ann, bo, .. } = open_office()
+    ask_for(bo, "D5", reason: "Daylight")
+    ask_for(ann, "D4")
+    ask_for(boss, "D1")
+    tab = boss.open_tab("/sign-offs")
+    expect tab.texts(css(".waiting .name")) == ["Bo", "Ann"]
+      and tab.texts(css("nav .badge")) == ["2"]
+    expect tab.texts(css(".waiting .desk-tag")) == ["D2", "D5", "D1", "D4"]
+    expect tab.has_text(css(".note"), "Daylight")
+
+    tab.click("Approve Ann")
+    expect tab.texts(css("nav .badge")) == ["1"]
+    tab.click("Refuse Bo")
+    tab.type("Tell them why", "Stay with the team")
+    tab.click("Refuse the move")
+    expect tab.is_visible("Nobody is waiting for you.")
+    expect tab.texts(css(".decided .sign-off")) == ["Refused by Max", "Approved by Max"]
+    expect bo.open_tab("/").has_text(css(".my-request"), "Stay with the team")
+  })
+}
+
+test "only a person's own manager can decide, and not even an admin" with scenarios {
+  play(() => {
+    Office { admin, ann, bo, .. } = open_office()
+    ask_for(ann, "D4")
+    for other in [admin, copy ann, bo] {
+      expect approve_for(other, ann) fails e and e.message == "Only Ann's manager can decide that."
+      expect refuse_for(other, ann) fails e and e.kind is :forbidden
+      expect other.send(Server.sign_offs.list()).is_empty()
+    }
+  })
+}
+
+test "an approval is only for the desk that the manager saw" with scenarios {
+  play(() => {
+    Office { boss, ann, .. } = open_office()
+    ask_for(ann, "D4")
+    approving = Server.sign_offs.approve(Seen.of(request_of(ann)))
+    boss.send(approving)
+    ask_for(ann, "D5")
+    expect boss.send(approving) fails e and e.code == "changed_elsewhere"
+    expect request_of(ann).stage is :pending
+    withdraw_request(ann)
+    expect boss.send(approving) fails e
+      and e.message == "That request has been withdrawn or carried out."
+  })
+}
+
+test "a refusal frees the desk, and can be reversed while nobody else has it" with scenarios {
+  play(() => {
+    Office { boss, ann, bo, .. } = open_office()
+    ask_for(ann, "D4")
+    refuse_for(boss, ann)
+    ask_for(bo, "D4")
+    expect approve_for(boss, ann) fails e and e.message == "D4 is already promised to Bo."
+    withdraw_request(bo)
+    approve_for(boss, ann)
+    expect request_of(ann).stage is :approved
+  })
+}
+
+test "only a planner cancels a request, and a manager can't bring it back" with scenarios {
+  play(() => {
+    Office { admin, boss, ann, bo, .. } = open_office()
+    ask_for(ann, "D4")
+    canceling = Server.sign_offs.cancel(Seen.of(request_of(ann)), "")
+    expect boss.send(canceling) fails e and e.kind is :forbidden
+    admin.send(canceling)
+    expect approve_for(boss, ann) fails e and e.message == "A planner has canceled that request."
+    ask_for(bo, "D4")
+  })
+}
+
+test "a new manager has to approve afresh, and the old one no longer can" with scenarios {
+  play(() => {
+    Office { admin, boss, ann, bo, .. } = open_office()
+    ask_for(ann, "D4")
+    approve_for(boss, ann)
+    change_manager(admin, "Ann", "Max")
+    expect request_of(ann).stage is :approved
+    change_manager(admin, "Ann", "Bo")
+    expect request_of(ann).stage is :pending and request_of(ann).decider == "Bo"
+    expect approve_for(boss, ann) fails e and e.kind is :forbidden
+    approve_for(bo, ann)
+  })
+}
