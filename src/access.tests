@@ -18,6 +18,7 @@ test "each route keeps users apart" with scenarios {
   access_test.run(play, set_up_users, [
     :shared("/_calls/reset/*"),
     :shared("/_calls/floor/plan"),
+    :shared("/_calls/groups/*"),
     :shared("/_calls/requests/prospect"),
     :shared_input("/_calls/requests/ask", "desk_id"),
   ])

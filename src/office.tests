@@ -7,6 +7,7 @@ import ./logins { invite_listed, invited }
 import ./people { add_person }
 import ./requests { ShownRequest }
 import ./sign_offs
+import ./groups
 
 // Ann, Bo and Cy sit at D1, D2 and D3, and Max manages all three. D4 and D5 are empty.
 pub data Office {
@@ -51,4 +52,20 @@ pub fn approve_for(manager: TestClient, person: TestClient) {
 
 pub fn refuse_for(manager: TestClient, person: TestClient) {
   manager.send(Server.sign_offs.refuse(Seen.of(request_of(person)), ""))
+}
+
+// Returns the groups, as in "ready: Bo, Ann | stranded: Cy".
+pub fn board(client: TestClient) -> Text {
+  client.send(Server.groups.list())
+    .map(group => "{group.standing.name}: {group.members.map(it => it.person.name).join(", ")}")
+    .join(" | ")
+}
+
+// Has Ann, Bo and Cy, in that order, ask for these desks, and Max approve.
+pub fn Office.agree_on(self, labels: [Str]) {
+  people = [@ann, @bo, @cy]
+  for i, label in labels {
+    ask_for(people[i], label)
+    approve_for(@boss, people[i])
+  }
 }

@@ -5,6 +5,7 @@ import ./account
 import ./account_mail
 import ./desks
 import ./floor
+import ./groups
 import ./logins
 import ./people
 import ./requests
@@ -24,6 +25,7 @@ pub fn add(edit router: backend.Router) {
   account.add_routes(edit router)
   desks.add_routes(edit router)
   floor.add_routes(edit router)
+  groups.add_routes(edit router)
   logins.add_routes(edit router)
   people.add_routes(edit router)
   requests.add_routes(edit router)

@@ -1,0 +1,69 @@
+// The groups that haven't been released yet, which everyone in the office may see.
+import server/backend { User }
+import ./access
+import ./floor { Named, named_desk, named_person }
+import ./linking { is_circle, Wish }
+import ./planning { Plan }
+import ./requests { ShownRequest }
+import ./standing { Standing }
+import ./state { State }
+import ./steps { Step }
+
+pub type Shape = single | chain | swap | circle
+
+pub fn shape_of(line: [Wish]) -> Shape {
+  match (is_circle(line), line.size) {
+    (false, 1) => :single
+    (false, _) => :chain
+    (true, 2) => :swap
+    (true, _) => :circle
+  }
+}
+
+pub data ShownStep { person: Named, from: Named?, to: Named }
+
+pub fn shown_step(db: State, step: Step) -> ShownStep {
+  ShownStep {
+    person: named_person(db, step.person_id),
+    from: step.from.map(id => named_desk(db, id)),
+    to: named_desk(db, step.to),
+  }
+}
+
+// Someone outside a chain who sits at the desk that it's heading for.
+pub data Blocker { person: Named, request: ShownRequest? }
+
+// `members` are in the order that they move, and `id` is the first one's.
+pub data Group {
+  key id: Text,
+  shape: Shape,
+  standing: Standing,
+  members: List<ShownRequest>,
+  blocker: Blocker?,
+  steps: List<ShownStep>,
+}
+
+fn shown(db: State, plan: Plan) -> Group {
+  Group {
+    id: plan.line[0].person_id,
+    shape: shape_of(plan.line),
+    standing: plan.standing,
+    members: members_of(db, plan),
+    blocker: planning.blocker(db, plan.line)
+      .map(id => Blocker { person: named_person(db, id), request: requests.shown_for(db, id) }),
+    steps: plan.steps.map(step => shown_step(db, step)),
+  }
+}
+
+pub fn members_of(db: State, plan: Plan) -> List<ShownRequest> {
+  plan.line.filter_map(wish => requests.shown_for(db, wish.person_id))
+}
+
+export query list(user: User, db: State) -> List<Group> {
+  _ = access.viewer(db, user)
+  planning.plans(db).map(plan => shown(db, plan)).sorted_by(group => Int(group.standing))
+}
+
+export query mine(user: User, db: State) -> Group? {
+  shown(db, try planning.plan_with(db, access.viewer(db, user).id))
+}

@@ -1,0 +1,86 @@
+// Works out the groups from the open requests. Groups aren't saved, so they can't be out of date.
+import extra/text_order
+import ./linking { is_circle, Wish }
+import ./standing { Opening, Standing }
+import ./state { Desk, State }
+import ./steps { Step }
+
+// `steps` is empty while there's no desk for the first one to go to.
+pub data Plan { line: List<Wish>, standing: Standing, steps: List<Step> }
+
+pub fn plans(db: State) -> List<Plan> {
+  spare = spare_desks(db)
+  linking.link(wishes(db)).map(line => plan(db, line, spare))
+}
+
+pub fn plan_with(db: State, person_id: Str) -> Plan? {
+  plan(db, try line_with(wishes(db), person_id), spare_desks(db))
+}
+
+// Returns the line that someone would be in if they asked for this desk.
+pub fn line_if_asked(db: State, person_id: Str, desk_id: Str) -> List<Wish>? {
+  var imagined = wishes(db).filter(wish => wish.person_id != person_id)
+  imagined.push(Wish { person_id, from: db.desk_of(person_id), to: desk_id })
+  line_with(imagined, person_id)
+}
+
+// Returns whoever is outside a line, but sits at the desk that its first person wants.
+pub fn blocker(db: State, line: [Wish]) -> Text? {
+  if is_circle(line) { return none }
+  db.desks.get((try line.first()).to)?.occupant_id
+}
+
+// Returns the people who can't move unless this one does, nearest first.
+pub fn depending_on(db: State, person_id: Str) -> List<Text> {
+  var behind = List<Text>(), ahead_id = Text(person_id)
+  while db.desk_of(ahead_id) is some(desk_id) and db.promised_to(desk_id) is some(next_id) {
+    if next_id == person_id { break }
+    behind.push(next_id)
+    ahead_id = next_id
+  }
+
+  behind
+}
+
+fn wishes(db: State) -> List<Wish> {
+  open = db.requests.all().to_list().filter(((_, request)) => request.is_open())
+  open.sorted_by(((_, request)) => request.asked_at).map(((person_id, request)) => Wish {
+    person_id,
+    from: db.desk_of(person_id),
+    to: request.desk_id,
+  })
+}
+
+fn line_with(everyone: [Wish], person_id: Str) -> List<Wish>? {
+  linking.link(everyone).first_where(line => line.any(wish => wish.person_id == person_id))
+}
+
+fn plan(db: State, line: [Wish], spare: [(Text, Desk)]) -> Plan {
+  is_approved = line.all(wish => db.requests.get(wish.person_id)?.status is some(:approved(_)))
+  (opening, ordered) = way_through(db, line, spare)
+  Plan { line, standing: Standing.of_group(opening, is_approved), steps: ordered }
+}
+
+fn way_through(db: State, line: [Wish], spare: [(Text, Desk)]) -> (Opening, List<Step>) {
+  if blocker(db, line) is some(person_id) { return (blocked_by(db, person_id), []) }
+  if not is_circle(line) { return (:empty, steps.for_chain(line)) }
+
+  // Desks that are kept for this come first, and then those near where its user is heading.
+  area = db.desks.get(line[0].to)?.area
+  (temporary_id, _) = spare.min_by(((_, desk)) => (not desk.is_temporary, area != desk.area))
+    else return (:no_temporary_desk, [])
+  (:empty, steps.for_circle(line, temporary_id))
+}
+
+fn blocked_by(db: State, person_id: Str) -> Opening {
+  request = db.requests.get(person_id) else return :occupant_staying
+  if request.is_open() { :occupant_moving } else { :occupant_refused }
+}
+
+// Returns the desks that nobody has or is counting on, in the order of their labels.
+fn spare_desks(db: State) -> List<(Text, Desk)> {
+  spare = db.desks.all()
+    .to_list()
+    .filter(((id, desk)) => desk.occupant_id is none and db.promised_to(id) is none)
+  spare.sorted_by(((_, desk)) => text_order.sort_key(desk.label))
+}
