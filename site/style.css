@@ -12,6 +12,7 @@
 .sign-in-again > .sign-in { margin-top: 0 }
 .sign-in-again::backdrop { background: var(--background) }
 
+.search { width: min(18rem, 100%) }
 .short-form { max-width: 28rem }
 .account { max-width: 100% }
 .account .wide-only { overflow: hidden; text-overflow: ellipsis; white-space: nowrap }

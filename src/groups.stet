@@ -67,3 +67,17 @@ export query list(user: User, db: State) -> List<Group> {
 export query mine(user: User, db: State) -> Group? {
   shown(db, try planning.plan_with(db, access.viewer(db, user).id))
 }
+
+// The group that a request would make or join.
+pub data Outlook { shape: Shape, others: List<Text>, blocker: Text? }
+
+pub fn outlook(db: State, person_id: Str, desk_id: Str) -> Outlook? {
+  line = try planning.line_if_asked(db, person_id, desk_id)
+  Outlook {
+    shape: shape_of(line),
+    others: line
+      .filter(wish => wish.person_id != person_id)
+      .map(wish => db.name_of(wish.person_id)),
+    blocker: planning.blocker(db, line).map(id => db.name_of(id)),
+  }
+}

@@ -1,3 +1,4 @@
+import test_tabs { css }
 import server/scenarios
 import ./desks { DeskDetails, add_desks, seat_at }
 import ./main { play }
@@ -55,3 +56,76 @@ test "a swap takes a temporary desk, or else an empty one that isn't promised" w
 }
 
 fn first_stop(here: Office) -> Text? { (try here.ann.send(Server.groups.mine())).steps[0].to.name }
+
+// ## Through the page
+
+test "the board draws each chain, and says who a refusal has stranded" with scenarios, test_tabs {
+  play(() => {
+    here = open_office()
+    tab = here.cy.open_tab("/groups")
+    expect tab.has_text(css(".empty"), "There are no open requests.")
+    here.agree_on(["D2", "D3", "D4"])
+    ask_for(here.boss, "D1")
+    ask_for(here.admin, "D5")
+    refuse_for(here.boss, here.bo)
+    tab.reload()
+    expect tab.texts(css(".stats dd")) == ["4", "2", "1", "2"]
+    expect tab.texts(css(".group h2")) == ["Single move", "Chain of 2", "Single move"]
+    expect tab.texts(css(".group .badge")) == ["Ready to release", "Stranded", "Needs sign-offs"]
+    expect tab.count(css(".group button")) == 0
+
+    tab.click(css("[role=tab]", text: "Stranded"))
+    expect tab.texts(css(".stop-label")) == ["No desk", "D1", "D2"]
+    expect tab.texts(css(".stop .name")) == ["Max", "Ann", "Bo"]
+    expect tab.texts(css(".sign-off")) == ["Needs a manager", "Approved by Max", "Refused by Max"]
+    expect tab.is_visible("Bo's move was turned down, so D2 stays taken. That strands Ann and Max.")
+    tab.click("Waiting")
+    expect tab.texts(css(".explanation")) == ["Still to be signed off: Admin."]
+    tab.click("All")
+    tab.type("Find a person or a desk", "d4")
+    expect tab.texts(css(".stop .name")) == ["Cy", "Empty"]
+  })
+}
+
+test "a person sees their circle, and the way back through its temporary desk"
+    with scenarios, test_tabs {
+  play(() => {
+    here = open_office()
+    here.agree_on(["D2", "D3"])
+    tab = here.cy.open_tab("/floor")
+    tab.click(css(".desk-label", text: "D1"))
+    expect tab.is_visible("This would make a circle of 3 with Ann and Bo.")
+    tab.click("Ask for D1")
+    expect tab.texts(css(".stop-label")) == ["D2", "D3", "D1"]
+    expect tab.texts(css(".stop .name")) == ["Bo", "Cy", "Ann"]
+    expect tab.texts(css(".way-back")) == ["Ann goes to D2 by way of D4"]
+    expect tab.is_visible("Still to be signed off: Cy.")
+  })
+}
+
+test "a manager is told who depends on a request" with scenarios, test_tabs {
+  play(() => {
+    here = open_office()
+    here.agree_on(["D2", "D3", "D4"])
+    tab = here.boss.open_tab("/sign-offs")
+    expect tab.texts(css(".impact"))
+      == ["Refusing would strand Ann.", "Refusing would strand Bo and Ann."]
+    tab.click("Refuse Bo")
+    tab.click("Refuse the move")
+    expect tab.texts(css(".impact")) == ["This strands Ann."]
+  })
+}
+
+test "a planner cancels a late request, and the chain is ready again" with scenarios, test_tabs {
+  play(() => {
+    here = open_office()
+    here.agree_on(["D4"])
+    ask_for(here.bo, "D1")
+    tab = here.admin.open_tab("/groups")
+    tab.click("Cancel a request")
+    tab.click("Cancel Bo's request")
+    tab.click("Cancel the request")
+    expect tab.texts(css(".group .badge")) == ["Ready to release"]
+    expect here.bo.open_tab("/").is_visible("Canceled by Admin")
+  })
+}

@@ -6,6 +6,7 @@ import server/private_rows { Private }
 import ../share/words { Note }
 import ./access
 import ./floor { Named, named_desk, named_person }
+import ./groups { Outlook }
 import ./state { Notes, Request, State }
 
 pub type Stage = pending | approved | refused | canceled
@@ -106,11 +107,15 @@ pub fn forget(edit db: State, person_id: Str) {
 }
 
 // What the caller should know before they ask for a desk.
-pub data Prospect { obstacle: Text?, replacing: ShownRequest? }
+pub data Prospect { obstacle: Text?, outlook: Outlook?, replacing: ShownRequest? }
 
 export query prospect(user: User, db: State, desk_id: Text) -> Prospect {
   viewer = access.viewer(db, user)
-  Prospect { obstacle: obstacle(db, viewer.id, desk_id), replacing: shown_for(db, viewer.id) }
+  Prospect {
+    obstacle: obstacle(db, viewer.id, desk_id),
+    outlook: groups.outlook(db, viewer.id, desk_id),
+    replacing: shown_for(db, viewer.id),
+  }
 }
 
 // Returns why this desk can't be promised to this person, or none if it can.

@@ -5,14 +5,22 @@ import server/backend { Staff, Tx, User }
 import server/private_rows { Private }
 import ../share/words { Note }
 import ./access { Viewer }
+import ./planning
 import ./requests { RequestWithNotes, ShownRequest }
 import ./state { Decision, Notes, Request, State }
 
+// `dependents` are the names of those who can't move unless this person does.
+pub data ManagedRequest { asked: RequestWithNotes, dependents: List<Text> }
+
 // Lists the requests of the people whom the caller manages, oldest first.
-export query list(user: User, db: State) -> List<RequestWithNotes> {
+export query list(user: User, db: State) -> List<ManagedRequest> {
   viewer = access.viewer(db, user)
-  asked = db.reports_of(viewer.id).filter_map(id => requests.with_notes(db, viewer, id))
-  asked.sorted_by(it => it.request.asked_at)
+  managed = db.reports_of(viewer.id).filter_map(id => ManagedRequest {
+    asked: try requests.with_notes(db, viewer, id),
+    dependents: planning.depending_on(db, id).map(other_id => db.name_of(other_id)),
+  })
+
+  managed.sorted_by(it => it.asked.request.asked_at)
 }
 
 export mutation approve(user: User, edit db: State, edit tx: Tx, seen: Seen<ShownRequest>) {

@@ -6,6 +6,7 @@ import ./layout { Lobby }
 import ./account_screen
 import ./desk_screen
 import ./floor_screen
+import ./groups_screen
 import ./home_screen
 import ./people_screen
 import ./reset_screens

@@ -1,4 +1,3 @@
-.search { width: min(18rem, 100%) }
 .legend { --gap: .35rem 1rem; padding: 0; list-style: none; font-size: .85rem; color: var(--muted-foreground) }
 .legend li { display: flex; align-items: center; gap: .35rem; margin: 0 }
 .swatch { width: .9rem; height: .9rem; border-radius: .25rem }

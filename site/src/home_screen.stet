@@ -1,12 +1,15 @@
 // The first screen, which is about a person's own move.
 import calls
 import widgets/dialog
+import ../../src/groups
 import ../../src/requests { RequestWithNotes }
+import ./group_card { GroupCard }
 import ./layout { Shell }
 import ./request_parts { Notes, Route, SignOff }
 
 view HomeScreen() at "/" in Shell {
   live place = await Server.requests.mine()
+  live my_group = await Server.groups.mine()
 
   <title>"My move"</title>
   <header>
@@ -27,6 +30,7 @@ view HomeScreen() at "/" in Shell {
     </hgroup>
   </header>
   if @place.asked is some(asked) { <MyRequest asked={asked}/> } else { <HowItWorks/> }
+  if @my_group is some(group) { <GroupCard group={group}/> }
 }
 
 view HowItWorks() {

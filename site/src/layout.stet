@@ -45,6 +45,7 @@ pub view Shell(children: view()) in Layout {
             }
           </NavLink>
         }
+        <NavLink section="groups"><Icon name={icons.waypoints}/>"Groups"</NavLink>
         if @me.is_planner {
           <NavLink section="people"><Icon name={icons.users}/>"People"</NavLink>
         }

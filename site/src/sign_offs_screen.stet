@@ -1,6 +1,7 @@
 // A manager's list of requests to approve or refuse.
 import avatar { Avatar }
 import calls
+import locale
 import widgets/relative_time { RelativeTime }
 import ../../src/requests { RequestWithNotes }
 import ../../src/sign_offs
@@ -9,8 +10,8 @@ import ./request_parts { AnswerDialog, Notes, Route, SignOff }
 
 view SignOffsScreen() at "/sign-offs" in Shell {
   live everything = await Server.sign_offs.list()
-  live waiting = @everything.filter(asked => asked.request.stage is :pending)
-  live decided = @everything.filter(asked => asked.request.stage is not :pending)
+  live waiting = @everything.filter(it => it.asked.request.stage is :pending)
+  live decided = @everything.filter(it => it.asked.request.stage is not :pending)
 
   <title>"Sign-offs"</title>
   <header>
@@ -23,17 +24,21 @@ view SignOffsScreen() at "/sign-offs" in Shell {
   </header>
   <div class="stack waiting">
     if @waiting.is_empty() { <p class="empty">"Nobody is waiting for you."</p> }
-    for asked in @waiting key asked.request.person.id { <RequestCard asked={asked}/> }
+    for managed in @waiting key managed.asked.request.person.id {
+      <RequestCard asked={managed.asked} dependents={managed.dependents}/>
+    }
   </div>
   if not @decided.is_empty() {
     <section class="decided">
       <h2>"Decided"</h2>
-      for asked in @decided key asked.request.person.id { <RequestCard asked={asked}/> }
+      for managed in @decided key managed.asked.request.person.id {
+        <RequestCard asked={managed.asked} dependents={managed.dependents}/>
+      }
     </section>
   }
 }
 
-view RequestCard(asked: RequestWithNotes) {
+view RequestCard(asked: RequestWithNotes, dependents: [Text]) {
   live request = asked.request
   live name = @request.person.name
   live decision = calls.deciding_on(@request)
@@ -68,6 +73,13 @@ view RequestCard(asked: RequestWithNotes) {
       </div>
     </div>
     <Notes asked={asked}/>
+    if not dependents.is_empty() {
+      if @request.stage is :pending | :approved {
+        <p class="muted impact">"Refusing would strand {locale.list(dependents)}."</p>
+      } else if @request.stage is :refused | :canceled {
+        <p class="danger impact">"This strands {locale.list(dependents)}."</p>
+      }
+    }
     if @is_refusing {
       <AnswerDialog
         question="Refuse {@name}'s move to {@request.to.name}?"
