@@ -4,7 +4,7 @@ import calls
 import server/backend { User }
 import server/private_rows
 import ./roles { Role }
-import ./state { Desk, Notes, Person, State }
+import ./state { Desk, Move, Notes, Person, State }
 
 // The person who is calling. Only this module can make one, so an export can't ask as someone else.
 pub check Viewer { pub readonly id: Text, pub readonly role: Role }
@@ -49,4 +49,9 @@ pub fn person(db: State, id: Str) -> Person {
 
 pub fn desk(db: State, id: Str) -> Desk {
   db.desks.get(id) else fail calls.not_found("That desk has been removed.")
+}
+
+pub fn move(db: State, number: Int) -> Move {
+  db.moves.get(number)
+    else fail calls.not_found("There's no such move. It may have been called off.")
 }

@@ -19,6 +19,8 @@ test "each route keeps users apart" with scenarios {
     :shared("/_calls/reset/*"),
     :shared("/_calls/floor/plan"),
     :shared("/_calls/groups/*"),
+    :shared("/_calls/moves/list"),
+    :shared("/_calls/moves/one"),
     :shared("/_calls/requests/prospect"),
     :shared_input("/_calls/requests/ask", "desk_id"),
   ])
@@ -93,6 +95,7 @@ fn set_up_users(name: Str) -> Customer {
     staff: [copy admin, copy planner],
     staff_only: [
       "/_calls/logins/*", "/_calls/people/*", "/_calls/desks/*", "/_calls/sign_offs/cancel",
+      "/_calls/moves/release", "/_calls/moves/call_off",
     ],
     refused: [(signed_out, "/_calls/account/me"), (planner, only_for_admins)],
     leavers: [(leaver, admin.new_call(Server.logins.set_disabled(leaver_id, true)))],

@@ -5,6 +5,7 @@ import server/backend { Staff, Tx }
 import ../share/words { Area, Label }
 import ./access
 import ./floor { ShownDesk }
+import ./moves
 import ./state { Desk, State }
 
 pub type DeskCount = Int where 1 <= it <= 100, "Add from 1 to 100 desks at a time."
@@ -56,6 +57,7 @@ export mutation seat(_: Staff, edit db: State, desk_id: Text, person_id: Text) {
 
 pub fn seat_person(edit db: State, desk_id: Str, person_id: Str) {
   _ = access.person(db, person_id)
+  moves.check_not_moving(db, person_id)
   desk = access.desk(db, desk_id)
   if desk.is_temporary {
     fail calls.invalid("{desk.label} is a temporary desk, so it stays empty.")
@@ -74,6 +76,7 @@ export mutation clear(_: Staff, edit db: State, seen: Seen<ShownDesk>) {
 
 pub fn vacate(edit db: State, id: Str) {
   desk = access.desk(db, id)
+  if desk.occupant_id is some(person_id) { moves.check_not_moving(db, person_id) }
   db.desks.put(id, Desk { ..desk, occupant_id: none })
 }
 
@@ -92,6 +95,8 @@ fn check_unused(db: State, id: Str) {
   if db.promised_to(id) is some(person_id) {
     fail calls.invalid("{desk.label} is already promised to {db.name_of(person_id)}.")
   }
+
+  if moves.hold_on_desk(db, id) is some(why) { fail calls.invalid(why) }
 }
 
 // Returns the details as they should be saved for the desk with this id.

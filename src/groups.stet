@@ -2,7 +2,7 @@
 import server/backend { User }
 import ./access
 import ./floor { Named, named_desk, named_person }
-import ./linking { is_circle, Wish }
+import ./linking { is_circle }
 import ./planning { Plan }
 import ./requests { ShownRequest }
 import ./standing { Standing }
@@ -11,13 +11,11 @@ import ./steps { Step }
 
 pub type Shape = single | chain | swap | circle
 
-pub fn shape_of(line: [Wish]) -> Shape {
-  match (is_circle(line), line.size) {
-    (false, 1) => :single
-    (false, _) => :chain
-    (true, 2) => :swap
-    (true, _) => :circle
-  }
+pub table shape_of(is_closed: Bool, size: Int) -> Shape {
+  false | 1 => :single
+  false | _ => :chain
+  true  | 2 => :swap
+  true  | _ => :circle
 }
 
 pub data ShownStep { person: Named, from: Named?, to: Named }
@@ -46,7 +44,7 @@ pub data Group {
 fn shown(db: State, plan: Plan) -> Group {
   Group {
     id: plan.line[0].person_id,
-    shape: shape_of(plan.line),
+    shape: shape_of(is_circle(plan.line), plan.line.size),
     standing: plan.standing,
     members: members_of(db, plan),
     blocker: planning.blocker(db, plan.line)
@@ -74,7 +72,7 @@ pub data Outlook { shape: Shape, others: List<Text>, blocker: Text? }
 pub fn outlook(db: State, person_id: Str, desk_id: Str) -> Outlook? {
   line = try planning.line_if_asked(db, person_id, desk_id)
   Outlook {
-    shape: shape_of(line),
+    shape: shape_of(is_circle(line), line.size),
     others: line
       .filter(wish => wish.person_id != person_id)
       .map(wish => db.name_of(wish.person_id)),

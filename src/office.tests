@@ -1,5 +1,6 @@
 // A small office for scenes to play in, and the things that its people do.
-import calls { Seen }
+import calls { ExportCall, Seen }
+import time
 import server/scenarios { TestClient }
 import ./account { signed_in }
 import ./desks { add_desks, find_desk, seat_at }
@@ -8,6 +9,7 @@ import ./people { add_person }
 import ./requests { ShownRequest }
 import ./sign_offs
 import ./groups
+import ./moves
 
 // Ann, Bo and Cy sit at D1, D2 and D3, and Max manages all three. D4 and D5 are empty.
 pub data Office {
@@ -68,4 +70,14 @@ pub fn Office.agree_on(self, labels: [Str]) {
     ask_for(people[i], label)
     approve_for(@boss, people[i])
   }
+}
+
+pub fn march(day: Int) -> time.Date {
+  time.Date.of(2027, 3, day) else panic("March has no such day")
+}
+
+// Returns the call that releases this person's group, as it stands now.
+pub fn releasing(person: TestClient, day: time.Date = march(5)) -> ExportCall<Int> {
+  group = person.send(Server.groups.mine()) else panic("they aren't in a group")
+  Server.moves.release(Seen.of(group.members), day)
 }

@@ -6,8 +6,9 @@ import server/members
 import ../share/words { Name, Team }
 import ./access
 import ./desks
+import ./moves
 import ./requests
-import ./state { database, Person, Request, State }
+import ./state { database, Person, State }
 
 pub data PersonDetails { name: Name, team: Team = "", manager_id: Text? = none }
 pub data ListedPerson { key id: Text, details: PersonDetails, manager: Text? }
@@ -42,16 +43,8 @@ export mutation update(
   details = checked(db, id, change.over(listed(db, id, person).details))
   PersonDetails { name, team, manager_id } = details
   db.people.put(id, Person { ..person, name, team, manager_id })
-  if manager_id != person.manager_id { reopen_approval(edit db, id) }
+  requests.reopen_if_outdated(edit db, id)
   details
-}
-
-// The old manager's approval doesn't speak for the new one.
-fn reopen_approval(edit db: State, person_id: Str) {
-  request = db.requests.get(person_id) else return
-  if request.status is :approved(_) {
-    db.requests.put(person_id, Request { ..request, status: :pending })
-  }
 }
 
 // Takes someone who has left off the list, and deletes their account.
@@ -59,6 +52,7 @@ export mutation remove(staff: Staff, edit db: State, edit tx: Tx, seen: Seen<Lis
   id = seen.value.id
   person = access.person(db, id)
   seen.check_unchanged(listed(db, id, person))
+  moves.check_not_moving(db, id)
   if person.account_id == staff.id { fail calls.forbidden("You can't remove yourself.") }
   if db.people.count_by(it => it.manager, id) > 0 {
     fail calls.invalid("Give the people whom {person.name} manages another manager first.")

@@ -43,7 +43,9 @@ pub fn depending_on(db: State, person_id: Str) -> List<Text> {
 }
 
 fn wishes(db: State) -> List<Wish> {
-  open = db.requests.all().to_list().filter(((_, request)) => request.is_open())
+  open = db.requests.all()
+    .to_list()
+    .filter(((id, request)) => request.is_open() and db.move_of(id) is none)
   open.sorted_by(((_, request)) => request.asked_at).map(((person_id, request)) => Wish {
     person_id,
     from: db.desk_of(person_id),
@@ -81,6 +83,10 @@ fn blocked_by(db: State, person_id: Str) -> Opening {
 fn spare_desks(db: State) -> List<(Text, Desk)> {
   spare = db.desks.all()
     .to_list()
-    .filter(((id, desk)) => desk.occupant_id is none and db.promised_to(id) is none)
+    .filter(
+      ((id, desk)) => desk.occupant_id is none
+        and db.promised_to(id) is none
+        and db.move_using(id) is none
+    )
   spare.sorted_by(((_, desk)) => text_order.sort_key(desk.label))
 }

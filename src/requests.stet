@@ -7,9 +7,10 @@ import ../share/words { Note }
 import ./access
 import ./floor { Named, named_desk, named_person }
 import ./groups { Outlook }
+import ./moves
 import ./state { Notes, Request, State }
 
-pub type Stage = pending | approved | refused | canceled
+pub type Stage = pending | approved | refused | canceled | released
 
 // What everyone may know about a request.
 pub data ShownRequest {
@@ -32,6 +33,7 @@ pub fn shown(db: State, person_id: Str, request: Request) -> ShownRequest {
     asked_at: request.asked_at,
     stage: match request.status {
       :pending => :pending
+      :approved(_) if db.move_of(person_id) is not none => :released
       :approved(_) => :approved
       :refused(_) => :refused
       :canceled(_) => :canceled
@@ -50,6 +52,7 @@ pub fn unchanged(db: State, seen: Seen<ShownRequest>) -> Request {
   person_id = seen.value.person.id
   request = db.requests.get(person_id)
     else fail calls.not_found("That request has been withdrawn or carried out.")
+  moves.check_not_moving(db, person_id)
   seen.check_unchanged(shown(db, person_id, request))
   request
 }
@@ -106,6 +109,16 @@ pub fn forget(edit db: State, person_id: Str) {
   db.notes.remove(person_id)
 }
 
+// An old manager's approval doesn't speak for a new one, unless the move has been released.
+pub fn reopen_if_outdated(edit db: State, person_id: Str) {
+  request = db.requests.get(person_id) else return
+  if request.status is :approved(_)
+      and not db.is_signed_off(person_id)
+      and db.move_of(person_id) is none {
+    db.requests.put(person_id, Request { ..request, status: :pending })
+  }
+}
+
 // What the caller should know before they ask for a desk.
 pub data Prospect { obstacle: Text?, outlook: Outlook?, replacing: ShownRequest? }
 
@@ -120,6 +133,7 @@ export query prospect(user: User, db: State, desk_id: Text) -> Prospect {
 
 // Returns why this desk can't be promised to this person, or none if it can.
 pub fn obstacle(db: State, person_id: Str, desk_id: Str) -> Text? {
+  if moves.hold_on_person(db, person_id) is some(why) { return why }
   desk = db.desks.get(desk_id) else return "That desk has been removed."
   if desk.occupant_id == person_id {
     return "{db.name_of(person_id)} already sits at {desk.label}."
@@ -133,5 +147,5 @@ pub fn obstacle(db: State, person_id: Str, desk_id: Str) -> Text? {
     return "{desk.label} is already promised to {db.name_of(other_id)}."
   }
 
-  none
+  moves.hold_on_desk(db, desk_id)
 }

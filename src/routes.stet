@@ -7,6 +7,7 @@ import ./desks
 import ./floor
 import ./groups
 import ./logins
+import ./moves
 import ./people
 import ./requests
 import ./reset
@@ -27,6 +28,7 @@ pub fn add(edit router: backend.Router) {
   floor.add_routes(edit router)
   groups.add_routes(edit router)
   logins.add_routes(edit router)
+  moves.add_routes(edit router)
   people.add_routes(edit router)
   requests.add_routes(edit router)
   reset.add_routes(edit router)

@@ -1,6 +1,7 @@
-// The tests behind the rules that state.stet lists. Each compares the data before a change with the
-// data after it, and looks only at the rows that changed.
+// The tests behind the rules that state.stet lists. Most compare the data before a change with the
+// data after it, and look only at the rows that changed.
 import ./state { State }
+import ./steps
 
 // ## People and desks
 
@@ -59,4 +60,52 @@ pub fn managers_decide(before: State, after: State, account_id: Str) -> Bool {
 
 fn has_account(db: State, person_id: Str, account_id: Str) -> Bool {
   db.people.get(person_id)?.account_id == account_id
+}
+
+// ## Moves
+
+pub fn planners_release(before: State, after: State, is_planner: Bool) -> Bool {
+  is_planner
+    or after.moves.all_changes(before.moves, (_, was, now) => was is not none and now is not none)
+}
+
+pub fn releases_are_signed_off(before: State, after: State) -> Bool {
+  after.moves.all_changes(before.moves, (_, was, now) => {
+    (none, some(move)) = (was, now) else return true
+    move.steps.all(step => before.is_signed_off(step.person_id))
+  })
+}
+
+// Whoever wants a desk that a new move frees is in that move. Nobody at its front can be left out
+// either, since its first step would then meet an occupied desk.
+pub fn releases_are_whole(before: State, after: State) -> Bool {
+  after.moves.all_changes(before.moves, (number, was, now) => {
+    (none, some(move)) = (was, now) else return true
+    behind = move.steps.filter_map(step => after.promised_to(try step.from))
+    behind.all(person_id => after.move_of(person_id) == number)
+  })
+}
+
+// A change to any table could spoil a move, so the last two look at every one that's unfinished.
+
+pub fn remaining_steps_can_be_done(db: State) -> Bool {
+  db.unfinished_moves().all(move => {
+    remaining = move.steps[move.done..]
+    occupied = move.desks().filter_map(id => (id, try db.desks.get(id)?.occupant_id))
+    steps.can_be_done(remaining, Map.of(occupied, seat => seat))
+      and remaining.all(step => db.desks.has(step.to))
+      and remaining.all(step => step.from is not none or db.desk_of(step.person_id) is none)
+  })
+}
+
+// Each step goes to the desk that its person's manager approved. The exception is the first step of
+// a circle, which goes to a desk that's promised to nobody, and that its last step leaves again.
+pub fn steps_keep_promises(db: State) -> Bool {
+  db.unfinished_moves().all(move => move.steps.all(step => {
+    request = db.requests.get(step.person_id) else return false
+    is_stopover =
+      move.steps.last() is some(last) and last.from == step.to and last.person_id == step.person_id
+    request.status is :approved(_)
+      and (request.desk_id == step.to or (is_stopover and db.promised_to(step.to) is none))
+  }))
 }

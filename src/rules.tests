@@ -1,8 +1,10 @@
 // These tests break each rule on purpose. The mutations never do, so nothing else would notice if a
 // rule were weakened or removed.
+import time
 import server/saved_state
+import ./steps { Step }
 import ./roles { Role }
-import ./state { Decision, Desk, Person, Request, Status }
+import ./state { Decision, Desk, Move, Person, Request, Status }
 
 // Max manages Ann. Each person's account has the same id as they do.
 fn office() -> State {
@@ -83,4 +85,60 @@ test "only a person's manager approves or refuses" {
     == rule
   expect broken_by("ann", with_request(status), db => put_request(edit db, "ann", "2", status))
     == rule
+}
+
+// ## Moves
+
+const anns_step = Step { person_id: "ann", from: "1", to: "3" }
+
+fn put_move(edit db: State, take ordered: List<Step>) {
+  db.moves.put(1, Move { steps: ordered, day: time.date(Moment.epoch()), released_by: "pat" })
+}
+
+fn seat(edit db: State, desk_id: Str, person_id: Text?) {
+  _ = db.desks.update(desk_id, desk => { desk.occupant_id = person_id })
+}
+
+// Ann's move to desk 3 has been released.
+fn with_move() -> State {
+  var db = with_request(:approved(by("max")))
+  put_move(edit db, [anns_step])
+  db
+}
+
+test "only a planner releases a move or calls it off" {
+  (before, rule) =
+    (with_request(:approved(by("max"))), "only a planner releases a move or calls it off")
+  expect broken_by("pat", before, db => put_move(edit db, [anns_step])) is none
+  expect broken_by("max", before, db => put_move(edit db, [anns_step])) == rule
+  expect broken_by("ann", with_move(), db => db.moves.remove(1)) == rule
+}
+
+test "nobody is released without their own manager's approval" {
+  before = with_request(each(Status.pending, Status.refused(by("max")), Status.approved(by("pat"))))
+  expect broken_by("pat", before, db => put_move(edit db, [anns_step]))
+    == "nobody is released without their manager's approval"
+}
+
+test "a group is released whole" {
+  var before = with_request(:approved(by("max")))
+  put_request(edit before, "max", "1")
+  expect broken_by("pat", before, db => put_move(edit db, [anns_step]))
+    == "a group is released whole"
+}
+
+test "every step that's left can be done" {
+  rule = "every step that's left can be done"
+  expect broken_by("pat", with_move(), db => seat(edit db, "3", "bo")) == rule
+  expect broken_by("pat", with_move(), db => seat(edit db, "1", none)) == rule
+  expect broken_by("pat", with_move(), db => db.desks.remove("3")) == rule
+}
+
+test "steps lead to the desks that were approved" {
+  rule = "steps lead to the desks that were approved"
+  expect broken_by("ann", with_move(), db => db.requests.remove("ann")) == rule
+
+  var before = with_request(:approved(by("max")))
+  seat(edit before, "2", none)
+  expect broken_by("pat", before, db => put_move(edit db, [Step { ..anns_step, to: "2" }])) == rule
 }

@@ -1,4 +1,5 @@
 // What the server saves, and the rules that every change to it has to follow.
+import time
 import unicode
 import server/members
 import server/private_rows { Private }
@@ -7,6 +8,7 @@ import server/store
 import ../share/words { Area, Label, Name, Team }
 import ./roles { Role }
 import ./rules
+import ./steps { follows_the_gap, Step }
 
 // Someone who works in the office. They can be listed and seated before they have an account.
 pub data Person { name: Name, team: Team = "", manager_id: Text? = none, account_id: Text? = none }
@@ -68,6 +70,34 @@ pub RequestIndexes is store.Indexes<Text, Request> {
 // Why someone asked, and why they were turned down. Either may be personal.
 pub data Notes { reason: Text = "", answer: Text = "" }
 
+// A group that has been released. Its first `done` steps have been carried out.
+pub data Move { steps: List<Step>, done: Size = 0, day: time.Date, released_by: Text }
+  where done <= steps.size and follows_the_gap(steps)
+
+pub fn Move.is_finished(self) -> Bool { @done == @steps.size }
+
+pub fn Move.people(self) -> List<Text> { Set.of(@steps.map(step => step.person_id)).into_list() }
+
+pub fn Move.desks(self) -> List<Text> {
+  Set.of(@steps.map(step => step.to) + @steps.filter_map(step => step.from)).into_list()
+}
+
+// These have only the unfinished moves, so a move lets its people and desks go when it ends.
+pub data MoveIndexes {
+  day: store.Index<time.Date>,
+  person: store.Index<Text>,
+  desk: store.Index<Text>,
+}
+
+pub MoveIndexes is store.Indexes<Int, Move> {
+  fn add_keys(edit self, _number: Int, move: Move) {
+    if move.is_finished() { return }
+    @day.add(move.day)
+    for id in move.people() { @person.add_unique(id) }
+    for id in move.desks() { @desk.add_unique(id) }
+  }
+}
+
 pub type State {
   pub people: store.Table<Text, Person, store.InMemory, PersonIndexes> = store.Table(),
   pub desks: store.Table<Text, Desk, store.InMemory, DeskIndexes> = store.Table(),
@@ -75,6 +105,10 @@ pub type State {
   // The key of these two is the person's id.
   pub requests: store.Table<Text, Request, store.InMemory, RequestIndexes> = store.Table(),
   pub notes: store.Table<Text, Private<Notes>> = store.Table(),
+
+  // A move's key is its number, which isn't used again even if the move is called off.
+  pub moves: store.Table<Int, Move, store.InMemory, MoveIndexes> = store.Table(),
+  pub moves_released: Int = 0,
 }
 
 pub State is store.Tables
@@ -117,6 +151,18 @@ pub State is saved_state.Stored {
       rules.managers_decide(before, after, tx.user_id),
     )
     proved require kept_deciding
+
+    kept_releasing = tx.keeps_rule(
+      "only a planner releases a move or calls it off",
+      rules.planners_release(before, after, is_planner),
+    )
+    proved require kept_releasing
+
+    tx.guard_rule(
+      "nobody is released without their manager's approval",
+      rules.releases_are_signed_off(before, after),
+    )
+    tx.guard_rule("a group is released whole", rules.releases_are_whole(before, after))
   }
 
   // These do the same, and a new release also tests them on the rows that it finds.
@@ -132,6 +178,15 @@ pub State is saved_state.Stored {
       rules.desks_are_promised_once(before, after),
     )
     proved require kept_promises
+
+    checks.guard_rule(
+      "every step that's left can be done",
+      rules.remaining_steps_can_be_done(after),
+    )
+    checks.guard_rule(
+      "steps lead to the desks that were approved",
+      rules.steps_keep_promises(after),
+    )
   }
 }
 
@@ -169,3 +224,17 @@ pub fn State.open_request(self, person_id: Str) -> Request? {
   request = try @requests.get(person_id)
   if request.is_open() { request } else { none }
 }
+
+// Whether this person's request has been approved by whoever is their manager now.
+pub fn State.is_signed_off(self, person_id: Str) -> Bool {
+  @requests.get(person_id)?.status is some(:approved(decision))
+    and @manager_of(person_id) == decision.by
+}
+
+pub fn State.unfinished_moves(self) -> List<Move> { @moves.all_by(it => it.day).values() }
+
+pub fn State.move_of(self, person_id: Str) -> Int? {
+  (try @moves.find(it => it.person, person_id)).0
+}
+
+pub fn State.move_using(self, desk_id: Str) -> Int? { (try @moves.find(it => it.desk, desk_id)).0 }

@@ -18,7 +18,9 @@ pub view SignOff(request: ShownRequest) {
   match (request.stage, request.decider) {
     (_, none) => <span class="status sign-off warning">"Needs a manager"</span>
     (:pending, some(name)) => <span class="status sign-off warning">"Waiting for {name}"</span>
-    (:approved, some(name)) => <span class="status sign-off success">"Approved by {name}"</span>
+    (:approved | :released, some(name)) => <span class="status sign-off success">
+      "Approved by {name}"
+    </span>
     (:refused, some(name)) => <span class="status sign-off danger">"Refused by {name}"</span>
     (:canceled, some(name)) => <span class="status sign-off danger">"Canceled by {name}"</span>
   }

@@ -1,0 +1,114 @@
+// Releasing a group, which saves its steps as a numbered move.
+import calls { Seen }
+import time
+import server/backend { Staff, Tx, User }
+import ./access
+import ./groups { Shape, ShownStep }
+import ./planning
+import ./requests { ShownRequest }
+import ./standing { Standing }
+import ./state { Move, State }
+
+pub data ShownMove {
+  key number: Int,
+  shape: Shape,
+  people: List<Text>,
+  day: time.Date,
+  released_by: Text,
+  steps: List<ShownStep>,
+  done: Int,
+}
+
+fn shown(db: State, number: Int, move: Move) -> ShownMove {
+  people = move.people()
+  ShownMove {
+    number,
+    shape: groups.shape_of(is_closed: move.steps.size > people.size, size: people.size),
+    people: people.map(id => db.name_of(id)),
+    day: move.day,
+    released_by: db.name_of(move.released_by),
+    steps: move.steps.map(step => groups.shown_step(db, step)),
+    done: move.done,
+  }
+}
+
+// Lists the newest first.
+export query list(user: User, db: State) -> List<ShownMove> {
+  _ = access.viewer(db, user)
+  db.moves.all().reversed().map(row => shown(db, row.key(), row.value()))
+}
+
+export query one(user: User, db: State, number: Int) -> ShownMove {
+  _ = access.viewer(db, user)
+  shown(db, number, access.move(db, number))
+}
+
+// Returns the unfinished move that the caller is in.
+export query mine(user: User, db: State) -> ShownMove? {
+  number = try db.move_of(access.viewer(db, user).id)
+  shown(db, number, access.move(db, number))
+}
+
+// The group is worked out afresh, and `seen` is only compared with it, so a caller can't release
+// part of one. Returns the move's number.
+export mutation release(
+  staff: Staff,
+  edit db: State,
+  edit tx: Tx,
+  seen: Seen<List<ShownRequest>>,
+  day: time.Date,
+) -> Int {
+  viewer = access.viewer(db, User.of_staff(staff))
+  first = seen.value.first() else fail calls.invalid("Choose a group to release.")
+  check_not_moving(db, first.person.id)
+  plan = planning.plan_with(db, first.person.id)
+    else fail calls.invalid("That group has changed, since {first.person.name} is no longer in it.")
+  seen.check_unchanged(groups.members_of(db, plan))
+  if why_not(plan.standing) is some(reason) { fail calls.invalid(reason) }
+  if has_passed(day, tx.now) {
+    fail calls.invalid("That day has already passed.", field: "day")
+  }
+
+  db.moves_released += 1
+  number = db.moves_released
+  db.moves.insert(number, Move { steps: plan.steps, day, released_by: viewer.id })
+  number
+}
+
+table why_not(standing: Standing) -> Str? {
+  :ready                => none
+  :needs_sign_offs      => "Not everyone's manager has agreed yet."
+  :needs_temporary_desk => "There's no empty desk to use as a temporary one."
+  :stranded             => "A refusal has stranded this group."
+  :behind_move          => "The move ahead of this group hasn't finished."
+  :blocked              => "This group needs a desk that's still taken."
+}
+
+// The server doesn't know the office's time zone, and the last one is 12 hours behind UTC.
+fn has_passed(day: time.Date, now: Moment) -> Bool { day < time.date(now - 12h) }
+
+// Puts the whole group back on the board, with its sign-offs.
+export mutation call_off(_: Staff, edit db: State, number: Int) {
+  move = access.move(db, number)
+  if move.done > 0 {
+    fail calls.invalid("People have already moved, so this can't be called off.")
+  }
+
+  db.moves.remove(number)
+  for person_id in move.people() { requests.reopen_if_outdated(edit db, person_id) }
+}
+
+// ## What an unfinished move holds
+// These two return why a person or a desk has to be left alone, or none if no move holds them.
+
+pub fn hold_on_person(db: State, person_id: Str) -> Text? {
+  "{db.name_of(person_id)} is in move {try db.move_of(person_id)}, which has been released."
+}
+
+pub fn hold_on_desk(db: State, desk_id: Str) -> Text? {
+  "{db.label_of(desk_id)} is in use until move {try db.move_using(desk_id)} has finished."
+}
+
+pub fn check_not_moving(db: State, person_id: Str) {
+  if hold_on_person(db, person_id) is some(why) { fail calls.invalid(why) }
+}
