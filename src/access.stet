@@ -5,6 +5,7 @@ import server/backend { User }
 import server/private_rows
 import ./roles { Role }
 import ./state { Desk, Move, Notes, Person, State }
+import ./steps { Step }
 
 // The person who is calling. Only this module can make one, so an export can't ask as someone else.
 pub check Viewer { pub readonly id: Text, pub readonly role: Role }
@@ -25,6 +26,12 @@ pub fn Viewer.check_manages(self, db: State, person_id: Str) {
   if db.manager_of(person_id) != @id {
     fail calls.forbidden("Only {db.name_of(person_id)}'s manager can decide that.")
   }
+}
+
+pub fn Viewer.may_tick(self, step: Step) -> Bool { @is_planner() or step.person_id == @id }
+
+pub fn Viewer.check_may_tick(self, step: Step) {
+  if not @may_tick(step) { fail calls.forbidden("That isn't your step.") }
 }
 
 // This is the only way to read the notes on a request, as a claim in main.stet shows.

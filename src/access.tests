@@ -1,15 +1,19 @@
 import calls { Seen }
 import server/access_test { Customer }
-import server/scenarios { anonymous }
+import server/scenarios { TestClient, anonymous }
 import server/two_worlds
 import ./account { signed_in }
-import ./desks { add_desks, find_desk }
+import ./desks { add_desks, find_desk, seat_at }
 import ./logins { invited }
 import ./main { play }
-import ./office { approve_for, ask_for, Office, open_office, refuse_for, request_of }
+import ./office {
+  approve_for, ask_for, march, Office, open_office, refuse_for, releasing, request_of,
+}
 import ./people { add_person, change_manager }
 import ./requests
 import ./sign_offs
+import ./moves
+import ./progress
 
 // This fails if an employee can see or change what's another's, or use what's only for planners. It
 // finds each export by itself.
@@ -39,6 +43,9 @@ test "only planners can tell what someone's email address is" with scenarios {
       () => admin.post_call(Server.logins.invite(ann_id, "ann@example.com", :employee)),
       () => admin.post_call(Server.logins.invite(ann_id, "amy@example.com", :employee)),
     )
+
+    // The test can't make this call up by itself.
+    _ = bo.post_call(Server.moves.release(Seen.of([]), march(5)))
   })
 }
 
@@ -90,8 +97,9 @@ fn set_up_users(name: Str) -> Customer {
   ask_for(user, name, reason: "the reason of {name}")
   refuse_for(manager, user)
   approve_for(manager, user)
+  mover = set_up_mover(name, admin, manager)
   Customer {
-    people: [manager, user],
+    people: [manager, user, mover],
     staff: [copy admin, copy planner],
     staff_only: [
       "/_calls/logins/*", "/_calls/people/*", "/_calls/desks/*", "/_calls/sign_offs/cancel",
@@ -100,4 +108,22 @@ fn set_up_users(name: Str) -> Customer {
     refused: [(signed_out, "/_calls/account/me"), (planner, only_for_admins)],
     leavers: [(leaver, admin.new_call(Server.logins.set_disabled(leaver_id, true)))],
   }
+}
+
+// Returns someone who is first in a chain that has been released.
+fn set_up_mover(name: Str, admin: TestClient, manager: TestClient) -> TestClient {
+  ((mover, _), (follower, _)) = (invited("mover-{name}"), invited("follower-{name}"))
+  add_desks(admin, "{name}-1", 2)
+  seat_at(admin, "mover-{name}", "{name}-1")
+  ask_for(mover, "{name}-2")
+  ask_for(follower, "{name}-1")
+  change_manager(admin, "mover-{name}", "boss-{name}")
+  change_manager(admin, "follower-{name}", "boss-{name}")
+  approve_for(manager, mover)
+  approve_for(manager, follower)
+
+  number = admin.send(releasing(mover))
+  mover.send(Server.progress.tick(number, 0))
+  mover.send(Server.progress.untick(number, 0))
+  mover
 }

@@ -106,7 +106,11 @@ pub fn hold_on_person(db: State, person_id: Str) -> Text? {
 }
 
 pub fn hold_on_desk(db: State, desk_id: Str) -> Text? {
-  "{db.label_of(desk_id)} is in use until move {try db.move_using(desk_id)} has finished."
+  number = try db.move_using(desk_id)
+
+  // The desk that a chain's last person leaves can be asked for already.
+  if (try db.moves.get(number)).steps.all(step => step.to != desk_id) { return none }
+  "{db.label_of(desk_id)} is in use until move {number} has finished."
 }
 
 pub fn check_not_moving(db: State, person_id: Str) {

@@ -58,7 +58,7 @@ fn line_with(everyone: [Wish], person_id: Str) -> List<Wish>? {
 }
 
 fn plan(db: State, line: [Wish], spare: [(Text, Desk)]) -> Plan {
-  is_approved = line.all(wish => db.requests.get(wish.person_id)?.status is some(:approved(_)))
+  is_approved = line.all(wish => db.is_signed_off(wish.person_id))
   (opening, ordered) = way_through(db, line, spare)
   Plan { line, standing: Standing.of_group(opening, is_approved), steps: ordered }
 }

@@ -9,6 +9,7 @@ import ./groups
 import ./logins
 import ./moves
 import ./people
+import ./progress
 import ./requests
 import ./reset
 import ./sign_offs
@@ -30,6 +31,7 @@ pub fn add(edit router: backend.Router) {
   logins.add_routes(edit router)
   moves.add_routes(edit router)
   people.add_routes(edit router)
+  progress.add_routes(edit router)
   requests.add_routes(edit router)
   reset.add_routes(edit router)
   sign_offs.add_routes(edit router)

@@ -1,6 +1,6 @@
 // The tests behind the rules that state.stet lists. Most compare the data before a change with the
 // data after it, and look only at the rows that changed.
-import ./state { State }
+import ./state { Desk, State }
 import ./steps
 
 // ## People and desks
@@ -9,8 +9,28 @@ pub fn same_people(before: State, after: State) -> Bool {
   after.people.all_changes(before.people, (_, _, _) => false)
 }
 
+// This leaves out who sits at them.
 pub fn same_desks(before: State, after: State) -> Bool {
-  after.desks.all_changes(before.desks, (_, _, _) => false)
+  after.desks.all_changes(before.desks, (_, was, now) => {
+    was is some(desk) and now == Desk { ..desk, occupant_id: now?.occupant_id }
+  })
+}
+
+pub fn nobody_is_displaced(before: State, after: State) -> Bool {
+  after.desks.all_changes(before.desks, (_, was, now) => {
+    was?.occupant_id is none or now?.occupant_id is none or was?.occupant_id == now?.occupant_id
+  })
+}
+
+pub fn seating_follows_own_step(before: State, after: State, account_id: Str) -> Bool {
+  after.desks.all_changes(before.desks, (desk_id, _, _) => {
+    number = before.move_using(desk_id) else return false
+    (some(was), some(now)) = (before.moves.get(number), after.moves.get(number)) else return false
+    step = was.steps.get(min(was.done, now.done)) else return false
+    was.done != now.done
+      and (step.from == desk_id or step.to == desk_id)
+      and has_account(before, step.person_id, account_id)
+  })
 }
 
 pub fn nobody_manages_themselves(before: State, after: State) -> Bool {
@@ -30,7 +50,8 @@ pub fn desks_are_promised_once(before: State, after: State) -> Bool {
   )
 }
 
-// Someone else can only decide on a request, though a planner removes it along with its person.
+// Someone else can only decide on a request. But a planner removes one along with its person, and
+// whoever finishes a move removes those that it has granted.
 pub fn people_ask_for_themselves(
   before: State,
   after: State,
@@ -40,7 +61,7 @@ pub fn people_ask_for_themselves(
   after.requests.all_changes(before.requests, (person_id, was, now) => {
     has_account(before, person_id, account_id)
       or was?.desk_id == now?.desk_id
-      or (now is none and is_planner)
+      or (now is none and (is_planner or before.move_of(person_id) is not none))
   })
 }
 
@@ -83,6 +104,15 @@ pub fn releases_are_whole(before: State, after: State) -> Bool {
     (none, some(move)) = (was, now) else return true
     behind = move.steps.filter_map(step => after.promised_to(try step.from))
     behind.all(person_id => after.move_of(person_id) == number)
+  })
+}
+
+pub fn steps_are_fixed(before: State, after: State) -> Bool {
+  after.moves.all_changes(before.moves, (_, was, now) => match (was, now) {
+    (some(earlier), some(later)) =>
+      earlier.steps == later.steps and -1 <= later.done - earlier.done <= 1
+    (some(move), none) | (none, some(move)) => move.done == 0
+    (none, none) => true
   })
 }
 

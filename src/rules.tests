@@ -142,3 +142,42 @@ test "steps lead to the desks that were approved" {
   seat(edit before, "2", none)
   expect broken_by("pat", before, db => put_move(edit db, [Step { ..anns_step, to: "2" }])) == rule
 }
+
+fn tick_off(edit db: State) {
+  _ = db.moves.update(1, move => { move.done = 1 })
+}
+
+fn move_ann(edit db: State) {
+  seat(edit db, "1", none)
+  seat(edit db, "3", "ann")
+}
+
+test "nobody is put at an occupied desk" {
+  expect broken_by("pat", office(), db => seat(edit db, "2", "bo"))
+    == "nobody is put at an occupied desk"
+}
+
+test "people only change desks by their own step" {
+  expect broken_by("ann", with_move(), db => {
+    move_ann(edit db)
+    tick_off(edit db)
+  }) is none
+
+  rule = "people only change desks by their own step"
+  expect broken_by("max", with_move(), db => {
+    move_ann(edit db)
+    tick_off(edit db)
+  }) == rule
+
+  expect broken_by("ann", office(), db => move_ann(edit db)) == rule
+}
+
+test "released steps never change" {
+  rule = "released steps never change, and are done one at a time"
+  expect broken_by("pat", with_move(), db => put_move(edit db, [])) == rule
+
+  var finished = with_move()
+  move_ann(edit finished)
+  tick_off(edit finished)
+  expect broken_by("pat", finished, db => db.moves.remove(1)) == rule
+}

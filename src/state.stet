@@ -140,6 +140,15 @@ pub State is saved_state.Stored {
     )
     proved require kept_lists
 
+    kept_seats =
+      tx.keeps_rule("nobody is put at an occupied desk", rules.nobody_is_displaced(before, after))
+    proved require kept_seats
+
+    tx.guard_rule(
+      "people only change desks by their own step",
+      is_planner or rules.seating_follows_own_step(before, after, tx.user_id),
+    )
+
     kept_asking = tx.keeps_rule(
       "nobody asks or withdraws for someone else",
       rules.people_ask_for_themselves(before, after, tx.user_id, is_planner),
@@ -158,10 +167,18 @@ pub State is saved_state.Stored {
     )
     proved require kept_releasing
 
-    tx.guard_rule(
+    kept_steps = tx.keeps_rule(
+      "released steps never change, and are done one at a time",
+      rules.steps_are_fixed(before, after),
+    )
+    proved require kept_steps
+
+    kept_sign_offs = tx.keeps_rule(
       "nobody is released without their manager's approval",
       rules.releases_are_signed_off(before, after),
     )
+    proved require kept_sign_offs
+
     tx.guard_rule("a group is released whole", rules.releases_are_whole(before, after))
   }
 

@@ -1,0 +1,56 @@
+// Carrying a move out. Ticking a step off is what changes who sits where.
+import calls
+import server/backend { User }
+import ./access
+import ./requests
+import ./state { Desk, Move, State }
+import ./steps { Step }
+
+// `position` counts from 0. It says which step the caller meant, so that two people who tick the
+// same one don't tick the next as well.
+export mutation tick(user: User, edit db: State, number: Int, position: Int) {
+  move = access.move(db, number)
+  step = step_at(move, position)
+  access.viewer(db, user).check_may_tick(step)
+  if position < move.done { fail calls.invalid("That step has already been done.") }
+  if position > move.done {
+    fail calls.invalid("Step {move.done + 1} has to be done first.")
+  }
+
+  relocate(edit db, step.person_id, step.from, step.to)
+  advanced = Move { ..move, done: move.done + 1 }
+  db.moves.put(number, advanced)
+  if advanced.is_finished() {
+    for person_id in move.people() { requests.forget(edit db, person_id) }
+  }
+}
+
+// Takes back the latest tick, which may have been a mistake.
+export mutation untick(user: User, edit db: State, number: Int, position: Int) {
+  move = access.move(db, number)
+  step = step_at(move, position)
+  access.viewer(db, user).check_may_tick(step)
+  if move.is_finished() {
+    fail calls.invalid("This move has finished, so it can't be undone.")
+  }
+
+  if position != move.done - 1 { fail calls.invalid("Only the latest step can be undone.") }
+
+  relocate(edit db, step.person_id, step.to, step.from)
+  db.moves.put(number, Move { ..move, done: move.done - 1 })
+}
+
+fn step_at(move: Move, position: Int) -> Step {
+  move.steps.get(position) else fail calls.not_found("This move has no such step.")
+}
+
+fn relocate(edit db: State, person_id: Text, from: Text?, to: Text?) {
+  if from is some(id) { replace_occupant(edit db, id, person_id, none) }
+  if to is some(id) { replace_occupant(edit db, id, none, person_id) }
+}
+
+fn replace_occupant(edit db: State, desk_id: Str, expected_id: Text?, occupant_id: Text?) {
+  desk = access.desk(db, desk_id)
+  if desk.occupant_id != expected_id { panic("a rule keeps every step that's left possible") }
+  db.desks.put(desk_id, Desk { ..desk, occupant_id })
+}
