@@ -2,7 +2,7 @@
 import calls { Seen }
 import time
 import server/backend { Staff, Tx, User }
-import ./access
+import ./access { Viewer }
 import ./groups { Shape, ShownStep }
 import ./planning
 import ./requests { ShownRequest }
@@ -17,9 +17,11 @@ pub data ShownMove {
   released_by: Text,
   steps: List<ShownStep>,
   done: Int,
+  may_tick: Bool,
+  may_untick: Bool,
 }
 
-fn shown(db: State, number: Int, move: Move) -> ShownMove {
+fn shown(db: State, viewer: Viewer, number: Int, move: Move) -> ShownMove {
   people = move.people()
   ShownMove {
     number,
@@ -29,24 +31,28 @@ fn shown(db: State, number: Int, move: Move) -> ShownMove {
     released_by: db.name_of(move.released_by),
     steps: move.steps.map(step => groups.shown_step(db, step)),
     done: move.done,
+    may_tick: move.steps.get(move.done) is some(next) and viewer.may_tick(next),
+    may_untick: not move.is_finished()
+      and move.steps[..move.done].last() is some(latest)
+      and viewer.may_tick(latest),
   }
 }
 
 // Lists the newest first.
 export query list(user: User, db: State) -> List<ShownMove> {
-  _ = access.viewer(db, user)
-  db.moves.all().reversed().map(row => shown(db, row.key(), row.value()))
+  viewer = access.viewer(db, user)
+  db.moves.all().reversed().map(row => shown(db, viewer, row.key(), row.value()))
 }
 
 export query one(user: User, db: State, number: Int) -> ShownMove {
-  _ = access.viewer(db, user)
-  shown(db, number, access.move(db, number))
+  shown(db, access.viewer(db, user), number, access.move(db, number))
 }
 
 // Returns the unfinished move that the caller is in.
 export query mine(user: User, db: State) -> ShownMove? {
-  number = try db.move_of(access.viewer(db, user).id)
-  shown(db, number, access.move(db, number))
+  viewer = access.viewer(db, user)
+  number = try db.move_of(viewer.id)
+  shown(db, viewer, number, access.move(db, number))
 }
 
 // The group is worked out afresh, and `seen` is only compared with it, so a caller can't release

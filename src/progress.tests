@@ -1,8 +1,9 @@
 import tasks
-import server/scenarios { TestClient, kill, start }
+import test_tabs { css }
+import server/scenarios { TestClient, becomes_true, kill, start }
 import ./desks { seating }
 import ./main { play }
-import ./office { approve_for, ask_for, board, Office, open_office, releasing }
+import ./office { approve_for, ask_for, board, march, Office, open_office, releasing }
 import ./people { change_manager }
 import ./moves
 
@@ -107,5 +108,80 @@ test "a release is saved whole and once, even if the server crashes or its disk 
     expect same_call.send(release) == 1
     for position in 0..4 { do_step(here.admin, position) }
     expect seating(here.ann) == "D1 Cy, D2 Ann, D3 Bo"
+  })
+}
+
+// ## Through the page
+
+test "a planner releases a swap, and its two people take their turns" with scenarios, test_tabs {
+  play(() => {
+    here = open_office()
+    here.agree_on(["D2", "D1"])
+    planner = here.admin.open_tab("/groups")
+    planner.click("Release Ann and Bo")
+    expect planner.texts(css(".steps .name")) == ["Ann", "Bo", "Ann"]
+    expect planner.texts(css(".steps .desk-tag")) == ["D1", "D4", "D2", "D1", "D4", "D2"]
+    expect planner.count(css(".stopover")) == 1
+      and planner.count(css("li:first-child .stopover")) == 1
+    planner.type("Moving day", "2027-02-01")
+    planner.click("Release 3 steps")
+    expect planner.is_visible("That day has already passed.")
+    planner.type("Moving day", "2027-03-05")
+    planner.click("Release 3 steps")
+    expect planner.is_visible("Swap on Friday, March 5, 2027, released by Admin.")
+    expect planner.texts(css(".step-number")) == ["1", "2", "3"]
+
+    (ann, bo) = (here.ann.open_tab("/"), here.bo.open_tab("/"))
+    expect ann.is_visible("You're next, and D4 is empty.")
+    expect bo.is_visible("Stay put for now. You go to D1 at step 2, once Ann has left it.")
+    expect bo.count(css(".steps button")) == 0 and not bo.is_visible("Withdraw")
+    ann.click("Mark step 1 done")
+    expect becomes_true(15s, () => bo.is_visible("You're next, and D1 is empty."))
+    expect bo.texts(css(".steps button")) == ["Mark done"]
+    bo.click("Mark step 2 done")
+    expect becomes_true(15s, () => ann.is_visible("You're next, and D2 is empty."))
+    ann.click("Mark step 3 done")
+    ann.click("Finish")
+    expect ann.is_visible("You sit at D2. Max signs off on your moves.")
+  })
+}
+
+test "the list of moves shows how far each has got, and which are late" with scenarios, test_tabs {
+  play(() => {
+    here = released_swap()
+    ask_for(here.cy, "D5")
+    approve_for(here.boss, here.cy)
+    _ = here.admin.send(releasing(here.cy, march(2)))
+    do_step(here.ann, 0)
+    tab = here.boss.open_tab("/moves")
+    expect tab.texts(css("tbody td")) == [
+      "Move 2", "Cy", "Mar 2, 2027", "0 of 1", "Not begun",
+      "Move 1", "Ann, Bo", "Mar 5, 2027", "1 of 3", "Under way",
+    ]
+    tab.close()
+
+    scenarios.wait(96h)
+    expect here.boss.open_tab("/moves").texts(css("td .badge")) == ["Overdue", "Under way"]
+    here.cy.send(Server.progress.tick(2, 0))
+    expect here.boss.open_tab("/moves").texts(css("td .badge")) == ["Finished", "Under way"]
+  })
+}
+
+test "a tick counts once whatever the network does, and a planner can take it all back"
+    with scenarios, test_tabs {
+  play(() => {
+    admin = released_swap().admin
+    tab = admin.open_tab("/moves/1")
+    tab.set_network(each(:lost_request(1), :lost_reply(1), :repeat(5s)))
+    tab.click("Mark step 1 done")
+    scenarios.wait(45s)
+    expect tab.count(css(".steps .done")) == 1 and not tab.has_text(css("body"), "already")
+    expect not tab.is_visible("Call off")
+
+    tab.set_network(:ok)
+    tab.click("Undo step 1")
+    tab.click("Call off")
+    tab.click("Call it off")
+    expect tab.texts(css(".group .badge")) == ["Ready to release"]
   })
 }

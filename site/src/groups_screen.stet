@@ -11,6 +11,7 @@ import ../../src/sign_offs
 import ../../src/standing { Standing }
 import ./group_card { GroupCard }
 import ./layout { Shell }
+import ./release_button { ReleaseButton }
 import ./request_parts { AnswerDialog }
 
 table Showing | label: Str {
@@ -73,7 +74,10 @@ view GroupsScreen(edit show: Showing = :everything, edit search: Text = "") at "
     }
     for group in @found {
       <GroupCard group={group}>
-        if @me.is_planner { <CancelMenu members={group.members}/> }
+        if @me.is_planner {
+          <CancelMenu members={group.members}/>
+          if group.standing is :ready { <ReleaseButton group={group}/> }
+        }
       </GroupCard>
     }
   </tabs.Panel>

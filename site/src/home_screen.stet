@@ -1,15 +1,20 @@
 // The first screen, which is about a person's own move.
 import calls
 import widgets/dialog
+import ../../src/account
 import ../../src/groups
+import ../../src/moves { ShownMove }
 import ../../src/requests { RequestWithNotes }
 import ./group_card { GroupCard }
 import ./layout { Shell }
+import ./move_parts { Checklist, summary }
 import ./request_parts { Notes, Route, SignOff }
 
 view HomeScreen() at "/" in Shell {
+  live me = await Server.account.me()
   live place = await Server.requests.mine()
   live my_group = await Server.groups.mine()
+  live my_move = await Server.moves.mine()
 
   <title>"My move"</title>
   <header>
@@ -29,7 +34,13 @@ view HomeScreen() at "/" in Shell {
       </p>
     </hgroup>
   </header>
-  if @place.asked is some(asked) { <MyRequest asked={asked}/> } else { <HowItWorks/> }
+  if @my_move is some(move) {
+    <MyMove move={move} my_id={@me.id}/>
+  } else if @place.asked is some(asked) {
+    <MyRequest asked={asked}/>
+  } else {
+    <HowItWorks/>
+  }
   if @my_group is some(group) { <GroupCard group={group}/> }
 }
 
@@ -84,4 +95,24 @@ view MyRequest(asked: RequestWithNotes) {
       }
     </div>
   </div>
+}
+
+view MyMove(move: ShownMove, my_id: Str) {
+  <div class="card stack">
+    <hgroup>
+      <h2><a href="/moves/{move.number}">"Move {move.number}"</a></h2><p>{summary(move)}</p>
+    </hgroup>
+    <p class="alert primary" role="status">{instruction(move, my_id)}</p>
+    <Checklist move={move}/>
+  </div>
+}
+
+fn instruction(move: ShownMove, my_id: Str) -> Text {
+  remaining = move.steps[move.done..]
+  steps_ahead = remaining.find_where(step => step.person.id == my_id)
+    else return "You're at your new desk. The others are still moving."
+  desk = remaining[steps_ahead].to.name
+  if steps_ahead == 0 { return "You're next, and {desk} is empty." }
+  (number, leaver) = (move.done + steps_ahead + 1, remaining[steps_ahead - 1].person.name)
+  "Stay put for now. You go to {desk} at step {number}, once {leaver} has left it."
 }

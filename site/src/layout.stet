@@ -46,6 +46,7 @@ pub view Shell(children: view()) in Layout {
           </NavLink>
         }
         <NavLink section="groups"><Icon name={icons.waypoints}/>"Groups"</NavLink>
+        <NavLink section="moves"><Icon name={icons.list_ordered}/>"Moves"</NavLink>
         if @me.is_planner {
           <NavLink section="people"><Icon name={icons.users}/>"People"</NavLink>
         }
