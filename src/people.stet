@@ -11,13 +11,14 @@ import ./requests
 import ./state { database, Person, State }
 
 pub data PersonDetails { name: Name, team: Team = "", manager_id: Text? = none }
-pub data ListedPerson { key id: Text, details: PersonDetails, manager: Text? }
+pub data ListedPerson { key id: Text, details: PersonDetails, manager: Text?, desk: Text? }
 
 fn listed(db: State, id: Str, person: Person) -> ListedPerson {
   ListedPerson {
     id,
     details: PersonDetails { name: person.name, team: person.team, manager_id: person.manager_id },
     manager: person.manager_id.map(manager_id => db.name_of(manager_id)),
+    desk: db.desk_of(id).map(desk_id => db.label_of(desk_id)),
   }
 }
 
@@ -27,6 +28,10 @@ export query list(_: Staff, db: State) -> List<ListedPerson> {
 
 // Returns the new person's id.
 export mutation add(_: Staff, edit db: State, edit tx: Tx, details: PersonDetails) -> Text {
+  add_one(edit db, edit tx, details)
+}
+
+pub fn add_one(edit db: State, edit tx: Tx, details: PersonDetails) -> Text {
   id = tx.new_id()
   PersonDetails { name, team, manager_id } = checked(db, id, details)
   db.people.insert(id, Person { name, team, manager_id })
@@ -39,8 +44,13 @@ export mutation update(
   id: Text,
   change: Edit<PersonDetails>,
 ) -> PersonDetails {
+  save(edit db, id, change.over(listed(db, id, access.person(db, id)).details))
+}
+
+// Returns the details as they were saved.
+pub fn save(edit db: State, id: Str, typed: PersonDetails) -> PersonDetails {
   person = access.person(db, id)
-  details = checked(db, id, change.over(listed(db, id, person).details))
+  details = checked(db, id, typed)
   PersonDetails { name, team, manager_id } = details
   db.people.put(id, Person { ..person, name, team, manager_id })
   requests.reopen_if_outdated(edit db, id)

@@ -69,7 +69,7 @@ pub fn with_notes(db: State, viewer: access.Viewer, person_id: Str) -> RequestWi
   }
 }
 
-pub data MyPlace { desk: Named?, manager: Text?, asked: RequestWithNotes? }
+pub data MyPlace { desk: Named?, manager: Text?, asked: RequestWithNotes?, are_desks_listed: Bool }
 
 export query mine(user: User, db: State) -> MyPlace {
   viewer = access.viewer(db, user)
@@ -77,6 +77,7 @@ export query mine(user: User, db: State) -> MyPlace {
     desk: db.desk_of(viewer.id).map(id => named_desk(db, id)),
     manager: db.manager_of(viewer.id).map(id => db.name_of(id)),
     asked: with_notes(db, viewer, viewer.id),
+    are_desks_listed: db.desks.size() > 0,
   }
 }
 

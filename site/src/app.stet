@@ -8,6 +8,7 @@ import ./desk_screen
 import ./floor_screen
 import ./groups_screen
 import ./home_screen
+import ./import_screen
 import ./moves_screen
 import ./people_screen
 import ./reset_screens

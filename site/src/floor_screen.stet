@@ -51,6 +51,7 @@ pub view FloorPlan(children: view()) in Shell {
       <h1>"Floor plan"</h1><p>"Pick a desk to ask for it, even if someone sits there now."</p>
     </hgroup>
     if @me.is_planner {
+      <a class="button" href="/import">"Paste a list"</a>
       <button class="primary" on.click={@is_adding = true}>
         <Icon name={icons.plus}/>"Add desks"
       </button>

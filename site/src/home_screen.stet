@@ -38,10 +38,27 @@ view HomeScreen() at "/" in Shell {
     <MyMove move={move} my_id={@me.id}/>
   } else if @place.asked is some(asked) {
     <MyRequest asked={asked}/>
+  } else if @me.is_planner and not @place.are_desks_listed {
+    <GettingStarted/>
   } else {
     <HowItWorks/>
   }
   if @my_group is some(group) { <GroupCard group={group}/> }
+}
+
+view GettingStarted() {
+  <div class="card stack">
+    <h2>"Set up your office"</h2>
+    <ol class="how">
+      <li><b>"List the desks"</b>"Say who sits at each, and keep one or two empty as temporary desks."</li>
+      <li><b>"Name the managers"</b>"Each person's manager signs off on their move."</li>
+      <li><b>"Invite everyone"</b>"They ask for desks, and you release each group when it's ready."</li>
+    </ol>
+    <div class="row">
+      <a class="button primary" href="/import">"Paste a seating list"</a>
+      <a class="button" href="/floor">"Add desks by hand"</a>
+    </div>
+  </div>
 }
 
 view HowItWorks() {

@@ -11,7 +11,7 @@ import ./layout { Drawer, Shell }
 import ./login_panel { LoginPanel }
 import ./person_forms { NewPersonForm, PersonEditor, RemovePersonButton }
 
-data PersonRow { id: Text, name: Text, team: Text, manager: Text, account: Text }
+data PersonRow { id: Text, name: Text, team: Text, desk: Text, manager: Text, account: Text }
 
 PersonRow is fields.Fields
 
@@ -20,6 +20,7 @@ fn PersonRow.new(person: ListedPerson, login: read Login?) -> PersonRow {
     id: person.id,
     name: person.details.name,
     team: person.details.team,
+    desk: person.desk else "",
     manager: person.manager else "",
     account: match login {
       none => "not invited"
@@ -38,6 +39,7 @@ view PeopleTable(children: view()) in Shell {
   live columns = [
     data_table.column("name", "Name"),
     data_table.column("team", "Team", filter: true),
+    data_table.column("desk", "Desk", cell_class: "seat"),
     data_table.column("manager", "Manager", cell_class: "manager"),
     data_table.column("account", "Account", filter: true),
   ]
@@ -47,6 +49,7 @@ view PeopleTable(children: view()) in Shell {
   <title>"People"</title>
   <header>
     <hgroup><h1>"People"</h1><p>"Who works here, and who signs off on their moves."</p></hgroup>
+    <a class="button" href="/import">"Paste a list"</a>
     <button class="primary" on.click={@is_adding = true}>
       <Icon name={icons.plus}/>"Add a person"
     </button>

@@ -1,0 +1,104 @@
+// Lists a whole office at once, from rows that are pasted from a spreadsheet.
+import calls { CallError }
+import csv
+import unicode
+import server/backend { Staff, Tx }
+import ../share/words { Area, Label, Name, Team }
+import ./desks { DeskDetails }
+import ./people { PersonDetails }
+import ./state { State }
+
+pub type Pasted = Text where it.size <= 300_000, "That's too much at once. Paste it in parts."
+pub data Added { desks: Int, people: Int }
+
+// A row has a desk, a person, or a person and the desk where they sit.
+data Row { line: Int, desk: DeskDetails?, person: PersonDetails?, manager: Text }
+
+const columns: [Str] = ["desk", "area", "name", "team", "manager"]
+
+// Adds every row, or none if any has a mistake.
+export mutation load(_: Staff, edit db: State, edit tx: Tx, pasted: Pasted) -> Added {
+  rows = read_rows(pasted) catch csv.ParseError(error) {
+    fail mistake(error.line, "This can't be read, since {error.kind.message()}.")
+  }
+
+  if rows.is_empty() {
+    fail calls.invalid("Paste a row of headings, and at least one row under it.", field: "pasted")
+  }
+
+  for row in rows {
+    add_row(edit db, edit tx, row) catch error { fail mistake(row.line, error.message) }
+  }
+
+  // A manager may be listed below the people whom they manage.
+  for row in rows {
+    add_manager(edit db, row) catch error { fail mistake(row.line, error.message) }
+  }
+
+  Added {
+    desks: rows.count(row => row.desk is not none),
+    people: rows.count(row => row.person is not none),
+  }
+}
+
+fn add_row(edit db: State, edit tx: Tx, row: Row) {
+  desk_id = if row.desk is some(desk) { some(desks.add_one(edit db, edit tx, desk)) } else { none }
+  person = row.person else return
+  person_id = people.add_one(edit db, edit tx, person)
+  if desk_id is some(id) { desks.seat_person(edit db, id, person_id) }
+}
+
+fn add_manager(edit db: State, row: Row) {
+  person = row.person else return
+  if row.manager.is_empty() { return }
+  id = db.person_named(person.name) else panic("add_row has listed them")
+  manager_id =
+    db.person_named(row.manager) else fail calls.invalid("Nobody is called {row.manager}.")
+  _ = people.save(edit db, id, PersonDetails { ..person, manager_id })
+}
+
+fn read_rows(pasted: Str) -> List<Row> {
+  var reader = csv.reader(pasted, csv.guess_separator(pasted)), rows = List<Row>()
+  if not reader.next() { return rows }
+  headings = reader.row.map(heading => Text(unicode.trim(heading).lower_ascii()))
+  if headings.any(heading => not columns.has(heading)) or Set.of(headings).size < headings.size {
+    fail mistake(reader.line, "The headings can be Desk, Area, Name, Team and Manager, once each.")
+  }
+
+  while reader.next() { rows.push(read_row(reader.line, headings, reader.row)) }
+  rows
+}
+
+fn read_row(line: Int, headings: [Text], cells: [Text]) -> Row {
+  if cells.size > headings.size { fail mistake(line, "There are more cells than headings.") }
+  [label, area, name, team, manager] = columns.map(
+    column => cell_under(column, headings, cells) else ""
+  ) else panic("there are five columns")
+
+  var row = Row { line, desk: none, person: none, manager }
+  if not label.is_empty() {
+    row.desk = DeskDetails {
+      label: Label.of(label)
+        else fail mistake(line, "A desk's label can have up to 12 characters."),
+      area: Area.of(area) else fail mistake(line, "A desk needs an area, of up to 60 characters."),
+      is_temporary: false,
+    }
+  }
+
+  if not name.is_empty() {
+    row.person = PersonDetails {
+      name: Name.of(name) else fail mistake(line, "A name can have up to 60 characters."),
+      team: Team.of(team) else fail mistake(line, "A team's name can have up to 60 characters."),
+    }
+  }
+
+  row
+}
+
+fn cell_under(column: Str, headings: [Text], cells: [Text]) -> Text? {
+  Text(unicode.trim(try cells.get(try headings.find(column))))
+}
+
+fn mistake(line: Int, message: Str) -> CallError {
+  calls.invalid("Line {line}: {message}", field: "pasted")
+}

@@ -1,0 +1,48 @@
+import test_tabs { css }
+import server/scenarios
+import ./account { signed_in }
+import ./desks { seating }
+import ./main { play }
+import ./floor
+
+test "a planner sets up a new office by pasting from a spreadsheet" with scenarios, test_tabs {
+  play(() => {
+    admin = signed_in("admin")
+    tab = admin.open_tab("/")
+    tab.click("Paste a seating list")
+    tab.type(
+      "Rows",
+      "Name\tDesk\tArea\tManager\nLee, Ann\tN1\tNorth\tmax\n\tN2\tNorth\n\tN3\tNorth\n\nMax\n",
+    )
+    tab.click("Add them all")
+    expect tab.has_text(css(".toasts"), "Added 3 desks and 2 people.")
+      and seating(admin) == "N1 Lee, Ann"
+    tab.click("People")
+    expect tab.texts(css("td.manager")) == ["None yet", "Max", "None yet"]
+    expect tab.texts(css("td.seat")) == ["", "N1", ""]
+  })
+}
+
+test "one mistake stops the whole list, and its line is named" with scenarios {
+  play(() => {
+    admin = signed_in("admin")
+    mistakes: [(Str, Str)] = [
+      ("n1,North,Bo", "There's already a desk called n1."),
+      ("N2,North,Ann", "Someone else has that name. Add an initial to tell them apart."),
+      ("N2,,Bo", "A desk needs an area, of up to 60 characters."),
+      ("N2,North,Bo,Cy", "Nobody is called Cy."),
+      ("N2,North,Bo,Bo", "Nobody can be their own manager."),
+      ("N2,North,Lee,Bo,Ann", "There are more cells than headings."),
+      ("N2,\"North", "This can't be read, since a quote isn't closed."),
+    ]
+    for (row, message) in mistakes {
+      expect admin.send(
+        Server.spreadsheet.load("Desk,Area,Name,Manager\nN1,North,Ann\n{row}")
+      ) fails e and e.message == "Line 3: {message}"
+    }
+
+    expect admin.send(Server.spreadsheet.load("N1,North,Ann")) fails e
+      and e.message.contains("The headings")
+    expect admin.send(Server.floor.plan()).is_empty() and admin.send(Server.people.list()).size == 1
+  })
+}
