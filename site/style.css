@@ -13,6 +13,9 @@
 .sign-in-again::backdrop { background: var(--background) }
 
 .search { width: min(18rem, 100%) }
+.card.stack > *, .drawer .stack > * { margin-block: 0 }
+.card > p { max-width: none }
+input[role=combobox] { width: 100% }
 .short-form { max-width: 28rem }
 .account { max-width: 100% }
 .account .wide-only { overflow: hidden; text-overflow: ellipsis; white-space: nowrap }
@@ -32,7 +35,7 @@
 
 .route { display: inline-flex; align-items: center; gap: .35em; color: var(--muted-foreground); white-space: nowrap }
 .route.large { font-size: 1.5rem }
-.desk-tag { padding: .05em .45em; border: 1px solid var(--border); border-radius: .35em; background: var(--muted); color: var(--foreground); font-weight: 600; font-variant-numeric: tabular-nums }
+.desk-tag { min-width: 3.4em; text-align: center; padding: .05em .45em; border: 1px solid var(--border); border-radius: .35em; background: var(--muted); color: var(--foreground); font-weight: 600; font-variant-numeric: tabular-nums }
 .desk-tag.target { border-color: transparent; background: var(--selected); color: var(--primary-text) }
 .note { padding-inline-start: .75rem; border-inline-start: 3px solid var(--border); white-space: pre-line; overflow-wrap: anywhere }
 .note small { display: block; color: var(--muted-foreground) }
@@ -46,6 +49,10 @@
 .roomy { width: min(38rem, 100%) }
 .steps-done { display: inline-flex; align-items: center; gap: .6rem; white-space: nowrap }
 .steps-done progress { width: 5rem }
+
+@media (width < 40rem) {
+  .search { width: 100% }
+}
 
 @media print {
   main > header button { display: none }

@@ -50,6 +50,10 @@ test "a planner lists a row of desks, seats someone, and corrects the list"
 
     tab.type("Find a person or a desk", "adm")
     expect tab.texts(css(".desk-label")) == ["N-9"]
+    tab.click(css(".desk-label"))
+    tab.click("Mark as empty")
+    tab.click("It's empty")
+    expect tab.is_visible("Nobody sits here.")
   })
 }
 

@@ -3,6 +3,7 @@ import extra/text_order
 import server/backend { User }
 import ../share/words { Area, Label }
 import ./access
+import ./moves
 import ./state { Desk, State }
 
 // A person or a desk, as another record mentions it.
@@ -17,20 +18,26 @@ pub data ShownDesk {
   label: Label,
   area: Area,
   is_temporary: Bool,
+  is_lent: Bool,  // A released circle is using it as its temporary desk.
   occupant: Named?,
   occupant_wants: Named?,
   promised_to: Named?,
 }
 
 pub fn shown(db: State, id: Str, desk: Desk) -> ShownDesk {
+  promised_id = db.promised_to(id)
+
+  // A request stays open until its whole move has finished.
+  has_arrived = promised_id is not none and promised_id == desk.occupant_id
   ShownDesk {
     id,
     label: desk.label,
     area: desk.area,
     is_temporary: desk.is_temporary,
+    is_lent: promised_id is none and moves.hold_on_desk(db, id) is not none,
     occupant: desk.occupant_id.map(person_id => named_person(db, person_id)),
-    occupant_wants: wanted_by_occupant(db, desk),
-    promised_to: db.promised_to(id).map(person_id => named_person(db, person_id)),
+    occupant_wants: if has_arrived { none } else { wanted_by_occupant(db, desk) },
+    promised_to: if has_arrived { none } else { promised_id.map(it => named_person(db, it)) },
   }
 }
 

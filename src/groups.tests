@@ -129,3 +129,16 @@ test "a planner cancels a late request, and the chain is ready again" with scena
     expect here.bo.open_tab("/").is_visible("Canceled by Admin")
   })
 }
+
+test "someone whose desk is wanted is told, and offered a swap" with scenarios, test_tabs {
+  play(() => {
+    here = open_office()
+    ask_for(here.ann, "D2")
+    tab = here.bo.open_tab("/")
+    expect tab.has_text(css("main"), "Ann has asked for your desk.")
+    tab.click("Swap for D1")
+    expect tab.is_visible("This would make a swap with Ann.")
+    expect here.cy.open_tab(tab.address())
+      .is_visible("This would make a chain of 2 with Ann. You could only move once Bo does.")
+  })
+}

@@ -185,3 +185,15 @@ test "a tick counts once whatever the network does, and a planner can take it al
     expect tab.texts(css(".group .badge")) == ["Ready to release"]
   })
 }
+
+test "the floor plan follows a move as it goes" with scenarios, test_tabs {
+  play(() => {
+    Office { admin, boss, .. } = released_swap()
+    tab = boss.open_tab("/floor")
+    expect tab.texts(css(".legend li")) == ["Free 1", "Promised 2", "Taken 1", "Temporary 1"]
+    for position in 0..2 { do_step(admin, position) }
+    tab.reload()
+    expect tab.texts(css(".occupant")) == ["Bo", "Empty", "Cy", "Ann", "Empty"]
+    expect tab.texts(css(".desk small")) == ["Wanted by Ann", "Asked for D2"]
+  })
+}

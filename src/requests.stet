@@ -69,7 +69,14 @@ pub fn with_notes(db: State, viewer: access.Viewer, person_id: Str) -> RequestWi
   }
 }
 
-pub data MyPlace { desk: Named?, manager: Text?, asked: RequestWithNotes?, are_desks_listed: Bool }
+// `successor` is the request of whoever wants the caller's desk.
+pub data MyPlace {
+  desk: Named?,
+  manager: Text?,
+  asked: RequestWithNotes?,
+  successor: ShownRequest?,
+  are_desks_listed: Bool,
+}
 
 export query mine(user: User, db: State) -> MyPlace {
   viewer = access.viewer(db, user)
@@ -77,8 +84,13 @@ export query mine(user: User, db: State) -> MyPlace {
     desk: db.desk_of(viewer.id).map(id => named_desk(db, id)),
     manager: db.manager_of(viewer.id).map(id => db.name_of(id)),
     asked: with_notes(db, viewer, viewer.id),
+    successor: successor_of(db, viewer.id),
     are_desks_listed: db.desks.size() > 0,
   }
+}
+
+fn successor_of(db: State, person_id: Str) -> ShownRequest? {
+  shown_for(db, try db.promised_to(try db.desk_of(person_id)))
 }
 
 // `replacing` is the request that the caller knew they had, so that an old tab can't throw away a

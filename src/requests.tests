@@ -19,7 +19,7 @@ test "someone asks for a desk, changes their mind, and withdraws" with scenarios
 
     tab.click("Choose another desk")
     expect tab.texts(css(".legend li")) == ["Your desk 1", "Free 1", "Promised 1", "Taken 2"]
-    expect tab.texts(css(".desk small")) == ["Asked for D4", "Next: Ann"]
+    expect tab.texts(css(".desk small")) == ["Asked for D4", "Wanted by Ann"]
     tab.click(css(".desk-label", text: "D5"))
     expect tab.is_visible("This replaces your request for D4, and needs a sign-off of its own.")
     tab.click("Ask for D5")

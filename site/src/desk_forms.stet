@@ -41,9 +41,16 @@ pub view SeatingForm(desk: ShownDesk) {
   live decision = calls.deciding_on(desk)
   var typed = ""
 
+  fn clear() {
+    detail = "Someone else can then be sent there, so be sure that it really is."
+    if await dialog.confirm("Is {desk.label} empty?", detail, accept: "It's empty") {
+      await Server.desks.clear(@decision.seen)
+    }
+  }
+
   if desk.occupant is not none {
     <div>
-      <button on.click={await Server.desks.clear(@decision.seen)}>"Mark as empty"</button>
+      <button on.click={await clear()}>"Mark as empty"</button>
     </div>
   } else if not desk.is_temporary {
     // allow(unchecked-edit): the server refuses this unless the desk is still empty.

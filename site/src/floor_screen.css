@@ -15,7 +15,7 @@
   position: relative;
   display: grid;
   grid-template-columns: 1fr auto;
-  grid-template-rows: 1.9rem auto 1fr;
+  grid-template-rows: 2.2rem auto 1fr;
   min-height: 5.75rem;
   padding: .55rem .65rem;
   border-radius: var(--radius);
@@ -28,11 +28,11 @@
 .desk:not(:has(.occupant.muted))::after { background: var(--muted-foreground) }
 .desk:hover { border-color: var(--tone); box-shadow: 0 2px 8px #0002 }
 .desk-label { font-variant-numeric: tabular-nums }
-.occupant, .desk small { grid-column: 1 / -1; overflow: hidden; text-overflow: ellipsis; white-space: nowrap }
+.occupant, .desk small { grid-column: 1 / -1; overflow-wrap: anywhere; line-height: 1.3 }
 .desk small { color: var(--tone) }
 
 .taken { border-color: var(--border); background: var(--card) }
-.mine { --tone: var(--primary); border-color: var(--tone) }
+.mine { --tone: var(--primary-foreground); border-color: var(--primary); background: var(--primary); color: var(--tone) }
 .free { --tone: var(--success) }
 .leaving { --tone: var(--warning) }
 .promised { --tone: light-dark(#7440b8, #c4a5f3) }

@@ -19,7 +19,7 @@ table Availability | legend: Str {
 
 fn availability(desk: ShownDesk, my_id: Str) -> Availability {
   if desk.occupant?.id == my_id { return :mine }
-  if desk.is_temporary { return :temporary }
+  if desk.is_temporary or desk.is_lent { return :temporary }
   if desk.promised_to is not none { return :promised }
   if desk.occupant_wants is not none { return :leaving }
   if desk.occupant is none { :free } else { :taken }
@@ -107,11 +107,11 @@ view DeskTile(desk: ShownDesk, my_id: Str) {
       <span class="occupant">{person.name}</span>
     } else {
       <span class="occupant muted">
-        if desk.is_temporary { "Temporary" } else { "Empty" }
+        if desk.is_temporary or desk.is_lent { "Temporary" } else { "Empty" }
       </span>
     }
     if desk.promised_to is some(next) {
-      <small>"Next: {next.name}"</small>
+      <small>"Wanted by {next.name}"</small>
     } else if desk.occupant_wants is some(wanted) {
       <small>"Asked for {wanted.name}"</small>
     }

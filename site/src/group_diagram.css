@@ -1,5 +1,5 @@
 .scroller { overflow-x: auto }
-.diagram { --stop: 11rem; --arrow: 2rem; --line: var(--input); width: fit-content; min-width: min-content }
+.diagram { --stop: 12.75rem; --arrow: 2rem; --line: var(--input); width: fit-content; min-width: min-content }
 ol { display: grid; grid-auto-flow: column; grid-auto-columns: minmax(8rem, var(--stop)); gap: var(--arrow); margin: 0; padding: 0; list-style: none }
 
 .stop {

@@ -4,7 +4,7 @@ import widgets/dialog
 import ../../src/account
 import ../../src/groups
 import ../../src/moves { ShownMove }
-import ../../src/requests { RequestWithNotes }
+import ../../src/requests { RequestWithNotes, ShownRequest }
 import ./group_card { GroupCard }
 import ./layout { Shell }
 import ./move_parts { Checklist, summary }
@@ -41,6 +41,7 @@ view HomeScreen() at "/" in Shell {
   } else if @me.is_planner and not @place.are_desks_listed {
     <GettingStarted/>
   } else {
+    if @place.successor is some(request) { <DeskWanted request={request}/> }
     <HowItWorks/>
   }
   if @my_group is some(group) { <GroupCard group={group}/> }
@@ -50,14 +51,29 @@ view GettingStarted() {
   <div class="card stack">
     <h2>"Set up your office"</h2>
     <ol class="how">
-      <li><b>"List the desks"</b>"Say who sits at each, and keep one or two empty as temporary desks."</li>
+      <li>
+        <b>"List the desks"</b>"Say who sits at each, and keep one or two empty as temporary desks."
+      </li>
       <li><b>"Name the managers"</b>"Each person's manager signs off on their move."</li>
-      <li><b>"Invite everyone"</b>"They ask for desks, and you release each group when it's ready."</li>
+      <li>
+        <b>"Invite everyone"</b>"They ask for desks, and you release each group when it's ready."
+      </li>
     </ol>
     <div class="row">
       <a class="button primary" href="/import">"Paste a seating list"</a>
       <a class="button" href="/floor">"Add desks by hand"</a>
     </div>
+  </div>
+}
+
+view DeskWanted(request: ShownRequest) {
+  <div class="card row">
+    <p>
+      "{request.person.name} has asked for your desk. It stays yours unless you choose to move."
+    </p>
+    if request.from is some(desk) {
+      <a class="button end" href="/floor/{desk.id}">"Swap for {desk.name}"</a>
+    }
   </div>
 }
 

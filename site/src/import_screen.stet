@@ -19,7 +19,9 @@ view ImportScreen() at "/import" in Shell {
   <header>
     <hgroup>
       <h1>"Paste a seating list"</h1>
-      <p>"Copy the rows from a spreadsheet, under the headings Desk, Area, Name, Team and Manager."</p>
+      <p>
+        "Copy the rows from a spreadsheet, under the headings Desk, Area, Name, Team and Manager."
+      </p>
     </hgroup>
   </header>
   if @me.is_planner { <ImportForm/> } else { <p class="empty">"Only a planner can do this."</p> }
@@ -29,15 +31,24 @@ view ImportForm() {
   <form
     on.submit={
       added = await Server.spreadsheet.load(form)
-      (desks, people) = (added.desks.with_noun("desk", "desks"), added.people.with_noun("person", "people"))
+      (desks, people) =
+        (added.desks.with_noun("desk", "desks"), added.people.with_noun("person", "people"))
       toasts.show("Added {desks} and {people}.", kind: :success)
       router.push("/floor")
     }
   >
     <label>
       "Rows"
-      <textarea name="pasted" class="pasted" aria-label="Rows" placeholder={example} required></textarea>
-      <small>"Leave out the name for an empty desk, or the desk for someone who has none. This only adds, and invites nobody."</small>
+      <textarea
+        name="pasted"
+        class="pasted"
+        aria-label="Rows"
+        placeholder={example}
+        required
+      ></textarea>
+      <small>
+        "Leave out the name for an empty desk, or the desk for someone who has none. This only adds, and invites nobody."
+      </small>
     </label>
     <footer><button class="primary">"Add them all"</button></footer>
   </form>

@@ -58,6 +58,7 @@ view RequestCard(asked: RequestWithNotes, dependents: [Text]) {
       <Route from={@request.from} to={@request.to}/>
       <div class="row end">
         if @request.stage is not :pending { <SignOff request={@request}/> }
+        if @request.stage is :released { <span class="badge primary">"Released"</span> }
         if @request.stage is :pending | :approved {
           <button aria-label="Refuse {@name}" on.click={@is_refusing = true}>"Refuse"</button>
         }
