@@ -102,8 +102,9 @@ fn set_up_users(name: Str) -> Customer {
     people: [manager, user, mover],
     staff: [copy admin, copy planner],
     staff_only: [
-      "/_calls/logins/*", "/_calls/people/*", "/_calls/desks/*", "/_calls/spreadsheet/*",
-      "/_calls/sign_offs/cancel", "/_calls/moves/release", "/_calls/moves/call_off",
+      "/_calls/logins/*", "/_calls/people/*", "/_calls/desks/*", "/_calls/history/*",
+      "/_calls/spreadsheet/*", "/_calls/sign_offs/cancel", "/_calls/moves/release",
+      "/_calls/moves/call_off",
     ],
     refused: [(signed_out, "/_calls/account/me"), (planner, only_for_admins)],
     leavers: [(leaver, admin.new_call(Server.logins.set_disabled(leaver_id, true)))],

@@ -6,6 +6,7 @@ import ../share/words { Area, Label }
 import ./access
 import ./floor { ShownDesk }
 import ./moves
+import ./history
 import ./state { Desk, State }
 
 pub type DeskCount = Int where 1 <= it <= 100, "Add from 1 to 100 desks at a time."
@@ -20,6 +21,8 @@ export mutation add(_: Staff, edit db: State, edit tx: Tx, first: DeskDetails, c
   for label in labels {
     _ = add_one(edit db, edit tx, DeskDetails { ..first, label })
   }
+
+  history.record(edit db, edit tx, "added {count.with_noun("desk", "desks")} to {first.area}")
 }
 
 pub fn add_one(edit db: State, edit tx: Tx, details: DeskDetails) -> Text {
@@ -32,6 +35,7 @@ pub fn add_one(edit db: State, edit tx: Tx, details: DeskDetails) -> Text {
 export mutation update(
   _: Staff,
   edit db: State,
+  edit tx: Tx,
   id: Text,
   change: Edit<DeskDetails>,
 ) -> DeskDetails {
@@ -41,18 +45,24 @@ export mutation update(
   DeskDetails { label, area, is_temporary } = details
   if is_temporary != desk.is_temporary { check_unused(db, id) }
   db.desks.put(id, Desk { ..desk, label, area, is_temporary })
+  if label != desk.label {
+    history.record(edit db, edit tx, "renamed {desk.label} to {label}")
+  }
+
   details
 }
 
-export mutation remove(_: Staff, edit db: State, seen: Seen<ShownDesk>) {
-  _ = unchanged_desk(db, seen)
+export mutation remove(_: Staff, edit db: State, edit tx: Tx, seen: Seen<ShownDesk>) {
+  desk = unchanged_desk(db, seen)
   check_unused(db, seen.value.id)
   db.desks.remove(seen.value.id)
+  history.record(edit db, edit tx, "removed {desk.label}")
 }
 
 // Records where someone sits today. This corrects the list, and isn't a move.
-export mutation seat(_: Staff, edit db: State, desk_id: Text, person_id: Text) {
+export mutation seat(_: Staff, edit db: State, edit tx: Tx, desk_id: Text, person_id: Text) {
   seat_person(edit db, desk_id, person_id)
+  history.record(edit db, edit tx, "seated {db.name_of(person_id)} at {db.label_of(desk_id)}")
 }
 
 pub fn seat_person(edit db: State, desk_id: Str, person_id: Str) {
@@ -69,9 +79,10 @@ pub fn seat_person(edit db: State, desk_id: Str, person_id: Str) {
 }
 
 // Records that nobody sits at a desk.
-export mutation clear(_: Staff, edit db: State, seen: Seen<ShownDesk>) {
-  _ = unchanged_desk(db, seen)
+export mutation clear(_: Staff, edit db: State, edit tx: Tx, seen: Seen<ShownDesk>) {
+  desk = unchanged_desk(db, seen)
   vacate(edit db, seen.value.id)
+  history.record(edit db, edit tx, "marked {desk.label} as empty")
 }
 
 pub fn vacate(edit db: State, id: Str) {

@@ -12,6 +12,7 @@ import ../share/words { Name }
 import ./access
 import ./account_mail
 import ./roles { Role }
+import ./history
 import ./state { database, Person, State }
 
 // If the role went to whoever came first, a stranger could take over a new server. If no admin can
@@ -90,6 +91,7 @@ Invitation is backend.Change {
 
     members.set_role(edit tx, member.id, @role.rank(), members.as_staff(staff), database)
     db.people.put(@person_id, Person { ..person, account_id: member.id })
+    history.record(edit db, edit tx, "invited {person.name} at {member.name}")
   }
 }
 

@@ -7,6 +7,7 @@ import ./groups { Shape, ShownStep }
 import ./planning
 import ./requests { ShownRequest }
 import ./standing { Standing }
+import ./history
 import ./state { Move, State }
 
 pub data ShownMove {
@@ -78,6 +79,7 @@ export mutation release(
   db.moves_released += 1
   number = db.moves_released
   db.moves.insert(number, Move { steps: plan.steps, day, released_by: viewer.id })
+  history.record(edit db, edit tx, "released move {number}")
   number
 }
 
@@ -94,13 +96,14 @@ table why_not(standing: Standing) -> Str? {
 fn has_passed(day: time.Date, now: Moment) -> Bool { day < time.date(now - 12h) }
 
 // Puts the whole group back on the board, with its sign-offs.
-export mutation call_off(_: Staff, edit db: State, number: Int) {
+export mutation call_off(_: Staff, edit db: State, edit tx: Tx, number: Int) {
   move = access.move(db, number)
   if move.done > 0 {
     fail calls.invalid("People have already moved, so this can't be called off.")
   }
 
   db.moves.remove(number)
+  history.record(edit db, edit tx, "called off move {number}")
   for person_id in move.people() { requests.reopen_if_outdated(edit db, person_id) }
 }
 

@@ -8,6 +8,7 @@ import ./access
 import ./desks
 import ./moves
 import ./requests
+import ./history
 import ./state { database, Person, State }
 
 pub data PersonDetails { name: Name, team: Team = "", manager_id: Text? = none }
@@ -28,7 +29,10 @@ export query list(_: Staff, db: State) -> List<ListedPerson> {
 
 // Returns the new person's id.
 export mutation add(_: Staff, edit db: State, edit tx: Tx, details: PersonDetails) -> Text {
-  add_one(edit db, edit tx, details)
+  id = add_one(edit db, edit tx, details)
+  history.record(edit db, edit tx, "listed {db.name_of(id)}")
+  if details.manager_id is not none { record_manager(edit db, edit tx, id) }
+  id
 }
 
 pub fn add_one(edit db: State, edit tx: Tx, details: PersonDetails) -> Text {
@@ -41,10 +45,23 @@ pub fn add_one(edit db: State, edit tx: Tx, details: PersonDetails) -> Text {
 export mutation update(
   _: Staff,
   edit db: State,
+  edit tx: Tx,
   id: Text,
   change: Edit<PersonDetails>,
 ) -> PersonDetails {
-  save(edit db, id, change.over(listed(db, id, access.person(db, id)).details))
+  was = listed(db, id, access.person(db, id)).details
+  now = save(edit db, id, change.over(was))
+  if now.name != was.name {
+    history.record(edit db, edit tx, "renamed {was.name} to {now.name}")
+  }
+
+  if now.manager_id != was.manager_id { record_manager(edit db, edit tx, id) }
+  now
+}
+
+fn record_manager(edit db: State, edit tx: Tx, id: Str) {
+  manager = db.manager_of(id).map(manager_id => db.name_of(manager_id)) else "nobody"
+  history.record(edit db, edit tx, "made {manager} the manager of {db.name_of(id)}")
 }
 
 // Returns the details as they were saved.
@@ -75,6 +92,7 @@ export mutation remove(staff: Staff, edit db: State, edit tx: Tx, seen: Seen<Lis
   if db.desk_of(id) is some(desk_id) { desks.vacate(edit db, desk_id) }
   requests.forget(edit db, id)
   db.people.remove(id)
+  history.record(edit db, edit tx, "removed {person.name}")
 }
 
 // Returns the details as they should be saved for the person with this id.

@@ -1,14 +1,15 @@
 // Carrying a move out. Ticking a step off is what changes who sits where.
 import calls
-import server/backend { User }
+import server/backend { Tx, User }
 import ./access
 import ./requests
+import ./history
 import ./state { Desk, Move, State }
 import ./steps { Step }
 
 // `position` counts from 0. It says which step the caller meant, so that two people who tick the
 // same one don't tick the next as well.
-export mutation tick(user: User, edit db: State, number: Int, position: Int) {
+export mutation tick(user: User, edit db: State, edit tx: Tx, number: Int, position: Int) {
   move = access.move(db, number)
   step = step_at(move, position)
   access.viewer(db, user).check_may_tick(step)
@@ -20,13 +21,14 @@ export mutation tick(user: User, edit db: State, number: Int, position: Int) {
   relocate(edit db, step.person_id, step.from, step.to)
   advanced = Move { ..move, done: move.done + 1 }
   db.moves.put(number, advanced)
+  history.record(edit db, edit tx, "marked step {advanced.done} of move {number} done")
   if advanced.is_finished() {
     for person_id in move.people() { requests.forget(edit db, person_id) }
   }
 }
 
 // Takes back the latest tick, which may have been a mistake.
-export mutation untick(user: User, edit db: State, number: Int, position: Int) {
+export mutation untick(user: User, edit db: State, edit tx: Tx, number: Int, position: Int) {
   move = access.move(db, number)
   step = step_at(move, position)
   access.viewer(db, user).check_may_tick(step)
@@ -38,6 +40,7 @@ export mutation untick(user: User, edit db: State, number: Int, position: Int) {
 
   relocate(edit db, step.person_id, step.to, step.from)
   db.moves.put(number, Move { ..move, done: move.done - 1 })
+  history.record(edit db, edit tx, "undid step {move.done} of move {number}")
 }
 
 fn step_at(move: Move, position: Int) -> Step {

@@ -8,6 +8,7 @@ import ./access
 import ./floor { Named, named_desk, named_person }
 import ./groups { Outlook }
 import ./moves
+import ./history
 import ./state { Notes, Request, State }
 
 pub type Stage = pending | approved | refused | canceled | released
@@ -108,13 +109,15 @@ export mutation ask(
   if obstacle(db, viewer.id, desk_id) is some(why) { fail calls.invalid(why) }
   db.requests.put(viewer.id, Request { desk_id, asked_at: tx.now })
   db.notes.put(viewer.id, Private(viewer.id, Notes { reason: unicode.trim(reason) }))
+  history.record(edit db, edit tx, "asked for {db.label_of(desk_id)}")
 }
 
-export mutation withdraw(user: User, edit db: State, seen: Seen<ShownRequest>) {
+export mutation withdraw(user: User, edit db: State, edit tx: Tx, seen: Seen<ShownRequest>) {
   viewer = access.viewer(db, user)
   viewer.check_is(seen.value.person.id)
-  _ = unchanged(db, seen)
+  request = unchanged(db, seen)
   forget(edit db, viewer.id)
+  history.record(edit db, edit tx, "withdrew their request for {db.label_of(request.desk_id)}")
 }
 
 pub fn forget(edit db: State, person_id: Str) {

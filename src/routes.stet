@@ -6,6 +6,7 @@ import ./account_mail
 import ./desks
 import ./floor
 import ./groups
+import ./history
 import ./logins
 import ./moves
 import ./people
@@ -29,6 +30,7 @@ pub fn add(edit router: backend.Router) {
   desks.add_routes(edit router)
   floor.add_routes(edit router)
   groups.add_routes(edit router)
+  history.add_routes(edit router)
   logins.add_routes(edit router)
   moves.add_routes(edit router)
   people.add_routes(edit router)

@@ -4,7 +4,7 @@ import time
 import server/saved_state
 import ./steps { Step }
 import ./roles { Role }
-import ./state { Decision, Desk, Move, Person, Request, Status }
+import ./state { Decision, Desk, Event, Move, Person, Request, Status }
 
 // Max manages Ann. Each person's account has the same id as they do.
 fn office() -> State {
@@ -180,4 +180,10 @@ test "released steps never change" {
   move_ann(edit finished)
   tick_off(edit finished)
   expect broken_by("pat", finished, db => db.moves.remove(1)) == rule
+}
+
+test "the history is never rewritten" {
+  var before = office()
+  before.history.insert("1", Event { at: Moment.epoch(), text: "Ann asked for 3." })
+  expect broken_by("pat", before, db => db.history.remove("1")) == "the history is never rewritten"
 }

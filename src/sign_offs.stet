@@ -7,6 +7,7 @@ import ../share/words { Note }
 import ./access { Viewer }
 import ./planning
 import ./requests { RequestWithNotes, ShownRequest }
+import ./history
 import ./state { Decision, Notes, Request, State }
 
 // `dependents` are the names of those who can't move unless this person does.
@@ -35,6 +36,7 @@ export mutation approve(user: User, edit db: State, edit tx: Tx, seen: Seen<Show
   decision = Decision { by: viewer.id, at: tx.now }
   db.requests.put(person_id, Request { ..request, status: :approved(decision) })
   save_answer(edit db, viewer, person_id, "")
+  history.record(edit db, edit tx, "approved {described(seen.value)}")
 }
 
 export mutation refuse(
@@ -49,6 +51,7 @@ export mutation refuse(
   decision = Decision { by: viewer.id, at: tx.now }
   db.requests.put(person_id, Request { ..request, status: :refused(decision) })
   save_answer(edit db, viewer, person_id, answer)
+  history.record(edit db, edit tx, "refused {described(seen.value)}")
 }
 
 // Lets a planner free a desk, or a group that one request is holding up.
@@ -64,6 +67,7 @@ export mutation cancel(
   decision = Decision { by: viewer.id, at: tx.now }
   db.requests.put(person_id, Request { ..request, status: :canceled(decision) })
   save_answer(edit db, viewer, person_id, answer)
+  history.record(edit db, edit tx, "canceled {described(seen.value)}")
 }
 
 fn for_manager(db: State, viewer: Viewer, seen: Seen<ShownRequest>) -> Request {
@@ -76,4 +80,8 @@ fn for_manager(db: State, viewer: Viewer, seen: Seen<ShownRequest>) -> Request {
 fn save_answer(edit db: State, viewer: Viewer, person_id: Str, answer: Str) {
   notes = access.notes(db, viewer, person_id) else Notes {}
   db.notes.put(person_id, Private(person_id, Notes { ..notes, answer: unicode.trim(answer) }))
+}
+
+fn described(request: ShownRequest) -> Text {
+  "{request.person.name}'s request for {request.to.name}"
 }

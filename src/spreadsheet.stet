@@ -6,6 +6,7 @@ import server/backend { Staff, Tx }
 import ../share/words { Area, Label, Name, Team }
 import ./desks { DeskDetails }
 import ./people { PersonDetails }
+import ./history
 import ./state { State }
 
 pub type Pasted = Text where it.size <= 300_000, "That's too much at once. Paste it in parts."
@@ -35,6 +36,7 @@ export mutation load(_: Staff, edit db: State, edit tx: Tx, pasted: Pasted) -> A
     add_manager(edit db, row) catch error { fail mistake(row.line, error.message) }
   }
 
+  history.record(edit db, edit tx, "pasted a list of {rows.size.with_noun("row", "rows")}")
   Added {
     desks: rows.count(row => row.desk is not none),
     people: rows.count(row => row.person is not none),

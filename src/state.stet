@@ -98,6 +98,9 @@ pub MoveIndexes is store.Indexes<Int, Move> {
   }
 }
 
+// An event has names and not ids, so that it outlasts the people and desks in it.
+pub data Event { at: Moment, text: Text }
+
 pub type State {
   pub people: store.Table<Text, Person, store.InMemory, PersonIndexes> = store.Table(),
   pub desks: store.Table<Text, Desk, store.InMemory, DeskIndexes> = store.Table(),
@@ -109,6 +112,7 @@ pub type State {
   // A move's key is its number, which isn't used again even if the move is called off.
   pub moves: store.Table<Int, Move, store.InMemory, MoveIndexes> = store.Table(),
   pub moves_released: Int = 0,
+  pub history: store.Table<Text, Event> = store.Table(),
 }
 
 pub State is store.Tables
@@ -180,6 +184,12 @@ pub State is saved_state.Stored {
     proved require kept_sign_offs
 
     tx.guard_rule("a group is released whole", rules.releases_are_whole(before, after))
+
+    kept_history = tx.keeps_rule(
+      "the history is never rewritten",
+      after.history.all_old_rows(before.history, _ => false),
+    )
+    proved require kept_history
   }
 
   // These do the same, and a new release also tests them on the rows that it finds.

@@ -7,6 +7,7 @@ import ./account_screen
 import ./desk_screen
 import ./floor_screen
 import ./groups_screen
+import ./history_screen
 import ./home_screen
 import ./import_screen
 import ./moves_screen

@@ -33,6 +33,7 @@ fn status_of(move: ShownMove, today: time.Date?) -> Text {
 }
 
 view MovesScreen() at "/moves" in Shell {
+  live me = await Server.account.me()
   live released = await Server.moves.list()
   var today = locale.local_date(Clock.now())
   live rows = @released.map(move => MoveRow(move, @today))
@@ -46,7 +47,12 @@ view MovesScreen() at "/moves" in Shell {
   live table = data_table.table(@rows, row => "{row.number}", @columns)
 
   <title>"Moves"</title>
-  <header><hgroup><h1>"Moves"</h1><p>"The groups that have been released."</p></hgroup></header>
+  <header>
+    <hgroup><h1>"Moves"</h1><p>"The groups that have been released."</p></hgroup>
+    if @me.is_planner {
+      <a class="button" href="/history"><Icon name={icons.scroll_text}/>"History"</a>
+    }
+  </header>
   <DataTable table={@table} label="Moves" empty="Nothing has been released yet.">
     view cell(row, field) {
       match field {
