@@ -8,6 +8,7 @@ import ./planning
 import ./requests { ShownRequest }
 import ./standing { Standing }
 import ./history
+import ./notices
 import ./state { Move, State }
 
 pub data ShownMove {
@@ -80,6 +81,10 @@ export mutation release(
   number = db.moves_released
   db.moves.insert(number, Move { steps: plan.steps, day, released_by: viewer.id })
   history.record(edit db, edit tx, "released move {number}")
+  for wish in plan.line {
+    notices.tell(edit tx, wish.person_id, "Your move has been released, for {day}.")
+  }
+
   number
 }
 
@@ -104,7 +109,10 @@ export mutation call_off(_: Staff, edit db: State, edit tx: Tx, number: Int) {
 
   db.moves.remove(number)
   history.record(edit db, edit tx, "called off move {number}")
-  for person_id in move.people() { requests.reopen_if_outdated(edit db, person_id) }
+  for person_id in move.people() {
+    requests.reopen_if_outdated(edit db, person_id)
+    notices.tell(edit tx, person_id, "Your move on {move.day} has been called off.")
+  }
 }
 
 // ## What an unfinished move holds

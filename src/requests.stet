@@ -9,6 +9,7 @@ import ./floor { Named, named_desk, named_person }
 import ./groups { Outlook }
 import ./moves
 import ./history
+import ./notices
 import ./state { Notes, Request, State }
 
 pub type Stage = pending | approved | refused | canceled | released
@@ -110,6 +111,13 @@ export mutation ask(
   db.requests.put(viewer.id, Request { desk_id, asked_at: tx.now })
   db.notes.put(viewer.id, Private(viewer.id, Notes { reason: unicode.trim(reason) }))
   history.record(edit db, edit tx, "asked for {db.label_of(desk_id)}")
+  if db.manager_of(viewer.id) is some(manager_id) {
+    notices.tell(
+      edit tx,
+      manager_id,
+      "{db.name_of(viewer.id)} has asked for {db.label_of(desk_id)}, and needs your sign-off.",
+    )
+  }
 }
 
 export mutation withdraw(user: User, edit db: State, edit tx: Tx, seen: Seen<ShownRequest>) {

@@ -9,6 +9,7 @@ import ./groups
 import ./history
 import ./logins
 import ./moves
+import ./notices
 import ./people
 import ./progress
 import ./requests
@@ -41,6 +42,7 @@ pub fn add(edit router: backend.Router) {
   spreadsheet.add_routes(edit router)
   backend.add_sign_out(edit router, database)
   router.background(() => account_mail.send_links(database))
+  router.background(() => notices.send_all())
 }
 
 // Says who sent each request.

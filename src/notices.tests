@@ -1,0 +1,49 @@
+import server/scenarios { Checkpoint, checkpoint, last_as_reply, wait }
+import ./main { play }
+import ./office { approve_for, ask_for, open_office, refuse_for, releasing }
+import ./people { find_person }
+import ./moves
+import ./logins
+
+fn latest_news(since: Checkpoint, name: Str) -> Text? {
+  wait(10s)
+  sent = since.outgoing_calls("MAIL {name}@example.com")
+  if sent.is_empty() { none } else { Text(last_as_reply(sent).body.lines()[0]) }
+}
+
+test "a manager hears of a request, and its person of what becomes of it" with scenarios {
+  play(() => {
+    (here, since) = (open_office(), checkpoint())
+    ask_for(here.ann, "D4")
+    expect latest_news(since, "max") == "Ann has asked for D4, and needs your sign-off."
+    approve_for(here.boss, here.ann)
+    expect latest_news(since, "ann") == "Your request for D4 has been approved."
+    _ = here.admin.send(releasing(here.ann))
+    expect latest_news(since, "ann") == "Your move has been released, for 2027-03-05."
+    here.admin.send(Server.moves.call_off(1))
+    expect latest_news(since, "ann") == "Your move on 2027-03-05 has been called off."
+    expect latest_news(since, "bo") is none
+  })
+}
+
+test "a refusal is told to its person and to those whom it strands" with scenarios {
+  play(() => {
+    here = open_office()
+    here.agree_on(["D2", "D3", "D4"])
+    wait(10s)
+    since = checkpoint()
+    refuse_for(here.boss, here.bo)
+    expect latest_news(since, "bo") == "Your request for D3 has been turned down."
+    expect latest_news(since, "ann") == "Your move is stranded, since Bo's has been turned down."
+    expect latest_news(since, "cy") is none
+  })
+}
+
+test "someone whose account is disabled gets no news" with scenarios {
+  play(() => {
+    (here, since) = (open_office(), checkpoint())
+    here.admin.send(Server.logins.set_disabled(find_person(here.admin, "Max").id, true))
+    ask_for(here.ann, "D4")
+    expect latest_news(since, "max") is none
+  })
+}
