@@ -74,25 +74,27 @@ export mutation invite(
   After(Invitation { person_id, email, role })
 }
 
-data Invitation { person_id: Text, email: Text, role: Role }
+pub data Invitation { person_id: Text, email: Text, role: Role }
 
 Invitation is backend.Change {
-  fn save(self, staff: Staff, edit db: State, edit tx: Tx) {
-    if @role is not :employee { roles.check_admin(staff.role) }
-    person = access.person(db, @person_id)
-    member = password_reset.invite(edit tx, @email, members.as_staff(staff), database)
-    if person.account_id is some(account_id) and account_id != member.id {
-      fail calls.invalid("{person.name} already has an account, under another address.")
-    }
+  fn save(self, staff: Staff, edit db: State, edit tx: Tx) { @send(staff, edit db, edit tx) }
+}
 
-    if db.people.find(it => it.account, member.id) is some((id, other)) and id != @person_id {
-      fail calls.invalid("{other.name} has been invited at that address.", field: "email")
-    }
-
-    members.set_role(edit tx, member.id, @role.rank(), members.as_staff(staff), database)
-    db.people.put(@person_id, Person { ..person, account_id: member.id })
-    history.record(edit db, edit tx, "invited {person.name} at {member.name}")
+pub fn Invitation.send(self, staff: Staff, edit db: State, edit tx: Tx) {
+  if @role is not :employee { roles.check_admin(staff.role) }
+  person = access.person(db, @person_id)
+  member = password_reset.invite(edit tx, @email, members.as_staff(staff), database)
+  if person.account_id is some(account_id) and account_id != member.id {
+    fail calls.invalid("{person.name} already has an account, under another address.")
   }
+
+  if db.people.find(it => it.account, member.id) is some((id, other)) and id != @person_id {
+    fail calls.invalid("{other.name} has been invited at that address.", field: "email")
+  }
+
+  members.set_role(edit tx, member.id, @role.rank(), members.as_staff(staff), database)
+  db.people.put(@person_id, Person { ..person, account_id: member.id })
+  history.record(edit db, edit tx, "invited {person.name} at {member.name}")
 }
 
 // Ends an invitation that hasn't been accepted, and frees its address.

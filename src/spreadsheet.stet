@@ -1,10 +1,13 @@
 // Lists a whole office at once, from rows that are pasted from a spreadsheet.
 import calls { CallError }
 import csv
+import error
 import unicode
-import server/backend { Staff, Tx }
+import server/backend { After, Staff, Tx }
 import ../share/words { Area, Label, Name, Team }
+import ./account_mail
 import ./desks { DeskDetails }
+import ./logins { Invitation }
 import ./people { PersonDetails }
 import ./history
 import ./state { State }
@@ -13,33 +16,44 @@ pub type Pasted = Text where it.size <= 300_000, "That's too much at once. Paste
 pub data Added { desks: Int, people: Int }
 
 // A row has a desk, a person, or a person and the desk where they sit.
-data Row { line: Int, desk: DeskDetails?, person: PersonDetails?, manager: Text }
+data Row { line: Int, desk: DeskDetails?, person: PersonDetails?, manager: Text, email: Text }
 
-const columns: [Str] = ["desk", "area", "name", "team", "manager"]
+const columns: [Str] = ["desk", "area", "name", "team", "manager", "email"]
 
-// Adds every row, or none if any has a mistake.
-export mutation load(_: Staff, edit db: State, edit tx: Tx, pasted: Pasted) -> Added {
-  rows = read_rows(pasted) catch csv.ParseError(error) {
-    fail mistake(error.line, "This can't be read, since {error.kind.message()}.")
+// Adds every row, or none if any has a mistake. Those who have an email address are invited.
+export mutation load(_: Staff, pasted: Pasted) -> After<Sheet, Added> {
+  rows = read_rows(pasted) catch csv.ParseError(problem) {
+    fail mistake(problem.line, "This can't be read, since {problem.kind.message()}.")
   }
 
   if rows.is_empty() {
     fail calls.invalid("Paste a row of headings, and at least one row under it.", field: "pasted")
   }
 
-  for row in rows {
-    add_row(edit db, edit tx, row) catch error { fail mistake(row.line, error.message) }
-  }
+  if rows.any(row => not row.email.is_empty()) { account_mail.check_can_send() }
+  After(Sheet { rows })
+}
 
-  // A manager may be listed below the people whom they manage.
-  for row in rows {
-    add_manager(edit db, row) catch error { fail mistake(row.line, error.message) }
-  }
+data Sheet { rows: List<Row> }
 
-  history.record(edit db, edit tx, "pasted a list of {rows.size.with_noun("row", "rows")}")
-  Added {
-    desks: rows.count(row => row.desk is not none),
-    people: rows.count(row => row.person is not none),
+Sheet is backend.Change {
+  fn save(self, staff: Staff, edit db: State, edit tx: Tx) -> Added {
+    history.record(edit db, edit tx, "pasted a list of {@rows.size.with_noun("row", "rows")}")
+    for row in @rows {
+      add_row(edit db, edit tx, row) catch refusal { fail mistake(row.line, refusal.message) }
+    }
+
+    // This waits until everyone is listed, since a manager may come below those whom they manage.
+    for row in @rows {
+      connect(staff, edit db, edit tx, row) catch refusal {
+        fail mistake(row.line, refusal.message)
+      }
+    }
+
+    Added {
+      desks: @rows.count(row => row.desk is not none),
+      people: @rows.count(row => row.person is not none),
+    }
   }
 }
 
@@ -50,13 +64,21 @@ fn add_row(edit db: State, edit tx: Tx, row: Row) {
   if desk_id is some(id) { desks.seat_person(edit db, id, person_id) }
 }
 
-fn add_manager(edit db: State, row: Row) {
+// Gives a row's person their manager and their invitation.
+fn connect(staff: Staff, edit db: State, edit tx: Tx, row: Row) {
   person = row.person else return
-  if row.manager.is_empty() { return }
-  id = db.person_named(person.name) else panic("add_row has listed them")
-  manager_id =
-    db.person_named(row.manager) else fail calls.invalid("Nobody is called {row.manager}.")
-  _ = people.save(edit db, id, PersonDetails { ..person, manager_id })
+  person_id = db.person_named(person.name) else panic("add_row has listed them")
+  if not row.manager.is_empty() {
+    manager_id =
+      db.person_named(row.manager) else fail calls.invalid("Nobody is called {row.manager}.")
+    _ = people.save(edit db, person_id, PersonDetails { ..person, manager_id })
+  }
+
+  if row.email.is_empty() { return }
+  invitation = Invitation { person_id, email: row.email, role: :employee }
+  invitation.send(staff, edit db, edit tx) catch error.Error(_) {
+    fail calls.invalid("{row.email} can't be invited. It's mistyped, or already has an account.")
+  }
 }
 
 fn read_rows(pasted: Str) -> List<Row> {
@@ -64,7 +86,10 @@ fn read_rows(pasted: Str) -> List<Row> {
   if not reader.next() { return rows }
   headings = reader.row.map(heading => Text(unicode.trim(heading).lower_ascii()))
   if headings.any(heading => not columns.has(heading)) or Set.of(headings).size < headings.size {
-    fail mistake(reader.line, "The headings can be Desk, Area, Name, Team and Manager, once each.")
+    fail mistake(
+      reader.line,
+      "The headings can be Desk, Area, Name, Team, Manager and Email, once each.",
+    )
   }
 
   while reader.next() { rows.push(read_row(reader.line, headings, reader.row)) }
@@ -73,11 +98,11 @@ fn read_rows(pasted: Str) -> List<Row> {
 
 fn read_row(line: Int, headings: [Text], cells: [Text]) -> Row {
   if cells.size > headings.size { fail mistake(line, "There are more cells than headings.") }
-  [label, area, name, team, manager] = columns.map(
+  [label, area, name, team, manager, email] = columns.map(
     column => cell_under(column, headings, cells) else ""
-  ) else panic("there are five columns")
+  ) else panic("there are six columns")
 
-  var row = Row { line, desk: none, person: none, manager }
+  var row = Row { line, desk: none, person: none, manager, email }
   if not label.is_empty() {
     row.desk = DeskDetails {
       label: Label.of(label)

@@ -1,9 +1,10 @@
 import test_tabs { css }
-import server/scenarios
-import ./account { signed_in }
+import server/scenarios { anonymous, checkpoint }
+import ./account { mailed_code, signed_in }
 import ./desks { seating }
 import ./main { play }
 import ./floor
+import ./reset
 
 test "a planner sets up a new office by pasting from a spreadsheet" with scenarios, test_tabs {
   play(() => {
@@ -44,5 +45,23 @@ test "one mistake stops the whole list, and its line is named" with scenarios {
     expect admin.send(Server.spreadsheet.load("N1,North,Ann")) fails e
       and e.message.contains("The headings")
     expect admin.send(Server.floor.plan()).is_empty() and admin.send(Server.people.list()).size == 1
+  })
+}
+
+test "those with an address are invited, unless the list has a mistake" with scenarios {
+  play(() => {
+    (admin, since) = (signed_in("admin"), checkpoint())
+    rows = "Name,Email\nAnn,ann@example.com\nBo,"
+    for address in ["bo at home", "admin@example.com", "ann@example.com"] {
+      expect admin.send(Server.spreadsheet.load(rows + address)) fails e
+        and e.message.starts_with("Line 3: ")
+    }
+
+    scenarios.wait(10s)
+    expect since.outgoing_calls("MAIL ann@example.com").is_empty()
+    _ = admin.send(Server.spreadsheet.load(rows))
+    anonymous().send(Server.reset.set_password(mailed_code("ann", since), "a-password"))
+    me = signed_in("ann").send(Server.account.me())
+    expect me.name == "Ann" and not me.is_planner
   })
 }

@@ -6,10 +6,10 @@ import ../../src/spreadsheet
 import ./layout { Shell }
 
 const example = """
-  Desk,Area,Name,Team,Manager
-  N-01,North wing,Ada Okafor,Design,Ben Ito
-  N-02,North wing,Ben Ito,Design,
-  N-03,North wing,,,
+  Desk,Area,Name,Team,Manager,Email
+  N-01,North wing,Ada Okafor,Design,Ben Ito,ada@example.com
+  N-02,North wing,Ben Ito,Design,,ben@example.com
+  N-03,North wing
   """
 
 view ImportScreen() at "/import" in Shell {
@@ -20,7 +20,7 @@ view ImportScreen() at "/import" in Shell {
     <hgroup>
       <h1>"Paste a seating list"</h1>
       <p>
-        "Copy the rows from a spreadsheet, under the headings Desk, Area, Name, Team and Manager."
+        "Copy the rows from a spreadsheet, under the headings Desk, Area, Name, Team, Manager and Email."
       </p>
     </hgroup>
   </header>
@@ -47,7 +47,7 @@ view ImportForm() {
         required
       ></textarea>
       <small>
-        "Leave out the name for an empty desk, or the desk for someone who has none. This only adds, and invites nobody."
+        "Leave out the name for an empty desk, or the desk for someone who has none. Everyone who has an email address is invited at once."
       </small>
     </label>
     <footer><button class="primary">"Add them all"</button></footer>
