@@ -18,18 +18,15 @@ export mutation add(_: Staff, edit db: State, edit tx: Tx, first: DeskDetails, c
     "To add several, end the label with a number, such as A-01.",
     field: "label",
   )
-  for label in labels {
-    _ = add_one(edit db, edit tx, DeskDetails { ..first, label })
-  }
+  for label in labels { add_one(edit db, edit tx, DeskDetails { ..first, label }) }
 
   history.record(edit db, edit tx, "added {count.with_noun("desk", "desks")} to {first.area}")
 }
 
-pub fn add_one(edit db: State, edit tx: Tx, details: DeskDetails) -> Text {
+pub fn add_one(edit db: State, edit tx: Tx, details: DeskDetails, occupant_id: Text? = none) {
   id = tx.new_id()
   DeskDetails { label, area, is_temporary } = checked(db, id, details)
-  db.desks.insert(id, Desk { label, area, is_temporary })
-  id
+  db.desks.insert(id, Desk { label, area, is_temporary, occupant_id })
 }
 
 export mutation update(
@@ -61,12 +58,7 @@ export mutation remove(_: Staff, edit db: State, edit tx: Tx, seen: Seen<ShownDe
 
 // Records where someone sits today. This corrects the list, and isn't a move.
 export mutation seat(_: Staff, edit db: State, edit tx: Tx, desk_id: Text, person_id: Text) {
-  seat_person(edit db, desk_id, person_id)
-  history.record(edit db, edit tx, "seated {db.name_of(person_id)} at {db.label_of(desk_id)}")
-}
-
-pub fn seat_person(edit db: State, desk_id: Str, person_id: Str) {
-  _ = access.person(db, person_id)
+  person = access.person(db, person_id)
   moves.check_not_moving(db, person_id)
   desk = access.desk(db, desk_id)
   if desk.is_temporary {
@@ -75,7 +67,8 @@ pub fn seat_person(edit db: State, desk_id: Str, person_id: Str) {
 
   check_unused(db, desk_id)
   if db.desk_of(person_id) is some(old_desk_id) { vacate(edit db, old_desk_id) }
-  db.desks.put(desk_id, Desk { ..desk, occupant_id: Text(person_id) })
+  db.desks.put(desk_id, Desk { ..desk, occupant_id: person_id })
+  history.record(edit db, edit tx, "seated {person.name} at {desk.label}")
 }
 
 // Records that nobody sits at a desk.

@@ -109,8 +109,8 @@ export mutation call_off(_: Staff, edit db: State, edit tx: Tx, number: Int) {
 
   db.moves.remove(number)
   history.record(edit db, edit tx, "called off move {number}")
+  requests.reopen_outdated(edit db, move.people())
   for person_id in move.people() {
-    requests.reopen_if_outdated(edit db, person_id)
     notices.tell(edit tx, person_id, "Your move on {move.day} has been called off.")
   }
 }

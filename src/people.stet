@@ -51,6 +51,7 @@ export mutation update(
 ) -> PersonDetails {
   was = listed(db, id, access.person(db, id)).details
   now = save(edit db, id, change.over(was))
+  requests.reopen_outdated(edit db, [id])
   if now.name != was.name {
     history.record(edit db, edit tx, "renamed {was.name} to {now.name}")
   }
@@ -70,7 +71,6 @@ pub fn save(edit db: State, id: Str, typed: PersonDetails) -> PersonDetails {
   details = checked(db, id, typed)
   PersonDetails { name, team, manager_id } = details
   db.people.put(id, Person { ..person, name, team, manager_id })
-  requests.reopen_if_outdated(edit db, id)
   details
 }
 
@@ -90,7 +90,7 @@ export mutation remove(staff: Staff, edit db: State, edit tx: Tx, seen: Seen<Lis
   }
 
   if db.desk_of(id) is some(desk_id) { desks.vacate(edit db, desk_id) }
-  requests.forget(edit db, id)
+  requests.forget(edit db, [id])
   db.people.remove(id)
   history.record(edit db, edit tx, "removed {person.name}")
 }

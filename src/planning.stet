@@ -14,6 +14,14 @@ pub fn plans(db: State) -> List<Plan> {
 }
 
 pub fn plan_with(db: State, person_id: Str) -> Plan? {
+  // A ready group's first step goes to an empty desk, and each other to one that has just been
+  // left.
+  claim if result is some(found) and found.standing is :ready {
+    steps.follows_the_gap(found.steps)
+      and found.steps.size > 0
+      and db.desks.row(found.steps[0].to)?.occupant_id is none
+  }
+
   plan(db, try line_with(wishes(db), person_id), spare_desks(db))
 }
 
@@ -58,6 +66,13 @@ fn line_with(everyone: [Wish], person_id: Str) -> List<Wish>? {
 }
 
 fn plan(db: State, line: [Wish], spare: [(Text, Desk)]) -> Plan {
+  // Just one refusal can strand a group: that of whoever has the desk at its front.
+  claim (result.standing is :stranded)
+    == (line.size > 0
+      and not is_circle(line)
+      and db.desks.row(line[0].to)?.occupant_id is some(id)
+      and db.requests.row(id)?.status is some(:refused(_) | :canceled(_)))
+
   is_approved = line.all(wish => db.is_signed_off(wish.person_id))
   (opening, ordered) = way_through(db, line, spare)
   Plan { line, standing: Standing.of_group(opening, is_approved), steps: ordered }

@@ -22,9 +22,7 @@ export mutation tick(user: User, edit db: State, edit tx: Tx, number: Int, posit
   advanced = Move { ..move, done: move.done + 1 }
   db.moves.put(number, advanced)
   history.record(edit db, edit tx, "marked step {advanced.done} of move {number} done")
-  if advanced.is_finished() {
-    for person_id in move.people() { requests.forget(edit db, person_id) }
-  }
+  if advanced.is_finished() { requests.forget(edit db, move.people()) }
 }
 
 // Takes back the latest tick, which may have been a mistake.

@@ -124,22 +124,38 @@ export mutation withdraw(user: User, edit db: State, edit tx: Tx, seen: Seen<Sho
   viewer = access.viewer(db, user)
   viewer.check_is(seen.value.person.id)
   request = unchanged(db, seen)
-  forget(edit db, viewer.id)
+  forget(edit db, [viewer.id])
   history.record(edit db, edit tx, "withdrew their request for {db.label_of(request.desk_id)}")
 }
 
-pub fn forget(edit db: State, person_id: Str) {
-  db.requests.remove(person_id)
-  db.notes.remove(person_id)
+pub fn forget(edit db: State, person_ids: [Text]) {
+  for id in person_ids {
+    invariant promises_nothing_new(old db, db)
+
+    db.requests.remove(id)
+    db.notes.remove(id)
+  }
 }
 
 // An old manager's approval doesn't speak for a new one, unless the move has been released.
-pub fn reopen_if_outdated(edit db: State, person_id: Str) {
-  request = db.requests.get(person_id) else return
-  if request.status is :approved(_)
-      and not db.is_signed_off(person_id)
-      and db.move_of(person_id) is none {
-    db.requests.put(person_id, Request { ..request, status: :pending })
+pub fn reopen_outdated(edit db: State, person_ids: [Text]) {
+  for id in person_ids {
+    invariant promises_nothing_new(old db, db)
+
+    request = db.requests.get(id) else continue
+    if request.status is :approved(_) and not db.is_signed_off(id) and db.move_of(id) is none {
+      db.requests.put(id, Request { ..request, status: :pending })
+    }
+  }
+}
+
+spec fn promises_nothing_new(before: State, after: State) -> Bool {
+  every id: Text {
+    if after.requests.row(id) is some(now) {
+      before.requests.row(id) is some(was)
+        and was.desk_id == now.desk_id
+        and was.is_open() == now.is_open()
+    }
   }
 }
 

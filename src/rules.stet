@@ -50,18 +50,19 @@ pub fn desks_are_promised_once(before: State, after: State) -> Bool {
   )
 }
 
-// Someone else can only decide on a request. But a planner removes one along with its person, and
-// whoever finishes a move removes those that it has granted.
-pub fn people_ask_for_themselves(
-  before: State,
-  after: State,
-  account_id: Str,
-  is_planner: Bool,
-) -> Bool {
+pub fn people_ask_for_themselves(before: State, after: State, account_id: Str) -> Bool {
   after.requests.all_changes(before.requests, (person_id, was, now) => {
-    has_account(before, person_id, account_id)
-      or was?.desk_id == now?.desk_id
-      or (now is none and (is_planner or before.move_of(person_id) is not none))
+    now is none or was?.desk_id == now?.desk_id or has_account(before, person_id, account_id)
+  })
+}
+
+// A request also goes when its person is removed, and when its move finishes.
+pub fn people_withdraw_for_themselves(before: State, after: State, account_id: Str) -> Bool {
+  after.requests.all_changes(before.requests, (person_id, _, now) => {
+    now is not none
+      or has_account(before, person_id, account_id)
+      or not after.people.has(person_id)
+      or before.move_of(person_id) is not none
   })
 }
 
@@ -70,12 +71,9 @@ pub fn managers_decide(before: State, after: State, account_id: Str) -> Bool {
   after.requests.all_changes(before.requests, (person_id, was, now) => {
     request = now else return true
     if was?.status == request.status and was?.desk_id == request.desk_id { return true }
-    match request.status {
-      :approved(decision) | :refused(decision) => before.people.get(person_id)?.manager_id
-          == decision.by
-        and has_account(before, decision.by, account_id)
-      :pending | :canceled(_) => true
-    }
+    :approved(decision) | :refused(decision) = request.status else return true
+    before.people.get(person_id)?.manager_id == decision.by
+      and has_account(before, decision.by, account_id)
   })
 }
 

@@ -69,10 +69,11 @@ test "two people are never promised the same desk" {
 }
 
 test "nobody asks or withdraws for someone else" {
-  (before, rule) = (with_request(:pending), "nobody asks or withdraws for someone else")
+  (before, rule) = (with_request(:pending), "nobody asks for someone else")
   expect broken_by("ann", before, db => put_request(edit db, "ann", "2")) is none
   expect broken_by(each("max", "pat"), before, db => put_request(edit db, "ann", "2")) == rule
-  expect broken_by("max", before, db => db.requests.remove("ann")) == rule
+  expect broken_by(each("max", "pat"), before, db => db.requests.remove("ann"))
+    == "nobody withdraws for someone else"
 }
 
 test "only a person's manager approves or refuses" {

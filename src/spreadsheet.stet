@@ -40,6 +40,10 @@ Sheet is backend.Change {
   fn save(self, staff: Staff, edit db: State, edit tx: Tx) -> Added {
     history.record(edit db, edit tx, "pasted a list of {@rows.size.with_noun("row", "rows")}")
     for row in @rows {
+      invariant every id: Text {
+        if (old db).desks.row(id) is some(desk) { db.desks.row(id) == desk }
+      }
+
       add_row(edit db, edit tx, row) catch refusal { fail mistake(row.line, refusal.message) }
     }
 
@@ -58,10 +62,9 @@ Sheet is backend.Change {
 }
 
 fn add_row(edit db: State, edit tx: Tx, row: Row) {
-  desk_id = if row.desk is some(desk) { some(desks.add_one(edit db, edit tx, desk)) } else { none }
-  person = row.person else return
-  person_id = people.add_one(edit db, edit tx, person)
-  if desk_id is some(id) { desks.seat_person(edit db, id, person_id) }
+  var occupant_id: Text? = none
+  if row.person is some(person) { occupant_id = people.add_one(edit db, edit tx, person) }
+  if row.desk is some(desk) { desks.add_one(edit db, edit tx, desk, occupant_id) }
 }
 
 // Gives a row's person their manager and their invitation.

@@ -154,10 +154,15 @@ pub State is saved_state.Stored {
     )
 
     kept_asking = tx.keeps_rule(
-      "nobody asks or withdraws for someone else",
-      rules.people_ask_for_themselves(before, after, tx.user_id, is_planner),
+      "nobody asks for someone else",
+      rules.people_ask_for_themselves(before, after, tx.user_id),
     )
     proved require kept_asking
+
+    tx.guard_rule(
+      "nobody withdraws for someone else",
+      rules.people_withdraw_for_themselves(before, after, tx.user_id),
+    )
 
     kept_deciding = tx.keeps_rule(
       "only a person's manager approves or refuses",
