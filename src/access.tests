@@ -14,6 +14,7 @@ import ./requests
 import ./sign_offs
 import ./moves
 import ./progress
+import ./spreadsheet
 
 // This fails if an employee can see or change what's another's, or use what's only for planners. It
 // finds each export by itself.
@@ -44,8 +45,9 @@ test "only planners can tell what someone's email address is" with scenarios {
       () => admin.post_call(Server.logins.invite(ann_id, "amy@example.com", :employee)),
     )
 
-    // The test can't make this call up by itself.
+    // The test can't make these calls up by itself.
     _ = bo.post_call(Server.moves.release(Seen.of([]), march(5)))
+    _ = bo.post_call(Server.spreadsheet.load("Name,Email\nCy,ann@example.com"))
   })
 }
 
@@ -103,8 +105,8 @@ fn set_up_users(name: Str) -> Customer {
     staff: [copy admin, copy planner],
     staff_only: [
       "/_calls/logins/*", "/_calls/people/*", "/_calls/desks/*", "/_calls/history/*",
-      "/_calls/spreadsheet/*", "/_calls/sign_offs/cancel", "/_calls/moves/release",
-      "/_calls/moves/call_off",
+      "/_calls/spreadsheet/*", "/_calls/sign_offs/one", "/_calls/sign_offs/cancel",
+      "/_calls/moves/release", "/_calls/moves/call_off",
     ],
     refused: [(signed_out, "/_calls/account/me"), (planner, only_for_admins)],
     leavers: [(leaver, admin.new_call(Server.logins.set_disabled(leaver_id, true)))],

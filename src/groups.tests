@@ -120,10 +120,11 @@ test "a planner cancels a late request, and the chain is ready again" with scena
   play(() => {
     here = open_office()
     here.agree_on(["D4"])
-    ask_for(here.bo, "D1")
+    ask_for(here.bo, "D1", reason: "Near the lift")
     tab = here.admin.open_tab("/groups")
     tab.click("Cancel a request")
     tab.click("Cancel Bo's request")
+    expect tab.has_text(css(".note"), "Near the lift")
     tab.click("Cancel the request")
     expect tab.texts(css(".group .badge")) == ["Ready to release"]
     expect here.bo.open_tab("/").is_visible("Canceled by Admin")

@@ -25,6 +25,8 @@ test "a chain is released front first, and a circle by way of a temporary desk" 
     expect here.boss.send(releasing(here.bo)) fails e and e.kind is :forbidden
     expect steps_of(here.ann, here.admin.send(releasing(here.bo))) == expected
     expect board(here.ann) == ""
+    expect here.cy.send(Server.moves.mine())?.number == 1
+      and here.boss.send(Server.moves.mine()) is none
   })
 }
 

@@ -21,8 +21,8 @@ pub data ShownRequest {
   to: Named,
   asked_at: Moment,
   stage: Stage,
-  decider: Text?,  // This is who decided, or else the manager who has yet to.
-  decided_at: Moment?,
+  decider: Text?,       // This is who decided, or else the manager who has yet to.
+  decided_at: Moment?,  // This tells a decision from an earlier one that was the same.
 }
 
 pub fn shown(db: State, person_id: Str, request: Request) -> ShownRequest {

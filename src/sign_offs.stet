@@ -57,6 +57,11 @@ export mutation refuse(
   tell_those_held_up(db, edit tx, seen.value)
 }
 
+// Lets a planner read someone's reason before canceling their request.
+export query one(staff: Staff, db: State, person_id: Text) -> RequestWithNotes? {
+  requests.with_notes(db, access.viewer(db, User.of_staff(staff)), person_id)
+}
+
 // Lets a planner free a desk, or a group that one request is holding up.
 export mutation cancel(
   staff: Staff,

@@ -12,7 +12,7 @@ import ../../src/standing { Standing }
 import ./group_card { GroupCard }
 import ./layout { Shell }
 import ./release_button { ReleaseButton }
-import ./request_parts { AnswerDialog }
+import ./request_parts { AnswerDialog, Notes }
 
 table Showing | label: Str {
   everything  | "All"
@@ -119,11 +119,14 @@ view CancelMenu(members: [ShownRequest]) {
 
 view CancelDialog(request: ShownRequest, on.close) {
   live decision = calls.deciding_on(request)
+  live details = Server.sign_offs.one(request.person.id)
 
   <AnswerDialog
     question="Cancel {request.person.name}'s request for {request.to.name}?"
     accept="Cancel the request"
     on.answer={await Server.sign_offs.cancel(@decision.seen, value)}
     on.close={on.close()}
-  />
+  >
+    if @details is some(some(asked)) { <Notes asked={asked}/> }
+  </AnswerDialog>
 }

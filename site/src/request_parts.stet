@@ -36,7 +36,7 @@ pub view Notes(asked: RequestWithNotes) {
 }
 
 // Asks whoever is turning a request down to say why.
-pub view AnswerDialog(question: Str, accept: Str, on.answer: Note, on.close) {
+pub view AnswerDialog(question: Str, accept: Str, on.answer: Note, on.close, children: view()) {
   fn send(answer: Note) {
     await on.answer(answer)
     await on.close()
@@ -45,6 +45,7 @@ pub view AnswerDialog(question: Str, accept: Str, on.answer: Note, on.close) {
   <dialog.Dialog aria-label={question} on.close={on.close()}>
     <h2>{question}</h2>
     <form on.submit={await send(form)}>
+      children()
       <label>
         "Tell them why"
         <textarea name="answer" aria-label="Tell them why" rows="2" autofocus></textarea>
