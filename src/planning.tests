@@ -81,3 +81,21 @@ test "a refusal strands those who depend on it, and everyone else who was ready 
     }
   }
 }
+
+test "a circle of 2,000 people needs only one spare desk" {
+  set_time_limit(2m)
+  var db = State {}
+  db.desks.insert("spare", Desk { label: "spare", area: "North" })
+  for number in 0..2_000 {
+    id: Text = "{number}"
+    db.people.insert(id, Person { name: id, manager_id: "max" })
+    db.desks.insert(id, Desk { label: id, area: "North", occupant_id: id })
+    db.requests.insert(id, Request {
+      desk_id: "{(number + 1) % 2_000}",
+      asked_at: Moment.epoch(),
+      status: status_for(:approved),
+    })
+  }
+
+  expect plans(db) is [circle] and circle.standing is :ready and circle.steps.size == 2_001
+}
