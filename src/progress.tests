@@ -132,13 +132,14 @@ test "a planner releases a swap, and its two people take their turns" with scena
     expect planner.texts(css(".step-number")) == ["1", "2", "3"]
 
     (ann, bo) = (here.ann.open_tab("/"), here.bo.open_tab("/"))
-    expect ann.is_visible("You're next, and D4 is empty.")
+    expect ann.is_visible("You go first on moving day, and D4 is empty.")
     expect bo.is_visible("Stay put for now. You go to D1 at step 2, once Ann has left it.")
     expect bo.count(css(".steps button")) == 0 and not bo.is_visible("Withdraw")
     ann.click("Mark step 1 done")
     expect becomes_true(15s, () => bo.is_visible("You're next, and D1 is empty."))
     expect bo.texts(css(".steps button")) == ["Mark done"]
     bo.click("Mark step 2 done")
+    expect bo.is_visible("You're at your new desk. The others are still moving.")
     expect becomes_true(15s, () => ann.is_visible("You're next, and D2 is empty."))
     ann.click("Mark step 3 done")
     ann.click("Finish")

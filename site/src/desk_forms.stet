@@ -2,6 +2,7 @@
 import calls
 import editing { Draft }
 import router
+import text_search
 import widgets/combobox
 import widgets/dialog
 import ../../src/desks { DeskDetails }
@@ -19,10 +20,7 @@ pub view AddDesksDialog(areas: [Text], on.close) {
         await on.close()
       }
     >
-      <Field label="Area" name="area" list="areas" placeholder="North wing" required/>
-      <datalist id="areas">
-        for area in areas { <option value={area}></option> }
-      </datalist>
+      <AreaField areas={areas}/>
       <div class="pair">
         <Field label="First label" name="label" placeholder="N-01" required/>
         <Field label="How many" name="count" type="number" value="1" required/>
@@ -34,6 +32,26 @@ pub view AddDesksDialog(areas: [Text], on.close) {
       </footer>
     </form>
   </dialog.Dialog>
+}
+
+view AreaField(areas: [Text]) {
+  var typed = ""
+
+  <label>
+    "Area"
+    <combobox.Combobox
+      name="area"
+      aria-label="Area"
+      placeholder="North wing"
+      required
+      text={@typed}
+      options={areas.filter(area => text_search.contains(area, @typed))}
+      on.input={@typed = value}
+      on.pick={@typed = value}
+    >
+      view row(area) { {area} }
+    </combobox.Combobox>
+  </label>
 }
 
 pub view SeatingForm(desk: ShownDesk) {

@@ -145,6 +145,7 @@ fn instruction(move: ShownMove, my_id: Str) -> Text {
   steps_ahead = remaining.find_where(step => step.person.id == my_id)
     else return "You're at your new desk. The others are still moving."
   desk = remaining[steps_ahead].to.name
+  if move.done + steps_ahead == 0 { return "You go first on moving day, and {desk} is empty." }
   if steps_ahead == 0 { return "You're next, and {desk} is empty." }
   (number, leaver) = (move.done + steps_ahead + 1, remaining[steps_ahead - 1].person.name)
   "Stay put for now. You go to {desk} at step {number}, once {leaver} has left it."

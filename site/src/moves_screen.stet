@@ -38,7 +38,7 @@ view MovesScreen() at "/moves" in Shell {
   var today = locale.local_date(Clock.now())
   live rows = @released.map(move => MoveRow(move, @today))
   live columns = [
-    data_table.column("number", "Move", width: 110),
+    data_table.column("number", "Move", width: 90),
     data_table.column("people", "People"),
     data_table.column("day", "Day", width: 140),
     data_table.column("done", "Steps done", sortable: false, width: 190),
