@@ -259,6 +259,12 @@ pub fn State.open_request(self, person_id: Str) -> Request? {
 
 // Whether this person's request has been approved by whoever is their manager now.
 pub fn State.is_signed_off(self, person_id: Str) -> Bool {
+  // A rule and the planning both call this, so only this claim would notice a mistake in it.
+  claim result == match (@requests.row(person_id)?.status, @people.row(person_id)?.manager_id) {
+    (some(:approved(approval)), some(manager_id)) => approval.by == manager_id
+    else => false
+  }
+
   @requests.get(person_id)?.status is some(:approved(decision))
     and @manager_of(person_id) == decision.by
 }
