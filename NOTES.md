@@ -6,13 +6,13 @@ The brief leaves these open. Each says what the app does for now.
 - **Who gets a desk that two people want?** The first to ask. The desk is promised to them until their request is refused, withdrawn, canceled or carried out. A planner who disagrees can cancel the request.
 - **Who signs off for someone with no manager, such as the boss?** Nobody, until a planner names a colleague as their manager. Two people may be each other's.
 - **Should a late request hold up a chain that was ready?** It does, since a group is released whole. A planner can cancel the late request. If it's refused, the chain is ready again.
-- **How far are planners trusted?** They keep the lists, so they can correct who sits where without a sign-off, and can name anyone as a manager, including themselves. The history records both.
+- **How far are planners trusted?** They keep the lists, so they can correct who sits where without a sign-off, and can name anyone as a manager, including themselves. They also choose the address at which each person is invited. The history records these, though a pasted list's seats and managers share one line.
 
 ## Who may see and do what
 - **A visitor** sees only the sign-in form. People join by invitation.
 - **An employee** sees the floor plan, who has asked for which desk, how each request stands, and the released steps. They ask for a desk, change or withdraw their own request, and tick off their own steps.
 - **A manager** is an employee whom a planner has named as someone's manager. They also approve or refuse that person's requests.
-- **A planner** also lists the desks and the people, invites employees, cancels requests, releases groups, ticks off anyone's step, and sees email addresses and the history.
+- **A planner** also lists the desks and the people, invites employees, cancels requests, releases groups, ticks off anyone's step, calls moves off, and sees email addresses and the history.
 - **An admin** is a planner who also gives out roles.
 
 ## Rules that always hold
@@ -27,3 +27,20 @@ The brief leaves these open. Each says what the app does for now.
 9. Your reason for asking, and the answer to it, are seen only by you, your manager and the planners.
 10. Only a planner changes the lists of people and desks.
 11. The history is never rewritten.
+
+## Other rules
+- A person has one request. Asking again replaces it, and needs a new sign-off.
+- Anyone can ask for an occupied desk. Its occupant keeps it unless they move by their own request.
+- A manager can change their mind until the release. A refusal can be reversed only while its desk is still available.
+- A planner's cancellation strands people as a refusal does, and a manager can't reverse it.
+- If someone who was turned down clears their request, the group behind them shows as "Desk still taken" and no longer as stranded.
+- When someone gets a new manager, an approval that hasn't been released has to be given again.
+- In a circle, whoever asked first waits at the temporary desk. The app prefers one that's kept for the purpose, then one in the area that they're moving to, and otherwise borrows any empty desk that isn't promised. If there's none, the circle waits.
+- A chain that needs a desk from another move waits until that move has finished.
+- A moving day can't be one that has passed in every time zone. It doesn't stop a step from being ticked off earlier or later.
+- The latest step can be undone until the move has finished. A move can be called off while no step is done, and its number isn't used again.
+- Until a move has finished, its people can't be reseated or removed. A planner can't seat anyone at a promised desk either, or remove it, without first canceling the request.
+- No two people have the same name, and no two desks the same label, whatever their case.
+- Removing a person frees their desk, and deletes their request and their account. Those whom they manage need another manager first.
+- A pasted list only adds, and one mistake stops all of it.
+- A manager is emailed about each new request. A person is emailed when theirs is decided, stranded by a refusal, released or called off. Someone who is disabled, or hasn't accepted their invitation, gets none of these.
