@@ -65,6 +65,8 @@ test "the board draws each chain, and says who a refusal has stranded" with scen
     tab = here.cy.open_tab("/groups")
     expect tab.has_text(css(".empty"), "There are no open requests.")
     here.agree_on(["D2", "D3", "D4"])
+    tab.reload()
+    expect tab.texts(css(".stats dd")) == ["3", "0", "1", "0"]
     ask_for(here.boss, "D1")
     ask_for(here.admin, "D5")
     refuse_for(here.boss, here.bo)

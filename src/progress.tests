@@ -136,6 +136,7 @@ test "a planner releases a swap, and its two people take their turns" with scena
     expect bo.is_visible("Stay put for now. You go to D1 at step 2, once Ann has left it.")
     expect bo.count(css(".steps button")) == 0 and not bo.is_visible("Withdraw")
     ann.click("Mark step 1 done")
+    expect ann.is_visible("Stay put for now. You go to D2 at step 3, once Bo has left it.")
     expect becomes_true(15s, () => bo.is_visible("You're next, and D1 is empty."))
     expect bo.texts(css(".steps button")) == ["Mark done"]
     bo.click("Mark step 2 done")

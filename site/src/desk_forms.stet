@@ -14,6 +14,7 @@ import ./person_forms { as_option, matching }
 pub view AddDesksDialog(areas: [Text], on.close) {
   <dialog.Dialog aria-label="New desks" on.close={on.close()}>
     <h2>"New desks"</h2>
+    // allow(unchecked-edit): this only adds desks, and the areas are just suggestions.
     <form
       on.submit={
         await Server.desks.add(form)
