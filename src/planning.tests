@@ -2,15 +2,17 @@
 import ./linking { Seat }
 import ./state { Decision, Person, Request, Status }
 
-type Answer = pending | approved | refused
+type Answer = approved | pending | refused | canceled
 
 // Desk N is empty, or has person N, who may have asked for another desk.
 type Place = empty | staying | asking(wanted: Seat, answer: Answer)
 
-fn office_of(places: [Place; 7]) -> State {
+// Max manages everyone, so his approval signs them off.
+fn office_of(places: [Place]) -> State {
   var db = State {}
   for number, place in places {
     id: Text = "{number}"
+    if place is not :empty { db.people.insert(id, Person { name: id, manager_id: "max" }) }
     db.desks.insert(id, Desk {
       label: id,
       area: "North",
@@ -37,6 +39,7 @@ fn status_for(answer: Answer) -> Status {
     :pending => :pending
     :approved => :approved(decision)
     :refused => :refused(decision)
+    :canceled => :canceled(decision)
   }
 }
 
@@ -45,7 +48,7 @@ fn waits_on_a_refusal(db: State, person_id: Str) -> Bool {
   var id = Text(person_id)
   for _ in 0..8 {
     request = db.requests.get(id) else return false
-    if request.status is :refused(_) { return true }
+    if request.status is :refused(_) | :canceled(_) { return true }
     id = db.desks.get(request.desk_id)?.occupant_id else return false
   }
 
@@ -65,21 +68,58 @@ test "a refusal strands those who depend on it, and everyone else who was ready 
   places: [Place; 7],
   refused: Seat,
 ) {
-  before = office_of(places)
-  if before.open_request("{refused}") is none { return }
-  var after = copy before
-  _ = after.requests.update("{refused}", request => { request.status = status_for(:refused) })
+  _ = check_refusal(office_of(places), "{refused}")
+}
+
+// Generated offices seldom have a circle that's ready beside another group.
+test "that holds for every way in which four approved people can ask among five desks" {
+  set_time_limit(2m)
+  var still_ready = List<Plan>()
+  for wanted in 0..625 {
+    // Each digit in base 5 is the desk that a person wants. The last desk is empty.
+    places = [1, 5, 25, 125].map(unit => Place.asking(wanted / unit % 5, :approved))
+    before = office_of(places + [Place.empty])
+    for refused in 0..4 { still_ready += check_refusal(before, "{refused}") }
+  }
+
+  expect still_ready.any(found => is_circle(found.line))
+  expect still_ready.any(found => not is_circle(found.line) and found.line.size == 3)
+}
+
+// Refuses someone, and returns the plan of each person who was ready and has stayed so.
+fn check_refusal(before: State, refused_id: Str) -> List<Plan> {
+  var after = copy before, still_ready = List<Plan>()
+  if before.open_request(refused_id) is none { return still_ready }
+  _ = after.requests.update(refused_id, request => { request.status = status_for(:refused) })
 
   for id in before.requests.all().keys() {
-    now = plan_with(after, id)?.standing else continue
-    was = plan_with(before, id)?.standing
-    if depending_on(before, "{refused}").has(id) {
-      expect now is :stranded
+    if after.open_request(id) is none { continue }
+    was = plan_with(before, id) else panic("an open request is in no group")
+    now = plan_with(after, id) else panic("a refusal took someone else off the board")
+    expect depending_on(before, refused_id).has(id) == waits_on(before, id, refused_id)
+    if waits_on(before, id, refused_id) {
+      expect now.standing is :stranded
+    } else if was.standing is :ready {
+      expect now.standing is :ready
+      still_ready.push(now)
     } else {
-      expect (now is :stranded) == (was is some(:stranded))
-        and (now is :ready or was is not some(:ready))
+      expect (now.standing is :stranded) == (was.standing is :stranded)
     }
   }
+
+  still_ready
+}
+
+// Whether the same walk, through open requests, gets from one person to another.
+fn waits_on(db: State, person_id: Str, other_id: Str) -> Bool {
+  var id = Text(person_id)
+  for _ in 0..8 {
+    request = db.open_request(id) else return false
+    id = db.desks.get(request.desk_id)?.occupant_id else return false
+    if id == other_id { return true }
+  }
+
+  false
 }
 
 test "a circle of 2,000 people needs only one spare desk" {
