@@ -1,5 +1,6 @@
 // Links people's wishes into chains and circles. Nobody has two desks and no desk is wished for
 // twice, so each wish has at most one ahead of it and one behind it.
+part proofs/linking
 
 // `from` is none for someone who has no desk yet.
 pub data Wish { person_id: Text, from: Text?, to: Text }
@@ -20,10 +21,41 @@ pub fn is_circle(line: [Wish]) -> Bool {
   not line.is_empty() and line[line.size - 1].from == line[0].to
 }
 
+// No desk is wished for twice, or left twice.
+pub spec fn can_be_linked(wishes: [Wish]) -> Bool {
+  wishes.all_distinct(wish => wish.to) and every one in wishes {
+    every other in wishes {
+      if one.from is not none and one.from == other.from { one == other }
+    }
+  }
+}
+
+// The line can't be made longer at either end.
+pub spec fn is_whole(line: [Wish], wishes: [Wish]) -> Bool {
+  line.size > 0
+    and (is_circle(line) or every wish in wishes {
+      wish.from != line[0].to and line[line.size - 1].from != wish.to
+    })
+}
+
+// The line is one of the chains or circles that these wishes make.
+pub spec fn is_group(line: [Wish], wishes: [Wish]) -> Bool {
+  is_linked(line)
+    and is_whole(line, wishes)
+    and line.all_distinct(wish => wish.to)
+    and every wish in line { wishes.has(wish) }
+}
+
 // Returns the chains and then the circles. A chain begins with whoever has to move first, and a
 // circle with the earliest of its wishes.
 pub fn link(wishes: [Wish]) -> List<List<Wish>> {
   claim every line in result { line.size > 0 and is_linked(line) }
+
+  // No group is split, and no wish is made up, dropped or repeated.
+  claim if can_be_linked(wishes) {
+    (every line in result { is_group(line, wishes) })
+      and every wish in wishes { result.count(line => line.has(wish)) == 1 }
+  }
 
   var unlinked = Map.of(wishes, wish => (wish.to, wish))
   vacated = Set.of(wishes.filter_map(wish => wish.from))
@@ -31,8 +63,39 @@ pub fn link(wishes: [Wish]) -> List<List<Wish>> {
 
   // Once the chains have been taken out, every wish that's left is in a circle.
   var lines = List<List<Wish>>()
-  for first in chain_heads + wishes {
+  spec heads = chain_heads
+  firsts = chain_heads + wishes
+  for at, first in firsts {
+    invariant every key, wish in unlinked { wish.to == key and wishes.has(wish) }
+    invariant every i in 0..at { not unlinked.has(firsts[i].to) }
+    invariant if can_be_linked(wishes) {
+      has_whole_groups(unlinked, wishes)
+        and (every line in lines { is_group(line, wishes) })
+        and every wish in wishes {
+          lines.count(line => line.has(wish)) == Int(not unlinked.has(wish.to))
+        }
+    }
+
+    spec before = unlinked
     line = take_line(edit unlinked, first.to)
+    prove if can_be_linked(wishes) and line.size > 0 {
+      is_group(line, wishes) and has_whole_groups(unlinked, wishes)
+    } by {
+      prove if at < heads.size { is_chain_head(first, wishes) }
+      prove every wish in wishes {
+        if is_chain_head(wish, wishes) { heads.has(wish) }
+      }
+
+      prove if at >= heads.size {
+        every wish in wishes {
+          if is_chain_head(wish, wishes) { not before.has(wish.to) }
+        }
+      }
+
+      taken_line_is_whole(wishes, before, unlinked, line)
+      whole_groups_are_left(wishes, before, unlinked, line)
+    }
+
     if not line.is_empty() { lines.push(line) }
   }
 
@@ -42,12 +105,18 @@ pub fn link(wishes: [Wish]) -> List<List<Wish>> {
 // Takes out the wish for this desk, then the wish for the desk that it frees, and so on.
 fn take_line(edit unlinked: Map<Text, Wish>, desk_id: Str) -> List<Wish> {
   proved require every key, wish in unlinked { wish.to == key }
-  claim every key, wish in unlinked { wish.to == key }
-  claim is_linked(result)
+  claim is_linked(result) and was_taken_out(result, old unlinked, unlinked)
+  claim not unlinked.has(desk_id) and (result.is_empty() or result[0].to == desk_id)
+  claim if result.last()?.from is some(id) { not unlinked.has(id) }
 
   var line = List<Wish>(), freed: Text? = Text(desk_id)
   while freed is some(id) {
-    invariant is_linked(line) and (line.is_empty() or freed == line[line.size - 1].from)
+    invariant is_linked(line) and was_taken_out(line, old unlinked, unlinked)
+    invariant if line.is_empty() {
+      freed == desk_id
+    } else {
+      line[0].to == desk_id and freed == line[line.size - 1].from
+    }
 
     wish = unlinked.swap_remove(id) else break
     freed = wish.from
