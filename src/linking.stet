@@ -68,32 +68,21 @@ pub fn link(wishes: [Wish]) -> List<List<Wish>> {
   for at, first in firsts {
     invariant every key, wish in unlinked { wish.to == key and wishes.has(wish) }
     invariant every i in 0..at { not unlinked.has(firsts[i].to) }
-    invariant if can_be_linked(wishes) {
-      has_whole_groups(unlinked, wishes)
-        and (every line in lines { is_group(line, wishes) })
-        and every wish in wishes {
-          lines.count(line => line.has(wish)) == Int(not unlinked.has(wish.to))
-        }
-    }
+    invariant if can_be_linked(wishes) { has_whole_groups(unlinked, wishes) }
+    invariant if can_be_linked(wishes) { has_the_rest(lines, unlinked, wishes) }
 
     spec before = unlinked
+    prove is_chain_head(first, wishes) or has_only_circles(before, wishes) by {
+      prove every wish in wishes { heads.has(wish) == is_chain_head(wish, wishes) }
+      cases at < heads.size
+    }
+
     line = take_line(edit unlinked, first.to)
-    prove if can_be_linked(wishes) and line.size > 0 {
-      is_group(line, wishes) and has_whole_groups(unlinked, wishes)
+    prove if can_be_linked(wishes) {
+      has_whole_groups(unlinked, wishes) and has_the_rest(with_line(lines, line), unlinked, wishes)
     } by {
-      prove if at < heads.size { is_chain_head(first, wishes) }
-      prove every wish in wishes {
-        if is_chain_head(wish, wishes) { heads.has(wish) }
-      }
-
-      prove if at >= heads.size {
-        every wish in wishes {
-          if is_chain_head(wish, wishes) { not before.has(wish.to) }
-        }
-      }
-
-      taken_line_is_whole(wishes, before, unlinked, line)
-      whole_groups_are_left(wishes, before, unlinked, line)
+      takes_a_whole_group(wishes, before, unlinked, line)
+      lines_have_the_rest(wishes, before, unlinked, lines, line)
     }
 
     if not line.is_empty() { lines.push(line) }

@@ -1,4 +1,7 @@
 // Works out the groups from the open requests. Groups aren't saved, so they can't be out of date.
+part planning_spec
+part proofs/planning
+
 import extra/text_order
 import ./linking { is_circle, Wish }
 import ./standing { Opening, Standing }
@@ -9,8 +12,17 @@ import ./steps { Step }
 pub data Plan { line: List<Wish>, standing: Standing, steps: List<Step> }
 
 pub fn plans(db: State) -> List<Plan> {
+  claim every found in result { is_right(db, found) }
+
+  // Everyone who is waiting is in just one group.
+  claim if db.promises_each_desk_once() {
+    every id: Text {
+      if db.is_waiting(id) { result.count(found => has_person(found.line, id)) == 1 }
+    }
+  }
+
   spare = spare_desks(db)
-  linking.link(wishes(db)).map(line => plan(db, line, spare))
+  lines(db).map(line => plan(db, line, spare))
 }
 
 pub fn plan_with(db: State, person_id: Str) -> Plan? {
@@ -22,14 +34,17 @@ pub fn plan_with(db: State, person_id: Str) -> Plan? {
       and db.desks.row(found.steps[0].to)?.occupant_id is none
   }
 
-  plan(db, try line_with(wishes(db), person_id), spare_desks(db))
+  claim if result is some(found) { is_right(db, found) and has_person(found.line, person_id) }
+  claim if db.promises_each_desk_once() { (result is not none) == db.is_waiting(person_id) }
+
+  plan(db, try line_with(lines(db), person_id), spare_desks(db))
 }
 
 // Returns the line that someone would be in if they asked for this desk.
 pub fn line_if_asked(db: State, person_id: Str, desk_id: Str) -> List<Wish>? {
   var imagined = wishes(db).filter(wish => wish.person_id != person_id)
   imagined.push(Wish { person_id, from: db.desk_of(person_id), to: desk_id })
-  line_with(imagined, person_id)
+  line_with(linking.link(imagined), person_id)
 }
 
 // Returns whoever is outside a line, but sits at the desk that its first person wants.
@@ -51,27 +66,41 @@ pub fn depending_on(db: State, person_id: Str) -> List<Text> {
 }
 
 fn wishes(db: State) -> List<Wish> {
+  claim are_the_wishes(db, result)
+
   open = db.requests.all()
     .to_list()
     .filter(((id, request)) => request.is_open() and db.move_of(id) is none)
-  open.sorted_by(((_, request)) => request.asked_at).map(((person_id, request)) => Wish {
+  prove open.all_distinct(((id, _)) => id)
+  in_order = open.sorted_by(((_, request)) => request.asked_at)
+  prove in_order.all_distinct(((id, _)) => id)
+  in_order.map(((person_id, request)) => Wish {
     person_id,
     from: db.desk_of(person_id),
     to: request.desk_id,
   })
 }
 
-fn line_with(everyone: [Wish], person_id: Str) -> List<Wish>? {
-  linking.link(everyone).first_where(line => line.any(wish => wish.person_id == person_id))
+fn lines(db: State) -> List<List<Wish>> {
+  claim every line in result { line.size > 0 and linking.is_linked(line) }
+  claim if db.promises_each_desk_once() { are_the_groups(db, result) }
+
+  everyone = wishes(db)
+  linked = linking.link(everyone)
+  prove if db.promises_each_desk_once() { are_the_groups(db, linked) } by {
+    linking_finds_the_groups(db, everyone, linked)
+  }
+
+  linked
+}
+
+fn line_with(linked: [List<Wish>], person_id: Str) -> List<Wish>? {
+  linked.first_where(line => line.any(wish => wish.person_id == person_id))
 }
 
 fn plan(db: State, line: [Wish], spare: [(Text, Desk)]) -> Plan {
-  // Just one refusal can strand a group: that of whoever has the desk at its front.
-  claim (result.standing is :stranded)
-    == (line.size > 0
-      and not is_circle(line)
-      and db.desks.row(line[0].to)?.occupant_id is some(id)
-      and db.requests.row(id)?.status is some(:refused(_) | :canceled(_)))
+  proved require line.size > 0 and are_spare_desks(db, spare)
+  claim result.line == line and stands_as_it_should(db, result) and has_right_steps(db, result)
 
   is_approved = line.all(wish => db.is_signed_off(wish.person_id))
   (opening, ordered) = way_through(db, line, spare)
@@ -96,6 +125,8 @@ fn blocked_by(db: State, person_id: Str) -> Opening {
 
 // Returns the desks that nobody has or is counting on, in the order of their labels.
 fn spare_desks(db: State) -> List<(Text, Desk)> {
+  claim are_spare_desks(db, result)
+
   spare = db.desks.all()
     .to_list()
     .filter(

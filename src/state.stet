@@ -76,10 +76,28 @@ pub data Move { steps: List<Step>, done: Size = 0, day: time.Date, released_by: 
 
 pub fn Move.is_finished(self) -> Bool { @done == @steps.size }
 
-pub fn Move.people(self) -> List<Text> { Set.of(@steps.map(step => step.person_id)).into_list() }
+pub fn Move.people(self) -> List<Text> {
+  claim every id: Text {
+    result.has(id) == any step in @steps { step.person_id == id }
+  }
+
+  Set.of(@steps.map(step => step.person_id)).into_list()
+}
 
 pub fn Move.desks(self) -> List<Text> {
+  claim every id: Text {
+    result.has(id) == any step in @steps { step.to == id or step.from == id }
+  }
+
   Set.of(@steps.map(step => step.to) + @steps.filter_map(step => step.from)).into_list()
+}
+
+pub spec fn Move.holds_person(self, id: Text) -> Bool {
+  @done < @steps.size and any step in @steps { step.person_id == id }
+}
+
+pub spec fn Move.holds_desk(self, id: Text) -> Bool {
+  @done < @steps.size and any step in @steps { step.to == id or step.from == id }
 }
 
 // These have only the unfinished moves, so a move lets its people and desks go when it ends.
@@ -91,11 +109,35 @@ pub data MoveIndexes {
 
 pub MoveIndexes is store.Indexes<Int, Move> {
   fn add_keys(edit self, _number: Int, move: Move) {
+    claim every id: Text {
+      @person.has(id) == ((old @person).has(id) or move.holds_person(id))
+    }
+
+    claim every id: Text {
+      @desk.has(id) == ((old @desk).has(id) or move.holds_desk(id))
+    }
+
     if move.is_finished() { return }
     @day.add(move.day)
-    for id in move.people() { @person.add_unique(id) }
-    for id in move.desks() { @desk.add_unique(id) }
+    spec var people_added = 0, desks_added = 0
+    for id in move.people() {
+      invariant has_gained(old @person, @person, move.people()[..people_added])
+
+      @person.add_unique(id)
+      spec people_added += 1
+    }
+
+    for id in move.desks() {
+      invariant has_gained(old @desk, @desk, move.desks()[..desks_added])
+
+      @desk.add_unique(id)
+      spec desks_added += 1
+    }
   }
+}
+
+spec fn has_gained(before: store.Index<Text>, after: store.Index<Text>, ids: [Text]) -> Bool {
+  every id: Text { after.has(id) == (before.has(id) or ids.has(id)) }
 }
 
 // An event has names and not ids, so that it outlasts the people and desks in it.
@@ -245,10 +287,14 @@ pub fn State.desk_labeled(self, label: Str) -> Text? {
 }
 
 pub fn State.desk_of(self, person_id: Str) -> Text? {
+  claim every id: Text { (result == id) == (@occupant(id) == person_id) }
+
   (try @desks.find(it => it.occupant, person_id)).0
 }
 
 pub fn State.promised_to(self, desk_id: Str) -> Text? {
+  claim every id: Text { (result == id) == (@wanted_by(id) == desk_id) }
+
   (try @requests.find(it => it.promised_desk, desk_id)).0
 }
 
@@ -260,10 +306,7 @@ pub fn State.open_request(self, person_id: Str) -> Request? {
 // Whether this person's request has been approved by whoever is their manager now.
 pub fn State.is_signed_off(self, person_id: Str) -> Bool {
   // A rule and the planning both call this, so only this claim would notice a mistake in it.
-  claim result == match (@requests.row(person_id)?.status, @people.row(person_id)?.manager_id) {
-    (some(:approved(approval)), some(manager_id)) => approval.by == manager_id
-    else => false
-  }
+  claim result == @has_sign_off(person_id)
 
   @requests.get(person_id)?.status is some(:approved(decision))
     and @manager_of(person_id) == decision.by
@@ -272,7 +315,66 @@ pub fn State.is_signed_off(self, person_id: Str) -> Bool {
 pub fn State.unfinished_moves(self) -> List<Move> { @moves.all_by(it => it.day).values() }
 
 pub fn State.move_of(self, person_id: Str) -> Int? {
+  claim every number: Int {
+    (result == number) == (@moves.row(number) is some(move) and move.holds_person(person_id))
+  }
+
   (try @moves.find(it => it.person, person_id)).0
 }
 
-pub fn State.move_using(self, desk_id: Str) -> Int? { (try @moves.find(it => it.desk, desk_id)).0 }
+pub fn State.move_using(self, desk_id: Str) -> Int? {
+  claim every number: Int {
+    (result == number) == (@moves.row(number) is some(move) and move.holds_desk(desk_id))
+  }
+
+  (try @moves.find(it => it.desk, desk_id)).0
+}
+
+// ## Words for claims
+// These read the rows themselves, so a mistake in an index can't get into a claim too.
+
+pub spec fn State.occupant(self, desk_id: Text) -> Text? { @desks.row(desk_id)?.occupant_id }
+
+// The desk that this person's open request is for.
+pub spec fn State.wanted_by(self, person_id: Text) -> Text? {
+  request = @requests.row(person_id) else return none
+  if request.status is :pending | :approved(_) { request.desk_id } else { none }
+}
+
+pub spec fn State.is_turned_down(self, person_id: Text) -> Bool {
+  @requests.row(person_id)?.status is some(:refused(_) | :canceled(_))
+}
+
+pub spec fn State.has_sign_off(self, person_id: Text) -> Bool {
+  @requests.row(person_id)?.status is some(:approved(approval))
+    and @people.row(person_id)?.manager_id == approval.by
+}
+
+pub spec fn State.is_moving(self, person_id: Text) -> Bool {
+  any number: Int {
+    @moves.row(number) is some(move) and move.holds_person(person_id)
+  }
+}
+
+// They have an open request that hasn't been released.
+pub spec fn State.is_waiting(self, person_id: Text) -> Bool {
+  @wanted_by(person_id) is not none and not @is_moving(person_id)
+}
+
+// Nobody has this desk or is counting on it.
+pub spec fn State.is_spare(self, desk_id: Text) -> Bool {
+  @desks.row(desk_id) is some(desk)
+    and desk.occupant_id is none
+    and (every id: Text { @wanted_by(id) != desk_id })
+    and not any number: Int {
+      @moves.row(number) is some(move) and move.holds_desk(desk_id)
+    }
+}
+
+pub spec fn State.promises_each_desk_once(self) -> Bool {
+  every one: Text {
+    every other: Text {
+      if @wanted_by(one) is some(id) and @wanted_by(other) == id { one == other }
+    }
+  }
+}

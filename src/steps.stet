@@ -8,9 +8,26 @@ fn direct(wish: Wish) -> Step {
   Step { person_id: wish.person_id, from: wish.from, to: wish.to }
 }
 
+pub spec fn are_for_chain(steps: [Step], line: [Wish]) -> Bool {
+  steps.size == line.size and every i, wish in line {
+    steps[i] == Step { person_id: wish.person_id, from: wish.from, to: wish.to }
+  }
+}
+
+pub spec fn are_for_circle(steps: [Step], line: [Wish]) -> Bool {
+  first = line.first() else return false
+  steps.size == line.size + 1
+    and steps[0].person_id == first.person_id
+    and steps[0].from == first.from
+    and steps[line.size] == Step { person_id: first.person_id, from: steps[0].to, to: first.to }
+    and every i in 1..line.size {
+      steps[i] == Step { person_id: line[i].person_id, from: line[i].from, to: line[i].to }
+    }
+}
+
 // Everyone goes straight to the desk that they asked for.
 pub fn for_chain(line: [Wish]) -> List<Step> {
-  claim result.size == line.size and every i in 0..line.size { result[i] == direct(line[i]) }
+  claim are_for_chain(result, line)
   claim if is_linked(line) { follows_the_gap(result) }
 
   line.map(direct)
@@ -19,9 +36,7 @@ pub fn for_chain(line: [Wish]) -> List<Step> {
 // The first person waits at the temporary desk while the others move up, and then goes last.
 pub fn for_circle(line: [Wish], temporary_id: Str) -> List<Step> {
   require is_circle(line)
-  claim result.size == line.size + 1 and every i in 1..line.size { result[i] == direct(line[i]) }
-  claim result[0] == Step { ..direct(line[0]), to: temporary_id }
-  claim result[line.size] == Step { ..direct(line[0]), from: Text(temporary_id) }
+  claim are_for_circle(result, line) and result[0].to == temporary_id
   claim if is_linked(line) { follows_the_gap(result) }
 
   var steps = line.map(direct)

@@ -22,39 +22,22 @@ spec fn was_taken_out(line: [Wish], before: Map<Text, Wish>, after: Map<Text, Wi
     and (every key, wish in after { before.get(key) == wish })
 }
 
-proof fn taken_line_is_whole(
-  wishes: [Wish],
-  before: Map<Text, Wish>,
-  after: Map<Text, Wish>,
-  line: [Wish],
-) {
-  require can_be_linked(wishes) and has_whole_groups(before, wishes)
-  require every key, wish in before { wish.to == key and wishes.has(wish) }
-  require line.size > 0 and is_linked(line) and was_taken_out(line, before, after)
-  require if line[line.size - 1].from is some(id) { not after.has(id) }
-  require is_chain_head(line[0], wishes) or every wish in wishes {
-    if is_chain_head(wish, wishes) { not before.has(wish.to) }
-  }
+spec fn has_only_circles(unlinked: Map<Text, Wish>, wishes: [Wish]) -> Bool {
+  every wish in wishes { not (is_chain_head(wish, wishes) and unlinked.has(wish.to)) }
+}
 
-  claim is_whole(line, wishes)
-
-  last = line[line.size - 1]
-  prove wishes.has(last)
-  prove every i in 1..line.size { last.from != line[i].to } by { prove wishes.has(line[i - 1]) }
-  prove every behind in wishes {
-    if last.from == behind.to { is_circle(line) }
-  } by {
-    prove before.has(behind.to)
-    prove line.has(before[behind.to])
-  }
-
-  if not is_chain_head(line[0], wishes) {
-    left = wishes.filter(wish => before.has(wish.to))
-    nobody_is_last_if_nobody_is_first(left, last)
+// The lines are groups, and each wish that has left the map is in one of them.
+spec fn has_the_rest(lines: [List<Wish>], unlinked: Map<Text, Wish>, wishes: [Wish]) -> Bool {
+  (every line in lines { is_group(line, wishes) }) and every wish in wishes {
+    lines.count(line => line.has(wish)) == Int(not unlinked.has(wish.to))
   }
 }
 
-proof fn whole_groups_are_left(
+spec fn with_line(lines: [List<Wish>], line: List<Wish>) -> [List<Wish>] {
+  if line.is_empty() { lines } else { lines + [line] }
+}
+
+proof fn takes_a_whole_group(
   wishes: [Wish],
   before: Map<Text, Wish>,
   after: Map<Text, Wish>,
@@ -62,19 +45,56 @@ proof fn whole_groups_are_left(
 ) {
   require can_be_linked(wishes) and has_whole_groups(before, wishes)
   require every key, wish in before { wish.to == key and wishes.has(wish) }
-  require is_group(line, wishes) and was_taken_out(line, before, after)
+  require is_linked(line) and was_taken_out(line, before, after)
+  require if line.last()?.from is some(id) { not after.has(id) }
+  require line.is_empty() or is_chain_head(line[0], wishes) or has_only_circles(before, wishes)
+  claim line.is_empty() or is_group(line, wishes)
   claim has_whole_groups(after, wishes)
 
   prove every wish in wishes {
     after.has(wish.to) == (before.has(wish.to) and not line.has(wish))
   }
 
-  prove every ahead in wishes {
-    every behind in wishes {
-      if ahead.from == behind.to { line.has(ahead) == line.has(behind) }
+  if line.last() is some(last) {
+    // Whoever is behind the last person has been taken out too, so they must be the first.
+    prove wishes.has(last)
+    prove every i in 1..line.size { last.from != line[i].to } by { prove wishes.has(line[i - 1]) }
+    prove every behind in wishes {
+      if last.from == behind.to { is_circle(line) }
+    } by {
+      prove before.has(behind.to)
+      prove line.has(behind)
     }
-  } by {
-    neighbors_stay_together(wishes, line, ahead, behind)
+
+    if not is_chain_head(line[0], wishes) {
+      nobody_is_last_if_nobody_is_first(wishes.filter(wish => before.has(wish.to)), last)
+    }
+
+    prove is_whole(line, wishes)
+    prove every ahead in wishes {
+      every behind in wishes {
+        if ahead.from == behind.to { line.has(ahead) == line.has(behind) }
+      }
+    } by {
+      neighbors_stay_together(wishes, line, ahead, behind)
+    }
+  }
+}
+
+proof fn lines_have_the_rest(
+  wishes: [Wish],
+  before: Map<Text, Wish>,
+  after: Map<Text, Wish>,
+  lines: [List<Wish>],
+  line: List<Wish>,
+) {
+  require can_be_linked(wishes) and has_the_rest(lines, before, wishes)
+  require every key, wish in before { wish.to == key and wishes.has(wish) }
+  require was_taken_out(line, before, after) and (line.is_empty() or is_group(line, wishes))
+  claim has_the_rest(with_line(lines, line), after, wishes)
+
+  prove every wish in wishes {
+    after.has(wish.to) == (before.has(wish.to) and not line.has(wish))
   }
 }
 
