@@ -6,6 +6,7 @@ import server/private_rows { Private }
 import ../share/words { Note }
 import ./access { Viewer }
 import ./planning
+import ./refusals
 import ./requests { RequestWithNotes, ShownRequest }
 import ./history
 import ./notices
@@ -48,6 +49,8 @@ export mutation refuse(
   seen: Seen<ShownRequest>,
   answer: Note,
 ) {
+  claim if succeeds { refusals.turns_down(old db, db, seen.value.person.id) }
+
   (viewer, person_id) = (access.viewer(db, user), seen.value.person.id)
   request = for_manager(db, viewer, seen)
   decision = Decision { by: viewer.id, at: tx.now }
@@ -70,6 +73,8 @@ export mutation cancel(
   seen: Seen<ShownRequest>,
   answer: Note,
 ) {
+  claim if succeeds { refusals.turns_down(old db, db, seen.value.person.id) }
+
   (viewer, person_id) = (access.viewer(db, User.of_staff(staff)), seen.value.person.id)
   request = requests.unchanged(db, seen)
   decision = Decision { by: viewer.id, at: tx.now }
