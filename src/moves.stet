@@ -6,6 +6,7 @@ import ./access { Viewer }
 import ./groups { Shape, ShownStep }
 import ./planning
 import ./requests { ShownRequest }
+import ./soundness { is_sound }
 import ./standing { Standing }
 import ./history
 import ./notices
@@ -66,6 +67,8 @@ export mutation release(
   seen: Seen<List<ShownRequest>>,
   day: time.Date,
 ) -> Int {
+  claim if succeeds and is_sound(old db) { is_sound(db) }
+
   viewer = access.viewer(db, User.of_staff(staff))
   first = seen.value.first() else fail calls.invalid("Choose a group to release.")
   check_not_moving(db, first.person.id)
@@ -77,12 +80,17 @@ export mutation release(
     fail calls.invalid("That day has already passed.", field: "day")
   }
 
+  spec released = plan
   db.moves_released += 1
   number = db.moves_released
   db.moves.insert(number, Move { steps: plan.steps, day, released_by: viewer.id })
   history.record(edit db, edit tx, "released move {number}")
   for wish in plan.line {
     notices.tell(edit tx, wish.person_id, "Your move has been released, for {day}.")
+  }
+
+  prove if is_sound(old db) { is_sound(db) } by {
+    soundness.releasing_keeps_it_sound(old db, db, number, released)
   }
 
   number

@@ -4,12 +4,21 @@ import server/backend { Tx, User }
 import ./access
 import ./requests
 import ./history
+import ./soundness { is_sound }
 import ./state { Desk, Move, State }
 import ./steps { Step }
 
 // `position` counts from 0. It says which step the caller meant, so that two people who tick the
 // same one don't tick the next as well.
 export mutation tick(user: User, edit db: State, edit tx: Tx, number: Int, position: Int) {
+  claim if succeeds {
+    (old db).moves.row(number)?.done == position and soundness.does_a_step(old db, db, number)
+  }
+
+  claim if succeeds and is_sound(old db) { is_sound(db) } by {
+    soundness.a_step_keeps_it_sound(old db, db, number)
+  }
+
   move = access.move(db, number)
   step = step_at(move, position)
   access.viewer(db, user).check_may_tick(step)

@@ -129,6 +129,10 @@ export mutation withdraw(user: User, edit db: State, edit tx: Tx, seen: Seen<Sho
 }
 
 pub fn forget(edit db: State, person_ids: [Text]) {
+  claim every id: Text {
+    db.requests.row(id) == if person_ids.has(id) { none } else { (old db).requests.row(id) }
+  }
+
   for id in person_ids {
     invariant promises_nothing_new(old db, db)
 

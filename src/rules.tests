@@ -2,6 +2,7 @@
 // rule were weakened or removed.
 import time
 import server/saved_state
+import ./soundness
 import ./steps { Step }
 import ./roles { Role }
 import ./state { Decision, Desk, Event, Move, Person, Request, Status }
@@ -187,4 +188,50 @@ test "the history is never rewritten" {
   var before = office()
   before.history.insert("1", Event { at: Moment.epoch(), text: "Ann asked for 3." })
   expect broken_by("pat", before, db => db.history.remove("1")) == "the history is never rewritten"
+}
+
+// ## Rows that another release saved
+
+// Ann and Max swap by way of desk 3, and this many of their steps are done.
+fn with_swap(done: Size) -> State {
+  var db = office()
+  put_request(edit db, "ann", "2", :approved(by("max")))
+  put_request(edit db, "max", "1", :approved(by("ann")))
+  ordered = [
+    anns_step,
+    Step { person_id: "max", from: "2", to: "1" },
+    Step { person_id: "ann", from: "3", to: "2" },
+  ]
+  db.moves.put(1, Move { steps: ordered, done, day: time.date(Moment.epoch()), released_by: "pat" })
+  for step in ordered[..done] {
+    if step.from is some(id) { seat(edit db, id, none) }
+    seat(edit db, step.to, step.person_id)
+  }
+
+  db
+}
+
+test "a start accepts a move at any stage" {
+  expect soundness.test_all_rows(with_move())
+  expect soundness.test_all_rows(with_swap(each(0, 1, 2, 3)))
+}
+
+test "a start refuses a move that has been spoiled" {
+  var db = with_swap(each(0, 1, 2))
+  match each(0..5) {
+    0 => seat(edit db, "3", "bo")
+    1 => put_request(edit db, "bo", "3")
+    2 => put_request(edit db, "max", "1", :pending)
+    3 => db.people.remove("max")
+    else => db.desks.remove("2")
+  }
+
+  expect not soundness.test_all_rows(db)
+}
+
+test "a start refuses a promise of a desk that isn't on the list" {
+  var before = State {}
+  before.desks.insert("3", Desk { label: "3", area: "North" })
+  put_request(edit before, "ann", "3")
+  expect broken_by("pat", before, db => db.desks.remove("3")) == "the saved rows are sound"
 }

@@ -8,6 +8,7 @@ import server/store
 import ../share/words { Area, Label, Name, Team }
 import ./roles { Role }
 import ./rules
+import ./soundness
 import ./steps { follows_the_gap, Step }
 
 // Someone who works in the office. They can be listed and seated before they have an account.
@@ -237,6 +238,11 @@ pub State is saved_state.Stored {
       after.history.all_old_rows(before.history, _ => false),
     )
     proved require kept_history
+
+    // This rests on no guard: the mutations themselves keep every unfinished move on track.
+    if not tx.skips_proof {
+      proved require if soundness.is_sound(before) { soundness.is_sound(after) }
+    }
   }
 
   // These do the same, and a new release also tests them on the rows that it finds.
@@ -261,6 +267,16 @@ pub State is saved_state.Stored {
       "steps lead to the desks that were approved",
       rules.steps_keep_promises(after),
     )
+
+    // Every change is proved to keep the rows sound, so they're only walked at a start, when
+    // `before` is empty. The prover loses track of this test if it's the guard's argument.
+    if before.people.size() == 0 and not soundness.test_all_rows(after) {
+      checks.guard_rule("the saved rows are sound", false)
+    }
+
+    proved require if soundness.is_sound(before) and checks.have_passed() {
+      soundness.is_sound(after)
+    }
   }
 }
 

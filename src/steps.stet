@@ -56,6 +56,21 @@ pub fn follows_the_gap(steps: [Step]) -> Bool {
   true
 }
 
+// Whether the last step leaves the desk that the first went to, as a circle's does.
+pub fn is_round_trip(steps: [Step]) -> Bool {
+  not steps.is_empty() and steps[steps.size - 1].from == steps[0].to
+}
+
+// Each desk is filled once, and each person moves once. The exception is a circle's first person,
+// whose second step is the last, and the only one to leave a desk that has been filled.
+pub spec fn are_well_formed(steps: [Step]) -> Bool {
+  (some(first), some(last)) = (steps.first(), steps.last()) else return false
+  follows_the_gap(steps)
+    and steps.all_distinct(step => step.to)
+    and (every i in 1..steps.size { last.from != steps[i].to })
+    and if is_round_trip(steps) { steps.size > 1 and last.person_id == first.person_id }
+}
+
 // Acts the steps out, and returns whether each finds its person where it says and their new desk
 // empty. `seating` has the person at each occupied desk.
 pub fn can_be_done(steps: [Step], take seating: Map<Text, Text>) -> Bool {

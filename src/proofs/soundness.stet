@@ -1,0 +1,96 @@
+// Why releasing a group and doing a step keep the rows sound.
+part of soundness
+
+pub proof fn releasing_keeps_it_sound(before: State, after: State, number: Int, plan: Plan) {
+  require is_sound(before) and releases(before, after, number, plan)
+  require planning.is_right(before, plan) and plan.standing is :ready
+  claim is_sound(after)
+
+  move = after.moves.row(number) else return
+  a_ready_plan_is_on_track(before, plan, move)
+  prove is_on_track(after, move)
+  prove every other_number: Int {
+    if before.moves.row(other_number) is some(other) and other.done < other.steps.size {
+      is_on_track(after, other)
+        and holds_none_of(other, move.steps)
+        and holds_none_of(move, other.steps)
+    }
+  } by {
+    if before.moves.row(other_number) is some(earlier) {
+      a_ready_plan_is_apart(before, plan, move, earlier)
+    }
+  }
+}
+
+proof fn a_ready_plan_is_on_track(db: State, plan: Plan, move: Move) {
+  require can_keep_promises(db) and planning.is_right(db, plan) and plan.standing is :ready
+  require move.steps == plan.steps and move.done == 0
+  claim is_on_track(db, move)
+
+  line = plan.line
+  prove every wish in line {
+    if wish.from is some(id) { db.occupant(id) == wish.person_id }
+  }
+
+  prove every i in 1..line.size { db.occupant(line[i].to) == line[i - 1].person_id }
+  prove steps.are_well_formed(move.steps)
+  prove is_round_trip(move.steps) == is_circle(line)
+  prove matches_the_seating(db, move)
+  prove matches_the_requests(db, move.steps)
+}
+
+proof fn a_ready_plan_is_apart(db: State, plan: Plan, move: Move, other: Move) {
+  require db.promises_each_desk_once() and planning.is_right(db, plan) and plan.standing is :ready
+  require move.steps == plan.steps and move.done == 0 and is_on_track(db, move)
+  require other.done < other.steps.size
+    and is_on_track(db, other)
+    and any number: Int { db.moves.row(number) == other }
+  claim holds_none_of(other, move.steps) and holds_none_of(move, other.steps)
+
+  prove every step in move.steps { not db.is_moving(step.person_id) }
+  prove every step in other.steps { db.is_moving(step.person_id) }
+
+  desks_have_only_its_people(db, move)
+  desks_have_only_its_people(db, other)
+  prove every step in move.steps {
+    every other_step in other.steps { step.to != other_step.to }
+  }
+}
+
+// Each of a move's desks has one of its people, unless it's where the next step goes.
+proof fn desks_have_only_its_people(db: State, move: Move) {
+  require move.done < move.steps.size and is_on_track(db, move)
+  claim every id: Text {
+    if move.holds_desk(id) {
+      match db.occupant(id) {
+        some(person_id) => move.holds_person(person_id)
+        none => move.steps[move.done].to == id
+      }
+    }
+  }
+
+  prove every i in 0..move.steps.size - 1 { move.steps[i].from == move.steps[i + 1].to }
+}
+
+pub proof fn a_step_keeps_it_sound(before: State, after: State, number: Int) {
+  require is_sound(before) and does_a_step(before, after, number)
+  claim is_sound(after)
+
+  (some(was), some(now)) = (before.moves.row(number), after.moves.row(number)) else return
+  step = was.steps[was.done]
+  prove is_on_track(before, was)
+  if now.done < now.steps.size {
+    prove step.from == was.steps[now.done].to
+    prove matches_the_seating(after, now)
+    prove matches_the_requests(after, now.steps)
+  }
+
+  prove if step.from is some(id) { before.occupant(id) == step.person_id }
+  prove every other_number: Int {
+    if other_number != number
+        and before.moves.row(other_number) is some(other)
+        and other.done < other.steps.size {
+      is_on_track(after, other)
+    }
+  }
+}

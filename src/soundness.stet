@@ -1,0 +1,184 @@
+// What makes the saved rows sound: every unfinished move can be carried out, and leads where it
+// should. state.stet proves that every change keeps that true.
+part proofs/soundness
+
+import ./linking { is_circle }
+import ./planning { Plan }
+import ./state { Move, State }
+import ./steps { is_round_trip, Step }
+
+pub spec fn is_sound(db: State) -> Bool {
+  can_keep_promises(db) and every number: Int {
+    if db.moves.row(number) is some(move) and move.done < move.steps.size {
+      is_on_track(db, move) and is_apart(db, number, move.steps)
+    }
+  }
+}
+
+// A desk that's promised is on the list, and is promised to only one person.
+pub spec fn can_keep_promises(db: State) -> Bool {
+  db.promises_each_desk_once() and every id: Text {
+    if db.wanted_by(id) is some(desk_id) { db.desks.row(desk_id) is not none }
+  }
+}
+
+// No other unfinished move has these steps' people, or the desks that they go to.
+pub spec fn is_apart(db: State, number: Int, ordered: [Step]) -> Bool {
+  every other_number: Int {
+    if other_number != number and db.moves.row(other_number) is some(other) {
+      holds_none_of(other, ordered)
+    }
+  }
+}
+
+pub spec fn holds_none_of(move: Move, ordered: [Step]) -> Bool {
+  every step in ordered {
+    not move.holds_person(step.person_id) and not move.holds_desk(step.to)
+  }
+}
+
+pub spec fn is_on_track(db: State, move: Move) -> Bool {
+  steps.are_well_formed(move.steps)
+    and matches_the_seating(db, move)
+    and matches_the_requests(db, move.steps)
+}
+
+// The gap is at the next step's desk. Those before it have arrived, and the others haven't left.
+pub spec fn matches_the_seating(db: State, move: Move) -> Bool {
+  last = move.steps.last() else return false
+  has_last_stayed = match last.from {
+    some(id) => is_round_trip(move.steps) or db.occupant(id) == last.person_id
+    none => every id: Text { db.occupant(id) != last.person_id }
+  }
+
+  has_last_stayed and every i, step in move.steps {
+    db.desks.row(step.to) is not none
+      and if i == move.done {
+        db.occupant(step.to) is none
+      } else {
+        db.occupant(step.to) == move.steps[if i < move.done { i } else { i - 1 }].person_id
+      }
+  }
+}
+
+// Each step goes to the desk that was approved, apart from a circle's first, whose desk is promised
+// to nobody.
+pub spec fn matches_the_requests(db: State, ordered: [Step]) -> Bool {
+  every i, step in ordered {
+    db.people.row(step.person_id) is not none
+      and db.requests.row(step.person_id)?.status is some(:approved(_))
+      and if i == 0 and is_round_trip(ordered) {
+        every id: Text { db.wanted_by(id) != step.to }
+      } else {
+        db.wanted_by(step.person_id) == step.to
+      }
+  }
+}
+
+pub proof fn a_new_office_is_sound() { claim is_sound(State {}) }
+
+// ## The two changes that need a lemma
+
+// The plan's steps are saved as a new move, and nothing else that a move depends on changes.
+pub spec fn releases(before: State, after: State, number: Int, plan: Plan) -> Bool {
+  before.moves.row(number) is none
+    and after.moves.row(number) is some(move)
+    and move.steps == plan.steps
+    and move.done == 0
+    and after.moves.differs_only_at(before.moves, number)
+    and identical(
+      (after.people, after.desks, after.requests),
+      (before.people, before.desks, before.requests),
+    )
+}
+
+// A move's next step is done, and nobody else changes desks. The last step also ends its people's
+// requests.
+pub spec fn does_a_step(before: State, after: State, number: Int) -> Bool {
+  (some(was), some(now)) = (before.moves.row(number), after.moves.row(number)) else return false
+  step = was.steps.get(was.done) else return false
+  is_seated = every id: Text {
+    (after.desks.row(id) is none) == (before.desks.row(id) is none)
+      and after.occupant(id)
+        == if step.to == id {
+          some(step.person_id)
+        } else if step.from == id {
+          none
+        } else {
+          before.occupant(id)
+        }
+  }
+
+  are_requests_ended = every id: Text {
+    after.requests.row(id)
+      == if now.done == now.steps.size and was.holds_person(id) {
+        none
+      } else {
+        before.requests.row(id)
+      }
+  }
+
+  now.steps == was.steps
+    and now.done == was.done + 1
+    and after.moves.differs_only_at(before.moves, number)
+    and identical(after.people, before.people)
+    and is_seated
+    and are_requests_ended
+}
+
+// ## Rows that another release saved
+
+pub fn test_all_rows(db: State) -> Bool {
+  claim if result { is_sound(db) }
+
+  test_promises(db)
+    and db.moves.all()
+      .to_list()
+      .all(((number, move)) => move.is_finished() or test_move(db, number, move))
+}
+
+fn test_promises(db: State) -> Bool {
+  claim if result { can_keep_promises(db) }
+
+  db.requests.all().to_list().all(((id, request)) => {
+    not request.is_open()
+      or (db.desks.has(request.desk_id) and db.promised_to(request.desk_id) == id)
+  })
+}
+
+fn test_move(db: State, number: Int, move: Move) -> Bool {
+  claim if result { is_on_track(db, move) and is_apart(db, number, move.steps) }
+
+  last = move.steps.last() else return false
+  test_form(move.steps)
+    and (is_round_trip(move.steps) or db.desk_of(last.person_id) == last.from)
+    and every i in 0..move.steps.size { test_step(db, number, move, i) }
+}
+
+fn test_step(db: State, number: Int, move: Move, i: Int) -> Bool {
+  step = move.steps[i]
+  occupant_id: Text? = if i == move.done {
+    none
+  } else {
+    move.steps[if i < move.done { i } else { i - 1 }].person_id
+  }
+
+  promised_id: Text? = if i == 0 and is_round_trip(move.steps) { none } else { step.person_id }
+  db.desks.get(step.to) is some(desk)
+    and desk.occupant_id == occupant_id
+    and db.promised_to(step.to) == promised_id
+    and db.people.has(step.person_id)
+    and db.requests.get(step.person_id)?.status is some(:approved(_))
+    and db.move_of(step.person_id) == number
+    and db.move_using(step.to) == number
+}
+
+fn test_form(ordered: [Step]) -> Bool {
+  claim result == steps.are_well_formed(ordered)
+
+  (some(first), some(last)) = (ordered.first(), ordered.last()) else return false
+  steps.follows_the_gap(ordered)
+    and Set.of(ordered.map(step => step.to)).size == ordered.size
+    and ordered[1..].all(step => last.from != step.to)
+    and (not is_round_trip(ordered) or (ordered.size > 1 and last.person_id == first.person_id))
+}
