@@ -19,6 +19,18 @@ export mutation tick(user: User, edit db: State, edit tx: Tx, number: Int, posit
     soundness.a_step_keeps_it_sound(old db, db, number)
   }
 
+  // The last step leaves everyone at the desk that they asked for.
+  claim if succeeds
+      and is_sound(old db)
+      and db.moves.row(number) is some(now)
+      and now.is_finished() {
+    every it in now.steps {
+      (old db).wanted_by(it.person_id) is some(id) and db.occupant(id) == it.person_id
+    }
+  } by {
+    soundness.the_last_step_keeps_every_promise(old db, db, number)
+  }
+
   move = access.move(db, number)
   step = step_at(move, position)
   access.viewer(db, user).check_may_tick(step)

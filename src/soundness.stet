@@ -77,6 +77,51 @@ pub spec fn matches_the_requests(db: State, ordered: [Step]) -> Bool {
 
 pub proof fn a_new_office_is_sound() { claim is_sound(State {}) }
 
+// ## What follows from it
+
+// The next step finds its person where it says, and their new desk empty. Doing it leaves the rows
+// sound, so the same goes for every step that's left.
+pub proof fn the_next_step_can_be_done(db: State, number: Int, move: Move, step: Step) {
+  require is_sound(db) and db.moves.row(number) == move and move.steps.get(move.done) == step
+  claim db.desks.row(step.to) is some(desk) and desk.occupant_id is none
+  claim match step.from {
+    some(id) => db.occupant(id) == step.person_id
+    none => every id: Text { db.occupant(id) != step.person_id }
+  }
+}
+
+// Acted out from today's seating, none of the steps that are left goes to an occupied desk.
+pub proof fn no_released_step_meets_an_occupied_desk(
+  db: State,
+  number: Int,
+  move: Move,
+  seating: Map<Text, Text>,
+) {
+  require is_sound(db) and db.moves.row(number) == move
+  require every id: Text { seating.get(id) == db.occupant(id) }
+  claim steps.meet_only_empty_desks(move.steps[move.done..], seating)
+
+  if move.done < move.steps.size {
+    steps.no_step_goes_to_the_desk_that_it_leaves(move.steps)
+    steps.nobody_is_sent_to_an_occupied_desk(move.steps[move.done..], seating)
+  }
+}
+
+// Nor does any step that the board shows for a group that's ready.
+pub proof fn no_planned_step_meets_an_occupied_desk(
+  db: State,
+  plan: Plan,
+  seating: Map<Text, Text>,
+) {
+  require is_sound(db) and planning.is_right(db, plan) and plan.standing is :ready
+  require every id: Text { seating.get(id) == db.occupant(id) }
+  claim steps.meet_only_empty_desks(plan.steps, seating)
+
+  a_ready_plan_is_well_formed(db, plan)
+  steps.no_step_goes_to_the_desk_that_it_leaves(plan.steps)
+  steps.nobody_is_sent_to_an_occupied_desk(plan.steps, seating)
+}
+
 // ## The two changes that need a lemma
 
 // The plan's steps are saved as a new move, and nothing else that a move depends on changes.
@@ -129,7 +174,7 @@ pub spec fn does_a_step(before: State, after: State, number: Int) -> Bool {
 // ## Rows that another release saved
 
 pub fn test_all_rows(db: State) -> Bool {
-  claim if result { is_sound(db) }
+  claim result == is_sound(db)
 
   test_promises(db)
     and db.moves.all()
@@ -138,7 +183,7 @@ pub fn test_all_rows(db: State) -> Bool {
 }
 
 fn test_promises(db: State) -> Bool {
-  claim if result { can_keep_promises(db) }
+  claim result == can_keep_promises(db)
 
   db.requests.all().to_list().all(((id, request)) => {
     not request.is_open()
@@ -147,7 +192,8 @@ fn test_promises(db: State) -> Bool {
 }
 
 fn test_move(db: State, number: Int, move: Move) -> Bool {
-  claim if result { is_on_track(db, move) and is_apart(db, number, move.steps) }
+  proved require db.moves.row(number) == move and move.done < move.steps.size
+  claim result == (is_on_track(db, move) and is_apart(db, number, move.steps))
 
   last = move.steps.last() else return false
   test_form(move.steps)

@@ -91,9 +91,20 @@ spec fn occupant_after(steps: [Step], seating: Map<Text, Text>, desk_id: Text) -
   occupant_after(steps[..steps.size - 1], seating, desk_id)
 }
 
+pub spec fn meet_only_empty_desks(steps: [Step], seating: Map<Text, Text>) -> Bool {
+  every i in 0..steps.size { occupant_after(steps[..i], seating, steps[i].to) is none }
+}
+
 // Whoever sits where, no step sends a person to an occupied desk unless the first one does.
 pub proof fn nobody_is_sent_to_an_occupied_desk(steps: [Step], seating: Map<Text, Text>) {
   require follows_the_gap(steps) and every step in steps { step.from != step.to }
   require steps.size > 0 and not seating.has(steps[0].to)
-  claim every i in 0..steps.size { occupant_after(steps[..i], seating, steps[i].to) is none }
+  claim meet_only_empty_desks(steps, seating)
+}
+
+pub proof fn no_step_goes_to_the_desk_that_it_leaves(steps: [Step]) {
+  require are_well_formed(steps)
+  claim every step in steps { step.from != step.to }
+
+  prove every i in 0..steps.size - 1 { steps[i].from == steps[i + 1].to }
 }

@@ -22,10 +22,9 @@ pub proof fn releasing_keeps_it_sound(before: State, after: State, number: Int, 
   }
 }
 
-proof fn a_ready_plan_is_on_track(db: State, plan: Plan, move: Move) {
-  require can_keep_promises(db) and planning.is_right(db, plan) and plan.standing is :ready
-  require move.steps == plan.steps and move.done == 0
-  claim is_on_track(db, move)
+proof fn a_ready_plan_is_well_formed(db: State, plan: Plan) {
+  require db.promises_each_desk_once() and planning.is_right(db, plan) and plan.standing is :ready
+  claim steps.are_well_formed(plan.steps) and db.occupant(plan.steps[0].to) is none
 
   line = plan.line
   prove every wish in line {
@@ -33,7 +32,20 @@ proof fn a_ready_plan_is_on_track(db: State, plan: Plan, move: Move) {
   }
 
   prove every i in 1..line.size { db.occupant(line[i].to) == line[i - 1].person_id }
-  prove steps.are_well_formed(move.steps)
+}
+
+proof fn a_ready_plan_is_on_track(db: State, plan: Plan, move: Move) {
+  require can_keep_promises(db) and planning.is_right(db, plan) and plan.standing is :ready
+  require move.steps == plan.steps and move.done == 0
+  claim is_on_track(db, move)
+
+  line = plan.line
+  a_ready_plan_is_well_formed(db, plan)
+  prove every wish in line {
+    if wish.from is some(id) { db.occupant(id) == wish.person_id }
+  }
+
+  prove every i in 1..line.size { db.occupant(line[i].to) == line[i - 1].person_id }
   prove is_round_trip(move.steps) == is_circle(line)
   prove matches_the_seating(db, move)
   prove matches_the_requests(db, move.steps)
@@ -91,6 +103,23 @@ pub proof fn a_step_keeps_it_sound(before: State, after: State, number: Int) {
         and before.moves.row(other_number) is some(other)
         and other.done < other.steps.size {
       is_on_track(after, other)
+    }
+  }
+}
+
+pub proof fn the_last_step_keeps_every_promise(before: State, after: State, number: Int) {
+  require is_sound(before) and does_a_step(before, after, number)
+  claim if after.moves.row(number) is some(move) and move.is_finished() {
+    every step in move.steps {
+      before.wanted_by(step.person_id) is some(id) and after.occupant(id) == step.person_id
+    }
+  }
+
+  was = before.moves.row(number) else return
+  prove is_on_track(before, was)
+  if was.done + 1 == was.steps.size {
+    prove every i, step in was.steps {
+      (i == 0 and is_round_trip(was.steps)) or after.occupant(step.to) == step.person_id
     }
   }
 }
