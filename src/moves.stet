@@ -68,6 +68,11 @@ export mutation release(
   day: time.Date,
 ) -> Int {
   claim if succeeds and is_sound(old db) { is_sound(db) }
+  claim if succeeds and is_sound(old db) {
+    soundness.releases_only_whole_groups(old db, db)
+      and db.moves.row(result) is some(move)
+      and move.holds_person(seen.value[0].person.id)
+  }
 
   viewer = access.viewer(db, User.of_staff(staff))
   first = seen.value.first() else fail calls.invalid("Choose a group to release.")
@@ -89,8 +94,11 @@ export mutation release(
     notices.tell(edit tx, wish.person_id, "Your move has been released, for {day}.")
   }
 
-  prove if is_sound(old db) { is_sound(db) } by {
+  prove if is_sound(old db) {
+    is_sound(db) and soundness.releases_only_whole_groups(old db, db)
+  } by {
     soundness.releasing_keeps_it_sound(old db, db, number, released)
+    soundness.a_release_is_whole(old db, db, number, released)
   }
 
   number

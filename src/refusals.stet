@@ -2,7 +2,9 @@
 // The claims in planning.stet show that every plan on the board `is_right`, and those in
 // sign_offs.stet that each refusal or cancellation `turns_down` someone.
 import ./linking { is_circle, Wish }
-import ./planning { has_person, is_right, is_whole_group, is_wish, Plan }
+import ./planning {
+  group_has_the_wish, has_person, is_right, is_whole_group, is_wish, neighbors_stay_together, Plan,
+}
 import ./state { State }
 
 // This person, who isn't in a released move, is turned down. No other request changes, and nor does
@@ -105,34 +107,6 @@ proof fn others_are_left_alone(before: State, after: State, refused_id: Text) {
 
   claim every id: Text {
     if before.is_spare(id) { after.is_spare(id) }
-  }
-}
-
-proof fn group_has_the_wish(db: State, group: [Wish], wish: Wish) {
-  require is_whole_group(db, group) and is_wish(db, wish) and has_person(group, wish.person_id)
-  claim group.has(wish)
-
-  other = group.first_where(it => it.person_id == wish.person_id) else return
-  if wish.from is some(id) { prove db.occupant(id) == wish.person_id }
-  if other.from is some(id) { prove db.occupant(id) == wish.person_id }
-  prove other == wish
-}
-
-proof fn neighbors_stay_together(db: State, group: [Wish], ahead: Wish, behind: Wish) {
-  require db.promises_each_desk_once() and is_whole_group(db, group)
-  require is_wish(db, ahead) and is_wish(db, behind) and ahead.from == behind.to
-  claim group.has(ahead) == group.has(behind)
-
-  prove db.occupant(behind.to) == ahead.person_id
-
-  if group.find(ahead) is some(i) {
-    prove group[if i + 1 < group.size { i + 1 } else { 0 }].person_id == behind.person_id
-    group_has_the_wish(db, group, behind)
-  }
-
-  if group.find(behind) is some(i) {
-    prove group[if i > 0 { i - 1 } else { group.size - 1 }].person_id == ahead.person_id
-    group_has_the_wish(db, group, ahead)
   }
 }
 

@@ -2,6 +2,7 @@
 // should. state.stet proves that every change keeps that true.
 part proofs/soundness
 
+import server/saved_state
 import ./linking { is_circle }
 import ./planning { Plan }
 import ./state { Move, State }
@@ -122,6 +123,22 @@ pub proof fn no_planned_step_meets_an_occupied_desk(
   steps.nobody_is_sent_to_an_occupied_desk(plan.steps, seating)
 }
 
+// Of two people who are waiting, if one wants the other's desk, both are released or neither is.
+pub spec fn releases_only_whole_groups(before: State, after: State) -> Bool {
+  every id: Text {
+    if before.wanted_by(id) is some(desk_id)
+        and before.occupant(desk_id) is some(ahead_id)
+        and before.is_waiting(id)
+        and before.is_waiting(ahead_id) {
+      every number: Int {
+        if after.moves.row(number) is some(move) {
+          move.holds_person(id) == move.holds_person(ahead_id)
+        }
+      }
+    }
+  }
+}
+
 // ## The two changes that need a lemma
 
 // The plan's steps are saved as a new move, and nothing else that a move depends on changes.
@@ -172,6 +189,12 @@ pub spec fn does_a_step(before: State, after: State, number: Int) -> Bool {
 }
 
 // ## Rows that another release saved
+
+pub fn guard_all_rows(db: State, edit checks: saved_state.Checks) {
+  claim if checks.have_passed() { is_sound(db) }
+
+  checks.guard_rule("the saved rows are sound", test_all_rows(db))
+}
 
 pub fn test_all_rows(db: State) -> Bool {
   claim result == is_sound(db)

@@ -239,9 +239,13 @@ pub State is saved_state.Stored {
     )
     proved require kept_history
 
-    // This rests on no guard: the mutations themselves keep every unfinished move on track.
+    // These rest on no guard. The mutations themselves keep every unfinished move on track, and
+    // release only whole groups.
     if not tx.skips_proof {
       proved require if soundness.is_sound(before) { soundness.is_sound(after) }
+      proved require if soundness.is_sound(before) {
+        soundness.releases_only_whole_groups(before, after)
+      }
     }
   }
 
@@ -269,11 +273,8 @@ pub State is saved_state.Stored {
     )
 
     // Every change is proved to keep the rows sound, so they're only walked at a start, when
-    // `before` is empty. The prover loses track of this test if it's the guard's argument.
-    if before.people.size() == 0 and not soundness.test_all_rows(after) {
-      checks.guard_rule("the saved rows are sound", false)
-    }
-
+    // `before` is empty.
+    if before.people.size() == 0 { soundness.guard_all_rows(after, edit checks) }
     proved require if soundness.is_sound(before) and checks.have_passed() {
       soundness.is_sound(after)
     }

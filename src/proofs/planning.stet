@@ -47,3 +47,41 @@ proof fn group_is_whole(db: State, everyone: [Wish], line: [Wish]) {
 
   prove every wish in line { is_wish(db, wish) } by { prove everyone.has(wish) }
 }
+
+pub proof fn group_has_the_wish(db: State, group: [Wish], wish: Wish) {
+  require is_whole_group(db, group) and is_wish(db, wish) and has_person(group, wish.person_id)
+  claim group.has(wish)
+
+  other = group.first_where(it => it.person_id == wish.person_id) else return
+  if wish.from is some(id) { prove db.occupant(id) == wish.person_id }
+  if other.from is some(id) { prove db.occupant(id) == wish.person_id }
+  prove other == wish
+}
+
+pub proof fn neighbors_stay_together(db: State, group: [Wish], ahead: Wish, behind: Wish) {
+  require db.promises_each_desk_once() and is_whole_group(db, group)
+  require is_wish(db, ahead) and is_wish(db, behind) and ahead.from == behind.to
+  claim group.has(ahead) == group.has(behind)
+
+  people_stay_together(db, group, ahead.person_id, behind.person_id)
+  if has_person(group, ahead.person_id) {
+    group_has_the_wish(db, group, ahead)
+    group_has_the_wish(db, group, behind)
+  }
+}
+
+pub proof fn people_stay_together(db: State, group: [Wish], ahead_id: Text, behind_id: Text) {
+  require db.promises_each_desk_once() and is_whole_group(db, group)
+  require db.is_waiting(ahead_id) and db.is_waiting(behind_id)
+  require db.wanted_by(behind_id) is some(id) and db.occupant(id) == ahead_id
+  claim has_person(group, ahead_id) == has_person(group, behind_id)
+
+  if group.find_where(wish => wish.person_id == ahead_id) is some(i) {
+    prove group[i].from == db.wanted_by(behind_id)
+    prove group[if i + 1 < group.size { i + 1 } else { 0 }].person_id == behind_id
+  }
+
+  if group.find_where(wish => wish.person_id == behind_id) is some(i) {
+    prove group[if i > 0 { i - 1 } else { group.size - 1 }].person_id == ahead_id
+  }
+}

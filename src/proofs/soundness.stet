@@ -22,6 +22,29 @@ pub proof fn releasing_keeps_it_sound(before: State, after: State, number: Int, 
   }
 }
 
+pub proof fn a_release_is_whole(before: State, after: State, number: Int, plan: Plan) {
+  require is_sound(before) and releases(before, after, number, plan)
+  require planning.is_right(before, plan) and plan.standing is :ready
+  claim releases_only_whole_groups(before, after)
+
+  line = plan.line
+  released = after.moves.row(number) else return
+  prove every i, wish in line { released.steps[i].person_id == wish.person_id }
+  prove every id: Text { released.holds_person(id) == planning.has_person(line, id) }
+  prove every id: Text {
+    if before.wanted_by(id) is some(desk_id)
+        and before.occupant(desk_id) is some(ahead_id)
+        and before.is_waiting(id)
+        and before.is_waiting(ahead_id) {
+      planning.has_person(line, id) == planning.has_person(line, ahead_id)
+    }
+  } by {
+    if before.wanted_by(id) is some(wanted_id) and before.occupant(wanted_id) is some(other_id) {
+      planning.people_stay_together(before, line, other_id, id)
+    }
+  }
+}
+
 proof fn a_ready_plan_is_well_formed(db: State, plan: Plan) {
   require db.promises_each_desk_once() and planning.is_right(db, plan) and plan.standing is :ready
   claim steps.are_well_formed(plan.steps) and db.occupant(plan.steps[0].to) is none
