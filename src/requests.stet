@@ -145,6 +145,9 @@ pub fn forget(edit db: State, person_ids: [Text]) {
 pub fn reopen_outdated(edit db: State, person_ids: [Text]) {
   for id in person_ids {
     invariant promises_nothing_new(old db, db)
+    invariant every key: Text {
+      (db.requests.row(key) is none) == ((old db).requests.row(key) is none)
+    }
 
     request = db.requests.get(id) else continue
     if request.status is :approved(_) and not db.is_signed_off(id) and db.move_of(id) is none {

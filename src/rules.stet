@@ -77,6 +77,14 @@ pub fn managers_decide(before: State, after: State, account_id: Str) -> Bool {
   })
 }
 
+pub fn nothing_is_canceled(before: State, after: State) -> Bool {
+  after.requests.all_new_values(
+    before.requests,
+    request => request.status,
+    status => status is not :canceled(_),
+  )
+}
+
 fn has_account(db: State, person_id: Str, account_id: Str) -> Bool {
   db.people.get(person_id)?.account_id == account_id
 }

@@ -89,6 +89,17 @@ test "only a person's manager approves or refuses" {
     == rule
 }
 
+test "only a planner cancels a request" {
+  before = with_request(:approved(by("max")))
+  expect broken_by("pat", before, db => put_request(edit db, "ann", "3", :canceled(by("pat"))))
+    is none
+  expect broken_by(
+    each("ann", "max"),
+    before,
+    db => put_request(edit db, "ann", "3", :canceled(by("pat"))),
+  ) == "only a planner cancels a request"
+}
+
 // ## Moves
 
 const anns_step = Step { person_id: "ann", from: "1", to: "3" }

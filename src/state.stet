@@ -191,10 +191,11 @@ pub State is saved_state.Stored {
       tx.keeps_rule("nobody is put at an occupied desk", rules.nobody_is_displaced(before, after))
     proved require kept_seats
 
-    tx.guard_rule(
+    kept_moving = tx.keeps_rule(
       "people only change desks by their own step",
       is_planner or rules.seating_follows_own_step(before, after, tx.user_id),
     )
+    proved require kept_moving
 
     kept_asking = tx.keeps_rule(
       "nobody asks for someone else",
@@ -202,16 +203,23 @@ pub State is saved_state.Stored {
     )
     proved require kept_asking
 
-    tx.guard_rule(
+    kept_withdrawing = tx.keeps_rule(
       "nobody withdraws for someone else",
       rules.people_withdraw_for_themselves(before, after, tx.user_id),
     )
+    proved require kept_withdrawing
 
     kept_deciding = tx.keeps_rule(
       "only a person's manager approves or refuses",
       rules.managers_decide(before, after, tx.user_id),
     )
     proved require kept_deciding
+
+    kept_canceling = tx.keeps_rule(
+      "only a planner cancels a request",
+      is_planner or rules.nothing_is_canceled(before, after),
+    )
+    proved require kept_canceling
 
     kept_releasing = tx.keeps_rule(
       "only a planner releases a move or calls it off",
