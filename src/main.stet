@@ -14,11 +14,22 @@ import server/private_rows
 import server/saved_state
 import ./access
 import ./logins
+import ./privacy
 import ./routes
 import ./state { database }
+import ./requests
+import ./sign_offs
 
 // Only access.notes can look inside the notes on a request.
 claim never uses private_rows.read_as except [access.notes]
+
+// privacy.stet covers the first two, the third takes `Staff`, and the last returns nothing.
+claim never uses access.notes except [
+  requests.mine,
+  sign_offs.list,
+  sign_offs.one,
+  sign_offs.save_answer,
+]
 
 fn main() {
   system.private_file_modes()  // so that this machine's other users can't read what it saves

@@ -1,9 +1,13 @@
+import calls { Seen }
+import extra/data_table { Query }
 import server/scenarios { Checkpoint, checkpoint, last_as_reply, wait }
 import ./main { play }
-import ./office { approve_for, ask_for, open_office, refuse_for, releasing }
+import ./office { approve_for, ask_for, open_office, refuse_for, releasing, request_of }
 import ./people { find_person }
 import ./moves
 import ./logins
+import ./history
+import ./sign_offs
 
 fn latest_news(since: Checkpoint, name: Str) -> Text? {
   wait(10s)
@@ -45,5 +49,23 @@ test "someone whose account is disabled gets no news" with scenarios {
     here.admin.send(Server.logins.set_disabled(find_person(here.admin, "Max").id, true))
     ask_for(here.ann, "D4")
     expect latest_news(since, "max") is none
+  })
+}
+
+test "neither an email nor the history has a request's notes" with scenarios {
+  play(() => {
+    (here, since) = (open_office(), checkpoint())
+    here.agree_on(["D2"])
+    ask_for(here.bo, "D4", reason: "a private reason")
+    here.boss.send(Server.sign_offs.refuse(Seen.of(request_of(here.bo)), "a private answer"))
+    here.admin.send(Server.sign_offs.cancel(Seen.of(request_of(here.bo)), "a private remark"))
+    wait(30s)
+
+    sent = since.outgoing_calls("MAIL")
+    expect sent.size == 7
+    for count in 1..=sent.size { expect not last_as_reply(sent[..count]).contains("private") }
+
+    events = here.admin.post_call(Server.history.list(Query {}))
+    expect events.contains("canceled Bo") and not events.contains("private")
   })
 }

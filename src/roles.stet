@@ -12,6 +12,8 @@ pub table Role.rank(self) -> Int {
 }
 
 pub fn with_rank(rank: Int) -> Role {
+  claim (result is :employee) == (rank < Role.planner.rank())
+
   Role.all.filter(role => role.rank() <= rank).max_by(role => role.rank()) else :employee
 }
 

@@ -18,9 +18,16 @@ pub data ManagedRequest { asked: RequestWithNotes, dependents: List<Text> }
 // Lists the requests of the people whom the caller manages, oldest first.
 export query list(user: User, db: State) -> List<ManagedRequest> {
   viewer = access.viewer(db, user)
-  managed = db.reports_of(viewer.id).filter_map(id => ManagedRequest {
-    asked: try requests.with_notes(db, viewer, id),
-    dependents: planning.depending_on(db, id).map(other_id => db.name_of(other_id)),
+
+  // The proof in privacy.stet can follow the notes through a `map`, but not through a filter.
+  with_dependents(db, db.reports_of(viewer.id).map(id => requests.with_notes(db, viewer, id)))
+}
+
+fn with_dependents(db: State, reports: [RequestWithNotes?]) -> List<ManagedRequest> {
+  managed = reports.filter_map(report => {
+    asked = try report
+    behind = planning.depending_on(db, asked.request.person.id)
+    ManagedRequest { asked, dependents: behind.map(id => db.name_of(id)) }
   })
 
   managed.sorted_by(it => it.asked.request.asked_at)

@@ -1,0 +1,96 @@
+// Proves that no query tells an outsider anything about the notes on a request. Nothing calls this.
+// Each function changes someone's notes in any way, and compares the replies, or the refusals.
+import server/backend { User }
+import server/private_rows { Private }
+import ./access
+import ./account
+import ./floor
+import ./groups
+import ./moves
+import ./requests
+import ./roles { Role }
+import ./sign_offs
+import ./state { Notes, State }
+
+pub fn my_request_hides_them(db: State, user: User, change: NewNotes) -> ProofOnly<Bool>
+    fails nothing {
+  claim result
+
+  if may_read(db, user, change.person_id) { return proof_only(true) }
+  agree(db, changed(copy db, change), it => requests.mine(user, it))
+}
+
+pub fn sign_offs_hide_them(db: State, user: User, change: NewNotes) -> ProofOnly<Bool>
+    fails nothing {
+  claim result
+
+  if may_read(db, user, change.person_id) { return proof_only(true) }
+  other = changed(copy db, change)
+  if outcome(() => access.viewer(db, user)) is :replied(viewer) {
+    reports = db.reports_of(viewer.id)
+    prove not reports.has(change.person_id)
+    first = reports.map(id => requests.with_notes(db, viewer, id))
+    second = reports.map(id => requests.with_notes(other, viewer, id))
+    prove every i in 0..reports.size { identical(first[i], second[i]) }
+    prove identical(first, second)
+  }
+
+  agree(db, other, it => sign_offs.list(user, it))
+}
+
+// These are all the other queries that an employee may call. They hide the notes from everyone.
+pub fn the_rest_hide_them(
+  db: State,
+  user: User,
+  change: NewNotes,
+  number: Int,
+  desk_id: Text,
+) -> ProofOnly<Bool> fails nothing {
+  claim result
+
+  other = changed(copy db, change)
+  agree(
+    db,
+    other,
+    it => (
+      outcome(() => account.me(user, it)),
+      outcome(() => floor.plan(user, it)),
+      outcome(() => groups.list(user, it)),
+      outcome(() => groups.mine(user, it)),
+      outcome(() => moves.list(user, it)),
+      outcome(() => moves.one(user, it, number)),
+      outcome(() => moves.mine(user, it)),
+      outcome(() => requests.prospect(user, it, desk_id)),
+    ),
+  )
+}
+
+// `notes` is none to remove them.
+pub data NewNotes { person_id: Text, notes: Notes? }
+
+fn changed(take db: State, change: NewNotes) -> State {
+  match change.notes {
+    some(notes) => db.notes.put(change.person_id, Private(change.person_id, notes))
+    none => db.notes.remove(change.person_id)
+  }
+
+  db
+}
+
+// This doesn't ask access.stet, or a mistake there would change the rule along with the code.
+fn may_read(db: State, user: User, person_id: Str) -> Bool {
+  person = db.people.get(person_id)
+  is_manager = person?.manager_id is some(id) and db.people.get(id)?.account_id == user.id
+  person?.account_id == user.id or is_manager or user.role >= Role.planner.rank()
+}
+
+fn agree<T, E>(one: State, other: State, ask: fn(State) -> T fails E) -> ProofOnly<Bool> {
+  (first, second) = (outcome(() => ask(one)), outcome(() => ask(other)))
+  proof_only(identical(first, second))
+}
+
+type Outcome<T, E> = replied(T) | refused(E)
+
+fn outcome<T, E>(ask: fn() -> T fails E) -> Outcome<T, E> {
+  :replied(ask() catch refusal { return :refused(refusal) })
+}
