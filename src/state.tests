@@ -1,57 +1,276 @@
-// Has everyone do things in any order. A change that broke a rule would get a 500.
+// Has everyone do things in any order, and compares the server with a model after each. So it fails
+// if the server accepts what it shouldn't, refuses what it should accept, or breaks a rule.
 import calls { Seen }
 import random
-import server/scenarios { TestClient }
-import ./desks { find_desk, seat_at }
+import server/scenarios { TestClient, kill, start }
+import ./account { signed_in }
+import ./desks { add_desks, find_desk, seat_at, seating }
 import ./floor
 import ./groups
+import ./logins { invite_listed, invited }
 import ./main { play }
+import ./model { Action, Hop, Model }
 import ./moves
-import ./office {
-  approve_for, ask_for, Office, open_office, refuse_for, releasing, withdraw_request,
-}
+import ./office { approve_for, ask_for, board, refuse_for, releasing, request_of, withdraw_request }
+import ./people { add_person, change_manager, find_person }
 import ./progress
-import ./requests
+import ./sign_offs
 
-test "whatever people do, each next step leads to an empty desk" with scenarios {
+const movers: List<Text> = ["Ann", "Bo", "Cy", "Di", "Ed", "Flo"]
+const managers: List<Text> = ["Max", "Nia"]
+const labels: List<Text> = ["D1", "D2", "D3", "D4", "D5", "D6", "D7", "D8"]
+
+const long_seeds: [Int] = [1, 2, 3, 4]
+const long_run = 700
+
+test "whatever people do, the server agrees with the model, and each next step's desk is empty"
+    with scenarios {
+  set_time_limit(10m)
+  actions = random_actions(long_seeds[each(0..long_seeds.size)], long_run)
+  play(() => compare_with_model(actions))
+}
+
+// Run this with `--for` to try more.
+test "the same goes for shorter runs in other orders" (seed: u32) with scenarios {
   set_time_limit(5m)
-  seed = each(1, 2, 3, 4)
-  play(() => {
-    here = open_office()
-    var dice = random.new(seed)
-    for _ in 0..250 {
-      act(here, dice.below(16), dice.below(3), "D{dice.below(5) + 1}") catch refusal {
-        expect refusal.kind is :invalid
-      }
+  play(() => compare_with_model(random_actions(seed, 100)))
+}
 
-      expect_clear_paths(here.admin)
-      scenarios.wait(1s)
+fn compare_with_model(actions: [Action]) {
+  var model = new_model(), cast = cast_for(model)
+  for turn, action in actions {
+    var is_accepted = true
+    cast.perform(model, action) catch refusal {
+      is_another_manager =
+        action is :approve(name, by) | :refuse(name, by) and model.managers[name] != by
+      expect refusal.kind == if is_another_manager { :forbidden } else { :invalid }
+      is_accepted = false
     }
 
-    expect here.ann.send(Server.moves.list()).any(move => move.done == move.steps.size)
-  })
-}
+    expect (action, is_accepted) == (action, model.allows(action))
+    if is_accepted { model.apply(action) }
+    if turn % 100 == 75 {
+      kill()
+      start([])
+    }
 
-fn act(here: Office, roll: Int, who: Int, label: Str) {
-  (person, name) = [(here.ann, "Ann"), (here.bo, "Bo"), (here.cy, "Cy")][who]
-  has_asked = person.send(Server.requests.mine()).asked is not none
-  is_in_group = person.send(Server.groups.mine()) is not none
-  match (roll, person.send(Server.moves.mine())) {
-    (0..=2, _) => ask_for(person, label)
-    (3, _) => seat_at(here.admin, name, label)
-    (4, _) => here.admin.send(Server.desks.clear(Seen.of(find_desk(person, label))))
-    (5, _) if has_asked => withdraw_request(person)
-    (6, _) if has_asked => refuse_for(here.boss, person)
-    (7, some(move)) => here.admin.send(Server.moves.call_off(move.number))
-    (8 | 9, some(move)) =>
-      here.admin.send(Server.progress.untick(move.number, max(0, move.done - 1)))
-    (_, some(move)) => here.admin.send(Server.progress.tick(move.number, move.done))
-    (7..=11, _) if has_asked => approve_for(here.boss, person)
-    (_, _) if is_in_group => _ = here.admin.send(releasing(person))
-    else => {}
+    cast.expect_to_see(model)
+    expect_clear_paths(cast.admin)
+    scenarios.wait(1s)
   }
 }
 
+// ## Choosing the actions
+
+// The movers sit at D1 to D6, D7 is empty, and D8 is kept as temporary.
+fn new_model() -> Model {
+  var model = Model { desks: labels, kept: Set.of([labels[7]]), seats: Map(), managers: Map() }
+  for i, name in movers {
+    (model.seats[name], model.managers[name]) = (labels[i], managers[i % 2])
+  }
+
+  model
+}
+
+// Some of these should be refused.
+fn random_actions(seed: Int, count: Int) -> List<Action> {
+  var model = new_model(), dice = random.new(seed), actions = List<Action>()
+  for _ in 0..count {
+    action = choose(model, edit dice)
+    if model.allows(action) { model.apply(action) }
+    actions.push(action)
+  }
+
+  actions
+}
+
+// This leans toward what pure chance seldom does, such as closing a circle or finishing a move.
+fn choose(model: Model, edit dice: random.Rng) -> Action {
+  (name, desk) = (movers[dice.below(movers.size)], labels[dice.below(labels.size)])
+  (own_manager, any_manager) = (model.managers[name], managers[dice.below(managers.size)])
+  (answer, behind) = (model.asked.get(name)?.answer, model.line_from(name))
+  being_left = model.moves.first_where(move => not move.is_circle)?.hops.last()?.from
+  match (dice.below(40), model.move_of(name)) {
+    (0, _) => :ask(name, desk)
+    (1, _) => :seat(name, desk)
+    (2, _) => if dice.below(2) == 0 { :clear(desk) } else { :replace_person(name) }
+    (3, _) => :replace_desk(desk, is_kept: model.kept.is_empty() and dice.below(2) == 0)
+    (4 | 5, _) => :change_manager(name, any_manager)
+    (6, _) if answer is not none => :withdraw(name)
+    (7, _) if answer is not none => :cancel(name)
+    (8 | 9, _) if answer is not none => :refuse(name, any_manager)
+    (10 | 11, _) if answer is not none => :approve(name, any_manager)
+    (12 | 13, some(move)) => :call_off(move.number)
+    (14..=20, some(move)) => :untick(move.number, dice.below(move.hops.size))
+    (21..=30, some(move)) => :tick(move.number, dice.below(move.hops.size))
+    (_, some(move)) => :tick(move.number, move.done)
+    (36..=39, _) if model.wanted_by(name) is not none and is_another_group_ready(model, name) =>
+      :refuse(name, own_manager)
+    (38 | 39, _) if answer is some(:refused) and labels.has(model.asked[name].desk) =>
+      :replace_desk(model.asked[name].desk, is_kept: false)
+    (12..=29, _) if not model.seats.has(name) => :seat(name, desk)
+    (_, _) if answer is some(:pending) and dice.below(8) > 0 => :approve(name, own_manager)
+    (_, _) if model.wanted_by(name) is not none => :release(name)
+    (12..=25, _) if being_left is some(left) => :ask(name, left)
+    (12..=35, _) if behind.size > 1 =>
+      :ask(name, model.seats.get(behind[behind.size - 1]) else desk)
+    else => :ask(name, desk)
+  }
+}
+
+type Situation =
+  | two_circles_under_way
+  | circle_at_a_kept_desk
+  | circle_at_a_borrowed_desk
+  | circle_with_no_spare_desk
+  | chain_behind_a_move
+  | refusal_beside_a_ready_group
+  | cancellation_that_strands
+  | new_manager_after_approval
+  | new_manager_during_a_move
+  | removal_from_a_group
+  | removal_of_a_refused_desk
+  | circle_finished
+  | chain_finished
+  | step_undone
+  | move_called_off
+
+// Without this, the runs could quietly stop trying one of them.
+test "between them, the long runs meet each situation several times" {
+  set_time_limit(5m)
+  var met = List<Situation>()
+  for seed in long_seeds {
+    var model = new_model()
+    for action in random_actions(seed, long_run) {
+      if not model.allows(action) { continue }
+      met += Situation.all.filter(situation => situation.is_met(model, action))
+      model.apply(action)
+    }
+  }
+
+  expect Situation.all.filter(situation => met.count(it => it == situation) < 3) == []
+}
+
+// `model` is as it was before an action that was accepted.
+fn Situation.is_met(self, model: Model, action: Action) -> Bool {
+  circles = model.moves.filter(move => move.is_circle)
+  standings = model.waiting().map(name => model.standing(name))
+  finishing = model.moves.first_where(move => action == :tick(move.number, move.hops.size - 1))
+  match self {
+    :two_circles_under_way => circles.size >= 2
+    :circle_at_a_kept_desk => circles.any(move => model.kept.has(move.hops[0].to))
+    :circle_at_a_borrowed_desk => circles.any(move => not model.kept.has(move.hops[0].to))
+    :circle_with_no_spare_desk => standings.has("needs_temporary_desk")
+    :chain_behind_a_move => standings.has("behind_move")
+    :refusal_beside_a_ready_group =>
+      action is :refuse(name, _) and is_another_group_ready(model, name)
+    :cancellation_that_strands => action is :cancel(name) and model.line_from(name).size > 1
+    :new_manager_after_approval => action is :change_manager(name, manager)
+      and model.move_of(name) is none
+      and model.asked.get(name)?.answer is some(:approved(by))
+      and by != manager
+    :new_manager_during_a_move => action is :change_manager(name, manager)
+      and model.move_of(name) is not none
+      and model.managers[name] != manager
+    :removal_from_a_group => action is :replace_person(name) and model.line_from(name).size > 1
+    :removal_of_a_refused_desk => action is :replace_desk(desk, _)
+      and model.asked.any((_, asked) => asked.desk == desk and asked.answer is :refused)
+    :circle_finished => finishing?.is_circle == true
+    :chain_finished => finishing is some(move) and not move.is_circle and move.hops.size > 1
+    :step_undone => action is :untick(_, _)
+    :move_called_off => action is :call_off(_)
+  }
+}
+
+fn is_another_group_ready(model: Model, name: Str) -> Bool {
+  model.waiting()
+    .any(other => model.standing(other) == "ready" and not model.group_of(other).has(name))
+}
+
+// ## The server's side
+
+data Cast { admin: TestClient, clients: Map<Text, TestClient> = Map() }
+
+fn cast_for(model: Model) -> Cast {
+  var cast = Cast { admin: signed_in("admin") }
+  for desk in labels {
+    add_desks(cast.admin, desk, 1, is_temporary: model.kept.has(desk))
+  }
+
+  for name in managers { cast.clients[name] = invited(name).0 }
+  for name in movers {
+    cast.hire(name, model.managers[name])
+    seat_at(cast.admin, name, model.seats[name])
+  }
+
+  cast
+}
+
+// Each newcomer gets an email address of their own.
+fn Cast.hire(edit self, name: Str, manager: Str) {
+  id = add_person(@admin, name, find_person(@admin, manager).id)
+  @clients[name] = invite_listed(@admin, id, "{name}-{id}".lower_ascii())
+}
+
+fn Cast.perform(edit self, model: Model, action: Action) {
+  match action {
+    :ask(name, desk) => ask_for(@clients[name], desk)
+    :withdraw(name) => withdraw_request(@clients[name])
+    :approve(name, by) => approve_for(@clients[by], @clients[name])
+    :refuse(name, by) => refuse_for(@clients[by], @clients[name])
+    :cancel(name) => @admin.send(Server.sign_offs.cancel(Seen.of(request_of(@clients[name])), ""))
+    :change_manager(name, manager) => change_manager(@admin, name, manager)
+    :replace_person(name) => {
+      @admin.send(Server.people.remove(Seen.of(find_person(@admin, name))))
+      @hire(name, model.managers[name])
+    }
+    :seat(name, desk) => seat_at(@admin, name, desk)
+    :clear(desk) => @admin.send(Server.desks.clear(Seen.of(find_desk(@admin, desk))))
+    :replace_desk(desk, is_kept) => {
+      @admin.send(Server.desks.remove(Seen.of(find_desk(@admin, desk))))
+      add_desks(@admin, desk, 1, is_temporary: is_kept)
+    }
+    :release(name) => _ = @admin.send(releasing(@clients[name]))
+    :call_off(number) => @admin.send(Server.moves.call_off(number))
+    :tick(number, position) => {
+      move = model.moves.first_where(it => it.number == number) else panic("it isn't under way")
+      @clients[move.hops[position].name].send(Server.progress.tick(number, position))
+    }
+    :untick(number, position) => @admin.send(Server.progress.untick(number, position))
+  }
+}
+
+fn Cast.expect_to_see(self, model: Model) {
+  expect seating(@admin)
+    == labels.filter_map(desk => "{desk} {try model.occupant(desk)}").join(", ")
+
+  fronts = model.waiting().filter(name => model.group_of(name)[0] == name)
+  lines = fronts.map(name => Text("{model.standing(name)}: {model.group_of(name).join(", ")}"))
+  expect board(@admin).split_text(" | ").list().sorted().join(" | ") == lines.sorted().join(" | ")
+
+  for manager in managers {
+    shown = @clients[manager].send(Server.sign_offs.list()).map(it => it.asked.request)
+    names = model.asked.keys()
+      .filter(name => model.managers[name] == manager)
+      .sorted_by(name => model.asked[name].order)
+    expect shown.map(it => (it.person.name, it.to.name, Text(it.stage.name)))
+      == names.map(name => (name, model.asked[name].desk, model.stage(name)))
+  }
+
+  unfinished =
+    @admin.send(Server.moves.list()).filter(move => move.done < move.steps.size).reversed()
+  expect unfinished.map(move => (move.number, move.done))
+    == model.moves.map(move => (move.number, move.done))
+  for i, move in unfinished {
+    expect move.steps.map(step => Hop {
+      name: step.person.name,
+      from: step.from?.name,
+      to: step.to.name,
+    }) == model.moves[i].hops
+  }
+}
+
+// This doesn't ask the model, in case that's wrong too.
 fn expect_clear_paths(client: TestClient) {
   occupied =
     client.send(Server.floor.plan()).filter(desk => desk.occupant is not none).map(desk => desk.id)

@@ -1,0 +1,206 @@
+// A slow, plain office that follows NOTES.md, for state.tests to compare the server with. It knows
+// people by name and desks by label, and shares no code with the server.
+
+pub type Action =
+  | ask(name: Text, desk: Text)
+  | withdraw(name: Text)
+  | approve(name: Text, by: Text)
+  | refuse(name: Text, by: Text)
+  | cancel(name: Text)
+  | change_manager(name: Text, manager: Text)
+  | replace_person(name: Text)  // They're removed, and a newcomer is listed under their name.
+  | seat(name: Text, desk: Text)
+  | clear(desk: Text)
+  | replace_desk(desk: Text, is_kept: Bool)
+  | release(name: Text)
+  | call_off(number: Int)
+  | tick(number: Int, position: Int)
+  | untick(number: Int, position: Int)
+
+pub type Answer = pending | approved(by: Text) | refused | canceled
+pub data Asked { desk: Text, order: Int, answer: Answer = :pending }
+pub data Hop { name: Text, from: Text?, to: Text }
+pub data Released { number: Int, hops: List<Hop>, is_circle: Bool, done: Int = 0 }
+
+pub data Model {
+  desks: List<Text>,
+  kept: Set<Text>,  // These desks are kept as temporary.
+  seats: Map<Text, Text>,
+  managers: Map<Text, Text>,
+  asked: Map<Text, Asked> = Map(),
+  moves: List<Released> = [],  // These are the unfinished ones.
+  times_asked: Int = 0,
+  times_released: Int = 0,
+}
+
+pub fn Model.allows(self, action: Action) -> Bool {
+  match action {
+    :ask(name, desk) => @may_have(name, desk)
+    :withdraw(name) | :cancel(name) | :replace_person(name) => @move_of(name) is none
+    :approve(name, by) =>
+      @may_decide(name, by) and (@wanted_by(name) is not none or @may_have(name, @asked[name].desk))
+    :refuse(name, by) => @may_decide(name, by)
+    :change_manager(_, _) => true
+    :seat(name, desk) => @move_of(name) is none and @is_spare(desk) and not @kept.has(desk)
+    :clear(desk) => not (@occupant(desk) is some(name) and @move_of(name) is not none)
+    :replace_desk(desk, _) => @is_spare(desk)
+    :release(name) => @standing(name) == "ready"
+    :call_off(number) => @moves.any(move => move.number == number and move.done == 0)
+    :tick(number, position) => @moves.any(move => move.number == number and move.done == position)
+    :untick(number, position) =>
+      @moves.any(move => move.number == number and move.done == position + 1)
+  }
+}
+
+fn Model.may_have(self, name: Str, desk: Str) -> Bool {
+  @desks.has(desk)
+    and @move_of(name) is none
+    and @seats.get(name) != desk
+    and not @kept.has(desk)
+    and not @is_spoken_for(desk)
+}
+
+fn Model.may_decide(self, name: Str, by: Str) -> Bool {
+  @managers[name] == by and @move_of(name) is none and @asked[name].answer is not :canceled
+}
+
+pub fn Model.apply(edit self, action: Action) {
+  match action {
+    :ask(name, desk) => {
+      @times_asked += 1
+      @asked[name] = Asked { desk, order: @times_asked }
+    }
+    :withdraw(name) => _ = @asked.swap_remove(name)
+    :approve(name, by) => @asked[name].answer = :approved(by)
+    :refuse(name, _) => @asked[name].answer = :refused
+    :cancel(name) => @asked[name].answer = :canceled
+    :change_manager(name, manager) => @managers[name] = manager
+    :replace_person(name) => {
+      @asked.swap_remove(name)
+      @place(name, none)
+    }
+    :seat(name, desk) => @place(name, desk)
+    :clear(desk) => @seats.retain((_, seat) => seat != desk)
+    :replace_desk(desk, is_kept) => {
+      if is_kept { @kept.add(desk) } else { @kept.swap_remove(desk) }
+
+      // A request that was turned down is still for the old desk.
+      for name in @asked.keys() {
+        if @asked[name].desk == desk { @asked[name].desk = "a removed desk" }
+      }
+    }
+    :release(name) => {
+      @times_released += 1
+      @moves.push(Released {
+        number: @times_released,
+        hops: @hops(name),
+        is_circle: @is_in_circle(name),
+      })
+    }
+    :call_off(number) => @moves.retain(move => move.number != number)
+    :tick(number, position) | :untick(number, position) => {
+      at = @moves.find_where(move => move.number == number) else panic("it wasn't allowed")
+      hop = copy @moves[at].hops[position]
+      @moves[at].done += if action is :tick(_, _) { 1 } else { -1 }
+      @place(hop.name, if action is :tick(_, _) { hop.to } else { hop.from })
+      if @moves[at].done == @moves[at].hops.size {
+        for each_hop in @moves.remove(at).hops { @asked.swap_remove(each_hop.name) }
+      }
+    }
+  }
+
+  // An old manager's approval only lasts while its move is released.
+  for name in @asked.keys() {
+    if @asked[name].answer is :approved(by) and by != @managers[name] and @move_of(name) is none {
+      @asked[name].answer = :pending
+    }
+  }
+}
+
+fn Model.place(edit self, name: Str, desk: Text?) {
+  if desk is some(label) { @seats[name] = label } else { @seats.swap_remove(name) }
+}
+
+// ## Questions
+
+pub fn Model.occupant(self, desk: Str) -> Text? {
+  @seats.keys().first_where(name => @seats[name] == desk)
+}
+
+pub fn Model.wanted_by(self, name: Str) -> Text? {
+  asked = try @asked.get(name)
+  if asked.answer is :refused | :canceled { none } else { asked.desk }
+}
+
+pub fn Model.move_of(self, name: Str) -> Released? {
+  @moves.first_where(move => move.hops.any(hop => hop.name == name))
+}
+
+pub fn Model.waiting(self) -> List<Text> {
+  @asked.keys().filter(name => @wanted_by(name) is not none and @move_of(name) is none)
+}
+
+fn Model.is_spoken_for(self, desk: Str) -> Bool {
+  @asked.any((name, _) => @wanted_by(name) == desk)
+    or @moves.any(move => move.hops.any(hop => hop.to == desk))
+}
+
+fn Model.is_spare(self, desk: Str) -> Bool { @occupant(desk) is none and not @is_spoken_for(desk) }
+
+// Returns this person, then whoever is waiting for their desk, and so on.
+pub fn Model.line_from(self, name: Str) -> List<Text> {
+  var line: List<Text> = [name]
+  while @seats.get(line[line.size - 1]) is some(desk) {
+    next = @waiting().first_where(other => other != name and @wanted_by(other) == desk) else break
+    line.push(next)
+  }
+
+  line
+}
+
+pub fn Model.is_in_circle(self, name: Str) -> Bool {
+  @line_from(name).any(other => @seats.get(other) == @wanted_by(name))
+}
+
+// Returns someone's group, in the order that its people leave their desks.
+pub fn Model.group_of(self, name: Str) -> List<Text> {
+  lines = @waiting().map(other => @line_from(other)).filter(line => line.has(name))
+  lines.min_by(line => (-line.size, @asked[line[0]].order)) else panic("they aren't waiting")
+}
+
+pub fn Model.standing(self, name: Str) -> Text {
+  group = @group_of(name)
+  blocker = if @is_in_circle(name) { none } else { @occupant(@asked[group[0]].desk) }
+  if blocker is some(other) and @move_of(other) is none {
+    return if @asked.has(other) { "stranded" } else { "blocked" }
+  }
+
+  if group.any(other => @asked[other].answer is :pending) { return "needs_sign_offs" }
+  if blocker is not none { return "behind_move" }
+  if @is_in_circle(name) and @stopover() is none { "needs_temporary_desk" } else { "ready" }
+}
+
+// All the desks are in one area.
+fn Model.stopover(self) -> Text? {
+  @desks.filter(desk => @is_spare(desk)).min_by(desk => not @kept.has(desk))
+}
+
+fn Model.hops(self, name: Str) -> List<Hop> {
+  var hops = @group_of(name)
+    .map(other => Hop { name: other, from: @seats.get(other), to: @asked[other].desk })
+  if @is_in_circle(name) and @stopover() is some(desk) {
+    hops.push(Hop { ..hops[0], from: desk })
+    hops[0].to = desk
+  }
+
+  hops
+}
+
+pub fn Model.stage(self, name: Str) -> Text {
+  match @asked[name].answer {
+    :pending => "pending"
+    :approved(_) => if @move_of(name) is none { "approved" } else { "released" }
+    :refused => "refused"
+    :canceled => "canceled"
+  }
+}
