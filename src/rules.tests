@@ -229,6 +229,7 @@ test "a start accepts a move at any stage" {
 
 test "a start refuses a move that has been spoiled" {
   var db = with_swap(each(0, 1, 2))
+  db.people.insert("bo", Person { name: "Bo" })
   match each(0..5) {
     0 => seat(edit db, "3", "bo")
     1 => put_request(edit db, "bo", "3")
@@ -245,4 +246,10 @@ test "a start refuses a promise of a desk that isn't on the list" {
   before.desks.insert("3", Desk { label: "3", area: "North" })
   put_request(edit before, "ann", "3")
   expect broken_by("pat", before, db => db.desks.remove("3")) == "the saved rows are sound"
+}
+
+test "a start refuses a desk whose occupant isn't on the list" {
+  var db = office()
+  seat(edit db, "3", "bo")
+  expect not soundness.test_all_rows(db)
 }

@@ -9,9 +9,19 @@ import ./state { Move, State }
 import ./steps { is_round_trip, Step }
 
 pub spec fn is_sound(db: State) -> Bool {
-  can_keep_promises(db) and every number: Int {
+  seats_each_person_once(db) and can_keep_promises(db) and every number: Int {
     if db.moves.row(number) is some(move) and move.done < move.steps.size {
       is_on_track(db, move) and is_apart(db, number, move.steps)
+    }
+  }
+}
+
+// Whoever has a desk is on the list of people, and has no other.
+pub spec fn seats_each_person_once(db: State) -> Bool {
+  every desk_id: Text {
+    if db.occupant(desk_id) is some(id) {
+      db.people.row(id) is not none
+        and every other_id: Text { other_id == desk_id or db.occupant(other_id) != id }
     }
   }
 }
@@ -199,10 +209,20 @@ pub fn guard_all_rows(db: State, edit checks: saved_state.Checks) {
 pub fn test_all_rows(db: State) -> Bool {
   claim result == is_sound(db)
 
-  test_promises(db)
+  test_seats(db)
+    and test_promises(db)
     and db.moves.all()
       .to_list()
       .all(((number, move)) => move.is_finished() or test_move(db, number, move))
+}
+
+fn test_seats(db: State) -> Bool {
+  claim result == seats_each_person_once(db)
+
+  db.desks.all().to_list().all(((desk_id, desk)) => {
+    id = desk.occupant_id else return true
+    db.people.has(id) and db.desk_of(id) == desk_id
+  })
 }
 
 fn test_promises(db: State) -> Bool {

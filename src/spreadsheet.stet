@@ -10,6 +10,7 @@ import ./desks { DeskDetails }
 import ./logins { Invitation }
 import ./people { PersonDetails }
 import ./history
+import ./soundness { seats_each_person_once }
 import ./state { State }
 
 pub type Pasted = Text where it.size <= 300_000, "That's too much at once. Paste it in parts."
@@ -43,6 +44,8 @@ Sheet is backend.Change {
       invariant every id: Text {
         if (old db).desks.row(id) is some(desk) { db.desks.row(id) == desk }
       }
+
+      invariant if seats_each_person_once(old db) { seats_each_person_once(db) }
 
       add_row(edit db, edit tx, row) catch refusal { fail mistake(row.line, refusal.message) }
     }

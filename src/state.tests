@@ -6,7 +6,6 @@ import server/scenarios { TestClient, kill, start }
 import ./account { signed_in }
 import ./desks { add_desks, find_desk, seat_at, seating }
 import ./floor
-import ./groups
 import ./logins { invite_listed, invited }
 import ./main { play }
 import ./model { Action, Hop, Model }
