@@ -1,6 +1,8 @@
 // Compares the plans for generated offices with a model that knows nothing of groups.
+import time
 import ./linking { Seat }
-import ./state { Decision, Person, Request, Status }
+import ./soundness
+import ./state { Decision, Move, Person, Request, Status }
 
 type Answer = approved | pending | refused | canceled
 
@@ -137,5 +139,15 @@ test "a circle of 2,000 people needs only one spare desk" {
     })
   }
 
-  expect plans(db) is [circle] and circle.standing is :ready and circle.steps.size == 2_001
+  [circle] = plans(db) else panic("they aren't one group")
+  expect circle.standing is :ready and circle.steps.size == 2_001
+
+  // A new release can start while they're moving.
+  db.moves.insert(1, Move {
+    steps: circle.steps,
+    day: time.date(Moment.epoch()),
+    released_by: "pat",
+  })
+
+  expect soundness.test_all_rows(db)
 }

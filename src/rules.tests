@@ -195,14 +195,6 @@ test "released steps never change" {
   expect broken_by("pat", finished, db => db.moves.remove(1)) == rule
 }
 
-test "the history is never rewritten" {
-  var before = office()
-  before.history.insert("1", Event { at: Moment.epoch(), text: "Ann asked for 3." })
-  expect broken_by("pat", before, db => db.history.remove("1")) == "the history is never rewritten"
-}
-
-// ## Rows that another release saved
-
 // Ann and Max swap by way of desk 3, and this many of their steps are done.
 fn with_swap(done: Size) -> State {
   var db = office()
@@ -221,6 +213,31 @@ fn with_swap(done: Size) -> State {
 
   db
 }
+
+test "steps are done one at a time, and a move that has begun isn't called off" {
+  rule = "released steps never change, and are done one at a time"
+  (from, to) = each((0, 2), (2, 0))
+  expect broken_by("pat", with_swap(from), db => {
+    _ = db.moves.update(1, move => { move.done = to })
+  }) == rule
+
+  expect broken_by("pat", with_swap(1), db => db.moves.remove(1)) == rule
+}
+
+test "a temporary desk is promised to nobody" {
+  var before = with_swap(each(0, 1, 2))
+  before.people.insert("bo", Person { name: "Bo", account_id: "bo" })
+  expect broken_by("bo", before, db => put_request(edit db, "bo", "3"))
+    == "steps lead to the desks that were approved"
+}
+
+test "the history is never rewritten" {
+  var before = office()
+  before.history.insert("1", Event { at: Moment.epoch(), text: "Ann asked for 3." })
+  expect broken_by("pat", before, db => db.history.remove("1")) == "the history is never rewritten"
+}
+
+// ## Rows that another release saved
 
 test "a start accepts a move at any stage" {
   expect soundness.test_all_rows(with_move())
