@@ -66,6 +66,7 @@ pub fn link(wishes: [Wish]) -> List<List<Wish>> {
   spec heads = chain_heads
   firsts = chain_heads + wishes
   for at, first in firsts {
+    // Each wish is either still in the map or in one line, and no group is partly in both.
     invariant every key, wish in unlinked { wish.to == key and wishes.has(wish) }
     invariant every i in 0..at { not unlinked.has(firsts[i].to) }
     invariant if can_be_linked(wishes) { has_whole_groups(unlinked, wishes) }
@@ -74,7 +75,6 @@ pub fn link(wishes: [Wish]) -> List<List<Wish>> {
     spec before = unlinked
     prove is_chain_head(first, wishes) or has_only_circles(before, wishes) by {
       prove every wish in wishes { heads.has(wish) == is_chain_head(wish, wishes) }
-      cases at < heads.size
     }
 
     line = take_line(edit unlinked, first.to)

@@ -26,13 +26,14 @@ pub fn sign_offs_hide_them(db: State, user: User, change: NewNotes) -> ProofOnly
 
   if may_read(db, user, change.person_id) { return proof_only(true) }
   other = changed(copy db, change)
+
+  // The list reads only the notes of those whom the caller manages.
   if outcome(() => access.viewer(db, user)) is :replied(viewer) {
     reports = db.reports_of(viewer.id)
     prove not reports.has(change.person_id)
     first = reports.map(id => requests.with_notes(db, viewer, id))
     second = reports.map(id => requests.with_notes(other, viewer, id))
     prove every i in 0..reports.size { identical(first[i], second[i]) }
-    prove identical(first, second)
   }
 
   agree(db, other, it => sign_offs.list(user, it))

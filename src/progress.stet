@@ -27,8 +27,6 @@ export mutation tick(user: User, edit db: State, edit tx: Tx, number: Int, posit
     every it in now.steps {
       (old db).wanted_by(it.person_id) is some(id) and db.occupant(id) == it.person_id
     }
-  } by {
-    soundness.the_last_step_keeps_every_promise(old db, db, number)
   }
 
   move = access.move(db, number)

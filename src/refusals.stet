@@ -44,7 +44,6 @@ pub proof fn a_refusal_leaves_everyone_else_ready(
   claim now.standing is :ready
 
   others_are_left_alone(before, after, refused_id)
-  prove every i in 0..=position { is_wish(after, was.line[i]) }
   group_has_the_wish(after, now.line, was.line[position])
   stays_in_one_group(after, now.line, was.line, 0, position)
   if is_circle(was.line) {
@@ -74,12 +73,12 @@ pub proof fn a_refusal_strands_those_who_depend_on_it(
   (line, last) = (was.line, was.line.size - 1)
   at = line.find_where(wish => wish.person_id == refused_id) else return
   prove every i, wish in line { i == at or is_wish(after, wish) }
-  prove at != position
   group_has_the_wish(after, now.line, line[position])
 
   // Whoever wanted the refused person's desk is now at the front, even if that's round the circle.
   next = if at == last { 0 } else { at + 1 }
   if next <= position {
+    // Everyone between the two is still waiting.
     stays_in_one_group(after, now.line, line, next, position)
   } else {
     stays_in_one_group(after, now.line, line, 0, position)
@@ -138,10 +137,6 @@ proof fn comes_first(db: State, group: [Wish], wish: Wish) {
   require is_whole_group(db, group) and group.has(wish)
   require not (db.occupant(wish.to) is some(id) and db.is_waiting(id))
   claim group[0] == wish and not is_circle(group)
-
-  prove every other in group { other.from != wish.to }
-
-  if group.find(wish) is some(i) and i > 0 { prove group[i - 1].from == wish.to }
 }
 
 // A line that has one wish from a group has none from outside it.

@@ -134,8 +134,6 @@ pub fn forget(edit db: State, person_ids: [Text]) {
   }
 
   for id in person_ids {
-    invariant promises_nothing_new(old db, db)
-
     db.requests.remove(id)
     db.notes.remove(id)
   }

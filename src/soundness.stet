@@ -112,6 +112,7 @@ pub proof fn no_released_step_meets_an_occupied_desk(
   require every id: Text { seating.get(id) == db.occupant(id) }
   claim steps.meet_only_empty_desks(move.steps[move.done..], seating)
 
+  // A move that's on track meets each condition of the lemma in steps.stet.
   if move.done < move.steps.size {
     steps.no_step_goes_to_the_desk_that_it_leaves(move.steps)
     steps.nobody_is_sent_to_an_occupied_desk(move.steps[move.done..], seating)
@@ -128,6 +129,7 @@ pub proof fn no_planned_step_meets_an_occupied_desk(
   require every id: Text { seating.get(id) == db.occupant(id) }
   claim steps.meet_only_empty_desks(plan.steps, seating)
 
+  // A ready plan meets them too.
   a_ready_plan_is_well_formed(db, plan)
   steps.no_step_goes_to_the_desk_that_it_leaves(plan.steps)
   steps.nobody_is_sent_to_an_occupied_desk(plan.steps, seating)

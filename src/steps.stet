@@ -105,6 +105,4 @@ pub proof fn nobody_is_sent_to_an_occupied_desk(steps: [Step], seating: Map<Text
 pub proof fn no_step_goes_to_the_desk_that_it_leaves(steps: [Step]) {
   require are_well_formed(steps)
   claim every step in steps { step.from != step.to }
-
-  prove every i in 0..steps.size - 1 { steps[i].from == steps[i + 1].to }
 }

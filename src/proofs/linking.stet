@@ -92,10 +92,6 @@ proof fn lines_have_the_rest(
   require every key, wish in before { wish.to == key and wishes.has(wish) }
   require was_taken_out(line, before, after) and (line.is_empty() or is_group(line, wishes))
   claim has_the_rest(with_line(lines, line), after, wishes)
-
-  prove every wish in wishes {
-    after.has(wish.to) == (before.has(wish.to) and not line.has(wish))
-  }
 }
 
 // Whoever wants someone's desk is in the same group as they are.

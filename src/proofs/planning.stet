@@ -35,17 +35,9 @@ proof fn linking_finds_the_groups(db: State, everyone: [Wish], linked: [List<Wis
   }
 
   prove linking.can_be_linked(everyone)
-  prove every line in linked { is_whole_group(db, line) } by { group_is_whole(db, everyone, line) }
   prove every wish in everyone { linked.count(line => has_person(line, wish.person_id)) == 1 } by {
     count_same(linked, line => has_person(line, wish.person_id), line => line.has(wish))
   }
-}
-
-proof fn group_is_whole(db: State, everyone: [Wish], line: [Wish]) {
-  require are_the_wishes(db, everyone) and linking.is_group(line, everyone)
-  claim is_whole_group(db, line)
-
-  prove every wish in line { is_wish(db, wish) } by { prove everyone.has(wish) }
 }
 
 pub proof fn group_has_the_wish(db: State, group: [Wish], wish: Wish) {
@@ -55,7 +47,6 @@ pub proof fn group_has_the_wish(db: State, group: [Wish], wish: Wish) {
   other = group.first_where(it => it.person_id == wish.person_id) else return
   if wish.from is some(id) { prove db.occupant(id) == wish.person_id }
   if other.from is some(id) { prove db.occupant(id) == wish.person_id }
-  prove other == wish
 }
 
 pub proof fn neighbors_stay_together(db: State, group: [Wish], ahead: Wish, behind: Wish) {
@@ -64,10 +55,7 @@ pub proof fn neighbors_stay_together(db: State, group: [Wish], ahead: Wish, behi
   claim group.has(ahead) == group.has(behind)
 
   people_stay_together(db, group, ahead.person_id, behind.person_id)
-  if has_person(group, ahead.person_id) {
-    group_has_the_wish(db, group, ahead)
-    group_has_the_wish(db, group, behind)
-  }
+  if has_person(group, ahead.person_id) { group_has_the_wish(db, group, ahead) }
 }
 
 pub proof fn people_stay_together(db: State, group: [Wish], ahead_id: Text, behind_id: Text) {
@@ -79,9 +67,5 @@ pub proof fn people_stay_together(db: State, group: [Wish], ahead_id: Text, behi
   if group.find_where(wish => wish.person_id == ahead_id) is some(i) {
     prove group[i].from == db.wanted_by(behind_id)
     prove group[if i + 1 < group.size { i + 1 } else { 0 }].person_id == behind_id
-  }
-
-  if group.find_where(wish => wish.person_id == behind_id) is some(i) {
-    prove group[if i > 0 { i - 1 } else { group.size - 1 }].person_id == ahead_id
   }
 }

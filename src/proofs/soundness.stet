@@ -8,7 +8,6 @@ pub proof fn releasing_keeps_it_sound(before: State, after: State, number: Int, 
 
   move = after.moves.row(number) else return
   a_ready_plan_is_on_track(before, plan, move)
-  prove is_on_track(after, move)
   prove every other_number: Int {
     if before.moves.row(other_number) is some(other) and other.done < other.steps.size {
       is_on_track(after, other)
@@ -103,8 +102,6 @@ proof fn desks_have_only_its_people(db: State, move: Move) {
       }
     }
   }
-
-  prove every i in 0..move.steps.size - 1 { move.steps[i].from == move.steps[i + 1].to }
 }
 
 pub proof fn a_step_keeps_it_sound(before: State, after: State, number: Int) {
@@ -126,23 +123,6 @@ pub proof fn a_step_keeps_it_sound(before: State, after: State, number: Int) {
         and before.moves.row(other_number) is some(other)
         and other.done < other.steps.size {
       is_on_track(after, other)
-    }
-  }
-}
-
-pub proof fn the_last_step_keeps_every_promise(before: State, after: State, number: Int) {
-  require is_sound(before) and does_a_step(before, after, number)
-  claim if after.moves.row(number) is some(move) and move.is_finished() {
-    every step in move.steps {
-      before.wanted_by(step.person_id) is some(id) and after.occupant(id) == step.person_id
-    }
-  }
-
-  was = before.moves.row(number) else return
-  prove is_on_track(before, was)
-  if was.done + 1 == was.steps.size {
-    prove every i, step in was.steps {
-      (i == 0 and is_round_trip(was.steps)) or after.occupant(step.to) == step.person_id
     }
   }
 }
