@@ -26,14 +26,6 @@ pub fn plans(db: State) -> List<Plan> {
 }
 
 pub fn plan_with(db: State, person_id: Str) -> Plan? {
-  // A ready group's first step goes to an empty desk, and each other to one that has just been
-  // left.
-  claim if result is some(found) and found.standing is :ready {
-    steps.follows_the_gap(found.steps)
-      and found.steps.size > 0
-      and db.desks.row(found.steps[0].to)?.occupant_id is none
-  }
-
   claim if result is some(found) { is_right(db, found) and has_person(found.line, person_id) }
   claim if db.promises_each_desk_once() { (result is not none) == db.is_waiting(person_id) }
 
@@ -99,8 +91,9 @@ fn line_with(linked: [List<Wish>], person_id: Str) -> List<Wish>? {
 }
 
 fn plan(db: State, line: [Wish], spare: [(Text, Desk)]) -> Plan {
-  proved require line.size > 0 and are_spare_desks(db, spare)
+  proved require line.size > 0 and linking.is_linked(line) and are_spare_desks(db, spare)
   claim result.line == line and stands_as_it_should(db, result) and has_right_steps(db, result)
+  claim has_a_clear_path(db, result)
 
   is_approved = line.all(wish => db.is_signed_off(wish.person_id))
   (opening, ordered) = way_through(db, line, spare)

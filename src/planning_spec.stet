@@ -45,9 +45,18 @@ pub spec fn has_right_steps(db: State, found: Plan) -> Bool {
   steps.are_for_circle(ordered, line) and db.is_spare(ordered[0].to)
 }
 
+// A ready group's first step goes to an empty desk, and each other to one that has just been left.
+pub spec fn has_a_clear_path(db: State, found: Plan) -> Bool {
+  if found.standing is not :ready { return true }
+  steps.follows_the_gap(found.steps)
+    and found.steps.size > 0
+    and db.occupant(found.steps[0].to) is none
+}
+
 pub spec fn is_right(db: State, found: Plan) -> Bool {
   stands_as_it_should(db, found)
     and has_right_steps(db, found)
+    and has_a_clear_path(db, found)
     and if db.promises_each_desk_once() { is_whole_group(db, found.line) }
 }
 

@@ -23,7 +23,7 @@ export mutation tick(user: User, edit db: State, edit tx: Tx, number: Int, posit
   claim if succeeds
       and is_sound(old db)
       and db.moves.row(number) is some(now)
-      and now.is_finished() {
+      and now.done == now.steps.size {
     every it in now.steps {
       (old db).wanted_by(it.person_id) is some(id) and db.occupant(id) == it.person_id
     }

@@ -1,5 +1,5 @@
-// What makes the saved rows sound: every unfinished move can be carried out, and leads where it
-// should. state.stet proves that every change keeps that true.
+// What makes the saved rows sound: seats and promises don't clash, and every unfinished move can be
+// carried out, and leads where it should. state.stet proves that every change keeps that true.
 part proofs/soundness
 
 import server/saved_state
@@ -111,6 +111,7 @@ pub proof fn no_released_step_meets_an_occupied_desk(
   require is_sound(db) and db.moves.row(number) == move
   require every id: Text { seating.get(id) == db.occupant(id) }
   claim steps.meet_only_empty_desks(move.steps[move.done..], seating)
+  claim every step in move.steps[move.done..] { step.from != step.to }
 
   // A move that's on track meets each condition of the lemma in steps.stet.
   if move.done < move.steps.size {
