@@ -25,7 +25,7 @@ The brief leaves these open. Each says what the app does for now.
 7. A refusal holds up only the moves that depend on it.
 8. Released steps never change, and are done in order. The last one leaves everyone at the desk that they asked for.
 9. Your reason for asking, and the answer to it, are seen only by you, your manager and the planners.
-10. Only a planner changes the lists of people and desks.
+10. Only a planner cancels a request, or changes the lists of people and desks.
 11. The history is never rewritten.
 
 ## Other rules

@@ -11,31 +11,36 @@ NOTES.md has the rules, and who may do what. Planners are trusted with the lists
 ## What's proved, and what's tested
 To check it all, run `stet prove --thorough` and `stet test --thorough --scripts`.
 
-**Proved for every mutation,** and also checked on every change:
-- No two open requests are for the same desk.
-- No change puts a person at a desk where someone else was sitting. For a step, that's because the desk is checked on every call.
-- Everyone in a released move has a request that their manager at the time had approved.
-- Only your own manager approves or refuses, nobody is their own manager, and nobody asks for a desk in your name.
-- Only a planner releases or calls off a move, changes the list of people, or adds, edits or removes a desk.
+**Proved for every mutation,** including any that's added later. Each is also checked on every change, and a change that broke one would save nothing.
+- Every step that's left in a released move finds its person where it says, and their new desk empty. The last one leaves everyone at the desk that they asked for.
+- A group is released whole: if one person who is waiting wants the desk of another, a move has both of them or neither.
+- No two open requests are for the same desk. A circle's temporary desk is promised to nobody, and serves one move at a time.
+- Nobody has two desks, and no change puts a person at a desk where someone else was sitting. For undoing a step, that's because the desk is checked on every call.
+- Everyone in a released move has a request for that very desk, which their manager at the time had approved.
+- Only your own manager approves or refuses, and nobody is their own manager. Nobody asks for a desk in your name, or deletes your request unless you're removed or in a released move.
+- Only a planner cancels a request, releases or calls off a move, changes the list of people, or adds, edits or removes a desk. Anyone else changes who sits where only by their own step.
 - Released steps never change and are done one at a time, and the history is never rewritten.
 
-**Proved of the planning:**
-- A ready group's first step goes to an empty desk, and each later step goes to the desk that the one before it leaves.
-- A group is marked as stranded exactly when the person at the desk at its front has been turned down. That the right people are in each group is only tested.
+These proofs start from data that already keeps the rules about desks and moves, as an empty office does. So a new release tests the data that it finds, and won't start if it doesn't.
 
-**Proved of the notes on a request:** one function reads them, and only for their person, that person's manager or a planner. That no reply gives them away otherwise is only tested.
+**Proved of the groups** that are worked out for the board and for a release:
+- Everyone with an open request that hasn't been released is in exactly one group, and no chain or circle is split.
+- A group is ready exactly when everyone in it is signed off, and its first person has an empty desk to go to. Its steps then take everyone where they asked to go, and never to an occupied desk.
+- A group is stranded exactly when the person at the desk at its front has been turned down.
+- A refusal or a cancellation strands those behind that person in a chain, or the rest of a circle. Everyone else who was ready still is, and no released move changes.
 
-**Checked on every change, but not proved.** A change that breaks one of these saves nothing.
-- A group is released whole.
-- All the steps that are left can be done, and they lead to the desks that were approved.
-- A temporary desk is promised to nobody, and serves one move at a time.
-- Nobody has two desks, withdraws someone else's request, or changes desks except by their own step or a planner's hand.
+Turning those groups into the board's names and pictures is only tested. So are the other reasons that a group waits, which spare desk a circle gets, and the list of dependents that a manager sees and that's emailed about a refusal.
 
-**Only tested:** the screens, the emails, pasting a list, what goes in the history, and who may call each query. The tests include races, old screens, lost replies, crashes, random orders of events, and an office of 6,000 desks on the built server. The page hasn't been tried at that size.
+**Proved of the notes on a request:** no query's reply or refusal depends on them, unless the caller is their person, that person's manager or a planner. That covers the queries listed in src/privacy.stet, which are all that an employee may call today. A new one can't look inside the notes, though it could count them. That no mutation gives them away, or copies them into an email or the history, is only tested. Nothing covers how long a reply takes.
+
+**Where all the proofs stop:** they're about calls that return, and they trust Stet's store and sign-in. They don't say that a valid call is accepted. For that, src/state.tests has six people, two managers and a planner act at random, and expects the server to accept and refuse just what a plain model does.
+
+**Only tested:** the screens, the emails, what a pasted list adds, what goes in the history, and who may call each query. The tests include races, old screens, lost replies, crashes, and an office of 6,000 desks on the built server. The page hasn't been tried at that size.
 
 ## Reading the code
 - src/state.stet has the saved data and lists its rules, which src/rules.stet spells out. src/access.stet says who may do what.
 - src/linking.stet, steps.stet and standing.stet are the planning, as plain functions. src/planning.stet applies them to the saved data.
+- src/planning_spec.stet says what a right plan is, and src/soundness.stet what the saved rows always satisfy. src/refusals.stet and privacy.stet each prove one rule, and src/proofs/ has the lemmas.
 - Most other files in src/ export what the screens in site/src/ call. Each has its tests beside it.
 
 The page uses Stet's look, data tables, dialogs, menus, tabs, toasts, comboboxes and icons. It leaves out extra/zoomable, since the floor plan is a grid that wraps and not a picture; extra/sortable, since the order of steps is worked out and mustn't be changed; and uploads, since rows are pasted straight from a spreadsheet.
