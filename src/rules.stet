@@ -122,6 +122,17 @@ pub fn steps_are_fixed(before: State, after: State) -> Bool {
   })
 }
 
+pub fn moves_end_as_asked(before: State, after: State) -> Bool {
+  after.moves.all_changes(before.moves, (_, was, now) => {
+    (some(earlier), some(later)) = (was, now) else return true
+    if earlier.done == earlier.steps.size or later.done < later.steps.size { return true }
+    later.steps.all(step => {
+      request = before.requests.get(step.person_id) else return false
+      after.desks.get(request.desk_id)?.occupant_id == step.person_id
+    })
+  })
+}
+
 // A change to any table could spoil a move, so the last two look at every one that's unfinished.
 
 pub fn remaining_steps_can_be_done(db: State) -> Bool {

@@ -185,6 +185,11 @@ test "people only change desks by their own step" {
   expect broken_by("ann", office(), db => move_ann(edit db)) == rule
 }
 
+test "a move ends with everyone at the desk that they asked for" {
+  expect broken_by("pat", with_move(), db => tick_off(edit db))
+    == "a move ends with everyone at the desk that they asked for"
+}
+
 test "released steps never change" {
   rule = "released steps never change, and are done one at a time"
   expect broken_by("pat", with_move(), db => put_move(edit db, [])) == rule

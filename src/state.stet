@@ -247,10 +247,14 @@ pub State is saved_state.Stored {
     )
     proved require kept_history
 
-    // These rest on no guard. The mutations themselves keep every unfinished move on track, and
-    // release only whole groups.
+    have_all_arrived = rules.moves_end_as_asked(before, after)
+    tx.guard_rule("a move ends with everyone at the desk that they asked for", have_all_arrived)
+
+    // These rest on no guard. The mutations themselves keep every unfinished move on track, finish
+    // it properly, and release only whole groups.
     if not tx.skips_proof {
       proved require if soundness.is_sound(before) { soundness.is_sound(after) }
+      proved require if soundness.is_sound(before) { have_all_arrived }
       proved require if soundness.is_sound(before) {
         soundness.releases_only_whole_groups(before, after)
       }
