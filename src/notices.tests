@@ -1,6 +1,6 @@
 import calls { Seen }
 import extra/data_table { Query }
-import server/scenarios { Checkpoint, checkpoint, last_as_reply, wait }
+import server/scenarios { Checkpoint, checkpoint, last_as_reply, set_peer, wait }
 import ./main { play }
 import ./office { approve_for, ask_for, open_office, refuse_for, releasing, request_of }
 import ./people { find_person }
@@ -67,5 +67,21 @@ test "neither an email nor the history has a request's notes" with scenarios {
 
     events = here.admin.post_call(Server.history.list(Query {}))
     expect events.contains("canceled Bo") and not events.contains("private")
+  })
+}
+
+test "a release that the relay missed isn't announced after its move is called off" with scenarios {
+  play(() => {
+    here = open_office()
+    here.agree_on(["D4"])
+    wait(10s)
+    since = checkpoint()
+    set_peer("smtp", :down)
+    number = here.admin.send(releasing(here.ann))
+    wait(10m)
+    set_peer("smtp", :ok)
+    here.admin.send(Server.moves.call_off(number))
+    wait(30m)
+    expect latest_news(since, "ann") == "Your move on 2027-03-05 has been called off."
   })
 }
