@@ -1,6 +1,7 @@
 import calls { Seen }
+import random
 import extra/data_table { Query }
-import server/scenarios { Checkpoint, checkpoint, last_as_reply, set_peer, wait }
+import server/scenarios { Checkpoint, PeerResponse, checkpoint, last_as_reply, set_peer, wait }
 import ./main { play }
 import ./office { approve_for, ask_for, open_office, refuse_for, releasing, request_of }
 import ./people { find_person }
@@ -83,5 +84,41 @@ test "a release that the relay missed isn't announced after its move is called o
     here.admin.send(Server.moves.call_off(number))
     wait(30m)
     expect latest_news(since, "ann") == "Your move on 2027-03-05 has been called off."
+  })
+}
+
+const relay_states: [PeerResponse] = [:ok, :down, :slow(3s)]
+const pauses: [Duration] = [0s, 2s, 1m, 12m]
+
+test "whenever the relay fails, a person gets all of their news in the order that it happened" (
+  seed: u32,
+) with scenarios {
+  set_time_limit(2m)
+  play(() => {
+    (here, since) = (open_office(), checkpoint())
+    ask_for(here.ann, "D4")
+    var dice = random.new(seed)
+    for event in 0..5 {
+      set_peer("smtp", relay_states[dice.below(relay_states.size)], optional: true)
+      match event {
+        0 => approve_for(here.boss, here.ann)
+        1 => _ = here.admin.send(releasing(here.ann))
+        2 => here.admin.send(Server.moves.call_off(1))
+        3 => refuse_for(here.boss, here.ann)
+        else => approve_for(here.boss, here.ann)
+      }
+
+      wait(pauses[dice.below(pauses.size)])
+    }
+
+    set_peer("smtp", :ok, optional: true)
+    wait(1h)
+    expect since.outgoing_calls("MAIL ann@example.com").map(sent => Text(sent.body.lines()[0])) == [
+      "Your request for D4 has been approved.",
+      "Your move has been released, for 2027-03-05.",
+      "Your move on 2027-03-05 has been called off.",
+      "Your request for D4 has been turned down.",
+      "Your request for D4 has been approved.",
+    ]
   })
 }
