@@ -44,3 +44,4 @@ The brief leaves these open. Each says what the app does for now.
 - Removing a person frees their desk, and deletes their request and their account. Those whom they manage need another manager first.
 - A pasted list only adds, and one mistake stops all of it.
 - A manager is emailed about each new request. A person is emailed when theirs is decided, stranded by a refusal, released or called off. Someone who is disabled, or hasn't accepted their invitation, gets none of these.
+- Each person's emails are sent one at a time, in the order that things happened. One that the relay refuses, or that has failed for three days, is skipped.

@@ -91,7 +91,7 @@ export mutation release(
   db.moves.insert(number, Move { steps: plan.steps, day, released_by: viewer.id })
   history.record(edit db, edit tx, "released move {number}")
   for wish in plan.line {
-    notices.tell(edit tx, wish.person_id, "Your move has been released, for {day}.")
+    notices.tell(edit db, edit tx, wish.person_id, "Your move has been released, for {day}.")
   }
 
   prove if is_sound(old db) {
@@ -127,7 +127,7 @@ export mutation call_off(_: Staff, edit db: State, edit tx: Tx, number: Int) {
   history.record(edit db, edit tx, "called off move {number}")
   requests.reopen_outdated(edit db, move.people())
   for person_id in move.people() {
-    notices.tell(edit tx, person_id, "Your move on {move.day} has been called off.")
+    notices.tell(edit db, edit tx, person_id, "Your move on {move.day} has been called off.")
   }
 }
 

@@ -10,10 +10,22 @@ import ./logins
 import ./history
 import ./sign_offs
 
+// If the relay fails before it confirms an email, that's sent again under the same id. Like a
+// mailbox, this hides the repeat.
+fn news_for(since: Checkpoint, name: Str) -> List<Text> {
+  var received = List<(Text, Text)>()
+  for sent in since.outgoing_calls("MAIL {name}@example.com") {
+    email = (sent.header("message-id"), Text(sent.body.lines()[0]))
+    expect not email.0.is_empty()
+    if received.last() != email { received.push(email) }
+  }
+
+  received.map(((_, news)) => news)
+}
+
 fn latest_news(since: Checkpoint, name: Str) -> Text? {
   wait(10s)
-  sent = since.outgoing_calls("MAIL {name}@example.com")
-  if sent.is_empty() { none } else { Text(last_as_reply(sent).body.lines()[0]) }
+  news_for(since, name).last()
 }
 
 test "a manager hears of a request, and its person of what becomes of it" with scenarios {
@@ -113,12 +125,31 @@ test "whenever the relay fails, a person gets all of their news in the order tha
 
     set_peer("smtp", :ok, optional: true)
     wait(1h)
-    expect since.outgoing_calls("MAIL ann@example.com").map(sent => Text(sent.body.lines()[0])) == [
+    expect news_for(since, "ann") == [
       "Your request for D4 has been approved.",
       "Your move has been released, for 2027-03-05.",
       "Your move on 2027-03-05 has been called off.",
       "Your request for D4 has been turned down.",
       "Your request for D4 has been approved.",
     ]
+  })
+}
+
+test "news that's waiting outlasts a restart, and an email ahead of it that's given up"
+    with scenarios {
+  set_time_limit(2m)
+  play(() => {
+    (here, since) = (open_office(), checkpoint())
+    set_peer("smtp", :down)
+    here.agree_on(["D4"])
+    wait(70h)
+    refuse_for(here.boss, here.ann)
+    scenarios.kill()
+    scenarios.start([])
+    wait(5h)
+    set_peer("smtp", :ok)
+    wait(1h)
+    expect news_for(since, "ann") == ["Your request for D4 has been turned down."]
+    expect since.was_logged("gave up on an email")
   })
 }

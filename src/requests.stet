@@ -113,6 +113,7 @@ export mutation ask(
   history.record(edit db, edit tx, "asked for {db.label_of(desk_id)}")
   if db.manager_of(viewer.id) is some(manager_id) {
     notices.tell(
+      edit db,
       edit tx,
       manager_id,
       "{db.name_of(viewer.id)} has asked for {db.label_of(desk_id)}, and needs your sign-off.",

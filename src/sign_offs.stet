@@ -46,7 +46,7 @@ export mutation approve(user: User, edit db: State, edit tx: Tx, seen: Seen<Show
   db.requests.put(person_id, Request { ..request, status: :approved(decision) })
   save_answer(edit db, viewer, person_id, "")
   history.record(edit db, edit tx, "approved {described(seen.value)}")
-  notices.tell(edit tx, person_id, "Your request for {seen.value.to.name} has been approved.")
+  notices.tell(edit db, edit tx, person_id, "Your request for {seen.value.to.name} has been approved.")
 }
 
 export mutation refuse(
@@ -64,7 +64,7 @@ export mutation refuse(
   db.requests.put(person_id, Request { ..request, status: :refused(decision) })
   save_answer(edit db, viewer, person_id, answer)
   history.record(edit db, edit tx, "refused {described(seen.value)}")
-  tell_those_held_up(db, edit tx, seen.value)
+  tell_those_held_up(edit db, edit tx, seen.value)
 }
 
 // Lets a planner read someone's reason before canceling their request.
@@ -88,7 +88,7 @@ export mutation cancel(
   db.requests.put(person_id, Request { ..request, status: :canceled(decision) })
   save_answer(edit db, viewer, person_id, answer)
   history.record(edit db, edit tx, "canceled {described(seen.value)}")
-  tell_those_held_up(db, edit tx, seen.value)
+  tell_those_held_up(edit db, edit tx, seen.value)
 }
 
 fn for_manager(db: State, viewer: Viewer, seen: Seen<ShownRequest>) -> Request {
@@ -103,11 +103,11 @@ fn save_answer(edit db: State, viewer: Viewer, person_id: Str, answer: Str) {
   db.notes.put(person_id, Private(person_id, Notes { ..notes, answer: unicode.trim(answer) }))
 }
 
-fn tell_those_held_up(db: State, edit tx: Tx, request: ShownRequest) {
+fn tell_those_held_up(edit db: State, edit tx: Tx, request: ShownRequest) {
   person = request.person
-  notices.tell(edit tx, person.id, "Your request for {request.to.name} has been turned down.")
+  notices.tell(edit db, edit tx, person.id, "Your request for {request.to.name} has been turned down.")
   for id in planning.depending_on(db, person.id) {
-    notices.tell(edit tx, id, "Your move is stranded, since {person.name}'s has been turned down.")
+    notices.tell(edit db, edit tx, id, "Your move is stranded, since {person.name}'s has been turned down.")
   }
 }
 

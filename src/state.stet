@@ -156,6 +156,9 @@ pub type State {
   pub moves: store.Table<Int, Move, store.InMemory, MoveIndexes> = store.Table(),
   pub moves_released: Int = 0,
   pub history: store.Table<Text, Event> = store.Table(),
+
+  // News that's waiting for an earlier email. The key is the person's id and then the news's own.
+  pub outbox: store.Table<(Text, Text), Text> = store.Table(),
 }
 
 pub State is store.Tables
