@@ -1,4 +1,5 @@
 import tasks
+import test_tabs { css }
 import server/scenarios { TestClient }
 import ./desks { find_desk, seat_at }
 import ./main { play }
@@ -148,5 +149,26 @@ test "two swaps race for the last empty desk, and one has to wait" with scenario
     })
 
     expect here.ann.send(Server.moves.list()).size == 1
+  })
+}
+
+test "a release is stopped if its temporary desk isn't the one that the planner saw"
+    with scenarios, test_tabs {
+  play(() => {
+    here = open_office()
+    here.agree_on(["D2", "D1"])
+    tab = here.admin.open_tab("/groups")
+    tab.click("Release Ann and Bo")
+    expect tab.texts(css(".steps .target")) == ["D4", "D1", "D2"]
+    tab.set_network(:late_request(2s))
+    tab.click("Release 3 steps")
+    ask_for(here.cy, "D4")
+    scenarios.wait(15s)
+    expect here.ann.send(Server.moves.list()).is_empty()
+
+    tab.set_network(:ok)
+    expect tab.texts(css(".steps .target")) == ["D5", "D1", "D2"]
+    tab.click("Release 3 steps")
+    expect steps_of(here.ann, 1) == "Ann D1>D5, Bo D2>D1, Ann D5>D2"
   })
 }
