@@ -1,7 +1,7 @@
 import tasks
 import test_tabs { css }
 import server/scenarios { TestClient }
-import ./desks { find_desk, seat_at }
+import ./desks { add_desks, find_desk, seat_at }
 import ./main { play }
 import ./office {
   approve_for, ask_for, board, march, open_office, refuse_for, releasing, request_of,
@@ -170,5 +170,33 @@ test "a release is stopped if its temporary desk isn't the one that the planner 
     expect tab.texts(css(".steps .target")) == ["D5", "D1", "D2"]
     tab.click("Release 3 steps")
     expect steps_of(here.ann, 1) == "Ann D1>D5, Bo D2>D1, Ann D5>D2"
+  })
+}
+
+test "whatever happens first, a release saves the steps that were shown, or nothing"
+    with scenarios {
+  (bos_desk, event) = (each("D1", "D5"), each(0..9))
+  play(() => {
+    here = open_office()
+    here.agree_on(["D2", bos_desk])
+    (shown, call) = (here.ann.send(Server.groups.mine()), releasing(here.ann))
+    match event {
+      0 => ask_for(here.cy, "D4")
+      1 => ask_for(here.boss, "D3")
+      2 => seat_at(here.admin, "Cy", "D4")
+      3 => seat_at(here.admin, "Ann", "D4")
+      4 => add_desks(here.admin, "T1", 1, is_temporary: true)
+      5 => here.admin.send(Server.desks.remove(Seen.of(find_desk(here.admin, "D4"))))
+      6 => here.admin.send(Server.desks.clear(Seen.of(find_desk(here.admin, "D3"))))
+      7 => here.admin.send(Server.people.remove(Seen.of(find_person(here.admin, "Bo"))))
+      else => change_manager(here.admin, "Bo", "Cy")
+    }
+
+    if here.ann.send(Server.groups.mine()) == shown {
+      expect here.ann.send(Server.moves.one(here.admin.send(call))).steps == shown?.steps
+    } else {
+      expect here.admin.send(call) fails _
+      expect here.ann.send(Server.moves.list()).is_empty()
+    }
   })
 }
