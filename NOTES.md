@@ -36,6 +36,7 @@ The brief leaves these open. Each says what the app does for now.
 - If someone who was turned down clears their request, the group behind them shows as "Desk still taken" and no longer as stranded.
 - When someone gets a new manager, an approval that hasn't been released has to be given again.
 - In a circle, whoever asked first waits at the temporary desk. The app prefers one that's kept for the purpose, then one in the area that they're moving to, and otherwise borrows any empty desk that isn't promised. If there's none, the circle waits.
+- A temporary desk is only reserved by a release, so until then the board may show the same one for two circles. A release is stopped if its steps are no longer those that the planner saw.
 - A chain that needs a desk from another move waits until that move has finished.
 - A moving day can't be one that has passed in every time zone. It doesn't stop a step from being ticked off earlier or later.
 - The latest step can be undone until the move has finished. A move can be called off while no step is done, and its number isn't used again.

@@ -4,6 +4,7 @@ import server/scenarios { TestClient, anonymous }
 import server/two_worlds
 import ./account { signed_in }
 import ./desks { add_desks, find_desk, seat_at }
+import ./groups { Group }
 import ./logins { invited }
 import ./main { play }
 import ./office {
@@ -46,7 +47,8 @@ test "only planners can tell what someone's email address is" with scenarios {
     )
 
     // The test can't make these calls up by itself.
-    _ = bo.post_call(Server.moves.release(Seen.of([]), march(5)))
+    group = Group { id: "", shape: :single, standing: :ready, members: [], blocker: none, steps: [] }
+    _ = bo.post_call(Server.moves.release(Seen.of(group), march(5)))
     _ = bo.post_call(Server.spreadsheet.load("Name,Email\nCy,ann@example.com"))
   })
 }

@@ -41,20 +41,16 @@ pub data Group {
   steps: List<ShownStep>,
 }
 
-fn shown(db: State, plan: Plan) -> Group {
+pub fn shown(db: State, plan: Plan) -> Group {
   Group {
     id: plan.line[0].person_id,
     shape: shape_of(is_circle(plan.line), plan.line.size),
     standing: plan.standing,
-    members: members_of(db, plan),
+    members: plan.line.filter_map(wish => requests.shown_for(db, wish.person_id)),
     blocker: planning.blocker(db, plan.line)
       .map(id => Blocker { person: named_person(db, id), request: requests.shown_for(db, id) }),
     steps: plan.steps.map(step => shown_step(db, step)),
   }
-}
-
-pub fn members_of(db: State, plan: Plan) -> List<ShownRequest> {
-  plan.line.filter_map(wish => requests.shown_for(db, wish.person_id))
 }
 
 export query list(user: User, db: State) -> List<Group> {

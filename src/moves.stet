@@ -3,9 +3,9 @@ import calls { Seen }
 import time
 import server/backend { Staff, Tx, User }
 import ./access { Viewer }
-import ./groups { Shape, ShownStep }
+import ./groups { Group, Shape, ShownStep }
 import ./planning
-import ./requests { ShownRequest }
+import ./requests
 import ./soundness { is_sound }
 import ./standing { Standing }
 import ./history
@@ -59,28 +59,28 @@ export query mine(user: User, db: State) -> ShownMove? {
 }
 
 // The group is worked out afresh, and `seen` is only compared with it, so a caller can't release
-// part of one. Returns the move's number.
+// part of one, or steps that they haven't seen. Returns the move's number.
 export mutation release(
   staff: Staff,
   edit db: State,
   edit tx: Tx,
-  seen: Seen<List<ShownRequest>>,
+  seen: Seen<Group>,
   day: time.Date,
 ) -> Int {
   claim if succeeds and is_sound(old db) { is_sound(db) }
   claim if succeeds and is_sound(old db) {
     soundness.releases_only_whole_groups(old db, db)
       and db.moves.row(result) is some(move)
-      and move.holds_person(seen.value[0].person.id)
+      and move.holds_person(seen.value.members[0].person.id)
   }
 
   viewer = access.viewer(db, User.of_staff(staff))
-  first = seen.value.first() else fail calls.invalid("Choose a group to release.")
+  first = seen.value.members.first() else fail calls.invalid("Choose a group to release.")
   check_not_moving(db, first.person.id)
   plan = planning.plan_with(db, first.person.id)
     else fail calls.invalid("That group has changed, since {first.person.name} is no longer in it.")
-  seen.check_unchanged(groups.members_of(db, plan))
   if why_not(plan.standing) is some(reason) { fail calls.invalid(reason) }
+  seen.check_unchanged(groups.shown(db, plan))
   if has_passed(day, tx.now) {
     fail calls.invalid("That day has already passed.", field: "day")
   }

@@ -51,7 +51,9 @@ test "part of a group can't be released, whether it's old or made up" with scena
     while_alone = releasing(here.ann)
     ask_for(here.bo, "D1")
     approve_for(here.boss, here.bo)
-    only_bo = Server.moves.release(Seen.of([request_of(here.bo)]), march(5))
+    group = here.bo.send(Server.groups.mine()) else panic("Bo has asked")
+    only_bo =
+      Server.moves.release(Seen.of(Group { ..group, members: [request_of(here.bo)] }), march(5))
     for call in [while_alone, only_bo] {
       expect here.admin.send(call) fails e and e.code == "changed_elsewhere"
     }

@@ -79,5 +79,5 @@ pub fn march(day: Int) -> time.Date {
 // Returns the call that releases this person's group, as it stands now.
 pub fn releasing(person: TestClient, day: time.Date = march(5)) -> ExportCall<Int> {
   group = person.send(Server.groups.mine()) else panic("they aren't in a group")
-  Server.moves.release(Seen.of(group.members), day)
+  Server.moves.release(Seen.of(group), day)
 }

@@ -9,7 +9,7 @@ import ./layout { Field }
 import ./move_parts { StepList }
 
 pub view ReleaseButton(group: Group) {
-  live decision = calls.deciding_on(group.members)
+  live decision = calls.deciding_on(group)
   live names = locale.list(group.members.map(member => member.person.name))
   var is_open = false
 
