@@ -75,3 +75,18 @@ test "an admin can disable another, even the first, but not themselves" with sce
     expect ann.send(Server.logins.set_disabled(ann_id, true)) fails e and e.kind is :forbidden
   })
 }
+
+test "an old Invite again doesn't bring back an invitation that was withdrawn"
+    with scenarios, test_tabs {
+  play(() => {
+    admin = signed_in("admin")
+    id = add_person(admin, "Ann")
+    admin.send(Server.logins.invite(id, "stranger@example.com", :admin))
+    tab = admin.open_tab("/people/{id}")
+    tab.set_network(:late_request(2s))
+    tab.click("Invite again")
+    admin.send(Server.logins.withdraw(id))
+    scenarios.wait(15s)
+    expect admin.send(Server.logins.list()).map(login => login.email) == ["admin@example.com"]
+  })
+}
