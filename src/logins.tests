@@ -90,3 +90,28 @@ test "an old Invite again doesn't bring back an invitation that was withdrawn"
     expect admin.send(Server.logins.list()).map(login => login.email) == ["admin@example.com"]
   })
 }
+
+test "a button acts only on the account as it was shown" with scenarios, test_tabs {
+  button = each("Make admin", "Disable", "Invite again", "Withdraw invitation")
+  meanwhile = each("nothing", "new address", "new role")
+  play(() => {
+    admin = signed_in("admin")
+    id = add_person(admin, "Ann")
+    admin.send(Server.logins.invite(id, "ann@example.com", :planner))
+    tab = admin.open_tab("/people/{id}")
+    tab.set_network(:late_request(2s))
+    tab.click(button)
+    if meanwhile == "new role" { admin.send(Server.logins.set_role(id, :employee)) }
+    if meanwhile == "new address" {
+      admin.send(Server.logins.withdraw(id))
+      admin.send(Server.logins.invite(id, "other@example.com", :employee))
+    }
+
+    scenarios.wait(1s)
+    (before, since) = (admin.send(Server.logins.list()), checkpoint())
+    scenarios.wait(15s)
+    has_acted =
+      admin.send(Server.logins.list()) != before or not since.outgoing_calls("MAIL").is_empty()
+    expect has_acted == (meanwhile == "nothing")
+  })
+}
