@@ -5,13 +5,14 @@ import server/two_worlds
 import ./account { signed_in }
 import ./desks { add_desks, find_desk, seat_at }
 import ./groups { Group }
-import ./logins { invited }
+import ./logins { Account, invited, account_of }
 import ./main { play }
 import ./office {
   approve_for, ask_for, march, Office, open_office, refuse_for, releasing, request_of,
 }
 import ./people { add_person, change_manager }
 import ./requests
+import ./roles { Role }
 import ./sign_offs
 import ./moves
 import ./progress
@@ -47,9 +48,22 @@ test "only planners can tell what someone's email address is" with scenarios {
     )
 
     // The test can't make these calls up by itself.
-    group = Group { id: "", shape: :single, standing: :ready, members: [], blocker: none, steps: [] }
+    group = Group {
+      id: "",
+      shape: :single,
+      standing: :ready,
+      members: [],
+      blocker: none,
+      steps: [],
+    }
+
     _ = bo.post_call(Server.moves.release(Seen.of(group), march(5)))
     _ = bo.post_call(Server.spreadsheet.load("Name,Email\nCy,ann@example.com"))
+    guess = Seen.of(Account { ..account_of(admin, ann_id).value, email: "ann@example.com" })
+    _ = bo.post_call(Server.logins.invite_again(guess))
+    _ = bo.post_call(Server.logins.set_role(guess, :employee))
+    _ = bo.post_call(Server.logins.set_disabled(guess, false))
+    _ = bo.post_call(Server.logins.withdraw(guess))
   })
 }
 
@@ -86,7 +100,7 @@ test "a colleague can't tell why a request was refused" with scenarios {
 // This lists what a planner may use, so that a route that's added later is refused too.
 const only_for_admins = """
   /_calls/logins/* except /_calls/logins/list /_calls/logins/invite /_calls/logins/withdraw
-  /_calls/logins/set_disabled
+  /_calls/logins/invite_again /_calls/logins/set_disabled
   """
 
 // This is called for each of two users, on one server.
@@ -102,6 +116,7 @@ fn set_up_users(name: Str) -> Customer {
   refuse_for(manager, user)
   approve_for(manager, user)
   mover = set_up_mover(name, admin, manager)
+  set_up_invitation(name, admin)
   Customer {
     people: [manager, user, mover],
     staff: [copy admin, copy planner],
@@ -111,7 +126,9 @@ fn set_up_users(name: Str) -> Customer {
       "/_calls/moves/release", "/_calls/moves/call_off",
     ],
     refused: [(signed_out, "/_calls/account/me"), (planner, only_for_admins)],
-    leavers: [(leaver, admin.new_call(Server.logins.set_disabled(leaver_id, true)))],
+    leavers: [
+      (leaver, admin.new_call(Server.logins.set_disabled(account_of(admin, leaver_id), true))),
+    ],
   }
 }
 
@@ -131,4 +148,18 @@ fn set_up_mover(name: Str, admin: TestClient, manager: TestClient) -> TestClient
   mover.send(Server.progress.tick(number, 0))
   mover.send(Server.progress.untick(number, 0))
   mover
+}
+
+// The test can't make up the account that these calls have to have seen.
+fn set_up_invitation(name: Str, admin: TestClient) {
+  id = add_person(admin, "new-{name}")
+  admin.send(Server.logins.invite(id, "new-{name}@example.com", :employee))
+  for role in Role.all.reversed() {
+    admin.send(Server.logins.set_role(account_of(admin, id), role))
+  }
+
+  seen = account_of(admin, id)
+  admin.send(Server.logins.invite_again(seen))
+  admin.send(Server.logins.set_disabled(seen, false))
+  admin.send(Server.logins.withdraw(seen))
 }

@@ -4,7 +4,7 @@
 //
 // Nothing here sets a password or an address, since whoever can do that can sign in as anyone, and
 // sign off in their name. People choose their own passwords, by a link that's mailed to them.
-import calls
+import calls { Seen }
 import server/backend { After, Staff, Tx }
 import server/members
 import server/password_reset
@@ -61,9 +61,12 @@ export query list(staff: Staff) -> List<Login> {
   })
 }
 
-// Gives a listed person an account, and mails them a link. Until they've used it, inviting them
-// again sends a new one. Checking the mail settings needs a port, which a transaction can't use. So
-// this returns `After`, and Invitation's `save` is the transaction.
+// What a decision about a login depends on.
+pub data Account { key person_id: Text, email: Text, role: Role, is_disabled: Bool }
+
+// Gives a listed person an account, and mails them a link. Checking the mail settings needs a port,
+// which a transaction can't use. So this returns `After`, and Invitation's `save` is the
+// transaction.
 export mutation invite(
   _: Staff,
   person_id: Text,
@@ -97,15 +100,38 @@ pub fn Invitation.send(self, staff: Staff, edit db: State, edit tx: Tx) {
   history.record(edit db, edit tx, "invited {person.name} at {member.name}")
 }
 
-// Ends an invitation that hasn't been accepted, and frees its address.
-export mutation withdraw(staff: Staff, edit db: State, edit tx: Tx, person_id: Text) {
-  members.withdraw_invitation(edit tx, account_of(db, person_id), members.as_staff(staff), database)
-  _ = db.people.update(person_id, person => { person.account_id = none })
+// Sends a new link to someone who hasn't used theirs.
+export mutation invite_again(_: Staff, seen: Seen<Account>) -> After<Reminder, ()> {
+  account_mail.check_can_send()
+  After(Reminder { seen })
 }
 
-export mutation set_role(staff: Staff, edit db: State, edit tx: Tx, person_id: Text, role: Role) {
+data Reminder { seen: Seen<Account> }
+
+Reminder is backend.Change {
+  fn save(self, staff: Staff, edit db: State, edit tx: Tx) {
+    _ = unchanged_account(db, tx, @seen)
+    Account { person_id, email, role, .. } = @seen.value
+    Invitation { person_id, email, role }.send(staff, edit db, edit tx)
+  }
+}
+
+// Ends an invitation that hasn't been accepted, and frees its address.
+export mutation withdraw(staff: Staff, edit db: State, edit tx: Tx, seen: Seen<Account>) {
+  account_id = unchanged_account(db, tx, seen)
+  members.withdraw_invitation(edit tx, account_id, members.as_staff(staff), database)
+  _ = db.people.update(seen.value.person_id, person => { person.account_id = none })
+}
+
+export mutation set_role(
+  staff: Staff,
+  edit db: State,
+  edit tx: Tx,
+  seen: Seen<Account>,
+  role: Role,
+) {
   roles.check_admin(staff.role)
-  account_id = account_of(db, person_id)
+  account_id = unchanged_account(db, tx, seen)
   members.set_role(edit tx, account_id, role.rank(), members.as_staff(staff), database)
 }
 
@@ -114,10 +140,10 @@ export mutation set_disabled(
   staff: Staff,
   edit db: State,
   edit tx: Tx,
-  person_id: Text,
+  seen: Seen<Account>,
   is_disabled: Bool,
 ) {
-  account_id = account_of(db, person_id)
+  account_id = unchanged_account(db, tx, seen)
   if is_disabled {
     members.disable(edit tx, account_id, members.as_staff(staff), database)
   } else {
@@ -125,7 +151,18 @@ export mutation set_disabled(
   }
 }
 
-fn account_of(db: State, person_id: Str) -> Text {
-  person = access.person(db, person_id)
-  person.account_id else fail calls.invalid("{person.name} hasn't been invited yet.")
+// Returns the account's id, unless it has changed since it was on the caller's screen.
+fn unchanged_account(db: State, tx: Tx, seen: Seen<Account>) -> Text {
+  person = access.person(db, seen.value.person_id)
+  account_id = person.account_id else fail calls.invalid("{person.name} is no longer invited.")
+  member =
+    tx.members.get(account_id) else panic("an account only goes with its person's link to it")
+  seen.check_unchanged(Account {
+    person_id: seen.value.person_id,
+    email: member.name,
+    role: roles.with_rank(member.role),
+    is_disabled: member.disabled,
+  })
+
+  account_id
 }

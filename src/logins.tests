@@ -21,6 +21,17 @@ pub fn invite_listed(admin: TestClient, id: Str, name: Str, role: Role = :employ
   signed_in(name)
 }
 
+pub fn account_of(planner: TestClient, person_id: Str) -> Seen<Account> {
+  everyone = planner.send(Server.logins.list())
+  login = everyone.first_where(it => it.person_id == person_id) else panic("they have no account")
+  Seen.of(Account {
+    person_id,
+    email: login.email,
+    role: login.role,
+    is_disabled: login.is_disabled,
+  })
+}
+
 test "an admin invites someone as a planner, demotes them, and disables them"
     with scenarios, test_tabs {
   play(() => {
@@ -50,7 +61,7 @@ test "a person has one account, and an account has one person" with scenarios {
     admin.send(Server.logins.invite(bo_id, "cy@example.com", :employee))
     inviting_cy = Server.logins.invite(cy_id, "cy@example.com", :employee)
     expect admin.send(inviting_cy) fails e and e.message == "Bo has been invited at that address."
-    admin.send(Server.logins.withdraw(bo_id))
+    admin.send(Server.logins.withdraw(account_of(admin, bo_id)))
     admin.send(inviting_cy)
   })
 }
@@ -61,7 +72,7 @@ test "a planner can't give a role, or change their equals or an admin" with scen
     inviting = Server.logins.invite(add_person(ann, "cy"), "cy@example.com", :planner)
     expect ann.send(inviting) fails e and e.kind is :forbidden
     for person in ann.send(Server.logins.list()) {
-      expect ann.send(Server.logins.set_disabled(person.person_id, true)) fails e
+      expect ann.send(Server.logins.set_disabled(account_of(ann, person.person_id), true)) fails e
         and e.kind is :forbidden
     }
   })
@@ -70,9 +81,10 @@ test "a planner can't give a role, or change their equals or an admin" with scen
 test "an admin can disable another, even the first, but not themselves" with scenarios {
   play(() => {
     ((ann, ann_id), first) = (invited("ann", :admin), signed_in("admin"))
-    ann.send(Server.logins.set_disabled(first.send(Server.account.me()).id, true))
+    ann.send(Server.logins.set_disabled(account_of(ann, first.send(Server.account.me()).id), true))
     expect first.send(Server.logins.list()) fails e and e.kind is :signed_out
-    expect ann.send(Server.logins.set_disabled(ann_id, true)) fails e and e.kind is :forbidden
+    expect ann.send(Server.logins.set_disabled(account_of(ann, ann_id), true)) fails e
+      and e.kind is :forbidden
   })
 }
 
@@ -85,7 +97,7 @@ test "an old Invite again doesn't bring back an invitation that was withdrawn"
     tab = admin.open_tab("/people/{id}")
     tab.set_network(:late_request(2s))
     tab.click("Invite again")
-    admin.send(Server.logins.withdraw(id))
+    admin.send(Server.logins.withdraw(account_of(admin, id)))
     scenarios.wait(15s)
     expect admin.send(Server.logins.list()).map(login => login.email) == ["admin@example.com"]
   })
@@ -101,9 +113,12 @@ test "a button acts only on the account as it was shown" with scenarios, test_ta
     tab = admin.open_tab("/people/{id}")
     tab.set_network(:late_request(2s))
     tab.click(button)
-    if meanwhile == "new role" { admin.send(Server.logins.set_role(id, :employee)) }
+    if meanwhile == "new role" {
+      admin.send(Server.logins.set_role(account_of(admin, id), :employee))
+    }
+
     if meanwhile == "new address" {
-      admin.send(Server.logins.withdraw(id))
+      admin.send(Server.logins.withdraw(account_of(admin, id)))
       admin.send(Server.logins.invite(id, "other@example.com", :employee))
     }
 

@@ -6,7 +6,7 @@ import ./main { play }
 import ./office { approve_for, ask_for, open_office, refuse_for, releasing, request_of }
 import ./people { find_person }
 import ./moves
-import ./logins
+import ./logins { account_of }
 import ./history
 import ./sign_offs
 
@@ -59,7 +59,9 @@ test "a refusal is told to its person and to those whom it strands" with scenari
 test "someone whose account is disabled gets no news" with scenarios {
   play(() => {
     (here, since) = (open_office(), checkpoint())
-    here.admin.send(Server.logins.set_disabled(find_person(here.admin, "Max").id, true))
+    here.admin.send(
+      Server.logins.set_disabled(account_of(here.admin, find_person(here.admin, "Max").id), true)
+    )
     ask_for(here.ann, "D4")
     expect latest_news(since, "max") is none
   })

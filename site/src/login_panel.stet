@@ -1,7 +1,8 @@
 // The part of a person's drawer that's about their account.
+import calls
 import widgets/toasts
 import ../../src/account
-import ../../src/logins { Login }
+import ../../src/logins { Account, Login }
 import ../../src/roles { Role }
 import ./layout { Field }
 
@@ -44,23 +45,23 @@ view InvitationForm(person_id: Text, is_admin: Bool) {
 }
 
 view LoginButtons(login: Login, is_admin: Bool) {
-  live id = login.person_id
+  live decision = calls.deciding_on(Account { person_id: login.person_id, email: login.email, role: login.role, is_disabled: login.is_disabled })
 
   fn invite_again() {
-    await Server.logins.invite(@id, login.email, login.role)
+    await Server.logins.invite_again(@decision.seen)
     toasts.show("A new invitation is on its way.", kind: :success)
   }
 
   <div class="row">
     for role in Role.all.filter(it => is_admin and it != login.role) key role {
-      <button on.click={await Server.logins.set_role(@id, role)}>"Make {role.name}"</button>
+      <button on.click={await Server.logins.set_role(@decision.seen, role)}>"Make {role.name}"</button>
     }
-    <button on.click={await Server.logins.set_disabled(@id, not login.is_disabled)}>
+    <button on.click={await Server.logins.set_disabled(@decision.seen, not login.is_disabled)}>
       if login.is_disabled { "Enable" } else { "Disable" }
     </button>
     if login.is_invited {
       <button on.click={await invite_again()}>"Invite again"</button>
-      <button on.click={await Server.logins.withdraw(@id)}>"Withdraw invitation"</button>
+      <button on.click={await Server.logins.withdraw(@decision.seen)}>"Withdraw invitation"</button>
     }
   </div>
 }
