@@ -65,3 +65,11 @@ test "those with an address are invited, unless the list has a mistake" with sce
     expect me.name == "Ann" and not me.is_planner
   })
 }
+
+test "a row that has lost its name doesn't list that person's desk as empty" with scenarios {
+  play(() => {
+    pasting = Server.spreadsheet.load("Desk,Area,Name,Email\nN1,North,,ann@example.com")
+    expect signed_in("admin").send(pasting) fails e
+      and e.message == "Line 2: A row with a manager or an email address needs a name."
+  })
+}
