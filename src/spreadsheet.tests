@@ -73,3 +73,33 @@ test "a row that has lost its name doesn't list that person's desk as empty" wit
       and e.message == "Line 2: A row with a manager or an email address needs a name."
   })
 }
+
+test "whichever cells are blank, a row is saved as it was pasted, or refused" with scenarios {
+  set_time_limit(2m)
+  (label, area, name) = (each("", "N1"), each("", "North"), each("", "Ann"))
+  (team, manager, email) = (each("", "Design"), each("", "Admin"), each("", "ann@example.com"))
+  play(() => {
+    (admin, row) = (signed_in("admin"), [label, area, name, team, manager, email].join(","))
+    _ = admin.send(Server.spreadsheet.load("Desk,Area,Name,Team,Manager,Email\n{row}")) catch e {
+      is_desk_whole = label == "" or area != ""
+      is_empty_desk = label != "" and manager == "" and email == ""
+      expect e.message.starts_with("Line 2: ")
+      expect row != ",,,,," and not (is_desk_whole and (name != "" or is_empty_desk))
+      return
+    }
+
+    desk = admin.send(Server.floor.plan()).first()
+    person = admin.send(Server.people.list()).get(1)
+    login = admin.send(Server.logins.list()).get(1)
+    expect row == ",,,,," or desk is not none or person is not none
+    expect (desk?.label else "") == label and (person?.details.name else "") == name
+    expect (person?.manager else "") == manager and (login?.email else "") == email
+
+    // A list may give an area to someone with no desk, or a team to an empty desk.
+    if desk is some(saved) {
+      expect saved.area == area and (saved.occupant?.name else "") == name
+    }
+
+    if person is some(saved) { expect saved.details.team == team }
+  })
+}
