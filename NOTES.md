@@ -43,6 +43,6 @@ The brief leaves these open. Each says what the app does for now.
 - Until a move has finished, its people can't be reseated or removed. A planner can't seat anyone at a promised desk either, or remove it, without first canceling the request.
 - No two people have the same name, and no two desks the same label, whatever their case.
 - Removing a person frees their desk, and deletes their request and their account. Those whom they manage need another manager first.
-- A pasted list only adds, and one mistake stops all of it.
+- A pasted list only adds, and one mistake stops all of it. A row that isn't blank needs a desk or a name, and one with a manager or an email address needs a name.
 - A manager is emailed about each new request. A person is emailed when theirs is decided, stranded by a refusal, released or called off. Someone who is disabled, or hasn't accepted their invitation, gets none of these.
 - Each person's emails are sent one at a time, in the order that things happened. One that the relay refuses, or that has failed for three days, is skipped.

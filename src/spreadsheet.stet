@@ -108,6 +108,14 @@ fn read_row(line: Int, headings: [Text], cells: [Text]) -> Row {
     column => cell_under(column, headings, cells) else ""
   ) else panic("there are six columns")
 
+  if name.is_empty() and not (manager.is_empty() and email.is_empty()) {
+    fail mistake(line, "A row with a manager or an email address needs a name.")
+  }
+
+  if name.is_empty() and label.is_empty() and not (area.is_empty() and team.is_empty()) {
+    fail mistake(line, "A row needs a desk or a name.")
+  }
+
   var row = Row { line, desk: none, person: none, manager, email }
   if not label.is_empty() {
     row.desk = DeskDetails {
