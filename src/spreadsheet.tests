@@ -103,3 +103,14 @@ test "whichever cells are blank, a row is saved as it was pasted, or refused" wi
     if person is some(saved) { expect saved.details.team == team }
   })
 }
+
+test "a name may have a nickname in quotes" with scenarios {
+  (name, separator) = (each(`Robert "Bo" Lee`, `"Bo" Lee`), each("\t", ","))
+  play(() => {
+    admin = signed_in("admin")
+    _ = admin.send(
+      Server.spreadsheet.load("Desk,Name,Area\nN1,{name},North".replace(",", separator))
+    )
+    expect seating(admin) == "N1 {name}"
+  })
+}
