@@ -88,7 +88,11 @@ fn connect(staff: Staff, edit db: State, edit tx: Tx, row: Row) {
 }
 
 fn read_rows(pasted: Str) -> List<Row> {
-  var reader = csv.reader(pasted, csv.guess_separator(pasted)), rows = List<Row>()
+  separator = csv.guess_separator(pasted)
+
+  // Unlike a CSV file, pasted rows needn't escape the quotes in a cell.
+  repaired = csv.repair(pasted, separator, csv.Leniency { quotes: :allow_stray })
+  var reader = csv.reader(repaired, separator), rows = List<Row>()
   if not reader.next() { return rows }
   headings = reader.row.map(heading => Text(unicode.trim(heading).lower_ascii()))
   if headings.any(heading => not columns.has(heading)) or Set.of(headings).size < headings.size {
