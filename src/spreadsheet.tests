@@ -1,9 +1,10 @@
 import test_tabs { css }
 import server/scenarios { anonymous, checkpoint }
 import ./account { mailed_code, signed_in }
-import ./desks { seating }
+import ./desks { add_desks, seating }
 import ./main { play }
 import ./floor
+import ./people { add_person, find_person }
 import ./reset
 
 test "a planner sets up a new office by pasting from a spreadsheet" with scenarios, test_tabs {
@@ -112,5 +113,23 @@ test "a name may have a nickname in quotes" with scenarios {
       Server.spreadsheet.load("Desk,Name,Area\nN1,{name},North".replace(",", separator))
     )
     expect seating(admin) == "N1 {name}"
+  })
+}
+
+test "names and labels that differ only in their spaces are the same, typed or pasted"
+    with scenarios {
+  (first, second) = (each(" ", "  ", "\u{a0}"), each(" ", "  ", "\u{a0}", "\t", "\n"))
+  play(() => {
+    admin = signed_in("admin")
+    add_desks(admin, "N{first}1", 1)
+    _ = add_person(admin, "Ann{first}Lee")
+    expect add_desks(admin, "N{second}1", 1) fails e and e.message.contains("already a desk")
+    expect add_person(admin, "Ann{second}Lee") fails e and e.message.contains("has that name")
+
+    headings = "Desk,Area,Name,Manager\n"
+    expect admin.send(Server.spreadsheet.load("{headings}\"N{second}1\",North")) fails e
+      and e.message.contains("already a desk")
+    _ = admin.send(Server.spreadsheet.load("{headings},,\"Bo{second}Ito\",\"Ann{second}Lee\""))
+    expect find_person(admin, "Bo Ito").manager == "Ann Lee"
   })
 }
