@@ -41,7 +41,7 @@ The brief leaves these open. Each says what the app does for now.
 - A moving day can't be one that has passed in every time zone. It doesn't stop a step from being ticked off earlier or later.
 - The latest step can be undone until the move has finished. A move can be called off while no step is done, and its number isn't used again.
 - Until a move has finished, its people can't be reseated or removed. A planner can't seat anyone at a promised desk either, or remove it, without first canceling the request.
-- No two people have the same name, and no two desks the same label, whatever their case.
+- No two people have the same name, and no two desks the same label, whatever their case or the kind of spaces between their words.
 - Removing a person frees their desk, and deletes their request and their account. Those whom they manage need another manager first.
 - A pasted list only adds, and one mistake stops all of it. A row that isn't blank needs a desk or a name, and one with a manager or an email address needs a name.
 - A manager is emailed about each new request. A person is emailed when theirs is decided, stranded by a refusal, released or called off. Someone who is disabled, or hasn't accepted their invitation, gets none of these.

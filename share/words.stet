@@ -1,4 +1,5 @@
 // The kinds of text that people type. A form shows the message that follows each `where`.
+import unicode
 
 pub type Name = Text
   where not it.is_blank() and it.char_count() <= 60, "Enter a name of up to 60 characters."
@@ -12,3 +13,6 @@ pub type Area = Text
   where not it.is_blank() and it.char_count() <= 60, "Enter an area of up to 60 characters."
 
 pub type Note = Text where it.char_count() <= 500, "Keep it to 500 characters."
+
+// Leaves one plain space between words, since a page draws any run of spaces like that.
+pub fn tidy(typed: Str) -> Text { unicode.words(typed).join(" ") }

@@ -1,8 +1,7 @@
 // The planners' list of desks, and of who sits at them.
 import calls { Edit, Seen }
-import unicode
 import server/backend { Staff, Tx }
-import ../share/words { Area, Label }
+import ../share/words { Area, Label, tidy }
 import ./access
 import ./floor { ShownDesk }
 import ./moves
@@ -14,7 +13,7 @@ pub data DeskDetails { label: Label, area: Area, is_temporary: Bool }
 
 // Adds a row of desks, numbered on from the first one's label.
 export mutation add(_: Staff, edit db: State, edit tx: Tx, first: DeskDetails, count: DeskCount) {
-  labels = numbered(unicode.trim(first.label), count) else fail calls.invalid(
+  labels = numbered(tidy(first.label), count) else fail calls.invalid(
     "To add several, end the label with a number, such as A-01.",
     field: "label",
   )
@@ -105,8 +104,8 @@ fn check_unused(db: State, id: Str) {
 
 // Returns the details as they should be saved for the desk with this id.
 fn checked(db: State, id: Str, details: DeskDetails) -> DeskDetails {
-  label = Label.of(unicode.trim(details.label)) else fail calls.invalid("Enter a label.")
-  area = Area.of(unicode.trim(details.area)) else fail calls.invalid("Enter an area.")
+  label = Label.of(tidy(details.label)) else fail calls.invalid("Enter a label.")
+  area = Area.of(tidy(details.area)) else fail calls.invalid("Enter an area.")
   if db.desk_labeled(label) is some(other_id) and other_id != id {
     fail calls.invalid("There's already a desk called {label}.", field: "label")
   }

@@ -1,9 +1,8 @@
 // The planners' list of who works here, and who manages whom.
 import calls { Edit, Seen }
-import unicode
 import server/backend { Staff, Tx }
 import server/members
-import ../share/words { Name, Team }
+import ../share/words { Name, Team, tidy }
 import ./access
 import ./desks
 import ./moves
@@ -97,7 +96,7 @@ export mutation remove(staff: Staff, edit db: State, edit tx: Tx, seen: Seen<Lis
 
 // Returns the details as they should be saved for the person with this id.
 fn checked(db: State, id: Str, details: PersonDetails) -> PersonDetails {
-  name = Name.of(unicode.trim(details.name)) else fail calls.invalid("Enter a name.", field: "name")
+  name = Name.of(tidy(details.name)) else fail calls.invalid("Enter a name.", field: "name")
   if db.person_named(name) is some(other_id) and other_id != id {
     fail calls.invalid(
       "Someone else has that name. Add an initial to tell them apart.",
@@ -112,5 +111,6 @@ fn checked(db: State, id: Str, details: PersonDetails) -> PersonDetails {
     }
   }
 
-  PersonDetails { ..details, name }
+  team = Team.of(tidy(details.team)) else panic("tidying makes nothing longer")
+  PersonDetails { ..details, name, team }
 }

@@ -2,9 +2,8 @@
 import calls { CallError }
 import csv
 import error
-import unicode
 import server/backend { After, Staff, Tx }
-import ../share/words { Area, Label, Name, Team }
+import ../share/words { Area, Label, Name, Team, tidy }
 import ./account_mail
 import ./desks { DeskDetails }
 import ./logins { Invitation }
@@ -94,7 +93,7 @@ fn read_rows(pasted: Str) -> List<Row> {
   repaired = csv.repair(pasted, separator, csv.Leniency { quotes: :allow_stray })
   var reader = csv.reader(repaired, separator), rows = List<Row>()
   if not reader.next() { return rows }
-  headings = reader.row.map(heading => Text(unicode.trim(heading).lower_ascii()))
+  headings = reader.row.map(heading => Text(tidy(heading).lower_ascii()))
   if headings.any(heading => not columns.has(heading)) or Set.of(headings).size < headings.size {
     fail mistake(
       reader.line,
@@ -141,7 +140,7 @@ fn read_row(line: Int, headings: [Text], cells: [Text]) -> Row {
 }
 
 fn cell_under(column: Str, headings: [Text], cells: [Text]) -> Text? {
-  Text(unicode.trim(try cells.get(try headings.find(column))))
+  tidy(try cells.get(try headings.find(column)))
 }
 
 fn mistake(line: Int, message: Str) -> CallError {
