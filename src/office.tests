@@ -3,7 +3,7 @@ import calls { ExportCall, Seen }
 import time
 import server/scenarios { TestClient }
 import ./account { signed_in }
-import ./desks { add_desks, find_desk, seat_at }
+import ./desks { add_desks, DeskCount, find_desk, seat_at }
 import ./logins { invite_listed, invited }
 import ./people { add_person }
 import ./requests { ShownRequest }
@@ -33,6 +33,17 @@ fn hire(admin: TestClient, name: Str, manager_id: Text, label: Str) -> TestClien
   id = add_person(admin, name, manager_id)
   seat_at(admin, name, label)
   invite_listed(admin, id, name)
+}
+
+// Adds a circle of people whom Max manages. Each sits at a desk such as `row`1, is named after it,
+// and asks for the one before.
+pub fn Office.add_circle(self, row: Str, size: DeskCount) -> List<TestClient> {
+  add_desks(@admin, "{row}0", size)
+  boss_id = @boss.send(Server.account.me()).id
+  people = List.filled_by(size, i => hire(@admin, "Person-at-desk-{row}{i}", boss_id, "{row}{i}"))
+  for i, person in people { ask_for(person, "{row}{(i + size - 1) % size}") }
+
+  people
 }
 
 pub fn ask_for(person: TestClient, label: Str, reason: Str = "") {

@@ -46,7 +46,12 @@ export mutation approve(user: User, edit db: State, edit tx: Tx, seen: Seen<Show
   db.requests.put(person_id, Request { ..request, status: :approved(decision) })
   save_answer(edit db, viewer, person_id, "")
   history.record(edit db, edit tx, "approved {described(seen.value)}")
-  notices.tell(edit db, edit tx, person_id, "Your request for {seen.value.to.name} has been approved.")
+  notices.tell(
+    edit db,
+    edit tx,
+    person_id,
+    "Your request for {seen.value.to.name} has been approved.",
+  )
 }
 
 export mutation refuse(
@@ -105,9 +110,19 @@ fn save_answer(edit db: State, viewer: Viewer, person_id: Str, answer: Str) {
 
 fn tell_those_held_up(edit db: State, edit tx: Tx, request: ShownRequest) {
   person = request.person
-  notices.tell(edit db, edit tx, person.id, "Your request for {request.to.name} has been turned down.")
+  notices.tell(
+    edit db,
+    edit tx,
+    person.id,
+    "Your request for {request.to.name} has been turned down.",
+  )
   for id in planning.depending_on(db, person.id) {
-    notices.tell(edit db, edit tx, id, "Your move is stranded, since {person.name}'s has been turned down.")
+    notices.tell(
+      edit db,
+      edit tx,
+      id,
+      "Your move is stranded, since {person.name}'s has been turned down.",
+    )
   }
 }
 

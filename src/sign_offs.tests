@@ -94,3 +94,12 @@ test "a new manager has to approve afresh, and the old one no longer can" with s
     approve_for(bo, ann)
   })
 }
+
+test "a manager's list takes under 1,000 bytes a person, even for a large circle" with scenarios {
+  set_time_limit(2m)
+  play(() => {
+    here = open_office()
+    _ = here.add_circle("A", 60)
+    expect here.boss.post_call(Server.sign_offs.list()).body.size < 60_000
+  })
+}
