@@ -1,8 +1,12 @@
 import test_tabs { css }
-import server/scenarios
-import ./desks { DeskDetails, add_desks, seat_at }
+import server/scenarios { TestClient }
+import ./desks { DeskCount, DeskDetails, add_desks, seat_at }
 import ./main { play }
-import ./office { approve_for, ask_for, board, Office, open_office, refuse_for, withdraw_request }
+import ./office {
+  approve_for, ask_for, board, Office, open_office, refuse_for, releasing, withdraw_request,
+}
+import ./moves
+import ./sign_offs
 
 test "a chain grows as people ask, and is ready once every manager has agreed" with scenarios {
   play(() => {
@@ -56,6 +60,46 @@ test "a swap takes a temporary desk, or else an empty one that isn't promised" w
 }
 
 fn first_stop(here: Office) -> Text? { (try here.ann.send(Server.groups.mine())).steps[0].to.name }
+
+test "no reply grows faster than the group that it's about" with scenarios {
+  set_time_limit(5m)
+  play(() => {
+    here = open_office()
+    (small, large) = (reply_sizes(here, "A", 15), reply_sizes(here, "B", 45))
+
+    // With three times the people, a reply that grew with their square would be nine times as long.
+    for i, size in large { expect size <= 4 * small[i] }
+  })
+}
+
+// Adds a circle, and measures what its people and their manager are sent, before and after its
+// release.
+fn reply_sizes(here: Office, row: Str, size: DeskCount) -> List<Int> {
+  people = here.add_circle(row, size)
+  for person in people { approve_for(here.boss, person) }
+
+  while_waiting = sizes_for(people[0]) + sizes_for(here.boss)
+  number = here.admin.send(releasing(people[0]))
+  once_released = sizes_for(people[0]) + sizes_for(here.boss)
+
+  here.admin.send(Server.moves.call_off(number))
+  for person in people { withdraw_request(person) }
+
+  while_waiting + once_released
+}
+
+fn sizes_for(client: TestClient) -> List<Int> {
+  replies = [
+    client.post_call(Server.floor.plan()),
+    client.post_call(Server.groups.list()),
+    client.post_call(Server.groups.mine()),
+    client.post_call(Server.moves.list()),
+    client.post_call(Server.moves.mine()),
+    client.post_call(Server.requests.mine()),
+    client.post_call(Server.sign_offs.list()),
+  ]
+  replies.map(reply => Int(reply.body.size))
+}
 
 // ## Through the page
 
