@@ -32,6 +32,7 @@ The brief leaves these open. Each says what the app does for now.
 - A person has one request. Asking again replaces it, and needs a new sign-off.
 - Anyone can ask for an occupied desk. Its occupant keeps it unless they move by their own request.
 - A manager can change their mind until the release. A refusal can be reversed only while its desk is still available.
+- A manager sees the names of the ten nearest people whom a refusal would strand. The board shows them all.
 - A planner's cancellation strands people as a refusal does, and a manager can't reverse it.
 - If someone who was turned down clears their request, the group behind them shows as "Desk still taken" and no longer as stranded.
 - When someone gets a new manager, an approval that hasn't been released has to be given again.

@@ -46,10 +46,10 @@ pub fn blocker(db: State, line: [Wish]) -> Text? {
 }
 
 // Returns the people who can't move unless this one does, nearest first.
-pub fn depending_on(db: State, person_id: Str) -> List<Text> {
+pub fn depending_on(db: State, person_id: Str, limit: Int = Int.max_value()) -> List<Text> {
   var behind = List<Text>(), ahead_id = Text(person_id)
   while db.desk_of(ahead_id) is some(desk_id) and db.promised_to(desk_id) is some(next_id) {
-    if next_id == person_id { break }
+    if next_id == person_id or behind.size == limit { break }
     behind.push(next_id)
     ahead_id = next_id
   }

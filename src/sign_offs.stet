@@ -12,8 +12,15 @@ import ./history
 import ./notices
 import ./state { Decision, Notes, Request, State }
 
-// `dependents` are the names of those who can't move unless this person does.
-pub data ManagedRequest { asked: RequestWithNotes, dependents: List<Text> }
+// Naming everyone for each request would make the list grow with the square of a group's size.
+const max_dependents_named = 10
+
+// `dependents` are the names of the nearest of those who can't move unless this person does.
+pub data ManagedRequest {
+  asked: RequestWithNotes,
+  dependents: List<Text>,
+  has_more_dependents: Bool,
+}
 
 // Lists the requests of the people whom the caller manages, oldest first.
 export query list(user: User, db: State) -> List<ManagedRequest> {
@@ -26,8 +33,13 @@ export query list(user: User, db: State) -> List<ManagedRequest> {
 fn with_dependents(db: State, reports: [RequestWithNotes?]) -> List<ManagedRequest> {
   managed = reports.filter_map(report => {
     asked = try report
-    behind = planning.depending_on(db, asked.request.person.id)
-    ManagedRequest { asked, dependents: behind.map(id => db.name_of(id)) }
+    behind = planning.depending_on(db, asked.request.person.id, limit: max_dependents_named + 1)
+    named = behind[..min(behind.size, max_dependents_named)]
+    ManagedRequest {
+      asked,
+      dependents: named.map(id => db.name_of(id)),
+      has_more_dependents: behind.size > named.size,
+    }
   })
 
   managed.sorted_by(it => it.asked.request.asked_at)

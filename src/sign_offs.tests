@@ -103,3 +103,18 @@ test "a manager's list takes under 1,000 bytes a person, even for a large circle
     expect here.boss.post_call(Server.sign_offs.list()).body.size < 60_000
   })
 }
+
+test "a manager sees the ten nearest dependents, and all of them are emailed"
+    with scenarios, test_tabs {
+  (size, ending) = each((11, "A9, and Person-at-desk-A10."), (12, "A10, and everyone behind them."))
+  play(() => {
+    here = open_office()
+    people = here.add_circle("A", size)
+    since = scenarios.checkpoint()
+    refuse_for(here.boss, people[0])
+    impact = here.boss.open_tab("/sign-offs").texts(css(".decided .impact")).join("")
+    expect impact.starts_with("This strands Person-at-desk-A1, ") and impact.ends_with(ending)
+    scenarios.wait(1m)
+    expect since.outgoing_calls("MAIL").count(sent => sent.body.contains("stranded")) == size - 1
+  })
+}

@@ -3,8 +3,7 @@ import avatar { Avatar }
 import calls
 import locale
 import widgets/relative_time { RelativeTime }
-import ../../src/requests { RequestWithNotes }
-import ../../src/sign_offs
+import ../../src/sign_offs { ManagedRequest }
 import ./layout { Shell }
 import ./request_parts { AnswerDialog, Notes, Route, SignOff }
 
@@ -25,21 +24,27 @@ view SignOffsScreen() at "/sign-offs" in Shell {
   <div class="stack waiting">
     if @waiting.is_empty() { <p class="empty">"Nobody is waiting for you."</p> }
     for managed in @waiting key managed.asked.request.person.id {
-      <RequestCard asked={managed.asked} dependents={managed.dependents}/>
+      <RequestCard managed={managed}/>
     }
   </div>
   if not @decided.is_empty() {
     <section class="decided">
       <h2>"Decided"</h2>
       for managed in @decided key managed.asked.request.person.id {
-        <RequestCard asked={managed.asked} dependents={managed.dependents}/>
+        <RequestCard managed={managed}/>
       }
     </section>
   }
 }
 
-view RequestCard(asked: RequestWithNotes, dependents: [Text]) {
-  live request = asked.request
+fn list_dependents(managed: ManagedRequest) -> Text {
+  var names = copy managed.dependents
+  if managed.has_more_dependents { names.push("everyone behind them") }
+  locale.list(names)
+}
+
+view RequestCard(managed: ManagedRequest) {
+  live request = managed.asked.request
   live name = @request.person.name
   live decision = calls.deciding_on(@request)
   var is_refusing = false
@@ -73,12 +78,12 @@ view RequestCard(asked: RequestWithNotes, dependents: [Text]) {
         }
       </div>
     </div>
-    <Notes asked={asked}/>
-    if not dependents.is_empty() {
+    <Notes asked={managed.asked}/>
+    if not managed.dependents.is_empty() {
       if @request.stage is :pending | :approved {
-        <p class="muted impact">"Refusing would strand {locale.list(dependents)}."</p>
+        <p class="muted impact">"Refusing would strand {list_dependents(managed)}."</p>
       } else if @request.stage is :refused | :canceled {
-        <p class="danger impact">"This strands {locale.list(dependents)}."</p>
+        <p class="danger impact">"This strands {list_dependents(managed)}."</p>
       }
     }
     if @is_refusing {
