@@ -1,4 +1,5 @@
 // Compares the plans for generated offices with a model that knows nothing of groups.
+import tasks
 import time
 import ./linking { Seat }
 import ./soundness
@@ -150,4 +151,7 @@ test "a circle of 2,000 people needs only one spare desk" {
   })
 
   expect soundness.test_all_rows(db)
+
+  // Every open page asks for the board after each step.
+  expect tasks.isolated(limits: tasks.Limits { cpu: :total(50ms) }, () => plans(db).size) == 0
 }
