@@ -62,7 +62,7 @@ fn wishes(db: State) -> List<Wish> {
 
   open = db.requests.all()
     .to_list()
-    .filter(((id, request)) => request.is_open() and db.move_of(id) is none)
+    .filter(((id, request)) => request.is_open() and not db.is_in_a_move(id))
   prove open.all_distinct(((id, _)) => id)
   in_order = open.sorted_by(((_, request)) => request.asked_at)
   prove in_order.all_distinct(((id, _)) => id)

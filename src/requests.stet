@@ -35,7 +35,7 @@ pub fn shown(db: State, person_id: Str, request: Request) -> ShownRequest {
     asked_at: request.asked_at,
     stage: match request.status {
       :pending => :pending
-      :approved(_) if db.move_of(person_id) is not none => :released
+      :approved(_) if db.is_in_a_move(person_id) => :released
       :approved(_) => :approved
       :refused(_) => :refused
       :canceled(_) => :canceled
@@ -149,7 +149,7 @@ pub fn reopen_outdated(edit db: State, person_ids: [Text]) {
     }
 
     request = db.requests.get(id) else continue
-    if request.status is :approved(_) and not db.is_signed_off(id) and db.move_of(id) is none {
+    if request.status is :approved(_) and not db.is_signed_off(id) and not db.is_in_a_move(id) {
       db.requests.put(id, Request { ..request, status: :pending })
     }
   }

@@ -62,7 +62,7 @@ pub fn people_withdraw_for_themselves(before: State, after: State, account_id: S
     now is not none
       or has_account(before, person_id, account_id)
       or not after.people.has(person_id)
-      or before.move_of(person_id) is not none
+      or before.is_in_a_move(person_id)
   })
 }
 

@@ -348,6 +348,13 @@ pub fn State.is_signed_off(self, person_id: Str) -> Bool {
 
 pub fn State.unfinished_moves(self) -> List<Move> { @moves.all_by(it => it.day).values() }
 
+// Use this in a loop over people, since `move_of` copies the move with all its steps.
+pub fn State.is_in_a_move(self, person_id: Str) -> Bool {
+  claim result == @is_moving(person_id)
+
+  not @moves.all_with_key(it => it.person, person_id).keys().is_empty()
+}
+
 pub fn State.move_of(self, person_id: Str) -> Int? {
   claim every number: Int {
     (result == number) == (@moves.row(number) is some(move) and move.holds_person(person_id))
