@@ -100,6 +100,28 @@ test "only a planner cancels a request" {
   ) == "only a planner cancels a request"
 }
 
+test "a decision is only wiped by asking again, or by a new manager" {
+  status = each(Status.approved(by("max")), Status.refused(by("max")), Status.canceled(by("pat")))
+  before = with_request(status)
+  expect broken_by("ann", before, db => put_request(edit db, "ann", "3")) is none
+  expect broken_by(each("max", "pat"), before, db => put_request(edit db, "ann", "3"))
+    == "nobody else reopens a request"
+
+  with_new_manager = broken_by("pat", before, db => {
+    set_manager(edit db, "ann", "pat")
+    put_request(edit db, "ann", "3")
+  })
+
+  expect (with_new_manager is none) == (status is :approved(_))
+}
+
+test "a manager doesn't reverse a cancellation" {
+  before = with_request(:canceled(by("pat")))
+  status = each(Status.approved(by("max")), Status.refused(by("max")))
+  expect broken_by("max", before, db => put_request(edit db, "ann", "3", status))
+    == "nobody else reopens a request"
+}
+
 // ## Moves
 
 const anns_step = Step { person_id: "ann", from: "1", to: "3" }
