@@ -27,6 +27,7 @@ The brief leaves these open. Each says what the app does for now.
 9. Your reason for asking, and the answer to it, are seen only by you, your manager and the planners.
 10. Only a planner cancels a request, or changes the lists of people and desks.
 11. The history is never rewritten.
+12. Nobody else undoes the cancellation of your request, or puts it back to pending, unless its approval was by a former manager.
 
 ## Other rules
 - A person has one request. Asking again replaces it, and needs a new sign-off.

@@ -77,6 +77,20 @@ pub fn managers_decide(before: State, after: State, account_id: Str) -> Bool {
   })
 }
 
+// A cancellation is final, and any other decision gives way only to another. The exceptions are a
+// person who asks again, and an approval by someone who is no longer their manager.
+pub fn decisions_stand(before: State, after: State, account_id: Str) -> Bool {
+  after.requests.all_changes(before.requests, (person_id, was, now) => {
+    (some(earlier), some(later)) = (was, now) else return true
+    has_account(before, person_id, account_id) or match (earlier.status, later.status) {
+      (:canceled(_), status) => status is :canceled(_)
+      (:refused(_), :pending) => false
+      (:approved(approval), :pending) => after.people.get(person_id)?.manager_id != approval.by
+      else => true
+    }
+  })
+}
+
 pub fn nothing_is_canceled(before: State, after: State) -> Bool {
   after.requests.all_new_values(
     before.requests,

@@ -218,6 +218,12 @@ pub State is saved_state.Stored {
     )
     proved require kept_deciding
 
+    kept_decisions = tx.keeps_rule(
+      "nobody else reopens a request",
+      rules.decisions_stand(before, after, tx.user_id),
+    )
+    proved require kept_decisions
+
     kept_canceling = tx.keeps_rule(
       "only a planner cancels a request",
       is_planner or rules.nothing_is_canceled(before, after),
