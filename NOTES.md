@@ -3,10 +3,14 @@
 ## Open questions
 The brief leaves these open. Each says what the app does for now.
 
+- **May a planner get around a manager? Please decide before a release.** They can, since they keep the lists. A planner can name themselves as someone's manager, reverse the real manager's refusal, and release the move. They can also invite a made-up manager at an address of their own and approve their own move, or correct who sits where with no sign-off. The history records these, though a pasted list's seats and managers share one line. The alternative is that only an admin names managers.
 - **Who gets a desk that two people want?** The first to ask. The desk is promised to them until their request is refused, withdrawn, canceled or carried out. A planner who disagrees can cancel the request.
 - **Who signs off for someone with no manager, such as the boss?** Nobody, until a planner names a colleague as their manager. Two people may be each other's.
-- **Should a late request hold up a chain that was ready?** It does, since a group is released whole. A planner can cancel the late request. If it's refused, the chain is ready again.
-- **How far are planners trusted?** They keep the lists, so they can correct who sits where without a sign-off, and can name anyone as a manager, including themselves. They also choose the address at which each person is invited. The history records these, though a pasted list's seats and managers share one line.
+- **Should a late request hold up a chain that was ready?** It does, since a group is released whole. A planner can cancel the late request. If it's refused, the chain is ready again. But its person can ask again at once, which wipes the refusal or cancellation and holds the chain up afresh. The alternative is to bar that desk to them for a while.
+- **Is a group still stranded once the refused person clears their request?** No. It leaves the Stranded tab and its count, and shows as "Desk still taken". The alternative is to remember the refusal for as long as anyone waits for that desk.
+- **How often may someone ask?** There's no limit. Each request emails their manager and stays in the history, so a script can flood both. The alternative is a limit for each day.
+- **Should a new manager be emailed about a request that's already waiting?** They aren't, even if an approval has to be given again, and nor is its person. They see it under Sign-offs.
+- **Should the history have every change?** It leaves out roles, disabling, withdrawn invitations, teams, and edits to a desk's area or to whether it's temporary.
 
 ## Who may see and do what
 - **A visitor** sees only the sign-in form. People join by invitation.
@@ -35,7 +39,6 @@ The brief leaves these open. Each says what the app does for now.
 - A manager can change their mind until the release. A refusal can be reversed only while its desk is still available.
 - A manager sees the names of the ten nearest people whom a refusal would strand. The board shows them all.
 - A planner's cancellation strands people as a refusal does, and a manager can't reverse it.
-- If someone who was turned down clears their request, the group behind them shows as "Desk still taken" and no longer as stranded.
 - When someone gets a new manager, an approval that hasn't been released has to be given again.
 - In a circle, whoever asked first waits at the temporary desk. The app prefers one that's kept for the purpose, then one in the area that they're moving to, and otherwise borrows any empty desk that isn't promised. If there's none, the circle waits.
 - A temporary desk is only reserved by a release, so until then the board may show the same one for two circles. A release is stopped if its steps are no longer those that the planner saw.

@@ -36,7 +36,7 @@ Turning those groups into the board's names and pictures is only tested. So are 
 
 **Where all the proofs stop:** they're about calls that return, and they trust Stet's store and sign-in. They don't say that a valid call is accepted. For that, src/state.tests has six people, two managers and a planner act at random, and expects the server to accept and refuse just what a plain model does.
 
-**Only tested:** the screens, the emails, what a pasted list adds, what goes in the history, and who may call each query. The tests include races, old screens, lost replies, crashes, and an office of 6,000 desks on the built server. The page hasn't been tried at that size.
+**Only tested:** the screens, the emails and their order, that an old screen can't release other steps or change another account, what a pasted list adds, what goes in the history, and who may call each query. The tests include races, old screens, lost replies, crashes, a mail relay that fails, and an office of 6,000 desks on the built server. The page was only tried by hand at that size, where the floor plan takes about four seconds to draw.
 
 ## Reading the code
 - src/state.stet has the saved data and lists its rules, which src/rules.stet spells out. src/access.stet says who may do what.
