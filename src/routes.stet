@@ -22,7 +22,7 @@ import ./state { database }
 pub fn config() -> http.Config {
   http.Config {
     logged_params: ["id"],  // The log shows each mutation's id, so it mustn't be a secret.
-    max_body: 4_000_000,  // A release sends its group back, at about 500 bytes a person.
+    max_body: 4_000_000,    // A release sends its group back, at about 500 bytes a person.
   }
 }
 

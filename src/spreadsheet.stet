@@ -93,7 +93,7 @@ fn read_rows(pasted: Str) -> List<Row> {
   repaired = csv.repair(pasted, separator, csv.Leniency { quotes: :allow_stray })
   var reader = csv.reader(repaired, separator), rows = List<Row>()
   if not reader.next() { return rows }
-  headings = reader.row.map(heading => Text(tidy(heading).lower_ascii()))
+  headings = reader.row.map(heading => tidy(heading).lower_ascii())
   if headings.any(heading => not columns.has(heading)) or Set.of(headings).size < headings.size {
     fail mistake(
       reader.line,

@@ -45,7 +45,12 @@ view InvitationForm(person_id: Text, is_admin: Bool) {
 }
 
 view LoginButtons(login: Login, is_admin: Bool) {
-  live decision = calls.deciding_on(Account { person_id: login.person_id, email: login.email, role: login.role, is_disabled: login.is_disabled })
+  live decision = calls.deciding_on(Account {
+    person_id: login.person_id,
+    email: login.email,
+    role: login.role,
+    is_disabled: login.is_disabled,
+  })
 
   fn invite_again() {
     await Server.logins.invite_again(@decision.seen)
@@ -54,7 +59,9 @@ view LoginButtons(login: Login, is_admin: Bool) {
 
   <div class="row">
     for role in Role.all.filter(it => is_admin and it != login.role) key role {
-      <button on.click={await Server.logins.set_role(@decision.seen, role)}>"Make {role.name}"</button>
+      <button on.click={await Server.logins.set_role(@decision.seen, role)}>
+        "Make {role.name}"
+      </button>
     }
     <button on.click={await Server.logins.set_disabled(@decision.seen, not login.is_disabled)}>
       if login.is_disabled { "Enable" } else { "Disable" }
