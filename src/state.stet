@@ -309,7 +309,9 @@ pub fn State.name_of(self, person_id: Str) -> Text {
 pub fn State.manager_of(self, person_id: Str) -> Text? { @people.get(person_id)?.manager_id }
 
 pub fn State.reports_of(self, manager_id: Str) -> List<Text> {
-  claim every id: Text { result.has(id) == (@people.row(id)?.manager_id == manager_id) }
+  claim every id: Text {
+    result.has(id) == (@people.row(id)?.manager_id == manager_id)
+  }
 
   @people.all_with_key(it => it.manager, manager_id).keys()
 }
