@@ -29,6 +29,31 @@ pub fn open_office() -> Office {
   Office { admin, boss, ann, bo, cy }
 }
 
+// The same, but Mia manages those three and Pat, who is a planner. Max has no manager or reports.
+pub data PlannedOffice {
+  admin: TestClient,
+  mia: TestClient,
+  pat: TestClient,
+  max: TestClient,
+  ann: TestClient,
+  bo: TestClient,
+  cy: TestClient,
+}
+
+pub fn open_planned_office() -> PlannedOffice {
+  (admin, (mia, mia_id)) = (signed_in("admin"), invited("Mia"))
+  add_desks(admin, "D1", 5)
+  PlannedOffice {
+    admin,
+    mia,
+    pat: invite_listed(admin, add_person(admin, "Pat", mia_id), "Pat", :planner),
+    max: invited("Max").0,
+    ann: hire(admin, "Ann", mia_id, "D1"),
+    bo: hire(admin, "Bo", mia_id, "D2"),
+    cy: hire(admin, "Cy", mia_id, "D3"),
+  }
+}
+
 fn hire(admin: TestClient, name: Str, manager_id: Text, label: Str) -> TestClient {
   id = add_person(admin, name, manager_id)
   seat_at(admin, name, label)

@@ -3,6 +3,8 @@ import server/scenarios { TestClient }
 import ./account { signed_in }
 import ./logins { invited }
 import ./main { play }
+import ./office { approve_for, ask_for, board, open_planned_office, PlannedOffice, refuse_for }
+import ./spreadsheet
 
 pub fn add_person(planner: TestClient, name: Str, manager_id: Text? = none) -> Text {
   planner.send(Server.people.add(PersonDetails { name, manager_id }))
@@ -13,10 +15,16 @@ pub fn find_person(planner: TestClient, name: Str) -> ListedPerson {
   everyone.first_where(person => person.details.name == name) else panic("they aren't listed")
 }
 
-pub fn change_manager(planner: TestClient, name: Str, manager: Str) {
+pub fn edit_person(planner: TestClient, name: Str, make_edit: fn(edit PersonDetails)) {
   person = find_person(planner, name)
-  changed = PersonDetails { ..person.details, manager_id: find_person(planner, manager).id }
+  var changed = copy person.details
+  make_edit(edit changed)
   _ = planner.send(Server.people.update(person.id, Edit.of(person.details, changed)))
+}
+
+pub fn change_manager(admin: TestClient, name: Str, manager: Str?) {
+  manager_id = manager.map(it => find_person(admin, it).id)
+  edit_person(admin, name, details => { details.manager_id = manager_id })
 }
 
 test "a planner lists someone, gives them a manager, and removes them" with scenarios, test_tabs {
@@ -69,5 +77,70 @@ test "removing someone signs them out, but a planner can't remove an admin or th
       expect pat.send(Server.people.remove(Seen.of(find_person(pat, name)))) fails e
         and e.kind is :forbidden
     }
+  })
+}
+
+test "a planner can't overrule a refusal by changing who manages whom" with scenarios {
+  play(() => {
+    PlannedOffice { admin, mia, pat, max, bo, .. } = open_planned_office()
+    ask_for(bo, "D4")
+    refuse_for(mia, bo)
+    listed = pat.send(Server.people.list())
+    attempts: [(Str, Str?)] = [
+      ("Bo", "Pat"), ("Bo", "Max"), ("Bo", none), ("Pat", "Max"), ("Max", "Mia"),
+    ]
+    for (name, manager) in attempts {
+      expect change_manager(pat, name, manager) fails e and e.kind is :forbidden
+    }
+
+    expect pat.send(Server.people.list()) == listed
+    expect approve_for(pat, bo) fails e and e.kind is :forbidden
+
+    scenarios.wait(10s)
+    since = scenarios.checkpoint()
+    change_manager(admin, "Bo", "Max")
+    scenarios.wait(10s)
+    expect since.outgoing_calls("MAIL").is_empty()
+    approve_for(max, bo)
+    expect board(bo) == "ready: Bo"
+  })
+}
+
+test "a planner names a new person's manager, but an edit that changes one saves nothing"
+    with scenarios {
+  play(() => {
+    pat = open_planned_office().pat
+    edit_person(pat, "Bo", details => { details.team = "Sales" })
+    _ = add_person(pat, "Di", find_person(pat, "Mia").id)
+    _ = pat.send(Server.spreadsheet.load("Name,Manager\nEd,Max"))
+    expect find_person(pat, "Di").manager == "Mia" and find_person(pat, "Ed").manager == "Max"
+
+    max_id = find_person(pat, "Max").id
+    expect edit_person(pat, "Bo", details => {
+      (details.team, details.manager_id) = ("Design", max_id)
+    }) fails e and e.kind is :forbidden
+
+    expect find_person(pat, "Bo").details.team == "Sales"
+      and find_person(pat, "Bo").manager == "Mia"
+  })
+}
+
+test "a planner's screen shows someone's manager, and edits the rest" with scenarios, test_tabs {
+  play(() => {
+    pat = open_planned_office().pat
+    tab = pat.open_tab("/people/{find_person(pat, "Max").id}")
+    expect tab.texts(css(".drawer .manager")) == ["None yet"]
+    tab.visit("/people/{find_person(pat, "Bo").id}")
+    expect tab.texts(css(".drawer .manager")) == ["Mia"]
+    expect tab.count(css(".drawer [role=combobox]")) == 0
+    tab.type("Name", "Bob")
+    tab.click("Save")
+    expect find_person(pat, "Bob").manager == "Mia"
+
+    tab.click("Add a person")
+    tab.type("Name", "Di")
+    tab.type("Manager", "Max")
+    tab.click("Add")
+    expect find_person(pat, "Di").manager == "Max"
   })
 }
