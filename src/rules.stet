@@ -9,6 +9,13 @@ pub fn same_people(before: State, after: State) -> Bool {
   after.people.all_changes(before.people, (_, _, _) => false)
 }
 
+// This leaves out people who have been added or removed.
+pub fn same_managers(before: State, after: State) -> Bool {
+  after.people.all_changes(before.people, (_, was, now) => {
+    was is none or now is none or was?.manager_id == now?.manager_id
+  })
+}
+
 // This leaves out who sits at them.
 pub fn same_desks(before: State, after: State) -> Bool {
   after.desks.all_changes(before.desks, (_, was, now) => {

@@ -18,27 +18,42 @@ fn office() -> State {
   db
 }
 
-// Returns the rule that stops this user from making an edit, if any does. Pat is the planner.
+table role_of(user_id: Str) -> Role {
+  "admin" => :admin
+  "pat"   => :planner
+  else    => :employee
+}
+
+// Returns the rule that stops this user from making an edit, if any does.
 fn broken_by(user_id: Str, before: State, make_edit: fn(edit State)) -> Text? {
-  role = if user_id == "pat" { Role.planner } else { Role.employee }
-  var after = copy before, tx = saved_state.fake_tx(user_id, Moment.epoch(), role.rank())
+  var after = copy before
+  var tx = saved_state.fake_tx(user_id, Moment.epoch(), role_of(user_id).rank())
   make_edit(edit after)
   saved_state.run_rules(before, after, edit tx)
   tx.broken_rule.map(rule => "{rule.text()}")
 }
 
-fn set_manager(edit db: State, id: Str, manager_id: Str) {
-  _ = db.people.update(id, person => { person.manager_id = Text(manager_id) })
+fn set_manager(edit db: State, id: Str, manager_id: Text?) {
+  _ = db.people.update(id, person => { person.manager_id = manager_id })
 }
 
 test "only a planner changes the list of people" {
-  expect broken_by("pat", office(), db => set_manager(edit db, "max", "ann")) is none
-  expect broken_by("ann", office(), db => set_manager(edit db, "max", "ann"))
-    == "only a planner changes the lists of people and desks"
+  newcomer = Person { name: "Bo", manager_id: "max" }
+  expect broken_by("pat", office(), db => db.people.insert("bo", newcomer)) is none
+  rule = "only a planner changes the lists of people and desks"
+  expect broken_by("ann", office(), db => db.people.insert("bo", newcomer)) == rule
+  expect broken_by("ann", office(), db => set_manager(edit db, "max", "ann")) == rule
+}
+
+test "only an admin names, changes or removes the manager of someone who is listed" {
+  (id, manager_id) = each(("max", some(Text("ann"))), ("ann", some(Text("pat"))), ("ann", none))
+  expect broken_by("admin", office(), db => set_manager(edit db, id, manager_id)) is none
+  expect broken_by("pat", office(), db => set_manager(edit db, id, manager_id))
+    == "only an admin changes who manages someone who is listed"
 }
 
 test "nobody is their own manager" {
-  expect broken_by("pat", office(), db => set_manager(edit db, "ann", "ann"))
+  expect broken_by("admin", office(), db => set_manager(edit db, "ann", "ann"))
     == "nobody is their own manager"
 }
 
@@ -107,7 +122,7 @@ test "a decision is only wiped by asking again, or by a new manager" {
   expect broken_by(each("max", "pat"), before, db => put_request(edit db, "ann", "3"))
     == "nobody else reopens a request"
 
-  with_new_manager = broken_by("pat", before, db => {
+  with_new_manager = broken_by("admin", before, db => {
     set_manager(edit db, "ann", "pat")
     put_request(edit db, "ann", "3")
   })

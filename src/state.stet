@@ -190,6 +190,12 @@ pub State is saved_state.Stored {
     )
     proved require kept_lists
 
+    kept_managing = tx.keeps_rule(
+      "only an admin changes who manages someone who is listed",
+      tx.role >= Role.admin.rank() or rules.same_managers(before, after),
+    )
+    proved require kept_managing
+
     kept_seats =
       tx.keeps_rule("nobody is put at an occupied desk", rules.nobody_is_displaced(before, after))
     proved require kept_seats
