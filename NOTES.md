@@ -3,9 +3,8 @@
 ## Open questions
 The brief leaves these open. Each says what the app does for now.
 
-- **May a planner get around a manager? Please decide before a release.** They can, since they keep the lists. A planner can name themselves as someone's manager, reverse the real manager's refusal, and release the move. They can also invite a made-up manager at an address of their own and approve their own move, or correct who sits where with no sign-off. The history records these, though a pasted list's seats and managers share one line. The alternative is that only an admin names managers.
 - **Who gets a desk that two people want?** The first to ask. The desk is promised to them until their request is refused, withdrawn, canceled or carried out. A planner who disagrees can cancel the request.
-- **Who signs off for someone with no manager, such as the boss?** Nobody, until a planner names a colleague as their manager. Two people may be each other's.
+- **Who signs off for someone with no manager, such as the boss?** Nobody, until an admin names a colleague as their manager. Two people may be each other's.
 - **Should a late request hold up a chain that was ready?** It does, since a group is released whole. A planner can cancel the late request. If it's refused, the chain is ready again. But its person can ask again at once, which wipes the refusal or cancellation and holds the chain up afresh. The alternative is to bar that desk to them for a while.
 - **Is a group still stranded once the refused person clears their request?** No. It leaves the Stranded tab and its count, and shows as "Desk still taken". The alternative is to remember the refusal for as long as anyone waits for that desk.
 - **How often may someone ask?** There's no limit. Each request emails their manager and stays in the history, so a script can flood both. The alternative is a limit for each day.
@@ -15,9 +14,9 @@ The brief leaves these open. Each says what the app does for now.
 ## Who may see and do what
 - **A visitor** sees only the sign-in form. People join by invitation.
 - **An employee** sees the floor plan, who has asked for which desk, how each request stands, and the released steps. They ask for a desk, change or withdraw their own request, and tick off their own steps.
-- **A manager** is an employee whom a planner has named as someone's manager. They also approve or refuse that person's requests.
+- **A manager** is an employee who has been named as someone's manager. They also approve or refuse that person's requests.
 - **A planner** also lists the desks and the people, invites employees, cancels requests, releases groups, ticks off anyone's step, calls moves off, and sees email addresses and the history.
-- **An admin** is a planner who also gives out roles.
+- **An admin** is a planner who also gives out roles, and names, changes or removes the manager of someone who is already listed.
 
 ## Rules that always hold
 1. No step sends a person to a desk that is still occupied.
@@ -32,6 +31,7 @@ The brief leaves these open. Each says what the app does for now.
 10. Only a planner cancels a request, or changes the lists of people and desks.
 11. The history is never rewritten.
 12. Nobody else undoes the cancellation of your request, or puts it back to pending, unless its approval was by a former manager.
+13. Only an admin changes who manages someone who is already listed.
 
 ## Other rules
 - A person has one request. Asking again replaces it, and needs a new sign-off.
@@ -39,6 +39,7 @@ The brief leaves these open. Each says what the app does for now.
 - A manager can change their mind until the release. A refusal can be reversed only while its desk is still available.
 - A manager sees the names of the ten nearest people whom a refusal would strand. The board shows them all.
 - A planner's cancellation strands people as a refusal does, and a manager can't reverse it.
+- A planner can name a manager while adding or pasting a new person, and edit anyone's name and team. An edit of theirs that would change a manager is refused whole.
 - When someone gets a new manager, an approval that hasn't been released has to be given again.
 - In a circle, whoever asked first waits at the temporary desk. The app prefers one that's kept for the purpose, then one in the area that they're moving to, and otherwise borrows any empty desk that isn't promised. If there's none, the circle waits.
 - A temporary desk is only reserved by a release, so until then the board may show the same one for two circles. A release is stopped if its steps are no longer those that the planner saw.

@@ -6,7 +6,7 @@ A desk move planner. Employees pick a desk on the floor plan, and their managers
 
 Open http://127.0.0.1:8081, sign in, and paste a seating list. Everyone else joins by invitation, and `stet run` prints the mail that it would send. That and the tests need Node 22.15 or later, and one test script needs Python 3.9 or later.
 
-NOTES.md has the rules, and who may do what. Planners are trusted with the lists and the invitations, and any admin can demote or disable another.
+NOTES.md has the rules, and who may do what. Only an admin changes the manager of someone who is already listed. But planners are trusted with invitations, removals and corrections of who sits where. So a planner could still get around a manager, by seating someone directly, or by removing them and listing them again under another manager. The history would show it. Admins are trusted with everything, and any admin can demote or disable another.
 
 ## What's proved, and what's tested
 To check it all, run `stet prove --thorough` and `stet test --thorough --scripts`.
@@ -19,6 +19,7 @@ To check it all, run `stet prove --thorough` and `stet test --thorough --scripts
 - Everyone in a released move has a request for that very desk, which their manager at the time had approved.
 - Only your own manager approves or refuses, and nobody is their own manager. Nobody asks for a desk in your name, or deletes your request unless you're removed or in a released move.
 - Nobody else reopens your request after a cancellation, or puts it back to pending after a decision. The exception is an approval by someone who is no longer your manager.
+- Only an admin changes who manages someone who is already listed.
 - Only a planner cancels a request, releases or calls off a move, changes the list of people, or adds, edits or removes a desk. Anyone else changes who sits where only by their own step.
 - Released steps never change and are done one at a time, and the history is never rewritten.
 

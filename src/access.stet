@@ -1,7 +1,7 @@
 // Who may see and do what. An export that's only for planners takes `Staff`, and the others ask
 // here.
 import calls
-import server/backend { User }
+import server/backend { Tx, User }
 import server/private_rows
 import ./roles { Role }
 import ./state { Desk, Move, Notes, Person, State }
@@ -25,6 +25,13 @@ pub fn Viewer.check_is(self, person_id: Str) {
 pub fn Viewer.check_manages(self, db: State, person_id: Str) {
   if db.manager_of(person_id) != @id {
     fail calls.forbidden("Only {db.name_of(person_id)}'s manager can decide that.")
+  }
+}
+
+// A planner who could do this could sign off for anyone, by becoming their manager.
+pub fn check_may_change_manager(tx: Tx) {
+  if tx.role < Role.admin.rank() {
+    fail calls.forbidden("Only an admin can change who manages someone.")
   }
 }
 

@@ -49,7 +49,9 @@ export mutation update(
   change: Edit<PersonDetails>,
 ) -> PersonDetails {
   was = listed(db, id, access.person(db, id)).details
-  now = save(edit db, id, change.over(was))
+  typed = change.over(was)
+  if typed.manager_id != was.manager_id { access.check_may_change_manager(tx) }
+  now = save(edit db, id, typed)
   requests.reopen_outdated(edit db, [id])
   if now.name != was.name {
     history.record(edit db, edit tx, "renamed {was.name} to {now.name}")
@@ -81,7 +83,9 @@ export mutation remove(staff: Staff, edit db: State, edit tx: Tx, seen: Seen<Lis
   moves.check_not_moving(db, id)
   if person.account_id == staff.id { fail calls.forbidden("You can't remove yourself.") }
   if db.people.count_by(it => it.manager, id) > 0 {
-    fail calls.invalid("Give the people whom {person.name} manages another manager first.")
+    fail calls.invalid(
+      "An admin has to give the people whom {person.name} manages another manager first."
+    )
   }
 
   if person.account_id is some(account_id) {

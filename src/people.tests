@@ -63,7 +63,7 @@ test "a manager is someone else who is on the list, and stays on it" with scenar
     expect add_person(admin, "Bo", "nobody") fails e
       and e.message == "That manager is no longer on the list."
     expect admin.send(Server.people.remove(Seen.of(find_person(admin, "Max")))) fails e
-      and e.message == "Give the people whom Max manages another manager first."
+      and e.message == "An admin has to give the people whom Max manages another manager first."
   })
 }
 

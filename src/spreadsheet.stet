@@ -39,19 +39,28 @@ data Sheet { rows: List<Row> }
 Sheet is backend.Change {
   fn save(self, staff: Staff, edit db: State, edit tx: Tx) -> Added {
     history.record(edit db, edit tx, "pasted a list of {@rows.size.with_noun("row", "rows")}")
+    var newcomers = List<(Text, Row)>()
     for row in @rows {
       invariant every id: Text {
         if (old db).desks.row(id) is some(desk) { db.desks.row(id) == desk }
       }
 
       invariant if seats_each_person_once(old db) { seats_each_person_once(db) }
+      invariant keeps_those_listed(old db, db)
+      invariant every (id, _) in newcomers { (old db).people.row(id) is none }
 
-      add_row(edit db, edit tx, row) catch refusal { fail mistake(row.line, refusal.message) }
+      added = add_row(edit db, edit tx, row) catch refusal {
+        fail mistake(row.line, refusal.message)
+      }
+
+      if added is some(person_id) { newcomers.push((person_id, row)) }
     }
 
     // This waits until everyone is listed, since a manager may come below those whom they manage.
-    for row in @rows {
-      connect(staff, edit db, edit tx, row) catch refusal {
+    for (person_id, row) in newcomers {
+      invariant keeps_those_listed(old db, db)
+
+      connect(staff, edit db, edit tx, person_id, row) catch refusal {
         fail mistake(row.line, refusal.message)
       }
     }
@@ -63,16 +72,25 @@ Sheet is backend.Change {
   }
 }
 
-fn add_row(edit db: State, edit tx: Tx, row: Row) {
+spec fn keeps_those_listed(before: State, after: State) -> Bool {
+  every id: Text {
+    if before.people.row(id) is some(person) { after.people.row(id) == person }
+  }
+}
+
+// Returns the id of the row's person, if it has one.
+fn add_row(edit db: State, edit tx: Tx, row: Row) -> Text? {
   var occupant_id: Text? = none
   if row.person is some(person) { occupant_id = people.add_one(edit db, edit tx, person) }
   if row.desk is some(desk) { desks.add_one(edit db, edit tx, desk, occupant_id) }
+  occupant_id
 }
 
 // Gives a row's person their manager and their invitation.
-fn connect(staff: Staff, edit db: State, edit tx: Tx, row: Row) {
+fn connect(staff: Staff, edit db: State, edit tx: Tx, person_id: Text, row: Row) {
+  claim db.people.differs_only_at((old db).people, person_id)
+
   person = row.person else return
-  person_id = db.person_named(person.name) else panic("add_row has listed them")
   if not row.manager.is_empty() {
     manager_id =
       db.person_named(row.manager) else fail calls.invalid("Nobody is called {row.manager}.")

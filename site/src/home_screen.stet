@@ -29,7 +29,7 @@ view HomeScreen() at "/" in Shell {
         if @place.manager is some(name) {
           "{name} signs off on your moves."
         } else {
-          "A planner has yet to name your manager."
+          "An admin has yet to name your manager."
         }
       </p>
     </hgroup>

@@ -5,6 +5,7 @@ import icons { Icon }
 import router
 import extra/data_table { DataTable }
 import widgets/dialog
+import ../../src/account
 import ../../src/logins { Login }
 import ../../src/people { ListedPerson }
 import ./layout { Drawer, Shell }
@@ -78,6 +79,7 @@ view PeopleTable(children: view()) in Shell {
 view PeopleScreen() at "/people" in PeopleTable {}
 
 view PersonScreen(id: Text) at "/people/{id}" in PeopleTable {
+  live me = await Server.account.me()
   live everyone = await Server.people.list()
   live accounts = await Server.logins.list()
 
@@ -88,7 +90,7 @@ view PersonScreen(id: Text) at "/people/{id}" in PeopleTable {
     subtitle={person.details.team}
     on.close={router.return_to("/people")}
   >
-    <PersonEditor person={person} everyone={@everyone}/>
+    <PersonEditor person={person} everyone={@everyone} is_admin={@me.is_admin}/>
     <LoginPanel person_id={id} login={@accounts.first_where(login => login.person_id == id)}/>
     <section><RemovePersonButton person={person}/></section>
   </Drawer>

@@ -20,7 +20,8 @@ pub view NewPersonForm(everyone: [ListedPerson], on.close) {
       await on.close()
     }
   >
-    <PersonFields details={edit @draft} managers={everyone.map(as_option)}/>
+    <PersonFields details={edit @draft}/>
+    <ManagerField details={edit @draft} managers={everyone.map(as_option)}/>
     <footer>
       <button type="button" on.click={on.close()}>"Cancel"</button>
       <button class="primary">"Add"</button>
@@ -28,7 +29,7 @@ pub view NewPersonForm(everyone: [ListedPerson], on.close) {
   </form>
 }
 
-pub view PersonEditor(person: ListedPerson, everyone: [ListedPerson]) {
+pub view PersonEditor(person: ListedPerson, everyone: [ListedPerson], is_admin: Bool) {
   var draft = Draft.of(person.details)
   live others = everyone.filter(other => other.id != person.id).map(as_option)
 
@@ -40,16 +41,27 @@ pub view PersonEditor(person: ListedPerson, everyone: [ListedPerson]) {
       router.return_to("/people")
     }
   >
-    <PersonFields details={edit @draft} managers={@others}/>
+    <PersonFields details={edit @draft}/>
+    if is_admin {
+      <ManagerField details={edit @draft} managers={@others}/>
+    } else {
+      <p>
+        "Manager: " <b class="manager">{person.manager else "None yet"}</b><br/>
+        <small class="muted">"Only an admin can change this."</small>
+      </p>
+    }
     <footer><button class="primary">"Save"</button></footer>
   </form>
 }
 
-view PersonFields(edit details: Draft<PersonDetails>, managers: [Option]) {
-  var typed = ""
-
+view PersonFields(edit details: Draft<PersonDetails>) {
   <Field label="Name" value={edit @details.name} required autocomplete="off"/>
   <Field label="Team" value={edit @details.team}/>
+}
+
+view ManagerField(edit details: Draft<PersonDetails>, managers: [Option]) {
+  var typed = ""
+
   <label>
     "Manager"
     <combobox.SelectField
