@@ -92,6 +92,10 @@ pub fn refuse_for(manager: TestClient, person: TestClient) {
   manager.send(Server.sign_offs.refuse(Seen.of(request_of(person)), ""))
 }
 
+pub fn cancel_for(planner: TestClient, person: TestClient) {
+  planner.send(Server.sign_offs.cancel(Seen.of(request_of(person)), ""))
+}
+
 // Returns the groups, as in "ready: Bo, Ann | stranded: Cy".
 pub fn board(client: TestClient) -> Text {
   client.send(Server.groups.list())

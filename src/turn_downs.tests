@@ -1,0 +1,68 @@
+// What a refusal or a cancellation still means once its request has gone.
+import test_tabs { css }
+import server/scenarios { kill, start }
+import ./desks { find_desk }
+import ./main { play }
+import ./moves
+import ./office {
+  approve_for, ask_for, board, cancel_for, open_planned_office, PlannedOffice, refuse_for,
+  releasing, withdraw_request,
+}
+
+const barred = "You were turned down for D1, and Ann's group is ready to move. You can ask again once it has been released."
+
+test "someone who was canceled can't hold up a ready group, until it's released" with scenarios {
+  play(() => {
+    PlannedOffice { mia, pat, ann, bo, .. } = open_planned_office()
+    ask_for(ann, "D4")
+    approve_for(mia, ann)
+    ask_for(bo, "D1")
+    cancel_for(pat, bo)
+    expect ask_for(bo, "D1") fails e and e.message == barred
+    withdraw_request(bo)
+    expect ask_for(bo, "D1") fails e and e.message == barred
+    ask_for(bo, "D5")
+    expect ask_for(bo, "D1") fails e and e.message == barred
+    kill()
+    start([])
+    expect ask_for(bo, "D1") fails e and e.message == barred
+    expect board(pat) == "ready: Ann | needs_sign_offs: Bo"
+
+    _ = pat.send(releasing(ann))
+    ask_for(bo, "D1")
+  })
+}
+
+test "someone who was refused may ask while the group isn't ready, and a manager may relent"
+    with scenarios {
+  play(() => {
+    PlannedOffice { mia, ann, bo, .. } = open_planned_office()
+    ask_for(ann, "D4")
+    ask_for(bo, "D1")
+    refuse_for(mia, bo)
+    ask_for(bo, "D1")
+    approve_for(mia, ann)
+    refuse_for(mia, bo)
+    expect ask_for(bo, "D1") fails e and e.message == barred
+    approve_for(mia, bo)
+    expect board(ann) == "ready: Ann, Bo"
+
+    // The approval has wiped the refusal out, so this is an ordinary late request.
+    withdraw_request(bo)
+    ask_for(bo, "D1")
+    expect board(ann) == "needs_sign_offs: Ann, Bo"
+  })
+}
+
+test "they're told why before they ask, and nobody else is stopped" with scenarios, test_tabs {
+  play(() => {
+    PlannedOffice { mia, ann, bo, cy, .. } = open_planned_office()
+    ask_for(ann, "D4")
+    approve_for(mia, ann)
+    ask_for(bo, "D1")
+    refuse_for(mia, bo)
+    tab = bo.open_tab("/floor/{find_desk(bo, "D1").id}")
+    expect tab.texts(css(".drawer .alert")) == [barred] and not tab.is_visible("Ask for D1")
+    expect cy.open_tab(tab.address()).is_visible("Ask for D1")
+  })
+}
