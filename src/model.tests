@@ -19,6 +19,7 @@ pub type Action =
 
 pub type Answer = pending | approved(by: Text) | refused | canceled
 pub data Asked { desk: Text, order: Int, answer: Answer = :pending }
+pub type Memory = remembered | approved_since | new_occupant
 pub data Hop { name: Text, from: Text?, to: Text }
 pub data Released { number: Int, hops: List<Hop>, is_circle: Bool, done: Int = 0 }
 
@@ -28,6 +29,7 @@ pub data Model {
   seats: Map<Text, Text>,
   managers: Map<Text, Text>,
   asked: Map<Text, Asked> = Map(),
+  turn_downs: Map<(Text, Text), Memory> = Map(),  // The key is a name and a desk.
   moves: List<Released> = [],  // These are the unfinished ones.
   times_asked: Int = 0,
   times_released: Int = 0,
@@ -36,6 +38,7 @@ pub data Model {
 pub fn Model.allows(self, action: Action) -> Bool {
   match action {
     :ask(name, desk) => @may_have(name, desk)
+      and not (@turn_downs.get((name, desk)) is some(:remembered) and @is_ready_to_leave(desk))
     :withdraw(name) | :cancel(name) | :replace_person(name) => @move_of(name) is none
     :approve(name, by) =>
       @may_decide(name, by) and (@wanted_by(name) is not none or @may_have(name, @asked[name].desk))
@@ -65,18 +68,27 @@ fn Model.may_decide(self, name: Str, by: Str) -> Bool {
 }
 
 pub fn Model.apply(edit self, action: Action) {
+  before = copy self
   match action {
     :ask(name, desk) => {
       @times_asked += 1
       @asked[name] = Asked { desk, order: @times_asked }
     }
     :withdraw(name) => _ = @asked.swap_remove(name)
-    :approve(name, by) => @asked[name].answer = :approved(by)
-    :refuse(name, _) => @asked[name].answer = :refused
-    :cancel(name) => @asked[name].answer = :canceled
+    :approve(name, by) => {
+      @asked[name].answer = :approved(by)
+      if edit @turn_downs.get((name, before.asked[name].desk)) is some(memory) {
+        memory = :approved_since
+      }
+    }
+    :refuse(name, _) | :cancel(name) => {
+      @asked[name].answer = if action is :cancel(_) { :canceled } else { :refused }
+      @turn_downs[(name, before.asked[name].desk)] = :remembered
+    }
     :change_manager(name, manager) => @managers[name] = manager
     :replace_person(name) => {
       @asked.swap_remove(name)
+      @turn_downs.retain(((other, _), _) => other != name)
       @place(name, none)
     }
     :seat(name, desk) => @place(name, desk)
@@ -107,6 +119,10 @@ pub fn Model.apply(edit self, action: Action) {
         for each_hop in @moves.remove(at).hops { @asked.swap_remove(each_hop.name) }
       }
     }
+  }
+
+  for (name, desk) in @turn_downs.keys() {
+    if @occupant(desk) != before.occupant(desk) { @turn_downs[(name, desk)] = :new_occupant }
   }
 
   // An old manager's approval only lasts while its move is released.
@@ -178,6 +194,10 @@ pub fn Model.standing(self, name: Str) -> Text {
   if group.any(other => @asked[other].answer is :pending) { return "needs_sign_offs" }
   if blocker is not none { return "behind_move" }
   if @is_in_circle(name) and @stopover() is none { "needs_temporary_desk" } else { "ready" }
+}
+
+pub fn Model.is_ready_to_leave(self, desk: Str) -> Bool {
+  @occupant(desk) is some(name) and @waiting().has(name) and @standing(name) == "ready"
 }
 
 // All the desks are in one area.

@@ -10,7 +10,7 @@ import ./logins { invite_listed, invited }
 import ./main { play }
 import ./model { Action, Hop, Model }
 import ./moves
-import ./office { approve_for, ask_for, board, refuse_for, releasing, request_of, withdraw_request }
+import ./office { approve_for, ask_for, board, cancel_for, refuse_for, releasing, withdraw_request }
 import ./people { add_person, change_manager, find_person }
 import ./progress
 import ./sign_offs
@@ -20,7 +20,7 @@ const managers: List<Text> = ["Max", "Nia"]
 const labels: List<Text> = ["D1", "D2", "D3", "D4", "D5", "D6", "D7", "D8"]
 
 const long_seeds: [Int] = [1, 2, 3, 4]
-const long_run = 700
+const long_run = 900
 
 test "whatever people do, the server agrees with the model, and each next step's desk is empty"
     with scenarios {
@@ -74,8 +74,9 @@ fn new_model() -> Model {
 // Some of these should be refused.
 fn random_actions(seed: Int, count: Int) -> List<Action> {
   var model = new_model(), dice = random.new(seed), actions = List<Action>()
-  for _ in 0..count {
-    action = choose(model, edit dice)
+  for turn in 0..count {
+    pestering = if turn % 100 >= 80 { pester(model, edit dice) } else { none }
+    action = pestering else choose(model, edit dice)
     if model.allows(action) { model.apply(action) }
     actions.push(action)
   }
@@ -89,6 +90,7 @@ fn choose(model: Model, edit dice: random.Rng) -> Action {
   (own_manager, any_manager) = (model.managers[name], managers[dice.below(managers.size)])
   (answer, behind) = (model.asked.get(name)?.answer, model.line_from(name))
   being_left = model.moves.first_where(move => not move.is_circle)?.hops.last()?.from
+  empty_desks = labels.filter(it => model.occupant(it) is none)
   match (dice.below(40), model.move_of(name)) {
     (0, _) => :ask(name, desk)
     (1, _) => :seat(name, desk)
@@ -105,7 +107,7 @@ fn choose(model: Model, edit dice: random.Rng) -> Action {
     (_, some(move)) => :tick(move.number, move.done)
     (36..=39, _) if model.wanted_by(name) is not none and is_another_group_ready(model, name) =>
       :refuse(name, own_manager)
-    (38 | 39, _) if answer is some(:refused) and labels.has(model.asked[name].desk) =>
+    (30..=39, _) if answer is some(:refused) and empty_desks.has(model.asked[name].desk) =>
       :replace_desk(model.asked[name].desk, is_kept: false)
     (12..=29, _) if not model.seats.has(name) => :seat(name, desk)
     (_, _) if answer is some(:pending) and dice.below(8) > 0 => :approve(name, own_manager)
@@ -113,6 +115,24 @@ fn choose(model: Model, edit dice: random.Rng) -> Action {
     (12..=25, _) if being_left is some(left) => :ask(name, left)
     (12..=35, _) if behind.size > 1 =>
       :ask(name, model.seats.get(behind[behind.size - 1]) else desk)
+    else => :ask(name, desk)
+  }
+}
+
+// Has someone keep after a desk whose occupant has been approved to leave it for an empty one.
+fn pester(model: Model, edit dice: random.Rng) -> Action? {
+  leaver = try model.waiting().first_where(
+    it => model.asked[it].answer is :approved(_) and model.occupant(model.asked[it].desk) is none
+  )
+  desk = try model.seats.get(leaver)
+  name = try movers.first_where(it => model.move_of(it) is none and it != leaver)
+  if model.asked.get(name)?.desk != desk { return :ask(name, desk) }
+  match (dice.below(6), model.asked[name].answer) {
+    (0, _) => :withdraw(name)
+    (1, :pending) => :cancel(name)
+    (_, :pending) => :refuse(name, model.managers[name])
+    (1..=3, :refused) => :approve(name, model.managers[name])
+    (_, :approved(_)) => :withdraw(name)
     else => :ask(name, desk)
   }
 }
@@ -125,6 +145,10 @@ type Situation =
   | chain_behind_a_move
   | refusal_beside_a_ready_group
   | cancellation_that_strands
+  | asking_again_too_soon
+  | asking_again_before_the_group_is_ready
+  | asking_again_after_an_approval
+  | asking_again_after_a_new_occupant
   | new_manager_after_approval
   | new_manager_during_a_move
   | removal_from_a_group
@@ -141,20 +165,22 @@ test "between them, the long runs meet each situation several times" {
   for seed in long_seeds {
     var model = new_model()
     for action in random_actions(seed, long_run) {
-      if not model.allows(action) { continue }
+      if not Model { ..model, turn_downs: Map() }.allows(action) { continue }
       met += Situation.all.filter(situation => situation.is_met(model, action))
-      model.apply(action)
+      if model.allows(action) { model.apply(action) }
     }
   }
 
   expect Situation.all.filter(situation => met.count(it => it == situation) < 3) == []
 }
 
-// `model` is as it was before an action that was accepted.
+// `model` is as it was before an action that was accepted, or that only a turn-down stopped.
 fn Situation.is_met(self, model: Model, action: Action) -> Bool {
   circles = model.moves.filter(move => move.is_circle)
   standings = model.waiting().map(name => model.standing(name))
   finishing = model.moves.first_where(move => action == :tick(move.number, move.hops.size - 1))
+  memory = if action is :ask(name, desk) { model.turn_downs.get((name, desk)) } else { none }
+  is_late = action is :ask(_, desk) and model.is_ready_to_leave(desk)
   match self {
     :two_circles_under_way => circles.size >= 2
     :circle_at_a_kept_desk => circles.any(move => model.kept.has(move.hops[0].to))
@@ -164,6 +190,10 @@ fn Situation.is_met(self, model: Model, action: Action) -> Bool {
     :refusal_beside_a_ready_group =>
       action is :refuse(name, _) and is_another_group_ready(model, name)
     :cancellation_that_strands => action is :cancel(name) and model.line_from(name).size > 1
+    :asking_again_too_soon => memory is some(:remembered) and is_late
+    :asking_again_before_the_group_is_ready => memory is some(:remembered) and not is_late
+    :asking_again_after_an_approval => memory is some(:approved_since) and is_late
+    :asking_again_after_a_new_occupant => memory is some(:new_occupant) and is_late
     :new_manager_after_approval => action is :change_manager(name, manager)
       and model.move_of(name) is none
       and model.asked.get(name)?.answer is some(:approved(by))
@@ -217,7 +247,7 @@ fn Cast.perform(edit self, model: Model, action: Action) {
     :withdraw(name) => withdraw_request(@clients[name])
     :approve(name, by) => approve_for(@clients[by], @clients[name])
     :refuse(name, by) => refuse_for(@clients[by], @clients[name])
-    :cancel(name) => @admin.send(Server.sign_offs.cancel(Seen.of(request_of(@clients[name])), ""))
+    :cancel(name) => cancel_for(@admin, @clients[name])
     :change_manager(name, manager) => change_manager(@admin, name, manager)
     :replace_person(name) => {
       @admin.send(Server.people.remove(Seen.of(find_person(@admin, name))))
