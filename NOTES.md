@@ -5,7 +5,6 @@ The brief leaves these open. Each says what the app does for now.
 
 - **Who gets a desk that two people want?** The first to ask. The desk is promised to them until their request is refused, withdrawn, canceled or carried out. A planner who disagrees can cancel the request.
 - **Who signs off for someone with no manager, such as the boss?** Nobody, until an admin names a colleague as their manager. Two people may be each other's.
-- **Should a late request hold up a chain that was ready?** It does, since a group is released whole. A planner can cancel the late request. If it's refused, the chain is ready again. But its person can ask again at once, which wipes the refusal or cancellation and holds the chain up afresh. The alternative is to bar that desk to them for a while.
 - **Is a group still stranded once the refused person clears their request?** No. It leaves the Stranded tab and its count, and shows as "Desk still taken". The alternative is to remember the refusal for as long as anyone waits for that desk.
 - **How often may someone ask?** There's no limit. Each request emails their manager and stays in the history, so a script can flood both. The alternative is a limit for each day.
 - **Should a new manager be emailed about a request that's already waiting?** They aren't, even if an approval has to be given again, and nor is its person. They see it under Sign-offs.
@@ -32,10 +31,14 @@ The brief leaves these open. Each says what the app does for now.
 11. The history is never rewritten.
 12. Nobody else undoes the cancellation of your request, or puts it back to pending, unless its approval was by a former manager.
 13. Only an admin changes who manages someone who is already listed.
+14. Until a turn-down is forgotten, asking again for that desk never holds up its occupant's ready group.
 
 ## Other rules
 - A person has one request. Asking again replaces it, and needs a new sign-off.
 - Anyone can ask for an occupied desk. Its occupant keeps it unless they move by their own request.
+- A late request holds up a chain that was ready, since a group is released whole. If it's refused or canceled, the chain is ready again.
+- A turn-down is a refusal or a cancellation. Its person can't ask for that desk again while the occupant is in a ready group, even after clearing the request or asking for another desk. They're told why before they ask. At any other time they may ask, and that includes once the group is released, even if its move is then called off.
+- A turn-down is forgotten once that desk's occupant changes, even by a step that's then undone, or once a manager approves that person for that desk.
 - A manager can change their mind until the release. A refusal can be reversed only while its desk is still available.
 - A manager sees the names of the ten nearest people whom a refusal would strand. The board shows them all.
 - A planner's cancellation strands people as a refusal does, and a manager can't reverse it.

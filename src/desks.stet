@@ -7,6 +7,7 @@ import ./floor { ShownDesk }
 import ./moves
 import ./history
 import ./state { Desk, State }
+import ./turn_downs
 
 pub type DeskCount = Int where 1 <= it <= 100, "Add from 1 to 100 desks at a time."
 pub data DeskDetails { label: Label, area: Area, is_temporary: Bool }
@@ -81,6 +82,7 @@ pub fn vacate(edit db: State, id: Str) {
   desk = access.desk(db, id)
   if desk.occupant_id is some(person_id) { moves.check_not_moving(db, person_id) }
   db.desks.put(id, Desk { ..desk, occupant_id: none })
+  turn_downs.forget_desk(edit db, id)
 }
 
 fn unchanged_desk(db: State, seen: Seen<ShownDesk>) -> Desk {

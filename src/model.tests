@@ -30,7 +30,7 @@ pub data Model {
   managers: Map<Text, Text>,
   asked: Map<Text, Asked> = Map(),
   turn_downs: Map<(Text, Text), Memory> = Map(),  // The key is a name and a desk.
-  moves: List<Released> = [],  // These are the unfinished ones.
+  moves: List<Released> = [],                     // These are the unfinished ones.
   times_asked: Int = 0,
   times_released: Int = 0,
 }

@@ -9,6 +9,7 @@ import ./moves
 import ./requests
 import ./history
 import ./state { database, Person, State }
+import ./turn_downs
 
 pub data PersonDetails { name: Name, team: Team = "", manager_id: Text? = none }
 pub data ListedPerson { key id: Text, details: PersonDetails, manager: Text?, desk: Text? }
@@ -94,6 +95,7 @@ export mutation remove(staff: Staff, edit db: State, edit tx: Tx, seen: Seen<Lis
 
   if db.desk_of(id) is some(desk_id) { desks.vacate(edit db, desk_id) }
   requests.forget(edit db, [id])
+  turn_downs.forget_person(edit db, id)
   db.people.remove(id)
   history.record(edit db, edit tx, "removed {person.name}")
 }

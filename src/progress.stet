@@ -7,6 +7,7 @@ import ./history
 import ./soundness { is_sound }
 import ./state { Desk, Move, State }
 import ./steps { Step }
+import ./turn_downs
 
 // `position` counts from 0. It says which step the caller meant, so that two people who tick the
 // same one don't tick the next as well.
@@ -73,4 +74,5 @@ fn replace_occupant(edit db: State, desk_id: Str, expected_id: Text?, occupant_i
   desk = access.desk(db, desk_id)
   if desk.occupant_id != expected_id { panic("a rule keeps every step that's left possible") }
   db.desks.put(desk_id, Desk { ..desk, occupant_id })
+  turn_downs.forget_desk(edit db, desk_id)
 }

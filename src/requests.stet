@@ -11,6 +11,7 @@ import ./moves
 import ./history
 import ./notices
 import ./state { Notes, Request, State }
+import ./turn_downs
 
 pub type Stage = pending | approved | refused | canceled | released
 
@@ -107,7 +108,7 @@ export mutation ask(
 ) {
   viewer = access.viewer(db, user)
   replacing.check_unchanged(shown_for(db, viewer.id))
-  if obstacle(db, viewer.id, desk_id) is some(why) { fail calls.invalid(why) }
+  if obstacle_to_asking(db, viewer.id, desk_id) is some(why) { fail calls.invalid(why) }
   db.requests.put(viewer.id, Request { desk_id, asked_at: tx.now })
   db.notes.put(viewer.id, Private(viewer.id, Notes { reason: unicode.trim(reason) }))
   history.record(edit db, edit tx, "asked for {db.label_of(desk_id)}")
@@ -171,10 +172,16 @@ pub data Prospect { obstacle: Text?, outlook: Outlook?, replacing: ShownRequest?
 export query prospect(user: User, db: State, desk_id: Text) -> Prospect {
   viewer = access.viewer(db, user)
   Prospect {
-    obstacle: obstacle(db, viewer.id, desk_id),
+    obstacle: obstacle_to_asking(db, viewer.id, desk_id),
     outlook: groups.outlook(db, viewer.id, desk_id),
     replacing: shown_for(db, viewer.id),
   }
+}
+
+// A turn-down only stops its person, and not a manager who reverses it.
+fn obstacle_to_asking(db: State, person_id: Str, desk_id: Str) -> Text? {
+  if obstacle(db, person_id, desk_id) is some(why) { return why }
+  turn_downs.obstacle(db, person_id, desk_id)
 }
 
 // Returns why this desk can't be promised to this person, or none if it can.

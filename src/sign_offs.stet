@@ -11,6 +11,7 @@ import ./requests { RequestWithNotes, ShownRequest }
 import ./history
 import ./notices
 import ./state { Decision, Notes, Request, State }
+import ./turn_downs
 
 // Naming everyone for each request would make the list grow with the square of a group's size.
 const max_dependents_named = 10
@@ -56,6 +57,7 @@ export mutation approve(user: User, edit db: State, edit tx: Tx, seen: Seen<Show
 
   decision = Decision { by: viewer.id, at: tx.now }
   db.requests.put(person_id, Request { ..request, status: :approved(decision) })
+  turn_downs.forget(edit db, person_id, request.desk_id)
   save_answer(edit db, viewer, person_id, "")
   history.record(edit db, edit tx, "approved {described(seen.value)}")
   notices.tell(
@@ -79,6 +81,7 @@ export mutation refuse(
   request = for_manager(db, viewer, seen)
   decision = Decision { by: viewer.id, at: tx.now }
   db.requests.put(person_id, Request { ..request, status: :refused(decision) })
+  turn_downs.remember(edit db, person_id, request.desk_id)
   save_answer(edit db, viewer, person_id, answer)
   history.record(edit db, edit tx, "refused {described(seen.value)}")
   tell_those_held_up(edit db, edit tx, seen.value)
@@ -103,6 +106,7 @@ export mutation cancel(
   request = requests.unchanged(db, seen)
   decision = Decision { by: viewer.id, at: tx.now }
   db.requests.put(person_id, Request { ..request, status: :canceled(decision) })
+  turn_downs.remember(edit db, person_id, request.desk_id)
   save_answer(edit db, viewer, person_id, answer)
   history.record(edit db, edit tx, "canceled {described(seen.value)}")
   tell_those_held_up(edit db, edit tx, seen.value)

@@ -152,6 +152,9 @@ pub type State {
   pub requests: store.Table<Text, Request, store.InMemory, RequestIndexes> = store.Table(),
   pub notes: store.Table<Text, Private<Notes>> = store.Table(),
 
+  // The turn-downs that haven't been forgotten. The key is the desk's id and then the person's.
+  pub turn_downs: store.Table<(Text, Text), ()> = store.Table(),
+
   // A move's key is its number, which isn't used again even if the move is called off.
   pub moves: store.Table<Int, Move, store.InMemory, MoveIndexes> = store.Table(),
   pub moves_released: Int = 0,

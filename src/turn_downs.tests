@@ -1,9 +1,8 @@
 // What a refusal or a cancellation still means once its request has gone.
 import test_tabs { css }
 import server/scenarios { kill, start }
-import ./desks { find_desk }
+import ./desks { find_desk, seat_at }
 import ./main { play }
-import ./moves
 import ./office {
   approve_for, ask_for, board, cancel_for, open_planned_office, PlannedOffice, refuse_for,
   releasing, withdraw_request,
@@ -51,6 +50,22 @@ test "someone who was refused may ask while the group isn't ready, and a manager
     withdraw_request(bo)
     ask_for(bo, "D1")
     expect board(ann) == "needs_sign_offs: Ann, Bo"
+  })
+}
+
+test "a turn-down is forgotten once someone else sits at the desk" with scenarios {
+  play(() => {
+    PlannedOffice { mia, pat, ann, bo, cy, .. } = open_planned_office()
+    ask_for(bo, "D1")
+    refuse_for(mia, bo)
+    seat_at(pat, "Ann", "D5")
+    seat_at(pat, "Cy", "D1")
+    ask_for(cy, "D4")
+    approve_for(mia, cy)
+    kill()
+    start([])
+    ask_for(bo, "D1")
+    expect board(ann) == "needs_sign_offs: Cy, Bo"
   })
 }
 

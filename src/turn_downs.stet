@@ -1,0 +1,29 @@
+// Remembers whose request for a desk was refused or canceled, so that they can't keep its occupant
+// from moving by asking again.
+import ./planning
+import ./state { State }
+
+// Returns why a turn-down keeps this person from asking for this desk, or none if it doesn't.
+pub fn obstacle(db: State, person_id: Str, desk_id: Str) -> Text? {
+  if not db.turn_downs.has((desk_id, person_id)) { return none }
+  occupant_id = try db.desks.get(desk_id)?.occupant_id
+  if planning.plan_with(db, occupant_id)?.standing is not some(:ready) { return none }
+  (label, occupant) = (db.label_of(desk_id), db.name_of(occupant_id))
+  "You were turned down for {label}, and {occupant}'s group is ready to move. You can ask again once it has been released."
+}
+
+// An empty desk has nobody to hold up, and its turn-downs would be forgotten as soon as it did.
+pub fn remember(edit db: State, person_id: Str, desk_id: Str) {
+  if db.desks.get(desk_id)?.occupant_id is not none { db.turn_downs.put((desk_id, person_id), ()) }
+}
+
+pub fn forget(edit db: State, person_id: Str, desk_id: Str) {
+  db.turn_downs.remove((desk_id, person_id))
+}
+
+// Call this when a desk's occupant leaves it.
+pub fn forget_desk(edit db: State, desk_id: Str) { _ = db.turn_downs.remove_range(:under(desk_id)) }
+
+pub fn forget_person(edit db: State, person_id: Str) {
+  for (desk_id, _) in db.turn_downs.all().keys() { forget(edit db, person_id, desk_id) }
+}
