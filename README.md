@@ -19,6 +19,7 @@ To check it all, run `stet prove --thorough` and `stet test --thorough --scripts
 - Everyone in a released move has a request for that very desk, which their manager at the time had approved.
 - Only your own manager approves or refuses, and nobody is their own manager. Nobody asks for a desk in your name, or deletes your request unless you're removed or in a released move.
 - Nobody else reopens your request after a cancellation, or puts it back to pending after a decision. The exception is an approval by someone who is no longer your manager.
+- A refusal or a cancellation for an occupied desk is remembered until that desk's occupant changes, or a manager approves that person for it. Until then, they can't ask for it again while its occupant's group is ready. That it's forgotten then, and that they may ask at any other time, is only tested.
 - Only an admin changes who manages someone who is already listed.
 - Only a planner cancels a request, releases or calls off a move, changes the list of people, or adds, edits or removes a desk. Anyone else changes who sits where only by their own step.
 - Released steps never change and are done one at a time, and the history is never rewritten.

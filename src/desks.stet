@@ -80,7 +80,8 @@ export mutation clear(_: Staff, edit db: State, edit tx: Tx, seen: Seen<ShownDes
 
 pub fn vacate(edit db: State, id: Str) {
   desk = access.desk(db, id)
-  if desk.occupant_id is some(person_id) { moves.check_not_moving(db, person_id) }
+  person_id = desk.occupant_id else return
+  moves.check_not_moving(db, person_id)
   db.desks.put(id, Desk { ..desk, occupant_id: none })
   turn_downs.forget_desk(edit db, id)
 }

@@ -68,11 +68,11 @@ fn step_at(move: Move, position: Int) -> Step {
 fn relocate(edit db: State, person_id: Text, from: Text?, to: Text?) {
   if from is some(id) { replace_occupant(edit db, id, person_id, none) }
   if to is some(id) { replace_occupant(edit db, id, none, person_id) }
+  if from is some(id) and from != to { turn_downs.forget_desk(edit db, id) }
 }
 
 fn replace_occupant(edit db: State, desk_id: Str, expected_id: Text?, occupant_id: Text?) {
   desk = access.desk(db, desk_id)
   if desk.occupant_id != expected_id { panic("a rule keeps every step that's left possible") }
   db.desks.put(desk_id, Desk { ..desk, occupant_id })
-  turn_downs.forget_desk(edit db, desk_id)
 }

@@ -1,5 +1,6 @@
 // The tests behind the rules that state.stet lists. Most compare the data before a change with the
 // data after it, and look only at the rows that changed.
+import ./planning
 import ./state { Desk, State }
 import ./steps
 
@@ -95,6 +96,36 @@ pub fn decisions_stand(before: State, after: State, account_id: Str) -> Bool {
       (:approved(approval), :pending) => after.people.get(person_id)?.manager_id != approval.by
       else => true
     }
+  })
+}
+
+// A turn-down for an empty desk isn't kept, since it would go as soon as anyone sat there.
+pub fn turn_downs_are_remembered(before: State, after: State) -> Bool {
+  are_saved = after.requests.all_changes(before.requests, (person_id, was, now) => {
+    request = now else return true
+    request.is_open()
+      or was?.status == request.status
+      or after.desks.get(request.desk_id)?.occupant_id is none
+      or after.turn_downs.has((request.desk_id, person_id))
+  })
+
+  are_saved and after.turn_downs.all_changes(before.turn_downs, ((desk_id, person_id), _, now) => {
+    request = after.requests.get(person_id)
+    now is not none
+      or after.desks.get(desk_id)?.occupant_id != before.desks.get(desk_id)?.occupant_id
+      or (request?.desk_id == desk_id and request?.status is some(:approved(_)))
+      or not after.people.has(person_id)
+  })
+}
+
+pub fn ready_groups_are_left_alone(before: State, after: State) -> Bool {
+  after.requests.all_changes(before.requests, (person_id, was, now) => {
+    request = now else return true
+    was_promised = was is some(earlier) and earlier.is_open() and earlier.desk_id == request.desk_id
+    if request.status is not :pending or was_promised { return true }
+    occupant_id = before.desks.get(request.desk_id)?.occupant_id else return true
+    not before.turn_downs.has((request.desk_id, person_id))
+      or planning.plan_with(before, occupant_id)?.standing is not some(:ready)
   })
 }
 

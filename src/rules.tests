@@ -137,6 +137,46 @@ test "a manager doesn't reverse a cancellation" {
     == "nobody else reopens a request"
 }
 
+// Bo has asked for Ann's desk, and she has asked for desk 3.
+fn with_bo_behind(anns: Status, bos: Status) -> State {
+  var db = with_request(anns)
+  db.people.insert("bo", Person { name: "Bo", manager_id: "max", account_id: "bo" })
+  put_request(edit db, "bo", "1", bos)
+  if bos is :refused(_) | :canceled(_) { db.turn_downs.put(("1", "bo"), ()) }
+  db
+}
+
+test "a turn-down lasts until there's a new occupant or an approval" {
+  rule = "a turn-down lasts until there's a new occupant or an approval"
+  (user, status) = each(("max", Status.refused(by("max"))), ("pat", Status.canceled(by("pat"))))
+  asked = with_bo_behind(:pending, :pending)
+  expect broken_by(user, asked, db => put_request(edit db, "bo", "1", status)) == rule
+
+  refused = with_bo_behind(:pending, :refused(by("max")))
+  expect broken_by("bo", refused, db => {
+    db.requests.remove("bo")
+    db.turn_downs.remove(("1", "bo"))
+  }) == rule
+
+  for (desk_id, broken) in [("1", none), ("2", some(Text(rule)))] {
+    var before = copy refused
+    put_request(edit before, "bo", desk_id)
+    expect broken_by("max", before, db => {
+      put_request(edit db, "bo", desk_id, :approved(by("max")))
+      db.turn_downs.remove(("1", "bo"))
+    }) == broken
+  }
+}
+
+test "asking again after a turn-down doesn't hold up a ready group" {
+  status = each(Status.refused(by("max")), Status.canceled(by("pat")))
+  (waiting, ready) =
+    (with_bo_behind(:pending, status), with_bo_behind(:approved(by("max")), status))
+  expect broken_by("bo", waiting, db => put_request(edit db, "bo", "1")) is none
+  expect broken_by("bo", ready, db => put_request(edit db, "bo", "1"))
+    == "asking again after a turn-down doesn't hold up a ready group"
+}
+
 // ## Moves
 
 const anns_step = Step { person_id: "ann", from: "1", to: "3" }

@@ -233,6 +233,18 @@ pub State is saved_state.Stored {
     )
     proved require kept_decisions
 
+    kept_turn_downs = tx.keeps_rule(
+      "a turn-down lasts until there's a new occupant or an approval",
+      rules.turn_downs_are_remembered(before, after),
+    )
+    proved require kept_turn_downs
+
+    kept_ready = tx.keeps_rule(
+      "asking again after a turn-down doesn't hold up a ready group",
+      rules.ready_groups_are_left_alone(before, after),
+    )
+    proved require kept_ready
+
     kept_canceling = tx.keeps_rule(
       "only a planner cancels a request",
       is_planner or rules.nothing_is_canceled(before, after),

@@ -22,8 +22,18 @@ pub fn forget(edit db: State, person_id: Str, desk_id: Str) {
 }
 
 // Call this when a desk's occupant leaves it.
-pub fn forget_desk(edit db: State, desk_id: Str) { _ = db.turn_downs.remove_range(:under(desk_id)) }
+pub fn forget_desk(edit db: State, desk_id: Text) {
+  claim every key: (Text, Text) {
+    db.turn_downs.row(key) == if key.0 == desk_id { none } else { (old db).turn_downs.row(key) }
+  }
 
-pub fn forget_person(edit db: State, person_id: Str) {
+  _ = db.turn_downs.remove_range(:under(desk_id))
+}
+
+pub fn forget_person(edit db: State, person_id: Text) {
+  claim every key: (Text, Text) {
+    key.1 == person_id or db.turn_downs.row(key) == (old db).turn_downs.row(key)
+  }
+
   for (desk_id, _) in db.turn_downs.all().keys() { forget(edit db, person_id, desk_id) }
 }
