@@ -6,6 +6,7 @@ The brief leaves these open. Each says what the app does for now.
 - **Who gets a desk that two people want?** The first to ask. The desk is promised to them until their request is refused, withdrawn, canceled or carried out. A planner who disagrees can cancel the request.
 - **Who signs off for someone with no manager, such as the boss?** Nobody, until an admin names a colleague as their manager. Two people may be each other's.
 - **Is a group still stranded once the refused person clears their request?** No. It leaves the Stranded tab and its count, and shows as "Desk still taken". The alternative is to remember the refusal for as long as anyone waits for that desk.
+- **Which turn-downs count in data from before they were remembered?** Each request that still stands refused or canceled, against whoever has that desk at the upgrade. One that had been cleared or replaced by then doesn't count, since all that's left of it is a sentence in the history.
 - **How often may someone ask?** There's no limit. Each request emails their manager and stays in the history, so a script can flood both. The alternative is a limit for each day.
 - **Should a new manager be emailed about a request that's already waiting?** They aren't, even if an approval has to be given again, and nor is its person. They see it under Sign-offs.
 - **Should the history have every change?** It leaves out roles, disabling, withdrawn invitations, teams, and edits to a desk's area or to whether it's temporary.

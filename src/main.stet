@@ -19,6 +19,7 @@ import ./routes
 import ./state { database }
 import ./requests
 import ./sign_offs
+import ./turn_downs
 
 // Only access.notes can look inside the notes on a request.
 claim never uses private_rows.read_as except [access.notes]
@@ -41,6 +42,7 @@ fn main() {
     // After a deploy, a returning visitor then downloads only what has changed in the scripts.
     earlier_pages.remember(edit page, database.upload_folder().path)
     logins.add_first_admin()
+    turn_downs.remember_older_ones()
 
     // Up to four cores serve requests. They share what's provided above, and each has its own
     // copy of anything that's created inside this call (stet doc SERVICE.cores).

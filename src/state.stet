@@ -154,6 +154,7 @@ pub type State {
 
   // The turn-downs that haven't been forgotten. The key is the desk's id and then the person's.
   pub turn_downs: store.Table<(Text, Text), ()> = store.Table(),
+  pub has_all_turn_downs: Bool = false,  // It's false in data from before there was that table.
 
   // A move's key is its number, which isn't used again even if the move is called off.
   pub moves: store.Table<Int, Move, store.InMemory, MoveIndexes> = store.Table(),

@@ -1,7 +1,8 @@
 // Remembers whose request for a desk was refused or canceled, so that they can't keep its occupant
 // from moving by asking again.
+import server/rules
 import ./planning
-import ./state { State }
+import ./state { database, State }
 
 // Returns why a turn-down keeps this person from asking for this desk, or none if it doesn't.
 pub fn obstacle(db: State, person_id: Str, desk_id: Str) -> Text? {
@@ -36,4 +37,17 @@ pub fn forget_person(edit db: State, person_id: Text) {
   }
 
   for (desk_id, _) in db.turn_downs.all().keys() { forget(edit db, person_id, desk_id) }
+}
+
+// An earlier release kept a turn-down only in its request. This copies those just once, since a
+// second time would bring back any that had been forgotten.
+pub fn remember_older_ones() {
+  if database.state().has_all_turn_downs { return }
+  database.change(rules.no_caller(), (db, _) => {
+    for (person_id, request) in db.requests.all().to_list() {
+      if not request.is_open() { remember(edit db, person_id, request.desk_id) }
+    }
+
+    db.has_all_turn_downs = true
+  })
 }
