@@ -81,3 +81,61 @@ test "they're told why before they ask, and nobody else is stopped" with scenari
     expect cy.open_tab(tab.address()).is_visible("Ask for D1")
   })
 }
+
+// ## "Stay where I am"
+
+test "those behind someone who stays put are still stranded, until she asks again" with scenarios {
+  is_canceled = each(false, true)
+  play(() => {
+    PlannedOffice { mia, pat, ann, bo, cy, .. } = open_planned_office()
+    ask_for(ann, "D4")
+    ask_for(bo, "D1")
+    ask_for(cy, "D2")
+    if is_canceled { cancel_for(pat, ann) } else { refuse_for(mia, ann) }
+    withdraw_request(ann)
+    expect board(pat) == "stranded: Bo, Cy"
+    kill()
+    start([])
+    expect board(pat) == "stranded: Bo, Cy"
+
+    ask_for(ann, "D5")
+    expect board(pat) == "needs_sign_offs: Ann, Bo, Cy"
+    withdraw_request(ann)
+    expect board(pat) == "blocked: Bo, Cy"
+  })
+}
+
+test "someone who only asks for her desk afterward finds it taken" with scenarios {
+  play(() => {
+    PlannedOffice { mia, ann, bo, .. } = open_planned_office()
+    ask_for(ann, "D4")
+    refuse_for(mia, ann)
+    withdraw_request(ann)
+    ask_for(bo, "D1")
+    expect board(bo) == "blocked: Bo"
+  })
+}
+
+test "the screens go on saying that she was turned down, but her notes are deleted"
+    with scenarios, test_tabs {
+  play(() => {
+    PlannedOffice { mia, pat, ann, bo, cy, .. } = open_planned_office()
+    ask_for(ann, "D4", reason: "Daylight")
+    ask_for(bo, "D1")
+    ask_for(cy, "D2")
+    refuse_for(mia, ann)
+    expect scenarios.stored_rows("notes").size == 3
+    ann.open_tab("/").click("Stay where I am")
+    expect scenarios.stored_rows("notes").size == 2
+
+    board_tab = pat.open_tab("/groups?show=stranded")
+    expect board_tab.texts(css(".stats dd")) == ["2", "2", "0", "2"]
+    for tab in [board_tab, bo.open_tab("/"), cy.open_tab("/")] {
+      expect tab.texts(css(".group .badge")) == ["Stranded"]
+      expect tab.texts(css(".outside .sign-off")) == ["Was turned down"]
+      expect tab.is_visible(
+        "Ann's move was turned down, so D1 stays taken. That strands Bo and Cy."
+      )
+    }
+  })
+}
