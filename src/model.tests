@@ -20,6 +20,7 @@ pub type Action =
 pub type Answer = pending | approved(by: Text) | refused | canceled
 pub data Asked { desk: Text, order: Int, answer: Answer = :pending }
 pub type Memory = remembered | approved_since | new_occupant
+pub data Stayer { name: Text, desk: Text, waiting_order: Int }  // That order is of who was behind.
 pub data Hop { name: Text, from: Text?, to: Text }
 pub data Released { number: Int, hops: List<Hop>, is_circle: Bool, done: Int = 0 }
 
@@ -30,6 +31,7 @@ pub data Model {
   managers: Map<Text, Text>,
   asked: Map<Text, Asked> = Map(),
   turn_downs: Map<(Text, Text), Memory> = Map(),  // The key is a name and a desk.
+  stayers: List<Stayer> = [],  // They cleared a turn-down, and are still stranding someone.
   moves: List<Released> = [],                     // These are the unfinished ones.
   times_asked: Int = 0,
   times_released: Int = 0,
@@ -74,7 +76,13 @@ pub fn Model.apply(edit self, action: Action) {
       @times_asked += 1
       @asked[name] = Asked { desk, order: @times_asked }
     }
-    :withdraw(name) => _ = @asked.swap_remove(name)
+    :withdraw(name) => {
+      if @wanted_by(name) is none and @line_from(name).get(1) is some(next) {
+        @stayers.push(Stayer { name, desk: @seats[name], waiting_order: @asked[next].order })
+      }
+
+      @asked.swap_remove(name)
+    }
     :approve(name, by) => {
       @asked[name].answer = :approved(by)
       if edit @turn_downs.get((name, before.asked[name].desk)) is some(memory) {
@@ -124,6 +132,12 @@ pub fn Model.apply(edit self, action: Action) {
   for (name, desk) in @turn_downs.keys() {
     if @occupant(desk) != before.occupant(desk) { @turn_downs[(name, desk)] = :new_occupant }
   }
+
+  @stayers = @stayers.filter(
+    stayer => @waiting().any(name => @asked[name].order == stayer.waiting_order)
+      and @seats.get(stayer.name) == stayer.desk
+      and not @asked.has(stayer.name)
+  )
 
   // An old manager's approval only lasts while its move is released.
   for name in @asked.keys() {
@@ -188,13 +202,15 @@ pub fn Model.standing(self, name: Str) -> Text {
   group = @group_of(name)
   blocker = if @is_in_circle(name) { none } else { @occupant(@asked[group[0]].desk) }
   if blocker is some(other) and @move_of(other) is none {
-    return if @asked.has(other) { "stranded" } else { "blocked" }
+    return if @asked.has(other) or @is_stayer(other) { "stranded" } else { "blocked" }
   }
 
   if group.any(other => @asked[other].answer is :pending) { return "needs_sign_offs" }
   if blocker is not none { return "behind_move" }
   if @is_in_circle(name) and @stopover() is none { "needs_temporary_desk" } else { "ready" }
 }
+
+pub fn Model.is_stayer(self, name: Str) -> Bool { @stayers.any(it => it.name == name) }
 
 pub fn Model.is_ready_to_leave(self, desk: Str) -> Bool {
   @occupant(desk) is some(name) and @waiting().has(name) and @standing(name) == "ready"

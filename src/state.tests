@@ -19,7 +19,7 @@ const movers: List<Text> = ["Ann", "Bo", "Cy", "Di", "Ed", "Flo"]
 const managers: List<Text> = ["Max", "Nia"]
 const labels: List<Text> = ["D1", "D2", "D3", "D4", "D5", "D6", "D7", "D8"]
 
-const long_seeds: [Int] = [1, 2, 3, 4]
+const long_seeds: [Int] = [1, 2, 3, 4, 5]
 const long_run = 900
 
 test "whatever people do, the server agrees with the model, and each next step's desk is empty"
@@ -38,6 +38,8 @@ test "the same goes for shorter runs in other orders" (seed: u32) with scenarios
 fn compare_with_model(actions: [Action]) {
   var model = new_model(), cast = cast_for(model)
   for turn, action in actions {
+    is_clearing = action is :withdraw(name) and model.wanted_by(name) is none
+    board_before = board(cast.admin)
     var is_accepted = true
     cast.perform(model, action) catch refusal {
       is_another_manager =
@@ -47,6 +49,7 @@ fn compare_with_model(actions: [Action]) {
     }
 
     expect (action, is_accepted) == (action, model.allows(action))
+    if is_clearing { expect board(cast.admin) == board_before }
     if is_accepted { model.apply(action) }
     if turn % 100 == 75 {
       kill()
@@ -105,6 +108,9 @@ fn choose(model: Model, edit dice: random.Rng) -> Action {
     (14..=20, some(move)) => :untick(move.number, dice.below(move.hops.size))
     (21..=30, some(move)) => :tick(move.number, dice.below(move.hops.size))
     (_, some(move)) => :tick(move.number, move.done)
+    (12..=29, _) if answer is some(:refused | :canceled) and behind.size > 1 => :withdraw(name)
+    (12..=15, _) if model.is_stayer(name) => :clear(model.seats[name])
+    (16..=25, _) if model.is_stayer(name) => :refuse(behind[1], model.managers[behind[1]])
     (36..=39, _) if model.wanted_by(name) is not none and is_another_group_ready(model, name) =>
       :refuse(name, own_manager)
     (30..=39, _) if answer is some(:refused) and empty_desks.has(model.asked[name].desk) =>
@@ -145,6 +151,10 @@ type Situation =
   | chain_behind_a_move
   | refusal_beside_a_ready_group
   | cancellation_that_strands
+  | clearing_with_someone_behind
+  | stayer_asks_again
+  | stayer_is_unseated
+  | refusal_behind_a_stayer
   | asking_again_too_soon
   | asking_again_before_the_group_is_ready
   | asking_again_after_an_approval
@@ -190,6 +200,12 @@ fn Situation.is_met(self, model: Model, action: Action) -> Bool {
     :refusal_beside_a_ready_group =>
       action is :refuse(name, _) and is_another_group_ready(model, name)
     :cancellation_that_strands => action is :cancel(name) and model.line_from(name).size > 1
+    :clearing_with_someone_behind =>
+      action is :withdraw(name) and model.wanted_by(name) is none and model.line_from(name).size > 1
+    :stayer_asks_again => action is :ask(name, _) and model.is_stayer(name)
+    :stayer_is_unseated => action is :clear(desk) and model.stayers.any(it => it.desk == desk)
+    :refusal_behind_a_stayer =>
+      action is :refuse(name, _) and model.stayers.any(it => model.wanted_by(name) == it.desk)
     :asking_again_too_soon => memory is some(:remembered) and is_late
     :asking_again_before_the_group_is_ready => memory is some(:remembered) and not is_late
     :asking_again_after_an_approval => memory is some(:approved_since) and is_late
