@@ -5,7 +5,6 @@ The brief leaves these open. Each says what the app does for now.
 
 - **Who gets a desk that two people want?** The first to ask. The desk is promised to them until their request is refused, withdrawn, canceled or carried out. A planner who disagrees can cancel the request.
 - **Who signs off for someone with no manager, such as the boss?** Nobody, until an admin names a colleague as their manager. Two people may be each other's.
-- **Is a group still stranded once the refused person clears their request?** No. It leaves the Stranded tab and its count, and shows as "Desk still taken". The alternative is to remember the refusal for as long as anyone waits for that desk.
 - **Which turn-downs count in data from before they were remembered?** Each request that still stands refused or canceled, against whoever has that desk at the upgrade. One that had been cleared or replaced by then doesn't count, since all that's left of it is a sentence in the history.
 - **How often may someone ask?** There's no limit. Each request emails their manager and stays in the history, so a script can flood both. The alternative is a limit for each day.
 - **Should a new manager be emailed about a request that's already waiting?** They aren't, even if an approval has to be given again, and nor is its person. They see it under Sign-offs.
@@ -33,6 +32,7 @@ The brief leaves these open. Each says what the app does for now.
 12. Nobody else undoes the cancellation of your request, or puts it back to pending, unless its approval was by a former manager.
 13. Only an admin changes who manages someone who is already listed.
 14. Until a turn-down is forgotten, asking again for that desk never holds up its occupant's ready group.
+15. Clearing a turned-down request changes no group's standing.
 
 ## Other rules
 - A person has one request. Asking again replaces it, and needs a new sign-off.
@@ -43,6 +43,7 @@ The brief leaves these open. Each says what the app does for now.
 - A manager can change their mind until the release. A refusal can be reversed only while its desk is still available.
 - A manager sees the names of the ten nearest people whom a refusal would strand. The board shows them all.
 - A planner's cancellation strands people as a refusal does, and a manager can't reverse it.
+- "Stay where I am" clears a turned-down request, and deletes its reason and its answer. Those behind it stay stranded while the request that was waiting for that desk stays open, and its occupant sits there and makes no new request. Someone who only asks for the desk afterward sees "Desk still taken".
 - A planner can name a manager while adding or pasting a new person, and edit anyone's name and team. An edit of theirs that would change a manager is refused whole.
 - When someone gets a new manager, an approval that hasn't been released has to be given again.
 - In a circle, whoever asked first waits at the temporary desk. The app prefers one that's kept for the purpose, then one in the area that they're moving to, and otherwise borrows any empty desk that isn't promised. If there's none, the circle waits.

@@ -29,7 +29,7 @@ These proofs start from data that already keeps the rules about desks and moves,
 **Proved of the groups** that are worked out for the board and for a release:
 - Everyone with an open request that hasn't been released is in exactly one group, and no chain or circle is split.
 - A group is ready exactly when everyone in it is signed off, and its first person has an empty desk to go to. Its steps then take everyone where they asked to go, and never to an occupied desk.
-- A group is stranded exactly when the person at the desk at its front has been turned down.
+- A group is stranded exactly when the person at the desk at its front has been turned down, or has no request and is noted on the first person's as having cleared a turn-down.
 - A refusal or a cancellation strands those behind that person in a chain, or the rest of a circle. Everyone else who was ready still is, and no released move changes.
 
 Turning those groups into the board's names and pictures is only tested. So are the other reasons that a group waits, which spare desk a circle gets, and the list of dependents that a manager sees and that's emailed about a refusal.

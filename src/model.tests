@@ -32,7 +32,7 @@ pub data Model {
   asked: Map<Text, Asked> = Map(),
   turn_downs: Map<(Text, Text), Memory> = Map(),  // The key is a name and a desk.
   stayers: List<Stayer> = [],  // They cleared a turn-down, and are still stranding someone.
-  moves: List<Released> = [],                     // These are the unfinished ones.
+  moves: List<Released> = [],  // These are the unfinished ones.
   times_asked: Int = 0,
   times_released: Int = 0,
 }

@@ -101,7 +101,7 @@ fn plan(db: State, line: [Wish], spare: [(Text, Desk)]) -> Plan {
 }
 
 fn way_through(db: State, line: [Wish], spare: [(Text, Desk)]) -> (Opening, List<Step>) {
-  if blocker(db, line) is some(person_id) { return (blocked_by(db, person_id), []) }
+  if blocker(db, line) is some(person_id) { return (blocked_by(db, person_id, line[0]), []) }
   if not is_circle(line) { return (:empty, steps.for_chain(line)) }
 
   // Desks that are kept for this come first, and then those near where its user is heading.
@@ -111,9 +111,13 @@ fn way_through(db: State, line: [Wish], spare: [(Text, Desk)]) -> (Opening, List
   (:empty, steps.for_circle(line, temporary_id))
 }
 
-fn blocked_by(db: State, person_id: Str) -> Opening {
-  request = db.requests.get(person_id) else return :occupant_staying
-  if request.is_open() { :occupant_moving } else { :occupant_refused }
+fn blocked_by(db: State, person_id: Str, first: Wish) -> Opening {
+  match db.requests.get(person_id) {
+    some(request) if request.is_open() => :occupant_moving
+    some(_) => :occupant_refused
+    none if db.requests.get(first.person_id)?.stranded_by == person_id => :occupant_refused
+    none => :occupant_staying
+  }
 }
 
 // Returns the desks that nobody has or is counting on, in the order of their labels.

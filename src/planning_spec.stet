@@ -30,8 +30,9 @@ pub spec fn stands_as_it_should(db: State, found: Plan) -> Bool {
   }
 
   is_approved = every wish in found.line { db.has_sign_off(wish.person_id) }
-  is_stranded =
-    not is_circle(found.line) and db.occupant(first.to) is some(id) and db.is_turned_down(id)
+  is_stranded = not is_circle(found.line)
+    and db.occupant(first.to) is some(id)
+    and db.is_stranded_by(first.person_id, id)
   (found.standing is :ready) == (is_approved and has_room)
     and (found.standing is :stranded) == is_stranded
 }

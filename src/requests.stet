@@ -110,6 +110,7 @@ export mutation ask(
   replacing.check_unchanged(shown_for(db, viewer.id))
   if obstacle_to_asking(db, viewer.id, desk_id) is some(why) { fail calls.invalid(why) }
   db.requests.put(viewer.id, Request { desk_id, asked_at: tx.now })
+  mark_successor(edit db, viewer.id, is_stranded: false)
   db.notes.put(viewer.id, Private(viewer.id, Notes { reason: unicode.trim(reason) }))
   history.record(edit db, edit tx, "asked for {db.label_of(desk_id)}")
   if db.manager_of(viewer.id) is some(manager_id) {
@@ -126,8 +127,17 @@ export mutation withdraw(user: User, edit db: State, edit tx: Tx, seen: Seen<Sho
   viewer = access.viewer(db, user)
   viewer.check_is(seen.value.person.id)
   request = unchanged(db, seen)
+  if not request.is_open() { mark_successor(edit db, viewer.id, is_stranded: true) }
   forget(edit db, [viewer.id])
   history.record(edit db, edit tx, "withdrew their request for {db.label_of(request.desk_id)}")
+}
+
+// Notes on the request for this person's desk whether a turn-down that they've cleared strands it.
+fn mark_successor(edit db: State, person_id: Text, is_stranded: Bool) {
+  desk_id = db.desk_of(person_id) else return
+  successor_id = db.promised_to(desk_id) else return
+  stranded_by: Text? = if is_stranded { person_id } else { none }
+  _ = db.requests.update(successor_id, request => { request.stranded_by = stranded_by })
 }
 
 pub fn forget(edit db: State, person_ids: [Text]) {

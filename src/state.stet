@@ -48,7 +48,14 @@ pub data Decision { by: Text, at: Moment }
 // A manager approves or refuses, and a planner cancels.
 pub type Status = pending | approved(Decision) | refused(Decision) | canceled(Decision)
 
-pub data Request { desk_id: Text, asked_at: Moment, status: Status = :pending }
+// `stranded_by` is the desk's occupant, if they cleared a turned-down request of their own while
+// this one was waiting. It's reset when this one is turned down, or they ask again.
+pub data Request {
+  desk_id: Text,
+  asked_at: Moment,
+  status: Status = :pending,
+  stranded_by: Text? = none,
+}
 
 // While a request is open, its desk is promised to its person.
 pub fn Request.is_open(self) -> Bool { @status is :pending | :approved(_) }
@@ -414,6 +421,13 @@ pub spec fn State.wanted_by(self, person_id: Text) -> Text? {
 
 pub spec fn State.is_turned_down(self, person_id: Text) -> Bool {
   @requests.row(person_id)?.status is some(:refused(_) | :canceled(_))
+}
+
+// The occupant has been turned down, or cleared a turn-down while this person waited for their
+// desk.
+pub spec fn State.is_stranded_by(self, person_id: Text, occupant_id: Text) -> Bool {
+  @is_turned_down(occupant_id)
+    or (@requests.row(occupant_id) is none and @requests.row(person_id)?.stranded_by == occupant_id)
 }
 
 pub spec fn State.has_sign_off(self, person_id: Text) -> Bool {

@@ -29,6 +29,7 @@ with tempfile.TemporaryDirectory() as folder:
         assert is_barred(bo) and is_barred(cy) and not is_barred(signed_in("di"))
         bo("requests/withdraw", seen=bo("requests/mine")["asked"]["request"])
         assert is_barred(bo)
+        assert [group["standing"] for group in admin("groups/list")] == ["ready", "stranded", "stranded"]
 
         # Ann leaves D1 and comes back, so both turn-downs are forgotten.
         ann_id = desk(admin, "D1")["occupant"]["id"]

@@ -26,6 +26,8 @@ pub view GroupDiagram(group: Group) {
           >
             if blocker.request is some(request) {
               <SignOff request={request}/>
+            } else if group.standing is :stranded {
+              <span class="status sign-off danger">"Was turned down"</span>
             } else {
               <span class="status sign-off">"Hasn't asked to move"</span>
             }
