@@ -30,9 +30,11 @@ These proofs start from data that already keeps the rules about desks and moves,
 - Everyone with an open request that hasn't been released is in exactly one group, and no chain or circle is split.
 - A group is ready exactly when everyone in it is signed off, and its first person has an empty desk to go to. Its steps then take everyone where they asked to go, and never to an occupied desk.
 - A group is stranded exactly when the person at the desk at its front has been turned down, or has no request and is noted on the first person's as having cleared a turn-down.
+- Any other group is said to wait for the right thing: a desk that's still taken, a sign-off, a temporary desk or another move.
 - A refusal or a cancellation strands those behind that person in a chain, or the rest of a circle. Everyone else who was ready still is, and no released move changes.
+- Clearing a turned-down request changes no group's standing.
 
-Turning those groups into the board's names and pictures is only tested. So are the other reasons that a group waits, which spare desk a circle gets, and the list of dependents that a manager sees and that's emailed about a refusal.
+Turning those groups into the board's names and pictures is only tested. So are when the note of a cleared turn-down ends, which spare desk a circle gets, and the list of dependents that a manager sees and that's emailed about a refusal.
 
 **Proved of the notes on a request:** no query's reply or refusal depends on them, unless the caller is their person, that person's manager or a planner. That covers the queries listed in src/privacy.stet, which are all that an employee may call today. A new one can't look inside the notes, though it could count them. That no mutation gives them away, or copies them into an email or the history, is only tested. Nothing covers how long a reply takes.
 

@@ -20,7 +20,8 @@ pub spec fn is_whole_group(db: State, line: [Wish]) -> Bool {
 }
 
 // A group is ready just when everyone is signed off, and its first person has somewhere to go. Just
-// one refusal can strand it: that of whoever has the desk at its front.
+// one refusal can strand it: that of whoever has the desk at its front. Any other waits for that
+// desk, its sign-offs, a temporary desk or the move ahead, in that order.
 pub spec fn stands_as_it_should(db: State, found: Plan) -> Bool {
   first = found.line.first() else return false
   has_room = if is_circle(found.line) {
@@ -33,8 +34,14 @@ pub spec fn stands_as_it_should(db: State, found: Plan) -> Bool {
   is_stranded = not is_circle(found.line)
     and db.occupant(first.to) is some(id)
     and db.is_stranded_by(first.person_id, id)
+  is_blocked = db.occupant(first.to) is some(id) and db.requests.row(id) is none and not is_stranded
   (found.standing is :ready) == (is_approved and has_room)
     and (found.standing is :stranded) == is_stranded
+    and (found.standing is :blocked) == (is_blocked and not is_circle(found.line))
+    and (found.standing is :needs_sign_offs)
+      == not (is_approved or found.standing is :stranded | :blocked)
+    and (found.standing is :needs_temporary_desk)
+      == (is_approved and is_circle(found.line) and not has_room)
 }
 
 // A ready group's steps take its people where they asked to go, and a circle's first person by way

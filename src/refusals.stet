@@ -1,11 +1,12 @@
-// Proves that a refusal holds up the moves that depend on it, and no others. Nothing calls this.
-// The claims in planning.stet show that every plan on the board `is_right`, and those in
-// sign_offs.stet that each refusal or cancellation `turns_down` someone.
+// Proves that a refusal holds up the moves that depend on it, and no others, and that clearing it
+// changes nothing on the board. Nothing calls this. The claims in planning.stet show that every
+// plan `is_right`, those in sign_offs.stet that each refusal or cancellation `turns_down` someone,
+// and the one in requests.stet that withdrawing such a request `clears` it.
 import ./linking { is_circle, Wish }
 import ./planning {
   group_has_the_wish, has_person, is_right, is_whole_group, is_wish, neighbors_stay_together, Plan,
 }
-import ./state { State }
+import ./state { Request, State }
 
 // This person, who isn't in a released move, is turned down. No other request changes, and nor does
 // any person, desk or move.
@@ -91,7 +92,68 @@ pub proof fn a_refusal_strands_those_who_depend_on_it(
   comes_first(after, now.line, line[next])
 }
 
+// This person's turned-down request goes, and whoever wants their desk is noted as stranded.
+pub spec fn clears(before: State, after: State, person_id: Text) -> Bool {
+  are_others_kept = every id: Text {
+    was = before.requests.row(id)
+    is_behind = before.wanted_by(id) is some(desk_id) and before.occupant(desk_id) == person_id
+    id == person_id
+      or after.requests.row(id)
+        == if is_behind and was is some(request) {
+          some(Request { ..request, stranded_by: person_id })
+        } else {
+          was
+        }
+  }
+
+  before.is_turned_down(person_id)
+    and after.requests.row(person_id) is none
+    and are_others_kept
+    and identical(
+      (after.people, after.desks, after.moves),
+      (before.people, before.desks, before.moves),
+    )
+}
+
+// `was` and `now` are the plans of one person.
+pub proof fn clearing_changes_no_standing(
+  before: State,
+  after: State,
+  cleared_id: Text,
+  was: Plan,
+  now: Plan,
+  wish: Wish,
+) {
+  require before.promises_each_desk_once() and clears(before, after, cleared_id)
+  require is_right(before, was) and is_right(after, now)
+  require was.line.has(wish) and has_person(now.line, wish.person_id)
+  claim now.standing == was.standing
+
+  clearing_keeps_the_groups(before, after, cleared_id)
+  group_has_the_wish(after, now.line, wish)
+  gains_nobody(before, was.line, now.line, wish)
+  gains_nobody(after, now.line, was.line, wish)
+  if is_circle(was.line) {
+    stays_a_circle(after, now.line, was.line)
+  } else {
+    comes_first(after, now.line, was.line[0])
+  }
+}
+
 // ## Lemmas
+
+proof fn clearing_keeps_the_groups(before: State, after: State, cleared_id: Text) {
+  require before.promises_each_desk_once() and clears(before, after, cleared_id)
+  claim after.promises_each_desk_once()
+  claim every id: Text {
+    after.wanted_by(id) == before.wanted_by(id)
+      and after.is_waiting(id) == before.is_waiting(id)
+      and after.has_sign_off(id) == before.has_sign_off(id)
+  }
+
+  claim every wish: Wish { is_wish(after, wish) == is_wish(before, wish) }
+  claim every id: Text { after.is_spare(id) == before.is_spare(id) }
+}
 
 proof fn others_are_left_alone(before: State, after: State, refused_id: Text) {
   require before.promises_each_desk_once() and turns_down(before, after, refused_id)

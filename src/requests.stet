@@ -10,6 +10,7 @@ import ./groups { Outlook }
 import ./moves
 import ./history
 import ./notices
+import ./refusals
 import ./state { Notes, Request, State }
 import ./turn_downs
 
@@ -124,6 +125,10 @@ export mutation ask(
 }
 
 export mutation withdraw(user: User, edit db: State, edit tx: Tx, seen: Seen<ShownRequest>) {
+  claim if succeeds and (old db).is_turned_down(seen.value.person.id) {
+    refusals.clears(old db, db, seen.value.person.id)
+  }
+
   viewer = access.viewer(db, user)
   viewer.check_is(seen.value.person.id)
   request = unchanged(db, seen)
