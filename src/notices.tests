@@ -3,8 +3,11 @@ import random
 import extra/data_table { Query }
 import server/scenarios { Checkpoint, PeerResponse, checkpoint, last_as_reply, set_peer, wait }
 import ./main { play }
-import ./office { approve_for, ask_for, open_office, refuse_for, releasing, request_of }
-import ./people { find_person }
+import ./office {
+  approve_for, ask_for, open_office, open_planned_office, PlannedOffice, refuse_for, releasing,
+  request_of,
+}
+import ./people { change_manager, find_person }
 import ./moves
 import ./logins { account_of }
 import ./history
@@ -53,6 +56,50 @@ test "a refusal is told to its person and to those whom it strands" with scenari
     expect latest_news(since, "bo") == "Your request for D3 has been turned down."
     expect latest_news(since, "ann") == "Your move is stranded, since Bo's has been turned down."
     expect latest_news(since, "cy") is none
+  })
+}
+
+const needs_new_sign_off =
+  "Your request for D4 needs a new sign-off, since your manager has changed."
+
+test "a new manager hears of each waiting request, and a person that their approval has gone"
+    with scenarios {
+  play(() => {
+    PlannedOffice { admin, mia, ann, bo, .. } = open_planned_office()
+    ask_for(ann, "D4")
+    approve_for(mia, ann)
+    ask_for(bo, "D5")
+    wait(10s)
+    since = checkpoint()
+    change_manager(admin, "Ann", "Max")
+    change_manager(admin, "Bo", "Max")
+    wait(10s)
+    expect news_for(since, "max") == [
+      "Ann has asked for D4, and needs your sign-off.",
+      "Bo has asked for D5, and needs your sign-off.",
+    ]
+    expect news_for(since, "ann") == [needs_new_sign_off]
+    expect since.outgoing_calls("MAIL").size == 3
+  })
+}
+
+test "nobody hears of a released move's new manager until it's called off" with scenarios {
+  play(() => {
+    PlannedOffice { admin, mia, pat, ann, .. } = open_planned_office()
+    ask_for(ann, "D4")
+    approve_for(mia, ann)
+    number = pat.send(releasing(ann))
+    wait(10s)
+    since = checkpoint()
+    change_manager(admin, "Ann", "Max")
+    wait(10s)
+    expect since.outgoing_calls("MAIL").is_empty()
+
+    pat.send(Server.moves.call_off(number))
+    wait(10s)
+    expect news_for(since, "max") == ["Ann has asked for D4, and needs your sign-off."]
+    expect news_for(since, "ann")
+      == ["Your move on 2027-03-05 has been called off.", needs_new_sign_off]
   })
 }
 
