@@ -4,10 +4,10 @@ import extra/data_table { Query }
 import server/scenarios { Checkpoint, PeerResponse, checkpoint, last_as_reply, set_peer, wait }
 import ./main { play }
 import ./office {
-  approve_for, ask_for, open_office, open_planned_office, PlannedOffice, refuse_for, releasing,
-  request_of,
+  approve_for, ask_for, cancel_for, open_office, open_planned_office, PlannedOffice, refuse_for,
+  releasing, request_of,
 }
-import ./people { change_manager, find_person }
+import ./people { change_manager, edit_person, find_person }
 import ./moves
 import ./logins { account_of }
 import ./history
@@ -101,6 +101,71 @@ test "nobody hears of a released move's new manager until it's called off" with 
     expect news_for(since, "ann")
       == ["Your move on 2027-03-05 has been called off.", needs_new_sign_off]
   })
+}
+
+type Turn =
+  | ask
+  | approve
+  | refuse
+  | cancel
+  | release
+  | call_off
+  | new_team
+  | new_manager
+  | no_manager
+
+test "a manager hears once of each request that comes to wait for them, however it does" (seed: u32)
+    with scenarios {
+  set_time_limit(2m)
+  play(() => {
+    here = open_planned_office()
+    ask_for(here.ann, "D4")
+    var dice = random.new(seed)
+
+    // Chance alone would seldom get as far as a release.
+    turns = Turn.all[..] + [Turn.approve, :approve, :release, :release, :new_manager]
+    for _ in 0..80 {
+      wait(5s)
+      (was, since) = (request_of(here.ann), checkpoint())
+      take_turn(here, turns[dice.below(turns.size)], edit dice) catch refusal {
+        expect refusal.kind is :invalid | :forbidden
+      }
+
+      wait(5s)
+      now = request_of(here.ann)
+      is_newly_waiting = now.stage is :pending and now != was
+      asking = "Ann has asked for {now.to.name}, and needs your sign-off."
+      for name in ["Mia", "Max"] {
+        news = news_for(since, name.lower_ascii())
+        expect news.size == Int(is_newly_waiting and now.decider == name)
+        expect news.all(it => it == asking)
+      }
+
+      has_lost_approval = was.stage is :approved | :released
+        and now.stage is :pending
+        and now.asked_at == was.asked_at
+      expect news_for(since, "ann").count(it => it.contains("needs a new sign-off"))
+        == Int(has_lost_approval)
+    }
+  })
+}
+
+fn take_turn(here: PlannedOffice, turn: Turn, edit dice: random.Rng) {
+  PlannedOffice { admin, mia, max, ann, .. } = here
+  manager = if find_person(admin, "Ann").manager == "Mia" { mia } else { max }
+  match turn {
+    :ask => ask_for(ann, ["D4", "D5"][dice.below(2)])
+    :approve => approve_for(manager, ann)
+    :refuse => refuse_for(manager, ann)
+    :cancel => cancel_for(admin, ann)
+    :release => if request_of(ann).stage is :approved { _ = admin.send(releasing(ann)) }
+    :call_off => if ann.send(Server.moves.mine()) is some(move) {
+      admin.send(Server.moves.call_off(move.number))
+    }
+    :new_team => edit_person(admin, "Ann", details => { details.team = "Team {dice.below(9)}" })
+    :new_manager => change_manager(admin, "Ann", ["Mia", "Max"][dice.below(2)])
+    :no_manager => change_manager(admin, "Ann", none)
+  }
 }
 
 test "someone whose account is disabled gets no news" with scenarios {
