@@ -125,10 +125,11 @@ export mutation call_off(_: Staff, edit db: State, edit tx: Tx, number: Int) {
 
   db.moves.remove(number)
   history.record(edit db, edit tx, "called off move {number}")
-  requests.reopen_outdated(edit db, move.people())
   for person_id in move.people() {
     notices.tell(edit db, edit tx, person_id, "Your move on {move.day} has been called off.")
   }
+
+  requests.reopen_outdated(edit db, edit tx, move.people())
 }
 
 // ## What an unfinished move holds

@@ -53,12 +53,17 @@ export mutation update(
   typed = change.over(was)
   if typed.manager_id != was.manager_id { access.check_may_change_manager(tx) }
   now = save(edit db, id, typed)
-  requests.reopen_outdated(edit db, [id])
   if now.name != was.name {
     history.record(edit db, edit tx, "renamed {was.name} to {now.name}")
   }
 
-  if now.manager_id != was.manager_id { record_manager(edit db, edit tx, id) }
+  if now.manager_id != was.manager_id {
+    record_manager(edit db, edit tx, id)
+    requests.tell_manager(edit db, edit tx, id)
+  }
+
+  // This comes last, since it sends its own email about a request that it makes pending.
+  requests.reopen_outdated(edit db, edit tx, [id])
   now
 }
 

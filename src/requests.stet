@@ -114,14 +114,21 @@ export mutation ask(
   mark_successor(edit db, viewer.id, is_stranded: false)
   db.notes.put(viewer.id, Private(viewer.id, Notes { reason: unicode.trim(reason) }))
   history.record(edit db, edit tx, "asked for {db.label_of(desk_id)}")
-  if db.manager_of(viewer.id) is some(manager_id) {
-    notices.tell(
-      edit db,
-      edit tx,
-      manager_id,
-      "{db.name_of(viewer.id)} has asked for {db.label_of(desk_id)}, and needs your sign-off.",
-    )
-  }
+  tell_manager(edit db, edit tx, viewer.id)
+}
+
+// Emails this person's manager, if they have one and their request is pending.
+pub fn tell_manager(edit db: State, edit tx: Tx, person_id: Str) {
+  request = db.requests.get(person_id) else return
+  manager_id = db.manager_of(person_id) else return
+  if request.status is not :pending { return }
+  (name, label) = (db.name_of(person_id), db.label_of(request.desk_id))
+  notices.tell(
+    edit db,
+    edit tx,
+    manager_id,
+    "{name} has asked for {label}, and needs your sign-off.",
+  )
 }
 
 export mutation withdraw(user: User, edit db: State, edit tx: Tx, seen: Seen<ShownRequest>) {
@@ -157,7 +164,7 @@ pub fn forget(edit db: State, person_ids: [Text]) {
 }
 
 // An old manager's approval doesn't speak for a new one, unless the move has been released.
-pub fn reopen_outdated(edit db: State, person_ids: [Text]) {
+pub fn reopen_outdated(edit db: State, edit tx: Tx, person_ids: [Text]) {
   for id in person_ids {
     invariant promises_nothing_new(old db, db)
     invariant every key: Text {
@@ -167,6 +174,13 @@ pub fn reopen_outdated(edit db: State, person_ids: [Text]) {
     request = db.requests.get(id) else continue
     if request.status is :approved(_) and not db.is_signed_off(id) and not db.is_in_a_move(id) {
       db.requests.put(id, Request { ..request, status: :pending })
+      tell_manager(edit db, edit tx, id)
+      notices.tell(
+        edit db,
+        edit tx,
+        id,
+        "Your request for {db.label_of(request.desk_id)} needs a new sign-off, since your manager has changed.",
+      )
     }
   }
 }
