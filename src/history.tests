@@ -1,10 +1,13 @@
+import random
 import test_tabs { css }
 import server/scenarios { becomes_true, TestClient }
-import ./logins { account_of }
+import ./account { signed_in }
+import ./logins { account_of, invited, Login }
 import ./main { play }
 import ./office { open_planned_office, PlannedOffice }
 import ./people { add_person, change_manager, find_person }
 import ./progress { do_step, released_swap }
+import ./roles { Role }
 
 test "the history says who did what, newest first, and can be searched" with scenarios, test_tabs {
   play(() => {
@@ -52,4 +55,57 @@ test "the history says who changed whose account" with scenarios {
       "Pat disabled Max's account.",
     ]
   })
+}
+
+test "whichever call changes an account, the history has a line for just what changed" (seed: u32)
+    with scenarios {
+  set_time_limit(2m)
+  play(() => {
+    (admin, (pat, _)) = (signed_in("admin"), invited("Pat", :planner))
+    id = add_person(admin, "Di")
+    var dice = random.new(seed)
+    for _ in 0..60 {
+      (who, caller) = if dice.below(3) == 0 { ("Pat", pat) } else { ("Admin", admin) }
+      (was, lines_before) = (login_of(admin, id), admin.send(Server.history.list(Query {})).total)
+      _ = act_on_account(caller, id, edit dice) catch refusal {
+        expect refusal.kind is :invalid | :forbidden
+      }
+
+      now = login_of(admin, id)
+      added = latest_deeds(admin)[..admin.send(Server.history.list(Query {})).total - lines_before]
+      expect added.filter(line => not line.starts_with("{who} invited Di at "))
+        == account_changes(was, now).map(deed => Text("{who} {deed}."))
+    }
+  })
+}
+
+fn login_of(planner: TestClient, id: Str) -> Login? {
+  planner.send(Server.logins.list()).first_where(login => login.person_id == id)
+}
+
+fn act_on_account(caller: TestClient, id: Str, edit dice: random.Rng) {
+  role = Role.all[dice.below(Role.all.size)]
+  match if login_of(caller, id) is none { 0 } else { dice.below(6) } {
+    0 => caller.send(Server.logins.invite(id, "di@example.com", role))
+    1 => caller.send(Server.logins.invite_again(account_of(caller, id)))
+    2 => caller.send(Server.logins.withdraw(account_of(caller, id)))
+    3 => caller.send(Server.logins.set_role(account_of(caller, id), role))
+    else => caller.send(Server.logins.set_disabled(account_of(caller, id), dice.below(2) == 0))
+  }
+}
+
+// Someone who has no account counts as an employee who isn't disabled.
+fn account_changes(was: Login?, now: Login?) -> List<Text> {
+  login = now else return if was is none { [] } else { ["withdrew Di's invitation"] }
+  var deeds = List<Text>()
+  role = was?.role else Role.employee
+  if login.role != role {
+    deeds.push("changed Di's role from {role.name} to {login.role.name}")
+  }
+
+  if login.is_disabled != (was?.is_disabled else false) {
+    deeds.push("{if login.is_disabled { "disabled" } else { "enabled" }} Di's account")
+  }
+
+  deeds
 }
