@@ -7,7 +7,6 @@ The brief leaves these open. Each says what the app does for now.
 - **Who signs off for someone with no manager, such as the boss?** Nobody, until an admin names a colleague as their manager. Two people may be each other's.
 - **Which turn-downs count in data from before they were remembered?** Each request that still stands refused or canceled, against whoever has that desk at the upgrade. One that had been cleared or replaced by then doesn't count, since all that's left of it is a sentence in the history.
 - **How often may someone ask?** There's no limit. Each request emails their manager and stays in the history, so a script can flood both. The alternative is a limit for each day.
-- **Should the history have every change?** It leaves out roles, disabling, withdrawn invitations, teams, and edits to a desk's area or to whether it's temporary.
 
 ## Who may see and do what
 - **A visitor** sees only the sign-in form. People join by invitation.
@@ -55,4 +54,5 @@ The brief leaves these open. Each says what the app does for now.
 - Removing a person frees their desk, and deletes their request and their account. Those whom they manage need another manager first.
 - A pasted list only adds, and one mistake stops all of it. A row that isn't blank needs a desk or a name, and one with a manager or an email address needs a name.
 - A manager is emailed about each new request, and in the same words about a pending one that they take over, or an approval that they have to give again. That may be on the change of manager, or on a later call-off. A person is emailed when theirs is decided, stranded by a refusal, released or called off, or needs a new sign-off. Someone who is disabled, or hasn't accepted their invitation, gets none of these.
+- The history has each change of role, disabling, enabling and withdrawn invitation, with who did it and to whom. That includes a role that's given by an invitation. It leaves out teams, and edits to a desk's area or to whether it's temporary.
 - Each person's emails are sent one at a time, in the order that things happened. One that the relay refuses, or that has failed for three days, is skipped.

@@ -6,7 +6,7 @@
 // sign off in their name. People choose their own passwords, by a link that's mailed to them.
 import calls { Seen }
 import server/backend { After, Staff, Tx }
-import server/members
+import server/members { Member }
 import server/password_reset
 import ../share/words { Name }
 import ./access
@@ -95,9 +95,9 @@ pub fn Invitation.send(self, staff: Staff, edit db: State, edit tx: Tx) {
     fail calls.invalid("{other.name} has been invited at that address.", field: "email")
   }
 
-  members.set_role(edit tx, member.id, @role.rank(), members.as_staff(staff), database)
   db.people.put(@person_id, Person { ..person, account_id: member.id })
   history.record(edit db, edit tx, "invited {person.name} at {member.name}")
+  give_role(staff, edit db, edit tx, @person_id, member, @role)
 }
 
 // Sends a new link to someone who hasn't used theirs.
@@ -118,9 +118,10 @@ Reminder is backend.Change {
 
 // Ends an invitation that hasn't been accepted, and frees its address.
 export mutation withdraw(staff: Staff, edit db: State, edit tx: Tx, seen: Seen<Account>) {
-  account_id = unchanged_account(db, tx, seen)
-  members.withdraw_invitation(edit tx, account_id, members.as_staff(staff), database)
+  member = unchanged_account(db, tx, seen)
+  members.withdraw_invitation(edit tx, member.id, members.as_staff(staff), database)
   _ = db.people.update(seen.value.person_id, person => { person.account_id = none })
+  history.record(edit db, edit tx, "withdrew {db.name_of(seen.value.person_id)}'s invitation")
 }
 
 export mutation set_role(
@@ -131,8 +132,22 @@ export mutation set_role(
   role: Role,
 ) {
   roles.check_admin(staff.role)
-  account_id = unchanged_account(db, tx, seen)
-  members.set_role(edit tx, account_id, role.rank(), members.as_staff(staff), database)
+  give_role(staff, edit db, edit tx, seen.value.person_id, unchanged_account(db, tx, seen), role)
+}
+
+fn give_role(
+  staff: Staff,
+  edit db: State,
+  edit tx: Tx,
+  person_id: Str,
+  member: Member,
+  role: Role,
+) {
+  members.set_role(edit tx, member.id, role.rank(), members.as_staff(staff), database)
+  (name, was) = (db.name_of(person_id), roles.with_rank(member.role))
+  if role != was {
+    history.record(edit db, edit tx, "changed {name}'s role from {was.name} to {role.name}")
+  }
 }
 
 // Someone who is disabled is signed out and can't sign in. They stay on the list, at their desk.
@@ -143,16 +158,21 @@ export mutation set_disabled(
   seen: Seen<Account>,
   is_disabled: Bool,
 ) {
-  account_id = unchanged_account(db, tx, seen)
+  member = unchanged_account(db, tx, seen)
   if is_disabled {
-    members.disable(edit tx, account_id, members.as_staff(staff), database)
+    members.disable(edit tx, member.id, members.as_staff(staff), database)
   } else {
-    members.enable(edit tx, account_id, members.as_staff(staff), database)
+    members.enable(edit tx, member.id, members.as_staff(staff), database)
+  }
+
+  if is_disabled != member.disabled {
+    verb = if is_disabled { "disabled" } else { "enabled" }
+    history.record(edit db, edit tx, "{verb} {db.name_of(seen.value.person_id)}'s account")
   }
 }
 
-// Returns the account's id, unless it has changed since it was on the caller's screen.
-fn unchanged_account(db: State, tx: Tx, seen: Seen<Account>) -> Text {
+// Returns the account, unless it has changed since it was on the caller's screen.
+fn unchanged_account(db: State, tx: Tx, seen: Seen<Account>) -> Member {
   person = access.person(db, seen.value.person_id)
   account_id = person.account_id else fail calls.invalid("{person.name} is no longer invited.")
   member =
@@ -164,5 +184,5 @@ fn unchanged_account(db: State, tx: Tx, seen: Seen<Account>) -> Text {
     is_disabled: member.disabled,
   })
 
-  account_id
+  member
 }
