@@ -1,12 +1,9 @@
 # Notes
 
 ## Open questions
-The brief leaves these open. Each says what the app does for now.
+This says what the app does for now.
 
-- **Who gets a desk that two people want?** The first to ask. The desk is promised to them until their request is refused, withdrawn, canceled or carried out. A planner who disagrees can cancel the request.
-- **Who signs off for someone with no manager, such as the boss?** Nobody, until an admin names a colleague as their manager. Two people may be each other's.
 - **Which turn-downs count in data from before they were remembered?** Each request that still stands refused or canceled, against whoever has that desk at the upgrade. One that had been cleared or replaced by then doesn't count, since all that's left of it is a sentence in the history.
-- **How often may someone ask?** There's no limit. Each request emails their manager and stays in the history, so a script can flood both. The alternative is a limit for each day.
 
 ## Who may see and do what
 - **A visitor** sees only the sign-in form. People join by invitation.
@@ -33,7 +30,9 @@ The brief leaves these open. Each says what the app does for now.
 15. Clearing a turned-down request changes no group's standing.
 
 ## Other rules
-- A person has one request. Asking again replaces it, and needs a new sign-off.
+- A person has one request. Asking again replaces it, and needs a new sign-off. Asking has no daily limit.
+- The first to ask holds a desk, until their request is refused, withdrawn, canceled or carried out. A planner who disagrees can cancel the request.
+- Someone with no manager waits until an admin names one. Two people may be each other's.
 - Anyone can ask for an occupied desk. Its occupant keeps it unless they move by their own request.
 - A late request holds up a chain that was ready, since a group is released whole. If it's refused or canceled, the chain is ready again.
 - A turn-down is a refusal or a cancellation. Its person can't ask for that desk again while the occupant is in a ready group, even after clearing the request or asking for another desk. They're told why before they ask. At any other time they may ask, and that includes once the group is released, even if its move is then called off.
