@@ -32,7 +32,7 @@ test "the history says who did what, newest first, and can be searched" with sce
 }
 
 // Returns the latest page of the history, newest first.
-fn latest_deeds(planner: TestClient) -> List<Text> {
+pub fn latest_deeds(planner: TestClient) -> List<Text> {
   planner.send(Server.history.list(Query {})).rows.map(event => event.text)
 }
 

@@ -1,11 +1,17 @@
 // What a refusal or a cancellation still means once its request has gone.
+import calls { Seen }
+import tasks
 import test_tabs { css }
 import server/scenarios { kill, start }
+import ./account { signed_in }
 import ./desks { find_desk, seat_at }
+import ./history { latest_deeds }
 import ./main { play }
+import ./requests
+import ./sign_offs
 import ./office {
   approve_for, ask_for, board, cancel_for, open_planned_office, PlannedOffice, refuse_for,
-  releasing, withdraw_request,
+  releasing, request_of, withdraw_request,
 }
 
 const barred = "You were turned down for D1, and Ann's group is ready to move. You can ask again once it has been released."
@@ -66,6 +72,33 @@ test "a turn-down is forgotten once someone else sits at the desk" with scenario
     start([])
     ask_for(bo, "D1")
     expect board(ann) == "needs_sign_offs: Cy, Bo"
+  })
+}
+
+test "asking again just as the group becomes ready either comes first or is stopped"
+    with scenarios {
+  set_time_limit(2m)
+  play(() => {
+    PlannedOffice { mia, ann, bo, .. } = open_planned_office()
+    ask_for(ann, "D4")
+    ask_for(bo, "D1")
+    refuse_for(mia, bo)
+    approving = Server.sign_offs.approve(Seen.of(request_of(ann)))
+    asking = Server.requests.ask(find_desk(bo, "D1").id, Seen.of(some(request_of(bo))), "")
+    simulate(only: [], () => {
+      replies = tasks.map_index(2, i => if i == 0 {
+        mia.post_call(approving)
+      } else {
+        bo.post_call(asking)
+      })
+
+      if replies[1].contains(barred) {
+        expect board(ann) == "ready: Ann"
+      } else {
+        expect board(ann) == "needs_sign_offs: Ann, Bo"
+        expect latest_deeds(signed_in("admin"))[0] == "Mia approved Ann's request for D4."
+      }
+    })
   })
 }
 
