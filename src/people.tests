@@ -144,3 +144,18 @@ test "a planner's screen shows someone's manager, and edits the rest" with scena
     expect find_person(pat, "Di").manager == "Max"
   })
 }
+
+test "a planner's unsaved edit keeps a manager whom an admin names meanwhile"
+    with scenarios, test_tabs {
+  play(() => {
+    PlannedOffice { admin, pat, .. } = open_planned_office()
+    tab = pat.open_tab("/people/{find_person(pat, "Bo").id}")
+    tab.type("Name", "Bob")
+    change_manager(admin, "Bo", "Max")
+    expect scenarios.becomes_true(10s, () => tab.texts(css(".drawer .manager")) == ["Max"])
+    tab.click("Save")
+    expect tab.has_text(css(".drawer form"), "this has changed since you opened it")
+    tab.click("Save")
+    expect find_person(pat, "Bob").manager == "Max"
+  })
+}
