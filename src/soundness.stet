@@ -231,6 +231,10 @@ fn test_seats(db: State) -> Bool {
 fn test_promises(db: State) -> Bool {
   claim result == can_keep_promises(db)
 
+  prove every (id, request) in db.requests.entries() {
+    if request.is_open() { db.wanted_by(id) == request.desk_id }
+  }
+
   db.requests.all().to_list().all(((id, request)) => {
     not request.is_open()
       or (db.desks.has(request.desk_id) and db.promised_to(request.desk_id) == id)
