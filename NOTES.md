@@ -3,13 +3,14 @@
 ## Open questions
 This says what the app does for now.
 
-- **Which turn-downs count in data from before they were remembered?** Each request that still stands refused or canceled, against whoever has that desk at the upgrade. One that had been cleared or replaced by then doesn't count, since all that's left of it is a sentence in the history.
+- **May someone clear an earlier turn-down while they have an unanswered offer?** No, since the ticket says that it stays until they answer. They can decline, and then choose "Stay where I am".
+- **Does a reversed refusal count as a new request, after a decline?** Only for those whom the decline stranded, who stop being stranded. The decline stays listed.
 
 ## Who may see and do what
 - **A visitor** sees only the sign-in form. People join by invitation.
-- **An employee** sees the floor plan, who has asked for which desk, how each request stands, and the released steps. They ask for a desk, change or withdraw their own request, and tick off their own steps.
+- **An employee** sees the floor plan, who has asked for or been offered which desk, how each request stands, and the released steps. They ask for a desk, change or withdraw their own request, accept or decline their own offer, and tick off their own steps.
 - **A manager** is an employee who has been named as someone's manager. They also approve or refuse that person's requests.
-- **A planner** also lists the desks and the people, invites employees, cancels requests, releases groups, ticks off anyone's step, calls moves off, and sees email addresses and the history.
+- **A planner** also lists the desks and the people, invites employees, makes and withdraws offers, downloads the seating, cancels requests, releases groups, ticks off anyone's step, calls moves off, and sees email addresses and the history.
 - **An admin** is a planner who also gives out roles, and names, changes or removes the manager of someone who is already listed.
 
 ## Rules that always hold
@@ -21,13 +22,16 @@ This says what the app does for now.
 6. Only your own manager can approve or refuse your request, and nobody is their own manager.
 7. A refusal holds up only the moves that depend on it.
 8. Released steps never change, and are done in order. The last one leaves everyone at the desk that they asked for.
-9. Your reason for asking, and the answer to it, are seen only by you, your manager and the planners.
-10. Only a planner cancels a request, or changes the lists of people and desks.
+9. Your reason for asking or declining, and the answer to a request, are seen only by you, your manager and the planners.
+10. Only a planner cancels a request, makes or withdraws an offer, or changes the lists of people and desks.
 11. The history is never rewritten.
 12. Nobody else undoes the cancellation of your request, or puts it back to pending, unless its approval was by a former manager.
 13. Only an admin changes who manages someone who is already listed.
-14. Until a turn-down is forgotten, asking again for that desk never holds up its occupant's ready group.
+14. Until a turn-down is forgotten, asking again for that desk, or being offered it, never holds up its occupant's ready group.
 15. Clearing a turned-down request changes no group's standing.
+16. Nobody's move is released on an offer unless they accepted it themselves, and their manager then approved it.
+17. An offered desk is never promised to anyone else, or borrowed as a temporary one.
+18. A layout makes all of its offers or none, and changes nobody's seat or request.
 
 ## Other rules
 - A person has one request. Asking again replaces it, and needs a new sign-off. Asking has no daily limit.
@@ -37,6 +41,7 @@ This says what the app does for now.
 - A late request holds up a chain that was ready, since a group is released whole. If it's refused or canceled, the chain is ready again.
 - A turn-down is a refusal or a cancellation. Its person can't ask for that desk again while the occupant is in a ready group, even after clearing the request or asking for another desk. They're told why before they ask. At any other time they may ask, and that includes once the group is released, even if its move is then called off.
 - A turn-down is forgotten once that desk's occupant changes, even by a step that's then undone, or once a manager approves that person for that desk.
+- In data from before turn-downs were remembered, each request that still stands refused or canceled counts, against whoever has that desk at the upgrade. One that had been cleared or replaced by then doesn't.
 - A manager can change their mind until the release. A refusal can be reversed only while its desk is still available.
 - A manager sees the names of the ten nearest people whom a refusal would strand. The board shows them all.
 - A planner's cancellation strands people as a refusal does, and a manager can't reverse it.
@@ -50,8 +55,25 @@ This says what the app does for now.
 - The latest step can be undone until the move has finished. A move can be called off while no step is done, and its number isn't used again.
 - Until a move has finished, its people can't be reseated or removed. A planner can't seat anyone at a promised desk either, or remove it, without first canceling the request.
 - No two people have the same name, and no two desks the same label, whatever their case or the kind of spaces between their words.
-- Removing a person frees their desk, and deletes their request and their account. Those whom they manage need another manager first.
+- Removing a person frees their desk, and deletes their request, their offer, their decline and their account. Those whom they manage need another manager first.
 - A pasted list only adds, and one mistake stops all of it. A row that isn't blank needs a desk or a name, and one with a manager or an email address needs a name.
 - A manager is emailed about each new request, and in the same words about a pending one that they take over, or an approval that they have to give again. That may be on the change of manager, or on a later call-off. A person is emailed when theirs is decided, stranded by a refusal, released or called off, or needs a new sign-off. Someone who is disabled, or hasn't accepted their invitation, gets none of these.
 - The history has each change of role, disabling, enabling and withdrawn invitation, with who did it and to whom. That includes a role that's given by an invitation. It leaves out teams, and edits to a desk's area or to whether it's temporary.
 - Each person's emails are sent one at a time, in the order that things happened. One that the relay refuses, or that has failed for three days, is skipped.
+
+### Offers
+- A planner can offer a desk just when its person could ask for it, and has no open request or offer. That includes offering one to themselves. The desk then counts as promised in every rule.
+- Until an offer is answered, its person can't ask for a desk, and their manager has nothing to decide. An earlier turn-down stays, with its notes, and nobody can reverse, change or clear it.
+- Any planner can withdraw an unanswered offer, which leaves everyone as they'd stand without it. An old screen can't answer or withdraw a different offer, even one for the same desk.
+- Accepting makes an offer a pending request, which replaces any that was turned down. It counts as asked when it was offered, and a layout's offers count in the order of its rows.
+- Declining frees the desk, and strands those who are then waiting behind that person, for as long as after "Stay where I am". A later offer only ends that once it's accepted. A decline isn't a turn-down.
+- A decline is listed, with its reason, for its person, their manager and the planners, until that person's next offer or request.
+- A group with an unanswered offer is "Awaiting answers", unless it's stranded or its desk is still taken. The board counts those offers when there are any, and leaves them out of the people asking and the sign-offs to come.
+- A person is emailed when an offer is made to them or withdrawn, and their manager once it's accepted. A decline is emailed to the planner who offered, and to those whom it strands. The history has each offer, withdrawal and answer. Neither has the reason.
+
+### Layouts
+- A layout has the headings Name and Desk, in either order, and no others. Names and labels match whatever their case or the spaces around and between their words, but "D 1" isn't "D1".
+- A blank row is skipped, and so is one whose person already sits at that desk, or has an open request or offer for it.
+- These are mistakes: an unknown or missing name or desk, a cell under no heading, an offer that isn't allowed, and a person or a desk in two rows, even skipped ones. That last is shown at the later row. All are shown at once, by line, and any one stops the layout.
+- The preview warns of anyone who sits at an offered desk, and would still have no open request or offer. Saving is refused if the offers or their order would differ from the preview's, but not if only the warning would.
+- The downloaded seating has a row for each person who has a desk. A cell that a spreadsheet would run or convert, such as `=A` or `007`, begins with `'`, which a layout ignores.
