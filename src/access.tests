@@ -8,7 +8,8 @@ import ./groups { Group }
 import ./logins { Account, invited, account_of }
 import ./main { play }
 import ./office {
-  approve_for, ask_for, march, Office, open_office, refuse_for, releasing, request_of,
+  approve_for, ask_for, march, offer_to, Office, open_office, refuse_for, releasing, request_of,
+  withdraw_offer,
 }
 import ./people { add_person, change_manager }
 import ./requests
@@ -17,6 +18,7 @@ import ./sign_offs
 import ./moves
 import ./progress
 import ./spreadsheet
+import ./offers
 
 // This fails if an employee can see or change what's another's, or use what's only for planners. It
 // finds each export by itself.
@@ -59,6 +61,7 @@ test "only planners can tell what someone's email address is" with scenarios {
 
     _ = bo.post_call(Server.moves.release(Seen.of(group), march(5)))
     _ = bo.post_call(Server.spreadsheet.load("Name,Email\nCy,ann@example.com"))
+    _ = bo.post_call(Server.offers.make(ann_id, ""))
     guess = Seen.of(Account { ..account_of(admin, ann_id).value, email: "ann@example.com" })
     _ = bo.post_call(Server.logins.invite_again(guess))
     _ = bo.post_call(Server.logins.set_role(guess, :employee))
@@ -117,13 +120,15 @@ fn set_up_users(name: Str) -> Customer {
   approve_for(manager, user)
   mover = set_up_mover(name, admin, manager)
   set_up_invitation(name, admin)
+  set_up_offer(name, admin)
   Customer {
     people: [manager, user, mover],
     staff: [copy admin, copy planner],
     staff_only: [
       "/_calls/logins/*", "/_calls/people/*", "/_calls/desks/*", "/_calls/history/*",
       "/_calls/spreadsheet/*", "/_calls/sign_offs/one", "/_calls/sign_offs/cancel",
-      "/_calls/moves/release", "/_calls/moves/call_off",
+      "/_calls/moves/release", "/_calls/moves/call_off", "/_calls/offers/make",
+      "/_calls/offers/withdraw",
     ],
     refused: [(signed_out, "/_calls/account/me"), (planner, only_for_admins)],
     leavers: [
@@ -148,6 +153,13 @@ fn set_up_mover(name: Str, admin: TestClient, manager: TestClient) -> TestClient
   mover.send(Server.progress.tick(number, 0))
   mover.send(Server.progress.untick(number, 0))
   mover
+}
+
+fn set_up_offer(name: Str, admin: TestClient) {
+  (chosen, _) = invited("chosen-{name}")
+  add_desks(admin, "{name}-3", 1)
+  offer_to(admin, "chosen-{name}", "{name}-3")
+  withdraw_offer(admin, chosen)
 }
 
 // The test can't make up the account that these calls have to have seen.

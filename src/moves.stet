@@ -106,6 +106,7 @@ export mutation release(
 
 table why_not(standing: Standing) -> Str? {
   :ready                => none
+  :awaiting_answers     => "Not everyone has answered their offer yet."
   :needs_sign_offs      => "Not everyone's manager has agreed yet."
   :needs_temporary_desk => "There's no empty desk to use as a temporary one."
   :stranded             => "A refusal has stranded this group."

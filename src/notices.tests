@@ -15,7 +15,7 @@ import ./sign_offs
 
 // If the relay fails before it confirms an email, that's sent again under the same id. Like a
 // mailbox, this hides the repeat.
-fn news_for(since: Checkpoint, name: Str) -> List<Text> {
+pub fn news_for(since: Checkpoint, name: Str) -> List<Text> {
   var received = List<(Text, Text)>()
   for sent in since.outgoing_calls("MAIL {name}@example.com") {
     email = (sent.header("message-id"), Text(sent.body.lines()[0]))

@@ -5,11 +5,12 @@ import server/scenarios { TestClient }
 import ./account { signed_in }
 import ./desks { add_desks, DeskCount, find_desk, seat_at }
 import ./logins { invite_listed, invited }
-import ./people { add_person }
+import ./people { add_person, find_person }
 import ./requests { ShownRequest }
 import ./sign_offs
 import ./groups
 import ./moves
+import ./offers
 
 // Ann, Bo and Cy sit at D1, D2 and D3, and Max manages all three. D4 and D5 are empty.
 pub data Office {
@@ -94,6 +95,18 @@ pub fn refuse_for(manager: TestClient, person: TestClient) {
 
 pub fn cancel_for(planner: TestClient, person: TestClient) {
   planner.send(Server.sign_offs.cancel(Seen.of(request_of(person)), ""))
+}
+
+pub fn offer_to(planner: TestClient, name: Str, label: Str) {
+  planner.send(Server.offers.make(find_person(planner, name).id, find_desk(planner, label).id))
+}
+
+pub fn offer_of(person: TestClient) -> ShownRequest {
+  person.send(Server.requests.mine()).offer else panic("they have no offer")
+}
+
+pub fn withdraw_offer(planner: TestClient, person: TestClient) {
+  planner.send(Server.offers.withdraw(Seen.of(offer_of(person))))
 }
 
 // Returns the groups, as in "ready: Bo, Ann | stranded: Cy".

@@ -1,10 +1,11 @@
-// Works out the groups from the open requests. Groups aren't saved, so they can't be out of date.
+// Works out the groups from the open requests and offers. Groups aren't saved, so they can't be out
+// of date.
 part planning_spec
 part proofs/planning
 
 import extra/text_order
 import ./linking { is_circle, Wish }
-import ./standing { Opening, Standing }
+import ./standing { Agreement, Opening, Standing }
 import ./state { Desk, State }
 import ./steps { Step }
 
@@ -64,7 +65,7 @@ fn wishes(db: State) -> List<Wish> {
     .to_list()
     .filter(((id, request)) => request.is_open() and not db.is_in_a_move(id))
   prove open.all_distinct(((id, _)) => id)
-  in_order = open.sorted_by(((_, request)) => request.asked_at)
+  in_order = open.sorted_by(((_, request)) => (request.asked_at, request.offer_number))
   prove in_order.all_distinct(((id, _)) => id)
   in_order.map(((person_id, request)) => Wish {
     person_id,
@@ -95,9 +96,13 @@ fn plan(db: State, line: [Wish], spare: [(Text, Desk)]) -> Plan {
   claim result.line == line and stands_as_it_should(db, result) and has_right_steps(db, result)
   claim has_a_clear_path(db, result)
 
-  is_approved = line.all(wish => db.is_signed_off(wish.person_id))
   (opening, ordered) = way_through(db, line, spare)
-  Plan { line, standing: Standing.of_group(opening, is_approved), steps: ordered }
+  Plan { line, standing: Standing.of_group(opening, agreement(db, line)), steps: ordered }
+}
+
+fn agreement(db: State, line: [Wish]) -> Agreement {
+  if line.all(wish => db.is_signed_off(wish.person_id)) { return :approved }
+  if line.any(wish => db.has_offer(wish.person_id)) { :unanswered } else { :unapproved }
 }
 
 fn way_through(db: State, line: [Wish], spare: [(Text, Desk)]) -> (Opening, List<Step>) {

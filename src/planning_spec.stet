@@ -21,7 +21,7 @@ pub spec fn is_whole_group(db: State, line: [Wish]) -> Bool {
 
 // A group is ready just when everyone is signed off, and its first person has somewhere to go. Just
 // one refusal can strand it: that of whoever has the desk at its front. Any other waits for that
-// desk, its sign-offs, a temporary desk or the move ahead, in that order.
+// desk, its answers, its sign-offs, a temporary desk or the move ahead, in that order.
 pub spec fn stands_as_it_should(db: State, found: Plan) -> Bool {
   first = found.line.first() else return false
   has_room = if is_circle(found.line) {
@@ -31,6 +31,7 @@ pub spec fn stands_as_it_should(db: State, found: Plan) -> Bool {
   }
 
   is_approved = every wish in found.line { db.has_sign_off(wish.person_id) }
+  has_offers = any wish in found.line { db.is_offered(wish.person_id) }
   is_stranded = not is_circle(found.line)
     and db.occupant(first.to) is some(id)
     and db.is_stranded_by(first.person_id, id)
@@ -38,8 +39,10 @@ pub spec fn stands_as_it_should(db: State, found: Plan) -> Bool {
   (found.standing is :ready) == (is_approved and has_room)
     and (found.standing is :stranded) == is_stranded
     and (found.standing is :blocked) == (is_blocked and not is_circle(found.line))
+    and (found.standing is :awaiting_answers)
+      == (has_offers and not (found.standing is :stranded | :blocked))
     and (found.standing is :needs_sign_offs)
-      == not (is_approved or found.standing is :stranded | :blocked)
+      == not (is_approved or has_offers or found.standing is :stranded | :blocked)
     and (found.standing is :needs_temporary_desk)
       == (is_approved and is_circle(found.line) and not has_room)
 }

@@ -14,22 +14,28 @@ import ./refusals
 import ./state { Notes, Request, State }
 import ./turn_downs
 
-pub type Stage = pending | approved | refused | canceled | released
+pub type Stage = pending | approved | refused | canceled | released | offered
 
-// What everyone may know about a request.
+// What everyone may know about a request or an offer.
 pub data ShownRequest {
   person: Named,
   from: Named?,
   to: Named,
   asked_at: Moment,
   stage: Stage,
-  decider: Text?,       // This is who decided, or else the manager who has yet to.
+  decider: Text?,       // This is who decided or offered, or else the manager who has yet to.
   decided_at: Moment?,  // This tells a decision from an earlier one that was the same.
+  offer_number: Int,    // And this tells one offer from another.
 }
 
 pub fn shown(db: State, person_id: Str, request: Request) -> ShownRequest {
   decision = request.decision()
-  decider_id = if decision is some(made) { some(made.by) } else { db.manager_of(person_id) }
+  decider_id = match request.status {
+    :pending => db.manager_of(person_id)
+    :offered(offer) => some(offer.by)
+    else => decision?.by
+  }
+
   ShownRequest {
     person: named_person(db, person_id),
     from: db.desk_of(person_id).map(id => named_desk(db, id)),
@@ -41,9 +47,11 @@ pub fn shown(db: State, person_id: Str, request: Request) -> ShownRequest {
       :approved(_) => :approved
       :refused(_) => :refused
       :canceled(_) => :canceled
+      :offered(_) => :offered
     },
     decider: decider_id.map(id => db.name_of(id)),
     decided_at: decision?.at,
+    offer_number: request.offer_number,
   }
 }
 
@@ -57,8 +65,13 @@ pub fn unchanged(db: State, seen: Seen<ShownRequest>) -> Request {
   request = db.requests.get(person_id)
     else fail calls.not_found("That request has been withdrawn or carried out.")
   moves.check_not_moving(db, person_id)
+  if request.is_offer() { fail calls.invalid(has_to_answer(db, person_id)) }
   seen.check_unchanged(shown(db, person_id, request))
   request
+}
+
+fn has_to_answer(db: State, person_id: Str) -> Text {
+  "{db.name_of(person_id)} has been offered a desk, and has to answer that first."
 }
 
 // A request, with what only its person, their manager and the planners may read.
@@ -67,17 +80,18 @@ pub data RequestWithNotes { request: ShownRequest, reason: Text, answer: Text }
 pub fn with_notes(db: State, viewer: access.Viewer, person_id: Str) -> RequestWithNotes? {
   notes = access.notes(db, viewer, person_id) else Notes {}
   RequestWithNotes {
-    request: try shown_for(db, person_id),
+    request: shown(db, person_id, try db.requests.get(person_id)?.own()),
     reason: notes.reason,
     answer: notes.answer,
   }
 }
 
-// `successor` is the request of whoever wants the caller's desk.
+// `successor` is the request or the offer of whoever wants the caller's desk.
 pub data MyPlace {
   desk: Named?,
   manager: Text?,
   asked: RequestWithNotes?,
+  offer: ShownRequest?,
   successor: ShownRequest?,
   are_desks_listed: Bool,
 }
@@ -88,6 +102,7 @@ export query mine(user: User, db: State) -> MyPlace {
     desk: db.desk_of(viewer.id).map(id => named_desk(db, id)),
     manager: db.manager_of(viewer.id).map(id => db.name_of(id)),
     asked: with_notes(db, viewer, viewer.id),
+    offer: if db.has_offer(viewer.id) { shown_for(db, viewer.id) } else { none },
     successor: successor_of(db, viewer.id),
     are_desks_listed: db.desks.size() > 0,
   }
@@ -96,6 +111,8 @@ export query mine(user: User, db: State) -> MyPlace {
 fn successor_of(db: State, person_id: Str) -> ShownRequest? {
   shown_for(db, try db.promised_to(try db.desk_of(person_id)))
 }
+
+const answer_first = "You've been offered a desk. Accept or decline it on My move first."
 
 // `replacing` is the request that the caller knew they had, so that an old tab can't throw away a
 // newer one.
@@ -108,6 +125,7 @@ export mutation ask(
   reason: Note,
 ) {
   viewer = access.viewer(db, user)
+  if db.has_offer(viewer.id) { fail calls.invalid(answer_first) }
   replacing.check_unchanged(shown_for(db, viewer.id))
   if obstacle_to_asking(db, viewer.id, desk_id) is some(why) { fail calls.invalid(why) }
   db.requests.put(viewer.id, Request { desk_id, asked_at: tx.now })
@@ -209,8 +227,9 @@ export query prospect(user: User, db: State, desk_id: Text) -> Prospect {
 
 // A turn-down only stops its person, and not a manager who reverses it.
 fn obstacle_to_asking(db: State, person_id: Str, desk_id: Str) -> Text? {
+  if db.has_offer(person_id) { return answer_first }
   if obstacle(db, person_id, desk_id) is some(why) { return why }
-  turn_downs.obstacle(db, person_id, desk_id)
+  "You were {try turn_downs.obstacle(db, person_id, desk_id)}. You can ask again once it has been released."
 }
 
 // Returns why this desk can't be promised to this person, or none if it can.

@@ -10,6 +10,7 @@ import ./history
 import ./logins
 import ./moves
 import ./notices
+import ./offers
 import ./people
 import ./progress
 import ./requests
@@ -35,6 +36,7 @@ pub fn add(edit router: backend.Router) {
   history.add_routes(edit router)
   logins.add_routes(edit router)
   moves.add_routes(edit router)
+  offers.add_routes(edit router)
   people.add_routes(edit router)
   progress.add_routes(edit router)
   requests.add_routes(edit router)

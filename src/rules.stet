@@ -1,7 +1,7 @@
 // The tests behind the rules that state.stet lists. Most compare the data before a change with the
 // data after it, and look only at the rows that changed.
 import ./planning
-import ./state { Desk, State }
+import ./state { Desk, Request, State }
 import ./steps
 
 // ## People and desks
@@ -58,16 +58,29 @@ pub fn desks_are_promised_once(before: State, after: State) -> Bool {
   )
 }
 
+// Tests each change to what a person has asked for themselves, which leaves out their offer.
+fn all_own_requests(
+  before: State,
+  after: State,
+  is_fine: fn(Text, Request?, Request?) -> Bool,
+) -> Bool {
+  after.requests.all_changes(
+    before.requests,
+    (person_id, was, now) => is_fine(person_id, was?.own(), now?.own()),
+  )
+}
+
 pub fn people_ask_for_themselves(before: State, after: State, account_id: Str) -> Bool {
-  after.requests.all_changes(before.requests, (person_id, was, now) => {
+  all_own_requests(before, after, (person_id, was, now) => {
     now is none or was?.desk_id == now?.desk_id or has_account(before, person_id, account_id)
   })
 }
 
 // A request also goes when its person is removed, and when its move finishes.
 pub fn people_withdraw_for_themselves(before: State, after: State, account_id: Str) -> Bool {
-  after.requests.all_changes(before.requests, (person_id, _, now) => {
-    now is not none
+  all_own_requests(before, after, (person_id, was, now) => {
+    was is none
+      or now is not none
       or has_account(before, person_id, account_id)
       or not after.people.has(person_id)
       or before.is_in_a_move(person_id)
@@ -76,7 +89,7 @@ pub fn people_withdraw_for_themselves(before: State, after: State, account_id: S
 
 // A decision that's carried over to another desk counts as a new one.
 pub fn managers_decide(before: State, after: State, account_id: Str) -> Bool {
-  after.requests.all_changes(before.requests, (person_id, was, now) => {
+  all_own_requests(before, after, (person_id, was, now) => {
     request = now else return true
     if was?.status == request.status and was?.desk_id == request.desk_id { return true }
     :approved(decision) | :refused(decision) = request.status else return true
@@ -88,7 +101,7 @@ pub fn managers_decide(before: State, after: State, account_id: Str) -> Bool {
 // A cancellation is final, and any other decision gives way only to another. The exceptions are a
 // person who asks again, and an approval by someone who is no longer their manager.
 pub fn decisions_stand(before: State, after: State, account_id: Str) -> Bool {
-  after.requests.all_changes(before.requests, (person_id, was, now) => {
+  all_own_requests(before, after, (person_id, was, now) => {
     (some(earlier), some(later)) = (was, now) else return true
     has_account(before, person_id, account_id) or match (earlier.status, later.status) {
       (:canceled(_), status) => status is :canceled(_)
@@ -101,7 +114,7 @@ pub fn decisions_stand(before: State, after: State, account_id: Str) -> Bool {
 
 // A turn-down for an empty desk isn't kept, since it would go as soon as anyone sat there.
 pub fn turn_downs_are_remembered(before: State, after: State) -> Bool {
-  are_saved = after.requests.all_changes(before.requests, (person_id, was, now) => {
+  are_saved = all_own_requests(before, after, (person_id, was, now) => {
     request = now else return true
     request.is_open()
       or was?.status == request.status
@@ -122,7 +135,7 @@ pub fn ready_groups_are_left_alone(before: State, after: State) -> Bool {
   after.requests.all_changes(before.requests, (person_id, was, now) => {
     request = now else return true
     was_promised = was is some(earlier) and earlier.is_open() and earlier.desk_id == request.desk_id
-    if request.status is not :pending or was_promised { return true }
+    if not (request.status is :pending | :offered(_)) or was_promised { return true }
     occupant_id = before.desks.get(request.desk_id)?.occupant_id else return true
     not before.turn_downs.has((request.desk_id, person_id))
       or planning.plan_with(before, occupant_id)?.standing is not some(:ready)
@@ -132,13 +145,41 @@ pub fn ready_groups_are_left_alone(before: State, after: State) -> Bool {
 pub fn nothing_is_canceled(before: State, after: State) -> Bool {
   after.requests.all_new_values(
     before.requests,
-    request => request.status,
-    status => status is not :canceled(_),
+    request => request.own()?.status,
+    status => status is not some(:canceled(_)),
   )
 }
 
 fn has_account(db: State, person_id: Str, account_id: Str) -> Bool {
   db.people.get(person_id)?.account_id == account_id
+}
+
+// ## Offers
+
+// No offer is made or altered, and none goes but the caller's.
+pub fn only_own_offer_is_answered(before: State, after: State, account_id: Str) -> Bool {
+  after.requests.all_changes(before.requests, (person_id, was, now) => {
+    if now?.is_offer() == true { return is_same_request(was, now) }
+    was?.is_offer() != true or has_account(before, person_id, account_id)
+  })
+}
+
+// An offer that's accepted is pending, so any approval comes after that.
+pub fn offers_leave_requests_alone(before: State, after: State, account_id: Str) -> Bool {
+  after.requests.all_changes(before.requests, (person_id, was, now) => {
+    if was?.is_offer() != true and now?.is_offer() != true { return true }
+    is_accepted = now?.status is some(:pending)
+      and now?.desk_id == was?.desk_id
+      and has_account(before, person_id, account_id)
+    is_removed = now is none and not after.people.has(person_id)
+    is_accepted or is_removed or is_same_request(was?.own(), now?.own())
+  })
+}
+
+fn is_same_request(one: read Request?, other: read Request?) -> Bool {
+  one?.desk_id == other?.desk_id
+    and one?.asked_at == other?.asked_at
+    and one?.status == other?.status
 }
 
 // ## Moves

@@ -5,7 +5,7 @@ import server/saved_state
 import ./soundness
 import ./steps { Step }
 import ./roles { Role }
-import ./state { Decision, Desk, Event, Move, Person, Request, Status }
+import ./state { Decision, Desk, Event, Move, Offer, Person, Request, Status }
 
 // Max manages Ann. Each person's account has the same id as they do.
 fn office() -> State {
@@ -175,6 +175,61 @@ test "asking again after a turn-down doesn't hold up a ready group" {
   expect broken_by("bo", waiting, db => put_request(edit db, "bo", "1")) is none
   expect broken_by("bo", ready, db => put_request(edit db, "bo", "1"))
     == "asking again after a turn-down doesn't hold up a ready group"
+}
+
+// ## Offers
+
+fn put_offer(edit db: State, person_id: Str, desk_id: Str) {
+  earlier = db.requests.get(person_id)?.turned_down()
+  put_request(edit db, person_id, desk_id, :offered(Offer { by: "pat", earlier }))
+}
+
+// Ann has been offered desk 3, which she may have been refused before.
+fn with_offer(was_refused: Bool = false) -> State {
+  var db = if was_refused { with_request(:refused(by("max"))) } else { office() }
+  put_offer(edit db, "ann", "3")
+  db
+}
+
+test "only a planner makes or withdraws an offer" {
+  rule = "only a planner makes or withdraws an offer"
+  expect broken_by("pat", office(), db => put_offer(edit db, "ann", "3")) is none
+  expect broken_by(each("ann", "max"), office(), db => put_offer(edit db, "ann", "3")) == rule
+  expect broken_by("ann", with_offer(), db => put_offer(edit db, "ann", "2")) == rule
+  expect broken_by("pat", with_offer(), db => db.requests.remove("ann")) is none
+  expect broken_by("max", with_offer(), db => db.requests.remove("ann")) == rule
+}
+
+test "an offer only changes a request if its person accepts it" {
+  (before, rule) =
+    (with_offer(was_refused: true), "an offer only changes a request if its person accepts it")
+  expect broken_by("ann", before, db => put_request(edit db, "ann", "3")) is none
+  expect broken_by("pat", before, db => put_request(edit db, "ann", "3")) == rule
+  expect broken_by("ann", before, db => put_request(edit db, "ann", "2")) == rule
+  expect broken_by("ann", before, db => db.requests.remove("ann")) == rule
+  expect broken_by("pat", with_request(:pending), db => put_offer(edit db, "ann", "2")) is not none
+
+  // Her manager can't skip her answer, even if they're a planner.
+  var managed_by_pat = copy before
+  managed_by_pat.people.insert("pat", Person { name: "Pat", account_id: "pat" })
+  set_manager(edit managed_by_pat, "ann", "pat")
+  expect broken_by(
+    "pat",
+    managed_by_pat,
+    db => put_request(edit db, "ann", "3", :approved(by("pat"))),
+  ) == rule
+}
+
+test "an offer is a promise, and doesn't hold up a ready group after a turn-down" {
+  expect broken_by("max", with_offer(), db => put_request(edit db, "max", "3"))
+    == "two people are never promised the same desk"
+  ready = with_bo_behind(:approved(by("max")), :refused(by("max")))
+  expect broken_by("pat", ready, db => put_offer(edit db, "bo", "1"))
+    == "asking again after a turn-down doesn't hold up a ready group"
+  expect broken_by("pat", with_swap(0), db => put_offer(edit db, "bo", "3"))
+    == "steps lead to the desks that were approved"
+  expect broken_by("pat", with_offer(), db => put_move(edit db, [anns_step]))
+    == "nobody is released without their manager's approval"
 }
 
 // ## Moves

@@ -1,30 +1,36 @@
-// How a group stands. That depends only on its own sign-offs and on the one desk that it needs from
-// outside, so no other refusal can hold it up.
+// How a group stands. That depends only on its own answers and sign-offs, and on the one desk that
+// it needs from outside, so no other refusal can hold it up.
 
 // What's at the desk that a group's first step would go to.
 pub type Opening = empty | no_temporary_desk | occupant_moving | occupant_staying | occupant_refused
+
+// How far the whole of a group has got. People accept their offers, and then managers approve.
+pub type Agreement = unanswered | unapproved | approved
 
 // The board lists groups in this order.
 pub type Standing =
   | ready
   | needs_temporary_desk
   | stranded
+  | awaiting_answers
   | needs_sign_offs
   | behind_move
   | blocked
 
-pub table Standing.of_group(opening: Opening, is_approved: Bool) -> Standing {
-  :occupant_refused  | _     => :stranded
-  :occupant_staying  | _     => :blocked
-  _                  | false => :needs_sign_offs
-  :occupant_moving   | true  => :behind_move
-  :no_temporary_desk | true  => :needs_temporary_desk
-  :empty             | true  => :ready
+pub table Standing.of_group(opening: Opening, agreement: Agreement) -> Standing {
+  :occupant_refused  | _           => :stranded
+  :occupant_staying  | _           => :blocked
+  _                  | :unanswered => :awaiting_answers
+  _                  | :unapproved => :needs_sign_offs
+  :occupant_moving   | :approved   => :behind_move
+  :no_temporary_desk | :approved   => :needs_temporary_desk
+  :empty             | :approved   => :ready
 }
 
 claim every opening: Opening {
-  every is_approved: Bool {
-    (Standing.of_group(opening, is_approved) is :ready) == (is_approved and opening is :empty)
-      and (Standing.of_group(opening, is_approved) is :stranded) == (opening is :occupant_refused)
+  every agreement: Agreement {
+    (Standing.of_group(opening, agreement) is :ready)
+        == (agreement is :approved and opening is :empty)
+      and (Standing.of_group(opening, agreement) is :stranded) == (opening is :occupant_refused)
   }
 }

@@ -45,8 +45,19 @@ pub DeskIndexes is store.Indexes<Text, Desk> {
 // `by` is a person's id.
 pub data Decision { by: Text, at: Moment }
 
-// A manager approves or refuses, and a planner cancels.
-pub type Status = pending | approved(Decision) | refused(Decision) | canceled(Decision)
+// `by` is the planner. `earlier` is the person's own request, which comes back unless they accept.
+pub data Offer { by: Text, earlier: TurnedDown? }
+
+pub data TurnedDown { desk_id: Text, asked_at: Moment, decision: Decision, is_canceled: Bool }
+
+// A manager approves or refuses, and a planner cancels or offers. An unanswered offer takes the
+// place of its person's request, so that it holds its desk and joins a group just as that would.
+pub type Status =
+  | pending
+  | approved(Decision)
+  | refused(Decision)
+  | canceled(Decision)
+  | offered(Offer)
 
 // `stranded_by` is the desk's occupant, if they cleared a turned-down request of their own while
 // this one was waiting. It's reset when this one is turned down, or they ask again.
@@ -55,16 +66,33 @@ pub data Request {
   asked_at: Moment,
   status: Status = :pending,
   stranded_by: Text? = none,
+  offer_number: Int = 0,  // Offers are numbered from 1, which orders those made at the same time.
 }
 
 // While a request is open, its desk is promised to its person.
-pub fn Request.is_open(self) -> Bool { @status is :pending | :approved(_) }
+pub fn Request.is_open(self) -> Bool { @status is :pending | :approved(_) | :offered(_) }
+
+pub fn Request.is_offer(self) -> Bool { @status is :offered(_) }
 
 pub fn Request.decision(self) -> Decision? {
   match @status {
-    :pending => none
+    :pending | :offered(_) => none
     :approved(decision) | :refused(decision) | :canceled(decision) => decision
   }
+}
+
+pub fn Request.turned_down(self) -> TurnedDown? {
+  :refused(decision) | :canceled(decision) = @status else return none
+  is_canceled = @status is :canceled(_)
+  TurnedDown { desk_id: @desk_id, asked_at: @asked_at, decision, is_canceled }
+}
+
+// Returns what its person has asked for themselves. For an offer, that's the earlier request.
+pub fn Request.own(self) -> Request? {
+  :offered(offer) = @status else return self
+  TurnedDown { desk_id, asked_at, decision, is_canceled } = try offer.earlier
+  status: Status = if is_canceled { :canceled(decision) } else { :refused(decision) }
+  Request { desk_id, asked_at, status }
 }
 
 pub data RequestIndexes { promised_desk: store.Index<Text> }
@@ -158,6 +186,7 @@ pub type State {
   // The key of these two is the person's id.
   pub requests: store.Table<Text, Request, store.InMemory, RequestIndexes> = store.Table(),
   pub notes: store.Table<Text, Private<Notes>> = store.Table(),
+  pub offers_made: Int = 0,
 
   // The turn-downs that haven't been forgotten. The key is the desk's id and then the person's.
   pub turn_downs: store.Table<(Text, Text), ()> = store.Table(),
@@ -228,6 +257,18 @@ pub State is saved_state.Stored {
       rules.people_withdraw_for_themselves(before, after, tx.user_id),
     )
     proved require kept_withdrawing
+
+    kept_offering = tx.keeps_rule(
+      "only a planner makes or withdraws an offer",
+      is_planner or rules.only_own_offer_is_answered(before, after, tx.user_id),
+    )
+    proved require kept_offering
+
+    kept_accepting = tx.keeps_rule(
+      "an offer only changes a request if its person accepts it",
+      rules.offers_leave_requests_alone(before, after, tx.user_id),
+    )
+    proved require kept_accepting
 
     kept_deciding = tx.keeps_rule(
       "only a person's manager approves or refuses",
@@ -374,6 +415,10 @@ pub fn State.open_request(self, person_id: Str) -> Request? {
   if request.is_open() { request } else { none }
 }
 
+pub fn State.has_offer(self, person_id: Str) -> Bool {
+  @requests.get(person_id)?.status is some(:offered(_))
+}
+
 // Whether this person's request has been approved by whoever is their manager now.
 pub fn State.is_signed_off(self, person_id: Str) -> Bool {
   // A rule and the planning both call this, so only this claim would notice a mistake in it.
@@ -413,10 +458,14 @@ pub fn State.move_using(self, desk_id: Str) -> Int? {
 
 pub spec fn State.occupant(self, desk_id: Text) -> Text? { @desks.row(desk_id)?.occupant_id }
 
-// The desk that this person's open request is for.
+// The desk that this person's open request or offer is for.
 pub spec fn State.wanted_by(self, person_id: Text) -> Text? {
   request = @requests.row(person_id) else return none
-  if request.status is :pending | :approved(_) { request.desk_id } else { none }
+  if request.status is :pending | :approved(_) | :offered(_) { request.desk_id } else { none }
+}
+
+pub spec fn State.is_offered(self, person_id: Text) -> Bool {
+  @requests.row(person_id)?.status is some(:offered(_))
 }
 
 pub spec fn State.is_turned_down(self, person_id: Text) -> Bool {
@@ -441,7 +490,7 @@ pub spec fn State.is_moving(self, person_id: Text) -> Bool {
   }
 }
 
-// They have an open request that hasn't been released.
+// They have an offer, or an open request that hasn't been released.
 pub spec fn State.is_waiting(self, person_id: Text) -> Bool {
   @wanted_by(person_id) is not none and not @is_moving(person_id)
 }

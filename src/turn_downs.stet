@@ -4,13 +4,14 @@ import server/rules
 import ./planning
 import ./state { database, State }
 
-// Returns why a turn-down keeps this person from asking for this desk, or none if it doesn't.
+// Returns why a turn-down keeps this person from this desk, or none if it doesn't. The words go on
+// from "You were".
 pub fn obstacle(db: State, person_id: Str, desk_id: Str) -> Text? {
   if not db.turn_downs.has((desk_id, person_id)) { return none }
   occupant_id = try db.desks.get(desk_id)?.occupant_id
   if planning.plan_with(db, occupant_id)?.standing is not some(:ready) { return none }
   (label, occupant) = (db.label_of(desk_id), db.name_of(occupant_id))
-  "You were turned down for {label}, and {occupant}'s group is ready to move. You can ask again once it has been released."
+  "turned down for {label}, and {occupant}'s group is ready to move"
 }
 
 // An empty desk has nobody to hold up, and its turn-downs would be forgotten as soon as it did.

@@ -1,6 +1,7 @@
 // One group: its drawing, how it stands, and what would move it on.
 import locale
 import ../../src/groups { Group, Shape }
+import ../../src/requests { Stage }
 import ../../src/standing { Standing }
 import ./group_diagram { GroupDiagram }
 
@@ -17,22 +18,26 @@ table badge_for(standing: Standing) -> (Str, Literal) {
   :ready                => ("Ready to release", "success")
   :needs_temporary_desk => ("Needs a temporary desk", "warning")
   :stranded             => ("Stranded", "danger")
+  :awaiting_answers     => ("Awaiting answers", "primary")
   :needs_sign_offs      => ("Needs sign-offs", "warning")
   :behind_move          => ("Behind another move", "primary")
   :blocked              => ("Desk still taken", "muted")
+}
+
+fn names_at(group: Group, stage: Stage) -> Text {
+  locale.list(group.members.filter(member => member.stage == stage).map(it => it.person.name))
 }
 
 fn explanation(group: Group) -> Text {
   blocker = group.blocker?.person.name else ""
   desk = group.members.first()?.to.name else ""
   everyone = locale.list(group.members.map(member => member.person.name))
-  pending =
-    group.members.filter(member => member.stage is :pending).map(member => member.person.name)
   match group.standing {
     :ready => "Every manager has agreed, so a planner can release it."
     :needs_temporary_desk => "Someone has to wait at an empty desk, and there's none. A planner can add one on the floor plan."
     :stranded => "{blocker}'s move was turned down, so {desk} stays taken. That strands {everyone}."
-    :needs_sign_offs => "Still to be signed off: {locale.list(pending)}."
+    :awaiting_answers => "Still to answer an offer: {names_at(group, :offered)}."
+    :needs_sign_offs => "Still to be signed off: {names_at(group, :pending)}."
     :behind_move => "It can be released once {blocker} has left {desk}."
     :blocked => "It can't go ahead unless {blocker} asks to leave {desk}."
   }

@@ -16,6 +16,7 @@ pub view Route(from: Named?, to: Named, ...span) {
 
 pub view SignOff(request: ShownRequest) {
   match (request.stage, request.decider) {
+    (:offered, _) => <span class="status sign-off primary">"Offered, no answer yet"</span>
     (_, none) => <span class="status sign-off warning">"Needs a manager"</span>
     (:pending, some(name)) => <span class="status sign-off warning">"Waiting for {name}"</span>
     (:approved | :released, some(name)) => <span class="status sign-off success">
