@@ -19,7 +19,7 @@ pub fn viewer(db: State, user: User) -> Viewer {
 pub fn Viewer.is_planner(self) -> Bool { @role is not :employee }
 
 pub fn Viewer.check_is(self, person_id: Str) {
-  if @id != person_id { fail calls.forbidden("That isn't your request.") }
+  if @id != person_id { fail calls.forbidden("That isn't your request or offer.") }
 }
 
 pub fn Viewer.check_manages(self, db: State, person_id: Str) {

@@ -8,8 +8,8 @@ import ./groups { Group }
 import ./logins { Account, invited, account_of }
 import ./main { play }
 import ./office {
-  approve_for, ask_for, march, offer_to, Office, open_office, refuse_for, releasing, request_of,
-  withdraw_offer,
+  accept_offer, approve_for, ask_for, decline_offer, march, offer_to, Office, open_office,
+  refuse_for, releasing, request_of, withdraw_offer,
 }
 import ./people { add_person, change_manager }
 import ./requests
@@ -118,11 +118,11 @@ fn set_up_users(name: Str) -> Customer {
   ask_for(user, name, reason: "the reason of {name}")
   refuse_for(manager, user)
   approve_for(manager, user)
+  chosen = set_up_offer(name, admin)
   mover = set_up_mover(name, admin, manager)
   set_up_invitation(name, admin)
-  set_up_offer(name, admin)
   Customer {
-    people: [manager, user, mover],
+    people: [manager, user, mover, chosen],
     staff: [copy admin, copy planner],
     staff_only: [
       "/_calls/logins/*", "/_calls/people/*", "/_calls/desks/*", "/_calls/history/*",
@@ -155,11 +155,16 @@ fn set_up_mover(name: Str, admin: TestClient, manager: TestClient) -> TestClient
   mover
 }
 
-fn set_up_offer(name: Str, admin: TestClient) {
+fn set_up_offer(name: Str, admin: TestClient) -> TestClient {
   (chosen, _) = invited("chosen-{name}")
   add_desks(admin, "{name}-3", 1)
   offer_to(admin, "chosen-{name}", "{name}-3")
   withdraw_offer(admin, chosen)
+  offer_to(admin, "chosen-{name}", "{name}-3")
+  decline_offer(chosen, "the reason of {name}")
+  offer_to(admin, "chosen-{name}", "{name}-3")
+  accept_offer(chosen)
+  chosen
 }
 
 // The test can't make up the account that these calls have to have seen.

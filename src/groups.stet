@@ -29,7 +29,7 @@ pub fn shown_step(db: State, step: Step) -> ShownStep {
 }
 
 // Someone outside a chain who sits at the desk that it's heading for.
-pub data Blocker { person: Named, request: ShownRequest? }
+pub data Blocker { person: Named, request: ShownRequest?, has_declined: Bool }
 
 // `members` are in the order that they move, and `id` is the first one's.
 pub data Group {
@@ -47,9 +47,18 @@ pub fn shown(db: State, plan: Plan) -> Group {
     shape: shape_of(is_circle(plan.line), plan.line.size),
     standing: plan.standing,
     members: plan.line.filter_map(wish => requests.shown_for(db, wish.person_id)),
-    blocker: planning.blocker(db, plan.line)
-      .map(id => Blocker { person: named_person(db, id), request: requests.shown_for(db, id) }),
+    blocker: shown_blocker(db, plan),
     steps: plan.steps.map(step => shown_step(db, step)),
+  }
+}
+
+fn shown_blocker(db: State, plan: Plan) -> Blocker? {
+  id = try planning.blocker(db, plan.line)
+  first = try db.requests.get(plan.line[0].person_id)
+  Blocker {
+    person: named_person(db, id),
+    request: requests.shown_for(db, id),
+    has_declined: first.stranded_by == id and first.is_behind_a_decline,
   }
 }
 

@@ -1,11 +1,15 @@
 // Offering someone a desk. An offer holds its desk as a request does, until it's answered.
 import calls { Seen }
+import unicode
 import server/backend { Staff, Tx, User }
+import server/private_rows { Private }
+import ../share/words { Note }
 import ./access
 import ./history
 import ./notices
+import ./planning
 import ./requests { ShownRequest }
-import ./state { Offer, Request, State }
+import ./state { Decline, Offer, Request, State }
 import ./turn_downs
 
 export mutation make(staff: Staff, edit db: State, edit tx: Tx, person_id: Text, desk_id: Text) {
@@ -37,6 +41,7 @@ pub fn add(edit db: State, edit tx: Tx, planner_id: Str, person_id: Text, desk_i
     offer_number: db.offers_made,
   })
 
+  db.declines.remove(person_id)
   label = db.label_of(desk_id)
   history.record(edit db, edit tx, "offered {label} to {db.name_of(person_id)}")
   notices.tell(
@@ -49,25 +54,68 @@ pub fn add(edit db: State, edit tx: Tx, planner_id: Str, person_id: Text, desk_i
 
 export mutation withdraw(_: Staff, edit db: State, edit tx: Tx, seen: Seen<ShownRequest>) {
   ShownRequest { person, to, .. } = seen.value
-  remove(edit db, person.id, unchanged(db, seen))
+  remove(edit db, person.id, unchanged(db, seen).0)
   history.record(edit db, edit tx, "withdrew the offer of {to.name} to {person.name}")
   notices.tell(edit db, edit tx, person.id, "Your offer of {to.name} has been withdrawn.")
 }
 
+export mutation accept(user: User, edit db: State, edit tx: Tx, seen: Seen<ShownRequest>) {
+  ShownRequest { person, to, .. } = seen.value
+  access.viewer(db, user).check_is(person.id)
+  (request, _) = unchanged(db, seen)
+  db.requests.put(person.id, Request { ..request, status: :pending })
+  db.notes.remove(person.id)
+  requests.mark_successor(edit db, person.id, :going)
+  history.record(edit db, edit tx, "accepted the offer of {to.name}")
+  requests.tell_manager(edit db, edit tx, person.id)
+}
+
+export mutation decline(
+  user: User,
+  edit db: State,
+  edit tx: Tx,
+  seen: Seen<ShownRequest>,
+  reason: Note,
+) {
+  ShownRequest { person, to, .. } = seen.value
+  access.viewer(db, user).check_is(person.id)
+  (request, offer) = unchanged(db, seen)
+  remove(edit db, person.id, request)
+  requests.mark_successor(edit db, person.id, :declined)
+  declined = Decline {
+    desk_id: to.id,
+    offered_by: offer.by,
+    at: tx.now,
+    reason: unicode.trim(reason),
+  }
+
+  db.declines.put(person.id, Private(person.id, declined))
+  history.record(edit db, edit tx, "declined the offer of {to.name}")
+  notices.tell(edit db, edit tx, offer.by, "{person.name} has declined your offer of {to.name}.")
+  for id in planning.depending_on(db, person.id) {
+    notices.tell(
+      edit db,
+      edit tx,
+      id,
+      "Your move is stranded, since {person.name} has declined an offer.",
+    )
+  }
+}
+
 // Puts back whatever the person had before the offer.
-fn remove(edit db: State, person_id: Text, offer: Request) {
-  match offer.own() {
+fn remove(edit db: State, person_id: Text, request: Request) {
+  match request.own() {
     some(earlier) => db.requests.put(person_id, earlier)
     none => db.requests.remove(person_id)
   }
 }
 
 // Returns the saved offer, unless it has changed since it was on the caller's screen.
-fn unchanged(db: State, seen: Seen<ShownRequest>) -> Request {
+fn unchanged(db: State, seen: Seen<ShownRequest>) -> (Request, Offer) {
   person_id = seen.value.person.id
   gone = calls.not_found("That offer has been answered or withdrawn.")
-  offer = db.requests.get(person_id) else fail gone
-  if not offer.is_offer() { fail gone }
-  seen.check_unchanged(requests.shown(db, person_id, offer))
-  offer
+  request = db.requests.get(person_id) else fail gone
+  :offered(offer) = request.status else fail gone
+  seen.check_unchanged(requests.shown(db, person_id, request))
+  (request, offer)
 }

@@ -5,8 +5,9 @@ import ./history { latest_deeds }
 import ./main { play }
 import ./notices { news_for }
 import ./office {
-  approve_for, ask_for, board, cancel_for, offer_of, offer_to, open_planned_office, PlannedOffice,
-  refuse_for, releasing, request_of, withdraw_offer, withdraw_request,
+  accept_offer, approve_for, ask_for, board, cancel_for, decline_offer, offer_of, offer_to,
+  open_planned_office, PlannedOffice, refuse_for, releasing, request_of, steps_for, withdraw_offer,
+  withdraw_request,
 }
 import ./people { find_person }
 import ./sign_offs
@@ -128,5 +129,142 @@ test "two offers and a request race for one desk, and just one gets it" with sce
     })
 
     expect pat.send(Server.groups.list()).size == 1
+  })
+}
+
+// ## Answering
+
+test "only its person accepts an offer, and then their manager is asked" with scenarios {
+  play(() => {
+    PlannedOffice { admin, mia, pat, ann, bo, .. } = open_planned_office()
+    ask_for(bo, "D1")
+    approve_for(mia, bo)
+    wait(10s)
+    since = checkpoint()
+    offer_to(pat, "Ann", "D4")
+    offer = offer_of(ann)
+    for other in [pat, mia, admin] {
+      expect other.send(Server.offers.accept(Seen.of(offer))) fails e and e.kind is :forbidden
+      expect other.send(Server.offers.decline(Seen.of(offer), "")) fails e and e.kind is :forbidden
+    }
+
+    wait(10s)
+    expect news_for(since, "mia").is_empty()
+    accept_offer(ann)
+    expect request_of(ann).asked_at == offer.asked_at and board(pat) == "needs_sign_offs: Ann, Bo"
+    expect latest_deeds(pat)[0] == "Ann accepted the offer of D4."
+    wait(10s)
+    expect news_for(since, "mia") == ["Ann has asked for D4, and needs your sign-off."]
+    expect pat.send(Server.offers.withdraw(Seen.of(offer))) fails e
+      and e.message == "That offer has been answered or withdrawn."
+
+    approve_for(mia, ann)
+    expect board(pat) == "ready: Ann, Bo" and steps_for(ann) == "Ann D4, Bo D1"
+  })
+}
+
+test "accepting replaces a refused request, and its notes" with scenarios {
+  play(() => {
+    PlannedOffice { mia, pat, ann, .. } = open_planned_office()
+    ask_for(ann, "D4", reason: "Daylight")
+    mia.send(Server.sign_offs.refuse(Seen.of(request_of(ann)), "Not this year"))
+    offer_to(pat, "Ann", "D4")
+    accept_offer(ann)
+    asked = ann.send(Server.requests.mine()).asked else panic("she has no request")
+    expect asked.request.stage is :pending and (asked.reason, asked.answer) == ("", "")
+    expect board(pat) == "needs_sign_offs: Ann"
+  })
+}
+
+test "an old screen can't answer or withdraw a different offer" with scenarios {
+  label = each("D2", "D4")
+  play(() => {
+    PlannedOffice { pat, ann, .. } = open_planned_office()
+    offer_to(pat, "Ann", "D4")
+    seen = Seen.of(offer_of(ann))
+    withdraw_offer(pat, ann)
+    offer_to(pat, "Ann", label)
+    expect ann.send(Server.offers.accept(seen)) fails e and e.code == "changed_elsewhere"
+    expect ann.send(Server.offers.decline(seen, "")) fails e and e.code == "changed_elsewhere"
+    expect pat.send(Server.offers.withdraw(seen)) fails e and e.code == "changed_elsewhere"
+    expect offer_of(ann).to.name == label
+  })
+}
+
+test "a late offer holds up a ready group until it's declined, which isn't a turn-down"
+    with scenarios {
+  play(() => {
+    PlannedOffice { mia, pat, ann, cy, .. } = open_planned_office()
+    ask_for(ann, "D4")
+    approve_for(mia, ann)
+    offer_to(pat, "Cy", "D1")
+    expect board(pat) == "awaiting_answers: Ann, Cy"
+    decline_offer(cy)
+    expect board(pat) == "ready: Ann"
+    offer_to(pat, "Cy", "D1")
+    decline_offer(cy)
+    ask_for(cy, "D1")
+  })
+}
+
+test "a decline strands those behind it, until its person has an open request" with scenarios {
+  play(() => {
+    PlannedOffice { pat, max, ann, bo, cy, .. } = open_planned_office()
+    for (name, label) in [("Ann", "D4"), ("Bo", "D1"), ("Cy", "D2")] { offer_to(pat, name, label) }
+
+    accept_offer(bo)
+    wait(10s)
+    since = checkpoint()
+    decline_offer(ann, "Too near the door")
+    expect board(pat) == "stranded: Bo, Cy"
+    expect latest_deeds(pat)[0] == "Ann declined the offer of D4."
+    wait(10s)
+    expect news_for(since, "pat") == ["Ann has declined your offer of D4."]
+    for name in ["bo", "cy"] {
+      expect news_for(since, name) == ["Your move is stranded, since Ann has declined an offer."]
+    }
+
+    sent = since.outgoing_calls("MAIL")
+    expect sent.size == 3 and sent.all(email => not email.body.contains("door"))
+    expect latest_deeds(pat).all(deed => not deed.contains("door"))
+
+    ask_for(max, "D4")
+    withdraw_request(max)
+    accept_offer(cy)
+    scenarios.kill()
+    scenarios.start([])
+    expect board(pat) == "stranded: Bo, Cy"
+    offer_to(pat, "Ann", "D5")
+    expect board(pat) == "awaiting_answers: Ann, Bo, Cy"
+    withdraw_offer(pat, ann)
+    expect board(pat) == "stranded: Bo, Cy"
+    expect bo.send(Server.groups.mine())?.blocker?.has_declined == true
+
+    offer_to(pat, "Ann", "D5")
+    accept_offer(ann)
+    withdraw_request(ann)
+    expect board(pat) == "blocked: Bo, Cy"
+  })
+}
+
+test "an answer races a withdrawal, and just one of them happens" with scenarios {
+  set_time_limit(2m)
+  play(() => {
+    PlannedOffice { pat, ann, .. } = open_planned_office()
+    offer_to(pat, "Ann", "D4")
+    seen = Seen.of(offer_of(ann))
+    rivals = [
+      (ann, Server.offers.accept(seen)),
+      (ann, Server.offers.decline(seen, "")),
+      (pat, Server.offers.withdraw(seen)),
+    ]
+    simulate(only: [], () => {
+      replies = tasks.map_index(rivals.size, i => rivals[i].0.post_call(rivals[i].1))
+      expect replies.count(reply => reply.contains("has been answered or withdrawn")) == 2
+    })
+
+    [latest, earlier, ..] = latest_deeds(pat) else panic("the history is too short")
+    expect earlier == "Pat offered D4 to Ann."
+    expect board(pat) == if latest.contains("accepted") { "needs_sign_offs: Ann" } else { "" }
   })
 }

@@ -109,6 +109,20 @@ pub fn withdraw_offer(planner: TestClient, person: TestClient) {
   planner.send(Server.offers.withdraw(Seen.of(offer_of(person))))
 }
 
+pub fn accept_offer(person: TestClient) {
+  person.send(Server.offers.accept(Seen.of(offer_of(person))))
+}
+
+pub fn decline_offer(person: TestClient, reason: Str = "") {
+  person.send(Server.offers.decline(Seen.of(offer_of(person)), reason))
+}
+
+// Returns the steps of this person's group, as in "Ann D4, Bo D1".
+pub fn steps_for(person: TestClient) -> Text {
+  group = person.send(Server.groups.mine()) else panic("they aren't in a group")
+  group.steps.map(step => "{step.person.name} {step.to.name}").join(", ")
+}
+
 // Returns the groups, as in "ready: Bo, Ann | stranded: Cy".
 pub fn board(client: TestClient) -> Text {
   client.send(Server.groups.list())

@@ -100,6 +100,7 @@ export mutation remove(staff: Staff, edit db: State, edit tx: Tx, seen: Seen<Lis
 
   if db.desk_of(id) is some(desk_id) { desks.vacate(edit db, desk_id) }
   requests.forget(edit db, [id])
+  db.declines.remove(id)
   turn_downs.forget_person(edit db, id)
   db.people.remove(id)
   history.record(edit db, edit tx, "removed {person.name}")

@@ -129,7 +129,8 @@ export mutation ask(
   replacing.check_unchanged(shown_for(db, viewer.id))
   if obstacle_to_asking(db, viewer.id, desk_id) is some(why) { fail calls.invalid(why) }
   db.requests.put(viewer.id, Request { desk_id, asked_at: tx.now })
-  mark_successor(edit db, viewer.id, is_stranded: false)
+  mark_successor(edit db, viewer.id, :going)
+  db.declines.remove(viewer.id)
   db.notes.put(viewer.id, Private(viewer.id, Notes { reason: unicode.trim(reason) }))
   history.record(edit db, edit tx, "asked for {db.label_of(desk_id)}")
   tell_manager(edit db, edit tx, viewer.id)
@@ -157,17 +158,21 @@ export mutation withdraw(user: User, edit db: State, edit tx: Tx, seen: Seen<Sho
   viewer = access.viewer(db, user)
   viewer.check_is(seen.value.person.id)
   request = unchanged(db, seen)
-  if not request.is_open() { mark_successor(edit db, viewer.id, is_stranded: true) }
+  if not request.is_open() { mark_successor(edit db, viewer.id, :cleared_a_turn_down) }
   forget(edit db, [viewer.id])
   history.record(edit db, edit tx, "withdrew their request for {db.label_of(request.desk_id)}")
 }
 
-// Notes on the request for this person's desk whether a turn-down that they've cleared strands it.
-fn mark_successor(edit db: State, person_id: Text, is_stranded: Bool) {
+pub type Intent = going | cleared_a_turn_down | declined
+
+// Notes on the request or the offer for this person's desk whether they've stranded it.
+pub fn mark_successor(edit db: State, person_id: Text, intent: Intent) {
   desk_id = db.desk_of(person_id) else return
   successor_id = db.promised_to(desk_id) else return
-  stranded_by: Text? = if is_stranded { person_id } else { none }
-  _ = db.requests.update(successor_id, request => { request.stranded_by = stranded_by })
+  _ = db.requests.update(successor_id, request => {
+    request.stranded_by = if intent is :going { none } else { person_id }
+    if intent is not :cleared_a_turn_down { request.is_behind_a_decline = intent is :declined }
+  })
 }
 
 pub fn forget(edit db: State, person_ids: [Text]) {

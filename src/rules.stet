@@ -176,6 +176,13 @@ pub fn offers_leave_requests_alone(before: State, after: State, account_id: Str)
   })
 }
 
+pub fn people_decline_for_themselves(before: State, after: State, account_id: Str) -> Bool {
+  after.declines.all_changes(
+    before.declines,
+    (person_id, _, now) => now is none or has_account(before, person_id, account_id),
+  )
+}
+
 fn is_same_request(one: read Request?, other: read Request?) -> Bool {
   one?.desk_id == other?.desk_id
     and one?.asked_at == other?.asked_at

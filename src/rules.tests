@@ -1,11 +1,12 @@
 // These tests break each rule on purpose. The mutations never do, so nothing else would notice if a
 // rule were weakened or removed.
 import time
+import server/private_rows { Private }
 import server/saved_state
 import ./soundness
 import ./steps { Step }
 import ./roles { Role }
-import ./state { Decision, Desk, Event, Move, Offer, Person, Request, Status }
+import ./state { Decision, Decline, Desk, Event, Move, Offer, Person, Request, Status }
 
 // Max manages Ann. Each person's account has the same id as they do.
 fn office() -> State {
@@ -218,6 +219,16 @@ test "an offer only changes a request if its person accepts it" {
     managed_by_pat,
     db => put_request(edit db, "ann", "3", :approved(by("pat"))),
   ) == rule
+}
+
+test "nobody declines for someone else" {
+  decline = Decline { desk_id: "3", offered_by: "pat", at: Moment.epoch(), reason: "" }
+  for (user, broken) in [("ann", none), ("pat", some(Text("nobody declines for someone else")))] {
+    expect broken_by(user, with_offer(), db => {
+      db.requests.remove("ann")
+      db.declines.put("ann", Private("ann", decline))
+    }) == broken
+  }
 }
 
 test "an offer is a promise, and doesn't hold up a ready group after a turn-down" {

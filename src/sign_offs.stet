@@ -57,6 +57,7 @@ export mutation approve(user: User, edit db: State, edit tx: Tx, seen: Seen<Show
 
   decision = Decision { by: viewer.id, at: tx.now }
   db.requests.put(person_id, Request { ..request, status: :approved(decision) })
+  if not request.is_open() { requests.mark_successor(edit db, person_id, :going) }
   turn_downs.forget(edit db, person_id, request.desk_id)
   save_answer(edit db, viewer, person_id, "")
   history.record(edit db, edit tx, "approved {described(seen.value)}")
@@ -80,7 +81,7 @@ export mutation refuse(
   (viewer, person_id) = (access.viewer(db, user), seen.value.person.id)
   request = for_manager(db, viewer, seen)
   decision = Decision { by: viewer.id, at: tx.now }
-  db.requests.put(person_id, Request { ..request, status: :refused(decision), stranded_by: none })
+  db.requests.put(person_id, Request { ..request.unstranded(), status: :refused(decision) })
   turn_downs.remember(edit db, person_id, request.desk_id)
   save_answer(edit db, viewer, person_id, answer)
   history.record(edit db, edit tx, "refused {described(seen.value)}")
@@ -105,7 +106,7 @@ export mutation cancel(
   (viewer, person_id) = (access.viewer(db, User.of_staff(staff)), seen.value.person.id)
   request = requests.unchanged(db, seen)
   decision = Decision { by: viewer.id, at: tx.now }
-  db.requests.put(person_id, Request { ..request, status: :canceled(decision), stranded_by: none })
+  db.requests.put(person_id, Request { ..request.unstranded(), status: :canceled(decision) })
   turn_downs.remember(edit db, person_id, request.desk_id)
   save_answer(edit db, viewer, person_id, answer)
   history.record(edit db, edit tx, "canceled {described(seen.value)}")

@@ -59,13 +59,15 @@ pub type Status =
   | canceled(Decision)
   | offered(Offer)
 
-// `stranded_by` is the desk's occupant, if they cleared a turned-down request of their own while
-// this one was waiting. It's reset when this one is turned down, or they ask again.
+// `stranded_by` is the desk's occupant, if they cleared a turned-down request of their own, or
+// declined an offer, while this one was waiting. It's reset when this one is turned down, or they
+// have an open request again.
 pub data Request {
   desk_id: Text,
   asked_at: Moment,
   status: Status = :pending,
   stranded_by: Text? = none,
+  is_behind_a_decline: Bool = false,  // This says which of the two it was.
   offer_number: Int = 0,  // Offers are numbered from 1, which orders those made at the same time.
 }
 
@@ -73,6 +75,10 @@ pub data Request {
 pub fn Request.is_open(self) -> Bool { @status is :pending | :approved(_) | :offered(_) }
 
 pub fn Request.is_offer(self) -> Bool { @status is :offered(_) }
+
+pub fn Request.unstranded(self) -> Request {
+  Request { ..self, stranded_by: none, is_behind_a_decline: false }
+}
 
 pub fn Request.decision(self) -> Decision? {
   match @status {
@@ -105,6 +111,9 @@ pub RequestIndexes is store.Indexes<Text, Request> {
 
 // Why someone asked, and why they were turned down. Either may be personal.
 pub data Notes { reason: Text = "", answer: Text = "" }
+
+// An offer that was declined. The reason may be personal too.
+pub data Decline { desk_id: Text, offered_by: Text, at: Moment, reason: Text }
 
 // A group that has been released. Its first `done` steps have been carried out.
 pub data Move { steps: List<Step>, done: Size = 0, day: time.Date, released_by: Text }
@@ -183,9 +192,10 @@ pub type State {
   pub people: store.Table<Text, Person, store.InMemory, PersonIndexes> = store.Table(),
   pub desks: store.Table<Text, Desk, store.InMemory, DeskIndexes> = store.Table(),
 
-  // The key of these two is the person's id.
+  // The key of these three is the person's id.
   pub requests: store.Table<Text, Request, store.InMemory, RequestIndexes> = store.Table(),
   pub notes: store.Table<Text, Private<Notes>> = store.Table(),
+  pub declines: store.Table<Text, Private<Decline>> = store.Table(),
   pub offers_made: Int = 0,
 
   // The turn-downs that haven't been forgotten. The key is the desk's id and then the person's.
@@ -269,6 +279,12 @@ pub State is saved_state.Stored {
       rules.offers_leave_requests_alone(before, after, tx.user_id),
     )
     proved require kept_accepting
+
+    kept_declining = tx.keeps_rule(
+      "nobody declines for someone else",
+      rules.people_decline_for_themselves(before, after, tx.user_id),
+    )
+    proved require kept_declining
 
     kept_deciding = tx.keeps_rule(
       "only a person's manager approves or refuses",
@@ -472,8 +488,8 @@ pub spec fn State.is_turned_down(self, person_id: Text) -> Bool {
   @requests.row(person_id)?.status is some(:refused(_) | :canceled(_))
 }
 
-// The occupant has been turned down, or cleared a turn-down while this person waited for their
-// desk.
+// The occupant has been turned down, or cleared a turn-down or declined an offer while this person
+// waited for their desk.
 pub spec fn State.is_stranded_by(self, person_id: Text, occupant_id: Text) -> Bool {
   @is_turned_down(occupant_id)
     or (@requests.row(occupant_id) is none and @requests.row(person_id)?.stranded_by == occupant_id)
