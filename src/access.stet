@@ -4,7 +4,7 @@ import calls
 import server/backend { Tx, User }
 import server/private_rows
 import ./roles { Role }
-import ./state { Desk, Move, Notes, Person, State }
+import ./state { Decline, Desk, Move, Notes, Person, State }
 import ./steps { Step }
 
 // The person who is calling. Only this module can make one, so an export can't ask as someone else.
@@ -49,12 +49,26 @@ pub fn notes(db: State, reader: Viewer, person_id: Str) -> Notes? {
       or reader.role is :planner | :admin
   }
 
-  if not (reader.id == person_id or db.manager_of(person_id) == reader.id or reader.is_planner()) {
-    return none
-  }
-
+  if not reader.may_read_about(db, person_id) { return none }
   stored = try db.notes.get(person_id)
   copy (try stored.read(private_rows.read_as(person_id)))
+}
+
+// And this is the only way to read a decline.
+pub fn decline(db: State, reader: Viewer, person_id: Str) -> Decline? {
+  claim if result is not none {
+    reader.id == person_id
+      or db.people.row(person_id)?.manager_id == reader.id
+      or reader.role is :planner | :admin
+  }
+
+  if not reader.may_read_about(db, person_id) { return none }
+  stored = try db.declines.get(person_id)
+  copy (try stored.read(private_rows.read_as(person_id)))
+}
+
+fn Viewer.may_read_about(self, db: State, person_id: Str) -> Bool {
+  @id == person_id or db.manager_of(person_id) == @id or @is_planner()
 }
 
 pub fn person(db: State, id: Str) -> Person {

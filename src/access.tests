@@ -9,7 +9,7 @@ import ./logins { Account, invited, account_of }
 import ./main { play }
 import ./office {
   accept_offer, approve_for, ask_for, decline_offer, march, offer_to, Office, open_office,
-  refuse_for, releasing, request_of, withdraw_offer,
+  refuse_for, releasing, request_of, withdraw_offer, withdraw_request, offer_of,
 }
 import ./people { add_person, change_manager }
 import ./requests
@@ -100,6 +100,22 @@ test "a colleague can't tell why a request was refused" with scenarios {
   })
 }
 
+test "a colleague can't tell why an offer was declined" with scenarios {
+  set_time_limit(5m)
+  two_worlds.run(play, worlds => {
+    Office { admin, ann, bo, .. } = open_office()
+    offer_to(admin, "Ann", "D4")
+    ask_for(bo, "D1")
+    seen = Seen.of(offer_of(ann))
+    _ = worlds.secretly_either(
+      owner: ann,
+      outsiders: [bo, anonymous()],
+      () => ann.post_call(Server.offers.decline(seen, "migraines")),
+      () => ann.post_call(Server.offers.decline(seen, "neighbors")),
+    )
+  })
+}
+
 // This lists what a planner may use, so that a route that's added later is refused too.
 const only_for_admins = """
   /_calls/logins/* except /_calls/logins/list /_calls/logins/invite /_calls/logins/withdraw
@@ -112,23 +128,23 @@ fn set_up_users(name: Str) -> Customer {
   expect signed_out.post("/_calls/sign_out", "").status() == 204
   ((planner, _), (leaver, leaver_id)) =
     (invited("planner-{name}", :planner), invited("left-{name}", :planner))
-  (manager, _) = invited("boss-{name}")
+  ((manager, _), (report, _)) = (invited("boss-{name}"), invited("report-{name}"))
   change_manager(admin, name, "boss-{name}")
   add_desks(admin, name, 1)
   ask_for(user, name, reason: "the reason of {name}")
   refuse_for(manager, user)
   approve_for(manager, user)
-  chosen = set_up_offer(name, admin)
   mover = set_up_mover(name, admin, manager)
+  set_up_offers(name, admin, manager, report)
   set_up_invitation(name, admin)
   Customer {
-    people: [manager, user, mover, chosen],
+    people: [manager, user, mover, report],
     staff: [copy admin, copy planner],
     staff_only: [
       "/_calls/logins/*", "/_calls/people/*", "/_calls/desks/*", "/_calls/history/*",
       "/_calls/spreadsheet/*", "/_calls/sign_offs/one", "/_calls/sign_offs/cancel",
       "/_calls/moves/release", "/_calls/moves/call_off", "/_calls/offers/make",
-      "/_calls/offers/withdraw",
+      "/_calls/offers/withdraw", "/_calls/declines/list",
     ],
     refused: [(signed_out, "/_calls/account/me"), (planner, only_for_admins)],
     leavers: [
@@ -155,16 +171,19 @@ fn set_up_mover(name: Str, admin: TestClient, manager: TestClient) -> TestClient
   mover
 }
 
-fn set_up_offer(name: Str, admin: TestClient) -> TestClient {
-  (chosen, _) = invited("chosen-{name}")
+// Leaves the manager, and someone whom they manage, with an offer that they've declined.
+fn set_up_offers(name: Str, admin: TestClient, manager: TestClient, report: TestClient) {
+  change_manager(admin, "report-{name}", "boss-{name}")
   add_desks(admin, "{name}-3", 1)
-  offer_to(admin, "chosen-{name}", "{name}-3")
-  withdraw_offer(admin, chosen)
-  offer_to(admin, "chosen-{name}", "{name}-3")
-  decline_offer(chosen, "the reason of {name}")
-  offer_to(admin, "chosen-{name}", "{name}-3")
-  accept_offer(chosen)
-  chosen
+  for (role, person) in [("report", report), ("boss", manager)] {
+    offer_to(admin, "{role}-{name}", "{name}-3")
+    accept_offer(person)
+    withdraw_request(person)
+    offer_to(admin, "{role}-{name}", "{name}-3")
+    withdraw_offer(admin, person)
+    offer_to(admin, "{role}-{name}", "{name}-3")
+    decline_offer(person, "the reason of {name}")
+  }
 }
 
 // The test can't make up the account that these calls have to have seen.

@@ -13,6 +13,7 @@ import server/http
 import server/private_rows
 import server/saved_state
 import ./access
+import ./declines
 import ./logins
 import ./privacy
 import ./routes
@@ -21,8 +22,8 @@ import ./requests
 import ./sign_offs
 import ./turn_downs
 
-// Only access.notes can look inside the notes on a request.
-claim never uses private_rows.read_as except [access.notes]
+// Only these two can look inside the notes on a request, or a decline.
+claim never uses private_rows.read_as except [access.notes, access.decline]
 
 // privacy.stet covers the first two, the third takes `Staff`, and the last returns nothing.
 claim never uses access.notes except [
@@ -31,6 +32,9 @@ claim never uses access.notes except [
   sign_offs.one,
   sign_offs.save_answer,
 ]
+
+// privacy.stet covers the first two, and the last takes `Staff`.
+claim never uses access.decline except [declines.mine, declines.of_reports, declines.list]
 
 fn main() {
   system.private_file_modes()  // so that this machine's other users can't read what it saves

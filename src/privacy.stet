@@ -1,23 +1,24 @@
-// Proves that no query tells an outsider anything about the notes on a request. Nothing calls this.
-// Each function changes someone's notes in any way, and compares the replies, or the refusals.
+// Proves that no query tells an outsider anything about the notes on a request, or the reason for a decline. Nothing calls this.
+// Each function changes both of someone's in any way, and compares the replies, or the refusals.
 import server/backend { User }
 import server/private_rows { Private }
 import ./access
 import ./account
+import ./declines
 import ./floor
 import ./groups
 import ./moves
 import ./requests
 import ./roles { Role }
 import ./sign_offs
-import ./state { Notes, State }
+import ./state { Decline, Notes, State }
 
 pub fn my_request_hides_them(db: State, user: User, change: NewNotes) -> ProofOnly<Bool>
     fails nothing {
   claim result
 
   if may_read(db, user, change.person_id) { return proof_only(true) }
-  agree(db, changed(copy db, change), it => requests.mine(user, it))
+  agree(db, changed(copy db, change), it => (outcome(() => requests.mine(user, it)), outcome(() => declines.mine(user, it))))
 }
 
 pub fn sign_offs_hide_them(db: State, user: User, change: NewNotes) -> ProofOnly<Bool>
@@ -37,6 +38,23 @@ pub fn sign_offs_hide_them(db: State, user: User, change: NewNotes) -> ProofOnly
   }
 
   agree(db, other, it => sign_offs.list(user, it))
+}
+
+pub fn a_managers_declines_hide_them(db: State, user: User, change: NewNotes) -> ProofOnly<Bool>
+    fails nothing {
+  claim result
+
+  if may_read(db, user, change.person_id) { return proof_only(true) }
+  other = changed(copy db, change)
+  if outcome(() => access.viewer(db, user)) is :replied(viewer) {
+    reports = db.reports_of(viewer.id)
+    prove not reports.has(change.person_id)
+    first = reports.map(id => declines.shown(db, viewer, id))
+    second = reports.map(id => declines.shown(other, viewer, id))
+    prove every i in 0..reports.size { identical(first[i], second[i]) }
+  }
+
+  agree(db, other, it => declines.of_reports(user, it))
 }
 
 // These are all the other queries that an employee may call. They hide the notes from everyone.
@@ -66,13 +84,18 @@ pub fn the_rest_hide_them(
   )
 }
 
-// `notes` is none to remove them.
-pub data NewNotes { person_id: Text, notes: Notes? }
+// `notes` or `decline` is none to remove that.
+pub data NewNotes { person_id: Text, notes: Notes?, decline: Decline? }
 
 fn changed(take db: State, change: NewNotes) -> State {
   match change.notes {
     some(notes) => db.notes.put(change.person_id, Private(change.person_id, notes))
     none => db.notes.remove(change.person_id)
+  }
+
+  match change.decline {
+    some(decline) => db.declines.put(change.person_id, Private(change.person_id, decline))
+    none => db.declines.remove(change.person_id)
   }
 
   db

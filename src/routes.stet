@@ -3,6 +3,7 @@ import server/backend
 import server/http
 import ./account
 import ./account_mail
+import ./declines
 import ./desks
 import ./floor
 import ./groups
@@ -30,6 +31,7 @@ pub fn config() -> http.Config {
 // A file's add_routes serves its queries and mutations.
 pub fn add(edit router: backend.Router) {
   account.add_routes(edit router)
+  declines.add_routes(edit router)
   desks.add_routes(edit router)
   floor.add_routes(edit router)
   groups.add_routes(edit router)
