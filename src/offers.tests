@@ -1,5 +1,6 @@
 import tasks
-import server/scenarios { checkpoint, wait }
+import test_tabs { css }
+import server/scenarios { becomes_true, checkpoint, wait }
 import ./desks { add_desks, find_desk, seat_at }
 import ./history { latest_deeds }
 import ./main { play }
@@ -266,5 +267,84 @@ test "an answer races a withdrawal, and just one of them happens" with scenarios
     [latest, earlier, ..] = latest_deeds(pat) else panic("the history is too short")
     expect earlier == "Pat offered D4 to Ann."
     expect board(pat) == if latest.contains("accepted") { "needs_sign_offs: Ann" } else { "" }
+  })
+}
+
+// ## Through the page
+
+test "someone finds an offer on My move, beside their refusal, and accepts it"
+    with scenarios, test_tabs {
+  play(() => {
+    PlannedOffice { mia, pat, ann, bo, .. } = open_planned_office()
+    ask_for(ann, "D4", reason: "Daylight")
+    refuse_for(mia, ann)
+    offer_to(pat, "Bo", "D1")
+    offer_to(pat, "Ann", "D5")
+    sign_offs = mia.open_tab("/sign-offs")
+    expect sign_offs.texts(css(".impact"))
+      == ["This can't be changed until Ann has answered an offer."]
+    expect sign_offs.is_visible("Nobody is waiting for you.")
+      and sign_offs.count(css("article button")) == 0
+    expect ann.open_tab("/floor/{find_desk(ann, "D4").id}")
+      .is_visible("You've been offered a desk. Accept or decline it on My move first.")
+
+    tab = ann.open_tab("/")
+    expect tab.texts(css(".my-offer h2")) == ["Pat has offered you D5"]
+    expect tab.texts(css(".my-request .sign-off")) == ["Refused by Mia"]
+    expect tab.has_text(css(".note"), "Daylight")
+    expect tab.texts(css(".group .badge")) == ["Awaiting answers"]
+    expect tab.is_visible("Still to answer an offer: Ann and Bo.")
+    tab.click("Accept")
+    expect tab.texts(css(".my-request .desk-tag")) == ["D1", "D5"] and tab.count(css(".note")) == 0
+    expect tab.texts(css(".group .sign-off")) == ["Offered, no answer yet", "Waiting for Mia"]
+    expect offer_of(bo).to.name == "D1"
+  })
+}
+
+test "the screens say who declined, and show the reason only to those who may read it"
+    with scenarios, test_tabs {
+  play(() => {
+    PlannedOffice { mia, pat, ann, bo, cy, .. } = open_planned_office()
+    ask_for(ann, "D5")
+    refuse_for(mia, ann)
+    for (name, label) in [("Ann", "D4"), ("Bo", "D1"), ("Cy", "D2")] { offer_to(pat, name, label) }
+
+    accept_offer(bo)
+    tab = ann.open_tab("/")
+    tab.click("Decline")
+    tab.type("Why not?", "Too near the door")
+    tab.click("Decline the offer")
+    expect tab.texts(css(".declined p"))
+      == ["You declined Pat's offer of D4.", "Reason Too near the door"]
+    expect mia.open_tab("/sign-offs").texts(css(".declined p"))
+      == ["Ann declined Pat's offer of D4.", "Reason Too near the door"]
+
+    for is_cleared in [false, true] {
+      if is_cleared { tab.click("Stay where I am") }
+      for other in [bo.open_tab("/"), cy.open_tab("/")] {
+        expect other.texts(css(".group .badge")) == ["Stranded"]
+        expect other.texts(css(".outside .sign-off")) == ["Declined an offer"]
+        expect other.is_visible("Ann declined an offer, so D1 stays taken. That strands Bo and Cy.")
+        expect not other.screen().contains("door")
+      }
+    }
+
+    expect tab.is_visible("Bo has asked for your desk. It stays yours unless you choose to move.")
+  })
+}
+
+test "an Accept that arrives after its offer was replaced is refused" with scenarios, test_tabs {
+  play(() => {
+    PlannedOffice { pat, ann, .. } = open_planned_office()
+    offer_to(pat, "Ann", "D4")
+    tab = ann.open_tab("/")
+    tab.set_network(:late_request(5s))
+    tab.click("Accept")
+    withdraw_offer(pat, ann)
+    offer_to(pat, "Ann", "D2")
+    tab.set_network(:ok)
+    wait(10s)
+    expect becomes_true(10s, () => tab.is_visible("Pat has offered you D2"))
+    expect board(pat) == "blocked: Ann" and offer_of(ann).to.name == "D2"
   })
 }

@@ -1,5 +1,6 @@
-// Proves that no query tells an outsider anything about the notes on a request, or the reason for a decline. Nothing calls this.
-// Each function changes both of someone's in any way, and compares the replies, or the refusals.
+// Proves that no query tells an outsider anything about the notes on a request, or the reason for a
+// decline. Nothing calls this. Each function changes both of someone's in any way, and compares the
+// replies, or the refusals.
 import server/backend { User }
 import server/private_rows { Private }
 import ./access
@@ -18,7 +19,11 @@ pub fn my_request_hides_them(db: State, user: User, change: NewNotes) -> ProofOn
   claim result
 
   if may_read(db, user, change.person_id) { return proof_only(true) }
-  agree(db, changed(copy db, change), it => (outcome(() => requests.mine(user, it)), outcome(() => declines.mine(user, it))))
+  agree(
+    db,
+    changed(copy db, change),
+    it => (outcome(() => requests.mine(user, it)), outcome(() => declines.mine(user, it))),
+  )
 }
 
 pub fn sign_offs_hide_them(db: State, user: User, change: NewNotes) -> ProofOnly<Bool>

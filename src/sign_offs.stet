@@ -21,6 +21,7 @@ pub data ManagedRequest {
   asked: RequestWithNotes,
   dependents: List<Text>,
   has_more_dependents: Bool,
+  has_offer: Bool,  // Then there's nothing to decide until they've answered it.
 }
 
 // Lists the requests of the people whom the caller manages, oldest first.
@@ -40,10 +41,11 @@ fn with_dependents(db: State, reports: [RequestWithNotes?]) -> List<ManagedReque
       asked,
       dependents: named.map(id => db.name_of(id)),
       has_more_dependents: behind.size > named.size,
+      has_offer: db.has_offer(asked.request.person.id),
     }
   })
 
-  managed.sorted_by(it => it.asked.request.asked_at)
+  managed.sorted_by(it => (it.asked.request.asked_at, it.asked.request.offer_number))
 }
 
 export mutation approve(user: User, edit db: State, edit tx: Tx, seen: Seen<ShownRequest>) {

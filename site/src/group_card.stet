@@ -35,6 +35,8 @@ fn explanation(group: Group) -> Text {
   match group.standing {
     :ready => "Every manager has agreed, so a planner can release it."
     :needs_temporary_desk => "Someone has to wait at an empty desk, and there's none. A planner can add one on the floor plan."
+    :stranded if group.blocker?.has_declined == true =>
+      "{blocker} declined an offer, so {desk} stays taken. That strands {everyone}."
     :stranded => "{blocker}'s move was turned down, so {desk} stays taken. That strands {everyone}."
     :awaiting_answers => "Still to answer an offer: {names_at(group, :offered)}."
     :needs_sign_offs => "Still to be signed off: {names_at(group, :pending)}."

@@ -24,7 +24,9 @@ pub view GroupDiagram(group: Group) {
             class="outside"
             class.refused={group.standing is :stranded}
           >
-            if blocker.request is some(request) {
+            if blocker.has_declined {
+              <span class="status sign-off danger">"Declined an offer"</span>
+            } else if blocker.request is some(request) {
               <SignOff request={request}/>
             } else if group.standing is :stranded {
               <span class="status sign-off danger">"Was turned down"</span>

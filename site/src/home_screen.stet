@@ -2,12 +2,14 @@
 import calls
 import widgets/dialog
 import ../../src/account
+import ../../src/declines
 import ../../src/groups
 import ../../src/moves { ShownMove }
 import ../../src/requests { RequestWithNotes, ShownRequest }
 import ./group_card { GroupCard }
 import ./layout { Shell }
 import ./move_parts { Checklist, summary }
+import ./offer_parts { Declined, MyOffer }
 import ./request_parts { Notes, Route, SignOff }
 
 view HomeScreen() at "/" in Shell {
@@ -15,6 +17,7 @@ view HomeScreen() at "/" in Shell {
   live place = await Server.requests.mine()
   live my_group = await Server.groups.mine()
   live my_move = await Server.moves.mine()
+  live declined = await Server.declines.mine()
 
   <title>"My move"</title>
   <header>
@@ -34,8 +37,12 @@ view HomeScreen() at "/" in Shell {
       </p>
     </hgroup>
   </header>
+  if @declined is some(decline) { <Declined who="You" decline={decline}/> }
   if @my_move is some(move) {
     <MyMove move={move} my_id={@me.id}/>
+  } else if @place.offer is some(offer) {
+    <MyOffer offer={offer}/>
+    if @place.asked is some(asked) { <EarlierRequest asked={asked}/> }
   } else if @place.asked is some(asked) {
     <MyRequest asked={asked}/>
   } else if @me.is_planner and not @place.are_desks_listed {
@@ -67,10 +74,10 @@ view GettingStarted() {
 }
 
 view DeskWanted(request: ShownRequest) {
+  verb = if request.stage is :offered { "been offered" } else { "asked for" }
+
   <div class="card row">
-    <p>
-      "{request.person.name} has asked for your desk. It stays yours unless you choose to move."
-    </p>
+    <p>"{request.person.name} has {verb} your desk. It stays yours unless you choose to move."</p>
     if request.from is some(desk) {
       <a class="button end" href="/floor/{desk.id}">"Swap for {desk.name}"</a>
     }
@@ -127,6 +134,18 @@ view MyRequest(asked: RequestWithNotes) {
         </button>
       }
     </div>
+  </div>
+}
+
+// A request that was turned down stays as it is while there's an offer to answer.
+view EarlierRequest(asked: RequestWithNotes) {
+  <div class="card stack my-request">
+    <div class="row">
+      "Your earlier request"
+      <Route from={asked.request.from} to={asked.request.to}/>
+      <span class="end"><SignOff request={asked.request}/></span>
+    </div>
+    <Notes asked={asked}/>
   </div>
 }
 

@@ -87,7 +87,7 @@ pub view RemovePersonButton(person: ListedPerson) {
 
   fn remove() {
     question = "Remove {person.details.name}?"
-    detail = "Their desk is freed, and their request and their account are deleted."
+    detail = "Their desk is freed, and their request or offer and their account are deleted."
     if await dialog.confirm(question, detail, accept: "Remove", is_destructive: true) {
       await Server.people.remove(@decision.seen)
       router.return_to("/people")

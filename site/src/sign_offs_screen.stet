@@ -3,12 +3,15 @@ import avatar { Avatar }
 import calls
 import locale
 import widgets/relative_time { RelativeTime }
+import ../../src/declines
 import ../../src/sign_offs { ManagedRequest }
 import ./layout { Shell }
+import ./offer_parts { Declined }
 import ./request_parts { AnswerDialog, Notes, Route, SignOff }
 
 view SignOffsScreen() at "/sign-offs" in Shell {
   live everything = await Server.sign_offs.list()
+  live declined = await Server.declines.of_reports()
   live waiting = @everything.filter(it => it.asked.request.stage is :pending)
   live decided = @everything.filter(it => it.asked.request.stage is not :pending)
 
@@ -32,6 +35,14 @@ view SignOffsScreen() at "/sign-offs" in Shell {
       <h2>"Decided"</h2>
       for managed in @decided key managed.asked.request.person.id {
         <RequestCard managed={managed}/>
+      }
+    </section>
+  }
+  if not @declined.is_empty() {
+    <section class="declines">
+      <h2>"Declined offers"</h2>
+      for decline in @declined key decline.person.id {
+        <Declined who={decline.person.name} decline={decline}/>
       }
     </section>
   }
@@ -67,7 +78,7 @@ view RequestCard(managed: ManagedRequest) {
         if @request.stage is :pending | :approved {
           <button aria-label="Refuse {@name}" on.click={@is_refusing = true}>"Refuse"</button>
         }
-        if @request.stage is :pending | :refused {
+        if @request.stage is :pending | :refused and not managed.has_offer {
           <button
             class.primary={@request.stage is :pending}
             aria-label="Approve {@name}"
@@ -79,7 +90,9 @@ view RequestCard(managed: ManagedRequest) {
       </div>
     </div>
     <Notes asked={managed.asked}/>
-    if not managed.dependents.is_empty() {
+    if managed.has_offer {
+      <p class="muted impact">"This can't be changed until {@name} has answered an offer."</p>
+    } else if not managed.dependents.is_empty() {
       if @request.stage is :pending | :approved {
         <p class="muted impact">"Refusing would strand {list_dependents(managed)}."</p>
       } else if @request.stage is :refused | :canceled {
