@@ -22,6 +22,8 @@ pub data ShownDesk {
   occupant: Named?,
   occupant_wants: Named?,
   promised_to: Named?,
+  is_offered: Bool,          // Its promise is an unanswered offer.
+  occupant_has_offer: Bool,  // So is what its occupant wants.
 }
 
 pub fn shown(db: State, id: Str, desk: Desk) -> ShownDesk {
@@ -38,6 +40,8 @@ pub fn shown(db: State, id: Str, desk: Desk) -> ShownDesk {
     occupant: desk.occupant_id.map(person_id => named_person(db, person_id)),
     occupant_wants: if has_arrived { none } else { wanted_by_occupant(db, desk) },
     promised_to: if has_arrived { none } else { promised_id.map(it => named_person(db, it)) },
+    is_offered: promised_id is some(chosen_id) and db.has_offer(chosen_id),
+    occupant_has_offer: desk.occupant_id is some(occupant_id) and db.has_offer(occupant_id),
   }
 }
 

@@ -348,3 +348,57 @@ test "an Accept that arrives after its offer was replaced is refused" with scena
     expect board(pat) == "blocked: Ann" and offer_of(ann).to.name == "D2"
   })
 }
+
+test "a planner offers a desk from the floor plan, which marks it as an offer"
+    with scenarios, test_tabs {
+  play(() => {
+    PlannedOffice { pat, ann, bo, .. } = open_planned_office()
+    ask_for(bo, "D5")
+    tab = pat.open_tab("/floor")
+    tab.click(css(".desk-label", text: "D4"))
+    tab.type("Offer it to", "Bo")
+    tab.click("Offer")
+    expect tab.has_text(css("dialog"), "Bo has already asked for D5.")
+    tab.type("Offer it to", "Ann")
+    tab.click("Offer")
+    expect tab.is_visible("It has been offered to Ann, who has yet to answer.")
+
+    plan = bo.open_tab("/floor/{find_desk(bo, "D3").id}")
+    expect plan.count(css("[name=offered_to]")) == 0
+    plan.click("Close")
+    expect plan.texts(css(".desk small"))
+      == ["Has an offer of D4", "Asked for D5", "Offered to Ann", "Wanted by Bo"]
+    expect plan.texts(css(".legend li"))
+      == ["Your desk 1", "May come free 1", "Promised 1", "Offered 1", "Taken 1"]
+    accept_offer(ann)
+    plan.reload()
+    expect plan.texts(css(".desk small"))
+      == ["Asked for D4", "Asked for D5", "Wanted by Ann", "Wanted by Bo"]
+  })
+}
+
+test "a planner offers a desk to whoever holds a group up, and withdraws the offer"
+    with scenarios, test_tabs {
+  play(() => {
+    PlannedOffice { pat, bo, cy, .. } = open_planned_office()
+    ask_for(bo, "D1")
+    ask_for(cy, "D2")
+    expect bo.open_tab("/groups").count(css(".group button")) == 0
+    tab = pat.open_tab("/groups")
+    expect tab.texts(css(".group .badge")) == ["Desk still taken"]
+    tab.click("Offer Ann a desk")
+    tab.type("Desk", "D4 (empty)")
+    tab.click("Make the offer")
+    expect tab.texts(css(".group .badge")) == ["Awaiting answers"]
+    expect tab.texts(css(".group .sign-off"))
+      == ["Waiting for Mia", "Waiting for Mia", "Offered, no answer yet"]
+    expect tab.texts(css(".stats dt"))[..3]
+      == ["People asking", "Unanswered offers", "Sign-offs to come"]
+    expect tab.texts(css(".stats dd")) == ["2", "1", "2", "0", "0"]
+
+    tab.click("Cancel or withdraw")
+    tab.click("Withdraw Ann's offer")
+    tab.click("Withdraw it")
+    expect tab.texts(css(".group .badge")) == ["Desk still taken"] and tab.count(css("dialog")) == 0
+  })
+}

@@ -8,6 +8,7 @@ import ./ask_form { AskForm }
 import ./desk_forms { DeskEditor, SeatingForm }
 import ./floor_screen { FloorPlan }
 import ./layout { Drawer }
+import ./offer_forms { can_be_offered, OfferDeskForm }
 
 view DeskScreen(id: Text) at "/floor/{id}" in FloorPlan {
   live me = await Server.account.me()
@@ -22,8 +23,20 @@ view DeskScreen(id: Text) at "/floor/{id}" in FloorPlan {
     } else {
       <p>"Nobody sits here."</p>
     }
+    if desk.is_offered and desk.promised_to is some(person) {
+      <p>"It has been offered to {person.name}, who has yet to answer."</p>
+    }
     if desk.occupant?.id != @me.id {
       <AskForm desk_id={id} label={desk.label} prospect={@prospect}/>
+    }
+    if @me.is_planner and can_be_offered(desk) {
+      <section class="stack">
+        <hgroup>
+          <h3>"Offer this desk"</h3>
+          <p>"They can accept or decline, and then their manager signs off."</p>
+        </hgroup>
+        <OfferDeskForm desk={desk}/>
+      </section>
     }
     if @me.is_planner {
       <section class="stack">

@@ -35,5 +35,6 @@
 .mine { --tone: var(--primary-foreground); border-color: var(--primary); background: var(--primary); color: var(--tone) }
 .free { --tone: var(--success) }
 .leaving { --tone: var(--warning) }
-.promised { --tone: light-dark(#7440b8, #c4a5f3) }
+.promised, .offered { --tone: light-dark(#7440b8, #c4a5f3) }
+.offered { border-style: dashed }
 .temporary { border-style: dashed; background: none }

@@ -13,6 +13,7 @@ table Availability | legend: Str {
   free             | "Free"
   leaving          | "May come free"
   promised         | "Promised"
+  offered          | "Offered"
   taken            | "Taken"
   temporary        | "Temporary"
 }
@@ -20,6 +21,7 @@ table Availability | legend: Str {
 fn availability(desk: ShownDesk, my_id: Str) -> Availability {
   if desk.occupant?.id == my_id { return :mine }
   if desk.is_temporary or desk.is_lent { return :temporary }
+  if desk.is_offered { return :offered }
   if desk.promised_to is not none { return :promised }
   if desk.occupant_wants is not none { return :leaving }
   if desk.occupant is none { :free } else { :taken }
@@ -111,9 +113,11 @@ view DeskTile(desk: ShownDesk, my_id: Str) {
       </span>
     }
     if desk.promised_to is some(next) {
-      <small>"Wanted by {next.name}"</small>
+      <small>"{if desk.is_offered { "Offered to" } else { "Wanted by" }} {next.name}"</small>
     } else if desk.occupant_wants is some(wanted) {
-      <small>"Asked for {wanted.name}"</small>
+      <small>
+        "{if desk.occupant_has_offer { "Has an offer of" } else { "Asked for" }} {wanted.name}"
+      </small>
     }
   </a>
 }

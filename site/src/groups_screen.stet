@@ -11,6 +11,7 @@ import ../../src/sign_offs
 import ../../src/standing { Standing }
 import ./group_card { GroupCard }
 import ./layout { Shell }
+import ./offer_forms { OfferButton, WithdrawDialog }
 import ./release_button { ReleaseButton }
 import ./request_parts { AnswerDialog, Notes }
 
@@ -76,6 +77,9 @@ view GroupsScreen(edit show: Showing = :everything, edit search: Text = "") at "
       <GroupCard group={group}>
         if @me.is_planner {
           <CancelMenu members={group.members}/>
+          if group.standing is :blocked | :stranded and group.blocker is some(blocker) {
+            <OfferButton person={blocker.person}/>
+          }
           if group.standing is :ready { <ReleaseButton group={group}/> }
         }
       </GroupCard>
@@ -85,9 +89,13 @@ view GroupsScreen(edit show: Showing = :everything, edit search: Text = "") at "
 
 view Totals(board: [Group]) {
   live everyone = board.flat_map(group => group.members)
+  live unanswered = @everyone.count(member => member.stage is :offered)
 
   <dl class="stats">
-    <div><dt>"People asking"</dt><dd>"{@everyone.size}"</dd></div>
+    <div><dt>"People asking"</dt><dd>"{@everyone.size - @unanswered}"</dd></div>
+    if @unanswered > 0 {
+      <div><dt>"Unanswered offers"</dt><dd>"{@unanswered}"</dd></div>
+    }
     <div>
       <dt>"Sign-offs to come"</dt><dd>"{@everyone.count(member => member.stage is :pending)}"</dd>
     </div>
@@ -103,17 +111,32 @@ view Totals(board: [Group]) {
 
 view CancelMenu(members: [ShownRequest]) {
   var chosen_id: Text? = none
+  var is_withdrawing = false
+  live has_offers = members.any(member => member.stage is :offered)
 
-  <menus.Menu class="ghost icon" aria-label="Cancel a request">
+  <menus.Menu
+    class="ghost icon"
+    aria-label={if @has_offers { "Cancel or withdraw" } else { "Cancel a request" }}
+  >
     view label() { <Icon name={icons.ellipsis}/> }
     for member in members key member.person.id {
-      <menus.MenuItem on.click={@chosen_id = member.person.id}>
-        "Cancel {member.person.name}'s request"
+      <menus.MenuItem
+        on.click={(@chosen_id, @is_withdrawing) = (member.person.id, member.stage is :offered)}
+      >
+        if member.stage is :offered {
+          "Withdraw {member.person.name}'s offer"
+        } else {
+          "Cancel {member.person.name}'s request"
+        }
       </menus.MenuItem>
     }
   </menus.Menu>
   if members.first_where(member => @chosen_id == member.person.id) is some(request) {
-    <CancelDialog request={request} on.close={@chosen_id = none}/>
+    if @is_withdrawing {
+      <WithdrawDialog offer={request} on.close={@chosen_id = none}/>
+    } else {
+      <CancelDialog request={request} on.close={@chosen_id = none}/>
+    }
   }
 }
 
