@@ -45,6 +45,7 @@ input[role=combobox] { width: 100% }
 .how li::before { content: counter(how); position: absolute; inset-inline-start: 0; display: grid; place-items: center; width: 1.8rem; height: 1.8rem; border-radius: 50%; background: var(--selected); color: var(--primary-text); font-weight: 600 }
 .how b { display: block; color: var(--foreground) }
 
+td.reason { white-space: pre-line; overflow-wrap: anywhere }
 .pasted { min-height: 16rem; max-height: 60vh; font-family: ui-monospace, monospace }
 .roomy { width: min(38rem, 100%) }
 .steps-done { display: inline-flex; align-items: center; gap: .6rem; white-space: nowrap }

@@ -144,7 +144,7 @@ fn set_up_users(name: Str) -> Customer {
       "/_calls/logins/*", "/_calls/people/*", "/_calls/desks/*", "/_calls/history/*",
       "/_calls/spreadsheet/*", "/_calls/sign_offs/one", "/_calls/sign_offs/cancel",
       "/_calls/moves/release", "/_calls/moves/call_off", "/_calls/offers/make",
-      "/_calls/offers/withdraw", "/_calls/declines/list",
+      "/_calls/offers/withdraw", "/_calls/offers/list", "/_calls/declines/list",
     ],
     refused: [(signed_out, "/_calls/account/me"), (planner, only_for_admins)],
     leavers: [

@@ -12,6 +12,14 @@ import ./requests { ShownRequest }
 import ./state { Decline, Offer, Request, State }
 import ./turn_downs
 
+// Lists the unanswered offers, oldest first.
+export query list(_: Staff, db: State) -> List<ShownRequest> {
+  unanswered = db.requests.all().to_list().filter(((_, request)) => request.is_offer())
+  unanswered
+    .map(((person_id, request)) => requests.shown(db, person_id, request))
+    .sorted_by(offer => offer.offer_number)
+}
+
 export mutation make(staff: Staff, edit db: State, edit tx: Tx, person_id: Text, desk_id: Text) {
   planner = access.viewer(db, User.of_staff(staff))
   if obstacle(db, person_id, desk_id) is some(why) { fail calls.invalid(why) }

@@ -402,3 +402,28 @@ test "a planner offers a desk to whoever holds a group up, and withdraws the off
     expect tab.texts(css(".group .badge")) == ["Desk still taken"] and tab.count(css("dialog")) == 0
   })
 }
+
+test "a planner lists the unanswered offers and the declined ones" with scenarios, test_tabs {
+  play(() => {
+    PlannedOffice { mia, pat, ann, bo, .. } = open_planned_office()
+    tab = pat.open_tab("/")
+    tab.click("Offers")
+    expect tab.is_visible("No offer is waiting for an answer.")
+    expect tab.is_visible("There are no declined offers.")
+    for (name, label) in [("Max", "D3"), ("Ann", "D4"), ("Bo", "D1"), ("Cy", "D2")] {
+      offer_to(pat, name, label)
+    }
+
+    accept_offer(bo)
+    decline_offer(ann, "Too near the door")
+    tab.reload()
+    expect tab.texts(css(".unanswered td:nth-child(-n+4)"))
+      == ["Max", "", "D3", "Pat", "Cy", "D3", "D2", "Pat"]
+    expect tab.texts(css(".declines td:nth-child(-n+3)")) == ["Ann", "D4", "Pat"]
+    expect tab.texts(css("td.reason")) == ["Too near the door"]
+    tab.click("Withdraw Max's offer")
+    tab.click("Withdraw it")
+    expect tab.texts(css(".unanswered td:first-child")) == ["Cy"]
+    expect mia.send(Server.offers.list()) fails e and e.kind is :forbidden
+  })
+}

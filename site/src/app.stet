@@ -11,6 +11,7 @@ import ./history_screen
 import ./home_screen
 import ./import_screen
 import ./moves_screen
+import ./offers_screen
 import ./people_screen
 import ./reset_screens
 import ./sign_in { SignInForm }

@@ -48,6 +48,7 @@ pub view Shell(children: view()) in Layout {
         <NavLink section="groups"><Icon name={icons.waypoints}/>"Groups"</NavLink>
         <NavLink section="moves"><Icon name={icons.list_ordered}/>"Moves"</NavLink>
         if @me.is_planner {
+          <NavLink section="offers"><Icon name={icons.send}/>"Offers"</NavLink>
           <NavLink section="people"><Icon name={icons.users}/>"People"</NavLink>
         }
       </nav>
