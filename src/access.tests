@@ -5,6 +5,7 @@ import server/two_worlds
 import ./account { signed_in }
 import ./desks { add_desks, find_desk, seat_at }
 import ./groups { Group }
+import ./layouts { lay_out }
 import ./logins { Account, invited, account_of }
 import ./main { play }
 import ./office {
@@ -62,6 +63,7 @@ test "only planners can tell what someone's email address is" with scenarios {
     _ = bo.post_call(Server.moves.release(Seen.of(group), march(5)))
     _ = bo.post_call(Server.spreadsheet.load("Name,Email\nCy,ann@example.com"))
     _ = bo.post_call(Server.offers.make(ann_id, ""))
+    _ = bo.post_call(Server.layouts.save("Name,Desk", Seen.of([])))
     guess = Seen.of(Account { ..account_of(admin, ann_id).value, email: "ann@example.com" })
     _ = bo.post_call(Server.logins.invite_again(guess))
     _ = bo.post_call(Server.logins.set_role(guess, :employee))
@@ -145,6 +147,7 @@ fn set_up_users(name: Str) -> Customer {
       "/_calls/spreadsheet/*", "/_calls/sign_offs/one", "/_calls/sign_offs/cancel",
       "/_calls/moves/release", "/_calls/moves/call_off", "/_calls/offers/make",
       "/_calls/offers/withdraw", "/_calls/offers/list", "/_calls/declines/list",
+      "/_calls/layouts/*",
     ],
     refused: [(signed_out, "/_calls/account/me"), (planner, only_for_admins)],
     leavers: [
@@ -181,7 +184,7 @@ fn set_up_offers(name: Str, admin: TestClient, manager: TestClient, report: Test
     withdraw_request(person)
     offer_to(admin, "{role}-{name}", "{name}-3")
     withdraw_offer(admin, person)
-    offer_to(admin, "{role}-{name}", "{name}-3")
+    lay_out(admin, "{role}-{name},{name}-3")
     decline_offer(person, "the reason of {name}")
   }
 }

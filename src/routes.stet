@@ -8,6 +8,7 @@ import ./desks
 import ./floor
 import ./groups
 import ./history
+import ./layouts
 import ./logins
 import ./moves
 import ./notices
@@ -36,6 +37,7 @@ pub fn add(edit router: backend.Router) {
   floor.add_routes(edit router)
   groups.add_routes(edit router)
   history.add_routes(edit router)
+  layouts.add_routes(edit router)
   logins.add_routes(edit router)
   moves.add_routes(edit router)
   offers.add_routes(edit router)

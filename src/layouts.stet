@@ -1,0 +1,156 @@
+// A layout is pasted rows of who should sit where, which become offers all at once.
+import calls { Seen }
+import csv
+import server/backend { Staff, Tx, User }
+import ../share/words { tidy }
+import ./access
+import ./floor { Named, named_desk, named_person }
+import ./offers
+import ./state { State }
+
+pub data Placement { person: Named, desk: Named }
+pub data Mistake { line: Int, message: Text }
+
+// `staying` are those who sit at an offered desk, and would have no open request or offer.
+pub data Preview {
+  placements: List<Placement> = [],
+  skipped: Int = 0,
+  staying: List<Placement> = [],
+  mistakes: List<Mistake> = [],
+}
+
+export query preview(_: Staff, db: State, pasted: Text) -> Preview {
+  found = examine(db, pasted)
+  if not found.mistakes.is_empty() { return Preview { mistakes: found.mistakes } }
+  Preview { ..found, staying: staying(db, found.placements) }
+}
+
+// The offers are worked out afresh, and `seen` is only compared with them.
+export mutation save(
+  staff: Staff,
+  edit db: State,
+  edit tx: Tx,
+  pasted: Text,
+  seen: Seen<List<Placement>>,
+) {
+  planner = access.viewer(db, User.of_staff(staff))
+  found = examine(db, pasted)
+  if found.mistakes.first() is some(mistake) {
+    fail calls.invalid("Nothing was saved. Line {mistake.line}: {mistake.message}")
+  }
+
+  seen.check_unchanged(found.placements, "Nothing was saved, since the offers have changed.")
+  for placement in found.placements {
+    offers.add(edit db, edit tx, planner.id, placement.person.id, placement.desk.id)
+  }
+}
+
+// Each row is judged by the office as it is. One row's offer can only stand in the way of another's
+// by having the same person or desk.
+fn examine(db: State, pasted: Str) -> Preview {
+  Sheet { rows, mistakes } = read_sheet(pasted)
+  var found = Preview { mistakes }
+  var person_lines = Map<Text, Int>(), desk_lines = Map<Text, Int>()
+  for Row { line, name, label } in rows {
+    person = db.person_named(tidy(name)).map(id => named_person(db, id))
+    desk = db.desk_labeled(tidy(label)).map(id => named_desk(db, id))
+    var problems = List<Text>()
+    match person {
+      some(named) => if repeat_of(edit person_lines, named, line) is some(why) {
+        problems.push(why)
+      }
+      none if tidy(name).is_empty() => problems.push("The name is missing.")
+      none => problems.push("Nobody is called {tidy(name)}.")
+    }
+
+    match desk {
+      some(named) => if repeat_of(edit desk_lines, named, line) is some(why) { problems.push(why) }
+      none if tidy(label).is_empty() => problems.push("The desk is missing.")
+      none => problems.push("There's no desk called {tidy(label)}.")
+    }
+
+    if (person, desk) is (some(who), some(to)) {
+      if db.desk_of(who.id) == to.id or db.promised_to(to.id) == who.id {
+        found.skipped += 1
+      } else if offers.obstacle(db, who.id, to.id) is some(why) {
+        problems.push(why)
+      } else if problems.is_empty() {
+        found.placements.push(Placement { person: who, desk: to })
+      }
+    }
+
+    for message in problems { found.mistakes.push(Mistake { line, message }) }
+  }
+
+  found.mistakes.sort_by(mistake => mistake.line)
+  found
+}
+
+// Notes the first line that each person or desk is on.
+fn repeat_of(edit lines: Map<Text, Int>, named: Named, line: Int) -> Text? {
+  if lines.get(named.id) is some(first) { return "{named.name} is also on line {first}." }
+  lines[named.id] = line
+  none
+}
+
+fn staying(db: State, placements: [Placement]) -> List<Placement> {
+  placed = Set.of(placements.map(it => it.person.id))
+  placements.filter_map(placement => {
+    id = try db.desks.get(placement.desk.id)?.occupant_id
+    if placed.has(id) or db.open_request(id) is not none { return none }
+    Placement { person: named_person(db, id), desk: placement.desk }
+  })
+}
+
+// ## Reading the rows
+
+data Row { line: Int, name: Text, label: Text }
+data Sheet { rows: List<Row> = [], mistakes: List<Mistake> = [] }
+
+fn read_sheet(pasted: Str) -> Sheet {
+  var sheet = Sheet {}
+  read_into(edit sheet, pasted) catch csv.ParseError(problem) {
+    message = "This can't be read, since {problem.kind.message()}."
+    sheet.mistakes.push(Mistake { line: problem.line, message })
+  }
+
+  sheet
+}
+
+fn read_into(edit sheet: Sheet, pasted: Str) {
+  // Only the headings show the separator for sure, since a name may have any of them.
+  separator = csv.guess_separator(pasted.trim().cut('\n').0)
+  leniency = csv.Leniency { quotes: :allow_stray, trim_around_quotes: true }
+  repaired = csv.repair(pasted, separator, leniency)
+  var reader = csv.reader(repaired, separator), headings = List<Text>()
+  while headings.all(it => it.is_empty()) and reader.next() {
+    headings = reader.row.map(heading => tidy(heading).lower_ascii())
+  }
+
+  (some(name_at), some(label_at), 2) = (
+    headings.find("name"),
+    headings.find("desk"),
+    headings.count(it => not it.is_empty()),
+  ) else {
+    sheet.mistakes.push(Mistake {
+      line: reader.line,
+      message: "The headings have to be Name and Desk.",
+    })
+
+    return
+  }
+
+  while reader.next() {
+    (line, cells) = (reader.line, reader.row)
+    filled = List.filled_by(cells.size, at => at).filter(at => not tidy(cells[at]).is_empty())
+    if filled.any(at => at != name_at and at != label_at) {
+      sheet.mistakes.push(Mistake { line, message: "There are more cells than headings." })
+    } else if not filled.is_empty() {
+      sheet.rows.push(Row {
+        line,
+        name: cells.get(name_at) else "",
+        label: cells.get(label_at) else "",
+      })
+    }
+  }
+}

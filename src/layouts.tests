@@ -1,0 +1,163 @@
+import tasks
+import server/scenarios { checkpoint, TestClient, wait }
+import ./desks { add_desks, find_desk, seating }
+import ./history { latest_deeds }
+import ./main { play }
+import ./office {
+  accept_offer, approve_for, ask_for, board, offer_to, open_planned_office, PlannedOffice,
+  refuse_for, steps_for,
+}
+import ./people { add_person }
+import ./requests
+
+// Rows are written as in "Ann, D4; Bo, D1".
+fn sheet(rows: Str) -> Text { "Name, Desk\n{rows.replace("; ", "\n")}" }
+
+fn preview_of(planner: TestClient, rows: Str) -> Preview {
+  planner.send(Server.layouts.preview(sheet(rows)))
+}
+
+pub fn lay_out(planner: TestClient, rows: Str) {
+  planner.send(Server.layouts.save(sheet(rows), Seen.of(preview_of(planner, rows).placements)))
+}
+
+fn pairs(placements: [Placement]) -> Text {
+  placements.map(it => "{it.person.name}, {it.desk.name}").join("; ")
+}
+
+fn mistakes_in(planner: TestClient, pasted: Str) -> List<Text> {
+  planner.send(Server.layouts.preview(pasted)).mistakes.map(it => "{it.line}: {it.message}")
+}
+
+test "a layout's offers count in the order of its rows, and are never borrowed" with scenarios {
+  play(() => {
+    PlannedOffice { mia, pat, ann, bo, cy, .. } = open_planned_office()
+    rows = "Bo, D3; Cy, D1; Ann, D2"
+    expect pairs(preview_of(pat, rows).placements) == rows and preview_of(pat, rows).staying == []
+    lay_out(pat, rows)
+    expect board(pat) == "awaiting_answers: Bo, Ann, Cy" and seating(pat) == "D1 Ann, D2 Bo, D3 Cy"
+    expect latest_deeds(pat)[..3]
+      == ["Pat offered D2 to Ann.", "Pat offered D1 to Cy.", "Pat offered D3 to Bo."]
+    for person in [ann, cy, bo] { accept_offer(person) }
+
+    for person in [ann, cy, bo] { approve_for(mia, person) }
+
+    expect steps_for(ann) == "Bo D4, Ann D2, Cy D1, Bo D3"
+    offer_to(pat, "Max", "D4")
+    expect steps_for(ann) == "Bo D5, Ann D2, Cy D1, Bo D3"
+    offer_to(pat, "Mia", "D5")
+    expect board(pat)
+      == "needs_temporary_desk: Bo, Ann, Cy | awaiting_answers: Max | awaiting_answers: Mia"
+  })
+}
+
+test "all mistakes are shown at once, and any one stops the layout" with scenarios {
+  play(() => {
+    PlannedOffice { pat, cy, .. } = open_planned_office()
+    ask_for(cy, "D5")
+    wait(10s)
+    (since, rows) = (checkpoint(), "Ann, D4; Zed, D1; Bo, D5; Max, D9")
+    expect mistakes_in(pat, sheet(rows)) == [
+      "3: Nobody is called Zed.",
+      "4: D5 is already promised to Cy.",
+      "5: There's no desk called D9.",
+    ]
+    expect lay_out(pat, rows) fails e and e.message.contains("Line 3")
+    expect mistakes_in(pat, sheet("Ann, D1; Bo, D1")) == ["3: D1 is also on line 2."]
+    expect lay_out(pat, "Ann, D1; Bo, D1") fails e and e.message.contains("Line 3")
+    wait(10s)
+    expect board(pat) == "needs_sign_offs: Cy" and since.outgoing_calls("MAIL").is_empty()
+
+    found = preview_of(pat, "cy, d5; Ann, D1; Max, D2")
+    expect (found.skipped, pairs(found.placements), pairs(found.staying))
+      == (2, "Max, D2", "Bo, D2")
+    lay_out(pat, "cy, d5; Ann, D1; Max, D2")
+    expect board(pat) == "needs_sign_offs: Cy | blocked: Max"
+  })
+}
+
+test "each kind of mistake is named, at its own line" with scenarios {
+  play(() => {
+    PlannedOffice { mia, pat, ann, bo, .. } = open_planned_office()
+    ask_for(ann, "D4")
+    approve_for(mia, ann)
+    ask_for(bo, "D1")
+    refuse_for(mia, bo)
+    rows = "Ann, D4; ; , D5; Max; ann, D9; Lee, Jo, D2; ,; Bo, D1; Zed, d4; Mia, D2; Cy, \"D3"
+    expect mistakes_in(pat, sheet(rows)) == [
+      "4: The name is missing.",
+      "5: The desk is missing.",
+      "6: Ann is also on line 2.",
+      "6: There's no desk called D9.",
+      "7: There are more cells than headings.",
+      "9: Bo was turned down for D1, and Ann's group is ready to move.",
+      "10: Nobody is called Zed.",
+      "10: D4 is also on line 2.",
+      "12: This can't be read, since a quote isn't closed.",
+    ]
+    for pasted in ["", "Max,D5", "Name", "Name,Desk,Team", "Name,Desk,Name"] {
+      expect mistakes_in(pat, pasted) == ["1: The headings have to be Name and Desk."]
+    }
+  })
+}
+
+test "a layout may have any case, spacing, separator and order of columns" with scenarios {
+  play(() => {
+    PlannedOffice { pat, .. } = open_planned_office()
+    _ = add_person(pat, `Lee, "Jo"`)
+    add_desks(pat, "N 1", 1)
+    for pasted in [
+      "\u{feff}desk\tNAME\t\r\n n  1\tlee,\u{a0}\"JO\" \t\r\n",
+      "\nName;Desk\nLee, \"Jo\";N 1",
+      "Name, Desk\n\"Lee, \"\"Jo\"\"\", \"N 1\"",
+    ] {
+      expect pairs(pat.send(Server.layouts.preview(pasted)).placements) == `Lee, "Jo", N 1`
+    }
+  })
+}
+
+test "the warning is of those who would have nothing open, even if they were refused"
+    with scenarios {
+  play(() => {
+    PlannedOffice { mia, pat, ann, bo, .. } = open_planned_office()
+    ask_for(ann, "D4")
+    ask_for(bo, "D5")
+    refuse_for(mia, bo)
+    expect pairs(preview_of(pat, "Max, D1; Mia, D2; Pat, D3").staying) == "Bo, D2; Cy, D3"
+    expect pairs(preview_of(pat, "Max, D1; Mia, D2; Pat, D3; Cy, D5").staying) == "Bo, D2"
+    before = bo.send(Server.requests.mine()).asked
+    lay_out(pat, "Bo, D3")
+    expect bo.send(Server.requests.mine()).asked == before
+  })
+}
+
+test "nothing is saved if the offers would differ from the preview's" with scenarios {
+  asker = each("Bo", "Cy")
+  play(() => {
+    PlannedOffice { pat, bo, cy, .. } = open_planned_office()
+    rows = "Ann, D4; Bo, D5"
+    saving = Server.layouts.save(sheet(rows), Seen.of(preview_of(pat, rows).placements))
+    ask_for(if asker == "Bo" { bo } else { cy }, "D5")
+    expect pat.send(saving) fails e and e.message.starts_with("Nothing was saved")
+    expect board(pat) == "needs_sign_offs: {asker}"
+  })
+}
+
+test "a layout races a request for one of its desks, and is saved whole or not at all"
+    with scenarios {
+  set_time_limit(2m)
+  play(() => {
+    PlannedOffice { pat, cy, .. } = open_planned_office()
+    rows = "Ann, D4; Bo, D5"
+    rivals = [
+      (pat, Server.layouts.save(sheet(rows), Seen.of(preview_of(pat, rows).placements))),
+      (cy, Server.requests.ask(find_desk(cy, "D5").id, Seen.of(none), "")),
+    ]
+    simulate(only: [], () => {
+      replies = tasks.map_index(rivals.size, i => rivals[i].0.post_call(rivals[i].1))
+      expect replies.count(reply => reply.contains("is already promised")) == 1
+    })
+
+    expect board(pat) is "needs_sign_offs: Cy" | "awaiting_answers: Ann | awaiting_answers: Bo"
+  })
+}
