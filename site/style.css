@@ -47,6 +47,7 @@ input[role=combobox] { width: 100% }
 
 td.reason { white-space: pre-line; overflow-wrap: anywhere }
 .pasted { min-height: 16rem; max-height: 60vh; font-family: ui-monospace, monospace }
+.mistakes, .staying { max-height: 40vh; overflow-y: auto; overflow-wrap: anywhere }
 .roomy { width: min(38rem, 100%) }
 .steps-done { display: inline-flex; align-items: center; gap: .6rem; white-space: nowrap }
 .steps-done progress { width: 5rem }

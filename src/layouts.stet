@@ -39,7 +39,10 @@ export mutation save(
     fail calls.invalid("Nothing was saved. Line {mistake.line}: {mistake.message}")
   }
 
-  seen.check_unchanged(found.placements, "Nothing was saved, since the offers have changed.")
+  seen.check_unchanged(
+    found.placements,
+    "Nothing was saved, since the offers have changed. Preview them again.",
+  )
   for placement in found.placements {
     offers.add(edit db, edit tx, planner.id, placement.person.id, placement.desk.id)
   }

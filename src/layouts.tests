@@ -1,4 +1,5 @@
 import tasks
+import test_tabs { css }
 import server/scenarios { checkpoint, TestClient, wait }
 import ./desks { add_desks, find_desk, seating }
 import ./history { latest_deeds }
@@ -159,5 +160,66 @@ test "a layout races a request for one of its desks, and is saved whole or not a
     })
 
     expect board(pat) is "needs_sign_offs: Cy" | "awaiting_answers: Ann | awaiting_answers: Bo"
+  })
+}
+
+// ## Through the page
+
+test "a planner pastes a layout, puts it right, and saves what the preview shows"
+    with scenarios, test_tabs {
+  play(() => {
+    PlannedOffice { pat, ann, .. } = open_planned_office()
+    expect ann.open_tab("/offers/layout").is_visible("Only a planner can do this.")
+    tab = pat.open_tab("/offers")
+    tab.click("Offer a whole layout")
+    tab.type("Rows", sheet("Ann, D4; Zed, D1; Max, D9"))
+    tab.click("Preview")
+    expect tab.texts(css(".mistakes li"))
+      == ["Line 3: Nobody is called Zed.", "Line 4: There's no desk called D9."]
+    expect tab.count(css(".outcome")) == 0
+
+    tab.type("Rows", sheet("Ann, D1; Max, D2"))
+    tab.click("Preview")
+    expect tab.is_visible("This would make 1 offer, and skip 1 row.")
+    expect tab.texts(css(".staying li")) == ["Bo sits at D2, and has nowhere to go."]
+
+    tab.type("Rows", sheet("Bo, D3; Cy, D1; Ann, D2"))
+    expect tab.count(css(".outcome")) == 0
+    tab.click("Preview")
+    expect tab.texts(css(".outcome td")) == ["Bo", "D3", "Cy", "D1", "Ann", "D2"]
+    expect tab.count(css(".staying")) == 0
+    tab.click("Make 3 offers")
+    expect tab.texts(css(".unanswered td:first-child")) == ["Bo", "Cy", "Ann"]
+    tab.click("Groups")
+    expect tab.texts(css(".group h2, .group .badge")) == ["Circle of 3", "Awaiting answers"]
+    expect tab.texts(css(".stats dd")) == ["0", "3", "0", "0", "0"]
+  })
+}
+
+test "a planner whose preview is out of date is told that nothing was saved"
+    with scenarios, test_tabs {
+  play(() => {
+    PlannedOffice { pat, cy, .. } = open_planned_office()
+    tab = pat.open_tab("/offers/layout")
+    tab.type("Rows", sheet("Ann, D4; Bo, D5"))
+    tab.click("Preview")
+    ask_for(cy, "D5")
+    wait(5s)
+    tab.click("Make 2 offers")
+    expect tab.has_text(css(".outcome"), "Nothing was saved. Line 3: D5 is already promised to Cy.")
+    expect board(pat) == "needs_sign_offs: Cy"
+  })
+}
+
+test "a layout whose reply is lost is saved once" with scenarios, test_tabs {
+  play(() => {
+    (here, since) = (open_planned_office(), checkpoint())
+    tab = here.pat.open_tab("/offers/layout")
+    tab.type("Rows", sheet("Ann, D4"))
+    tab.click("Preview")
+    tab.set_network(:lost_reply(1))
+    tab.click("Make 1 offer")
+    wait(1m)
+    expect tab.address() == "/offers" and since.outgoing_calls("MAIL").size == 1
   })
 }

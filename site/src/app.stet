@@ -10,6 +10,7 @@ import ./groups_screen
 import ./history_screen
 import ./home_screen
 import ./import_screen
+import ./layout_screen
 import ./moves_screen
 import ./offers_screen
 import ./people_screen

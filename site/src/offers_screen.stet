@@ -17,6 +17,7 @@ view OffersScreen() at "/offers" in Shell {
     <hgroup>
       <h1>"Offers"</h1><p>"Offer a desk from the floor plan, or from a group that's held up."</p>
     </hgroup>
+    <a class="button primary" href="/offers/layout">"Offer a whole layout"</a>
   </header>
   <section class="unanswered"><h2>"Unanswered"</h2><UnansweredTable listed={@unanswered}/></section>
   <section class="declines"><h2>"Declined"</h2><DeclinedTable listed={@declined}/></section>
