@@ -50,9 +50,13 @@ fn wanted_by_occupant(db: State, desk: Desk) -> Named? {
   named_desk(db, request.desk_id)
 }
 
-// Lists the desks by area and then by label, with A-2 before A-10.
 export query plan(user: User, db: State) -> List<ShownDesk> {
   _ = access.viewer(db, user)
+  in_order(db)
+}
+
+// Lists the desks by area and then by label, with A-2 before A-10.
+pub fn in_order(db: State) -> List<ShownDesk> {
   desks = db.desks.all().map(row => shown(db, row.key(), row.value()))
   desks.sorted_by(desk => (text_order.sort_key(desk.area), text_order.sort_key(desk.label)))
 }

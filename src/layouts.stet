@@ -1,6 +1,7 @@
 // A layout is pasted rows of who should sit where, which become offers all at once.
 import calls { Seen }
 import csv
+import unicode
 import server/backend { Staff, Tx, User }
 import ../share/words { tidy }
 import ./access
@@ -17,6 +18,19 @@ pub data Preview {
   skipped: Int = 0,
   staying: List<Placement> = [],
   mistakes: List<Mistake> = [],
+}
+
+// Returns today's seating as a layout's file, in the order of the floor plan.
+export query download(_: Staff, db: State) -> Text { as_file(db) }
+
+fn as_file(db: State) -> Text {
+  var sheet = csv.Writer.for_people(',', [:words, :words])
+  sheet.write_row(["Name", "Desk"])
+  for desk in floor.in_order(db) {
+    if desk.occupant is some(person) { sheet.write_row([person.name, desk.label]) }
+  }
+
+  "\u{feff}{sheet.take_text()}"  // Excel needs this mark to show accents.
 }
 
 export query preview(_: Staff, db: State, pasted: Text) -> Preview {
@@ -55,8 +69,8 @@ fn examine(db: State, pasted: Str) -> Preview {
   var found = Preview { mistakes }
   var person_lines = Map<Text, Int>(), desk_lines = Map<Text, Int>()
   for Row { line, name, label } in rows {
-    person = db.person_named(tidy(name)).map(id => named_person(db, id))
-    desk = db.desk_labeled(tidy(label)).map(id => named_desk(db, id))
+    person = look_up(name, it => db.person_named(it)).map(id => named_person(db, id))
+    desk = look_up(label, it => db.desk_labeled(it)).map(id => named_desk(db, id))
     var problems = List<Text>()
     match person {
       some(named) => if repeat_of(edit person_lines, named, line) is some(why) {
@@ -87,6 +101,12 @@ fn examine(db: State, pasted: Str) -> Preview {
 
   found.mistakes.sort_by(mistake => mistake.line)
   found
+}
+
+// A download marks some cells with a ', and a name from an early release may not be tidy.
+fn look_up(cell: Str, find: fn(Str) -> Text?) -> Text? {
+  unmarked = csv.unescape_formula(unicode.trim(cell))
+  [unmarked, tidy(unmarked), tidy(cell)].filter_map(spelling => find(spelling)).first()
 }
 
 // Notes the first line that each person or desk is on.

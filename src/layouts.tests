@@ -1,7 +1,9 @@
+import random
 import tasks
 import test_tabs { css }
 import server/scenarios { checkpoint, TestClient, wait }
-import ./desks { add_desks, find_desk, seating }
+import ../share/words { Label, Name }
+import ./desks { add_desks, find_desk, seat_at, seating }
 import ./history { latest_deeds }
 import ./main { play }
 import ./office {
@@ -10,6 +12,7 @@ import ./office {
 }
 import ./people { add_person }
 import ./requests
+import ./state { Desk, Person }
 
 // Rows are written as in "Ann, D4; Bo, D1".
 fn sheet(rows: Str) -> Text { "Name, Desk\n{rows.replace("; ", "\n")}" }
@@ -163,7 +166,54 @@ test "a layout races a request for one of its desks, and is saved whole or not a
   })
 }
 
+// These are what a spreadsheet or a CSV file treats specially. Names are made of them.
+const pieces: [Str] = [
+  "Jo", "é", "007", "3-4", "true", "=", "@", "+", "-", "'", "\"", ",", ";", "|", " ", "  ", "\\",
+]
+
+fn odd_text(edit dice: random.Rng) -> Text {
+  List.filled_by(1 + dice.below(3), _ => Text(pieces[dice.below(pieces.size)])).join("").trim()
+}
+
+test "whatever people and desks are called, their seating is read back as it was" (seed: u32) {
+  var db = State {}, dice = random.new(seed)
+  for number in 0..40 {
+    (id, name, label) = (Text("{number}"), odd_text(edit dice), odd_text(edit dice))
+    if db.person_named(name) is not none or db.desk_labeled(label) is not none { continue }
+    db.people.insert(id, Person { name: Name.of(name) else continue })
+    db.desks.insert(id, Desk {
+      label: Label.of(label) else continue,
+      area: "North",
+      occupant_id: id,
+    })
+  }
+
+  expect examine(db, as_file(db)) == Preview { skipped: db.desks.size() }
+}
+
 // ## Through the page
+
+test "a planner downloads today's seating, and pastes it back" with scenarios, test_tabs {
+  play(() => {
+    PlannedOffice { pat, .. } = open_planned_office()
+    add_desks(pat, "007", 1)
+    for (name, label) in [(`Lee, "Jo"`, "D5"), ("=Di", "007")] {
+      _ = add_person(pat, name)
+      seat_at(pat, name, label)
+    }
+
+    tab = pat.open_tab("/offers/layout")
+    tab.click("Download today's seating")
+    [file] = tab.downloads() else panic("there isn't one download")
+    expect file.name == "seating.csv"
+    expect csv.rows(file.text(), ',').map(row => row.join("|"))
+      == ["Name|Desk", "'=Di|'007", "Ann|D1", "Bo|D2", "Cy|D3", `Lee, "Jo"|D5`]
+    tab.type("Rows", file.text())
+    tab.click("Preview")
+    expect tab.is_visible("This would make 0 offers, and skip 5 rows.")
+    expect tab.count(css(".outcome button")) == 0
+  })
+}
 
 test "a planner pastes a layout, puts it right, and saves what the preview shows"
     with scenarios, test_tabs {

@@ -1,6 +1,8 @@
 // Where a planner pastes a whole layout, looks at the offers that it would make, and saves them.
+import browser
 import calls { Seen }
 import fields
+import icons { Icon }
 import router
 import extra/data_table { DataTable }
 import widgets/toasts
@@ -23,6 +25,11 @@ view LayoutScreen() at "/offers/layout" in Shell {
       <h1>"Offer a whole layout"</h1>
       <p>"Paste who should sit where, under the headings Name and Desk."</p>
     </hgroup>
+    if @me.is_planner {
+      <button on.click={Files.download(File([await Server.layouts.download()], "seating.csv"))}>
+        <Icon name={icons.download}/>"Download today's seating"
+      </button>
+    }
   </header>
   if @me.is_planner { <LayoutForm/> } else { <p class="empty">"Only a planner can do this."</p> }
 }
