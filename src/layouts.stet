@@ -7,6 +7,7 @@ import ../share/words { tidy }
 import ./access
 import ./floor { Named, named_desk, named_person }
 import ./offers
+import ./planning
 import ./state { State }
 
 pub data Placement { person: Named, desk: Named }
@@ -66,6 +67,7 @@ export mutation save(
 // by having the same person or desk.
 fn examine(db: State, pasted: Str) -> Preview {
   Sheet { rows, mistakes } = read_sheet(pasted)
+  ready = planning.ready_people(db)
   var found = Preview { mistakes }
   var person_lines = Map<Text, Int>(), desk_lines = Map<Text, Int>()
   for Row { line, name, label } in rows {
@@ -89,7 +91,7 @@ fn examine(db: State, pasted: Str) -> Preview {
     if (person, desk) is (some(who), some(to)) {
       if db.desk_of(who.id) == to.id or db.promised_to(to.id) == who.id {
         found.skipped += 1
-      } else if offers.obstacle(db, who.id, to.id) is some(why) {
+      } else if offers.obstacle(db, ready, who.id, to.id) is some(why) {
         problems.push(why)
       } else if problems.is_empty() {
         found.placements.push(Placement { person: who, desk: to })

@@ -6,13 +6,14 @@ import ../share/words { Label, Name }
 import ./desks { add_desks, find_desk, seat_at, seating }
 import ./history { latest_deeds }
 import ./main { play }
+import ./notices { news_for }
 import ./office {
   accept_offer, approve_for, ask_for, board, offer_to, open_planned_office, PlannedOffice,
   refuse_for, steps_for,
 }
 import ./people { add_person }
 import ./requests
-import ./state { Desk, Person }
+import ./state { Decision, Desk, Person, Request, Status }
 
 // Rows are written as in "Ann, D4; Bo, D1".
 fn sheet(rows: Str) -> Text { "Name, Desk\n{rows.replace("; ", "\n")}" }
@@ -147,6 +148,21 @@ test "nothing is saved if the offers would differ from the preview's" with scena
   })
 }
 
+test "pasting a layout again makes no offers, and sends no email" with scenarios {
+  play(() => {
+    (here, since) = (open_planned_office(), checkpoint())
+    lay_out(here.pat, "Ann, D4; Bo, D1; Cy, D2")
+    accept_offer(here.bo)
+    wait(10s)
+    expect ["ann", "bo", "cy", "mia"].all(name => news_for(since, name).size == 1)
+    deeds = latest_deeds(here.pat)
+    expect preview_of(here.pat, "Ann, D4; Bo, D1; Cy, D2") == Preview { skipped: 3 }
+    lay_out(here.pat, "Ann, D4; Bo, D1; Cy, D2")
+    wait(10s)
+    expect since.outgoing_calls("MAIL").size == 4 and latest_deeds(here.pat) == deeds
+  })
+}
+
 test "a layout races a request for one of its desks, and is saved whole or not at all"
     with scenarios {
   set_time_limit(2m)
@@ -164,6 +180,34 @@ test "a layout races a request for one of its desks, and is saved whole or not a
 
     expect board(pat) is "needs_sign_offs: Cy" | "awaiting_answers: Ann | awaiting_answers: Bo"
   })
+}
+
+// Half of the people have asked for an empty desk, and the others were turned down for theirs.
+test "a layout is quick even if each row's person was turned down for its desk" {
+  set_time_limit(2m)
+  var db = State {}, rows = List<Text>()
+  decision = Decision { by: "max", at: Moment.epoch() }
+  status_of_others = each(Status.refused(decision), Status.approved(decision))
+  for number in 0..2_000 {
+    (id, ahead) = (Text("{number}"), Text("{number - 1}"))
+    db.people.insert(id, Person { name: id, manager_id: "max" })
+    db.desks.insert(id, Desk { label: id, area: "North", occupant_id: id })
+    db.desks.insert("E{id}", Desk { label: "E{id}", area: "North" })
+    if number % 2 == 0 {
+      db.requests.insert(id, Request {
+        desk_id: "E{id}",
+        asked_at: decision.at,
+        status: status_of_others,
+      })
+    } else {
+      db.turn_downs.put((ahead, id), ())
+      rows.push("{id}, {ahead}")
+    }
+  }
+
+  pasted = sheet(rows.join("; "))
+  found = tasks.isolated(limits: tasks.Limits { cpu: :total(500ms) }, () => examine(db, pasted))
+  expect found.mistakes.size == if status_of_others is :approved(_) { 1_000 } else { 0 }
 }
 
 // These are what a spreadsheet or a CSV file treats specially. Names are made of them.

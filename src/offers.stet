@@ -22,12 +22,15 @@ export query list(_: Staff, db: State) -> List<ShownRequest> {
 
 export mutation make(staff: Staff, edit db: State, edit tx: Tx, person_id: Text, desk_id: Text) {
   planner = access.viewer(db, User.of_staff(staff))
-  if obstacle(db, person_id, desk_id) is some(why) { fail calls.invalid(why) }
+  if obstacle(db, planning.ready_people(db), person_id, desk_id) is some(why) {
+    fail calls.invalid(why)
+  }
+
   add(edit db, edit tx, planner.id, person_id, desk_id)
 }
 
 // Returns why this desk can't be offered to this person, or none if it can.
-pub fn obstacle(db: State, person_id: Str, desk_id: Str) -> Text? {
+pub fn obstacle(db: State, ready: Set<Text>, person_id: Str, desk_id: Str) -> Text? {
   name = db.people.get(person_id)?.name else return "That person is no longer on the list."
   if db.open_request(person_id) is some(request) {
     verb = if request.is_offer() { "been offered" } else { "asked for" }
@@ -35,7 +38,7 @@ pub fn obstacle(db: State, person_id: Str, desk_id: Str) -> Text? {
   }
 
   if requests.obstacle(db, person_id, desk_id) is some(why) { return why }
-  "{name} was {try turn_downs.obstacle(db, person_id, desk_id)}."
+  "{name} was {try turn_downs.obstacle(db, ready, person_id, desk_id)}."
 }
 
 // Saves an offer that has no obstacle.

@@ -33,6 +33,17 @@ pub fn plan_with(db: State, person_id: Str) -> Plan? {
   plan(db, try line_with(lines(db), person_id), spare_desks(db))
 }
 
+// Returns everyone who is in a group that's ready.
+pub fn ready_people(db: State) -> Set<Text> {
+  claim every id: Text {
+    result.has(id)
+      == any found in plans(db) { found.standing is :ready and has_person(found.line, id) }
+  }
+
+  ready = plans(db).filter(found => found.standing is :ready)
+  Set.of(ready.flat_map(found => found.line.map(wish => wish.person_id)))
+}
+
 // Returns the line that someone would be in if they asked for this desk.
 pub fn line_if_asked(db: State, person_id: Str, desk_id: Str) -> List<Wish>? {
   var imagined = wishes(db).filter(wish => wish.person_id != person_id)

@@ -10,6 +10,7 @@ import ./groups { Outlook }
 import ./moves
 import ./history
 import ./notices
+import ./planning
 import ./refusals
 import ./state { Notes, Request, State }
 import ./turn_downs
@@ -234,7 +235,11 @@ export query prospect(user: User, db: State, desk_id: Text) -> Prospect {
 fn obstacle_to_asking(db: State, person_id: Str, desk_id: Str) -> Text? {
   if db.has_offer(person_id) { return answer_first }
   if obstacle(db, person_id, desk_id) is some(why) { return why }
-  "You were {try turn_downs.obstacle(db, person_id, desk_id)}. You can ask again once it has been released."
+
+  // This saves working out the groups.
+  if not db.turn_downs.has((desk_id, person_id)) { return none }
+  why = try turn_downs.obstacle(db, planning.ready_people(db), person_id, desk_id)
+  "You were {why}. You can ask again once it has been released."
 }
 
 // Returns why this desk can't be promised to this person, or none if it can.

@@ -131,14 +131,21 @@ pub fn turn_downs_are_remembered(before: State, after: State) -> Bool {
   })
 }
 
+// The groups are worked out at most once, however many offers a layout makes.
 pub fn ready_groups_are_left_alone(before: State, after: State) -> Bool {
+  if all_repeats(before, after, _ => false) { return true }
+  ready = planning.ready_people(before)
+  all_repeats(before, after, occupant_id => not ready.has(occupant_id))
+}
+
+// Tests the occupant of each desk that has been asked for, or offered, again after a turn-down.
+fn all_repeats(before: State, after: State, is_fine: fn(Text) -> Bool) -> Bool {
   after.requests.all_changes(before.requests, (person_id, was, now) => {
     request = now else return true
     was_promised = was is some(earlier) and earlier.is_open() and earlier.desk_id == request.desk_id
     if not (request.status is :pending | :offered(_)) or was_promised { return true }
     occupant_id = before.desks.get(request.desk_id)?.occupant_id else return true
-    not before.turn_downs.has((request.desk_id, person_id))
-      or planning.plan_with(before, occupant_id)?.standing is not some(:ready)
+    not before.turn_downs.has((request.desk_id, person_id)) or is_fine(occupant_id)
   })
 }
 

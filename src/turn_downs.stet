@@ -1,15 +1,14 @@
 // Remembers whose request for a desk was refused or canceled, so that they can't keep its occupant
 // from moving by asking again.
 import server/rules
-import ./planning
 import ./state { database, State }
 
 // Returns why a turn-down keeps this person from this desk, or none if it doesn't. The words go on
-// from "You were".
-pub fn obstacle(db: State, person_id: Str, desk_id: Str) -> Text? {
+// from "You were". `ready` is from `planning.ready_people`, which a layout calls just once.
+pub fn obstacle(db: State, ready: Set<Text>, person_id: Str, desk_id: Str) -> Text? {
   if not db.turn_downs.has((desk_id, person_id)) { return none }
   occupant_id = try db.desks.get(desk_id)?.occupant_id
-  if planning.plan_with(db, occupant_id)?.standing is not some(:ready) { return none }
+  if not ready.has(occupant_id) { return none }
   (label, occupant) = (db.label_of(desk_id), db.name_of(occupant_id))
   "turned down for {label}, and {occupant}'s group is ready to move"
 }
