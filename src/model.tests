@@ -7,6 +7,11 @@ pub type Action =
   | approve(name: Text, by: Text)
   | refuse(name: Text, by: Text)
   | cancel(name: Text)
+  | offer(name: Text, desk: Text)
+  | lay_out(rows: List<(Text, Text)>)
+  | withdraw_offer(name: Text)
+  | accept(name: Text)
+  | decline(name: Text)
   | change_manager(name: Text, manager: Text)
   | replace_person(name: Text)  // They're removed, and a newcomer is listed under their name.
   | seat(name: Text, desk: Text)
@@ -20,7 +25,9 @@ pub type Action =
 pub type Answer = pending | approved(by: Text) | refused | canceled
 pub data Asked { desk: Text, order: Int, answer: Answer = :pending }
 pub type Memory = remembered | approved_since | new_occupant
-pub data Stayer { name: Text, desk: Text, waiting_order: Int }  // That order is of who was behind.
+
+// That order is of who was behind.
+pub data Stayer { name: Text, desk: Text, waiting_order: Int, has_declined: Bool }
 pub data Hop { name: Text, from: Text?, to: Text }
 pub data Released { number: Int, hops: List<Hop>, is_circle: Bool, done: Int = 0 }
 
@@ -30,8 +37,10 @@ pub data Model {
   seats: Map<Text, Text>,
   managers: Map<Text, Text>,
   asked: Map<Text, Asked> = Map(),
+  offers: Map<Text, Asked> = Map(),  // Each is the request that accepting would make.
+  declines: Map<Text, Text> = Map(),
   turn_downs: Map<(Text, Text), Memory> = Map(),  // The key is a name and a desk.
-  stayers: List<Stayer> = [],  // They cleared a turn-down, and are still stranding someone.
+  stayers: List<Stayer> = [],  // They cleared a turn-down or declined, and still strand someone.
   moves: List<Released> = [],  // These are the unfinished ones.
   times_asked: Int = 0,
   times_released: Int = 0,
@@ -40,8 +49,13 @@ pub data Model {
 pub fn Model.allows(self, action: Action) -> Bool {
   match action {
     :ask(name, desk) => @may_have(name, desk)
+      and not @offers.has(name)
       and not (@turn_downs.get((name, desk)) is some(:remembered) and @is_ready_to_leave(desk))
-    :withdraw(name) | :cancel(name) | :replace_person(name) => @move_of(name) is none
+    :offer(name, desk) => @wanted_by(name) is none and @allows(:ask(name, desk))
+    :lay_out(rows) => @allows_layout(rows)
+    :withdraw_offer(name) | :accept(name) | :decline(name) => @offers.has(name)
+    :withdraw(name) | :cancel(name) => @move_of(name) is none and not @offers.has(name)
+    :replace_person(name) => @move_of(name) is none
     :approve(name, by) =>
       @may_decide(name, by) and (@wanted_by(name) is not none or @may_have(name, @asked[name].desk))
     :refuse(name, by) => @may_decide(name, by)
@@ -57,6 +71,23 @@ pub fn Model.allows(self, action: Action) -> Bool {
   }
 }
 
+// This makes the offers one after another, which the server doesn't.
+fn Model.allows_layout(self, rows: [(Text, Text)]) -> Bool {
+  var office = copy self
+  for (name, desk) in rows {
+    if rows.count(row => row.0 == name or row.1 == desk) > 1 { return false }
+    if @skips(name, desk) { continue }
+    if not office.allows(:offer(name, desk)) { return false }
+    office.apply(:offer(name, desk))
+  }
+
+  true
+}
+
+pub fn Model.skips(self, name: Str, desk: Str) -> Bool {
+  @seats.get(name) == desk or @wanted_by(name) == desk
+}
+
 fn Model.may_have(self, name: Str, desk: Str) -> Bool {
   @desks.has(desk)
     and @move_of(name) is none
@@ -66,7 +97,10 @@ fn Model.may_have(self, name: Str, desk: Str) -> Bool {
 }
 
 fn Model.may_decide(self, name: Str, by: Str) -> Bool {
-  @managers[name] == by and @move_of(name) is none and @asked[name].answer is not :canceled
+  @managers[name] == by
+    and not @offers.has(name)
+    and @move_of(name) is none
+    and @asked[name].answer is not :canceled
 }
 
 pub fn Model.apply(edit self, action: Action) {
@@ -75,12 +109,28 @@ pub fn Model.apply(edit self, action: Action) {
     :ask(name, desk) => {
       @times_asked += 1
       @asked[name] = Asked { desk, order: @times_asked }
+      @declines.swap_remove(name)
+    }
+    :offer(name, desk) => {
+      @times_asked += 1
+      @offers[name] = Asked { desk, order: @times_asked }
+      @declines.swap_remove(name)
+    }
+    :lay_out(rows) => for (name, desk) in rows {
+      if not @skips(name, desk) { @apply(:offer(name, desk)) }
+    }
+    :withdraw_offer(name) => @offers.swap_remove(name)
+    :accept(name) => {
+      @asked[name] = before.offers[name]
+      @offers.swap_remove(name)
+    }
+    :decline(name) => {
+      @declines[name] = before.offers[name].desk
+      @offers.swap_remove(name)
+      @stay(name, has_declined: true)
     }
     :withdraw(name) => {
-      if @wanted_by(name) is none and @line_from(name).get(1) is some(next) {
-        @stayers.push(Stayer { name, desk: @seats[name], waiting_order: @asked[next].order })
-      }
-
+      if @wanted_by(name) is none { @stay(name, has_declined: false) }
       @asked.swap_remove(name)
     }
     :approve(name, by) => {
@@ -96,6 +146,8 @@ pub fn Model.apply(edit self, action: Action) {
     :change_manager(name, manager) => @managers[name] = manager
     :replace_person(name) => {
       @asked.swap_remove(name)
+      @offers.swap_remove(name)
+      @declines.swap_remove(name)
       @turn_downs.retain(((other, _), _) => other != name)
       @place(name, none)
     }
@@ -107,6 +159,10 @@ pub fn Model.apply(edit self, action: Action) {
       // A request that was turned down is still for the old desk.
       for name in @asked.keys() {
         if @asked[name].desk == desk { @asked[name].desk = "a removed desk" }
+      }
+
+      for name in @declines.keys() {
+        if @declines[name] == desk { @declines[name] = "a removed desk" }
       }
     }
     :release(name) => {
@@ -134,9 +190,9 @@ pub fn Model.apply(edit self, action: Action) {
   }
 
   @stayers = @stayers.filter(
-    stayer => @waiting().any(name => @asked[name].order == stayer.waiting_order)
+    stayer => @waiting().any(name => @wish(name).order == stayer.waiting_order)
       and @seats.get(stayer.name) == stayer.desk
-      and not @asked.has(stayer.name)
+      and @asked_for(stayer.name) is none
   )
 
   // An old manager's approval only lasts while its move is released.
@@ -145,6 +201,11 @@ pub fn Model.apply(edit self, action: Action) {
       @asked[name].answer = :pending
     }
   }
+}
+
+fn Model.stay(edit self, name: Str, has_declined: Bool) {
+  next = @line_from(name).get(1) else return
+  @stayers.push(Stayer { name, desk: @seats[name], waiting_order: @wish(next).order, has_declined })
 }
 
 fn Model.place(edit self, name: Str, desk: Text?) {
@@ -157,7 +218,13 @@ pub fn Model.occupant(self, desk: Str) -> Text? {
   @seats.keys().first_where(name => @seats[name] == desk)
 }
 
+pub fn Model.wish(self, name: Str) -> Asked { @offers.get(name) else @asked[name] }
+
 pub fn Model.wanted_by(self, name: Str) -> Text? {
+  if @offers.has(name) { @offers[name].desk } else { @asked_for(name) }
+}
+
+fn Model.asked_for(self, name: Str) -> Text? {
   asked = try @asked.get(name)
   if asked.answer is :refused | :canceled { none } else { asked.desk }
 }
@@ -167,11 +234,13 @@ pub fn Model.move_of(self, name: Str) -> Released? {
 }
 
 pub fn Model.waiting(self) -> List<Text> {
-  @asked.keys().filter(name => @wanted_by(name) is not none and @move_of(name) is none)
+  @asked.keys().filter(name => @asked_for(name) is not none and @move_of(name) is none)
+    + @offers.keys()
 }
 
 fn Model.is_spoken_for(self, desk: Str) -> Bool {
-  @asked.any((name, _) => @wanted_by(name) == desk)
+  @asked.any((name, _) => @asked_for(name) == desk)
+    or @offers.any((_, offer) => offer.desk == desk)
     or @moves.any(move => move.hops.any(hop => hop.to == desk))
 }
 
@@ -195,16 +264,17 @@ pub fn Model.is_in_circle(self, name: Str) -> Bool {
 // Returns someone's group, in the order that its people leave their desks.
 pub fn Model.group_of(self, name: Str) -> List<Text> {
   lines = @waiting().map(other => @line_from(other)).filter(line => line.has(name))
-  lines.min_by(line => (-line.size, @asked[line[0]].order)) else panic("they aren't waiting")
+  lines.min_by(line => (-line.size, @wish(line[0]).order)) else panic("they aren't waiting")
 }
 
 pub fn Model.standing(self, name: Str) -> Text {
   group = @group_of(name)
-  blocker = if @is_in_circle(name) { none } else { @occupant(@asked[group[0]].desk) }
+  blocker = if @is_in_circle(name) { none } else { @occupant(@wish(group[0]).desk) }
   if blocker is some(other) and @move_of(other) is none {
     return if @asked.has(other) or @is_stayer(other) { "stranded" } else { "blocked" }
   }
 
+  if group.any(other => @offers.has(other)) { return "awaiting_answers" }
   if group.any(other => @asked[other].answer is :pending) { return "needs_sign_offs" }
   if blocker is not none { return "behind_move" }
   if @is_in_circle(name) and @stopover() is none { "needs_temporary_desk" } else { "ready" }
@@ -223,7 +293,7 @@ fn Model.stopover(self) -> Text? {
 
 fn Model.hops(self, name: Str) -> List<Hop> {
   var hops = @group_of(name)
-    .map(other => Hop { name: other, from: @seats.get(other), to: @asked[other].desk })
+    .map(other => Hop { name: other, from: @seats.get(other), to: @wish(other).desk })
   if @is_in_circle(name) and @stopover() is some(desk) {
     hops.push(Hop { ..hops[0], from: desk })
     hops[0].to = desk

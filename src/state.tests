@@ -6,20 +6,28 @@ import server/scenarios { TestClient, kill, start }
 import ./account { signed_in }
 import ./desks { add_desks, find_desk, seat_at, seating }
 import ./floor
+import ./layouts { lay_out }
 import ./logins { invite_listed, invited }
 import ./main { play }
 import ./model { Action, Hop, Model }
 import ./moves
-import ./office { approve_for, ask_for, board, cancel_for, refuse_for, releasing, withdraw_request }
+import ./office {
+  accept_offer, approve_for, ask_for, board, cancel_for, decline_offer, offer_of, offer_to,
+  refuse_for, releasing, withdraw_offer, withdraw_request,
+}
 import ./people { add_person, change_manager, find_person }
 import ./progress
 import ./sign_offs
+import ./offers
+import ./declines
+import ./groups
 
 const movers: List<Text> = ["Ann", "Bo", "Cy", "Di", "Ed", "Flo"]
 const managers: List<Text> = ["Max", "Nia"]
 const labels: List<Text> = ["D1", "D2", "D3", "D4", "D5", "D6", "D7", "D8"]
 
 const long_seeds: [Int] = [1, 2, 3, 4, 5]
+const long_seeds_with_offers: [Int] = [6, 7, 8, 9]
 const long_run = 900
 
 test "whatever people do, the server agrees with the model, and each next step's desk is empty"
@@ -29,10 +37,17 @@ test "whatever people do, the server agrees with the model, and each next step's
   play(() => compare_with_model(actions))
 }
 
+test "the same goes when a planner also makes offers" with scenarios {
+  set_time_limit(10m)
+  seed = long_seeds_with_offers[each(0..long_seeds_with_offers.size)]
+  play(() => compare_with_model(random_actions(seed, long_run, has_offers: true)))
+}
+
 // Run this with `--for` to try more.
 test "the same goes for shorter runs in other orders" (seed: u32) with scenarios {
   set_time_limit(5m)
-  play(() => compare_with_model(random_actions(seed, 100)))
+  has_offers = each(false, true)
+  play(() => compare_with_model(random_actions(seed, 100, has_offers)))
 }
 
 fn compare_with_model(actions: [Action]) {
@@ -75,11 +90,12 @@ fn new_model() -> Model {
 }
 
 // Some of these should be refused.
-fn random_actions(seed: Int, count: Int) -> List<Action> {
+fn random_actions(seed: Int, count: Int, has_offers: Bool = false) -> List<Action> {
   var model = new_model(), dice = random.new(seed), actions = List<Action>()
   for turn in 0..count {
     pestering = if turn % 100 >= 80 { pester(model, edit dice) } else { none }
-    action = pestering else choose(model, edit dice)
+    offering = if has_offers { choose_about_offers(model, edit dice) } else { none }
+    action = offering else (pestering else choose(model, edit dice))
     if model.allows(action) { model.apply(action) }
     actions.push(action)
   }
@@ -125,10 +141,61 @@ fn choose(model: Model, edit dice: random.Rng) -> Action {
   }
 }
 
+// Returns none when it's the turn of some other action.
+fn choose_about_offers(model: Model, edit dice: random.Rng) -> Action? {
+  (name, desk) = (movers[dice.below(movers.size)], labels[dice.below(labels.size)])
+  (has_offer, answer) = (model.offers.has(name), model.asked.get(name)?.answer)
+  is_in_the_way = model.wanted_by(name) is none and model.line_from(name).size > 1
+
+  // Chance alone would seldom have someone refused, offered a desk, decline it and be approved.
+  if movers.first_where(
+    it => model.asked.get(it)?.answer is some(:refused) and model.line_from(it).size > 1
+  ) is some(refused) and dice.below(3) == 0 {
+    if model.offers.has(refused) { return :decline(refused) }
+    return if model.is_stayer(refused) {
+      :approve(refused, model.managers[refused])
+    } else {
+      :offer(refused, desk)
+    }
+  }
+
+  match dice.below(20) {
+    0 => :offer(name, desk)
+    1 => :lay_out(
+      List.filled_by(2, _ => (movers[dice.below(movers.size)], labels[dice.below(labels.size)]))
+    )
+    2 | 3 => :lay_out(likely_layout(model, edit dice))
+    4..=7 if has_offer => :accept(name)
+    8..=11 if has_offer => :decline(name)
+    12..=14 if has_offer => :withdraw_offer(name)
+    4..=9 if is_in_the_way => :offer(name, desk)
+    10 | 11 if answer is some(:refused | :canceled) =>
+      :offer(name, if labels.has(model.asked[name].desk) { model.asked[name].desk } else { desk })
+    else => none
+  }
+}
+
+// Most of these rows are skipped or allowed.
+fn likely_layout(model: Model, edit dice: random.Rng) -> List<(Text, Text)> {
+  var free = labels.filter(
+    desk => not model.kept.has(desk) and movers.all(name => model.wanted_by(name) != desk)
+  )
+  dice.shuffle(edit free)
+  var rows = movers.filter_map(name => (name, try model.wanted_by(name)))
+  for name in movers {
+    if model.wanted_by(name) is none and dice.below(2) == 0 and free.pop() is some(desk) {
+      rows.push((name, desk))
+    }
+  }
+
+  dice.shuffle(edit rows)
+  rows
+}
+
 // Has someone keep after a desk whose occupant has been approved to leave it for an empty one.
 fn pester(model: Model, edit dice: random.Rng) -> Action? {
   leaver = try model.waiting().first_where(
-    it => model.asked[it].answer is :approved(_) and model.occupant(model.asked[it].desk) is none
+    it => model.wish(it).answer is :approved(_) and model.occupant(model.asked[it].desk) is none
   )
   desk = try model.seats.get(leaver)
   name = try movers.first_where(it => model.move_of(it) is none and it != leaver)
@@ -227,6 +294,57 @@ fn Situation.is_met(self, model: Model, action: Action) -> Bool {
   }
 }
 
+type OfferSituation =
+  | layout_of_several
+  | layout_with_a_mistake
+  | offer_refused_after_a_turn_down
+  | decision_while_there_is_an_offer
+  | acceptance_replacing_a_turn_down
+  | decline_that_strands_a_request
+  | decline_that_strands_an_offer
+  | withdrawal_that_strands_again
+  | reversal_after_a_decline
+  | circle_with_an_offer
+  | release_of_several
+
+test "the long runs with offers meet each of their situations several times" {
+  set_time_limit(5m)
+  var met = List<OfferSituation>()
+  for seed in long_seeds_with_offers {
+    var model = new_model()
+    for action in random_actions(seed, long_run, has_offers: true) {
+      met += OfferSituation.all.filter(situation => situation.is_met(model, action))
+      if model.allows(action) { model.apply(action) }
+    }
+  }
+
+  expect OfferSituation.all.filter(situation => met.count(it => it == situation) < 3) == []
+}
+
+fn OfferSituation.is_met(self, model: Model, action: Action) -> Bool {
+  is_allowed = model.allows(action)
+  behind_decliner = if action is :decline(name) { model.line_from(name).get(1) } else { none }
+  match self {
+    :layout_of_several => is_allowed
+      and action is :lay_out(rows)
+      and rows.count(row => not model.skips(row.0, row.1)) > 1
+    :layout_with_a_mistake => not is_allowed and action is :lay_out(_)
+    :offer_refused_after_a_turn_down => action is :offer(_, _)
+      and not is_allowed
+      and Model { ..model, turn_downs: Map() }.allows(action)
+    :decision_while_there_is_an_offer =>
+      action is :approve(name, _) | :refuse(name, _) | :cancel(name) and model.offers.has(name)
+    :acceptance_replacing_a_turn_down => action is :accept(name) and model.asked.has(name)
+    :decline_that_strands_a_request => behind_decliner is some(next) and not model.offers.has(next)
+    :decline_that_strands_an_offer => behind_decliner is some(next) and model.offers.has(next)
+    :withdrawal_that_strands_again => action is :withdraw_offer(name) and model.is_stayer(name)
+    :reversal_after_a_decline =>
+      is_allowed and action is :approve(name, _) and model.is_stayer(name)
+    :circle_with_an_offer => model.offers.any((name, _) => model.is_in_circle(name))
+    :release_of_several => is_allowed and action is :release(name) and model.group_of(name).size > 1
+  }
+}
+
 fn is_another_group_ready(model: Model, name: Str) -> Bool {
   model.waiting()
     .any(other => model.standing(other) == "ready" and not model.group_of(other).has(name))
@@ -262,8 +380,15 @@ fn Cast.perform(edit self, model: Model, action: Action) {
     :ask(name, desk) => ask_for(@clients[name], desk)
     :withdraw(name) => withdraw_request(@clients[name])
     :approve(name, by) => approve_for(@clients[by], @clients[name])
+    :refuse(name, by) if not model.asked.has(name) =>
+      @clients[by].send(Server.sign_offs.refuse(Seen.of(offer_of(@clients[name])), ""))
     :refuse(name, by) => refuse_for(@clients[by], @clients[name])
     :cancel(name) => cancel_for(@admin, @clients[name])
+    :offer(name, desk) => offer_to(@admin, name, desk)
+    :lay_out(rows) => lay_out(@admin, rows.map(((name, desk)) => "{name}, {desk}").join("; "))
+    :withdraw_offer(name) => withdraw_offer(@admin, @clients[name])
+    :accept(name) => accept_offer(@clients[name])
+    :decline(name) => decline_offer(@clients[name])
     :change_manager(name, manager) => change_manager(@admin, name, manager)
     :replace_person(name) => {
       @admin.send(Server.people.remove(Seen.of(find_person(@admin, name))))
@@ -302,6 +427,7 @@ fn Cast.expect_to_see(self, model: Model) {
       == names.map(name => (name, model.asked[name].desk, model.stage(name)))
   }
 
+  @expect_offers(model)
   unfinished =
     @admin.send(Server.moves.list()).filter(move => move.done < move.steps.size).reversed()
   expect unfinished.map(move => (move.number, move.done))
@@ -312,6 +438,18 @@ fn Cast.expect_to_see(self, model: Model) {
       from: step.from?.name,
       to: step.to.name,
     }) == model.moves[i].hops
+  }
+}
+
+fn Cast.expect_offers(self, model: Model) {
+  offered = model.offers.keys().sorted_by(name => model.offers[name].order)
+  expect @admin.send(Server.offers.list()).map(it => (it.person.name, it.to.name))
+    == offered.map(name => (name, model.offers[name].desk))
+  expect @admin.send(Server.declines.list()).map(it => (it.person.name, it.to.name)).sorted()
+    == model.declines.map((name, desk) => (name, desk)).sorted()
+  for blocker in @admin.send(Server.groups.list()).filter_map(group => group.blocker) {
+    expect blocker.has_declined
+      == model.stayers.any(it => it.name == blocker.person.name and it.has_declined)
   }
 }
 
