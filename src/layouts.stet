@@ -8,6 +8,7 @@ import ./access
 import ./floor { Named, named_desk, named_person }
 import ./offers
 import ./planning
+import ./soundness { is_sound }
 import ./state { State }
 
 pub data Placement { person: Named, desk: Named }
@@ -40,7 +41,7 @@ export query preview(_: Staff, db: State, pasted: Text) -> Preview {
   Preview { ..found, staying: staying(db, found.placements) }
 }
 
-// The offers are worked out afresh, and `seen` is only compared with them.
+// The offers are worked out afresh, and have to be just those that the planner saw.
 export mutation save(
   staff: Staff,
   edit db: State,
@@ -49,6 +50,11 @@ export mutation save(
   seen: Seen<List<Placement>>,
 ) {
   planner = access.viewer(db, User.of_staff(staff))
+  check_unchanged(db, pasted, seen)
+  offer_all(edit db, edit tx, planner.id, seen.value)
+}
+
+fn check_unchanged(db: State, pasted: Str, seen: Seen<List<Placement>>) {
   found = examine(db, pasted)
   if found.mistakes.first() is some(mistake) {
     fail calls.invalid("Nothing was saved. Line {mistake.line}: {mistake.message}")
@@ -58,8 +64,54 @@ export mutation save(
     found.placements,
     "Nothing was saved, since the offers have changed. Preview them again.",
   )
-  for placement in found.placements {
-    offers.add(edit db, edit tx, planner.id, placement.person.id, placement.desk.id)
+}
+
+// If one of these failed, the store would save none of them.
+fn offer_all(edit db: State, edit tx: Tx, planner_id: Str, placements: [Placement]) {
+  claim if succeeds { offers_only(old db, db, placements) }
+  claim identical(db.desks, (old db).desks)
+  claim if succeeds {
+    every done in placements {
+      db.requests.count_by(it => it.promised_desk, done.desk.id) <= 1
+    }
+  } by {
+    is_promised_once(db, done)
+  }
+
+  ready = planning.ready_people(db)
+  for at, placement in placements {
+    invariant offers_only(old db, db, placements[..at])
+    invariant if is_sound(old db) { is_sound(db) }
+    invariant every done in placements[..at] { is_only_for(db, done) }
+
+    offers.add(edit db, edit tx, ready, planner_id, placement.person.id, placement.desk.id)
+  }
+}
+
+spec fn is_only_for(db: State, placement: Placement) -> Bool {
+  every id: Text {
+    id == placement.person.id or db.wanted_by(id) != placement.desk.id
+  }
+}
+
+proof fn is_promised_once(db: State, placement: Placement) {
+  require is_only_for(db, placement)
+  claim db.requests.count_by(it => it.promised_desk, placement.desk.id) <= 1
+}
+
+// Each of these people has been offered their desk, and keeps any request that was turned down.
+// Nobody else's row has changed.
+spec fn offers_only(before: State, after: State, placements: [Placement]) -> Bool {
+  are_made = every it in placements {
+    before.wanted_by(it.person.id) is none
+      and after.requests.row(it.person.id) is some(request)
+      and request.desk_id == it.desk.id
+      and request.status is :offered(offer)
+      and offer.earlier == before.requests.row(it.person.id)?.turned_down()
+  }
+
+  are_made and every id: Text {
+    after.requests.row(id) == before.requests.row(id) or any it in placements { it.person.id == id }
   }
 }
 

@@ -22,11 +22,7 @@ export query list(_: Staff, db: State) -> List<ShownRequest> {
 
 export mutation make(staff: Staff, edit db: State, edit tx: Tx, person_id: Text, desk_id: Text) {
   planner = access.viewer(db, User.of_staff(staff))
-  if obstacle(db, planning.ready_people(db), person_id, desk_id) is some(why) {
-    fail calls.invalid(why)
-  }
-
-  add(edit db, edit tx, planner.id, person_id, desk_id)
+  add(edit db, edit tx, planning.ready_people(db), planner.id, person_id, desk_id)
 }
 
 // Returns why this desk can't be offered to this person, or none if it can.
@@ -41,8 +37,15 @@ pub fn obstacle(db: State, ready: Set<Text>, person_id: Str, desk_id: Str) -> Te
   "{name} was {try turn_downs.obstacle(db, ready, person_id, desk_id)}."
 }
 
-// Saves an offer that has no obstacle.
-pub fn add(edit db: State, edit tx: Tx, planner_id: Str, person_id: Text, desk_id: Text) {
+pub fn add(
+  edit db: State,
+  edit tx: Tx,
+  ready: Set<Text>,
+  planner_id: Str,
+  person_id: Text,
+  desk_id: Text,
+) {
+  if obstacle(db, ready, person_id, desk_id) is some(why) { fail calls.invalid(why) }
   offer = Offer { by: planner_id, earlier: db.requests.get(person_id)?.turned_down() }
   db.offers_made += 1
   db.requests.put(person_id, Request {
@@ -64,6 +67,17 @@ pub fn add(edit db: State, edit tx: Tx, planner_id: Str, person_id: Text, desk_i
 }
 
 export mutation withdraw(_: Staff, edit db: State, edit tx: Tx, seen: Seen<ShownRequest>) {
+  claim if succeeds {
+    id = seen.value.person.id
+    (old db).is_offered(id)
+      and db.wanted_by(id) is none
+      and db.requests.differs_only_at((old db).requests, id)
+      and identical(
+        (db.people, db.desks, db.moves),
+        ((old db).people, (old db).desks, (old db).moves),
+      )
+  }
+
   ShownRequest { person, to, .. } = seen.value
   remove(edit db, person.id, unchanged(db, seen).0)
   history.record(edit db, edit tx, "withdrew the offer of {to.name} to {person.name}")
@@ -88,6 +102,18 @@ export mutation decline(
   seen: Seen<ShownRequest>,
   reason: Note,
 ) {
+  // It strands whoever wants their desk, and isn't a turn-down.
+  claim if succeeds {
+    id = seen.value.person.id
+    db.wanted_by(id) is none
+      and identical(db.turn_downs, (old db).turn_downs)
+      and every other_id: Text {
+        if db.wanted_by(other_id) is some(desk_id) and db.occupant(desk_id) == id {
+          db.is_stranded_by(other_id, id)
+        }
+      }
+  }
+
   ShownRequest { person, to, .. } = seen.value
   access.viewer(db, user).check_is(person.id)
   (request, offer) = unchanged(db, seen)

@@ -268,17 +268,11 @@ pub State is saved_state.Stored {
     )
     proved require kept_withdrawing
 
-    kept_offering = tx.keeps_rule(
-      "only a planner makes or withdraws an offer",
-      is_planner or rules.only_own_offer_is_answered(before, after, tx.user_id),
-    )
-    proved require kept_offering
+    kept_offering = is_planner or rules.only_own_offer_is_answered(before, after, tx.user_id)
+    tx.guard_rule("only a planner makes or withdraws an offer", kept_offering)
 
-    kept_accepting = tx.keeps_rule(
-      "an offer only changes a request if its person accepts it",
-      rules.offers_leave_requests_alone(before, after, tx.user_id),
-    )
-    proved require kept_accepting
+    kept_accepting = rules.offers_leave_requests_alone(before, after, tx.user_id)
+    tx.guard_rule("an offer only changes a request if its person accepts it", kept_accepting)
 
     kept_declining = tx.keeps_rule(
       "nobody declines for someone else",
@@ -346,10 +340,12 @@ pub State is saved_state.Stored {
     tx.guard_rule("a move ends with everyone at the desk that they asked for", have_all_arrived)
 
     // These rest on no guard. The mutations themselves keep every unfinished move on track, finish
-    // it properly, and release only whole groups.
+    // it properly, leave each offer to its person and the planners, and release only whole groups.
     if not tx.skips_proof {
       proved require if soundness.is_sound(before) { soundness.is_sound(after) }
       proved require if soundness.is_sound(before) { have_all_arrived }
+      proved require if soundness.is_sound(before) { kept_offering }
+      proved require if soundness.is_sound(before) { kept_accepting }
       proved require if soundness.is_sound(before) {
         soundness.releases_only_whole_groups(before, after)
       }
