@@ -39,3 +39,10 @@ with tempfile.TemporaryDirectory() as folder:
     # Cy's refused request is still there, but a restart doesn't count it again.
     with running(folder):
         assert admin("groups/list")[0]["standing"] == "ready" and not is_barred(cy)
+
+        # An old refusal is set aside by an offer, and is back once that's declined.
+        refused = cy("requests/mine")["asked"]
+        admin("offers/make", person_id=refused["request"]["person"]["id"], desk_id=desk(admin, "D7")["id"])
+        assert [group["standing"] for group in admin("groups/list")] == ["ready", "stranded", "awaiting_answers"]
+        cy("offers/decline", seen=cy("requests/mine")["offer"], reason="")
+        assert cy("requests/mine")["asked"] == refused
