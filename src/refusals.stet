@@ -138,6 +138,11 @@ pub proof fn clearing_changes_no_standing(
   } else {
     comes_first(after, now.line, was.line[0])
   }
+
+  prove (any it in now.line { after.is_offered(it.person_id) })
+    == any it in was.line { before.is_offered(it.person_id) }
+  prove (every it in now.line { after.has_sign_off(it.person_id) })
+    == every it in was.line { before.has_sign_off(it.person_id) }
 }
 
 // ## Lemmas
@@ -149,6 +154,7 @@ proof fn clearing_keeps_the_groups(before: State, after: State, cleared_id: Text
     after.wanted_by(id) == before.wanted_by(id)
       and after.is_waiting(id) == before.is_waiting(id)
       and after.has_sign_off(id) == before.has_sign_off(id)
+      and after.is_offered(id) == before.is_offered(id)
   }
 
   claim every wish: Wish { is_wish(after, wish) == is_wish(before, wish) }

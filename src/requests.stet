@@ -215,6 +215,7 @@ spec fn promises_nothing_new(before: State, after: State) -> Bool {
       before.requests.row(id) is some(was)
         and was.desk_id == now.desk_id
         and was.is_open() == now.is_open()
+        and if was.is_offer() or now.is_offer() { was == now }
     }
   }
 }
