@@ -31,6 +31,7 @@ input[role=combobox] { width: 100% }
 
 .pair { display: grid; grid-template-columns: 1fr 1fr; gap: .75rem }
 .inline-form { display: grid; grid-template-columns: 1fr auto; align-items: end; gap: .5rem }
+.inline-form > button { align-self: end }
 .inline-form > .form-error, .inline-form > .field-error { grid-column: 1 / -1; order: 1 }
 
 .route { display: inline-flex; align-items: center; gap: .35em; color: var(--muted-foreground); white-space: nowrap }
@@ -47,7 +48,8 @@ input[role=combobox] { width: 100% }
 
 td.reason { white-space: pre-line; overflow-wrap: anywhere }
 .pasted { min-height: 16rem; max-height: 60vh; font-family: ui-monospace, monospace }
-.mistakes, .staying { max-height: 40vh; overflow-y: auto; overflow-wrap: anywhere }
+.alert:has(> ul) { display: block }
+.mistakes, .staying { margin-top: .5rem; max-height: 40vh; overflow-y: auto; overflow-wrap: anywhere }
 .roomy { width: min(38rem, 100%) }
 .steps-done { display: inline-flex; align-items: center; gap: .6rem; white-space: nowrap }
 .steps-done progress { width: 5rem }
