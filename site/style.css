@@ -48,6 +48,7 @@ input[role=combobox] { width: 100% }
 
 td.reason { white-space: pre-line; overflow-wrap: anywhere }
 .pasted { min-height: 16rem; max-height: 60vh; font-family: ui-monospace, monospace }
+.pasted.short { max-height: 16rem }
 .alert:has(> ul) { display: block }
 .mistakes, .staying { margin-top: .5rem; max-height: 40vh; overflow-y: auto; overflow-wrap: anywhere }
 .roomy { width: min(38rem, 100%) }

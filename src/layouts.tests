@@ -14,6 +14,7 @@ import ./office {
 import ./people { add_person }
 import ./requests
 import ./state { Decision, Desk, Person, Request, Status }
+import ./spreadsheet
 
 // Rows are written as in "Ann, D4; Bo, D1".
 fn sheet(rows: Str) -> Text { "Name, Desk\n{rows.replace("; ", "\n")}" }
@@ -315,5 +316,17 @@ test "a layout whose reply is lost is saved once" with scenarios, test_tabs {
     tab.click("Make 1 offer")
     wait(1m)
     expect tab.address() == "/offers" and since.outgoing_calls("MAIL").size == 1
+  })
+}
+
+test "a long chain of offers names only the first few who have to answer"
+    with scenarios, test_tabs {
+  play(() => {
+    pat = open_planned_office().pat
+    seats = List.filled_by(12, i => Text("E{i + 1},North,P{i}"))
+    _ = pat.send(Server.spreadsheet.load("Desk,Area,Name\nE0,North\n{seats.join("\n")}"))
+    lay_out(pat, List.filled_by(12, i => Text("P{i}, E{i}")).join("; "))
+    expect pat.open_tab("/groups").texts(css(".explanation"))
+      == ["Still to answer an offer: P0, P1, P2, P3, P4, P5, P6, P7, P8 and 3 others."]
   })
 }

@@ -24,8 +24,14 @@ table badge_for(standing: Standing) -> (Str, Literal) {
   :blocked              => ("Desk still taken", "muted")
 }
 
-fn names_at(group: Group, stage: Stage) -> Text {
-  locale.list(group.members.filter(member => member.stage == stage).map(it => it.person.name))
+fn names_at(group: Group, stage: Stage) -> List<Text> {
+  group.members.filter(member => member.stage == stage).map(member => member.person.name)
+}
+
+// A layout can make thousands of offers, and the drawing marks each of them.
+fn first_few(names: [Text]) -> Text {
+  if names.size <= 10 { return locale.list(names) }
+  "{names[..9].join(", ")} and {(names.size - 9).with_commas()} others"
 }
 
 fn explanation(group: Group) -> Text {
@@ -38,8 +44,8 @@ fn explanation(group: Group) -> Text {
     :stranded if group.blocker?.has_declined == true =>
       "{blocker} declined an offer, so {desk} stays taken. That strands {everyone}."
     :stranded => "{blocker}'s move was turned down, so {desk} stays taken. That strands {everyone}."
-    :awaiting_answers => "Still to answer an offer: {names_at(group, :offered)}."
-    :needs_sign_offs => "Still to be signed off: {names_at(group, :pending)}."
+    :awaiting_answers => "Still to answer an offer: {first_few(names_at(group, :offered))}."
+    :needs_sign_offs => "Still to be signed off: {locale.list(names_at(group, :pending))}."
     :behind_move => "It can be released once {blocker} has left {desk}."
     :blocked => "It can't go ahead unless {blocker} asks to leave {desk}."
   }

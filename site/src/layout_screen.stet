@@ -56,7 +56,7 @@ view LayoutForm() {
     <label>
       "Rows"
       <textarea
-        class="pasted"
+        class="pasted short"
         aria-label="Rows"
         placeholder={example}
         required
