@@ -3,14 +3,13 @@
 ## Open questions
 This says what the app does for now.
 
-- **May someone clear an earlier turn-down while they have an unanswered offer?** No, since the ticket says that it stays until they answer. They can decline, and then choose "Stay where I am".
-- **Does a reversed refusal count as a new request, after a decline?** Only for those whom the decline stranded, who stop being stranded. The decline stays listed.
+- **Should what has happened since a move finished give way to an undo of its last step?** No. The ticket doesn't say, and the rules below protect later seats, requests and offers. So the undo is refused, and says what's in the way. "Undoing a finished move" has the list.
 
 ## Who may see and do what
 - **A visitor** sees only the sign-in form. People join by invitation.
-- **An employee** sees the floor plan, who has asked for or been offered which desk, how each request stands, and the released steps. They ask for a desk, change or withdraw their own request, accept or decline their own offer, and tick off their own steps.
+- **An employee** sees the floor plan, who has asked for or been offered which desk, how each request stands, and the released steps. They ask for a desk, change or withdraw their own request, accept or decline their own offer, and tick off or undo their own steps.
 - **A manager** is an employee who has been named as someone's manager. They also approve or refuse that person's requests.
-- **A planner** also lists the desks and the people, invites employees, makes and withdraws offers, downloads the seating, cancels requests, releases groups, ticks off anyone's step, calls moves off, and sees email addresses and the history.
+- **A planner** also lists the desks and the people, invites employees, makes and withdraws offers, downloads the seating, cancels requests, releases groups, ticks off or undoes anyone's step, calls moves off, and sees email addresses and the history.
 - **An admin** is a planner who also gives out roles, and names, changes or removes the manager of someone who is already listed.
 
 ## Rules that always hold
@@ -32,6 +31,8 @@ This says what the app does for now.
 16. Nobody's move is released on an offer unless they accepted it themselves, and their manager then approved it.
 17. An offered desk is never promised to anyone else, or borrowed as a temporary one.
 18. A layout makes all of its offers or none, and changes nobody's seat or request.
+19. Undoing a move's last tick and ticking it again leaves every seat and request as it was before the undo.
+20. Only a step's own person or a planner undoes it, and one press undoes one step.
 
 ## Other rules
 - A person has one request. Asking again replaces it, and needs a new sign-off. Asking has no daily limit.
@@ -52,22 +53,35 @@ This says what the app does for now.
 - A temporary desk is only reserved by a release, so until then the board may show the same one for two circles. A release is stopped if its steps are no longer those that the planner saw.
 - A chain that needs a desk from another move waits until that move has finished.
 - A moving day can't be one that has passed in every time zone. It doesn't stop a step from being ticked off earlier or later.
-- The latest step can be undone until the move has finished. A move can be called off while no step is done, and its number isn't used again.
+- Only a move's latest step can be undone, and no step asks to be confirmed. A move can be called off while no step is done, and its number isn't used again.
 - Until a move has finished, its people can't be reseated or removed. A planner can't seat anyone at a promised desk either, or remove it, without first canceling the request.
 - No two people have the same name, and no two desks the same label, whatever their case or the kind of spaces between their words.
-- Removing a person frees their desk, and deletes their request, their offer, their decline and their account. Those whom they manage need another manager first.
+- Removing a person frees their desk, and deletes their request, their offer, their decline and their account, and the requests that their finished moves kept. Those whom they manage need another manager first.
 - A pasted list only adds, and one mistake stops all of it. A row that isn't blank needs a desk or a name, and one with a manager or an email address needs a name.
 - A manager is emailed about each new request, and in the same words about a pending one that they take over, or an approval that they have to give again. That may be on the change of manager, or on a later call-off. A person is emailed when theirs is decided, stranded by a refusal, released or called off, or needs a new sign-off. Someone who is disabled, or hasn't accepted their invitation, gets none of these.
 - The history has each change of role, disabling, enabling and withdrawn invitation, with who did it and to whom. That includes a role that's given by an invitation. It leaves out teams, and edits to a desk's area or to whether it's temporary.
 - Each person's emails are sent one at a time, in the order that things happened. One that the relay refuses, or that has failed for three days, is skipped.
 
+### Undoing a finished move
+- A finished move keeps its people's requests and their notes, which show nowhere. Its last step can be undone on its screen, with no time limit.
+- That puts the step's person back where they were, or at no desk, and gives everyone in the move their request back, with its reason and its sign-off. The move is then like any released one, with the same number, day and steps. The history has the undo, and nobody is emailed.
+- The sign-off comes back even if its person has a new manager. As in any released move, it only has to be given again after a call-off.
+- The undo is refused, with the reason, while any of these is so:
+  - Someone in the move has been removed, isn't at the desk that it took them to, or has another request or an offer. A turned-down request counts until they clear it.
+  - A desk that the move took someone to is promised or offered to someone else.
+  - The desk to go back to has been removed, is occupied, or is used by another unfinished move.
+  - In a circle, that desk is promised or offered to anyone. In a chain, it's now kept as a temporary desk.
+- An unreleased request or offer for the desk that a chain's last person left doesn't stop the undo. It stays, and its group waits until the move has finished again.
+- A move that finished before its requests were kept can't be undone, and its screen says so.
+
 ### Offers
 - A planner can offer a desk just when its person could ask for it, and has no open request or offer. That includes offering one to themselves. The desk then counts as promised in every rule.
-- Until an offer is answered, its person can't ask for a desk, and their manager has nothing to decide. An earlier turn-down stays, with its notes, and nobody can reverse, change or clear it.
+- Until an offer is answered, its person can't ask for a desk, and their manager has nothing to decide. An earlier turn-down stays, with its notes, and nobody can reverse, change or clear it. To choose "Stay where I am", its person declines first.
 - Any planner can withdraw an unanswered offer, which leaves everyone as they'd stand without it. An old screen can't answer or withdraw a different offer, even one for the same desk.
 - Accepting makes an offer a pending request, which replaces any that was turned down. It counts as asked when it was offered, and a layout's offers count in the order of its rows.
 - Declining frees the desk, and strands those who are then waiting behind that person, for as long as after "Stay where I am". A later offer only ends that once it's accepted. A decline isn't a turn-down.
 - A decline is listed, with its reason, for its person, their manager and the planners, until that person's next offer or request.
+- If a manager reverses a refusal after its person's decline, those whom the decline stranded stop being stranded. The decline stays listed.
 - A group with an unanswered offer is "Awaiting answers", unless it's stranded or its desk is still taken. The board counts those offers when there are any, and leaves them out of the people asking and the sign-offs to come.
 - A person is emailed when an offer is made to them or withdrawn, and their manager once it's accepted. A decline is emailed to the planner who offered, and to those whom it strands. The history has each offer, withdrawal and answer. Neither has the reason.
 
