@@ -6,6 +6,7 @@ import ../share/words { Name, Team, tidy }
 import ./access
 import ./desks
 import ./moves
+import ./past_requests
 import ./requests
 import ./history
 import ./state { database, Person, State }
@@ -100,6 +101,7 @@ export mutation remove(staff: Staff, edit db: State, edit tx: Tx, seen: Seen<Lis
 
   if db.desk_of(id) is some(desk_id) { desks.vacate(edit db, desk_id) }
   requests.forget(edit db, [id])
+  past_requests.forget_person(edit db, id)
   db.declines.remove(id)
   turn_downs.forget_person(edit db, id)
   db.people.remove(id)

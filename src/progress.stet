@@ -2,6 +2,7 @@
 import calls
 import server/backend { Tx, User }
 import ./access
+import ./past_requests
 import ./requests
 import ./history
 import ./soundness { is_sound }
@@ -42,7 +43,10 @@ export mutation tick(user: User, edit db: State, edit tx: Tx, number: Int, posit
   advanced = Move { ..move, done: move.done + 1 }
   db.moves.put(number, advanced)
   history.record(edit db, edit tx, "marked step {advanced.done} of move {number} done")
-  if advanced.is_finished() { requests.forget(edit db, move.people()) }
+  if advanced.is_finished() {
+    past_requests.keep(edit db, number, move.people())
+    requests.forget(edit db, move.people())
+  }
 }
 
 // Takes back the latest tick, which may have been a mistake.

@@ -240,6 +240,13 @@ pub fn moves_end_as_asked(before: State, after: State) -> Bool {
   })
 }
 
+pub fn past_requests_are_copies(before: State, after: State) -> Bool {
+  after.past_requests.all_changes(before.past_requests, ((person_id, number), _, now) => {
+    past = now else return not after.people.has(person_id)
+    before.requests.get(person_id) == past.request and before.moves_with(person_id).has(number)
+  })
+}
+
 // A change to any table could spoil a move, so the last two look at every one that's unfinished.
 
 pub fn remaining_steps_can_be_done(db: State) -> Bool {

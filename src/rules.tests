@@ -6,7 +6,7 @@ import server/saved_state
 import ./soundness
 import ./steps { Step }
 import ./roles { Role }
-import ./state { Decision, Decline, Desk, Event, Move, Offer, Person, Request, Status }
+import ./state { Decision, Decline, Desk, Event, Move, Offer, PastRequest, Person, Request, Status }
 
 // Max manages Ann. Each person's account has the same id as they do.
 fn office() -> State {
@@ -377,6 +377,38 @@ test "a temporary desk is promised to nobody" {
   before.people.insert("bo", Person { name: "Bo", account_id: "bo" })
   expect broken_by("bo", before, db => put_request(edit db, "bo", "3"))
     == "steps lead to the desks that were approved"
+}
+
+fn put_past(edit db: State, number: Int, desk_id: Str) {
+  request = Request { desk_id, asked_at: Moment.epoch(), status: :approved(by("max")) }
+  db.past_requests.put(("ann", number), PastRequest { request })
+}
+
+fn finish(edit db: State) {
+  move_ann(edit db)
+  tick_off(edit db)
+  db.requests.remove("ann")
+  put_past(edit db, 1, "3")
+}
+
+// Ann's move to desk 3 has finished.
+fn with_finished_move() -> State {
+  var db = with_move()
+  finish(edit db)
+  db
+}
+
+test "a finished move keeps its requests as they were" {
+  rule = "a finished move keeps its requests as they were"
+  expect broken_by("ann", with_move(), db => finish(edit db)) is none
+  (number, desk_id) = each((1, "2"), (2, "3"))
+  expect broken_by("pat", with_move(), db => {
+    finish(edit db)
+    put_past(edit db, number, desk_id)
+  }) == rule
+
+  expect broken_by("pat", with_finished_move(), db => put_past(edit db, number, desk_id)) == rule
+  expect broken_by("pat", with_finished_move(), db => db.past_requests.remove(("ann", 1))) == rule
 }
 
 test "the history is never rewritten" {

@@ -109,6 +109,9 @@ pub RequestIndexes is store.Indexes<Text, Request> {
   }
 }
 
+// A request as it was when its move finished.
+pub data PastRequest { request: Request } where request.status is :approved(_)
+
 // Why someone asked, and why they were turned down. Either may be personal.
 pub data Notes { reason: Text = "", answer: Text = "" }
 
@@ -205,6 +208,11 @@ pub type State {
   // A move's key is its number, which isn't used again even if the move is called off.
   pub moves: store.Table<Int, Move, store.InMemory, MoveIndexes> = store.Table(),
   pub moves_released: Int = 0,
+
+  // The key of these two is the person's id, and then their finished move's number.
+  pub past_requests: store.Table<(Text, Int), PastRequest> = store.Table(),
+  pub past_notes: store.Table<(Text, Int), Private<Notes>> = store.Table(),
+
   pub history: store.Table<Text, Event> = store.Table(),
 
   // News that's waiting for an earlier email. The key is the person's id and then the news's own.
@@ -330,6 +338,12 @@ pub State is saved_state.Stored {
 
     tx.guard_rule("a group is released whole", rules.releases_are_whole(before, after))
 
+    kept_past = tx.keeps_rule(
+      "a finished move keeps its requests as they were",
+      rules.past_requests_are_copies(before, after),
+    )
+    proved require kept_past
+
     kept_history = tx.keeps_rule(
       "the history is never rewritten",
       after.history.all_old_rows(before.history, _ => false),
@@ -446,7 +460,16 @@ pub fn State.unfinished_moves(self) -> List<Move> { @moves.all_by(it => it.day).
 pub fn State.is_in_a_move(self, person_id: Str) -> Bool {
   claim result == @is_moving(person_id)
 
-  not @moves.all_with_key(it => it.person, person_id).keys().is_empty()
+  not @moves_with(person_id).is_empty()
+}
+
+// This has at most one number, and doesn't copy the move either.
+pub fn State.moves_with(self, person_id: Str) -> List<Int> {
+  claim every number: Int {
+    result.has(number) == (@moves.row(number) is some(move) and move.holds_person(person_id))
+  }
+
+  @moves.all_with_key(it => it.person, person_id).keys()
 }
 
 pub fn State.move_of(self, person_id: Str) -> Int? {
