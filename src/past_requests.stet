@@ -1,6 +1,9 @@
 // The requests that finished moves carried out. They show nowhere, and are only kept so that a
 // move's last step can be undone.
-import ./state { PastRequest, State }
+import calls
+import ./moves
+import ./state { Move, PastRequest, State }
+import ./steps { is_round_trip }
 
 // Copies the requests and the notes of a move's people, as it finishes.
 pub fn keep(edit db: State, number: Int, person_ids: [Text]) {
@@ -14,4 +17,71 @@ pub fn keep(edit db: State, number: Int, person_ids: [Text]) {
 pub fn forget_person(edit db: State, person_id: Text) {
   _ = db.past_requests.remove_range(:under(person_id))
   _ = db.past_notes.remove_range(:under(person_id))
+}
+
+// ## Undoing the last step
+// A finished move has let its people and desks go, so anything may have become of them since.
+
+// Returns why this move's last step can never be undone, or none if it can, or hasn't been done.
+pub fn lasting_obstacle(db: State, number: Int, move: Move) -> Text? {
+  if not move.is_finished() { return none }
+  missing = move.people().filter(id => not db.past_requests.has((id, number)))
+  if missing.is_empty() { return none }
+  if missing.any(id => db.people.has(id)) {
+    "This move can't be undone, since it finished before the app could undo a last step."
+  } else {
+    "This move can't be undone, since someone in it is no longer on the list."
+  }
+}
+
+// Gives a finished move's people their requests back, or fails if it couldn't be under way again.
+pub fn give_back(edit db: State, number: Int, move: Move) {
+  if lasting_obstacle(db, number, move) is some(why) { fail calls.invalid(why) }
+  for id in move.people() {
+    past = db.past_requests.get((id, number)) else panic("that would be a lasting obstacle")
+    refuse_if(obstacle_to_request(db, id, past.request.desk_id))
+    db.requests.put(id, past.request)
+    if db.past_notes.get((id, number)) is some(notes) { db.notes.put(id, notes) }
+    db.past_requests.remove((id, number))
+    db.past_notes.remove((id, number))
+  }
+
+  refuse_if(obstacle_to_going_back(db, move))
+}
+
+fn refuse_if(obstacle: Text?) {
+  if obstacle is some(why) { fail calls.invalid("That step can't be undone. {why}") }
+}
+
+fn obstacle_to_request(db: State, person_id: Str, desk_id: Str) -> Text? {
+  if moves.hold_on_person(db, person_id) is some(why) { return why }
+  (name, label) = (db.name_of(person_id), db.label_of(desk_id))
+  if db.desk_of(person_id) != desk_id { return "{name} no longer sits at {label}." }
+  if db.requests.get(person_id) is some(later) {
+    wanted = db.label_of(later.desk_id)
+    return match later.status {
+      :offered(_) => "{name} has since been offered {wanted}."
+      :pending | :approved(_) => "{name} has since asked for {wanted}."
+      :refused(_) | :canceled(_) => "{name} has yet to clear a turned-down request for {wanted}."
+    }
+  }
+
+  promise_of(db, desk_id)
+}
+
+fn obstacle_to_going_back(db: State, move: Move) -> Text? {
+  desk_id = try move.steps.last()?.from
+  desk = db.desks.get(desk_id) else return "The desk that it left has been removed."
+  if desk.occupant_id is some(id) { return "{db.name_of(id)} now sits at {desk.label}." }
+  if db.move_using(desk_id) is some(number) {
+    return "{desk.label} is in use until move {number} has finished."
+  }
+
+  // The desk that a chain's last person leaves may be promised, but a circle's temporary one can't.
+  if is_round_trip(move.steps) { return promise_of(db, desk_id) }
+  if desk.is_temporary { "{desk.label} is now a temporary desk, so it stays empty." } else { none }
+}
+
+fn promise_of(db: State, desk_id: Str) -> Text? {
+  "{db.label_of(desk_id)} is now promised to {db.name_of(try db.promised_to(desk_id))}."
 }

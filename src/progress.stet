@@ -54,12 +54,13 @@ export mutation untick(user: User, edit db: State, edit tx: Tx, number: Int, pos
   move = access.move(db, number)
   step = step_at(move, position)
   access.viewer(db, user).check_may_tick(step)
-  if move.is_finished() {
-    fail calls.invalid("This move has finished, so it can't be undone.")
+  if position >= move.done {
+    fail calls.invalid("That step isn't done. Someone may have undone it already.")
   }
 
-  if position != move.done - 1 { fail calls.invalid("Only the latest step can be undone.") }
+  if position < move.done - 1 { fail calls.invalid("Only the latest step can be undone.") }
 
+  if move.is_finished() { past_requests.give_back(edit db, number, move) }
   relocate(edit db, step.person_id, step.to, step.from)
   db.moves.put(number, Move { ..move, done: move.done - 1 })
   history.record(edit db, edit tx, "undid step {move.done} of move {number}")

@@ -75,9 +75,9 @@ test "a newcomer who asks for a desk that's being left waits until it's empty" w
       and e.message == "The move ahead of this group hasn't finished."
 
     do_step(here.ann, 0)
-    expect here.ann.send(Server.progress.untick(1, 0)) fails e
-      and e.message.contains("has finished")
     here.boss.send(Server.progress.tick(here.admin.send(releasing(here.boss)), 0))
+    expect here.ann.send(Server.progress.untick(1, 0)) fails e
+      and e.message == "That step can't be undone. Max now sits at D1."
     expect seating(here.ann) == "D1 Max, D2 Bo, D3 Cy, D4 Ann"
   })
 }

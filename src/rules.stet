@@ -32,7 +32,7 @@ pub fn nobody_is_displaced(before: State, after: State) -> Bool {
 
 pub fn seating_follows_own_step(before: State, after: State, account_id: Str) -> Bool {
   after.desks.all_changes(before.desks, (desk_id, _, _) => {
-    number = before.move_using(desk_id) else return false
+    number = (before.move_using(desk_id) else after.move_using(desk_id)) else return false
     (some(was), some(now)) = (before.moves.get(number), after.moves.get(number)) else return false
     step = was.steps.get(min(was.done, now.done)) else return false
     was.done != now.done
@@ -72,7 +72,18 @@ fn all_own_requests(
 
 pub fn people_ask_for_themselves(before: State, after: State, account_id: Str) -> Bool {
   all_own_requests(before, after, (person_id, was, now) => {
-    now is none or was?.desk_id == now?.desk_id or has_account(before, person_id, account_id)
+    now is none
+      or was?.desk_id == now?.desk_id
+      or has_account(before, person_id, account_id)
+      or is_given_back(before, after, person_id)
+  })
+}
+
+// This person had no request, and now has the very one that their move kept when it finished.
+fn is_given_back(before: State, after: State, person_id: Str) -> Bool {
+  request = after.requests.get(person_id) else return false
+  not before.requests.has(person_id) and after.moves_with(person_id).any(number => {
+    before.past_requests.get((person_id, number))?.request == request
   })
 }
 
@@ -93,6 +104,7 @@ pub fn managers_decide(before: State, after: State, account_id: Str) -> Bool {
     request = now else return true
     if was?.status == request.status and was?.desk_id == request.desk_id { return true }
     :approved(decision) | :refused(decision) = request.status else return true
+    if is_given_back(before, after, person_id) { return true }
     before.people.get(person_id)?.manager_id == decision.by
       and has_account(before, decision.by, account_id)
   })
@@ -229,6 +241,14 @@ pub fn steps_are_fixed(before: State, after: State) -> Bool {
   })
 }
 
+pub fn people_tick_their_own_steps(before: State, after: State, account_id: Str) -> Bool {
+  after.moves.all_changes(before.moves, (_, was, now) => {
+    (some(earlier), some(later)) = (was, now) else return true
+    step = earlier.steps.get(min(earlier.done, later.done)) else return false
+    has_account(before, step.person_id, account_id)
+  })
+}
+
 pub fn moves_end_as_asked(before: State, after: State) -> Bool {
   after.moves.all_changes(before.moves, (_, was, now) => {
     (some(earlier), some(later)) = (was, now) else return true
@@ -242,7 +262,8 @@ pub fn moves_end_as_asked(before: State, after: State) -> Bool {
 
 pub fn past_requests_are_copies(before: State, after: State) -> Bool {
   after.past_requests.all_changes(before.past_requests, ((person_id, number), _, now) => {
-    past = now else return not after.people.has(person_id)
+    past =
+      now else return after.moves_with(person_id).has(number) or not after.people.has(person_id)
     before.requests.get(person_id) == past.request and before.moves_with(person_id).has(number)
   })
 }

@@ -411,6 +411,38 @@ test "a finished move keeps its requests as they were" {
   expect broken_by("pat", with_finished_move(), db => db.past_requests.remove(("ann", 1))) == rule
 }
 
+fn reopen(edit db: State) {
+  seat(edit db, "3", none)
+  seat(edit db, "1", "ann")
+  _ = db.moves.update(1, move => { move.done = 0 })
+  put_request(edit db, "ann", "3", :approved(by("max")))
+  db.past_requests.remove(("ann", 1))
+}
+
+test "a request only comes back as it was, with its move, and never over a later one" {
+  (finished, rule) = (with_finished_move(), "nobody asks for someone else")
+  expect broken_by(each("ann", "pat"), finished, db => reopen(edit db)) is none
+  expect broken_by("pat", finished, db => put_request(edit db, "ann", "3", :approved(by("max"))))
+    == rule
+  expect broken_by("ann", finished, db => {
+    reopen(edit db)
+    put_request(edit db, "ann", "3", :approved(by("pat")))
+  }) == "only a person's manager approves or refuses"
+
+  var asked_again = copy finished
+  put_request(edit asked_again, "ann", "2")
+  expect broken_by("pat", asked_again, db => reopen(edit db)) == rule
+}
+
+test "only a step's own person or a planner ticks it off or undoes it" {
+  expect broken_by("max", with_finished_move(), db => reopen(edit db))
+    == "people only change desks by their own step"
+  (from, to) = each((2, 3), (3, 2))
+  expect broken_by("max", with_swap(from), db => {
+    _ = db.moves.update(1, move => { move.done = to })
+  }) == "only a step's own person or a planner ticks it off or undoes it"
+}
+
 test "the history is never rewritten" {
   var before = office()
   before.history.insert("1", Event { at: Moment.epoch(), text: "Ann asked for 3." })

@@ -330,6 +330,12 @@ pub State is saved_state.Stored {
     )
     proved require kept_steps
 
+    kept_ticking = tx.keeps_rule(
+      "only a step's own person or a planner ticks it off or undoes it",
+      is_planner or rules.people_tick_their_own_steps(before, after, tx.user_id),
+    )
+    proved require kept_ticking
+
     kept_sign_offs = tx.keeps_rule(
       "nobody is released without their manager's approval",
       rules.releases_are_signed_off(before, after),
