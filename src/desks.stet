@@ -5,6 +5,7 @@ import ../share/words { Area, Label, tidy }
 import ./access
 import ./floor { ShownDesk }
 import ./moves
+import ./requests
 import ./history
 import ./state { Desk, State }
 import ./turn_downs
@@ -82,6 +83,7 @@ pub fn vacate(edit db: State, id: Str) {
   desk = access.desk(db, id)
   person_id = desk.occupant_id else return
   moves.check_not_moving(db, person_id)
+  requests.mark_successor(edit db, person_id, :going)  // An undo could bring them back.
   db.desks.put(id, Desk { ..desk, occupant_id: none })
   turn_downs.forget_desk(edit db, id)
 }

@@ -1,15 +1,17 @@
-import calls { Seen }
+import calls { Edit, Seen }
 import tasks
 import server/scenarios { checkpoint, kill, start, stored_rows, TestClient, wait }
 import ./account { signed_in }
-import ./desks { seating }
+import ./desks { DeskDetails, find_desk, seat_at, seating }
+import ./groups
 import ./history { latest_deeds }
 import ./main { play }
 import ./moves
 import ./office {
-  approve_for, ask_for, board, march, open_planned_office, PlannedOffice, releasing, request_of,
+  approve_for, ask_for, board, cancel_for, decline_offer, march, offer_to, open_planned_office,
+  PlannedOffice, refuse_for, releasing, request_of, withdraw_request,
 }
-import ./people { find_person }
+import ./people { change_manager, find_person }
 import ./progress
 import ./requests
 import ./sign_offs
@@ -155,5 +157,214 @@ test "two people undo the last step at once, and it counts once, with no email" 
     expect latest_deeds(pat)
       .filter(deed => deed.contains("undid"))
       .join(" ") is "Bo undid step 2 of move 1." | "Pat undid step 2 of move 1."
+  })
+}
+
+// ## What has happened since
+
+fn expect_refusal(planner: TestClient, step: Int, why: Str) {
+  before = saved_rows()
+  expect undo(planner, step) fails e and e.kind is :invalid and e.message.ends_with(why)
+  expect saved_rows() == before
+}
+
+fn saved_rows(
+  tables: Str = "desks requests notes past_requests past_notes moves history",
+) -> List<Text> {
+  tables.words()
+    .list()
+    .flat_map(table => stored_rows(table).map(row => Text("{row.key} {row.value}")))
+}
+
+fn keep_as_temporary(planner: TestClient, label: Str) {
+  details = DeskDetails { label, area: "North", is_temporary: false }
+  change = Edit.of(details, DeskDetails { ..details, is_temporary: true })
+  _ = planner.send(Server.desks.update(find_desk(planner, label).id, change))
+}
+
+type Since =
+  | person_removed
+  | person_reseated
+  | person_asked
+  | person_offered
+  | person_refused
+  | person_canceled
+  | person_released
+  | new_desk_asked_for
+  | new_desk_offered
+  | old_desk_removed
+  | old_desk_taken
+  | old_desk_released
+  | old_desk_kept
+
+// Returns how the refusal should end. The step is Bo's, but Ann is in the move too.
+fn Since.happen(self, here: PlannedOffice) -> Str {
+  PlannedOffice { mia, pat, ann, cy, .. } = here
+  match self {
+    :person_removed => {
+      pat.send(Server.people.remove(Seen.of(find_person(pat, "Ann"))))
+      "someone in it is no longer on the list."
+    }
+    :person_reseated => {
+      seat_at(pat, "Ann", "D5")
+      "Ann no longer sits at D4."
+    }
+    :person_asked => {
+      ask_for(ann, "D5")
+      "Ann has since asked for D5."
+    }
+    :person_offered => {
+      offer_to(pat, "Bo", "D5")
+      "Bo has since been offered D5."
+    }
+    :person_refused | :person_canceled => {
+      ask_for(ann, "D5")
+      if self is :person_refused { refuse_for(mia, ann) } else { cancel_for(pat, ann) }
+      "Ann has yet to clear a turned-down request for D5."
+    }
+    :person_released => {
+      _ = release(here, [(ann, "D5")])
+      "Ann is in move 2, which has been released."
+    }
+    :new_desk_asked_for => {
+      ask_for(cy, "D4")
+      "D4 is now promised to Cy."
+    }
+    :new_desk_offered => {
+      offer_to(pat, "Cy", "D1")
+      "D1 is now promised to Cy."
+    }
+    :old_desk_removed => {
+      pat.send(Server.desks.remove(Seen.of(find_desk(pat, "D2"))))
+      "The desk that it left has been removed."
+    }
+    :old_desk_taken => {
+      seat_at(pat, "Max", "D2")
+      "Max now sits at D2."
+    }
+    :old_desk_released => {
+      _ = release(here, [(cy, "D2")])
+      "D2 is in use until move 2 has finished."
+    }
+    :old_desk_kept => {
+      keep_as_temporary(pat, "D2")
+      "D2 is now a temporary desk, so it stays empty."
+    }
+  }
+}
+
+test "an undo that something later is in the way of says what, and changes nothing" with scenarios {
+  set_time_limit(2m)
+  play(() => {
+    here = open_planned_office()
+    finish(here, [(here.ann, "D4"), (here.bo, "D1")])
+    expect_refusal(here.pat, 2, Since.all[each(0..Since.all.size)].happen(here))
+  })
+}
+
+test "a swap only goes back to a temporary desk that nobody is counting on" with scenarios {
+  play(() => {
+    here = open_planned_office()
+    PlannedOffice { mia, pat, ann, bo, cy, .. } = here
+    finish(here, [(ann, "D2"), (bo, "D1")])
+    offer_to(pat, "Cy", "D4")
+    expect_refusal(pat, 3, "D4 is now promised to Cy.")
+    decline_offer(cy)
+
+    // Cy and Pat swap by way of D4 too.
+    keep_as_temporary(pat, "D4")
+    seat_at(pat, "Pat", "D5")
+    _ = release(here, [(cy, "D5"), (pat, "D3")])
+    expect_refusal(pat, 3, "D4 is in use until move 2 has finished.")
+    pat.send(Server.moves.call_off(2))
+    undo(ann, 3)
+    expect seating(mia) == "D1 Bo, D3 Cy, D4 Ann, D5 Pat"
+  })
+}
+
+test "a request for the desk that was left outlasts an undo, and waits for the move"
+    with scenarios {
+  play(() => {
+    here = open_planned_office()
+    PlannedOffice { mia, pat, ann, cy, .. } = here
+    finish(here, [(ann, "D4")])
+    ask_for(cy, "D1")
+    approve_for(mia, cy)
+    tables = "desks requests notes past_requests past_notes moves"
+    (before, old_release) = (saved_rows(tables), releasing(cy))
+    undo(ann, 1)
+    expect board(pat) == "behind_move: Cy"
+    expect pat.send(old_release) fails e and e.message.contains("hasn't finished")
+    tick(ann, 1)
+    expect saved_rows(tables) == before and board(pat) == "ready: Cy"
+  })
+}
+
+test "an undo races a release for the same desk, and just one of them wins" with scenarios {
+  set_time_limit(2m)
+  play(() => {
+    here = open_planned_office()
+    PlannedOffice { mia, pat, ann, cy, .. } = here
+    finish(here, [(ann, "D4")])
+    ask_for(cy, "D1")
+    approve_for(mia, cy)
+    racing = [ann.new_call(Server.progress.untick(1, 0)), pat.new_call(releasing(cy))]
+    simulate(only: [], () => { _ = tasks.map_index(2, i => racing[i].send()) })
+    expect (my_move(ann) is none) != (my_move(cy) is none)
+  })
+}
+
+test "a person's moves are undone in turn, each with its own request" with scenarios {
+  play(() => {
+    here = open_planned_office()
+    PlannedOffice { mia, pat, ann, .. } = here
+    finish(here, [(ann, "D4")])
+    ask_for(ann, "D5", reason: "Too bright")
+    approve_for(mia, ann)
+    tick(ann, 1, number: pat.send(releasing(ann)))
+    expect_refusal(pat, 1, "Ann no longer sits at D4.")
+    for (number, reason) in [(2, "Too bright"), (1, "Nearer the window")] {
+      undo(ann, 1, number)
+      expect ann.send(Server.requests.mine()).asked?.reason == reason
+      pat.send(Server.moves.call_off(number))
+      withdraw_request(ann)
+    }
+
+    expect seating(pat) == "D1 Ann, D2 Bo, D3 Cy"
+  })
+}
+
+test "a former manager's sign-off comes back, and lasts until a call-off" with scenarios {
+  play(() => {
+    here = open_planned_office()
+    PlannedOffice { admin, mia, pat, max, ann, .. } = here
+    finish(here, [(ann, "D4")])
+    change_manager(admin, "Ann", "Max")
+    undo(ann, 1)
+    expect request_of(ann).stage is :released and request_of(ann).decider == "Mia"
+    expect mia.send(Server.sign_offs.list()).is_empty()
+    expect max.send(Server.sign_offs.list()).first()?.asked.reason == "Nearer the window"
+    pat.send(Server.moves.call_off(1))
+    expect board(pat) == "needs_sign_offs: Ann"
+  })
+}
+
+test "a decline that had stopped stranding someone doesn't start again after an undo"
+    with scenarios {
+  play(() => {
+    here = open_planned_office()
+    PlannedOffice { pat, ann, cy, .. } = here
+    finish(here, [(ann, "D4")])
+    seat_at(pat, "Ann", "D1")
+    ask_for(cy, "D1")
+    offer_to(pat, "Ann", "D5")
+    decline_offer(ann)
+    expect board(pat) == "stranded: Cy"
+    seat_at(pat, "Ann", "D4")
+    undo(ann, 1)
+    expect cy.send(Server.groups.mine())?.blocker?.has_declined == false
+    pat.send(Server.moves.call_off(1))
+    withdraw_request(ann)
+    expect board(pat) == "blocked: Cy"
   })
 }

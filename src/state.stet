@@ -61,7 +61,7 @@ pub type Status =
 
 // `stranded_by` is the desk's occupant, if they cleared a turned-down request of their own, or
 // declined an offer, while this one was waiting. It's reset when this one is turned down, or they
-// have an open request again.
+// leave the desk or have an open request again.
 pub data Request {
   desk_id: Text,
   asked_at: Moment,
