@@ -4,6 +4,7 @@ import time
 import server/backend { Staff, Tx, User }
 import ./access { Viewer }
 import ./groups { Group, Shape, ShownStep }
+import ./past_requests
 import ./planning
 import ./requests
 import ./soundness { is_sound }
@@ -22,10 +23,11 @@ pub data ShownMove {
   done: Int,
   may_tick: Bool,
   may_untick: Bool,
+  why_final: Text?,  // It has finished, and can never be undone.
 }
 
 fn shown(db: State, viewer: Viewer, number: Int, move: Move) -> ShownMove {
-  people = move.people()
+  (people, why_final) = (move.people(), past_requests.lasting_obstacle(db, number, move))
   ShownMove {
     number,
     shape: groups.shape_of(is_closed: move.steps.size > people.size, size: people.size),
@@ -35,9 +37,10 @@ fn shown(db: State, viewer: Viewer, number: Int, move: Move) -> ShownMove {
     steps: move.steps.map(step => groups.shown_step(db, step)),
     done: move.done,
     may_tick: move.steps.get(move.done) is some(next) and viewer.may_tick(next),
-    may_untick: not move.is_finished()
+    may_untick: why_final is none
       and move.steps[..move.done].last() is some(latest)
       and viewer.may_tick(latest),
+    why_final,
   }
 }
 

@@ -1,6 +1,7 @@
 import calls { Edit, Seen }
 import tasks
-import server/scenarios { checkpoint, kill, start, stored_rows, TestClient, wait }
+import test_tabs { css }
+import server/scenarios { becomes_true, checkpoint, kill, start, stored_rows, TestClient, wait }
 import ./account { signed_in }
 import ./desks { DeskDetails, find_desk, seat_at, seating }
 import ./groups
@@ -366,5 +367,79 @@ test "a decline that had stopped stranding someone doesn't start again after an 
     pat.send(Server.moves.call_off(1))
     withdraw_request(ann)
     expect board(pat) == "blocked: Cy"
+  })
+}
+
+// ## Through the page
+
+test "a person ticks off their only step, finds the move, and undoes it" with scenarios, test_tabs {
+  play(() => {
+    here = open_planned_office()
+    _ = release(here, [(here.ann, "D4")])
+    tab = here.ann.open_tab("/")
+    tab.click("Mark step 1 done")
+    expect tab.is_visible("You sit at D4. Mia signs off on your moves.")
+    expect not tab.has_text(css("body"), "undone") and not tab.has_text(css("body"), "window")
+
+    tab.visit("/moves")
+    tab.click("Move 1")
+    expect tab.is_visible("Everyone has reached their new desk.")
+    tab.click("Undo step 1")
+    expect not tab.is_visible("Everyone has reached their new desk.")
+    tab.visit("/moves")
+    expect tab.texts(css("tbody td")) == ["Move 1", "Ann", "Mar 5, 2027", "0 of 1", "Not begun"]
+    tab.visit("/")
+    expect tab.is_visible("You sit at D1. Mia signs off on your moves.")
+    expect tab.is_visible("You go first on moving day, and D4 is empty.")
+    expect here.mia.open_tab("/sign-offs").has_text(css(".note"), "Nearer the window")
+  })
+}
+
+test "only the last step's person and the planners get Undo, and a late press undoes nothing"
+    with scenarios, test_tabs {
+  play(() => {
+    here = open_planned_office()
+    PlannedOffice { mia, pat, max, ann, bo, .. } = here
+    finish(here, [(ann, "D4"), (bo, "D1")])
+    for other in [ann, mia, max] {
+      expect other.open_tab("/moves/1").count(css(".steps button")) == 0
+    }
+
+    (bos, pats) = (bo.open_tab("/moves/1"), pat.open_tab("/moves/1"))
+    expect bos.texts(css(".steps button")) == ["Undo"] and pats.count(css(".steps button")) == 1
+    pats.set_network(:late_request(5s))
+    pats.click("Undo step 2")
+    bos.set_network(each(:ok, :lost_reply(1), :repeat(5s)))
+    bos.click("Undo step 2")
+    expect becomes_true(
+      15s,
+      () => pats.has_text(css("body"), "That step isn't done. Someone may have undone it already."),
+    )
+
+    wait(45s)
+    expect bos.count(css(".steps .done")) == 1 and not bos.has_text(css("body"), "already")
+    expect latest_deeds(pat)[..2]
+      == ["Bo undid step 2 of move 1.", "Pat marked step 2 of move 1 done."]
+  })
+}
+
+test "the screen says why an undo is refused, and has no Undo once it never can be"
+    with scenarios, test_tabs {
+  play(() => {
+    here = open_planned_office()
+    PlannedOffice { pat, ann, bo, .. } = here
+    finish(here, [(ann, "D4"), (bo, "D1")])
+    seat_at(pat, "Max", "D2")
+    tab = bo.open_tab("/moves/1")
+    tab.click("Undo step 2")
+    expect tab.has_text(css("body"), "That step can't be undone. Max now sits at D2.")
+    expect tab.count(css(".steps .done")) == 2
+
+    pat.send(Server.people.remove(Seen.of(find_person(pat, "Ann"))))
+    tab.reload()
+    expect tab.is_visible(
+      "This move can't be undone, since someone in it is no longer on the list."
+    )
+    expect tab.count(css(".steps button")) == 0
   })
 }

@@ -143,7 +143,6 @@ test "a planner releases a swap, and its two people take their turns" with scena
     expect bo.is_visible("You're at your new desk. The others are still moving.")
     expect becomes_true(15s, () => ann.is_visible("You're next, and D2 is empty."))
     ann.click("Mark step 3 done")
-    ann.click("Finish")
     expect ann.is_visible("You sit at D2. Max signs off on your moves.")
   })
 }

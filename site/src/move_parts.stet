@@ -2,7 +2,6 @@
 import avatar { Avatar }
 import icons { Icon }
 import locale
-import widgets/dialog
 import widgets/toasts
 import ../../src/groups { ShownStep }
 import ../../src/moves { ShownMove }
@@ -43,12 +42,6 @@ pub view StepList(steps: [ShownStep], done: Int? = none, extra: view(Int)) {
 pub view Checklist(move: ShownMove) {
   fn tick(position: Int) {
     is_last = position == move.steps.size - 1
-    detail = "This is the last step, and can't be undone."
-    if is_last
-        and not await dialog.confirm("Finish move {move.number}?", detail, accept: "Finish") {
-      return
-    }
-
     await Server.progress.tick(move.number, position)
     if is_last {
       toasts.show("Move {move.number} has finished.", kind: :success)

@@ -104,4 +104,5 @@ view MoveScreen(number: Int) at "/moves/{number}" in Shell {
     <p class="alert success">"Everyone has reached their new desk."</p>
   }
   <div class="card"><Checklist move={@move}/></div>
+  if @move.why_final is some(why) { <p class="muted">{why}</p> }
 }
