@@ -31,6 +31,9 @@ pub data Stayer { name: Text, desk: Text, waiting_order: Int, has_declined: Bool
 pub data Hop { name: Text, from: Text?, to: Text }
 pub data Released { number: Int, hops: List<Hop>, is_circle: Bool, done: Int = 0 }
 
+// A desk that has since been replaced is renamed in `move`, and a person leaves `asked`.
+pub data Finished { move: Released, asked: Map<Text, Asked> }
+
 pub data Model {
   desks: List<Text>,
   kept: Set<Text>,  // These desks are kept as temporary.
@@ -42,6 +45,7 @@ pub data Model {
   turn_downs: Map<(Text, Text), Memory> = Map(),  // The key is a name and a desk.
   stayers: List<Stayer> = [],  // They cleared a turn-down or declined, and still strand someone.
   moves: List<Released> = [],  // These are the unfinished ones.
+  finished: Map<Int, Finished> = Map(),  // by number
   times_asked: Int = 0,
   times_released: Int = 0,
 }
@@ -66,9 +70,40 @@ pub fn Model.allows(self, action: Action) -> Bool {
     :release(name) => @standing(name) == "ready"
     :call_off(number) => @moves.any(move => move.number == number and move.done == 0)
     :tick(number, position) => @moves.any(move => move.number == number and move.done == position)
+    :untick(number, position) if @finished.has(number) =>
+      position == @finished[number].move.hops.size - 1 and @obstacles_to_undoing(number).is_empty()
     :untick(number, position) =>
       @moves.any(move => move.number == number and move.done == position + 1)
   }
+}
+
+pub type Obstacle =
+  | person_gone
+  | person_elsewhere
+  | later_request
+  | later_offer
+  | new_desk_promised
+  | old_desk_gone
+  | old_desk_occupied
+  | old_desk_in_a_move
+  | stopover_promised
+  | old_desk_kept
+
+pub fn Model.obstacles_to_undoing(self, number: Int) -> List<Obstacle> {
+  Finished { move, asked } = @finished[number]
+  back = move.hops[move.hops.size - 1].from
+  Obstacle.all.filter(obstacle => match obstacle {
+    :person_gone => move.hops.any(hop => not asked.has(hop.name))
+    :person_elsewhere => asked.any((name, request) => @seats.get(name) != request.desk)
+    :later_request => asked.any((name, _) => @asked.has(name))
+    :later_offer => asked.any((name, _) => @offers.has(name))
+    :new_desk_promised => asked.any((_, request) => @is_spoken_for(request.desk))
+    :old_desk_gone => back is some(desk) and not @desks.has(desk)
+    :old_desk_occupied => back is some(desk) and @occupant(desk) is not none
+    :old_desk_in_a_move => @moves.any(other => other.hops.any(hop => back == hop.to))
+    :stopover_promised => move.is_circle and back is some(desk) and @is_spoken_for(desk)
+    :old_desk_kept => not move.is_circle and back is some(desk) and @kept.has(desk)
+  })
 }
 
 // This makes the offers one after another, which the server doesn't.
@@ -149,6 +184,7 @@ pub fn Model.apply(edit self, action: Action) {
       @offers.swap_remove(name)
       @declines.swap_remove(name)
       @turn_downs.retain(((other, _), _) => other != name)
+      for number in @finished.keys() { @finished[number].asked.swap_remove(name) }
       @place(name, none)
     }
     :seat(name, desk) => @place(name, desk)
@@ -164,6 +200,8 @@ pub fn Model.apply(edit self, action: Action) {
       for name in @declines.keys() {
         if @declines[name] == desk { @declines[name] = "a removed desk" }
       }
+
+      for number in @finished.keys() { @finished[number].lose_desk(desk) }
     }
     :release(name) => {
       @times_released += 1
@@ -175,12 +213,21 @@ pub fn Model.apply(edit self, action: Action) {
     }
     :call_off(number) => @moves.retain(move => move.number != number)
     :tick(number, position) | :untick(number, position) => {
+      if @finished.swap_remove(number) is some(finished) {
+        for name, request in finished.asked { @asked[name] = request }
+        @moves.push(finished.move)
+        @moves.sort_by(move => move.number)
+      }
+
       at = @moves.find_where(move => move.number == number) else panic("it wasn't allowed")
       hop = copy @moves[at].hops[position]
       @moves[at].done += if action is :tick(_, _) { 1 } else { -1 }
       @place(hop.name, if action is :tick(_, _) { hop.to } else { hop.from })
       if @moves[at].done == @moves[at].hops.size {
-        for each_hop in @moves.remove(at).hops { @asked.swap_remove(each_hop.name) }
+        move = @moves.remove(at)
+        asked = Map.of(move.hops, it => (it.name, @asked[it.name]))
+        for name, _ in asked { @asked.swap_remove(name) }
+        @finished[number] = Finished { move, asked }
       }
     }
   }
@@ -200,6 +247,16 @@ pub fn Model.apply(edit self, action: Action) {
     if @asked[name].answer is :approved(by) and by != @managers[name] and @move_of(name) is none {
       @asked[name].answer = :pending
     }
+  }
+}
+
+fn Finished.lose_desk(edit self, desk: Str) {
+  for edit hop in @move.hops {
+    if hop.from == desk { hop.from = "a removed desk" }
+  }
+
+  for name in @asked.keys() {
+    if @asked[name].desk == desk { @asked[name].desk = "a removed desk" }
   }
 }
 

@@ -9,7 +9,7 @@ import ./floor
 import ./layouts { lay_out }
 import ./logins { invite_listed, invited }
 import ./main { play }
-import ./model { Action, Hop, Model }
+import ./model { Action, Hop, Model, Obstacle }
 import ./moves
 import ./office {
   accept_offer, approve_for, ask_for, board, cancel_for, decline_offer, offer_of, offer_to,
@@ -28,6 +28,7 @@ const labels: List<Text> = ["D1", "D2", "D3", "D4", "D5", "D6", "D7", "D8"]
 
 const long_seeds: [Int] = [1, 2, 3, 4, 5]
 const long_seeds_with_offers: [Int] = [6, 7, 8, 9]
+const long_seeds_with_undos: [Int] = [10, 11, 12, 13]
 const long_run = 900
 
 test "whatever people do, the server agrees with the model, and each next step's desk is empty"
@@ -43,11 +44,17 @@ test "the same goes when a planner also makes offers" with scenarios {
   play(() => compare_with_model(random_actions(seed, long_run, has_offers: true)))
 }
 
+test "the same goes when finished moves are also undone" with scenarios {
+  set_time_limit(10m)
+  seed = long_seeds_with_undos[each(0..long_seeds_with_undos.size)]
+  play(() => compare_with_model(random_actions(seed, long_run, has_undos: true)))
+}
+
 // Run this with `--for` to try more.
 test "the same goes for shorter runs in other orders" (seed: u32) with scenarios {
   set_time_limit(5m)
-  has_offers = each(false, true)
-  play(() => compare_with_model(random_actions(seed, 100, has_offers)))
+  (has_offers, has_undos) = each((false, false), (true, false), (true, true))
+  play(() => compare_with_model(random_actions(seed, 100, has_offers, has_undos)))
 }
 
 fn compare_with_model(actions: [Action]) {
@@ -90,12 +97,18 @@ fn new_model() -> Model {
 }
 
 // Some of these should be refused.
-fn random_actions(seed: Int, count: Int, has_offers: Bool = false) -> List<Action> {
+fn random_actions(
+  seed: Int,
+  count: Int,
+  has_offers: Bool = false,
+  has_undos: Bool = false,
+) -> List<Action> {
   var model = new_model(), dice = random.new(seed), actions = List<Action>()
   for turn in 0..count {
     pestering = if turn % 100 >= 80 { pester(model, edit dice) } else { none }
     offering = if has_offers { choose_about_offers(model, edit dice) } else { none }
-    action = offering else (pestering else choose(model, edit dice))
+    undoing = if has_undos { choose_about_undoing(model, edit dice) } else { none }
+    action = undoing else (offering else (pestering else choose(model, edit dice)))
     if model.allows(action) { model.apply(action) }
     actions.push(action)
   }
@@ -171,6 +184,44 @@ fn choose_about_offers(model: Model, edit dice: random.Rng) -> Action? {
     4..=9 if is_in_the_way => :offer(name, desk)
     10 | 11 if answer is some(:refused | :canceled) =>
       :offer(name, if labels.has(model.asked[name].desk) { model.asked[name].desk } else { desk })
+    else => none
+  }
+}
+
+// Undoes a finished move, or puts something in the way of that. Returns none for any other turn.
+fn choose_about_undoing(model: Model, edit dice: random.Rng) -> Action? {
+  (name, desk) = (movers[dice.below(movers.size)], labels[dice.below(labels.size)])
+  if model.offers.has(name) {
+    return if dice.below(2) == 0 { :accept(name) } else { :decline(name) }
+  }
+
+  if model.moves.first() is some(move) and dice.below(3) == 0 {
+    return :tick(move.number, move.done)
+  }
+
+  // This makes for circles that borrow a desk, which anyone can then ask for.
+  if model.kept.has(desk) { return :replace_desk(desk, is_kept: false) }
+  behind = model.line_from(name)
+  if behind.size > 1 and model.wanted_by(name) is none and dice.below(2) == 0 {
+    return :ask(name, model.seats.get(behind[behind.size - 1]) else desk)
+  }
+
+  // With two obstacles, a refusal wouldn't show that the server knew of both.
+  numbers = model.finished.keys().filter(it => model.obstacles_to_undoing(it).size <= 1)
+  if numbers.is_empty() { return none }
+  move = model.finished[numbers[dice.below(numbers.size)]].move
+  (first, last) = (move.hops[0], move.hops[move.hops.size - 1])
+  back = if last.from is some(left) and labels.has(left) { left } else { desk }
+  if dice.below(4) == 0 { return :untick(move.number, move.hops.size - 1) }
+  if not model.obstacles_to_undoing(move.number).is_empty() { return none }
+  match dice.below(24) {
+    0 => :replace_desk(back, is_kept: false)
+    1 => :seat(name, back)
+    2 => :replace_person(first.name)
+    3..=5 => :offer(first.name, desk)
+    6 => :ask(name, last.to)
+    7..=11 => :ask(name, back)
+    12 => :untick(move.number, 0)
     else => none
   }
 }
@@ -345,6 +396,52 @@ fn OfferSituation.is_met(self, model: Model, action: Action) -> Bool {
   }
 }
 
+type UndoSituation =
+  | chain_undone
+  | circle_undone
+  | undone_to_no_desk
+  | undone_ahead_of_a_request
+  | undone_with_a_new_manager
+
+test "the long runs with undos meet each situation, and each obstacle by itself" {
+  set_time_limit(5m)
+  var met = List<UndoSituation>(), lone_obstacles = List<Obstacle>()
+  for seed in long_seeds_with_undos {
+    var model = new_model()
+    for action in random_actions(seed, long_run, has_undos: true) {
+      if action is :untick(number, position)
+          and model.finished.has(number)
+          and position == model.finished[number].move.hops.size - 1 {
+        match model.obstacles_to_undoing(number) {
+          [] => met += UndoSituation.all.filter(situation => situation.is_met(model, number))
+          [only] => lone_obstacles.push(only)
+          else => {}
+        }
+      }
+
+      if model.allows(action) { model.apply(action) }
+    }
+  }
+
+  expect UndoSituation.all.filter(situation => not met.has(situation)) == []
+
+  // Here a desk is only made temporary by replacing it, so past_requests.tests tries that one.
+  expect Obstacle.all.filter(obstacle => not lone_obstacles.has(obstacle)) == [:old_desk_kept]
+}
+
+fn UndoSituation.is_met(self, model: Model, number: Int) -> Bool {
+  (move, asked) = (model.finished[number].move, model.finished[number].asked)
+  back = move.hops.last()?.from
+  match self {
+    :chain_undone => not move.is_circle and move.hops.size > 1
+    :circle_undone => move.is_circle
+    :undone_to_no_desk => back is none
+    :undone_ahead_of_a_request => model.waiting().any(name => model.wanted_by(name) == back)
+    :undone_with_a_new_manager =>
+      asked.any((name, request) => request.answer != :approved(model.managers[name]))
+  }
+}
+
 fn is_another_group_ready(model: Model, name: Str) -> Bool {
   model.waiting()
     .any(other => model.standing(other) == "ready" and not model.group_of(other).has(name))
@@ -406,6 +503,9 @@ fn Cast.perform(edit self, model: Model, action: Action) {
       move = model.moves.first_where(it => it.number == number) else panic("it isn't under way")
       @clients[move.hops[position].name].send(Server.progress.tick(number, position))
     }
+    :untick(number, position) if model.finished.has(number) and model.allows(action) => @clients[
+      model.finished[number].move.hops[position].name
+    ].send(Server.progress.untick(number, position))
     :untick(number, position) => @admin.send(Server.progress.untick(number, position))
   }
 }
