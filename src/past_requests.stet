@@ -2,11 +2,20 @@
 // move's last step can be undone.
 import calls
 import ./moves
-import ./state { Move, PastRequest, State }
+import ./soundness
+import ./state { Move, PastRequest, Request, State }
 import ./steps { is_round_trip }
 
 // Copies the requests and the notes of a move's people, as it finishes.
 pub fn keep(edit db: State, number: Int, person_ids: [Text]) {
+  claim every key: (Text, Int) {
+    if key.1 == number and person_ids.has(key.0) {
+      db.past_requests.row(key) is some(past) and db.requests.row(key.0) == past.request
+    } else {
+      identical(db.past_requests.row(key), (old db).past_requests.row(key))
+    }
+  }
+
   for id in person_ids {
     request = db.requests.get(id) else panic("a rule keeps a request for everyone in a move")
     db.past_requests.put((id, number), PastRequest { request })
@@ -34,16 +43,67 @@ pub fn lasting_obstacle(db: State, number: Int, move: Move) -> Text? {
   }
 }
 
-// Gives a finished move's people their requests back, or fails if it couldn't be under way again.
-pub fn give_back(edit db: State, number: Int, move: Move) {
-  if lasting_obstacle(db, number, move) is some(why) { fail calls.invalid(why) }
-  for id in move.people() {
-    past = db.past_requests.get((id, number)) else panic("that would be a lasting obstacle")
-    refuse_if(obstacle_to_request(db, id, past.request.desk_id))
-    db.requests.put(id, past.request)
+pub fn give_back(edit db: State, number: Int, person_ids: [Text]) {
+  proved require every id in person_ids { soundness.may_have_it_back(db, number, id) }
+  claim gives_back(old db, db, number, person_ids)
+  claim every id: Text {
+    if person_ids.has(id) and db.requests.row(id) is some(request) {
+      db.requests.count_by(it => it.promised_desk, request.desk_id) <= 1
+    }
+  } by {
+    if person_ids.has(id) and db.wanted_by(id) is some(desk_id) {
+      is_promised_once(db, id, desk_id)
+    }
+  }
+
+  for at, id in person_ids {
+    invariant gives_back(old db, db, number, person_ids[..at])
+
+    db.requests.put(id, kept(db, number, id))
     if db.past_notes.get((id, number)) is some(notes) { db.notes.put(id, notes) }
     db.past_requests.remove((id, number))
     db.past_notes.remove((id, number))
+  }
+}
+
+spec fn gives_back(before: State, after: State, number: Int, person_ids: [Text]) -> Bool {
+  are_back = every id: Text {
+    if person_ids.has(id) {
+      before.past_requests.row((id, number)) is some(past)
+        and after.requests.row(id) == past.request
+    } else {
+      identical(after.requests.row(id), before.requests.row(id))
+    }
+  }
+
+  are_back and every key: (Text, Int) {
+    if key.1 == number and person_ids.has(key.0) {
+      after.past_requests.row(key) is none
+    } else {
+      identical(after.past_requests.row(key), before.past_requests.row(key))
+    }
+  }
+}
+
+proof fn is_promised_once(db: State, person_id: Text, desk_id: Text) {
+  require every id: Text { id == person_id or db.wanted_by(id) != desk_id }
+  claim db.requests.count_by(it => it.promised_desk, desk_id) <= 1
+}
+
+fn kept(db: State, number: Int, person_id: Str) -> Request {
+  db.past_requests.get((person_id, number))?.request else panic("that would be a lasting obstacle")
+}
+
+// Fails unless this finished move could be under way again.
+pub fn check_may_reopen(db: State, number: Int, move: Move) {
+  require move.done == move.steps.size > 0
+  claim if succeeds { soundness.may_reopen(db, number, move) }
+
+  if lasting_obstacle(db, number, move) is some(why) { fail calls.invalid(why) }
+  for at, step in move.steps {
+    invariant every it in move.steps[..at] { soundness.may_have_it_back(db, number, it.person_id) }
+
+    refuse_if(obstacle_to_request(db, step.person_id, kept(db, number, step.person_id).desk_id))
   }
 
   refuse_if(obstacle_to_going_back(db, move))

@@ -3,6 +3,7 @@
 // replies, or the refusals.
 import server/backend { User }
 import server/private_rows { Private }
+import server/store
 import ./access
 import ./account
 import ./declines
@@ -89,8 +90,13 @@ pub fn the_rest_hide_them(
   )
 }
 
-// `notes` or `decline` is none to remove that.
-pub data NewNotes { person_id: Text, notes: Notes?, decline: Decline? }
+// `notes` or `decline` is none to remove that. `past_notes` takes the place of all that are kept.
+pub data NewNotes {
+  person_id: Text,
+  notes: Notes?,
+  decline: Decline?,
+  past_notes: store.Table<(Text, Int), Private<Notes>>,
+}
 
 fn changed(take db: State, change: NewNotes) -> State {
   match change.notes {
@@ -103,6 +109,7 @@ fn changed(take db: State, change: NewNotes) -> State {
     none => db.declines.remove(change.person_id)
   }
 
+  db.past_notes = copy change.past_notes
   db
 }
 

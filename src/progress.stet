@@ -51,6 +51,22 @@ export mutation tick(user: User, edit db: State, edit tx: Tx, number: Int, posit
 
 // Takes back the latest tick, which may have been a mistake.
 export mutation untick(user: User, edit db: State, edit tx: Tx, number: Int, position: Int) {
+  claim if succeeds {
+    db.moves.row(number)?.done == position and soundness.undoes_a_step(old db, db, number)
+  }
+
+  // Only that step's desks change, and the move holds them again.
+  claim if succeeds and db.moves.row(number) is some(now) {
+    every id: Text {
+      identical(db.desks.row(id), (old db).desks.row(id))
+        or (now.holds_desk(id) and (now.steps[position].to == id or now.steps[position].from == id))
+    }
+  }
+
+  claim if succeeds and is_sound(old db) { is_sound(db) } by {
+    soundness.an_undo_keeps_it_sound(old db, db, number)
+  }
+
   move = access.move(db, number)
   step = step_at(move, position)
   access.viewer(db, user).check_may_tick(step)
@@ -60,10 +76,15 @@ export mutation untick(user: User, edit db: State, edit tx: Tx, number: Int, pos
 
   if position < move.done - 1 { fail calls.invalid("Only the latest step can be undone.") }
 
-  if move.is_finished() { past_requests.give_back(edit db, number, move) }
+  if move.is_finished() {
+    past_requests.check_may_reopen(db, number, move)
+    past_requests.give_back(edit db, number, move.people())
+  }
+
   relocate(edit db, step.person_id, step.to, step.from)
   db.moves.put(number, Move { ..move, done: move.done - 1 })
   history.record(edit db, edit tx, "undid step {move.done} of move {number}")
+  prove soundness.does_a_step(db, old db, number)
 }
 
 fn step_at(move: Move, position: Int) -> Step {
@@ -71,6 +92,22 @@ fn step_at(move: Move, position: Int) -> Step {
 }
 
 fn relocate(edit db: State, person_id: Text, from: Text?, to: Text?) {
+  claim if succeeds {
+    every id: Text {
+      (db.desks.row(id) is none) == ((old db).desks.row(id) is none)
+        and db.occupant(id)
+          == if to == id {
+            some(person_id)
+          } else if from == id {
+            none
+          } else {
+            (old db).occupant(id)
+          }
+        and (old db).occupant(id)
+          == if from == id { some(person_id) } else if to == id { none } else { db.occupant(id) }
+    }
+  }
+
   if from is some(id) { replace_occupant(edit db, id, person_id, none) }
   if to is some(id) { replace_occupant(edit db, id, none, person_id) }
   if from is some(id) and from != to { turn_downs.forget_desk(edit db, id) }

@@ -190,7 +190,7 @@ pub fn forget(edit db: State, person_ids: [Text]) {
 // An old manager's approval doesn't speak for a new one, unless the move has been released.
 pub fn reopen_outdated(edit db: State, edit tx: Tx, person_ids: [Text]) {
   for id in person_ids {
-    invariant promises_nothing_new(old db, db)
+    invariant promises_nothing_new(old db, db) and only_reopens_outdated(old db, db)
     invariant every key: Text {
       (db.requests.row(key) is none) == ((old db).requests.row(key) is none)
     }
@@ -216,6 +216,16 @@ spec fn promises_nothing_new(before: State, after: State) -> Bool {
         and was.desk_id == now.desk_id
         and was.is_open() == now.is_open()
         and if was.is_offer() or now.is_offer() { was == now }
+    }
+  }
+}
+
+spec fn only_reopens_outdated(before: State, after: State) -> Bool {
+  every id: Text {
+    if after.requests.row(id) is some(now) and before.requests.row(id) != now {
+      now.status is :pending
+        and before.requests.row(id)?.status is some(:approved(_))
+        and not before.has_sign_off(id)
     }
   }
 }

@@ -31,14 +31,26 @@ pub fn nobody_is_displaced(before: State, after: State) -> Bool {
 }
 
 pub fn seating_follows_own_step(before: State, after: State, account_id: Str) -> Bool {
+  // A finished move has no desks, so one that's undone only has them afterward.
   after.desks.all_changes(before.desks, (desk_id, _, _) => {
-    number = (before.move_using(desk_id) else after.move_using(desk_id)) else return false
-    (some(was), some(now)) = (before.moves.get(number), after.moves.get(number)) else return false
-    step = was.steps.get(min(was.done, now.done)) else return false
-    was.done != now.done
-      and (step.from == desk_id or step.to == desk_id)
-      and has_account(before, step.person_id, account_id)
+    is_own_step(before, after, before.move_using(desk_id), desk_id, account_id)
+      or is_own_step(before, after, after.move_using(desk_id), desk_id, account_id)
   })
+}
+
+fn is_own_step(
+  before: State,
+  after: State,
+  move_number: Int?,
+  desk_id: Str,
+  account_id: Str,
+) -> Bool {
+  number = move_number else return false
+  (some(was), some(now)) = (before.moves.get(number), after.moves.get(number)) else return false
+  step = was.steps.get(min(was.done, now.done)) else return false
+  was.done != now.done
+    and (step.from == desk_id or step.to == desk_id)
+    and has_account(before, step.person_id, account_id)
 }
 
 pub fn nobody_manages_themselves(before: State, after: State) -> Bool {

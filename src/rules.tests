@@ -470,6 +470,13 @@ test "a start refuses a move that has been spoiled" {
   expect not soundness.test_all_rows(db)
 }
 
+test "a start refuses a kept request for another desk than its step's" {
+  var db = with_finished_move()
+  expect soundness.test_all_rows(db)
+  put_past(edit db, 1, "2")
+  expect not soundness.test_all_rows(db)
+}
+
 test "a start refuses a promise of a desk that isn't on the list" {
   var before = State {}
   before.desks.insert("3", Desk { label: "3", area: "North" })

@@ -9,11 +9,14 @@ import ./state { Move, State }
 import ./steps { is_round_trip, Step }
 
 pub spec fn is_sound(db: State) -> Bool {
-  seats_each_person_once(db) and can_keep_promises(db) and every number: Int {
-    if db.moves.row(number) is some(move) and move.done < move.steps.size {
-      is_on_track(db, move) and is_apart(db, number, move.steps)
+  seats_each_person_once(db)
+    and can_keep_promises(db)
+    and remembers_finished_moves(db)
+    and every number: Int {
+      if db.moves.row(number) is some(move) and move.done < move.steps.size {
+        is_on_track(db, move) and is_apart(db, number, move.steps)
+      }
     }
-  }
 }
 
 // Whoever has a desk is on the list of people, and has no other.
@@ -30,6 +33,24 @@ pub spec fn seats_each_person_once(db: State) -> Bool {
 pub spec fn can_keep_promises(db: State) -> Bool {
   db.promises_each_desk_once() and every id: Text {
     if db.wanted_by(id) is some(desk_id) { db.desks.row(desk_id) is not none }
+  }
+}
+
+pub spec fn remembers_finished_moves(db: State) -> Bool {
+  every number: Int {
+    if db.moves.row(number) is some(move) and move.done == move.steps.size {
+      matches_the_past(db, number, move.steps)
+    }
+  }
+}
+
+// Any requests that a finished move has kept would suit its steps again.
+pub spec fn matches_the_past(db: State, number: Int, ordered: [Step]) -> Bool {
+  every i, step in ordered {
+    if db.past_requests.row((step.person_id, number)) is some(past) {
+      steps.are_well_formed(ordered)
+        and (past.request.desk_id == step.to or (i == 0 and is_round_trip(ordered)))
+    }
   }
 }
 
@@ -152,7 +173,7 @@ pub spec fn releases_only_whole_groups(before: State, after: State) -> Bool {
   }
 }
 
-// ## The two changes that need a lemma
+// ## The changes that need a lemma
 
 // The plan's steps are saved as a new move, and nothing else that a move depends on changes.
 pub spec fn releases(before: State, after: State, number: Int, plan: Plan) -> Bool {
@@ -162,13 +183,13 @@ pub spec fn releases(before: State, after: State, number: Int, plan: Plan) -> Bo
     and move.done == 0
     and after.moves.differs_only_at(before.moves, number)
     and identical(
-      (after.people, after.desks, after.requests),
-      (before.people, before.desks, before.requests),
+      (after.people, after.desks, after.requests, after.past_requests),
+      (before.people, before.desks, before.requests, before.past_requests),
     )
 }
 
 // A move's next step is done, and nobody else changes desks. The last step also ends its people's
-// requests.
+// requests, and keeps them.
 pub spec fn does_a_step(before: State, after: State, number: Int) -> Bool {
   (some(was), some(now)) = (before.moves.row(number), after.moves.row(number)) else return false
   step = was.steps.get(was.done) else return false
@@ -193,12 +214,73 @@ pub spec fn does_a_step(before: State, after: State, number: Int) -> Bool {
       }
   }
 
+  are_requests_kept = every key: (Text, Int) {
+    after.past_requests.row(key)?.request
+      == if now.done == now.steps.size and key.1 == number and was.holds_person(key.0) {
+        before.requests.row(key.0)
+      } else {
+        before.past_requests.row(key)?.request
+      }
+  }
+
   now.steps == was.steps
     and now.done == was.done + 1
     and after.moves.differs_only_at(before.moves, number)
     and identical(after.people, before.people)
     and is_seated
     and are_requests_ended
+    and are_requests_kept
+}
+
+// One step is taken back: doing it would lead to the rows as they were, and its person is where it
+// expects them.
+pub spec fn undoes_a_step(before: State, after: State, number: Int) -> Bool {
+  move = after.moves.row(number) else return false
+  step = move.steps.get(move.done) else return false
+  does_a_step(after, before, number)
+    and (step.from == step.to or after.occupant(step.to) is none)
+    and if step.from is some(id) { after.occupant(id) == step.person_id }
+}
+
+// `untick` claims the first condition, and `tick` the second.
+pub proof fn ticking_again_restores_everything(
+  first: State,
+  undone: State,
+  last: State,
+  number: Int,
+) {
+  require undoes_a_step(first, undone, number) and does_a_step(undone, last, number)
+  claim every id: Text {
+    last.occupant(id) == first.occupant(id) and last.requests.row(id) == first.requests.row(id)
+  }
+
+  claim every key: (Text, Int) {
+    last.past_requests.row(key)?.request == first.past_requests.row(key)?.request
+  }
+}
+
+// Nothing that has happened since this move finished is in the way of its last step's undo.
+pub spec fn may_reopen(db: State, number: Int, move: Move) -> Bool {
+  last = move.steps.last() else return false
+  is_way_back_clear = if last.from is some(desk_id) {
+    db.occupant(desk_id) is none
+      and (every other_number: Int {
+        if db.moves.row(other_number) is some(other) { not other.holds_desk(desk_id) }
+      })
+      and if is_round_trip(move.steps) {
+        every id: Text { db.wanted_by(id) != desk_id }
+      }
+  }
+
+  is_way_back_clear and every step in move.steps { may_have_it_back(db, number, step.person_id) }
+}
+
+pub spec fn may_have_it_back(db: State, number: Int, person_id: Text) -> Bool {
+  past = db.past_requests.row((person_id, number)) else return false
+  db.requests.row(person_id) is none
+    and not db.is_moving(person_id)
+    and db.occupant(past.request.desk_id) == person_id
+    and every id: Text { db.wanted_by(id) != past.request.desk_id }
 }
 
 // ## Rows that another release saved
@@ -214,6 +296,7 @@ pub fn test_all_rows(db: State) -> Bool {
 
   test_seats(db)
     and test_promises(db)
+    and test_past(db)
     and db.moves.all()
       .to_list()
       .all(((number, move)) => move.is_finished() or test_move(db, number, move))
@@ -239,6 +322,25 @@ fn test_promises(db: State) -> Bool {
     not request.is_open()
       or (db.desks.has(request.desk_id) and db.promised_to(request.desk_id) == id)
   })
+}
+
+fn test_past(db: State) -> Bool {
+  claim result == remembers_finished_moves(db)
+
+  db.moves.all()
+    .to_list()
+    .all(((number, move)) => not move.is_finished() or test_kept(db, number, move.steps))
+}
+
+fn test_kept(db: State, number: Int, ordered: [Step]) -> Bool {
+  claim result == matches_the_past(db, number, ordered)
+
+  is_well_formed = test_form(ordered)
+  every i in 0..ordered.size {
+    desk_id = db.past_requests.get((ordered[i].person_id, number))?.request.desk_id
+    desk_id is none
+      or (is_well_formed and (desk_id == ordered[i].to or (i == 0 and is_round_trip(ordered))))
+  }
 }
 
 fn test_move(db: State, number: Int, move: Move) -> Bool {

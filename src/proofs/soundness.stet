@@ -1,4 +1,4 @@
-// Why releasing a group and doing a step keep the rows sound.
+// Why releasing a group, doing a step and undoing one keep the rows sound.
 part of soundness
 
 pub proof fn releasing_keeps_it_sound(before: State, after: State, number: Int, plan: Plan) {
@@ -123,6 +123,70 @@ pub proof fn a_step_keeps_it_sound(before: State, after: State, number: Int) {
         and before.moves.row(other_number) is some(other)
         and other.done < other.steps.size {
       is_on_track(after, other)
+    }
+  }
+}
+
+pub proof fn an_undo_keeps_it_sound(before: State, after: State, number: Int) {
+  require is_sound(before) and undoes_a_step(before, after, number)
+  require if before.moves.row(number) is some(move) and move.done == move.steps.size {
+    may_reopen(before, number, move)
+  }
+
+  claim is_sound(after)
+
+  (some(was), some(now)) = (before.moves.row(number), after.moves.row(number)) else return
+  if was.done == was.steps.size {
+    reopening_keeps_it_sound(before, after, number, was)
+    return
+  }
+
+  prove is_on_track(before, was)
+  prove now.steps[now.done].from == was.steps[was.done].to
+  prove matches_the_seating(after, now)
+  prove matches_the_requests(after, now.steps)
+  prove every other_number: Int {
+    if other_number != number
+        and before.moves.row(other_number) is some(other)
+        and other.done < other.steps.size {
+      is_on_track(after, other)
+    }
+  }
+}
+
+proof fn reopening_keeps_it_sound(before: State, after: State, number: Int, was: Move) {
+  require is_sound(before) and undoes_a_step(before, after, number)
+  require before.moves.row(number) == was and was.done == was.steps.size
+  require may_reopen(before, number, was)
+  claim is_sound(after)
+
+  now = after.moves.row(number) else return
+  prove matches_the_past(before, number, was.steps)
+  prove steps.are_well_formed(now.steps)
+  prove every id: Text {
+    if after.wanted_by(id) is some(desk_id) {
+      if now.holds_person(id) {
+        before.occupant(desk_id) == id
+          and every other_id: Text { before.wanted_by(other_id) != desk_id }
+      } else {
+        before.wanted_by(id) == desk_id
+      }
+    }
+  }
+
+  prove seats_each_person_once(after)
+  prove can_keep_promises(after)
+  prove matches_the_seating(after, now)
+  prove matches_the_requests(after, now.steps)
+  prove every other_number: Int {
+    if before.moves.row(other_number) is some(other) and other.done < other.steps.size {
+      is_on_track(after, other)
+        and holds_none_of(other, now.steps)
+        and holds_none_of(now, other.steps)
+    }
+  } by {
+    if before.moves.row(other_number) is some(earlier) and earlier.done < earlier.steps.size {
+      desks_have_only_its_people(before, earlier)
     }
   }
 }
