@@ -1,10 +1,10 @@
 # Office Move Sign-Offs
 
-A desk move planner. Employees pick a desk on the floor plan, and their managers approve or refuse. The app links the requests into chains, swaps and circles, finds a temporary desk for each circle, and shows who a refusal has stranded. A planner can also offer someone a desk, or paste a whole layout of offers, which each person accepts or declines. A planner releases each fully approved group as numbered steps, which people tick off as they move.
+A desk move planner. Employees pick a desk on the floor plan, and their managers approve or refuse. The app links the requests into chains, swaps and circles, finds a temporary desk for each circle, and shows who a refusal has stranded. A planner can also offer someone a desk, or paste a whole layout of offers, which each person accepts or declines. A planner releases each fully approved group as numbered steps, which people tick off as they move. The latest tick can be undone, even if it finished the move.
 
     ADMIN_EMAIL=you@example.com ADMIN_PASSWORD=a-long-password stet run --watch
 
-Open http://127.0.0.1:8081, sign in, and paste a seating list. Everyone else joins by invitation, and `stet run` prints the mail that it would send. That and the tests need Node 22.15 or later, and three test scripts need Python 3.9 or later.
+Open http://127.0.0.1:8081, sign in, and paste a seating list. Everyone else joins by invitation, and `stet run` prints the mail that it would send. That and the tests need Node 22.15 or later, and four test scripts need Python 3.9 or later.
 
 NOTES.md has the rules, and who may do what. Only an admin changes the manager of someone who is already listed. But planners are trusted with invitations, removals and corrections of who sits where. So a planner could still get around a manager, by seating someone directly, by listing them again under another manager, or by inviting a manager who has no account at an address of their own. The history would show it. Admins are trusted with everything, and any admin can demote or disable another.
 
@@ -19,12 +19,12 @@ To check it all, run `stet prove --thorough` and `stet test --thorough --scripts
 - Everyone in a released move has a request for that very desk, which their manager at the time had approved.
 - An offer only becomes a request when its person accepts it, and that request is pending. So nobody is released on an offer that they didn't accept, or that their manager didn't then approve.
 - Only a planner makes or withdraws an offer, and nobody declines in your name. Making, withdrawing or declining one leaves your earlier request's desk, time and decision as they were. That its notes stay too is only tested.
-- Only your own manager approves or refuses, and nobody is their own manager. Nobody asks for a desk in your name, or deletes your request unless you're removed or in a released move.
+- Only your own manager approves or refuses, and nobody is their own manager. Nobody asks for a desk in your name, or deletes your request unless you're removed or in a released move. An undo can only bring back the very request that your move kept when it finished, and never over a later request or offer.
 - Nobody else reopens your request after a cancellation, or puts it back to pending after a decision. The exception is an approval by someone who is no longer your manager.
 - A refusal or a cancellation for an occupied desk is remembered until that desk's occupant changes, a manager approves that person for it, or they're removed. Until then, they can't ask for it again, or be offered it, while its occupant's group is ready. That it's forgotten then, and that they may ask at any other time, is only tested.
 - Only an admin changes who manages someone who is already listed.
 - Only a planner cancels a request, releases or calls off a move, changes the list of people, or adds, edits or removes a desk. Anyone else changes who sits where only by their own step.
-- Released steps never change and are done one at a time, and the history is never rewritten.
+- Released steps never change, and are done or undone one at a time, by their own person or a planner. The history is never rewritten.
 
 These proofs start from data that already keeps the rules about desks and moves, as an empty office does. So a new release tests the data that it finds, and won't start if it doesn't.
 
@@ -43,16 +43,22 @@ Turning those groups into the board's names and pictures is only tested. So are 
 - A decline frees the desk, strands whoever then wants its person's desk, and isn't remembered as a turn-down.
 - Saving a layout's offers makes every one of them, and changes no seat and nobody else's request. If it fails, the store saves nothing. Reading the rows, finding their mistakes, the warning, the comparison with the preview and the download are only tested.
 
-**Proved of the notes on a request, and the reason for a decline:** no query's reply or refusal depends on them, unless the caller is their person, that person's manager or a planner. That covers the queries listed in src/privacy.stet, which are all that an employee may call today. A new one can't look inside the notes, though it could count them. That no mutation gives them away, or copies them into an email or the history, is only tested. Nothing covers how long a reply takes.
+**Proved of an undo:**
+- It takes back just the step that was named, which was its move's latest. That person is back where they were, or at no desk, and nobody else changes desks.
+- If the move had finished, everyone in it has the request that it kept, with its sign-off, and no other request or offer changes. The rules above then hold of it as of any released move.
+- Ticking that step again leaves every seat and request as it was before the undo. That the reasons come back too, that the second tick is accepted, and that an undo is refused only when NOTES.md says so, are only tested. So is that a finished move's requests show nowhere.
+
+**Proved of the notes on a request, and the reason for a decline:** no query's reply or refusal depends on them, unless the caller is their person, that person's manager or a planner. That includes the notes that finished moves keep. It covers the queries listed in src/privacy.stet, which are all that an employee may call today. A new one can't look inside the notes, though it could count them. That no mutation gives them away, or copies them into an email or the history, is only tested. Nothing covers how long a reply takes.
 
 **Where all the proofs stop:** they're about calls that return, and they trust Stet's store and sign-in. They don't say that a valid call is accepted. For that, src/state.tests has six people, two managers and a planner act at random, and expects the server to accept and refuse just what a plain model does.
 
-**Only tested:** the screens, the emails and their order, that an old screen can't release other steps, answer another offer or change another account, what a pasted list adds, what goes in the history, that turn-downs in older data are counted, and who may call each query. The tests include races, old screens, lost replies, crashes, a mail relay that fails, an earlier release's data, and an office of 6,000 desks and a layout of as many offers on the built server. The page was only tried by hand at that size, where the floor plan takes about four seconds to draw.
+**Only tested:** the screens, the emails and their order, that an old screen can't release other steps, answer another offer or change another account, what a pasted list adds, what goes in the history, that turn-downs in older data are counted, and who may call each query. The tests include races, old screens, lost replies, crashes, a mail relay that fails, two earlier releases' data, and an office of 6,000 desks and a layout of as many offers on the built server. The page was only tried by hand at that size, where the floor plan takes about four seconds to draw. Undoing was timed by hand on a finished chain of 1,700 people, and took 0.06 seconds.
 
 ## Reading the code
 - src/state.stet has the saved data and lists its rules, which src/rules.stet spells out. src/access.stet says who may do what.
 - src/linking.stet, steps.stet and standing.stet are the planning, as plain functions. src/planning.stet applies them to the saved data. src/turn_downs.stet remembers who was refused or canceled for which desk.
 - src/offers.stet makes and answers offers, src/layouts.stet makes many at once, and src/declines.stet lists the declined ones. An unanswered offer is saved in the place of its person's request, and holds any earlier one that was turned down. `Request.own` gives that back.
+- src/progress.stet ticks steps off and undoes them. src/past_requests.stet keeps a finished move's requests, checks that nothing is in the way of an undo, and gives them back.
 - src/planning_spec.stet says what a right plan is, and src/soundness.stet what the saved rows always satisfy. src/refusals.stet proves what turning a request down and clearing it do, privacy.stet that its notes and a decline's reason stay private, and src/proofs/ has the lemmas.
 - Most other files in src/ export what the screens in site/src/ call. Each has its tests beside it.
 
