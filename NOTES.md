@@ -72,7 +72,8 @@ This says what the app does for now.
   - The desk to go back to has been removed, is occupied, or is used by another unfinished move.
   - In a circle, that desk is promised or offered to anyone. In a chain, it's now kept as a temporary desk.
 - An unreleased request or offer for the desk that a chain's last person left doesn't stop the undo. It stays, and its group waits until the move has finished again.
-- A move that finished before its requests were kept can't be undone, and its screen says so.
+- An offer that someone in the move has declined since doesn't stop the undo, and the decline stays listed.
+- A move that finished before its requests were kept can't be undone, and nor can one whose person has been removed. Its screen says why, and has no Undo.
 
 ### Offers
 - A planner can offer a desk just when its person could ask for it, and has no open request or offer. That includes offering one to themselves. The desk then counts as promised in every rule.

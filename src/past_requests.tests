@@ -3,6 +3,7 @@ import tasks
 import test_tabs { css }
 import server/scenarios { becomes_true, checkpoint, kill, start, stored_rows, TestClient, wait }
 import ./account { signed_in }
+import ./declines
 import ./desks { DeskDetails, find_desk, seat_at, seating }
 import ./groups
 import ./history { latest_deeds }
@@ -364,6 +365,7 @@ test "a decline that had stopped stranding someone doesn't start again after an 
     seat_at(pat, "Ann", "D4")
     undo(ann, 1)
     expect cy.send(Server.groups.mine())?.blocker?.has_declined == false
+    expect ann.send(Server.declines.mine())?.to.name == "D5"
     pat.send(Server.moves.call_off(1))
     withdraw_request(ann)
     expect board(pat) == "blocked: Cy"
