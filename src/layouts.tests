@@ -9,7 +9,7 @@ import ./main { play }
 import ./notices { news_for }
 import ./office {
   accept_offer, approve_for, ask_for, board, offer_to, open_planned_office, PlannedOffice,
-  refuse_for, steps_for,
+  refuse_for, steps_for, withdraw_offer,
 }
 import ./people { add_person }
 import ./requests
@@ -54,6 +54,19 @@ test "a layout's offers count in the order of its rows, and are never borrowed" 
     offer_to(pat, "Mia", "D5")
     expect board(pat)
       == "needs_temporary_desk: Bo, Ann, Cy | awaiting_answers: Max | awaiting_answers: Mia"
+  })
+}
+
+test "a refused request keeps its row's place after an offer has set it aside" with scenarios {
+  play(() => {
+    PlannedOffice { mia, pat, ann, bo, .. } = open_planned_office()
+    lay_out(pat, "Ann, D2; Bo, D1")
+    for person in [ann, bo] { accept_offer(person) }
+    refuse_for(mia, bo)
+    offer_to(pat, "Bo", "D5")
+    withdraw_offer(pat, bo)
+    for person in [ann, bo] { approve_for(mia, person) }
+    expect steps_for(ann) == "Ann D4, Bo D1, Ann D2"
   })
 }
 
