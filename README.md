@@ -9,19 +9,19 @@ Open http://127.0.0.1:8081, sign in, and paste a seating list. Everyone else joi
 NOTES.md has the rules, and who may do what. Only an admin changes the manager of someone who is already listed. But planners are trusted with invitations, removals and corrections of who sits where. So a planner could still get around a manager, by seating someone directly, by listing them again under another manager, or by inviting a manager who has no account at an address of their own. The history would show it. Admins are trusted with everything, and any admin can demote or disable another.
 
 ## What's proved, and what's tested
-To check it all, run `stet prove --thorough` and `stet test --thorough --scripts`.
+To check it all, run `stet prove --thorough` and `stet test --thorough --scripts`. Below, a turn-down is a manager's refusal or a planner's cancellation.
 
 **Proved for every mutation,** including any that's added later. Each is also checked on every change, and a change that broke one would save nothing.
 - Every step that's left in a released move finds its person where it says, and their new desk empty. The last one leaves everyone at the desk that they asked for.
 - A group is released whole: if one person who is waiting wants the desk of another, a move has both of them or neither.
 - No two open requests or offers are for the same desk. A released circle's temporary desk is promised or offered to nobody, and serves one move at a time.
 - Nobody has two desks, and no change puts a person at a desk where someone else was sitting. For undoing a step, that's because the desk is checked on every call.
-- Everyone in a released move has a request for that very desk, which their manager at the time had approved.
+- Everyone in a released move has a request for that very desk, approved by whoever was their manager when it was released.
 - An offer only becomes a request when its person accepts it, and that request is pending. So nobody is released on an offer that they didn't accept, or that their manager didn't then approve.
-- Only a planner makes or withdraws an offer, and nobody declines in your name. Making, withdrawing or declining one leaves your earlier request's desk, time and decision as they were. That its notes stay too is only tested.
+- Only a planner makes or withdraws an offer, and nobody declines in your name. If you had a turned-down request before the offer, it keeps its desk, time and decision unless you accept. Keeping its notes is only tested.
 - Only your own manager approves or refuses, and nobody is their own manager. Nobody asks for a desk in your name, or deletes your request unless you're removed or in a released move. An undo can only bring back the very request that your move kept when it finished, and never over a later request or offer.
 - Nobody else reopens your request after a cancellation, or puts it back to pending after a decision. The exception is an approval by someone who is no longer your manager.
-- A refusal or a cancellation for an occupied desk is remembered until that desk's occupant changes, a manager approves that person for it, or they're removed. Until then, they can't ask for it again, or be offered it, while its occupant's group is ready. That it's forgotten then, and that they may ask at any other time, is only tested.
+- If you're turned down for an occupied desk, you can't ask for it again, or be offered it, while its occupant's group is ready. That lasts until the occupant changes, your manager approves you for that desk, or you're removed. That it ends then, and that you may ask at any other time, is only tested. It doesn't cover an empty desk, even one that a ready circle needs as its temporary desk.
 - Only an admin changes who manages someone who is already listed.
 - Only a planner cancels a request, releases or calls off a move, changes the list of people, or adds, edits or removes a desk. Anyone else changes who sits where only by their own step.
 - Released steps never change, and are done or undone one at a time, by their own person or a planner. The history is never rewritten.
@@ -30,8 +30,8 @@ These proofs start from data that already keeps the rules about desks and moves,
 
 **Proved of the groups** that are worked out for the board and for a release:
 - Everyone with an offer, or an open request that hasn't been released, is in exactly one group, and no chain or circle is split.
-- A group is ready exactly when everyone in it is signed off, and its first person has an empty desk to go to. Its steps then take everyone where they asked to go, and never to an occupied desk.
-- A group is stranded exactly when the person at the desk at its front has been turned down, or has no request and is remembered as having cleared a turn-down or declined an offer while the group's first person waited.
+- A group is ready exactly when everyone in it is signed off, and its first person has an empty desk to go to. For a circle, that's any empty desk that isn't promised or used by another move. Its steps then take everyone where they asked to go, and never to an occupied desk.
+- Whether a chain is stranded depends only on whoever sits at the desk that its first person wants. It's stranded if they've been turned down. If they have no request, it's stranded only while the app remembers that they cleared a turn-down, or declined an offer, as it waited.
 - Any other group is said to wait for the right thing: a desk that's still taken, an answer to an offer, a sign-off, a temporary desk or another move.
 - A refusal or a cancellation strands those behind that person in a chain, or the rest of a circle. Everyone else who was ready still is, and no released move changes.
 - Clearing a turned-down request changes no group's standing.
@@ -41,18 +41,22 @@ Turning those groups into the board's names and pictures is only tested. So are 
 **Proved of offers and layouts:**
 - Withdrawing an offer frees its desk, and changes nobody else's request or offer, and no seat.
 - A decline frees the desk, strands whoever then wants its person's desk, and isn't remembered as a turn-down.
-- Saving a layout's offers makes every one of them, and changes no seat and nobody else's request. If it fails, the store saves nothing. Reading the rows, finding their mistakes, the warning, the comparison with the preview and the download are only tested.
+- Given a layout's list of offers, the app makes every one, and changes no seat and nobody else's request. If one fails, the store saves none. Getting that list from the pasted rows, and its being the one that was previewed, are only tested. So are the mistakes, the warning and the download.
 
 **Proved of an undo:**
 - It takes back just the step that was named, which was its move's latest. That person is back where they were, or at no desk, and nobody else changes desks.
 - If the move had finished, everyone in it has the request that it kept, with its sign-off, and no other request or offer changes. The rules above then hold of it as of any released move.
-- Ticking that step again leaves every seat and request as it was before the undo. That the reasons come back too, that the second tick is accepted, and that an undo is refused only when NOTES.md says so, are only tested. So is that a finished move's requests show nowhere.
+- Ticking that step again leaves every seat and request as it was before the undo.
+
+The rest of undoing is only tested: the reasons come back, the move keeps its day, the second tick is accepted, an undo is refused only when NOTES.md says so, and a finished move's requests show nowhere.
 
 **Proved of the notes on a request, and the reason for a decline:** no query's reply or refusal depends on them, unless the caller is their person, that person's manager or a planner. That includes the notes that finished moves keep. It covers the queries listed in src/privacy.stet, which are all that an employee may call today. A new one can't look inside the notes, though it could count them. That no mutation gives them away, or copies them into an email or the history, is only tested. Nothing covers how long a reply takes.
 
-**Where all the proofs stop:** they're about calls that return, and they trust Stet's store and sign-in. They don't say that a valid call is accepted. For that, src/state.tests has six people, two managers and a planner act at random, and expects the server to accept and refuse just what a plain model does.
+**Where all the proofs stop:** they're about calls that return, and they trust Stet's store and sign-in. They also take each account's role, and whose account it is, as given. So it's only tested that a planner can't give out roles, or take over the account of a manager who has accepted their invitation.
 
-**Only tested:** the screens, the emails and their order, that an old screen can't release other steps, answer another offer or change another account, what a pasted list adds, what goes in the history, that turn-downs in older data are counted, and who may call each query. The tests include races, old screens, lost replies, crashes, a mail relay that fails, two earlier releases' data, and an office of 6,000 desks and a layout of as many offers on the built server. The page was only tried by hand at that size, where the floor plan takes about four seconds to draw. Undoing was timed by hand on a finished chain of 1,700 people, and took 0.06 seconds.
+Nor do the proofs say that a valid call is accepted. For that, src/state.tests has six people, two managers and a planner act at random, and expects the server to accept and refuse just what a plain model does.
+
+**Only tested:** the screens, the emails and their order, that an old screen can't release other steps, answer another offer or change another account, what a pasted list adds, what goes in the history, that turn-downs in older data are counted, and who may call each query. The tests include races, old screens, lost replies, crashes, a mail relay that fails, two earlier releases' data, and an office of 6,000 desks and a layout of as many offers on the built server. No test releases a group that large, and with very long names its release is refused. The page was only tried by hand at that size, where the floor plan takes about four seconds to draw. Undoing was timed by hand on a finished chain of 1,700 people, and took 0.06 seconds.
 
 ## Reading the code
 - src/state.stet has the saved data and lists its rules, which src/rules.stet spells out. src/access.stet says who may do what.
