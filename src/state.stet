@@ -48,7 +48,13 @@ pub data Decision { by: Text, at: Moment }
 // `by` is the planner. `earlier` is the person's own request, which comes back unless they accept.
 pub data Offer { by: Text, earlier: TurnedDown? }
 
-pub data TurnedDown { desk_id: Text, asked_at: Moment, decision: Decision, is_canceled: Bool, offer_number: Int = 0 }
+pub data TurnedDown {
+  desk_id: Text,
+  asked_at: Moment,
+  decision: Decision,
+  is_canceled: Bool,
+  offer_number: Int = 0,
+}
 
 // A manager approves or refuses, and a planner cancels or offers. An unanswered offer takes the
 // place of its person's request, so that it holds its desk and joins a group just as that would.
@@ -90,7 +96,13 @@ pub fn Request.decision(self) -> Decision? {
 pub fn Request.turned_down(self) -> TurnedDown? {
   :refused(decision) | :canceled(decision) = @status else return none
   is_canceled = @status is :canceled(_)
-  TurnedDown { desk_id: @desk_id, asked_at: @asked_at, decision, is_canceled, offer_number: @offer_number }
+  TurnedDown {
+    desk_id: @desk_id,
+    asked_at: @asked_at,
+    decision,
+    is_canceled,
+    offer_number: @offer_number,
+  }
 }
 
 // Returns what its person has asked for themselves. For an offer, that's the earlier request.
