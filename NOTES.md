@@ -1,9 +1,7 @@
 # Notes
 
 ## Open questions
-This says what the app does for now.
-
-- **Should what has happened since a move finished give way to an undo of its last step?** No. The ticket doesn't say, and the rules below protect later seats, requests and offers. So the undo is refused, and says what's in the way. "Undoing a finished move" has the list.
+There are none.
 
 ## Who may see and do what
 - **A visitor** sees only the sign-in form. People join by invitation.
@@ -33,6 +31,7 @@ This says what the app does for now.
 18. A layout makes all of its offers or none, and changes nobody's seat or request.
 19. Undoing a move's last tick and ticking it again leaves every seat and request as it was before the undo.
 20. Only a step's own person or a planner undoes it, and one press undoes one step.
+21. An undo never takes away a seat, a request or an offer that came after its move finished. It's refused instead.
 
 ## Other rules
 - A person has one request. Asking again replaces it, and needs a new sign-off. Asking has no daily limit.
@@ -66,7 +65,7 @@ This says what the app does for now.
 - A finished move keeps its people's requests and their notes, which show nowhere. Its last step can be undone on its screen, with no time limit.
 - That puts the step's person back where they were, or at no desk, and gives everyone in the move their request back, with its reason and its sign-off. The move is then like any released one, with the same number, day and steps. The history has the undo, and nobody is emailed.
 - The sign-off comes back even if its person has a new manager. As in any released move, it only has to be given again after a call-off.
-- The undo is refused, with the reason, while any of these is so:
+- What has happened since the move finished never gives way to an undo. The undo is refused, with the reason, while any of these is so:
   - Someone in the move has been removed, isn't at the desk that it took them to, or has another request or an offer. A turned-down request counts until they clear it.
   - A desk that the move took someone to is promised or offered to someone else.
   - The desk to go back to has been removed, is occupied, or is used by another unfinished move.
