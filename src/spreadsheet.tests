@@ -4,6 +4,7 @@ import ./account { mailed_code, signed_in }
 import ./desks { add_desks, seating }
 import ./main { play }
 import ./floor
+import ./history { latest_deeds }
 import ./people { add_person, find_person }
 import ./reset
 
@@ -131,5 +132,47 @@ test "names and labels that differ only in their spaces are the same, typed or p
       and e.message.contains("already a desk")
     _ = admin.send(Server.spreadsheet.load("{headings},,\"Bo{second}Ito\",\"Ann{second}Lee\""))
     expect find_person(admin, "Bo Ito").manager == "Ann Lee"
+  })
+}
+
+// ## Quotes
+
+const dittos = """
+  Desk,Area,Name
+  E1,North,Di
+  E2,",Ed
+  E3,",Fay
+  E4,South,Gus
+  """
+
+const ditto_mistake = `A cell is only a ditto mark ("). Write out what it stands for.`
+const open_quote_mistake = "A quote isn't closed on this line. Each row has to be on one line."
+
+test "a ditto mark, or a quote that's left open, is a mistake at its line" with scenarios {
+  separator = each(",", "\t")
+  play(() => {
+    admin = signed_in("admin")
+    mistakes: [(Str, Text)] = [
+      (dittos, "Line 3: {ditto_mistake}"),
+      ("Desk,Area,Name,Team\nE2,\",Ed,\"", "Line 2: {ditto_mistake}"),
+      ("Desk,Area,Name\nG1,North,\"Gil\nG2,North,Gwen\"", "Line 2: {open_quote_mistake}"),
+    ]
+    for (rows, message) in mistakes {
+      expect admin.send(Server.spreadsheet.load(rows.replace(",", separator))) fails e
+        and e.message == message
+    }
+
+    expect admin.send(Server.floor.plan()).is_empty() and admin.send(Server.people.list()).size == 1
+    expect latest_deeds(admin).is_empty()
+  })
+}
+
+test "a quoted name may have a comma" with scenarios {
+  play(() => {
+    admin = signed_in("admin")
+    _ = admin.send(
+      Server.spreadsheet.load("Desk,Area,Name\nJ1,North,\"Lee, Jo\"\nJ2,North,\"Bo\" Lee")
+    )
+    expect seating(admin) == `J1 Lee, Jo, J2 "Bo" Lee`
   })
 }
