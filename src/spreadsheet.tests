@@ -1,3 +1,4 @@
+import random
 import test_tabs { css }
 import server/scenarios { anonymous, checkpoint }
 import ./account { mailed_code, signed_in }
@@ -174,5 +175,84 @@ test "a quoted name may have a comma" with scenarios {
       Server.spreadsheet.load("Desk,Area,Name\nJ1,North,\"Lee, Jo\"\nJ2,North,\"Bo\" Lee")
     )
     expect seating(admin) == `J1 Lee, Jo, J2 "Bo" Lee`
+  })
+}
+
+// The ways that a cell may be written, each with what it means. Those that mean none are mistakes.
+// X stands for a word that no other cell has, and a comma for the list's separator.
+table Spelling   | written: Str | meaning: Str? {
+  plain          | `X`          | `X`
+  quoted         | `"X"`        | `X`
+  with_separator | `"X,Jo"`     | `X,Jo`
+  ends_with_one  | `"X,"`       | `X,`
+  with_quotes    | `"X,"",Jo"`  | `X,",Jo`
+  nickname       | `"Bo" X`     | `"Bo" X`
+  three_quotes   | `"Bo" X"`    | `"Bo" X"`
+  inches         | `X"`         | `X"`
+  unclosed       | `"X`         | none
+  ditto          | `"`          | none
+  spaced_ditto   | `" `         | none
+  indented_ditto | ` "`         | none
+  exported_ditto | `""""`       | none
+}
+
+// `meant` has each row's desk, area, name and team.
+data DrawnList { pasted: Text, meant: List<List<Text>> = [], spoiled_line: Int? = none }
+
+fn draw_list(prefix: Str, edit dice: random.Rng) -> DrawnList {
+  separator = [",", "\t", ";"][dice.below(3)]
+  (ending, lines_per_row) = [("\n", 1), ("\r\n", 1), ("\r", 1), ("\n\n", 2)][dice.below(4)]
+  sound = Spelling.all.filter(spelling => spelling.meaning is not none)
+  var list = DrawnList { pasted: ["Desk", "Area", "Name", "Team"].join(separator) }
+  for row in 1..=1 + dice.below(5) {
+    label = "{prefix}-{row}"
+    var written: List<Text> = [label], cells: List<Text> = [label], is_open = false
+    for column in 0..3 {
+      choices = if dice.below(4) == 0 { Spelling.all[..] } else { sound[..] }
+
+      // A later quote on the same line would close the cell, which is then no mistake.
+      spelling = if is_open { Spelling.plain } else { choices[dice.below(choices.size)] }
+      is_open = is_open or spelling is :unclosed
+      word = "{label}-{column}"
+      written.push(spelling.written.replace("X", word).replace(",", separator))
+      if spelling.meaning is some(meaning) {
+        cells.push(meaning.replace("X", word).replace(",", separator).replace("\t", " "))
+      } else if list.spoiled_line is none {
+        list.spoiled_line = 1 + row * lines_per_row
+      }
+    }
+
+    list.pasted += "{ending}{written.join(separator)}"
+    list.meant.push(cells)
+  }
+
+  list
+}
+
+test "each line is saved as one row with its own cells, or the first that's spoiled is named" (
+  seed: u32,
+) with scenarios {
+  set_time_limit(2m)
+  play(() => {
+    admin = signed_in("admin")
+    var dice = random.new(seed), expected = List<List<Text>>()
+    for number in 0..50 {
+      list = draw_list("D{number}", edit dice)
+      pasting = Server.spreadsheet.load(list.pasted)
+      if list.spoiled_line is some(line) {
+        expect admin.send(pasting) fails e and e.message.starts_with("Line {line}: ")
+      } else {
+        _ = admin.send(pasting)
+        expected += list.meant
+      }
+    }
+
+    areas = Map.of(admin.send(Server.floor.plan()), desk => (Text(desk.label), Text(desk.area)))
+    saved = admin.send(Server.people.list()).filter_map(person => {
+      label = try person.desk
+      [label, areas[label], Text(person.details.name), Text(person.details.team)].list()
+    })
+
+    expect saved.sorted() == expected.sorted() and areas.size == expected.size
   })
 }
