@@ -6,6 +6,8 @@ A desk move planner. Employees pick a desk on the floor plan, and their managers
 
 Open http://127.0.0.1:8081, sign in, and paste a seating list. Everyone else joins by invitation, and `stet run` prints the mail that it would send. That and the tests need Node 22.15 or later, and four test scripts need Python 3.9 or later.
 
+Each line of a seating list is one row, so a quoted cell can't run past the end of its line. Nor can a cell be only a `"`, as a ditto mark is. Either is a mistake at that line, and nothing is saved.
+
 NOTES.md has the rules, and who may do what. Only an admin changes the manager of someone who is already listed. But planners are trusted with invitations, removals and corrections of who sits where. So a planner could still get around a manager, by seating someone directly, by listing them again under another manager, or by inviting a manager who has no account at an address of their own. The history would show it. Admins are trusted with everything, and any admin can demote or disable another.
 
 ## What's proved, and what's tested

@@ -22,10 +22,7 @@ const columns: [Str] = ["desk", "area", "name", "team", "manager", "email"]
 
 // Adds every row, or none if any has a mistake. Those who have an email address are invited.
 export mutation load(_: Staff, pasted: Pasted) -> After<Sheet, Added> {
-  rows = read_rows(pasted) catch csv.ParseError(problem) {
-    fail mistake(problem.line, "This can't be read, since {problem.kind.message()}.")
-  }
-
+  rows = read_rows(pasted)
   if rows.is_empty() {
     fail calls.invalid("Paste a row of headings, and at least one row under it.", field: "pasted")
   }
@@ -104,23 +101,69 @@ fn connect(staff: Staff, edit db: State, edit tx: Tx, person_id: Text, row: Row)
   }
 }
 
+// Each line is read by itself, so that no quote can join it to another.
 fn read_rows(pasted: Str) -> List<Row> {
-  separator = csv.guess_separator(pasted)
-
-  // Unlike a CSV file, pasted rows needn't escape the quotes in a cell.
-  repaired = csv.repair(pasted, separator, csv.Leniency { quotes: :allow_stray })
-  var reader = csv.reader(repaired, separator), rows = List<Row>()
-  if not reader.next() { return rows }
-  headings = reader.row.map(heading => tidy(heading).lower_ascii())
-  if headings.any(heading => not columns.has(heading)) or Set.of(headings).size < headings.size {
-    fail mistake(
-      reader.line,
-      "The headings can be Desk, Area, Name, Team, Manager and Email, once each.",
-    )
+  unified = pasted.replace("\r\n", "\n").replace("\r", "\n")
+  separator = separator_of(unified)
+  var headings = List<Text>(), rows = List<Row>()
+  for at, text in unified.lines() {
+    line = at + 1
+    cells = read_cells(line, text, separator) else continue
+    if headings.is_empty() {
+      headings = read_headings(line, cells)
+    } else {
+      rows.push(read_row(line, headings, cells))
+    }
   }
 
-  while reader.next() { rows.push(read_row(reader.line, headings, reader.row)) }
   rows
+}
+
+// The headings decide this if there are several, since a stray quote below could spoil a guess.
+fn separator_of(pasted: Str) -> csv.Separator {
+  headings = pasted.trim().cut('\n').0
+  separator = csv.guess_separator(headings)
+  if headings.has(separator) { separator } else { csv.guess_separator(pasted) }
+}
+
+// Returns none for an empty line.
+fn read_cells(line: Int, text: Str, separator: csv.Separator) -> List<Text>? {
+  if has_ditto_mark(text, separator) {
+    fail mistake(line, `A cell is only a ditto mark ("). Write out what it stands for.`)
+  }
+
+  // Unlike a CSV file, pasted rows needn't escape the quotes in a cell.
+  repaired = csv.repair(text, separator, csv.Leniency { quotes: :allow_stray })
+  rows = csv.rows(repaired, separator) catch problem {
+    fail mistake(line, match problem.kind {
+      :unclosed_quote => "A quote isn't closed on this line. Each row has to be on one line."
+      else => "This can't be read, since {problem.kind.message()}."
+    })
+  }
+
+  rows.first()
+}
+
+// A CSV reader would take a ditto mark to open a quoted cell, so this looks before one does.
+fn has_ditto_mark(text: Str, separator: csv.Separator) -> Bool {
+  var is_in_quotes = false
+  for piece in text.split(separator) {
+    // The second is how a spreadsheet saves the first in a file.
+    if not is_in_quotes and tidy(piece) is `"` | `""""` { return true }
+    quoted = if is_in_quotes { some(piece) } else { piece.strip_prefix(`"`) }
+    is_in_quotes = quoted is some(rest) and not rest.replace(`""`, "").has('"')
+  }
+
+  false
+}
+
+fn read_headings(line: Int, cells: [Text]) -> List<Text> {
+  headings = cells.map(heading => tidy(heading).lower_ascii())
+  if headings.any(heading => not columns.has(heading)) or Set.of(headings).size < headings.size {
+    fail mistake(line, "The headings can be Desk, Area, Name, Team, Manager and Email, once each.")
+  }
+
+  headings
 }
 
 fn read_row(line: Int, headings: [Text], cells: [Text]) -> Row {

@@ -37,7 +37,7 @@ test "one mistake stops the whole list, and its line is named" with scenarios {
       ("N2,North,Bo,Cy", "Nobody is called Cy."),
       ("N2,North,Bo,Bo", "Nobody can be their own manager."),
       ("N2,North,Lee,Bo,Ann", "There are more cells than headings."),
-      ("N2,\"North", "This can't be read, since a quote isn't closed."),
+      ("N2,\"North", open_quote_mistake),
     ]
     for (row, message) in mistakes {
       expect admin.send(
@@ -129,8 +129,13 @@ test "names and labels that differ only in their spaces are the same, typed or p
     expect add_person(admin, "Ann{second}Lee") fails e and e.message.contains("has that name")
 
     headings = "Desk,Area,Name,Manager\n"
-    expect admin.send(Server.spreadsheet.load("{headings}\"N{second}1\",North")) fails e
-      and e.message.contains("already a desk")
+    pasting = Server.spreadsheet.load("{headings}\"N{second}1\",North")
+    if second == "\n" {
+      expect admin.send(pasting) fails e and e.message == "Line 2: {open_quote_mistake}"
+      return
+    }
+
+    expect admin.send(pasting) fails e and e.message.contains("already a desk")
     _ = admin.send(Server.spreadsheet.load("{headings},,\"Bo{second}Ito\",\"Ann{second}Lee\""))
     expect find_person(admin, "Bo Ito").manager == "Ann Lee"
   })
@@ -156,6 +161,7 @@ test "a ditto mark, or a quote that's left open, is a mistake at its line" with 
     mistakes: [(Str, Text)] = [
       (dittos, "Line 3: {ditto_mistake}"),
       ("Desk,Area,Name,Team\nE2,\",Ed,\"", "Line 2: {ditto_mistake}"),
+      ("Desk\tArea\tName\nE2\t\"\tLi, Ed\nE3\tN\tLi, Al\nE4\tN\tLi, Bo", "Line 2: {ditto_mistake}"),
       ("Desk,Area,Name\nG1,North,\"Gil\nG2,North,Gwen\"", "Line 2: {open_quote_mistake}"),
     ]
     for (rows, message) in mistakes {
@@ -216,7 +222,7 @@ fn draw_list(prefix: Str, edit dice: random.Rng) -> DrawnList {
       word = "{label}-{column}"
       written.push(spelling.written.replace("X", word).replace(",", separator))
       if spelling.meaning is some(meaning) {
-        cells.push(meaning.replace("X", word).replace(",", separator).replace("\t", " "))
+        cells.push(meaning.replace("X", word).replace(",", separator).replace("\t", " ").trim())
       } else if list.spoiled_line is none {
         list.spoiled_line = 1 + row * lines_per_row
       }
