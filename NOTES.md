@@ -33,6 +33,7 @@ There are none.
 20. Only a step's own person or a planner undoes it, and one press undoes one step.
 21. An undo never takes away a seat, a request or an offer that came after its move finished. It's refused instead.
 22. A seating list that's saved has each of its lines as one row, with nobody lost or merged.
+23. A dialog acts only on the request, offer, person, desk or move that it was opened for. Once closed, it stays closed until someone opens it.
 
 ## Other rules
 - A person has one request. Asking again replaces it, and needs a new sign-off. Asking has no daily limit.
@@ -51,6 +52,7 @@ There are none.
 - When someone gets a new manager, an approval that hasn't been released has to be given again.
 - In a circle, whoever asked first waits at the temporary desk. The app prefers one that's kept for the purpose, then one in the area that they're moving to, and otherwise borrows any empty desk that isn't promised. If there's none, the circle waits.
 - A temporary desk is only reserved by a release, so until then the board may show the same one for two circles. A release is stopped if its steps are no longer those that the planner saw.
+- A dialog about a request or an offer closes once that has gone from its list or been replaced, even by one for the same desk. So does one for a release once its group has other requests, and "An offer for Bo" once Bo no longer holds that group up. A yes-or-no question may stay open instead, and its yes is then refused.
 - A chain that needs a desk from another move waits until that move has finished.
 - A moving day can't be one that has passed in every time zone. It doesn't stop a step from being ticked off earlier or later.
 - Only a move's latest step can be undone, and no step asks to be confirmed. A move can be called off while no step is done, and its number isn't used again.

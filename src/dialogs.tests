@@ -74,6 +74,44 @@ test "an offer for one person doesn't turn into one for another" with scenarios,
   })
 }
 
+test "a dialog that a refusal has closed stays closed when that's reversed"
+    with scenarios, test_tabs {
+  play(() => {
+    PlannedOffice { mia, pat, ann, bo, .. } = open_planned_office()
+    ask_for(ann, "D4")
+    ask_for(bo, "D1")
+    tab = pat.open_tab("/groups")
+    tab.click("Cancel a request")
+    tab.click("Cancel Bo's request")
+    approve_for(mia, bo)
+    expect dialogs_in(tab) == ["Cancel Bo's request for D1?"]
+    refuse_for(mia, bo)
+    expect dialogs_in(tab) == []
+    approve_for(mia, bo)
+    expect dialogs_in(tab) == [] and tab.texts(css(".group h2")) == ["Chain of 2"]
+  })
+}
+
+// Keying a card by its request would close its dialog too, but would lose this.
+test "the first press on a card is stopped if another request or offer has taken its place"
+    with scenarios, test_tabs {
+  play(() => {
+    PlannedOffice { mia, pat, ann, bo, .. } = open_planned_office()
+    ask_for(ann, "D4")
+    offer_to(pat, "Bo", "D3")
+    (mias, bos) = (mia.open_tab("/sign-offs"), bo.open_tab("/"))
+    bos.hide()
+    ask_for(ann, "D5")
+    withdraw_offer(pat, bo)
+    offer_to(pat, "Bo", "D4")
+    bos.show()
+    wait(3s)
+    mias.click("Approve Ann")
+    bos.click("Accept")
+    expect latest_deeds(pat)[0] == "Pat offered D4 to Bo."
+  })
+}
+
 // ## Every dialog about a request, an offer or a group
 
 // Each of these is about Bo.
@@ -148,14 +186,14 @@ fn Change.make(self, here: PlannedOffice, dialog: Dialog, edit dice: random.Rng)
   self is :start_over | :ask | :withdraw | :answer
 }
 
-test "a dialog never reopens, changes its subject, or acts on what has replaced it" (seed: u32)
+test "a dialog never reopens, changes its subject, or acts on what has replaced it"
     with scenarios, test_tabs {
   set_time_limit(5m)
   dialog = Dialog.all[each(0..Dialog.all.size)]
   play(() => {
     here = open_planned_office()
-    var dice = random.new(seed)
-    for _ in 0..12 {
+    var dice = random.new(Int(dialog))
+    for _ in 0..20 {
       dialog.prepare(here, "D5")
       tab = dialog.user(here).open_tab(dialog.path)
       dialog.open_in(tab)

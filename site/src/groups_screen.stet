@@ -14,6 +14,7 @@ import ./layout { Shell }
 import ./offer_forms { OfferButton, WithdrawDialog }
 import ./release_button { ReleaseButton }
 import ./request_parts { AnswerDialog, Notes }
+import ./subjects { choosing, request_key }
 
 table Showing | label: Str {
   everything  | "All"
@@ -78,7 +79,7 @@ view GroupsScreen(edit show: Showing = :everything, edit search: Text = "") at "
         if @me.is_planner {
           <CancelMenu members={group.members}/>
           if group.standing is :blocked | :stranded and group.blocker is some(blocker) {
-            <OfferButton person={blocker.person}/>
+            <OfferButton key={blocker.person.id} person={blocker.person}/>
           }
           if group.standing is :ready { <ReleaseButton group={group}/> }
         }
@@ -110,8 +111,7 @@ view Totals(board: [Group]) {
 }
 
 view CancelMenu(members: [ShownRequest]) {
-  var chosen_id: Text? = none
-  var is_withdrawing = false
+  live choice = choosing(members, request_key)
   live has_offers = members.any(member => member.stage is :offered)
 
   <menus.Menu
@@ -120,9 +120,7 @@ view CancelMenu(members: [ShownRequest]) {
   >
     view label() { <Icon name={icons.ellipsis}/> }
     for member in members key member.person.id {
-      <menus.MenuItem
-        on.click={(@chosen_id, @is_withdrawing) = (member.person.id, member.stage is :offered)}
-      >
+      <menus.MenuItem on.click={@choice.open(member)}>
         if member.stage is :offered {
           "Withdraw {member.person.name}'s offer"
         } else {
@@ -131,11 +129,11 @@ view CancelMenu(members: [ShownRequest]) {
       </menus.MenuItem>
     }
   </menus.Menu>
-  if members.first_where(member => @chosen_id == member.person.id) is some(request) {
-    if @is_withdrawing {
-      <WithdrawDialog offer={request} on.close={@chosen_id = none}/>
+  if @choice.chosen is some(request) {
+    if request.stage is :offered {
+      <WithdrawDialog offer={request} on.close={@choice.close()}/>
     } else {
-      <CancelDialog request={request} on.close={@chosen_id = none}/>
+      <CancelDialog request={request} on.close={@choice.close()}/>
     }
   }
 }

@@ -45,7 +45,7 @@ pub view OfferButton(person: Named) {
 
   <button on.click={@is_open = true}>"Offer {person.name} a desk"</button>
   if @is_open {
-    <OfferDialog key={person.id} person={person} on.close={@is_open = false}/>
+    <OfferDialog person={person} on.close={@is_open = false}/>
   }
 }
 

@@ -5,10 +5,11 @@ import ../../src/declines { ShownDecline }
 import ../../src/offers
 import ../../src/requests { ShownRequest }
 import ./request_parts { Route }
+import ./subjects { choosing, request_key }
 
 pub view MyOffer(offer: ShownRequest) {
   live decision = calls.deciding_on(offer)
-  var is_declining = false
+  live declining = choosing([offer], request_key)
 
   <div class="card stack my-offer">
     <hgroup>
@@ -20,11 +21,11 @@ pub view MyOffer(offer: ShownRequest) {
       <button class="primary" on.click={await Server.offers.accept(@decision.seen)}>
         "Accept"
       </button>
-      <button on.click={@is_declining = true}>"Decline"</button>
+      <button on.click={@declining.open(offer)}>"Decline"</button>
     </div>
   </div>
-  if @is_declining {
-    <dialog.Dialog aria-label="Decline {offer.to.name}?" on.close={@is_declining = false}>
+  if @declining.chosen is not none {
+    <dialog.Dialog aria-label="Decline {offer.to.name}?" on.close={@declining.close()}>
       <h2>"Decline {offer.to.name}?"</h2>
       <form on.submit={await Server.offers.decline(@decision.seen, form)}>
         <p class="muted">
@@ -36,7 +37,7 @@ pub view MyOffer(offer: ShownRequest) {
           <small>"Optional. Only you, your manager and the planners can read it."</small>
         </label>
         <footer>
-          <button type="button" on.click={@is_declining = false}>"Go back"</button>
+          <button type="button" on.click={@declining.close()}>"Go back"</button>
           <button class="danger">"Decline the offer"</button>
         </footer>
       </form>

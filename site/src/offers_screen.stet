@@ -7,6 +7,7 @@ import ../../src/offers
 import ../../src/requests { ShownRequest }
 import ./layout { Shell }
 import ./offer_forms { WithdrawDialog }
+import ./subjects { choosing, request_key }
 
 view OffersScreen() at "/offers" in Shell {
   live unanswered = await Server.offers.list()
@@ -46,7 +47,11 @@ view UnansweredTable(listed: [ShownRequest]) {
     data_table.actions_column("Withdraw", width: 120),
   ]
   live table = data_table.table(@rows, row => row.id, @columns)
-  var chosen_id: Text? = none
+  live choice = choosing(listed, request_key)
+
+  fn ask_about(person_id: Text) {
+    if listed.first_where(it => it.person.id == person_id) is some(offer) { @choice.open(offer) }
+  }
 
   <DataTable table={@table} label="Unanswered offers" empty="No offer is waiting for an answer.">
     view cell(row, field) {
@@ -54,7 +59,7 @@ view UnansweredTable(listed: [ShownRequest]) {
         "actions" => <button
           class="small"
           aria-label="Withdraw {row.name}'s offer"
-          on.click={@chosen_id = row.id}
+          on.click={ask_about(row.id)}
         >
           "Withdraw"
         </button>
@@ -62,8 +67,8 @@ view UnansweredTable(listed: [ShownRequest]) {
       }
     }
   </DataTable>
-  if listed.first_where(offer => @chosen_id == offer.person.id) is some(offer) {
-    <WithdrawDialog offer={offer} on.close={@chosen_id = none}/>
+  if @choice.chosen is some(offer) {
+    <WithdrawDialog offer={offer} on.close={@choice.close()}/>
   }
 }
 

@@ -7,17 +7,18 @@ import ../../src/groups { Group }
 import ../../src/moves
 import ./layout { Field }
 import ./move_parts { StepList }
+import ./subjects { choosing, group_key }
 
 pub view ReleaseButton(group: Group) {
   live decision = calls.deciding_on(group)
   live names = locale.list(group.members.map(member => member.person.name))
-  var is_open = false
+  live releasing = choosing([group], group_key)
 
-  <button class="primary" aria-label="Release {@names}" on.click={@is_open = true}>
+  <button class="primary" aria-label="Release {@names}" on.click={@releasing.open(group)}>
     "Release"
   </button>
-  if @is_open {
-    <dialog.Dialog aria-label="Release this group?" class="roomy" on.close={@is_open = false}>
+  if @releasing.chosen is not none {
+    <dialog.Dialog aria-label="Release this group?" class="roomy" on.close={@releasing.close()}>
       <h2>"Release this group?"</h2>
       <form
         on.submit={
@@ -29,7 +30,7 @@ pub view ReleaseButton(group: Group) {
         <StepList steps={group.steps}/>
         <DayField/>
         <footer>
-          <button type="button" on.click={@is_open = false}>"Not yet"</button>
+          <button type="button" on.click={@releasing.close()}>"Not yet"</button>
           <button class="primary">"Release {group.steps.size.with_noun("step", "steps")}"</button>
         </footer>
       </form>

@@ -8,6 +8,7 @@ import ../../src/sign_offs { ManagedRequest }
 import ./layout { Shell }
 import ./offer_parts { Declined }
 import ./request_parts { AnswerDialog, Notes, Route, SignOff }
+import ./subjects { choosing, request_key }
 
 view SignOffsScreen() at "/sign-offs" in Shell {
   live everything = await Server.sign_offs.list()
@@ -58,7 +59,7 @@ view RequestCard(managed: ManagedRequest) {
   live request = managed.asked.request
   live name = @request.person.name
   live decision = calls.deciding_on(@request)
-  var is_refusing = false
+  live refusing = choosing([@request], request_key)
 
   <article class="card stack">
     <div class="row">
@@ -76,7 +77,7 @@ view RequestCard(managed: ManagedRequest) {
         if @request.stage is not :pending { <SignOff request={@request}/> }
         if @request.stage is :released { <span class="badge primary">"Released"</span> }
         if @request.stage is :pending | :approved {
-          <button aria-label="Refuse {@name}" on.click={@is_refusing = true}>"Refuse"</button>
+          <button aria-label="Refuse {@name}" on.click={@refusing.open(@request)}>"Refuse"</button>
         }
         if @request.stage is :pending | :refused and not managed.has_offer {
           <button
@@ -99,12 +100,12 @@ view RequestCard(managed: ManagedRequest) {
         <p class="danger impact">"This strands {list_dependents(managed)}."</p>
       }
     }
-    if @is_refusing {
+    if @refusing.chosen is not none {
       <AnswerDialog
         question="Refuse {@name}'s move to {@request.to.name}?"
         accept="Refuse the move"
         on.answer={await Server.sign_offs.refuse(@decision.seen, value)}
-        on.close={@is_refusing = false}
+        on.close={@refusing.close()}
       />
     }
   </article>
