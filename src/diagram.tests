@@ -1,0 +1,52 @@
+// Measures the drawing of a group, in Chromium.
+import test_tabs { BoundingBox, BrowserTab, css }
+import server/scenarios
+import ./desks { seat_at }
+import ./logins { invite_listed }
+import ./main { play }
+import ./office { ask_for, open_office, open_planned_office, PlannedOffice }
+import ./people { add_person, find_person }
+
+fn right_of(box: BoundingBox) -> F64 { box.x + box.width }
+
+fn bottom_of(box: BoundingBox) -> F64 { box.y + box.height }
+
+// The arrow is a box with no top, so its ends are that box's upper corners.
+fn expect_arrow_under_the_cards(tab: BrowserTab) {
+  (cards, arrow) = (tab.bounding_boxes(css(".stop")), tab.bounding_box(css(".way-back")))
+  (first, last) = (cards[0], cards[cards.size - 1])
+  expect last.x < right_of(arrow) < right_of(last) and first.x < arrow.x < right_of(first)
+  expect 0.0 <= arrow.y - bottom_of(last) < 10.0
+}
+
+test "the closing arrow of a circle of four runs from its last card to its first"
+    with scenarios, test_tabs {
+  play(() => {
+    PlannedOffice { pat, ann, bo, cy, .. } = open_planned_office()
+    di = invite_listed(pat, add_person(pat, "Di", find_person(pat, "Mia").id), "Di")
+    seat_at(pat, "Di", "D4")
+    for (person, label) in [(ann, "D2"), (bo, "D3"), (cy, "D4"), (di, "D1")] {
+      ask_for(person, label)
+    }
+
+    tab = pat.open_tab("/groups")
+    for width in [1280, 1920] {
+      tab.resize(width, 800)
+      expect tab.texts(css(".stop .name")) == ["Bo", "Cy", "Di", "Ann"]
+      expect_arrow_under_the_cards(tab)
+    }
+  })
+}
+
+test "a label that wraps doesn't touch its person's name" with scenarios, test_tabs {
+  play(() => {
+    here = open_office()
+    _ = here.add_circle("NORTH-10", 7)
+    tab = here.admin.open_tab("/groups")
+    names = tab.bounding_boxes(css(".stop .name"))
+    for at, label in tab.bounding_boxes(css(".stop-label")) {
+      // The first part says that its box holds both lines.
+      expect label.height > 40.0 and bottom_of(label) <= names[at].y
+    }
+  })
+}
