@@ -50,3 +50,42 @@ test "a label that wraps doesn't touch its person's name" with scenarios, test_t
     }
   })
 }
+
+test "at any size and width, the arrow joins the ends and every word can be read"
+    with scenarios, test_tabs {
+  set_time_limit(5m)
+  (row, size) = each(("A", 2), ("A", 3), ("A", 7), ("A", 40), (widest, 2), (widest, 7))
+  play(() => {
+    here = open_office()
+    _ = here.add_circle(row, size)
+    tab = here.admin.open_tab("/groups")
+    for width in [640, 900, 1280, 1920] {
+      tab.resize(width, 800)
+      expect_arrow_under_the_cards(tab)
+      expect_tidy_cards(tab)
+
+      // The caption is in view however far the circle scrolls, and doesn't hide the arrow's ends.
+      caption = tab.bounding_box(css(".way-back span"))
+      for around in [".scroller", ".way-back"].map(it => tab.bounding_box(css(it))) {
+        expect around.x <= caption.x and right_of(caption) <= right_of(around)
+      }
+
+      expect not tab.bounding_box(css(".scroller ol")).overlaps(caption)
+    }
+  })
+}
+
+// With a digit, this makes the widest label that's allowed.
+const widest = "WWWWWWWWWWW"
+
+fn expect_tidy_cards(tab: BrowserTab) {
+  parts = [".stop-label", ".stop .name", ".stop small"].map(it => tab.bounding_boxes(css(it)))
+  for at, card in tab.bounding_boxes(css(".stop")) {
+    for kind, boxes in parts {
+      expect right_of(boxes[at]) <= right_of(card) and bottom_of(boxes[at]) <= bottom_of(card)
+      expect parts[..kind].all(earlier => not earlier[at].overlaps(boxes[at]))
+    }
+  }
+
+  expect not tab.overflows_horizontally(css("html"))
+}
