@@ -19,6 +19,14 @@ fn expect_arrow_under_the_cards(tab: BrowserTab) {
   expect 0.0 <= arrow.y - bottom_of(last) < 10.0
 }
 
+// On a phone the cards are in a column, and the arrow is a box with no right side.
+fn expect_arrow_beside_the_cards(tab: BrowserTab) {
+  (cards, arrow) = (tab.bounding_boxes(css(".stop")), tab.bounding_box(css(".way-up")))
+  (first, last) = (cards[0], cards[cards.size - 1])
+  expect last.y < bottom_of(arrow) < bottom_of(last) and first.y < arrow.y < bottom_of(first)
+  expect 0.0 <= first.x - right_of(arrow) < 10.0
+}
+
 test "the closing arrow of a circle of four runs from its last card to its first"
     with scenarios, test_tabs {
   play(() => {
@@ -72,6 +80,10 @@ test "at any size and width, the arrow joins the ends and every word can be read
 
       expect not tab.bounding_box(css(".scroller ol")).overlaps(caption)
     }
+
+    tab.resize(390, 800)
+    expect_arrow_beside_the_cards(tab)
+    expect_tidy_cards(tab)
   })
 }
 

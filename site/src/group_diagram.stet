@@ -42,6 +42,7 @@ pub view GroupDiagram(group: Group) {
         }
       </ol>
       if @is_circle {
+        <div class="way-up"></div>
         <p class="way-back">
           <Icon name={icons.chevron_up} class="arrowhead"/>
           <span>
