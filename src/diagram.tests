@@ -1,4 +1,4 @@
-// Measures the drawing of a group, in Chromium.
+// Measures the drawing of a group, and the floor plan, in Chromium.
 import test_tabs { BoundingBox, BrowserTab, css }
 import server/scenarios
 import ./desks { seat_at }
@@ -100,4 +100,18 @@ fn expect_tidy_cards(tab: BrowserTab) {
   }
 
   expect not tab.overflows_horizontally(css("html"))
+}
+
+test "a label that wraps on the floor plan doesn't touch its occupant's name"
+    with scenarios, test_tabs {
+  row = each("WORKSHOP-10", widest)
+  play(() => {
+    here = open_office()
+    _ = here.add_circle(row, 2)
+    tab = here.admin.open_tab("/floor")
+    tab.type("Find a person or a desk", "{row}0")
+    (label, tile) = (tab.bounding_box(css(".desk-label")), tab.bounding_box(css(".desk")))
+    expect label.height > 40.0 and bottom_of(label) <= tab.bounding_box(css(".occupant")).y
+    expect right_of(label) <= right_of(tile)
+  })
 }

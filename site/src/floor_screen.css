@@ -15,7 +15,7 @@
   position: relative;
   display: grid;
   grid-template-columns: 1fr auto;
-  grid-template-rows: 2.2rem auto 1fr;
+  grid-template-rows: minmax(2.2rem, auto) auto 1fr;
   min-height: 5.75rem;
   padding: .55rem .65rem;
   border-radius: var(--radius);
@@ -27,7 +27,7 @@
 .desk::after { content: ""; position: absolute; inset: calc(100% + 3px) 35% auto; height: .4rem; border-radius: 0 0 1rem 1rem; background: var(--border) }
 .desk:not(:has(.occupant.muted))::after { background: var(--muted-foreground) }
 .desk:hover { border-color: var(--tone); box-shadow: 0 2px 8px #0002 }
-.desk-label { font-variant-numeric: tabular-nums }
+.desk-label { align-self: start; overflow-wrap: anywhere; font-variant-numeric: tabular-nums }
 .occupant, .desk small { grid-column: 1 / -1; overflow-wrap: anywhere; line-height: 1.3 }
 .desk small { color: var(--tone) }
 
