@@ -248,6 +248,47 @@ test "a decline strands those behind it, until its person has an open request" w
   })
 }
 
+test "a withdrawal is told to those whom it strands, and to nobody else behind it" with scenarios {
+  was_refused = each(true, false)
+  play(() => {
+    PlannedOffice { mia, pat, ann, bo, cy, .. } = open_planned_office()
+    if was_refused {
+      ask_for(ann, "D4", reason: "a private reason")
+      mia.send(Server.sign_offs.refuse(Seen.of(request_of(ann)), "a private answer"))
+    }
+
+    offer_to(pat, "Ann", "D5")
+    ask_for(bo, "D1")
+    ask_for(cy, "D2")
+    wait(10s)
+    since = checkpoint()
+    withdraw_offer(pat, ann)
+    wait(10s)
+    expect board(pat) == if was_refused { "stranded: Bo, Cy" } else { "blocked: Bo, Cy" }
+    expect news_for(since, "ann") == ["Your offer of D5 has been withdrawn."]
+    sent = since.outgoing_calls("MAIL")
+    expect sent.size == if was_refused { 3 } else { 1 }
+    expect sent.all(email => not email.body.contains("private"))
+    if not was_refused { return }
+    for name in ["bo", "cy"] {
+      expect news_for(since, name)
+        == ["Your move is stranded, since Ann's offer has been withdrawn."]
+    }
+  })
+}
+
+test "a group that a decline has stranded isn't said to have been refused" with scenarios {
+  play(() => {
+    PlannedOffice { mia, pat, ann, bo, .. } = open_planned_office()
+    offer_to(pat, "Ann", "D4")
+    ask_for(bo, "D1")
+    approve_for(mia, bo)
+    decline_offer(ann)
+    expect pat.send(releasing(bo)) fails e and e.message == "This group is stranded."
+    expect board(pat) == "stranded: Bo" and latest_deeds(pat)[0] == "Ann declined the offer of D4."
+  })
+}
+
 test "an answer races a withdrawal, and just one of them happens" with scenarios {
   set_time_limit(2m)
   play(() => {
