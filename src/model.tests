@@ -337,6 +337,10 @@ pub fn Model.standing(self, name: Str) -> Text {
   if @is_in_circle(name) and @stopover() is none { "needs_temporary_desk" } else { "ready" }
 }
 
+pub fn Model.stranded(self) -> List<Text> {
+  @waiting().filter(name => @standing(name) == "stranded")
+}
+
 pub fn Model.is_stayer(self, name: Str) -> Bool { @stayers.any(it => it.name == name) }
 
 pub fn Model.is_ready_to_leave(self, desk: Str) -> Bool {

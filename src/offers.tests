@@ -277,6 +277,40 @@ test "a withdrawal is told to those whom it strands, and to nobody else behind i
   })
 }
 
+type Past = nothing | refused | canceled | cleared | declined
+
+// Cy has been refused, so an offer of his D3 strands Ann and Bo before it's withdrawn. D2 is Bo's.
+test "whatever came before an offer, its withdrawal is told to just those whom it strands"
+    with scenarios {
+  set_time_limit(2m)
+  (past, label) = (Past.all[each(0..Past.all.size)], each("D2", "D3", "D5"))
+  play(() => {
+    PlannedOffice { mia, pat, ann, bo, cy, .. } = open_planned_office()
+    ask_for(cy, "D5")
+    refuse_for(mia, cy)
+    ask_for(bo, "D1")
+    if past is :refused | :canceled | :cleared { ask_for(ann, "D4") }
+    if past is :refused | :cleared { refuse_for(mia, ann) }
+    if past is :canceled { cancel_for(pat, ann) }
+    if past is :cleared { withdraw_request(ann) }
+    if past is :declined {
+      offer_to(pat, "Ann", "D4")
+      decline_offer(ann)
+    }
+
+    offer_to(pat, "Ann", label)
+    expect board(pat).starts_with("stranded") == (label == "D3")
+    wait(10s)
+    since = checkpoint()
+    withdraw_offer(pat, ann)
+    wait(10s)
+    expect board(pat) == if past is :nothing { "blocked: Bo" } else { "stranded: Bo" }
+    times_told = Int(past is not :nothing and label != "D3")
+    expect news_for(since, "bo").count(news => news.contains("is stranded")) == times_told
+    expect since.outgoing_calls("MAIL").size == 1 + times_told
+  })
+}
+
 test "a group that a decline has stranded isn't said to have been refused" with scenarios {
   play(() => {
     PlannedOffice { mia, pat, ann, bo, .. } = open_planned_office()

@@ -2,7 +2,7 @@
 // if the server accepts what it shouldn't, refuses what it should accept, or breaks a rule.
 import calls { Seen }
 import random
-import server/scenarios { TestClient, kill, start }
+import server/scenarios { Checkpoint, TestClient, checkpoint, kill, start }
 import ./account { signed_in }
 import ./desks { add_desks, find_desk, seat_at, seating }
 import ./floor
@@ -11,6 +11,7 @@ import ./logins { invite_listed, invited }
 import ./main { play }
 import ./model { Action, Hop, Model, Obstacle }
 import ./moves
+import ./notices { news_for }
 import ./office {
   accept_offer, approve_for, ask_for, board, cancel_for, decline_offer, offer_of, offer_to,
   refuse_for, releasing, withdraw_offer, withdraw_request,
@@ -62,17 +63,24 @@ fn compare_with_model(actions: [Action]) {
   for turn, action in actions {
     is_clearing = action is :withdraw(name) and model.wanted_by(name) is none
     board_before = board(cast.admin)
+    (stranded_before, since) = (model.stranded(), checkpoint())
     var is_accepted = true
     cast.perform(model, action) catch refusal {
       is_another_manager =
         action is :approve(name, by) | :refuse(name, by) and model.managers[name] != by
       expect refusal.kind == if is_another_manager { :forbidden } else { :invalid }
+      if action is :release(name) and stranded_before.has(name) {
+        expect refusal.message == "This group is stranded."
+      }
+
       is_accepted = false
     }
 
     expect (action, is_accepted) == (action, model.allows(action))
     if is_clearing { expect board(cast.admin) == board_before }
     if is_accepted { model.apply(action) }
+    scenarios.wait(1s)
+    cast.expect_news(since, action, model.stranded(), stranded_before)
     if turn % 100 == 75 {
       kill()
       start([])
@@ -80,7 +88,6 @@ fn compare_with_model(actions: [Action]) {
 
     cast.expect_to_see(model)
     expect_clear_paths(cast.admin)
-    scenarios.wait(1s)
   }
 }
 
@@ -354,6 +361,7 @@ type OfferSituation =
   | decline_that_strands_a_request
   | decline_that_strands_an_offer
   | withdrawal_that_strands_again
+  | withdrawal_after_a_turn_down
   | reversal_after_a_decline
   | circle_with_an_offer
   | release_of_several
@@ -389,6 +397,8 @@ fn OfferSituation.is_met(self, model: Model, action: Action) -> Bool {
     :decline_that_strands_a_request => behind_decliner is some(next) and not model.offers.has(next)
     :decline_that_strands_an_offer => behind_decliner is some(next) and model.offers.has(next)
     :withdrawal_that_strands_again => action is :withdraw_offer(name) and model.is_stayer(name)
+    :withdrawal_after_a_turn_down =>
+      action is :withdraw_offer(name) and model.asked.has(name) and model.line_from(name).size > 1
     :reversal_after_a_decline =>
       is_allowed and action is :approve(name, _) and model.is_stayer(name)
     :circle_with_an_offer => model.offers.any((name, _) => model.is_in_circle(name))
@@ -449,7 +459,11 @@ fn is_another_group_ready(model: Model, name: Str) -> Bool {
 
 // ## The server's side
 
-data Cast { admin: TestClient, clients: Map<Text, TestClient> = Map() }
+data Cast {
+  admin: TestClient,
+  clients: Map<Text, TestClient> = Map(),
+  mailboxes: Map<Text, Text> = Map(),
+}
 
 fn cast_for(model: Model) -> Cast {
   var cast = Cast { admin: signed_in("admin") }
@@ -469,7 +483,8 @@ fn cast_for(model: Model) -> Cast {
 // Each newcomer gets an email address of their own.
 fn Cast.hire(edit self, name: Str, manager: Str) {
   id = add_person(@admin, name, find_person(@admin, manager).id)
-  @clients[name] = invite_listed(@admin, id, "{name}-{id}".lower_ascii())
+  @mailboxes[name] = "{name}-{id}".lower_ascii()
+  @clients[name] = invite_listed(@admin, id, @mailboxes[name])
 }
 
 fn Cast.perform(edit self, model: Model, action: Action) {
@@ -538,6 +553,20 @@ fn Cast.expect_to_see(self, model: Model) {
       from: step.from?.name,
       to: step.to.name,
     }) == model.moves[i].hops
+  }
+}
+
+// Whoever is stranded by the end of someone's request or offer hears of it once. Nobody is told so
+// untruly, and a withdrawal doesn't tell those who were stranded already.
+fn Cast.expect_news(self, since: Checkpoint, action: Action, stranded: [Text], before: [Text]) {
+  is_withdrawal = action is :withdraw(_) | :withdraw_offer(_)
+  is_ending = is_withdrawal or action is :refuse(_, _) | :cancel(_) | :decline(_)
+  for name in movers {
+    times_told = news_for(since, @mailboxes[name]).count(news => news.contains("is stranded"))
+    is_new = stranded.has(name) and not before.has(name)
+    if is_withdrawal or (is_ending and is_new) or not stranded.has(name) {
+      expect (action, name, times_told) == (action, name, Int(is_new))
+    }
   }
 }
 
