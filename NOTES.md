@@ -1,7 +1,9 @@
 # Notes
 
 ## Open questions
-There are none.
+This says what the app does for now.
+
+- **Should someone be emailed when their group is stranded by a new request or offer ahead of them?** No. If Ann asks for the desk of someone who stands refused, she and those behind her are stranded, and only their screens say so. The emails are for a refusal, a cancellation, a decline and a withdrawn offer.
 
 ## Who may see and do what
 - **A visitor** sees only the sign-in form. People join by invitation.
@@ -54,6 +56,7 @@ There are none.
 - A temporary desk is only reserved by a release, so until then the board may show the same one for two circles. A release is stopped if its steps are no longer those that the planner saw.
 - A dialog about a request or an offer closes once that has gone from its list or been replaced, even by one for the same desk. So does one for a release once its group has other requests, and "An offer for Bo" once Bo no longer holds that group up. A yes-or-no question may stay open instead, and its yes is then refused.
 - A chain that needs a desk from another move waits until that move has finished.
+- Releasing a stranded group fails with "This group is stranded.", whatever stranded it.
 - A moving day can't be one that has passed in every time zone. It doesn't stop a step from being ticked off earlier or later.
 - Only a move's latest step can be undone, and no step asks to be confirmed. A move can be called off while no step is done, and its number isn't used again.
 - Until a move has finished, its people can't be reseated or removed. A planner can't seat anyone at a promised desk either, or remove it, without first canceling the request.
@@ -87,7 +90,7 @@ There are none.
 - A decline is listed, with its reason, for its person, their manager and the planners, until that person's next offer or request.
 - If a manager reverses a refusal after its person's decline, those whom the decline stranded stop being stranded. The decline stays listed.
 - A group with an unanswered offer is "Awaiting answers", unless it's stranded or its desk is still taken. The board counts those offers when there are any, and leaves them out of the people asking and the sign-offs to come.
-- A person is emailed when an offer is made to them or withdrawn, and their manager once it's accepted. A decline is emailed to the planner who offered, and to those whom it strands. The history has each offer, withdrawal and answer. Neither has the reason.
+- A person is emailed when an offer is made to them or withdrawn, and their manager once it's accepted. A decline is emailed to the planner who offered, and to those whom it strands. A withdrawal is emailed once to each person who is stranded after it and wasn't before. The history has each offer, withdrawal and answer. No email or entry has anyone's reason.
 
 ### Layouts
 - A layout has the headings Name and Desk, in either order, and no others. Names and labels match whatever their case or the spaces around and between their words, but "D 1" isn't "D1".

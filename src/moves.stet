@@ -112,7 +112,7 @@ table why_not(standing: Standing) -> Str? {
   :awaiting_answers     => "Not everyone has answered their offer yet."
   :needs_sign_offs      => "Not everyone's manager has agreed yet."
   :needs_temporary_desk => "There's no empty desk to use as a temporary one."
-  :stranded             => "A refusal has stranded this group."
+  :stranded             => "This group is stranded."
   :behind_move          => "The move ahead of this group hasn't finished."
   :blocked              => "This group needs a desk that's still taken."
 }

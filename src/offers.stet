@@ -79,9 +79,20 @@ export mutation withdraw(_: Staff, edit db: State, edit tx: Tx, seen: Seen<Shown
   }
 
   ShownRequest { person, to, .. } = seen.value
-  remove(edit db, person.id, unchanged(db, seen).0)
+  (request, _) = unchanged(db, seen)
+  stranded_before = planning.stranded_people(db)
+  remove(edit db, person.id, request)
   history.record(edit db, edit tx, "withdrew the offer of {to.name} to {person.name}")
   notices.tell(edit db, edit tx, person.id, "Your offer of {to.name} has been withdrawn.")
+  for id in planning.stranded_people(db) {
+    if stranded_before.has(id) { continue }
+    notices.tell(
+      edit db,
+      edit tx,
+      id,
+      "Your move is stranded, since {person.name}'s offer has been withdrawn.",
+    )
+  }
 }
 
 export mutation accept(user: User, edit db: State, edit tx: Tx, seen: Seen<ShownRequest>) {

@@ -44,6 +44,17 @@ pub fn ready_people(db: State) -> Set<Text> {
   Set.of(ready.flat_map(found => found.line.map(wish => wish.person_id)))
 }
 
+// Returns everyone who is in a group that's stranded.
+pub fn stranded_people(db: State) -> Set<Text> {
+  claim every id: Text {
+    result.has(id)
+      == any found in plans(db) { found.standing is :stranded and has_person(found.line, id) }
+  }
+
+  stranded = plans(db).filter(found => found.standing is :stranded)
+  Set.of(stranded.flat_map(found => found.line.map(wish => wish.person_id)))
+}
+
 // Returns the line that someone would be in if they asked for this desk.
 pub fn line_if_asked(db: State, person_id: Str, desk_id: Str) -> List<Wish>? {
   var imagined = wishes(db).filter(wish => wish.person_id != person_id)
