@@ -8,6 +8,7 @@ import ./office { open_planned_office, PlannedOffice }
 import ./people { add_person, change_manager, find_person }
 import ./progress { do_step, released_swap }
 import ./roles { Role }
+import ./spreadsheet
 
 test "the history says who did what, newest first, and can be searched" with scenarios, test_tabs {
   play(() => {
@@ -108,4 +109,25 @@ fn account_changes(was: Login?, now: Login?) -> List<Text> {
   }
 
   deeds
+}
+
+test "the history says whom a pasted list added, where they sit and who manages them"
+    with scenarios {
+  play(() => {
+    pat = open_planned_office().pat
+    earlier = latest_deeds(pat)
+    rows = "Desk,Area,Name,Manager\nE1,North,Di,Pat\nE2,North,Ed,\n,,Fay,Mia"
+    _ = pat.send(Server.spreadsheet.load(rows))
+    expect latest_deeds(pat)[..8].reversed() == [
+      "Pat pasted a list of 3 rows.",
+      "Pat listed Di.",
+      "Pat seated Di at E1.",
+      "Pat listed Ed.",
+      "Pat seated Ed at E2.",
+      "Pat listed Fay.",
+      "Pat made Pat the manager of Di.",
+      "Pat made Mia the manager of Fay.",
+    ]
+    expect latest_deeds(pat)[8..13] == earlier[..5]
+  })
 }
