@@ -1,11 +1,13 @@
+import calls { Seen }
 import random
 import test_tabs { css }
 import server/scenarios { becomes_true, TestClient }
 import ./account { signed_in }
+import ./desks { add_desks, seat_at }
 import ./logins { account_of, invited, Login }
 import ./main { play }
 import ./office { open_planned_office, PlannedOffice }
-import ./people { add_person, change_manager, find_person }
+import ./people { add_person, change_manager, find_person, ListedPerson }
 import ./progress { do_step, released_swap }
 import ./roles { Role }
 import ./spreadsheet
@@ -130,4 +132,67 @@ test "the history says whom a pasted list added, where they sit and who manages 
     ]
     expect latest_deeds(pat)[8..13] == earlier[..5]
   })
+}
+
+test "however the lists are changed, the history has each new person, seat and manager" (seed: u32)
+    with scenarios {
+  set_time_limit(2m)
+  play(() => {
+    (admin, (pat, _)) = (signed_in("admin"), invited("Pat", :planner))
+    add_desks(admin, "D0", 8)
+    var dice = random.new(seed)
+    for turn in 0..40 {
+      (who, caller) = if dice.below(3) == 0 { ("Admin", admin) } else { ("Pat", pat) }
+      was = admin.send(Server.people.list())
+      lines_before = admin.send(Server.history.list(Query {})).total
+      _ = change_the_lists(caller, turn, edit dice) catch refusal {
+        expect refusal.kind is :invalid | :forbidden
+      }
+
+      added = latest_deeds(admin)[..admin.send(Server.history.list(Query {})).total - lines_before]
+      changes = admin.send(Server.people.list()).flat_map(person => list_changes(was, person))
+      expect added
+          .filter(line => not line.contains(" pasted ") and not line.contains(" removed "))
+          .sorted()
+        == changes.map(deed => Text("{who} {deed}.")).sorted()
+    }
+  })
+}
+
+fn change_the_lists(caller: TestClient, turn: Int, edit dice: random.Rng) {
+  everyone = caller.send(Server.people.list())
+  (one, other) = (everyone[dice.below(everyone.size)], everyone[dice.below(everyone.size)])
+  match dice.below(7) {
+    0 => _ = add_person(caller, "New {turn}", if dice.below(2) == 0 { other.id } else { none })
+    1 => seat_at(caller, one.details.name, "D{dice.below(8)}")
+    2 => change_manager(caller, one.details.name, other.details.name)
+    3 if one.details.name != "Pat" => caller.send(Server.people.remove(Seen.of(one)))
+    else => {
+      // A manager may be in the same list, or be spelled in another case.
+      managers: List<Text> = ["", other.details.name.lower_ascii(), "New {turn}-2"]
+      var rows = Text("Desk,Area,Name,Manager")
+      for row in 0..3 {
+        (label, name) = ("E{turn}-{row}", "New {turn}-{row}")
+        rows += match dice.below(4) {
+          0 => "\n{label},North"
+          1 => "\n,,{name},{managers[dice.below(3)]}"
+          else => "\n{label},North,{name},{managers[dice.below(3)]}"
+        }
+      }
+
+      _ = caller.send(Server.spreadsheet.load(rows))
+    }
+  }
+}
+
+fn list_changes(everyone_before: [ListedPerson], now: ListedPerson) -> List<Text> {
+  (was, name) = (everyone_before.first_where(it => it.id == now.id), now.details.name)
+  var deeds = List<Text>()
+  if was is none { deeds.push("listed {name}") }
+  if now.desk is some(label) and was?.desk != label { deeds.push("seated {name} at {label}") }
+  if now.manager is some(manager) and was?.manager != manager {
+    deeds.push("made {manager} the manager of {name}")
+  }
+
+  deeds
 }
