@@ -36,6 +36,7 @@ This says what the app does for now.
 21. An undo never takes away a seat, a request or an offer that came after its move finished. It's refused instead.
 22. A seating list that's saved has each of its lines as one row, with nobody lost or merged.
 23. A dialog acts only on the request, offer, person, desk or move that it was opened for. Once closed, it stays closed until someone opens it.
+24. The history shows every desk and manager that a planner gives someone, by hand or by pasting.
 
 ## Other rules
 - A person has one request. Asking again replaces it, and needs a new sign-off. Asking has no daily limit.
@@ -65,6 +66,7 @@ This says what the app does for now.
 - A pasted list only adds, and one mistake stops all of it. A row that isn't blank needs a desk or a name, and one with a manager or an email address needs a name.
 - A cell counts as a ditto mark even with spaces around it, or as a spreadsheet saves one, which is `""""`. So a quoted cell can't begin with the separator. It may end with one, as `"Lee,"` does.
 - A manager is emailed about each new request, and in the same words about a pending one that they take over, or an approval that they have to give again. That may be on the change of manager, or on a later call-off. A person is emailed when theirs is decided, stranded by a refusal, released or called off, or needs a new sign-off. Someone who is disabled, or hasn't accepted their invitation, gets none of these.
+- After a pasted list's own entry, the history has each person's listing, seat and manager, in the same words as by hand. Lists that were pasted before it did so have only their count of rows.
 - The history has each change of role, disabling, enabling and withdrawn invitation, with who did it and to whom. That includes a role that's given by an invitation. It leaves out teams, and edits to a desk's area or to whether it's temporary.
 - Each person's emails are sent one at a time, in the order that things happened. One that the relay refuses, or that has failed for three days, is skipped.
 

@@ -28,6 +28,11 @@ pub fn add_one(edit db: State, edit tx: Tx, details: DeskDetails, occupant_id: T
   id = tx.new_id()
   DeskDetails { label, area, is_temporary } = checked(db, id, details)
   db.desks.insert(id, Desk { label, area, is_temporary, occupant_id })
+  if occupant_id is some(person_id) { record_seat(edit db, edit tx, person_id, label) }
+}
+
+fn record_seat(edit db: State, edit tx: Tx, person_id: Str, label: Str) {
+  history.record(edit db, edit tx, "seated {db.name_of(person_id)} at {label}")
 }
 
 export mutation update(
@@ -59,7 +64,7 @@ export mutation remove(_: Staff, edit db: State, edit tx: Tx, seen: Seen<ShownDe
 
 // Records where someone sits today. This corrects the list, and isn't a move.
 export mutation seat(_: Staff, edit db: State, edit tx: Tx, desk_id: Text, person_id: Text) {
-  person = access.person(db, person_id)
+  _ = access.person(db, person_id)
   moves.check_not_moving(db, person_id)
   desk = access.desk(db, desk_id)
   if desk.is_temporary {
@@ -69,7 +74,7 @@ export mutation seat(_: Staff, edit db: State, edit tx: Tx, desk_id: Text, perso
   check_unused(db, desk_id)
   if db.desk_of(person_id) is some(old_desk_id) { vacate(edit db, old_desk_id) }
   db.desks.put(desk_id, Desk { ..desk, occupant_id: person_id })
-  history.record(edit db, edit tx, "seated {person.name} at {desk.label}")
+  record_seat(edit db, edit tx, person_id, desk.label)
 }
 
 // Records that nobody sits at a desk.

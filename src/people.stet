@@ -30,16 +30,15 @@ export query list(_: Staff, db: State) -> List<ListedPerson> {
 
 // Returns the new person's id.
 export mutation add(_: Staff, edit db: State, edit tx: Tx, details: PersonDetails) -> Text {
-  id = add_one(edit db, edit tx, details)
-  history.record(edit db, edit tx, "listed {db.name_of(id)}")
-  if details.manager_id is not none { record_manager(edit db, edit tx, id) }
-  id
+  add_one(edit db, edit tx, details)
 }
 
 pub fn add_one(edit db: State, edit tx: Tx, details: PersonDetails) -> Text {
   id = tx.new_id()
   PersonDetails { name, team, manager_id } = checked(db, id, details)
   db.people.insert(id, Person { name, team, manager_id })
+  history.record(edit db, edit tx, "listed {name}")
+  if manager_id is not none { record_manager(edit db, edit tx, id) }
   id
 }
 
@@ -53,15 +52,8 @@ export mutation update(
   was = listed(db, id, access.person(db, id)).details
   typed = change.over(was)
   if typed.manager_id != was.manager_id { access.check_may_change_manager(tx) }
-  now = save(edit db, id, typed)
-  if now.name != was.name {
-    history.record(edit db, edit tx, "renamed {was.name} to {now.name}")
-  }
-
-  if now.manager_id != was.manager_id {
-    record_manager(edit db, edit tx, id)
-    requests.tell_manager(edit db, edit tx, id)
-  }
+  now = save(edit db, edit tx, id, typed)
+  if now.manager_id != was.manager_id { requests.tell_manager(edit db, edit tx, id) }
 
   // This comes last, since it sends its own email about a request that it makes pending.
   requests.reopen_outdated(edit db, edit tx, [id])
@@ -74,11 +66,13 @@ fn record_manager(edit db: State, edit tx: Tx, id: Str) {
 }
 
 // Returns the details as they were saved.
-pub fn save(edit db: State, id: Str, typed: PersonDetails) -> PersonDetails {
+pub fn save(edit db: State, edit tx: Tx, id: Str, typed: PersonDetails) -> PersonDetails {
   person = access.person(db, id)
   details = checked(db, id, typed)
   PersonDetails { name, team, manager_id } = details
   db.people.put(id, Person { ..person, name, team, manager_id })
+  if name != person.name { history.record(edit db, edit tx, "renamed {person.name} to {name}") }
+  if manager_id != person.manager_id { record_manager(edit db, edit tx, id) }
   details
 }
 

@@ -91,7 +91,7 @@ fn connect(staff: Staff, edit db: State, edit tx: Tx, person_id: Text, row: Row)
   if not row.manager.is_empty() {
     manager_id =
       db.person_named(row.manager) else fail calls.invalid("Nobody is called {row.manager}.")
-    _ = people.save(edit db, person_id, PersonDetails { ..person, manager_id })
+    _ = people.save(edit db, edit tx, person_id, PersonDetails { ..person, manager_id })
   }
 
   if row.email.is_empty() { return }

@@ -1,6 +1,9 @@
 #!/usr/bin/env python3
 """Pastes close to the longest list that's allowed into the built server, and reads it back."""
+import itertools
+import string
 import tempfile
+import time
 
 from shared.server import running, signed_in
 
@@ -21,5 +24,19 @@ def check_large_office():
     assert [group["blocker"]["person"]["name"] for group in call("groups/list")] == ["Person 7"]
 
 
-with tempfile.TemporaryDirectory() as folder, running(f"{folder}/data"):
-    check_large_office()
+def check_most_entries():
+    """The shortest rows that have a desk, a person and a manager make the most history."""
+    call = signed_in("admin")
+    words = ["".join(letters) for letters in itertools.product(string.ascii_lowercase + string.digits, repeat=3)]
+    rows = [f"{word},N,{word},M" for word in words[:24_997]]
+    pasted = "\n".join(["Desk,Area,Name,Manager", ",,M"] + rows)
+    assert 299_988 < len(pasted) <= 300_000
+    began = time.monotonic()
+    call("spreadsheet/load", pasted=pasted)
+    assert time.monotonic() - began < 10
+    assert call("history/list", query={})["total"] == 2 + 3 * len(rows)
+
+
+for check in [check_large_office, check_most_entries]:
+    with tempfile.TemporaryDirectory() as folder, running(f"{folder}/data"):
+        check()
