@@ -267,6 +267,7 @@ test "a question isn't applied to a desk, a person or a move that took its subje
     ("Remove from the list", "Remove"),
     ("Call off", "Call it off"),
   )
+  is_hidden = each(false, true)
   play(() => {
     here = open_planned_office()
     PlannedOffice { admin, mia, pat, ann, .. } = here
@@ -282,15 +283,16 @@ test "a question isn't applied to a desk, a person or a move that took its subje
 
     tab.click(opener)
     expect tab.is_visible(confirmer)
-    tab.hide()
+    if is_hidden { tab.hide() }
     admin.send(Server.desks.remove(Seen.of(find_desk(admin, "D5"))))
-    add_desks(admin, "D5", 1)
     admin.send(Server.people.remove(Seen.of(find_person(admin, "Bo"))))
+    admin.send(Server.moves.call_off(number))
+    wait(3s)
+    add_desks(admin, "D5", 1)
     _ = add_person(admin, "Bo")
     seat_at(admin, "Bo", "D2")
-    admin.send(Server.moves.call_off(number))
     _ = admin.send(releasing(ann))
-    tab.show()
+    if is_hidden { tab.show() }
     expect_nothing_done(here, tab, confirmer)
   })
 }
