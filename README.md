@@ -38,7 +38,7 @@ These proofs start from data that already keeps the rules about desks and moves,
 - A refusal or a cancellation strands those behind that person in a chain, or the rest of a circle. Everyone else who was ready still is, and no released move changes.
 - Clearing a turned-down request changes no group's standing.
 
-Turning those groups into the board's names and pictures is only tested. So are how long a cleared turn-down or a decline goes on stranding people, who goes first in a circle and which spare desk it gets, and the list of dependents that a manager sees and that's emailed about a refusal or a decline.
+Turning those groups into the board's names and pictures is only tested. So are how long a cleared turn-down or a decline goes on stranding people, who goes first in a circle and which spare desk it gets, and the list of dependents that a manager sees and that's emailed about a refusal or a decline. After a withdrawn offer, the list of who is stranded is proved to match the groups, but emailing the newly stranded is only tested.
 
 **Proved of offers and layouts:**
 - Withdrawing an offer frees its desk, and changes nobody else's request or offer, and no seat.
@@ -58,7 +58,7 @@ The rest of undoing is only tested: the reasons come back, the move keeps its da
 
 Nor do the proofs say that a valid call is accepted. For that, src/state.tests has six people, two managers and a planner act at random, and expects the server to accept and refuse just what a plain model does.
 
-**Only tested:** the screens, the emails and their order, that an old screen can't release other steps, answer another offer or change another account, what a pasted list adds, what goes in the history, that turn-downs in older data are counted, and who may call each query. The tests include races, old screens, lost replies, crashes, a mail relay that fails, two earlier releases' data, and an office of 6,000 desks and a layout of as many offers on the built server. No test releases a group that large, and with very long names its release is refused. The page was only tried by hand at that size, where the floor plan takes about four seconds to draw. Undoing was timed by hand on a finished chain of 1,700 people, and took 0.06 seconds.
+**Only tested:** the screens, that a dialog keeps to what it was opened for, the drawing of a circle at sizes from 2 to 40, the emails and their order, that an old screen can't release other steps, answer another offer or change another account, what a pasted list adds and that each of its lines is one row, what goes in the history, that turn-downs in older data are counted, and who may call each query. The tests include races, old screens, lost replies, crashes, a mail relay that fails, two earlier releases' data, and an office of 6,000 desks and a layout of as many offers on the built server. No test releases a group that large, and with very long names its release is refused. The page was only tried by hand at that size, where the floor plan takes about four seconds to draw. The pastes that make the most history, 75,000 to 100,000 entries, took about a second. Undoing was timed by hand on a finished chain of 1,700 people, and took 0.06 seconds.
 
 ## Reading the code
 - src/state.stet has the saved data and lists its rules, which src/rules.stet spells out. src/access.stet says who may do what.
@@ -67,6 +67,7 @@ Nor do the proofs say that a valid call is accepted. For that, src/state.tests h
 - src/progress.stet ticks steps off and undoes them. src/past_requests.stet keeps a finished move's requests, checks that nothing is in the way of an undo, and gives them back.
 - src/planning_spec.stet says what a right plan is, and src/soundness.stet what the saved rows always satisfy. src/refusals.stet proves what turning a request down and clearing it do, privacy.stet that its notes and a decline's reason stay private, and src/proofs/ has the lemmas.
 - Most other files in src/ export what the screens in site/src/ call. Each has its tests beside it.
+- site/src/subjects.stet ties a dialog to the request, offer or group that it was opened for. src/dialogs.tests changes the office under open dialogs, and src/diagram.tests measures the drawings in Chromium.
 
 The page uses Stet's look, data tables, dialogs, menus, tabs, toasts, comboboxes and icons. It leaves out extra/zoomable, since the floor plan is a grid that wraps and not a picture; extra/sortable, since the order of steps is worked out and mustn't be changed; and uploads, since rows are pasted straight from a spreadsheet.
 
