@@ -71,7 +71,10 @@ pub fn save(edit db: State, edit tx: Tx, id: Str, typed: PersonDetails) -> Perso
   details = checked(db, id, typed)
   PersonDetails { name, team, manager_id } = details
   db.people.put(id, Person { ..person, name, team, manager_id })
-  if name != person.name { history.record(edit db, edit tx, "renamed {person.name} to {name}") }
+  if name != person.name {
+    history.record(edit db, edit tx, "renamed {person.name} to {name}")
+  }
+
   if manager_id != person.manager_id { record_manager(edit db, edit tx, id) }
   details
 }

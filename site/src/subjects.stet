@@ -6,6 +6,7 @@ import ../../src/requests { ShownRequest }
 // stays the same. Once it has gone, `chosen` is none until the next `open`.
 pub helper choosing<T: Copy + Owned>(listed: [T], key_of: fn(T) -> Text) {
   var chosen_key: Text? = none
+
   pub live chosen: T? = if @chosen_key is some(wanted) {
     listed.first_where(item => key_of(item) == wanted)
   } else {
