@@ -1,10 +1,5 @@
 # Notes
 
-## Open questions
-This says what the app does for now.
-
-- **Should someone be emailed when their group is stranded by a new request or offer ahead of them?** No. If Ann asks for the desk of someone who stands refused, she and those behind her are stranded, and only their screens say so. The emails are for a refusal, a cancellation, a decline and a withdrawn offer.
-
 ## Who may see and do what
 - **A visitor** sees only the sign-in form. People join by invitation.
 - **An employee** sees the floor plan, who has asked for or been offered which desk, how each request stands, and the released steps. They ask for a desk, change or withdraw their own request, accept or decline their own offer, and tick off or undo their own steps.
@@ -66,6 +61,7 @@ This says what the app does for now.
 - A pasted list only adds, and one mistake stops all of it. A row that isn't blank needs a desk or a name, and one with a manager or an email address needs a name.
 - A cell counts as a ditto mark even with spaces around it, or as a spreadsheet saves one, which is `""""`. So a quoted cell can't begin with the separator. It may end with one, as `"Lee,"` does.
 - A manager is emailed about each new request, and in the same words about a pending one that they take over, or an approval that they have to give again. That may be on the change of manager, or on a later call-off. A person is emailed when theirs is decided, stranded by a refusal, released or called off, or needs a new sign-off. Someone who is disabled, or hasn't accepted their invitation, gets none of these.
+- Nobody is emailed that they're stranded when a new request or offer does it, as by asking for the desk of someone who stands refused. Only their screens say so.
 - After a pasted list's own entry, the history has each person's listing, seat and manager, in the same words as by hand. Lists that were pasted before it did so have only their count of rows.
 - The history has each change of role, disabling, enabling and withdrawn invitation, with who did it and to whom. That includes a role that's given by an invitation. It leaves out teams, and edits to a desk's area or to whether it's temporary.
 - Each person's emails are sent one at a time, in the order that things happened. One that the relay refuses, or that has failed for three days, is skipped.
