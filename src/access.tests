@@ -9,8 +9,8 @@ import ./layouts { lay_out }
 import ./logins { Account, invited, account_of }
 import ./main { play }
 import ./office {
-  accept_offer, approve_for, ask_for, decline_offer, march, offer_to, Office, open_office,
-  refuse_for, releasing, request_of, withdraw_offer, withdraw_request, offer_of,
+  accept_offer, approve_for, ask_for, decline_offer, march, offer_of, offer_to, Office, open_office,
+  refuse_for, releasing, request_of, withdraw_offer, withdraw_request,
 }
 import ./people { add_person, change_manager }
 import ./requests
@@ -89,15 +89,15 @@ test "a colleague can't tell why someone asked for a desk" with scenarios {
 test "a colleague can't tell why a request was refused" with scenarios {
   set_time_limit(5m)
   two_worlds.run(play, worlds => {
-    Office { boss, ann, bo, .. } = open_office()
+    Office { mia, ann, bo, .. } = open_office()
     ask_for(ann, "D2")
     ask_for(bo, "D1")
     seen = Seen.of(request_of(ann))
     _ = worlds.secretly_either(
-      owner: boss,
+      owner: mia,
       outsiders: [bo, anonymous()],
-      () => boss.post_call(Server.sign_offs.refuse(seen, "probation")),
-      () => boss.post_call(Server.sign_offs.refuse(seen, "promotion")),
+      () => mia.post_call(Server.sign_offs.refuse(seen, "probation")),
+      () => mia.post_call(Server.sign_offs.refuse(seen, "promotion")),
     )
   })
 }

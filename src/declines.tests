@@ -2,7 +2,7 @@ import calls { Seen }
 import server/scenarios { TestClient }
 import ./main { play }
 import ./office {
-  ask_for, decline_offer, offer_to, open_planned_office, PlannedOffice, refuse_for, withdraw_offer,
+  ask_for, decline_offer, offer_to, Office, open_office, refuse_for, withdraw_offer,
   withdraw_request,
 }
 import ./people { find_person }
@@ -15,7 +15,7 @@ fn listed(planner: TestClient) -> List<Text> {
 
 test "a decline's reason is for its person, their manager and the planners" with scenarios {
   play(() => {
-    PlannedOffice { mia, pat, ann, bo, .. } = open_planned_office()
+    Office { mia, pat, ann, bo, .. } = open_office()
     offer_to(pat, "Ann", "D4")
     ask_for(bo, "D1")
     decline_offer(ann, " Too near the door ")
@@ -30,7 +30,7 @@ test "a decline's reason is for its person, their manager and the planners" with
 
 test "a decline is listed until its person's next offer or request" with scenarios {
   play(() => {
-    PlannedOffice { mia, pat, ann, bo, cy, .. } = open_planned_office()
+    Office { mia, pat, ann, bo, cy, .. } = open_office()
     ask_for(ann, "D5", reason: "Daylight")
     refuse_for(mia, ann)
     for (name, person) in [("Ann", ann), ("Bo", bo), ("Cy", cy)] {

@@ -4,7 +4,7 @@ import server/scenarios
 import ./desks { seat_at }
 import ./logins { invite_listed }
 import ./main { play }
-import ./office { ask_for, open_office, open_planned_office, PlannedOffice }
+import ./office { ask_for, Office, open_office }
 import ./people { add_person, find_person }
 
 fn right_of(box: BoundingBox) -> F64 { box.x + box.width }
@@ -30,7 +30,7 @@ fn expect_arrow_beside_the_cards(tab: BrowserTab) {
 test "the closing arrow of a circle of four runs from its last card to its first"
     with scenarios, test_tabs {
   play(() => {
-    PlannedOffice { pat, ann, bo, cy, .. } = open_planned_office()
+    Office { pat, ann, bo, cy, .. } = open_office()
     di = invite_listed(pat, add_person(pat, "Di", find_person(pat, "Mia").id), "Di")
     seat_at(pat, "Di", "D4")
     for (person, label) in [(ann, "D2"), (bo, "D3"), (cy, "D4"), (di, "D1")] {

@@ -8,8 +8,8 @@ import ./history { latest_deeds }
 import ./main { play }
 import ./moves
 import ./office {
-  accept_offer, approve_for, ask_for, decline_offer, offer_to, open_planned_office, PlannedOffice,
-  refuse_for, releasing, request_of, withdraw_offer, withdraw_request,
+  accept_offer, approve_for, ask_for, decline_offer, offer_to, Office, open_office, refuse_for,
+  releasing, request_of, withdraw_offer, withdraw_request,
 }
 import ./offers
 import ./people { add_person, find_person }
@@ -24,7 +24,7 @@ fn dialogs_in(tab: BrowserTab) -> List<Text> {
 
 test "a dialog for withdrawing one offer doesn't come back for the next" with scenarios, test_tabs {
   play(() => {
-    PlannedOffice { admin, pat, cy, .. } = open_planned_office()
+    Office { admin, pat, cy, .. } = open_office()
     offer_to(pat, "Cy", "D5")
     tab = pat.open_tab("/offers")
     tab.click("Withdraw Cy's offer")
@@ -43,7 +43,7 @@ test "a dialog for withdrawing one offer doesn't come back for the next" with sc
 
 test "a dialog for canceling one request doesn't come back for the next" with scenarios, test_tabs {
   play(() => {
-    PlannedOffice { mia, pat, ann, bo, .. } = open_planned_office()
+    Office { mia, pat, ann, bo, .. } = open_office()
     ask_for(ann, "D4")
     approve_for(mia, ann)
     ask_for(bo, "D1")
@@ -61,7 +61,7 @@ test "a dialog for canceling one request doesn't come back for the next" with sc
 
 test "an offer for one person doesn't turn into one for another" with scenarios, test_tabs {
   play(() => {
-    PlannedOffice { pat, ann, .. } = open_planned_office()
+    Office { pat, ann, .. } = open_office()
     ask_for(ann, "D2")
     tab = pat.open_tab("/groups")
     tab.click("Offer Bo a desk")
@@ -77,7 +77,7 @@ test "an offer for one person doesn't turn into one for another" with scenarios,
 test "a dialog that a refusal has closed stays closed when that's reversed"
     with scenarios, test_tabs {
   play(() => {
-    PlannedOffice { mia, pat, ann, bo, .. } = open_planned_office()
+    Office { mia, pat, ann, bo, .. } = open_office()
     ask_for(ann, "D4")
     ask_for(bo, "D1")
     tab = pat.open_tab("/groups")
@@ -96,7 +96,7 @@ test "a dialog that a refusal has closed stays closed when that's reversed"
 test "the first press on a card is stopped if another request or offer has taken its place"
     with scenarios, test_tabs {
   play(() => {
-    PlannedOffice { mia, pat, ann, bo, .. } = open_planned_office()
+    Office { mia, pat, ann, bo, .. } = open_office()
     ask_for(ann, "D4")
     offer_to(pat, "Bo", "D3")
     (mias, bos) = (mia.open_tab("/sign-offs"), bo.open_tab("/"))
@@ -127,8 +127,8 @@ table Dialog            | path: Str    | opener: Str           | confirmer: Str 
 }
 
 // Leaves the office with just what this dialog needs, which is new even if it looks the same.
-fn Dialog.prepare(self, here: PlannedOffice, label: Str) {
-  PlannedOffice { mia, pat, ann, bo, .. } = here
+fn Dialog.prepare(self, here: Office, label: Str) {
+  Office { mia, pat, ann, bo, .. } = here
   for move in pat.send(Server.moves.list()) { pat.send(Server.moves.call_off(move.number)) }
 
   for person in [ann, bo] {
@@ -145,7 +145,7 @@ fn Dialog.prepare(self, here: PlannedOffice, label: Str) {
   if self is :release { approve_for(mia, bo) }
 }
 
-fn Dialog.user(self, here: PlannedOffice) -> TestClient {
+fn Dialog.user(self, here: Office) -> TestClient {
   match self {
     :declining | :withdrawing_own => here.bo
     :refusing => here.mia
@@ -163,8 +163,8 @@ fn Dialog.open_in(self, tab: BrowserTab) {
 type Change = start_over | ask | withdraw | answer | approve | refuse | ann_asks
 
 // Returns whether that ended the request or the offer that Bo had.
-fn Change.make(self, here: PlannedOffice, dialog: Dialog, edit dice: random.Rng) -> Bool {
-  PlannedOffice { mia, pat, ann, bo, .. } = here
+fn Change.make(self, here: Office, dialog: Dialog, edit dice: random.Rng) -> Bool {
+  Office { mia, pat, ann, bo, .. } = here
   (label, place) = (["D4", "D5"][dice.below(2)], bo.send(Server.requests.mine()))
   (has_offer, stage) = (place.offer is not none, place.asked?.request.stage)
   match self {
@@ -191,7 +191,7 @@ test "a dialog never reopens, changes its subject, or acts on what has replaced 
   set_time_limit(5m)
   dialog = Dialog.all[each(0..Dialog.all.size)]
   play(() => {
-    here = open_planned_office()
+    here = open_office()
     var dice = random.new(Int(dialog))
     for _ in 0..20 {
       dialog.prepare(here, "D5")
@@ -231,7 +231,7 @@ test "a dialog never reopens, changes its subject, or acts on what has replaced 
 }
 
 // The page stops the first press after a change, so this makes a second too.
-fn expect_nothing_done(here: PlannedOffice, tab: BrowserTab, confirmer: Str) {
+fn expect_nothing_done(here: Office, tab: BrowserTab, confirmer: Str) {
   deeds = latest_deeds(here.pat)
   for _ in 0..2 {
     wait(3s)
@@ -246,7 +246,7 @@ test "a dialog stays open through a change to something else, and then acts"
     with scenarios, test_tabs {
   dialog = Dialog.all[each(0..Dialog.all.size)]
   play(() => {
-    here = open_planned_office()
+    here = open_office()
     dialog.prepare(here, "D5")
     tab = dialog.user(here).open_tab(dialog.path)
     dialog.open_in(tab)
@@ -269,8 +269,8 @@ test "a question isn't applied to a desk, a person or a move that took its subje
   )
   is_hidden = each(false, true)
   play(() => {
-    here = open_planned_office()
-    PlannedOffice { admin, mia, pat, ann, .. } = here
+    here = open_office()
+    Office { admin, mia, pat, ann, .. } = here
     ask_for(ann, "D4")
     approve_for(mia, ann)
     number = admin.send(releasing(ann))

@@ -10,13 +10,13 @@ import ./sign_offs
 
 test "a chain grows as people ask, and is ready once every manager has agreed" with scenarios {
   play(() => {
-    Office { boss, ann, bo, .. } = open_office()
+    Office { mia, ann, bo, .. } = open_office()
     ask_for(ann, "D2")
-    approve_for(boss, ann)
+    approve_for(mia, ann)
     expect board(ann) == "blocked: Ann"
     ask_for(bo, "D4")
     expect board(ann) == "needs_sign_offs: Bo, Ann"
-    approve_for(boss, bo)
+    approve_for(mia, bo)
     expect board(ann) == "ready: Bo, Ann"
   })
 }
@@ -25,7 +25,7 @@ test "a refusal strands those behind it, and not those ahead" with scenarios {
   play(() => {
     here = open_office()
     here.agree_on(["D2", "D3", "D4"])
-    refuse_for(here.boss, here.bo)
+    refuse_for(here.mia, here.bo)
     expect board(here.ann) == "ready: Cy | stranded: Ann"
     ask_for(here.bo, "D5")
     expect board(here.ann) == "ready: Cy | needs_sign_offs: Bo, Ann"
@@ -39,7 +39,7 @@ test "a refusal strands the whole of the rest of a circle" with scenarios {
     here = open_office()
     here.agree_on(["D2", "D3", "D1"])
     expect board(here.ann) == "ready: Ann, Cy, Bo"
-    refuse_for(here.boss, here.cy)
+    refuse_for(here.mia, here.cy)
     expect board(here.ann) == "stranded: Bo, Ann"
   })
 }
@@ -49,7 +49,7 @@ test "a swap takes a temporary desk, or else an empty one that isn't promised" w
     here = open_office()
     here.agree_on(["D2", "D1", "D4"])
     expect first_stop(here) == "D5"
-    seat_at(here.admin, "Max", "D5")
+    seat_at(here.admin, "Mia", "D5")
     expect board(here.ann) == "ready: Cy | needs_temporary_desk: Ann, Bo"
     add_desks(here.admin, "D6", 1)
     add_desks(here.admin, "T1", 1, is_temporary: true)
@@ -76,11 +76,11 @@ test "no reply grows faster than the group that it's about" with scenarios {
 // release.
 fn reply_sizes(here: Office, row: Str, size: DeskCount) -> List<Int> {
   people = here.add_circle(row, size)
-  for person in people { approve_for(here.boss, person) }
+  for person in people { approve_for(here.mia, person) }
 
-  while_waiting = sizes_for(people[0]) + sizes_for(here.boss)
+  while_waiting = sizes_for(people[0]) + sizes_for(here.mia)
   number = here.admin.send(releasing(people[0]))
-  once_released = sizes_for(people[0]) + sizes_for(here.boss)
+  once_released = sizes_for(people[0]) + sizes_for(here.mia)
 
   here.admin.send(Server.moves.call_off(number))
   for person in people { withdraw_request(person) }
@@ -111,9 +111,9 @@ test "the board draws each chain, and says who a refusal has stranded" with scen
     here.agree_on(["D2", "D3", "D4"])
     tab.reload()
     expect tab.texts(css(".stats dd")) == ["3", "0", "1", "0"]
-    ask_for(here.boss, "D1")
+    ask_for(here.mia, "D1")
     ask_for(here.admin, "D5")
-    refuse_for(here.boss, here.bo)
+    refuse_for(here.mia, here.bo)
     tab.reload()
     expect tab.texts(css(".stats dd")) == ["4", "2", "1", "2"]
     expect tab.texts(css(".group h2")) == ["Single move", "Chain of 2", "Single move"]
@@ -122,9 +122,9 @@ test "the board draws each chain, and says who a refusal has stranded" with scen
 
     tab.click(css("[role=tab]", text: "Stranded"))
     expect tab.texts(css(".stop-label")) == ["No desk", "D1", "D2"]
-    expect tab.texts(css(".stop .name")) == ["Max", "Ann", "Bo"]
-    expect tab.texts(css(".sign-off")) == ["Needs a manager", "Approved by Max", "Refused by Max"]
-    expect tab.is_visible("Bo's move was turned down, so D2 stays taken. That strands Ann and Max.")
+    expect tab.texts(css(".stop .name")) == ["Mia", "Ann", "Bo"]
+    expect tab.texts(css(".sign-off")) == ["Needs a manager", "Approved by Mia", "Refused by Mia"]
+    expect tab.is_visible("Bo's move was turned down, so D2 stays taken. That strands Ann and Mia.")
     tab.click("Waiting")
     expect tab.texts(css(".explanation")) == ["Still to be signed off: Admin."]
     tab.click("All")
@@ -153,7 +153,7 @@ test "a manager is told who depends on a request" with scenarios, test_tabs {
   play(() => {
     here = open_office()
     here.agree_on(["D2", "D3", "D4"])
-    tab = here.boss.open_tab("/sign-offs")
+    tab = here.mia.open_tab("/sign-offs")
     expect tab.texts(css(".impact"))
       == ["Refusing would strand Ann.", "Refusing would strand Bo and Ann."]
     tab.click("Refuse Bo")

@@ -6,7 +6,7 @@ import ./account { signed_in }
 import ./desks { add_desks, seat_at }
 import ./logins { account_of, invited, Login }
 import ./main { play }
-import ./office { open_planned_office, PlannedOffice }
+import ./office { Office, open_office }
 import ./people { add_person, change_manager, find_person, ListedPerson }
 import ./progress { do_step, released_swap }
 import ./roles { Role }
@@ -24,13 +24,13 @@ test "the history says who did what, newest first, and can be searched" with sce
       "Admin made Admin the manager of Cy.",
       "Ann marked step 1 of move 1 done.",
       "Admin released move 1.",
-      "Max approved Bo's request for D1.",
+      "Mia approved Bo's request for D1.",
       "Bo asked for D1.",
     ]
 
     tab.type(css("input[type=search]"), "seated cy")
     expect becomes_true(5s, () => tab.texts(deeds) == ["Admin seated Cy at D3."])
-    expect here.boss.send(Server.history.list(Query {})) fails e and e.kind is :forbidden
+    expect here.mia.send(Server.history.list(Query {})) fails e and e.kind is :forbidden
   })
 }
 
@@ -41,7 +41,7 @@ pub fn latest_deeds(planner: TestClient) -> List<Text> {
 
 test "the history says who changed whose account" with scenarios {
   play(() => {
-    PlannedOffice { admin, pat, .. } = open_planned_office()
+    Office { admin, pat, .. } = open_office()
     max_id = find_person(pat, "Max").id
     pat.send(Server.logins.set_disabled(account_of(pat, max_id), true))
     pat.send(Server.logins.set_disabled(account_of(pat, max_id), false))
@@ -116,7 +116,7 @@ fn account_changes(was: Login?, now: Login?) -> List<Text> {
 test "the history says whom a pasted list added, where they sit and who manages them"
     with scenarios {
   play(() => {
-    pat = open_planned_office().pat
+    pat = open_office().pat
     earlier = latest_deeds(pat)
     rows = "Desk,Area,Name,Manager\nE1,North,Di,Pat\nE2,North,Ed,\n,,Fay,Mia"
     _ = pat.send(Server.spreadsheet.load(rows))

@@ -8,8 +8,8 @@ import ./history { latest_deeds }
 import ./main { play }
 import ./notices { news_for }
 import ./office {
-  accept_offer, approve_for, ask_for, board, offer_to, open_planned_office, PlannedOffice,
-  refuse_for, steps_for, withdraw_offer,
+  accept_offer, approve_for, ask_for, board, offer_to, Office, open_office, refuse_for, steps_for,
+  withdraw_offer,
 }
 import ./people { add_person }
 import ./requests
@@ -37,7 +37,7 @@ fn mistakes_in(planner: TestClient, pasted: Str) -> List<Text> {
 
 test "a layout's offers count in the order of its rows, and are never borrowed" with scenarios {
   play(() => {
-    PlannedOffice { mia, pat, ann, bo, cy, .. } = open_planned_office()
+    Office { mia, pat, ann, bo, cy, .. } = open_office()
     rows = "Bo, D3; Cy, D1; Ann, D2"
     expect pairs(preview_of(pat, rows).placements) == rows and preview_of(pat, rows).staying == []
     lay_out(pat, rows)
@@ -59,7 +59,7 @@ test "a layout's offers count in the order of its rows, and are never borrowed" 
 
 test "a refused request keeps its row's place after an offer has set it aside" with scenarios {
   play(() => {
-    PlannedOffice { mia, pat, ann, bo, .. } = open_planned_office()
+    Office { mia, pat, ann, bo, .. } = open_office()
     lay_out(pat, "Ann, D2; Bo, D1")
     for person in [ann, bo] { accept_offer(person) }
     refuse_for(mia, bo)
@@ -72,7 +72,7 @@ test "a refused request keeps its row's place after an offer has set it aside" w
 
 test "all mistakes are shown at once, and any one stops the layout" with scenarios {
   play(() => {
-    PlannedOffice { pat, cy, .. } = open_planned_office()
+    Office { pat, cy, .. } = open_office()
     ask_for(cy, "D5")
     wait(10s)
     (since, rows) = (checkpoint(), "Ann, D4; Zed, D1; Bo, D5; Max, D9")
@@ -97,7 +97,7 @@ test "all mistakes are shown at once, and any one stops the layout" with scenari
 
 test "each kind of mistake is named, at its own line" with scenarios {
   play(() => {
-    PlannedOffice { mia, pat, ann, bo, .. } = open_planned_office()
+    Office { mia, pat, ann, bo, .. } = open_office()
     ask_for(ann, "D4")
     approve_for(mia, ann)
     ask_for(bo, "D1")
@@ -122,7 +122,7 @@ test "each kind of mistake is named, at its own line" with scenarios {
 
 test "a layout may have any case, spacing, separator and order of columns" with scenarios {
   play(() => {
-    PlannedOffice { pat, .. } = open_planned_office()
+    Office { pat, .. } = open_office()
     _ = add_person(pat, `Lee, "Jo"`)
     add_desks(pat, "N 1", 1)
     for pasted in [
@@ -138,7 +138,7 @@ test "a layout may have any case, spacing, separator and order of columns" with 
 test "the warning is of those who would have nothing open, even if they were refused"
     with scenarios {
   play(() => {
-    PlannedOffice { mia, pat, ann, bo, .. } = open_planned_office()
+    Office { mia, pat, ann, bo, .. } = open_office()
     ask_for(ann, "D4")
     ask_for(bo, "D5")
     refuse_for(mia, bo)
@@ -153,7 +153,7 @@ test "the warning is of those who would have nothing open, even if they were ref
 test "nothing is saved if the offers would differ from the preview's" with scenarios {
   asker = each("Bo", "Cy")
   play(() => {
-    PlannedOffice { pat, bo, cy, .. } = open_planned_office()
+    Office { pat, bo, cy, .. } = open_office()
     rows = "Ann, D4; Bo, D5"
     saving = Server.layouts.save(sheet(rows), Seen.of(preview_of(pat, rows).placements))
     ask_for(if asker == "Bo" { bo } else { cy }, "D5")
@@ -164,7 +164,7 @@ test "nothing is saved if the offers would differ from the preview's" with scena
 
 test "pasting a layout again makes no offers, and sends no email" with scenarios {
   play(() => {
-    (here, since) = (open_planned_office(), checkpoint())
+    (here, since) = (open_office(), checkpoint())
     lay_out(here.pat, "Ann, D4; Bo, D1; Cy, D2")
     accept_offer(here.bo)
     wait(10s)
@@ -181,7 +181,7 @@ test "a layout races a request for one of its desks, and is saved whole or not a
     with scenarios {
   set_time_limit(2m)
   play(() => {
-    PlannedOffice { pat, cy, .. } = open_planned_office()
+    Office { pat, cy, .. } = open_office()
     rows = "Ann, D4; Bo, D5"
     rivals = [
       (pat, Server.layouts.save(sheet(rows), Seen.of(preview_of(pat, rows).placements))),
@@ -253,7 +253,7 @@ test "whatever people and desks are called, their seating is read back as it was
 
 test "a planner downloads today's seating, and pastes it back" with scenarios, test_tabs {
   play(() => {
-    PlannedOffice { pat, .. } = open_planned_office()
+    Office { pat, .. } = open_office()
     add_desks(pat, "007", 1)
     for (name, label) in [(`Lee, "Jo"`, "D5"), ("=Di", "007")] {
       _ = add_person(pat, name)
@@ -276,7 +276,7 @@ test "a planner downloads today's seating, and pastes it back" with scenarios, t
 test "a planner pastes a layout, puts it right, and saves what the preview shows"
     with scenarios, test_tabs {
   play(() => {
-    PlannedOffice { pat, ann, .. } = open_planned_office()
+    Office { pat, ann, .. } = open_office()
     expect ann.open_tab("/offers/layout").is_visible("Only a planner can do this.")
     tab = pat.open_tab("/offers")
     tab.click("Offer a whole layout")
@@ -307,7 +307,7 @@ test "a planner pastes a layout, puts it right, and saves what the preview shows
 test "a planner whose preview is out of date is told that nothing was saved"
     with scenarios, test_tabs {
   play(() => {
-    PlannedOffice { pat, cy, .. } = open_planned_office()
+    Office { pat, cy, .. } = open_office()
     tab = pat.open_tab("/offers/layout")
     tab.type("Rows", sheet("Ann, D4; Bo, D5"))
     tab.click("Preview")
@@ -321,7 +321,7 @@ test "a planner whose preview is out of date is told that nothing was saved"
 
 test "a layout whose reply is lost is saved once" with scenarios, test_tabs {
   play(() => {
-    (here, since) = (open_planned_office(), checkpoint())
+    (here, since) = (open_office(), checkpoint())
     tab = here.pat.open_tab("/offers/layout")
     tab.type("Rows", sheet("Ann, D4"))
     tab.click("Preview")
@@ -335,7 +335,7 @@ test "a layout whose reply is lost is saved once" with scenarios, test_tabs {
 test "a long chain of offers names only the first few who have to answer"
     with scenarios, test_tabs {
   play(() => {
-    pat = open_planned_office().pat
+    pat = open_office().pat
     seats = List.filled_by(12, i => Text("E{i + 1},North,P{i}"))
     _ = pat.send(Server.spreadsheet.load("Desk,Area,Name\nE0,North\n{seats.join("\n")}"))
     lay_out(pat, List.filled_by(12, i => Text("P{i}, E{i}")).join("; "))

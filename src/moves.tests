@@ -23,11 +23,11 @@ test "a chain is released front first, and a circle by way of a temporary desk" 
   play(() => {
     here = open_office()
     here.agree_on(["D2", "D3", cys_desk])
-    expect here.boss.send(releasing(here.bo)) fails e and e.kind is :forbidden
+    expect here.mia.send(releasing(here.bo)) fails e and e.kind is :forbidden
     expect steps_of(here.ann, here.admin.send(releasing(here.bo))) == expected
     expect board(here.ann) == ""
     expect here.cy.send(Server.moves.mine())?.number == 1
-      and here.boss.send(Server.moves.mine()) is none
+      and here.mia.send(Server.moves.mine()) is none
   })
 }
 
@@ -39,7 +39,7 @@ test "a group that isn't ready isn't released, and the planner is told why" with
     ask_for(here.bo, "D4")
     expect here.admin.send(releasing(here.ann)) fails e
       and e.message.contains("Not everyone's manager")
-    refuse_for(here.boss, here.bo)
+    refuse_for(here.mia, here.bo)
     expect here.admin.send(releasing(here.ann)) fails e and e.message.contains("stranded")
   })
 }
@@ -50,7 +50,7 @@ test "part of a group can't be released, whether it's old or made up" with scena
     here.agree_on(["D4"])
     while_alone = releasing(here.ann)
     ask_for(here.bo, "D1")
-    approve_for(here.boss, here.bo)
+    approve_for(here.mia, here.bo)
     group = here.bo.send(Server.groups.mine()) else panic("Bo has asked")
     only_bo =
       Server.moves.release(Seen.of(Group { ..group, members: [request_of(here.bo)] }), march(5))
@@ -83,7 +83,7 @@ test "nobody can pull a person or a desk out of a released move" with scenarios 
     moving = "Ann is in move 1, which has been released."
     expect withdraw_request(ann) fails e and e.message == moving
     expect ask_for(ann, "D5") fails e and e.message == moving
-    expect refuse_for(here.boss, ann) fails e and e.message == moving
+    expect refuse_for(here.mia, ann) fails e and e.message == moving
     expect seat_at(admin, "Ann", "D5") fails e and e.message == moving
     expect admin.send(Server.sign_offs.cancel(Seen.of(request_of(ann)), "")) fails e
       and e.message == moving
@@ -124,7 +124,7 @@ test "a release races a refusal, a withdrawal and another release" with scenario
     simulate(only: [], () => {
       replies = tasks.map_index(4, i => match i {
         0 | 3 => here.admin.post_call(release_call)
-        1 => here.boss.post_call(Server.sign_offs.refuse(bos, ""))
+        1 => here.mia.post_call(Server.sign_offs.refuse(bos, ""))
         else => here.cy.post_call(Server.requests.withdraw(cys))
       })
 
@@ -139,11 +139,11 @@ test "two swaps race for the last empty desk, and one has to wait" with scenario
   set_time_limit(2m)
   play(() => {
     here = open_office()
-    seat_at(here.admin, "Max", "D4")
-    change_manager(here.admin, "Max", "Ann")
+    seat_at(here.admin, "Mia", "D4")
+    change_manager(here.admin, "Mia", "Ann")
     here.agree_on(["D2", "D1", "D4"])
-    ask_for(here.boss, "D3")
-    approve_for(here.ann, here.boss)
+    ask_for(here.mia, "D3")
+    approve_for(here.ann, here.mia)
     both = [releasing(here.ann), releasing(here.cy)]
     simulate(only: [], () => {
       replies = tasks.map_index(2, i => here.admin.post_call(both[i]))
@@ -184,7 +184,7 @@ test "whatever happens first, a release saves the steps that were shown, or noth
     (shown, call) = (here.ann.send(Server.groups.mine()), releasing(here.ann))
     match event {
       0 => ask_for(here.cy, "D4")
-      1 => ask_for(here.boss, "D3")
+      1 => ask_for(here.mia, "D3")
       2 => seat_at(here.admin, "Cy", "D4")
       3 => seat_at(here.admin, "Ann", "D4")
       4 => add_desks(here.admin, "T1", 1, is_temporary: true)

@@ -4,8 +4,7 @@ import extra/data_table { Query }
 import server/scenarios { Checkpoint, PeerResponse, checkpoint, last_as_reply, set_peer, wait }
 import ./main { play }
 import ./office {
-  approve_for, ask_for, cancel_for, open_office, open_planned_office, PlannedOffice, refuse_for,
-  releasing, request_of,
+  approve_for, ask_for, cancel_for, Office, open_office, refuse_for, releasing, request_of,
 }
 import ./people { change_manager, edit_person, find_person }
 import ./moves
@@ -35,8 +34,8 @@ test "a manager hears of a request, and its person of what becomes of it" with s
   play(() => {
     (here, since) = (open_office(), checkpoint())
     ask_for(here.ann, "D4")
-    expect latest_news(since, "max") == "Ann has asked for D4, and needs your sign-off."
-    approve_for(here.boss, here.ann)
+    expect latest_news(since, "mia") == "Ann has asked for D4, and needs your sign-off."
+    approve_for(here.mia, here.ann)
     expect latest_news(since, "ann") == "Your request for D4 has been approved."
     _ = here.admin.send(releasing(here.ann))
     expect latest_news(since, "ann") == "Your move has been released, for 2027-03-05."
@@ -52,7 +51,7 @@ test "a refusal is told to its person and to those whom it strands" with scenari
     here.agree_on(["D2", "D3", "D4"])
     wait(10s)
     since = checkpoint()
-    refuse_for(here.boss, here.bo)
+    refuse_for(here.mia, here.bo)
     expect latest_news(since, "bo") == "Your request for D3 has been turned down."
     expect latest_news(since, "ann") == "Your move is stranded, since Bo's has been turned down."
     expect latest_news(since, "cy") is none
@@ -65,7 +64,7 @@ const needs_new_sign_off =
 test "a new manager hears of each waiting request, and a person that their approval has gone"
     with scenarios {
   play(() => {
-    PlannedOffice { admin, mia, ann, bo, .. } = open_planned_office()
+    Office { admin, mia, ann, bo, .. } = open_office()
     ask_for(ann, "D4")
     approve_for(mia, ann)
     ask_for(bo, "D5")
@@ -85,7 +84,7 @@ test "a new manager hears of each waiting request, and a person that their appro
 
 test "nobody hears of a released move's new manager until it's called off" with scenarios {
   play(() => {
-    PlannedOffice { admin, mia, pat, ann, .. } = open_planned_office()
+    Office { admin, mia, pat, ann, .. } = open_office()
     ask_for(ann, "D4")
     approve_for(mia, ann)
     number = pat.send(releasing(ann))
@@ -118,7 +117,7 @@ test "a manager hears once of each request that comes to wait for them, however 
     with scenarios {
   set_time_limit(2m)
   play(() => {
-    here = open_planned_office()
+    here = open_office()
     ask_for(here.ann, "D4")
     var dice = random.new(seed)
 
@@ -150,8 +149,8 @@ test "a manager hears once of each request that comes to wait for them, however 
   })
 }
 
-fn take_turn(here: PlannedOffice, turn: Turn, edit dice: random.Rng) {
-  PlannedOffice { admin, mia, max, ann, .. } = here
+fn take_turn(here: Office, turn: Turn, edit dice: random.Rng) {
+  Office { admin, mia, max, ann, .. } = here
   manager = if find_person(admin, "Ann").manager == "Mia" { mia } else { max }
   match turn {
     :ask => ask_for(ann, ["D4", "D5"][dice.below(2)])
@@ -172,10 +171,10 @@ test "someone whose account is disabled gets no news" with scenarios {
   play(() => {
     (here, since) = (open_office(), checkpoint())
     here.admin.send(
-      Server.logins.set_disabled(account_of(here.admin, find_person(here.admin, "Max").id), true)
+      Server.logins.set_disabled(account_of(here.admin, find_person(here.admin, "Mia").id), true)
     )
     ask_for(here.ann, "D4")
-    expect latest_news(since, "max") is none
+    expect latest_news(since, "mia") is none
   })
 }
 
@@ -184,7 +183,7 @@ test "neither an email nor the history has a request's notes" with scenarios {
     (here, since) = (open_office(), checkpoint())
     here.agree_on(["D2"])
     ask_for(here.bo, "D4", reason: "a private reason")
-    here.boss.send(Server.sign_offs.refuse(Seen.of(request_of(here.bo)), "a private answer"))
+    here.mia.send(Server.sign_offs.refuse(Seen.of(request_of(here.bo)), "a private answer"))
     here.admin.send(Server.sign_offs.cancel(Seen.of(request_of(here.bo)), "a private remark"))
     wait(30s)
 
@@ -227,11 +226,11 @@ test "whenever the relay fails, a person gets all of their news in the order tha
     for event in 0..5 {
       set_peer("smtp", relay_states[dice.below(relay_states.size)], optional: true)
       match event {
-        0 => approve_for(here.boss, here.ann)
+        0 => approve_for(here.mia, here.ann)
         1 => _ = here.admin.send(releasing(here.ann))
         2 => here.admin.send(Server.moves.call_off(1))
-        3 => refuse_for(here.boss, here.ann)
-        else => approve_for(here.boss, here.ann)
+        3 => refuse_for(here.mia, here.ann)
+        else => approve_for(here.mia, here.ann)
       }
 
       wait(pauses[dice.below(pauses.size)])
@@ -257,7 +256,7 @@ test "news that's waiting outlasts a restart, and an email ahead of it that's gi
     set_peer("smtp", :down)
     here.agree_on(["D4"])
     wait(70h)
-    refuse_for(here.boss, here.ann)
+    refuse_for(here.mia, here.ann)
     scenarios.kill()
     scenarios.start([])
     wait(5h)

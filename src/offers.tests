@@ -6,9 +6,8 @@ import ./history { latest_deeds }
 import ./main { play }
 import ./notices { news_for }
 import ./office {
-  accept_offer, approve_for, ask_for, board, cancel_for, decline_offer, offer_of, offer_to,
-  open_planned_office, PlannedOffice, refuse_for, releasing, request_of, steps_for, withdraw_offer,
-  withdraw_request,
+  accept_offer, approve_for, ask_for, board, cancel_for, decline_offer, offer_of, offer_to, Office,
+  open_office, refuse_for, releasing, request_of, steps_for, withdraw_offer, withdraw_request,
 }
 import ./people { find_person }
 import ./sign_offs
@@ -16,7 +15,7 @@ import ./groups
 
 test "an offer joins a group and holds its desk, until it's withdrawn" with scenarios {
   play(() => {
-    PlannedOffice { admin, mia, pat, ann, bo, cy, .. } = open_planned_office()
+    Office { admin, mia, pat, ann, bo, cy, .. } = open_office()
     ask_for(bo, "D1")
     approve_for(mia, bo)
     expect board(pat) == "blocked: Bo"
@@ -59,7 +58,7 @@ test "an offer joins a group and holds its desk, until it's withdrawn" with scen
 
 test "a desk is only offered to someone who could ask for it, and has nothing open" with scenarios {
   play(() => {
-    PlannedOffice { mia, pat, ann, bo, .. } = open_planned_office()
+    Office { mia, pat, ann, bo, .. } = open_office()
     add_desks(pat, "T1", 1, is_temporary: true)
     ask_for(ann, "D4")
     approve_for(mia, ann)
@@ -85,7 +84,7 @@ test "a desk is only offered to someone who could ask for it, and has nothing op
 test "an earlier turn-down is left as it was while there's an offer, and after" with scenarios {
   is_canceled = each(false, true)
   play(() => {
-    PlannedOffice { mia, pat, ann, bo, .. } = open_planned_office()
+    Office { mia, pat, ann, bo, .. } = open_office()
     ask_for(ann, "D4", reason: "Daylight")
     ask_for(bo, "D1")
     mia.send(Server.sign_offs.refuse(Seen.of(request_of(ann)), "Not this year"))
@@ -106,7 +105,7 @@ test "an earlier turn-down is left as it was while there's an offer, and after" 
 
 test "removing a person deletes their offer" with scenarios {
   play(() => {
-    PlannedOffice { pat, bo, .. } = open_planned_office()
+    Office { pat, bo, .. } = open_office()
     offer_to(pat, "Ann", "D4")
     pat.send(Server.people.remove(Seen.of(find_person(pat, "Ann"))))
     expect board(pat) == ""
@@ -117,7 +116,7 @@ test "removing a person deletes their offer" with scenarios {
 test "two offers and a request race for one desk, and just one gets it" with scenarios {
   set_time_limit(2m)
   play(() => {
-    PlannedOffice { admin, pat, cy, .. } = open_planned_office()
+    Office { admin, pat, cy, .. } = open_office()
     desk_id = find_desk(pat, "D4").id
     rivals = [
       (pat, Server.offers.make(find_person(pat, "Ann").id, desk_id)),
@@ -137,7 +136,7 @@ test "two offers and a request race for one desk, and just one gets it" with sce
 
 test "only its person accepts an offer, and then their manager is asked" with scenarios {
   play(() => {
-    PlannedOffice { admin, mia, pat, ann, bo, .. } = open_planned_office()
+    Office { admin, mia, pat, ann, bo, .. } = open_office()
     ask_for(bo, "D1")
     approve_for(mia, bo)
     wait(10s)
@@ -166,7 +165,7 @@ test "only its person accepts an offer, and then their manager is asked" with sc
 
 test "accepting replaces a refused request, and its notes" with scenarios {
   play(() => {
-    PlannedOffice { mia, pat, ann, .. } = open_planned_office()
+    Office { mia, pat, ann, .. } = open_office()
     ask_for(ann, "D4", reason: "Daylight")
     mia.send(Server.sign_offs.refuse(Seen.of(request_of(ann)), "Not this year"))
     offer_to(pat, "Ann", "D4")
@@ -180,7 +179,7 @@ test "accepting replaces a refused request, and its notes" with scenarios {
 test "an old screen can't answer or withdraw a different offer" with scenarios {
   label = each("D2", "D4")
   play(() => {
-    PlannedOffice { pat, ann, .. } = open_planned_office()
+    Office { pat, ann, .. } = open_office()
     offer_to(pat, "Ann", "D4")
     seen = Seen.of(offer_of(ann))
     withdraw_offer(pat, ann)
@@ -195,7 +194,7 @@ test "an old screen can't answer or withdraw a different offer" with scenarios {
 test "a late offer holds up a ready group until it's declined, which isn't a turn-down"
     with scenarios {
   play(() => {
-    PlannedOffice { mia, pat, ann, cy, .. } = open_planned_office()
+    Office { mia, pat, ann, cy, .. } = open_office()
     ask_for(ann, "D4")
     approve_for(mia, ann)
     offer_to(pat, "Cy", "D1")
@@ -210,7 +209,7 @@ test "a late offer holds up a ready group until it's declined, which isn't a tur
 
 test "a decline strands those behind it, until its person has an open request" with scenarios {
   play(() => {
-    PlannedOffice { pat, max, ann, bo, cy, .. } = open_planned_office()
+    Office { pat, max, ann, bo, cy, .. } = open_office()
     for (name, label) in [("Ann", "D4"), ("Bo", "D1"), ("Cy", "D2")] { offer_to(pat, name, label) }
 
     accept_offer(bo)
@@ -251,7 +250,7 @@ test "a decline strands those behind it, until its person has an open request" w
 test "a withdrawal is told to those whom it strands, and to nobody else behind it" with scenarios {
   was_refused = each(true, false)
   play(() => {
-    PlannedOffice { mia, pat, ann, bo, cy, .. } = open_planned_office()
+    Office { mia, pat, ann, bo, cy, .. } = open_office()
     if was_refused {
       ask_for(ann, "D4", reason: "a private reason")
       mia.send(Server.sign_offs.refuse(Seen.of(request_of(ann)), "a private answer"))
@@ -285,7 +284,7 @@ test "whatever came before an offer, its withdrawal is told to just those whom i
   set_time_limit(2m)
   (past, label) = (Past.all[each(0..Past.all.size)], each("D2", "D3", "D5"))
   play(() => {
-    PlannedOffice { mia, pat, ann, bo, cy, .. } = open_planned_office()
+    Office { mia, pat, ann, bo, cy, .. } = open_office()
     ask_for(cy, "D5")
     refuse_for(mia, cy)
     ask_for(bo, "D1")
@@ -313,7 +312,7 @@ test "whatever came before an offer, its withdrawal is told to just those whom i
 
 test "a group that a decline has stranded isn't said to have been refused" with scenarios {
   play(() => {
-    PlannedOffice { mia, pat, ann, bo, .. } = open_planned_office()
+    Office { mia, pat, ann, bo, .. } = open_office()
     offer_to(pat, "Ann", "D4")
     ask_for(bo, "D1")
     approve_for(mia, bo)
@@ -326,7 +325,7 @@ test "a group that a decline has stranded isn't said to have been refused" with 
 test "an answer races a withdrawal, and just one of them happens" with scenarios {
   set_time_limit(2m)
   play(() => {
-    PlannedOffice { pat, ann, .. } = open_planned_office()
+    Office { pat, ann, .. } = open_office()
     offer_to(pat, "Ann", "D4")
     seen = Seen.of(offer_of(ann))
     rivals = [
@@ -350,7 +349,7 @@ test "an answer races a withdrawal, and just one of them happens" with scenarios
 test "someone finds an offer on My move, beside their refusal, and accepts it"
     with scenarios, test_tabs {
   play(() => {
-    PlannedOffice { mia, pat, ann, bo, .. } = open_planned_office()
+    Office { mia, pat, ann, bo, .. } = open_office()
     ask_for(ann, "D4", reason: "Daylight")
     refuse_for(mia, ann)
     offer_to(pat, "Bo", "D1")
@@ -379,7 +378,7 @@ test "someone finds an offer on My move, beside their refusal, and accepts it"
 test "the screens say who declined, and show the reason only to those who may read it"
     with scenarios, test_tabs {
   play(() => {
-    PlannedOffice { mia, pat, ann, bo, cy, .. } = open_planned_office()
+    Office { mia, pat, ann, bo, cy, .. } = open_office()
     ask_for(ann, "D5")
     refuse_for(mia, ann)
     for (name, label) in [("Ann", "D4"), ("Bo", "D1"), ("Cy", "D2")] { offer_to(pat, name, label) }
@@ -410,7 +409,7 @@ test "the screens say who declined, and show the reason only to those who may re
 
 test "an Accept that arrives after its offer was replaced is refused" with scenarios, test_tabs {
   play(() => {
-    PlannedOffice { pat, ann, .. } = open_planned_office()
+    Office { pat, ann, .. } = open_office()
     offer_to(pat, "Ann", "D4")
     tab = ann.open_tab("/")
     tab.set_network(:late_request(5s))
@@ -427,7 +426,7 @@ test "an Accept that arrives after its offer was replaced is refused" with scena
 test "a planner offers a desk from the floor plan, which marks it as an offer"
     with scenarios, test_tabs {
   play(() => {
-    PlannedOffice { pat, ann, bo, .. } = open_planned_office()
+    Office { pat, ann, bo, .. } = open_office()
     ask_for(bo, "D5")
     tab = pat.open_tab("/floor")
     tab.click(css(".desk-label", text: "D4"))
@@ -455,7 +454,7 @@ test "a planner offers a desk from the floor plan, which marks it as an offer"
 test "a planner offers a desk to whoever holds a group up, and withdraws the offer"
     with scenarios, test_tabs {
   play(() => {
-    PlannedOffice { pat, bo, cy, .. } = open_planned_office()
+    Office { pat, bo, cy, .. } = open_office()
     ask_for(bo, "D1")
     ask_for(cy, "D2")
     expect bo.open_tab("/groups").count(css(".group button")) == 0
@@ -480,7 +479,7 @@ test "a planner offers a desk to whoever holds a group up, and withdraws the off
 
 test "a planner lists the unanswered offers and the declined ones" with scenarios, test_tabs {
   play(() => {
-    PlannedOffice { mia, pat, ann, bo, .. } = open_planned_office()
+    Office { mia, pat, ann, bo, .. } = open_office()
     tab = pat.open_tab("/")
     tab.click("Offers")
     expect tab.is_visible("No offer is waiting for an answer.")

@@ -4,34 +4,18 @@ import time
 import server/scenarios { TestClient }
 import ./account { signed_in }
 import ./desks { add_desks, DeskCount, find_desk, seat_at }
-import ./logins { invite_listed, invited }
+import ./logins { invite_listed }
 import ./people { add_person, find_person }
 import ./requests { ShownRequest }
 import ./sign_offs
 import ./groups
 import ./moves
 import ./offers
+import ./spreadsheet
 
-// Ann, Bo and Cy sit at D1, D2 and D3, and Max manages all three. D4 and D5 are empty.
+// Ann, Bo and Cy sit at D1, D2 and D3, and D4 and D5 are empty. Mia manages those three and Pat,
+// who is a planner. Mia and Max have no manager, and Max manages nobody.
 pub data Office {
-  admin: TestClient,
-  boss: TestClient,
-  ann: TestClient,
-  bo: TestClient,
-  cy: TestClient,
-}
-
-pub fn open_office() -> Office {
-  (admin, (boss, boss_id)) = (signed_in("admin"), invited("Max"))
-  add_desks(admin, "D1", 5)
-  ann = hire(admin, "Ann", boss_id, "D1")
-  bo = hire(admin, "Bo", boss_id, "D2")
-  cy = hire(admin, "Cy", boss_id, "D3")
-  Office { admin, boss, ann, bo, cy }
-}
-
-// The same, but Mia manages those three and Pat, who is a planner. Max has no manager or reports.
-pub data PlannedOffice {
   admin: TestClient,
   mia: TestClient,
   pat: TestClient,
@@ -41,17 +25,31 @@ pub data PlannedOffice {
   cy: TestClient,
 }
 
-pub fn open_planned_office() -> PlannedOffice {
-  (admin, (mia, mia_id)) = (signed_in("admin"), invited("Mia"))
-  add_desks(admin, "D1", 5)
-  PlannedOffice {
+const seating_list = """
+  Desk,Area,Name,Manager
+  ,,Mia
+  ,,Pat,Mia
+  ,,Max
+  D1,North,Ann,Mia
+  D2,North,Bo,Mia
+  D3,North,Cy,Mia
+  D4,North
+  D5,North
+  """
+
+// This makes few calls, since a race is tried in fewer orders the longer its scene is.
+pub fn open_office() -> Office {
+  admin = signed_in("admin")
+  _ = admin.send(Server.spreadsheet.load(seating_list))
+  ids = Map.of(admin.send(Server.people.list()), person => (Text(person.details.name), person.id))
+  Office {
     admin,
-    mia,
-    pat: invite_listed(admin, add_person(admin, "Pat", mia_id), "Pat", :planner),
-    max: invited("Max").0,
-    ann: hire(admin, "Ann", mia_id, "D1"),
-    bo: hire(admin, "Bo", mia_id, "D2"),
-    cy: hire(admin, "Cy", mia_id, "D3"),
+    mia: invite_listed(admin, ids["Mia"], "Mia"),
+    pat: invite_listed(admin, ids["Pat"], "Pat", :planner),
+    max: invite_listed(admin, ids["Max"], "Max"),
+    ann: invite_listed(admin, ids["Ann"], "Ann"),
+    bo: invite_listed(admin, ids["Bo"], "Bo"),
+    cy: invite_listed(admin, ids["Cy"], "Cy"),
   }
 }
 
@@ -61,12 +59,12 @@ fn hire(admin: TestClient, name: Str, manager_id: Text, label: Str) -> TestClien
   invite_listed(admin, id, name)
 }
 
-// Adds a circle of people whom Max manages. Each sits at a desk such as `row`1, is named after it,
+// Adds a circle of people whom Mia manages. Each sits at a desk such as `row`1, is named after it,
 // and asks for the one before.
 pub fn Office.add_circle(self, row: Str, size: DeskCount) -> List<TestClient> {
   add_desks(@admin, "{row}0", size)
-  boss_id = @boss.send(Server.account.me()).id
-  people = List.filled_by(size, i => hire(@admin, "Person-at-desk-{row}{i}", boss_id, "{row}{i}"))
+  mia_id = @mia.send(Server.account.me()).id
+  people = List.filled_by(size, i => hire(@admin, "Person-at-desk-{row}{i}", mia_id, "{row}{i}"))
   for i, person in people { ask_for(person, "{row}{(i + size - 1) % size}") }
 
   people
@@ -130,12 +128,12 @@ pub fn board(client: TestClient) -> Text {
     .join(" | ")
 }
 
-// Has Ann, Bo and Cy, in that order, ask for these desks, and Max approve.
+// Has Ann, Bo and Cy, in that order, ask for these desks, and Mia approve.
 pub fn Office.agree_on(self, labels: [Str]) {
   people = [@ann, @bo, @cy]
   for i, label in labels {
     ask_for(people[i], label)
-    approve_for(@boss, people[i])
+    approve_for(@mia, people[i])
   }
 }
 

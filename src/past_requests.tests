@@ -10,8 +10,8 @@ import ./history { latest_deeds }
 import ./main { play }
 import ./moves
 import ./office {
-  approve_for, ask_for, board, cancel_for, decline_offer, march, offer_to, open_planned_office,
-  PlannedOffice, refuse_for, releasing, request_of, withdraw_request,
+  approve_for, ask_for, board, cancel_for, decline_offer, march, offer_to, Office, open_office,
+  refuse_for, releasing, request_of, withdraw_request,
 }
 import ./people { change_manager, find_person }
 import ./progress
@@ -19,7 +19,7 @@ import ./requests
 import ./sign_offs
 
 // Has these people ask for these desks in turn, Mia approve, and Pat release the first one's group.
-fn release(here: PlannedOffice, wishes: [(TestClient, Str)]) -> Int {
+fn release(here: Office, wishes: [(TestClient, Str)]) -> Int {
   for (person, label) in wishes {
     ask_for(person, label, reason: "Nearer the window")
     approve_for(here.mia, person)
@@ -29,15 +29,15 @@ fn release(here: PlannedOffice, wishes: [(TestClient, Str)]) -> Int {
 }
 
 // Does the same, and then has Pat tick off every step.
-fn finish(here: PlannedOffice, wishes: [(TestClient, Str)]) {
+fn finish(here: Office, wishes: [(TestClient, Str)]) {
   move = here.pat.send(Server.moves.one(release(here, wishes)))
   for position in 0..move.steps.size { here.pat.send(Server.progress.tick(move.number, position)) }
 }
 
 test "a finished move's requests show nowhere, and are deleted with their person" with scenarios {
   play(() => {
-    here = open_planned_office()
-    PlannedOffice { mia, pat, ann, bo, .. } = here
+    here = open_office()
+    Office { mia, pat, ann, bo, .. } = here
     finish(here, [(ann, "D4"), (bo, "D1")])
     finish(here, [(ann, "D5")])
     expect ann.send(Server.requests.mine()).asked is none and board(pat) == ""
@@ -69,8 +69,8 @@ fn my_move(person: TestClient) -> Text? {
 
 test "undoing a move of one brings back the seat, the move and the request" with scenarios {
   play(() => {
-    here = open_planned_office()
-    PlannedOffice { mia, ann, .. } = here
+    here = open_office()
+    Office { mia, ann, .. } = here
     _ = release(here, [(ann, "D4")])
     (released, asked) = (ann.send(Server.moves.mine()), ann.send(Server.requests.mine()).asked)
     expect released?.day == march(5) and asked?.reason == "Nearer the window"
@@ -90,8 +90,8 @@ test "undoing a move of one brings back the seat, the move and the request" with
 
 test "a finished chain is undone by its own people, called off, and ready again" with scenarios {
   play(() => {
-    here = open_planned_office()
-    PlannedOffice { mia, pat, max, ann, bo, .. } = here
+    here = open_office()
+    Office { mia, pat, max, ann, bo, .. } = here
     finish(here, [(ann, "D4"), (bo, "D1")])
     for other in [ann, mia, max] { expect undo(other, 2) fails e and e.kind is :forbidden }
 
@@ -107,8 +107,8 @@ test "a finished chain is undone by its own people, called off, and ready again"
 
 test "a finished swap goes back to its temporary desk, after a restart" with scenarios {
   play(() => {
-    here = open_planned_office()
-    PlannedOffice { pat, ann, bo, .. } = here
+    here = open_office()
+    Office { pat, ann, bo, .. } = here
     finish(here, [(ann, "D2"), (bo, "D1")])
     kill()
     start([])
@@ -121,7 +121,7 @@ test "a finished swap goes back to its temporary desk, after a restart" with sce
 
 test "someone who had no desk goes back to none" with scenarios {
   play(() => {
-    here = open_planned_office()
+    here = open_office()
     finish(here, [(here.pat, "D5")])
     undo(here.pat, 1)
     expect seating(here.pat) == "D1 Ann, D2 Bo, D3 Cy"
@@ -131,7 +131,7 @@ test "someone who had no desk goes back to none" with scenarios {
 
 test "an earlier move is undone a month later, and a later one stays finished" with scenarios {
   play(() => {
-    here = open_planned_office()
+    here = open_office()
     finish(here, [(here.ann, "D4")])
     finish(here, [(here.cy, "D5")])
     wait(744h)
@@ -145,8 +145,8 @@ test "an earlier move is undone a month later, and a later one stays finished" w
 test "two people undo the last step at once, and it counts once, with no email" with scenarios {
   set_time_limit(2m)
   play(() => {
-    here = open_planned_office()
-    PlannedOffice { pat, ann, bo, .. } = here
+    here = open_office()
+    Office { pat, ann, bo, .. } = here
     finish(here, [(ann, "D4"), (bo, "D1")])
     wait(1m)
     (both, since) = ([bo, pat], checkpoint())
@@ -200,8 +200,8 @@ type Since =
   | old_desk_kept
 
 // Returns how the refusal should end. The step is Bo's, but Ann is in the move too.
-fn Since.happen(self, here: PlannedOffice) -> Str {
-  PlannedOffice { mia, pat, ann, cy, .. } = here
+fn Since.happen(self, here: Office) -> Str {
+  Office { mia, pat, ann, cy, .. } = here
   match self {
     :person_removed => {
       pat.send(Server.people.remove(Seen.of(find_person(pat, "Ann"))))
@@ -258,7 +258,7 @@ fn Since.happen(self, here: PlannedOffice) -> Str {
 test "an undo that something later is in the way of says what, and changes nothing" with scenarios {
   set_time_limit(2m)
   play(() => {
-    here = open_planned_office()
+    here = open_office()
     finish(here, [(here.ann, "D4"), (here.bo, "D1")])
     expect_refusal(here.pat, 2, Since.all[each(0..Since.all.size)].happen(here))
   })
@@ -266,8 +266,8 @@ test "an undo that something later is in the way of says what, and changes nothi
 
 test "a swap only goes back to a temporary desk that nobody is counting on" with scenarios {
   play(() => {
-    here = open_planned_office()
-    PlannedOffice { mia, pat, ann, bo, cy, .. } = here
+    here = open_office()
+    Office { mia, pat, ann, bo, cy, .. } = here
     finish(here, [(ann, "D2"), (bo, "D1")])
     offer_to(pat, "Cy", "D4")
     expect_refusal(pat, 3, "D4 is now promised to Cy.")
@@ -287,8 +287,8 @@ test "a swap only goes back to a temporary desk that nobody is counting on" with
 test "a request for the desk that was left outlasts an undo, and waits for the move"
     with scenarios {
   play(() => {
-    here = open_planned_office()
-    PlannedOffice { mia, pat, ann, cy, .. } = here
+    here = open_office()
+    Office { mia, pat, ann, cy, .. } = here
     finish(here, [(ann, "D4")])
     ask_for(cy, "D1")
     approve_for(mia, cy)
@@ -305,8 +305,8 @@ test "a request for the desk that was left outlasts an undo, and waits for the m
 test "an undo races a release for the same desk, and just one of them wins" with scenarios {
   set_time_limit(2m)
   play(() => {
-    here = open_planned_office()
-    PlannedOffice { mia, pat, ann, cy, .. } = here
+    here = open_office()
+    Office { mia, pat, ann, cy, .. } = here
     finish(here, [(ann, "D4")])
     ask_for(cy, "D1")
     approve_for(mia, cy)
@@ -318,8 +318,8 @@ test "an undo races a release for the same desk, and just one of them wins" with
 
 test "a person's moves are undone in turn, each with its own request" with scenarios {
   play(() => {
-    here = open_planned_office()
-    PlannedOffice { mia, pat, ann, .. } = here
+    here = open_office()
+    Office { mia, pat, ann, .. } = here
     finish(here, [(ann, "D4")])
     ask_for(ann, "D5", reason: "Too bright")
     approve_for(mia, ann)
@@ -338,8 +338,8 @@ test "a person's moves are undone in turn, each with its own request" with scena
 
 test "a former manager's sign-off comes back, and lasts until a call-off" with scenarios {
   play(() => {
-    here = open_planned_office()
-    PlannedOffice { admin, mia, pat, max, ann, .. } = here
+    here = open_office()
+    Office { admin, mia, pat, max, ann, .. } = here
     finish(here, [(ann, "D4")])
     change_manager(admin, "Ann", "Max")
     undo(ann, 1)
@@ -354,8 +354,8 @@ test "a former manager's sign-off comes back, and lasts until a call-off" with s
 test "a decline that had stopped stranding someone doesn't start again after an undo"
     with scenarios {
   play(() => {
-    here = open_planned_office()
-    PlannedOffice { pat, ann, cy, .. } = here
+    here = open_office()
+    Office { pat, ann, cy, .. } = here
     finish(here, [(ann, "D4")])
     seat_at(pat, "Ann", "D1")
     ask_for(cy, "D1")
@@ -376,7 +376,7 @@ test "a decline that had stopped stranding someone doesn't start again after an 
 
 test "a person ticks off their only step, finds the move, and undoes it" with scenarios, test_tabs {
   play(() => {
-    here = open_planned_office()
+    here = open_office()
     _ = release(here, [(here.ann, "D4")])
     tab = here.ann.open_tab("/")
     tab.click("Mark step 1 done")
@@ -400,8 +400,8 @@ test "a person ticks off their only step, finds the move, and undoes it" with sc
 test "only the last step's person and the planners get Undo, and a late press undoes nothing"
     with scenarios, test_tabs {
   play(() => {
-    here = open_planned_office()
-    PlannedOffice { mia, pat, max, ann, bo, .. } = here
+    here = open_office()
+    Office { mia, pat, max, ann, bo, .. } = here
     finish(here, [(ann, "D4"), (bo, "D1")])
     for other in [ann, mia, max] {
       expect other.open_tab("/moves/1").count(css(".steps button")) == 0
@@ -428,8 +428,8 @@ test "only the last step's person and the planners get Undo, and a late press un
 test "the screen says why an undo is refused, and has no Undo once it never can be"
     with scenarios, test_tabs {
   play(() => {
-    here = open_planned_office()
-    PlannedOffice { pat, ann, bo, .. } = here
+    here = open_office()
+    Office { pat, ann, bo, .. } = here
     finish(here, [(ann, "D4"), (bo, "D1")])
     seat_at(pat, "Max", "D2")
     tab = bo.open_tab("/moves/1")

@@ -3,7 +3,7 @@ import server/scenarios { TestClient }
 import ./account { signed_in }
 import ./logins { invited }
 import ./main { play }
-import ./office { approve_for, ask_for, board, open_planned_office, PlannedOffice, refuse_for }
+import ./office { approve_for, ask_for, board, Office, open_office, refuse_for }
 import ./spreadsheet
 
 pub fn add_person(planner: TestClient, name: Str, manager_id: Text? = none) -> Text {
@@ -82,7 +82,7 @@ test "removing someone signs them out, but a planner can't remove an admin or th
 
 test "a planner can't overrule a refusal by changing who manages whom" with scenarios {
   play(() => {
-    PlannedOffice { admin, mia, pat, max, bo, .. } = open_planned_office()
+    Office { admin, mia, pat, max, bo, .. } = open_office()
     ask_for(bo, "D4")
     refuse_for(mia, bo)
     listed = pat.send(Server.people.list())
@@ -109,7 +109,7 @@ test "a planner can't overrule a refusal by changing who manages whom" with scen
 test "a planner names a new person's manager, but an edit that changes one saves nothing"
     with scenarios {
   play(() => {
-    pat = open_planned_office().pat
+    pat = open_office().pat
     edit_person(pat, "Bo", details => { details.team = "Sales" })
     _ = add_person(pat, "Di", find_person(pat, "Mia").id)
     _ = pat.send(Server.spreadsheet.load("Name,Manager\nEd,Max"))
@@ -127,7 +127,7 @@ test "a planner names a new person's manager, but an edit that changes one saves
 
 test "a planner's screen shows someone's manager, and edits the rest" with scenarios, test_tabs {
   play(() => {
-    pat = open_planned_office().pat
+    pat = open_office().pat
     tab = pat.open_tab("/people/{find_person(pat, "Max").id}")
     expect tab.texts(css(".drawer .manager")) == ["None yet"]
     tab.visit("/people/{find_person(pat, "Bo").id}")
@@ -148,7 +148,7 @@ test "a planner's screen shows someone's manager, and edits the rest" with scena
 test "a planner's unsaved edit keeps a manager whom an admin names meanwhile"
     with scenarios, test_tabs {
   play(() => {
-    PlannedOffice { admin, pat, .. } = open_planned_office()
+    Office { admin, pat, .. } = open_office()
     tab = pat.open_tab("/people/{find_person(pat, "Bo").id}")
     tab.type("Name", "Bob")
     change_manager(admin, "Bo", "Max")

@@ -35,10 +35,10 @@ test "each step moves one person, and the last one closes the requests" with sce
 
 test "a step is ticked in its turn, once, by its own person or a planner" with scenarios {
   play(() => {
-    Office { boss, ann, bo, .. } = released_swap()
+    Office { mia, ann, bo, .. } = released_swap()
     expect do_step(bo, 1) fails e and e.message == "Step 1 has to be done first."
     expect do_step(bo, 0) fails e and e.kind is :forbidden
-    expect do_step(boss, 0) fails e and e.kind is :forbidden
+    expect do_step(mia, 0) fails e and e.kind is :forbidden
     for position in [-1, 3] {
       expect do_step(ann, position) fails e and e.kind is :not_found
     }
@@ -68,17 +68,17 @@ test "a newcomer who asks for a desk that's being left waits until it's empty" w
     here = open_office()
     here.agree_on(["D4"])
     _ = here.admin.send(releasing(here.ann))
-    change_manager(here.admin, "Max", "Cy")
-    ask_for(here.boss, "D1")
-    approve_for(here.cy, here.boss)
-    expect here.admin.send(releasing(here.boss)) fails e
+    change_manager(here.admin, "Mia", "Cy")
+    ask_for(here.mia, "D1")
+    approve_for(here.cy, here.mia)
+    expect here.admin.send(releasing(here.mia)) fails e
       and e.message == "The move ahead of this group hasn't finished."
 
     do_step(here.ann, 0)
-    here.boss.send(Server.progress.tick(here.admin.send(releasing(here.boss)), 0))
+    here.mia.send(Server.progress.tick(here.admin.send(releasing(here.mia)), 0))
     expect here.ann.send(Server.progress.untick(1, 0)) fails e
-      and e.message == "That step can't be undone. Max now sits at D1."
-    expect seating(here.ann) == "D1 Max, D2 Bo, D3 Cy, D4 Ann"
+      and e.message == "That step can't be undone. Mia now sits at D1."
+    expect seating(here.ann) == "D1 Mia, D2 Bo, D3 Cy, D4 Ann"
   })
 }
 
@@ -143,7 +143,7 @@ test "a planner releases a swap, and its two people take their turns" with scena
     expect bo.is_visible("You're at your new desk. The others are still moving.")
     expect becomes_true(15s, () => ann.is_visible("You're next, and D2 is empty."))
     ann.click("Mark step 3 done")
-    expect ann.is_visible("You sit at D2. Max signs off on your moves.")
+    expect ann.is_visible("You sit at D2. Mia signs off on your moves.")
   })
 }
 
@@ -151,10 +151,10 @@ test "the list of moves shows how far each has got, and which are late" with sce
   play(() => {
     here = released_swap()
     ask_for(here.cy, "D5")
-    approve_for(here.boss, here.cy)
+    approve_for(here.mia, here.cy)
     _ = here.admin.send(releasing(here.cy, march(2)))
     do_step(here.ann, 0)
-    tab = here.boss.open_tab("/moves")
+    tab = here.mia.open_tab("/moves")
     expect tab.texts(css("tbody td")) == [
       "Move 2", "Cy", "Mar 2, 2027", "0 of 1", "Not begun",
       "Move 1", "Ann, Bo", "Mar 5, 2027", "1 of 3", "Under way",
@@ -162,9 +162,9 @@ test "the list of moves shows how far each has got, and which are late" with sce
     tab.close()
 
     scenarios.wait(96h)
-    expect here.boss.open_tab("/moves").texts(css("td .badge")) == ["Overdue", "Under way"]
+    expect here.mia.open_tab("/moves").texts(css("td .badge")) == ["Overdue", "Under way"]
     here.cy.send(Server.progress.tick(2, 0))
-    expect here.boss.open_tab("/moves").texts(css("td .badge")) == ["Finished", "Under way"]
+    expect here.mia.open_tab("/moves").texts(css("td .badge")) == ["Finished", "Under way"]
   })
 }
 
@@ -189,8 +189,8 @@ test "a tick counts once whatever the network does, and a planner can take it al
 
 test "the floor plan follows a move as it goes" with scenarios, test_tabs {
   play(() => {
-    Office { admin, boss, .. } = released_swap()
-    tab = boss.open_tab("/floor")
+    Office { admin, mia, .. } = released_swap()
+    tab = mia.open_tab("/floor")
     expect tab.texts(css(".legend li")) == ["Free 1", "Promised 2", "Taken 1", "Temporary 1"]
     for position in 0..2 { do_step(admin, position) }
     tab.reload()

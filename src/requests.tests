@@ -8,13 +8,13 @@ import ./office { ask_for, Office, open_office, request_of, withdraw_request }
 test "someone asks for a desk, changes their mind, and withdraws" with scenarios, test_tabs {
   play(() => {
     tab = open_office().ann.open_tab("/")
-    expect tab.is_visible("You sit at D1. Max signs off on your moves.")
+    expect tab.is_visible("You sit at D1. Mia signs off on your moves.")
     tab.click("Choose a desk")
     tab.click(css(".desk-label", text: "D4"))
     tab.type("Why this desk?", "It's quieter")
     tab.click("Ask for D4")
     expect tab.texts(css(".my-request .desk-tag")) == ["D1", "D4"]
-    expect tab.texts(css(".my-request .sign-off")) == ["Waiting for Max"]
+    expect tab.texts(css(".my-request .sign-off")) == ["Waiting for Mia"]
     expect tab.has_text(css(".note"), "It's quieter")
 
     tab.click("Choose another desk")
@@ -71,9 +71,9 @@ test "a request isn't thrown away by an old tab, or by someone else" with scenar
 test "four people race for one desk, and just one gets it" with scenarios {
   set_time_limit(2m)
   play(() => {
-    Office { boss, ann, bo, cy, .. } = open_office()
+    Office { mia, ann, bo, cy, .. } = open_office()
     asking = Server.requests.ask(find_desk(ann, "D4").id, Seen.of(none), "")
-    rivals = [boss, ann, bo, cy]
+    rivals = [mia, ann, bo, cy]
     simulate(only: [], () => {
       replies = tasks.map_index(rivals.size, i => rivals[i].post_call(asking))
       expect replies.count(reply => reply.contains("is already promised")) == 3

@@ -8,11 +8,11 @@ import ./people { change_manager }
 
 test "a manager approves one request, and refuses another with a reason" with scenarios, test_tabs {
   play(() => {
-    Office { boss, ann, bo, .. } = open_office()
+    Office { mia, ann, bo, .. } = open_office()
     ask_for(bo, "D5", reason: "Daylight")
     ask_for(ann, "D4")
-    ask_for(boss, "D1")
-    tab = boss.open_tab("/sign-offs")
+    ask_for(mia, "D1")
+    tab = mia.open_tab("/sign-offs")
     expect tab.texts(css(".waiting .name")) == ["Bo", "Ann"]
       and tab.texts(css("nav .badge")) == ["2"]
     expect tab.texts(css(".waiting .desk-tag")) == ["D2", "D5", "D1", "D4"]
@@ -24,7 +24,7 @@ test "a manager approves one request, and refuses another with a reason" with sc
     tab.type("Tell them why", "Stay with the team")
     tab.click("Refuse the move")
     expect tab.is_visible("Nobody is waiting for you.")
-    expect tab.texts(css(".decided .sign-off")) == ["Refused by Max", "Approved by Max"]
+    expect tab.texts(css(".decided .sign-off")) == ["Refused by Mia", "Approved by Mia"]
     expect bo.open_tab("/").has_text(css(".my-request"), "Stay with the team")
   })
 }
@@ -43,54 +43,54 @@ test "only a person's own manager can decide, and not even an admin" with scenar
 
 test "an approval is only for the desk that the manager saw" with scenarios {
   play(() => {
-    Office { boss, ann, .. } = open_office()
+    Office { mia, ann, .. } = open_office()
     ask_for(ann, "D4")
     approving = Server.sign_offs.approve(Seen.of(request_of(ann)))
-    boss.send(approving)
+    mia.send(approving)
     ask_for(ann, "D5")
-    expect boss.send(approving) fails e and e.code == "changed_elsewhere"
+    expect mia.send(approving) fails e and e.code == "changed_elsewhere"
     expect request_of(ann).stage is :pending
     withdraw_request(ann)
-    expect boss.send(approving) fails e
+    expect mia.send(approving) fails e
       and e.message == "That request has been withdrawn or carried out."
   })
 }
 
 test "a refusal frees the desk, and can be reversed while nobody else has it" with scenarios {
   play(() => {
-    Office { boss, ann, bo, .. } = open_office()
+    Office { mia, ann, bo, .. } = open_office()
     ask_for(ann, "D4")
-    refuse_for(boss, ann)
+    refuse_for(mia, ann)
     ask_for(bo, "D4")
-    expect approve_for(boss, ann) fails e and e.message == "D4 is already promised to Bo."
+    expect approve_for(mia, ann) fails e and e.message == "D4 is already promised to Bo."
     withdraw_request(bo)
-    approve_for(boss, ann)
+    approve_for(mia, ann)
     expect request_of(ann).stage is :approved
   })
 }
 
 test "only a planner cancels a request, and a manager can't bring it back" with scenarios {
   play(() => {
-    Office { admin, boss, ann, bo, .. } = open_office()
+    Office { admin, mia, ann, bo, .. } = open_office()
     ask_for(ann, "D4")
     canceling = Server.sign_offs.cancel(Seen.of(request_of(ann)), "")
-    expect boss.send(canceling) fails e and e.kind is :forbidden
+    expect mia.send(canceling) fails e and e.kind is :forbidden
     admin.send(canceling)
-    expect approve_for(boss, ann) fails e and e.message == "A planner has canceled that request."
+    expect approve_for(mia, ann) fails e and e.message == "A planner has canceled that request."
     ask_for(bo, "D4")
   })
 }
 
 test "a new manager has to approve afresh, and the old one no longer can" with scenarios {
   play(() => {
-    Office { admin, boss, ann, bo, .. } = open_office()
+    Office { admin, mia, ann, bo, .. } = open_office()
     ask_for(ann, "D4")
-    approve_for(boss, ann)
-    change_manager(admin, "Ann", "Max")
+    approve_for(mia, ann)
+    change_manager(admin, "Ann", "Mia")
     expect request_of(ann).stage is :approved
     change_manager(admin, "Ann", "Bo")
     expect request_of(ann).stage is :pending and request_of(ann).decider == "Bo"
-    expect approve_for(boss, ann) fails e and e.kind is :forbidden
+    expect approve_for(mia, ann) fails e and e.kind is :forbidden
     approve_for(bo, ann)
   })
 }
@@ -100,7 +100,7 @@ test "a manager's list takes under 1,000 bytes a person, even for a large circle
   play(() => {
     here = open_office()
     _ = here.add_circle("A", 60)
-    expect here.boss.post_call(Server.sign_offs.list()).body.size < 60_000
+    expect here.mia.post_call(Server.sign_offs.list()).body.size < 60_000
   })
 }
 
@@ -111,8 +111,8 @@ test "a manager sees the ten nearest dependents, and all of them are emailed"
     here = open_office()
     people = here.add_circle("A", size)
     since = scenarios.checkpoint()
-    refuse_for(here.boss, people[0])
-    impact = here.boss.open_tab("/sign-offs").texts(css(".decided .impact")).join("")
+    refuse_for(here.mia, people[0])
+    impact = here.mia.open_tab("/sign-offs").texts(css(".decided .impact")).join("")
     expect impact.starts_with("This strands Person-at-desk-A1, ") and impact.ends_with(ending)
     scenarios.wait(1m)
     expect since.outgoing_calls("MAIL").count(sent => sent.body.contains("stranded")) == size - 1

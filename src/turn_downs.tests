@@ -10,15 +10,15 @@ import ./main { play }
 import ./requests
 import ./sign_offs
 import ./office {
-  approve_for, ask_for, board, cancel_for, open_planned_office, PlannedOffice, refuse_for,
-  releasing, request_of, withdraw_request,
+  approve_for, ask_for, board, cancel_for, Office, open_office, refuse_for, releasing, request_of,
+  withdraw_request,
 }
 
 const barred = "You were turned down for D1, and Ann's group is ready to move. You can ask again once it has been released."
 
 test "someone who was canceled can't hold up a ready group, until it's released" with scenarios {
   play(() => {
-    PlannedOffice { mia, pat, ann, bo, .. } = open_planned_office()
+    Office { mia, pat, ann, bo, .. } = open_office()
     ask_for(ann, "D4")
     approve_for(mia, ann)
     ask_for(bo, "D1")
@@ -41,7 +41,7 @@ test "someone who was canceled can't hold up a ready group, until it's released"
 test "someone who was refused may ask while the group isn't ready, and a manager may relent"
     with scenarios {
   play(() => {
-    PlannedOffice { mia, ann, bo, .. } = open_planned_office()
+    Office { mia, ann, bo, .. } = open_office()
     ask_for(ann, "D4")
     ask_for(bo, "D1")
     refuse_for(mia, bo)
@@ -61,7 +61,7 @@ test "someone who was refused may ask while the group isn't ready, and a manager
 
 test "a turn-down is forgotten once someone else sits at the desk" with scenarios {
   play(() => {
-    PlannedOffice { mia, pat, ann, bo, cy, .. } = open_planned_office()
+    Office { mia, pat, ann, bo, cy, .. } = open_office()
     ask_for(bo, "D1")
     refuse_for(mia, bo)
     seat_at(pat, "Ann", "D5")
@@ -79,7 +79,7 @@ test "asking again just as the group becomes ready either comes first or is stop
     with scenarios {
   set_time_limit(2m)
   play(() => {
-    PlannedOffice { mia, ann, bo, .. } = open_planned_office()
+    Office { mia, ann, bo, .. } = open_office()
     ask_for(ann, "D4")
     ask_for(bo, "D1")
     refuse_for(mia, bo)
@@ -104,7 +104,7 @@ test "asking again just as the group becomes ready either comes first or is stop
 
 test "they're told why before they ask, and nobody else is stopped" with scenarios, test_tabs {
   play(() => {
-    PlannedOffice { mia, ann, bo, cy, .. } = open_planned_office()
+    Office { mia, ann, bo, cy, .. } = open_office()
     ask_for(ann, "D4")
     approve_for(mia, ann)
     ask_for(bo, "D1")
@@ -120,7 +120,7 @@ test "they're told why before they ask, and nobody else is stopped" with scenari
 test "those behind someone who stays put are still stranded, until she asks again" with scenarios {
   is_canceled = each(false, true)
   play(() => {
-    PlannedOffice { mia, pat, ann, bo, cy, .. } = open_planned_office()
+    Office { mia, pat, ann, bo, cy, .. } = open_office()
     ask_for(ann, "D4")
     ask_for(bo, "D1")
     ask_for(cy, "D2")
@@ -140,7 +140,7 @@ test "those behind someone who stays put are still stranded, until she asks agai
 
 test "someone who only asks for her desk afterward finds it taken" with scenarios {
   play(() => {
-    PlannedOffice { mia, ann, bo, .. } = open_planned_office()
+    Office { mia, ann, bo, .. } = open_office()
     ask_for(ann, "D4")
     refuse_for(mia, ann)
     withdraw_request(ann)
@@ -152,7 +152,7 @@ test "someone who only asks for her desk afterward finds it taken" with scenario
 test "the screens go on saying that she was turned down, but her notes are deleted"
     with scenarios, test_tabs {
   play(() => {
-    PlannedOffice { mia, pat, ann, bo, cy, .. } = open_planned_office()
+    Office { mia, pat, ann, bo, cy, .. } = open_office()
     ask_for(ann, "D4", reason: "Daylight")
     ask_for(bo, "D1")
     ask_for(cy, "D2")
