@@ -10,14 +10,13 @@ import ./logins { Account, invited, account_of }
 import ./main { play }
 import ./office {
   accept_offer, approve_for, ask_for, decline_offer, march, offer_of, offer_to, Office, open_office,
-  refuse_for, releasing, request_of, withdraw_offer, withdraw_request,
+  refuse_for, releasing, request_of, tick, undo, withdraw_offer, withdraw_request,
 }
 import ./people { add_person, change_manager }
 import ./requests
 import ./roles { Role }
 import ./sign_offs
 import ./moves
-import ./progress
 import ./spreadsheet
 import ./offers
 
@@ -169,8 +168,8 @@ fn set_up_mover(name: Str, admin: TestClient, manager: TestClient) -> TestClient
   approve_for(manager, follower)
 
   number = admin.send(releasing(mover))
-  mover.send(Server.progress.tick(number, 0))
-  mover.send(Server.progress.untick(number, 0))
+  tick(mover, 1, number)
+  undo(mover, 1, number)
   mover
 }
 

@@ -24,7 +24,7 @@ test "a chain grows as people ask, and is ready once every manager has agreed" w
 test "a refusal strands those behind it, and not those ahead" with scenarios {
   play(() => {
     here = open_office()
-    here.agree_on(["D2", "D3", "D4"])
+    here.agree_on("Ann D2, Bo D3, Cy D4")
     refuse_for(here.mia, here.bo)
     expect board(here.ann) == "ready: Cy | stranded: Ann"
     ask_for(here.bo, "D5")
@@ -37,7 +37,7 @@ test "a refusal strands those behind it, and not those ahead" with scenarios {
 test "a refusal strands the whole of the rest of a circle" with scenarios {
   play(() => {
     here = open_office()
-    here.agree_on(["D2", "D3", "D1"])
+    here.agree_on("Ann D2, Bo D3, Cy D1")
     expect board(here.ann) == "ready: Ann, Cy, Bo"
     refuse_for(here.mia, here.cy)
     expect board(here.ann) == "stranded: Bo, Ann"
@@ -47,7 +47,7 @@ test "a refusal strands the whole of the rest of a circle" with scenarios {
 test "a swap takes a temporary desk, or else an empty one that isn't promised" with scenarios {
   play(() => {
     here = open_office()
-    here.agree_on(["D2", "D1", "D4"])
+    here.agree_on("Ann D2, Bo D1, Cy D4")
     expect first_stop(here) == "D5"
     seat_at(here.admin, "Mia", "D5")
     expect board(here.ann) == "ready: Cy | needs_temporary_desk: Ann, Bo"
@@ -108,7 +108,7 @@ test "the board draws each chain, and says who a refusal has stranded" with scen
     here = open_office()
     tab = here.cy.open_tab("/groups")
     expect tab.has_text(css(".empty"), "There are no open requests.")
-    here.agree_on(["D2", "D3", "D4"])
+    here.agree_on("Ann D2, Bo D3, Cy D4")
     tab.reload()
     expect tab.texts(css(".stats dd")) == ["3", "0", "1", "0"]
     ask_for(here.mia, "D1")
@@ -137,7 +137,7 @@ test "a person sees their circle, and the way back through its temporary desk"
     with scenarios, test_tabs {
   play(() => {
     here = open_office()
-    here.agree_on(["D2", "D3"])
+    here.agree_on("Ann D2, Bo D3")
     tab = here.cy.open_tab("/floor")
     tab.click(css(".desk-label", text: "D1"))
     expect tab.is_visible("This would make a circle of 3 with Ann and Bo.")
@@ -152,7 +152,7 @@ test "a person sees their circle, and the way back through its temporary desk"
 test "a manager is told who depends on a request" with scenarios, test_tabs {
   play(() => {
     here = open_office()
-    here.agree_on(["D2", "D3", "D4"])
+    here.agree_on("Ann D2, Bo D3, Cy D4")
     tab = here.mia.open_tab("/sign-offs")
     expect tab.texts(css(".impact"))
       == ["Refusing would strand Ann.", "Refusing would strand Bo and Ann."]
@@ -165,7 +165,7 @@ test "a manager is told who depends on a request" with scenarios, test_tabs {
 test "a planner cancels a late request, and the chain is ready again" with scenarios, test_tabs {
   play(() => {
     here = open_office()
-    here.agree_on(["D4"])
+    here.agree_on("Ann D4")
     ask_for(here.bo, "D1", reason: "Near the lift")
     tab = here.admin.open_tab("/groups")
     tab.click("Cancel a request")

@@ -6,16 +6,16 @@ import ./account { signed_in }
 import ./desks { add_desks, seat_at }
 import ./logins { account_of, invited, Login }
 import ./main { play }
-import ./office { Office, open_office }
+import ./office { Office, open_office, tick }
 import ./people { add_person, change_manager, find_person, ListedPerson }
-import ./progress { do_step, released_swap }
 import ./roles { Role }
 import ./spreadsheet
 
 test "the history says who did what, newest first, and can be searched" with scenarios, test_tabs {
   play(() => {
-    here = released_swap()
-    do_step(here.ann, 0)
+    here = open_office()
+    _ = here.release("Ann D2, Bo D1")
+    tick(here.ann, 1)
     change_manager(here.admin, "Cy", "Admin")
     tab = here.admin.open_tab("/moves")
     tab.click("History")
@@ -23,7 +23,7 @@ test "the history says who did what, newest first, and can be searched" with sce
     expect tab.texts(deeds)[..5] == [
       "Admin made Admin the manager of Cy.",
       "Ann marked step 1 of move 1 done.",
-      "Admin released move 1.",
+      "Pat released move 1.",
       "Mia approved Bo's request for D1.",
       "Bo asked for D1.",
     ]

@@ -22,7 +22,7 @@ test "a chain is released front first, and a circle by way of a temporary desk" 
   )
   play(() => {
     here = open_office()
-    here.agree_on(["D2", "D3", cys_desk])
+    here.agree_on("Ann D2, Bo D3, Cy {cys_desk}")
     expect here.mia.send(releasing(here.bo)) fails e and e.kind is :forbidden
     expect steps_of(here.ann, here.admin.send(releasing(here.bo))) == expected
     expect board(here.ann) == ""
@@ -34,7 +34,7 @@ test "a chain is released front first, and a circle by way of a temporary desk" 
 test "a group that isn't ready isn't released, and the planner is told why" with scenarios {
   play(() => {
     here = open_office()
-    here.agree_on(["D2"])
+    here.agree_on("Ann D2")
     expect here.admin.send(releasing(here.ann)) fails e and e.message.contains("still taken")
     ask_for(here.bo, "D4")
     expect here.admin.send(releasing(here.ann)) fails e
@@ -47,7 +47,7 @@ test "a group that isn't ready isn't released, and the planner is told why" with
 test "part of a group can't be released, whether it's old or made up" with scenarios {
   play(() => {
     here = open_office()
-    here.agree_on(["D4"])
+    here.agree_on("Ann D4")
     while_alone = releasing(here.ann)
     ask_for(here.bo, "D1")
     approve_for(here.mia, here.bo)
@@ -65,7 +65,7 @@ test "part of a group can't be released, whether it's old or made up" with scena
 test "a move can be for today, but not for a day that has passed everywhere" with scenarios {
   play(() => {
     here = open_office()
-    here.agree_on(["D4"])
+    here.agree_on("Ann D4")
     scenarios.wait(28h)
     expect here.admin.send(releasing(here.ann, march(1))) fails e
       and e.message == "That day has already passed."
@@ -77,8 +77,7 @@ test "nobody can pull a person or a desk out of a released move" with scenarios 
   play(() => {
     here = open_office()
     (admin, ann) = (here.admin, here.ann)
-    here.agree_on(["D2", "D1"])
-    _ = admin.send(releasing(ann))
+    _ = here.release("Ann D2, Bo D1")
 
     moving = "Ann is in move 1, which has been released."
     expect withdraw_request(ann) fails e and e.message == moving
@@ -104,7 +103,7 @@ test "a move that's called off goes back whole, and a new manager then has their
     with scenarios {
   play(() => {
     here = open_office()
-    here.agree_on(["D2", "D1"])
+    here.agree_on("Ann D2, Bo D1")
     here.admin.send(Server.moves.call_off(here.admin.send(releasing(here.ann))))
     expect board(here.ann) == "ready: Ann, Bo"
     expect here.admin.send(releasing(here.ann)) == 2
@@ -118,7 +117,7 @@ test "a release races a refusal, a withdrawal and another release" with scenario
   set_time_limit(2m)
   play(() => {
     here = open_office()
-    here.agree_on(["D2", "D3", "D1"])
+    here.agree_on("Ann D2, Bo D3, Cy D1")
     release_call = releasing(here.ann)
     (bos, cys) = (Seen.of(request_of(here.bo)), Seen.of(request_of(here.cy)))
     simulate(only: [], () => {
@@ -141,7 +140,7 @@ test "two swaps race for the last empty desk, and one has to wait" with scenario
     here = open_office()
     seat_at(here.admin, "Mia", "D4")
     change_manager(here.admin, "Mia", "Ann")
-    here.agree_on(["D2", "D1", "D4"])
+    here.agree_on("Ann D2, Bo D1, Cy D4")
     ask_for(here.mia, "D3")
     approve_for(here.ann, here.mia)
     both = [releasing(here.ann), releasing(here.cy)]
@@ -158,7 +157,7 @@ test "a release is stopped if its temporary desk isn't the one that the planner 
     with scenarios, test_tabs {
   play(() => {
     here = open_office()
-    here.agree_on(["D2", "D1"])
+    here.agree_on("Ann D2, Bo D1")
     tab = here.admin.open_tab("/groups")
     tab.click("Release Ann and Bo")
     expect tab.texts(css(".steps .target")) == ["D4", "D1", "D2"]
@@ -180,7 +179,7 @@ test "whatever happens first, a release saves the steps that were shown, or noth
   (bos_desk, event) = (each("D1", "D5"), each(0..9))
   play(() => {
     here = open_office()
-    here.agree_on(["D2", bos_desk])
+    here.agree_on("Ann D2, Bo {bos_desk}")
     (shown, call) = (here.ann.send(Server.groups.mine()), releasing(here.ann))
     match event {
       0 => ask_for(here.cy, "D4")

@@ -48,7 +48,7 @@ test "a manager hears of a request, and its person of what becomes of it" with s
 test "a refusal is told to its person and to those whom it strands" with scenarios {
   play(() => {
     here = open_office()
-    here.agree_on(["D2", "D3", "D4"])
+    here.agree_on("Ann D2, Bo D3, Cy D4")
     wait(10s)
     since = checkpoint()
     refuse_for(here.mia, here.bo)
@@ -181,7 +181,7 @@ test "someone whose account is disabled gets no news" with scenarios {
 test "neither an email nor the history has a request's notes" with scenarios {
   play(() => {
     (here, since) = (open_office(), checkpoint())
-    here.agree_on(["D2"])
+    here.agree_on("Ann D2")
     ask_for(here.bo, "D4", reason: "a private reason")
     here.mia.send(Server.sign_offs.refuse(Seen.of(request_of(here.bo)), "a private answer"))
     here.admin.send(Server.sign_offs.cancel(Seen.of(request_of(here.bo)), "a private remark"))
@@ -199,7 +199,7 @@ test "neither an email nor the history has a request's notes" with scenarios {
 test "a release that the relay missed isn't announced after its move is called off" with scenarios {
   play(() => {
     here = open_office()
-    here.agree_on(["D4"])
+    here.agree_on("Ann D4")
     wait(10s)
     since = checkpoint()
     set_peer("smtp", :down)
@@ -254,7 +254,7 @@ test "news that's waiting outlasts a restart, and an email ahead of it that's gi
   play(() => {
     (here, since) = (open_office(), checkpoint())
     set_peer("smtp", :down)
-    here.agree_on(["D4"])
+    here.agree_on("Ann D4")
     wait(70h)
     refuse_for(here.mia, here.ann)
     scenarios.kill()

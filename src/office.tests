@@ -11,6 +11,7 @@ import ./sign_offs
 import ./groups
 import ./moves
 import ./offers
+import ./progress
 import ./spreadsheet
 
 // Ann, Bo and Cy sit at D1, D2 and D3, and D4 and D5 are empty. Mia manages those three and Pat,
@@ -70,6 +71,8 @@ pub fn Office.add_circle(self, row: Str, size: DeskCount) -> List<TestClient> {
   people
 }
 
+// ## What people do and see
+
 pub fn ask_for(person: TestClient, label: Str, reason: Str = "") {
   replacing = Seen.of(person.send(Server.requests.mine()).asked?.request)
   person.send(Server.requests.ask(find_desk(person, label).id, replacing, reason))
@@ -128,15 +131,6 @@ pub fn board(client: TestClient) -> Text {
     .join(" | ")
 }
 
-// Has Ann, Bo and Cy, in that order, ask for these desks, and Mia approve.
-pub fn Office.agree_on(self, labels: [Str]) {
-  people = [@ann, @bo, @cy]
-  for i, label in labels {
-    ask_for(people[i], label)
-    approve_for(@mia, people[i])
-  }
-}
-
 pub fn march(day: Int) -> time.Date {
   time.Date.of(2027, 3, day) else panic("March has no such day")
 }
@@ -145,4 +139,46 @@ pub fn march(day: Int) -> time.Date {
 pub fn releasing(person: TestClient, day: time.Date = march(5)) -> ExportCall<Int> {
   group = person.send(Server.groups.mine()) else panic("they aren't in a group")
   Server.moves.release(Seen.of(group), day)
+}
+
+// In these two a step counts from 1, as it does on the screen. The server's positions count from 0.
+pub fn tick(person: TestClient, step: Int, number: Int = 1) {
+  person.send(Server.progress.tick(number, step - 1))
+}
+
+pub fn undo(person: TestClient, step: Int, number: Int = 1) {
+  person.send(Server.progress.untick(number, step - 1))
+}
+
+// ## Getting a group some of the way
+// Wishes are written as in "Ann D2, Bo D1".
+
+// Has these people ask for these desks in turn, and Mia approve.
+pub fn Office.agree_on(self, wishes: Str) {
+  for (person, label) in @read_wishes(wishes) {
+    ask_for(person, label, reason: "Nearer the window")
+    approve_for(@mia, person)
+  }
+}
+
+// Does that, and has Pat release the first one's group. Returns the move's number.
+pub fn Office.release(self, wishes: Str) -> Int {
+  @agree_on(wishes)
+  @pat.send(releasing(@read_wishes(wishes)[0].0))
+}
+
+// Does that, and has Pat tick off every step.
+pub fn Office.finish(self, wishes: Str) {
+  move = @pat.send(Server.moves.one(@release(wishes)))
+  for step in 1..=move.steps.size { tick(@pat, step, move.number) }
+}
+
+fn Office.read_wishes(self, wishes: Str) -> List<(TestClient, Text)> {
+  wishes.split_text(", ").list().map(wish => match wish.words().list() {
+    ["Ann", label] => (@ann, Text(label))
+    ["Bo", label] => (@bo, Text(label))
+    ["Cy", label] => (@cy, Text(label))
+    ["Pat", label] => (@pat, Text(label))
+    else => panic("a wish is a label after the name of someone whom Mia manages")
+  })
 }

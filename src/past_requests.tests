@@ -11,35 +11,19 @@ import ./main { play }
 import ./moves
 import ./office {
   approve_for, ask_for, board, cancel_for, decline_offer, march, offer_to, Office, open_office,
-  refuse_for, releasing, request_of, withdraw_request,
+  refuse_for, releasing, request_of, tick, undo, withdraw_request,
 }
 import ./people { change_manager, find_person }
 import ./progress
 import ./requests
 import ./sign_offs
 
-// Has these people ask for these desks in turn, Mia approve, and Pat release the first one's group.
-fn release(here: Office, wishes: [(TestClient, Str)]) -> Int {
-  for (person, label) in wishes {
-    ask_for(person, label, reason: "Nearer the window")
-    approve_for(here.mia, person)
-  }
-
-  here.pat.send(releasing(wishes[0].0))
-}
-
-// Does the same, and then has Pat tick off every step.
-fn finish(here: Office, wishes: [(TestClient, Str)]) {
-  move = here.pat.send(Server.moves.one(release(here, wishes)))
-  for position in 0..move.steps.size { here.pat.send(Server.progress.tick(move.number, position)) }
-}
-
 test "a finished move's requests show nowhere, and are deleted with their person" with scenarios {
   play(() => {
     here = open_office()
     Office { mia, pat, ann, bo, .. } = here
-    finish(here, [(ann, "D4"), (bo, "D1")])
-    finish(here, [(ann, "D5")])
+    here.finish("Ann D4, Bo D1")
+    here.finish("Ann D5")
     expect ann.send(Server.requests.mine()).asked is none and board(pat) == ""
     expect mia.send(Server.sign_offs.list()).is_empty()
     expect pat.send(Server.sign_offs.one(find_person(pat, "Ann").id)) is none
@@ -50,16 +34,7 @@ test "a finished move's requests show nowhere, and are deleted with their person
   })
 }
 
-// ## The ticket's cases
-
-// Here a step counts from 1, as it does on the screen.
-fn undo(person: TestClient, step: Int, number: Int = 1) {
-  person.send(Server.progress.untick(number, step - 1))
-}
-
-fn tick(person: TestClient, step: Int, number: Int = 1) {
-  person.send(Server.progress.tick(number, step - 1))
-}
+// ## Undoing a finished move
 
 // Returns the move on this person's "My move", as in "move 1: 0 of 1".
 fn my_move(person: TestClient) -> Text? {
@@ -71,7 +46,7 @@ test "undoing a move of one brings back the seat, the move and the request" with
   play(() => {
     here = open_office()
     Office { mia, ann, .. } = here
-    _ = release(here, [(ann, "D4")])
+    _ = here.release("Ann D4")
     (released, asked) = (ann.send(Server.moves.mine()), ann.send(Server.requests.mine()).asked)
     expect released?.day == march(5) and asked?.reason == "Nearer the window"
     for _ in 0..2 {
@@ -92,7 +67,7 @@ test "a finished chain is undone by its own people, called off, and ready again"
   play(() => {
     here = open_office()
     Office { mia, pat, max, ann, bo, .. } = here
-    finish(here, [(ann, "D4"), (bo, "D1")])
+    here.finish("Ann D4, Bo D1")
     for other in [ann, mia, max] { expect undo(other, 2) fails e and e.kind is :forbidden }
 
     expect undo(pat, 1) fails e and e.message == "Only the latest step can be undone."
@@ -109,7 +84,7 @@ test "a finished swap goes back to its temporary desk, after a restart" with sce
   play(() => {
     here = open_office()
     Office { pat, ann, bo, .. } = here
-    finish(here, [(ann, "D2"), (bo, "D1")])
+    here.finish("Ann D2, Bo D1")
     kill()
     start([])
     undo(pat, 3)
@@ -122,7 +97,7 @@ test "a finished swap goes back to its temporary desk, after a restart" with sce
 test "someone who had no desk goes back to none" with scenarios {
   play(() => {
     here = open_office()
-    finish(here, [(here.pat, "D5")])
+    here.finish("Pat D5")
     undo(here.pat, 1)
     expect seating(here.pat) == "D1 Ann, D2 Bo, D3 Cy"
     expect here.pat.send(Server.requests.mine()).desk is none
@@ -132,8 +107,8 @@ test "someone who had no desk goes back to none" with scenarios {
 test "an earlier move is undone a month later, and a later one stays finished" with scenarios {
   play(() => {
     here = open_office()
-    finish(here, [(here.ann, "D4")])
-    finish(here, [(here.cy, "D5")])
+    here.finish("Ann D4")
+    here.finish("Cy D5")
     wait(744h)
     ann = signed_in("ann")
     undo(ann, 1)
@@ -147,7 +122,7 @@ test "two people undo the last step at once, and it counts once, with no email" 
   play(() => {
     here = open_office()
     Office { pat, ann, bo, .. } = here
-    finish(here, [(ann, "D4"), (bo, "D1")])
+    here.finish("Ann D4, Bo D1")
     wait(1m)
     (both, since) = ([bo, pat], checkpoint())
     simulate(only: [], () => {
@@ -225,7 +200,7 @@ fn Since.happen(self, here: Office) -> Str {
       "Ann has yet to clear a turned-down request for D5."
     }
     :person_released => {
-      _ = release(here, [(ann, "D5")])
+      _ = here.release("Ann D5")
       "Ann is in move 2, which has been released."
     }
     :new_desk_asked_for => {
@@ -245,7 +220,7 @@ fn Since.happen(self, here: Office) -> Str {
       "Max now sits at D2."
     }
     :old_desk_released => {
-      _ = release(here, [(cy, "D2")])
+      _ = here.release("Cy D2")
       "D2 is in use until move 2 has finished."
     }
     :old_desk_kept => {
@@ -259,7 +234,7 @@ test "an undo that something later is in the way of says what, and changes nothi
   set_time_limit(2m)
   play(() => {
     here = open_office()
-    finish(here, [(here.ann, "D4"), (here.bo, "D1")])
+    here.finish("Ann D4, Bo D1")
     expect_refusal(here.pat, 2, Since.all[each(0..Since.all.size)].happen(here))
   })
 }
@@ -268,7 +243,7 @@ test "a swap only goes back to a temporary desk that nobody is counting on" with
   play(() => {
     here = open_office()
     Office { mia, pat, ann, bo, cy, .. } = here
-    finish(here, [(ann, "D2"), (bo, "D1")])
+    here.finish("Ann D2, Bo D1")
     offer_to(pat, "Cy", "D4")
     expect_refusal(pat, 3, "D4 is now promised to Cy.")
     decline_offer(cy)
@@ -276,7 +251,7 @@ test "a swap only goes back to a temporary desk that nobody is counting on" with
     // Cy and Pat swap by way of D4 too.
     keep_as_temporary(pat, "D4")
     seat_at(pat, "Pat", "D5")
-    _ = release(here, [(cy, "D5"), (pat, "D3")])
+    _ = here.release("Cy D5, Pat D3")
     expect_refusal(pat, 3, "D4 is in use until move 2 has finished.")
     pat.send(Server.moves.call_off(2))
     undo(ann, 3)
@@ -289,7 +264,7 @@ test "a request for the desk that was left outlasts an undo, and waits for the m
   play(() => {
     here = open_office()
     Office { mia, pat, ann, cy, .. } = here
-    finish(here, [(ann, "D4")])
+    here.finish("Ann D4")
     ask_for(cy, "D1")
     approve_for(mia, cy)
     tables = "desks requests notes past_requests past_notes moves"
@@ -307,7 +282,7 @@ test "an undo races a release for the same desk, and just one of them wins" with
   play(() => {
     here = open_office()
     Office { mia, pat, ann, cy, .. } = here
-    finish(here, [(ann, "D4")])
+    here.finish("Ann D4")
     ask_for(cy, "D1")
     approve_for(mia, cy)
     racing = [ann.new_call(Server.progress.untick(1, 0)), pat.new_call(releasing(cy))]
@@ -320,7 +295,7 @@ test "a person's moves are undone in turn, each with its own request" with scena
   play(() => {
     here = open_office()
     Office { mia, pat, ann, .. } = here
-    finish(here, [(ann, "D4")])
+    here.finish("Ann D4")
     ask_for(ann, "D5", reason: "Too bright")
     approve_for(mia, ann)
     tick(ann, 1, number: pat.send(releasing(ann)))
@@ -340,7 +315,7 @@ test "a former manager's sign-off comes back, and lasts until a call-off" with s
   play(() => {
     here = open_office()
     Office { admin, mia, pat, max, ann, .. } = here
-    finish(here, [(ann, "D4")])
+    here.finish("Ann D4")
     change_manager(admin, "Ann", "Max")
     undo(ann, 1)
     expect request_of(ann).stage is :released and request_of(ann).decider == "Mia"
@@ -356,7 +331,7 @@ test "a decline that had stopped stranding someone doesn't start again after an 
   play(() => {
     here = open_office()
     Office { pat, ann, cy, .. } = here
-    finish(here, [(ann, "D4")])
+    here.finish("Ann D4")
     seat_at(pat, "Ann", "D1")
     ask_for(cy, "D1")
     offer_to(pat, "Ann", "D5")
@@ -377,7 +352,7 @@ test "a decline that had stopped stranding someone doesn't start again after an 
 test "a person ticks off their only step, finds the move, and undoes it" with scenarios, test_tabs {
   play(() => {
     here = open_office()
-    _ = release(here, [(here.ann, "D4")])
+    _ = here.release("Ann D4")
     tab = here.ann.open_tab("/")
     tab.click("Mark step 1 done")
     expect tab.is_visible("You sit at D4. Mia signs off on your moves.")
@@ -402,7 +377,7 @@ test "only the last step's person and the planners get Undo, and a late press un
   play(() => {
     here = open_office()
     Office { mia, pat, max, ann, bo, .. } = here
-    finish(here, [(ann, "D4"), (bo, "D1")])
+    here.finish("Ann D4, Bo D1")
     for other in [ann, mia, max] {
       expect other.open_tab("/moves/1").count(css(".steps button")) == 0
     }
@@ -430,7 +405,7 @@ test "the screen says why an undo is refused, and has no Undo once it never can 
   play(() => {
     here = open_office()
     Office { pat, ann, bo, .. } = here
-    finish(here, [(ann, "D4"), (bo, "D1")])
+    here.finish("Ann D4, Bo D1")
     seat_at(pat, "Max", "D2")
     tab = bo.open_tab("/moves/1")
     tab.click("Undo step 2")

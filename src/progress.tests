@@ -3,30 +3,27 @@ import test_tabs { css }
 import server/scenarios { TestClient, becomes_true, kill, start }
 import ./desks { seating }
 import ./main { play }
-import ./office { approve_for, ask_for, board, march, Office, open_office, releasing }
+import ./office { approve_for, ask_for, board, march, Office, open_office, releasing, tick, undo }
 import ./people { change_manager }
 import ./moves
 
 // Move 1 swaps Ann and Bo, by way of D4.
-pub fn released_swap() -> Office {
+fn released_swap() -> Office {
   here = open_office()
-  here.agree_on(["D2", "D1"])
-  _ = here.admin.send(releasing(here.ann))
+  _ = here.release("Ann D2, Bo D1")
   here
 }
-
-pub fn do_step(person: TestClient, position: Int) { person.send(Server.progress.tick(1, position)) }
 
 test "each step moves one person, and the last one closes the requests" with scenarios {
   play(() => {
     Office { admin, ann, bo, cy, .. } = released_swap()
-    do_step(ann, 0)
+    tick(ann, 1)
     expect seating(cy) == "D2 Bo, D3 Cy, D4 Ann"
     kill()
     start([])
-    do_step(admin, 1)
+    tick(admin, 2)
     expect seating(cy) == "D1 Bo, D3 Cy, D4 Ann"
-    do_step(ann, 2)
+    tick(ann, 3)
     expect seating(cy) == "D1 Bo, D2 Ann, D3 Cy"
     expect bo.send(Server.requests.mine()).asked is none and board(cy) == ""
     ask_for(cy, "D4")
@@ -36,47 +33,43 @@ test "each step moves one person, and the last one closes the requests" with sce
 test "a step is ticked in its turn, once, by its own person or a planner" with scenarios {
   play(() => {
     Office { mia, ann, bo, .. } = released_swap()
-    expect do_step(bo, 1) fails e and e.message == "Step 1 has to be done first."
-    expect do_step(bo, 0) fails e and e.kind is :forbidden
-    expect do_step(mia, 0) fails e and e.kind is :forbidden
-    for position in [-1, 3] {
-      expect do_step(ann, position) fails e and e.kind is :not_found
-    }
+    expect tick(bo, 2) fails e and e.message == "Step 1 has to be done first."
+    expect tick(bo, 1) fails e and e.kind is :forbidden
+    expect tick(mia, 1) fails e and e.kind is :forbidden
+    for step in [0, 4] { expect tick(ann, step) fails e and e.kind is :not_found }
 
-    do_step(ann, 0)
-    expect do_step(ann, 0) fails e and e.message == "That step has already been done."
-    expect bo.send(Server.progress.untick(1, 0)) fails e and e.kind is :forbidden
+    tick(ann, 1)
+    expect tick(ann, 1) fails e and e.message == "That step has already been done."
+    expect undo(bo, 1) fails e and e.kind is :forbidden
   })
 }
 
 test "a move that has begun is undone step by step before it's called off" with scenarios {
   play(() => {
     admin = released_swap().admin
-    for position in 0..2 { do_step(admin, position) }
+    for step in 1..=2 { tick(admin, step) }
     expect admin.send(Server.moves.call_off(1)) fails e and e.message.contains("already moved")
-    expect admin.send(Server.progress.untick(1, 0)) fails e
-      and e.message == "Only the latest step can be undone."
-    for position in reverse 0..2 { admin.send(Server.progress.untick(1, position)) }
+    expect undo(admin, 1) fails e and e.message == "Only the latest step can be undone."
+    for step in [2, 1] { undo(admin, step) }
     admin.send(Server.moves.call_off(1))
     expect seating(admin) == "D1 Ann, D2 Bo, D3 Cy"
-    expect do_step(admin, 0) fails e and e.message.contains("called off")
+    expect tick(admin, 1) fails e and e.message.contains("called off")
   })
 }
 
 test "a newcomer who asks for a desk that's being left waits until it's empty" with scenarios {
   play(() => {
     here = open_office()
-    here.agree_on(["D4"])
-    _ = here.admin.send(releasing(here.ann))
+    _ = here.release("Ann D4")
     change_manager(here.admin, "Mia", "Cy")
     ask_for(here.mia, "D1")
     approve_for(here.cy, here.mia)
     expect here.admin.send(releasing(here.mia)) fails e
       and e.message == "The move ahead of this group hasn't finished."
 
-    do_step(here.ann, 0)
-    here.mia.send(Server.progress.tick(here.admin.send(releasing(here.mia)), 0))
-    expect here.ann.send(Server.progress.untick(1, 0)) fails e
+    tick(here.ann, 1)
+    tick(here.mia, 1, number: here.admin.send(releasing(here.mia)))
+    expect undo(here.ann, 1) fails e
       and e.message == "That step can't be undone. Mia now sits at D1."
     expect seating(here.ann) == "D1 Mia, D2 Bo, D3 Cy, D4 Ann"
   })
@@ -100,13 +93,13 @@ test "a release is saved whole and once, even if the server crashes or its disk 
   set_time_limit(5m)
   play(() => {
     here = open_office()
-    here.agree_on(["D2", "D3", "D1"])
+    here.agree_on("Ann D2, Bo D3, Cy D1")
     (same_call, release) = (here.admin.with_header("idempotency-key", "first"), releasing(here.ann))
     _ = simulate(() => same_call.post_call(release))
     expect (board(here.ann), here.ann.send(Server.moves.list()).size) is ("ready: Ann, Cy, Bo", 0)
       | ("", 1)
     expect same_call.send(release) == 1
-    for position in 0..4 { do_step(here.admin, position) }
+    for step in 1..=4 { tick(here.admin, step) }
     expect seating(here.ann) == "D1 Cy, D2 Ann, D3 Bo"
   })
 }
@@ -116,7 +109,7 @@ test "a release is saved whole and once, even if the server crashes or its disk 
 test "a planner releases a swap, and its two people take their turns" with scenarios, test_tabs {
   play(() => {
     here = open_office()
-    here.agree_on(["D2", "D1"])
+    here.agree_on("Ann D2, Bo D1")
     planner = here.admin.open_tab("/groups")
     planner.click("Release Ann and Bo")
     expect planner.texts(css(".steps .name")) == ["Ann", "Bo", "Ann"]
@@ -153,7 +146,7 @@ test "the list of moves shows how far each has got, and which are late" with sce
     ask_for(here.cy, "D5")
     approve_for(here.mia, here.cy)
     _ = here.admin.send(releasing(here.cy, march(2)))
-    do_step(here.ann, 0)
+    tick(here.ann, 1)
     tab = here.mia.open_tab("/moves")
     expect tab.texts(css("tbody td")) == [
       "Move 2", "Cy", "Mar 2, 2027", "0 of 1", "Not begun",
@@ -163,7 +156,7 @@ test "the list of moves shows how far each has got, and which are late" with sce
 
     scenarios.wait(96h)
     expect here.mia.open_tab("/moves").texts(css("td .badge")) == ["Overdue", "Under way"]
-    here.cy.send(Server.progress.tick(2, 0))
+    tick(here.cy, 1, number: 2)
     expect here.mia.open_tab("/moves").texts(css("td .badge")) == ["Finished", "Under way"]
   })
 }
@@ -192,7 +185,7 @@ test "the floor plan follows a move as it goes" with scenarios, test_tabs {
     Office { admin, mia, .. } = released_swap()
     tab = mia.open_tab("/floor")
     expect tab.texts(css(".legend li")) == ["Free 1", "Promised 2", "Taken 1", "Temporary 1"]
-    for position in 0..2 { do_step(admin, position) }
+    for step in 1..=2 { tick(admin, step) }
     tab.reload()
     expect tab.texts(css(".occupant")) == ["Bo", "Empty", "Cy", "Ann", "Empty"]
     expect tab.texts(css(".desk small")) == ["Wanted by Ann", "Asked for D2"]
