@@ -9,7 +9,7 @@ import ./office {
 import ./people { change_manager, edit_person, find_person }
 import ./moves
 import ./logins { account_of }
-import ./history
+import ./history { latest_deeds }
 import ./sign_offs
 
 // If the relay fails before it confirms an email, that's sent again under the same id. Like a
@@ -79,6 +79,24 @@ test "a new manager hears of each waiting request, and a person that their appro
     ]
     expect news_for(since, "ann") == [needs_new_sign_off]
     expect since.outgoing_calls("MAIL").size == 3
+  })
+}
+
+test "one edit of a name and a manager is recorded and emailed under the new name" with scenarios {
+  play(() => {
+    here = open_office()
+    here.agree_on("Ann D4")
+    wait(10s)
+    (since, max_id) = (checkpoint(), find_person(here.admin, "Max").id)
+    edit_person(here.admin, "Ann", details => {
+      (details.name, details.manager_id) = ("Anna", max_id)
+    })
+
+    wait(10s)
+    expect latest_deeds(here.admin)[..2].reversed()
+      == ["Admin renamed Ann to Anna.", "Admin made Max the manager of Anna."]
+    expect news_for(since, "max") == ["Anna has asked for D4, and needs your sign-off."]
+    expect news_for(since, "ann") == [needs_new_sign_off]
   })
 }
 

@@ -153,10 +153,15 @@ fn saved_rows(
     .flat_map(table => stored_rows(table).map(row => Text("{row.key} {row.value}")))
 }
 
-fn keep_as_temporary(planner: TestClient, label: Str) {
+fn edit_desk(planner: TestClient, label: Str, make_edit: fn(edit DeskDetails)) {
   details = DeskDetails { label, area: "North", is_temporary: false }
-  change = Edit.of(details, DeskDetails { ..details, is_temporary: true })
-  _ = planner.send(Server.desks.update(find_desk(planner, label).id, change))
+  var changed = copy details
+  make_edit(edit changed)
+  _ = planner.send(Server.desks.update(find_desk(planner, label).id, Edit.of(details, changed)))
+}
+
+fn keep_as_temporary(planner: TestClient, label: Str) {
+  edit_desk(planner, label, details => { details.is_temporary = true })
 }
 
 type Since =
@@ -236,6 +241,18 @@ test "an undo that something later is in the way of says what, and changes nothi
     here = open_office()
     here.finish("Ann D4, Bo D1")
     expect_refusal(here.pat, 2, Since.all[each(0..Since.all.size)].happen(here))
+  })
+}
+
+test "a desk that has been relabeled since is still the one to go back to" with scenarios {
+  play(() => {
+    here = open_office()
+    here.finish("Ann D4")
+    edit_desk(here.pat, "D1", details => { details.label = "Z9" })
+    undo(here.ann, 1)
+    expect seating(here.ann) == "D2 Bo, D3 Cy, Z9 Ann"
+    step = here.ann.send(Server.moves.one(1)).steps[0]
+    expect step.from?.name == "Z9" and step.to.name == "D4"
   })
 }
 
