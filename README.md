@@ -56,7 +56,7 @@ The rest of undoing is only tested: the reasons come back, the move keeps its da
 
 **Where all the proofs stop:** they're about calls that return, and they trust Stet's store and sign-in. They also take each account's role, and whose account it is, as given. So it's only tested that a planner can't give out roles, or take over the account of a manager who has accepted their invitation.
 
-Nor do the proofs say that a valid call is accepted. For that, src/state.tests has six people, two managers and a planner act at random, and expects the server to accept and refuse just what a plain model does.
+Nor do the proofs say that a valid call is accepted. For that, src/model_comparison.tests has six people, two managers and a planner act at random, and expects the server to accept and refuse just what a plain model does.
 
 **Only tested:** the screens, that a dialog keeps to what it was opened for, the drawing of a circle at sizes from 2 to 40, the emails and their order, that an old screen can't release other steps, answer another offer or change another account, what a pasted list adds and that each of its lines is one row, what goes in the history, that turn-downs in older data are counted, and who may call each query. The tests include races, old screens, lost replies, crashes, a mail relay that fails, two earlier releases' data, and an office of 6,000 desks and a layout of as many offers on the built server. No test releases a group that large, and with very long names its release is refused. The page was only tried by hand at that size, where the floor plan takes about four seconds to draw. The pastes that make the most history, 75,000 to 100,000 entries, took about a second. Undoing was timed by hand on a finished chain of 1,700 people, and took 0.06 seconds.
 

@@ -1,5 +1,5 @@
-// A slow, plain office that follows NOTES.md, for state.tests to compare the server with. It knows
-// people by name and desks by label, and shares no code with the server.
+// A slow, plain office that follows NOTES.md, for model_comparison.tests to compare the server
+// with. It knows people by name and desks by label, and shares no code with the server.
 
 pub type Action =
   | ask(name: Text, desk: Text)
@@ -345,6 +345,10 @@ pub fn Model.is_stayer(self, name: Str) -> Bool { @stayers.any(it => it.name == 
 
 pub fn Model.is_ready_to_leave(self, desk: Str) -> Bool {
   @occupant(desk) is some(name) and @waiting().has(name) and @standing(name) == "ready"
+}
+
+pub fn Model.is_another_group_ready(self, name: Str) -> Bool {
+  @waiting().any(other => @standing(other) == "ready" and not @group_of(other).has(name))
 }
 
 // All the desks are in one area.
