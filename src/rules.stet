@@ -1,5 +1,5 @@
-// The tests behind the rules that state.stet lists. Most compare the data before a change with the
-// data after it, and look only at the rows that changed.
+// The checks behind the rules in state/rule_list.stet. Most compare the data before a change with
+// the data after it, and look only at the rows that changed.
 import ./planning
 import ./state { Desk, Request, State }
 import ./steps

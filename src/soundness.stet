@@ -1,5 +1,6 @@
 // What makes the saved rows sound: seats and promises don't clash, and every unfinished move can be
-// carried out, and leads where it should. state.stet proves that every change keeps that true.
+// carried out, and leads where it should. state/rule_list.stet proves that every change keeps that
+// true.
 part proofs/soundness
 
 import server/saved_state
