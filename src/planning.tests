@@ -2,7 +2,7 @@
 import tasks
 import time
 import ./linking { Seat }
-import ./soundness
+import ./start_check
 import ./state { Decision, Move, Person, Request, Status }
 
 type Answer = approved | pending | refused | canceled
@@ -150,7 +150,7 @@ test "a circle of 2,000 people needs only one spare desk" {
     released_by: "pat",
   })
 
-  expect soundness.test_all_rows(db)
+  expect start_check.are_rows_sound(db)
 
   // Every open page asks for the board after each step.
   expect tasks.isolated(limits: tasks.Limits { cpu: :total(50ms) }, () => plans(db).size) == 0

@@ -3,7 +3,7 @@
 import time
 import server/private_rows { Private }
 import server/saved_state
-import ./soundness
+import ./start_check
 import ./steps { Step }
 import ./roles { Role }
 import ./state { Decision, Decline, Desk, Event, Move, Offer, PastRequest, Person, Request, Status }
@@ -452,8 +452,8 @@ test "the history is never rewritten" {
 // ## Rows that another release saved
 
 test "a start accepts a move at any stage" {
-  expect soundness.test_all_rows(with_move())
-  expect soundness.test_all_rows(with_swap(each(0, 1, 2, 3)))
+  expect start_check.are_rows_sound(with_move())
+  expect start_check.are_rows_sound(with_swap(each(0, 1, 2, 3)))
 }
 
 test "a start refuses a move that has been spoiled" {
@@ -467,14 +467,14 @@ test "a start refuses a move that has been spoiled" {
     else => db.desks.remove("2")
   }
 
-  expect not soundness.test_all_rows(db)
+  expect not start_check.are_rows_sound(db)
 }
 
 test "a start refuses a kept request for another desk than its step's" {
   var db = with_finished_move()
-  expect soundness.test_all_rows(db)
+  expect start_check.are_rows_sound(db)
   put_past(edit db, 1, "2")
-  expect not soundness.test_all_rows(db)
+  expect not start_check.are_rows_sound(db)
 }
 
 test "a start refuses a promise of a desk that isn't on the list" {
@@ -487,5 +487,5 @@ test "a start refuses a promise of a desk that isn't on the list" {
 test "a start refuses a desk whose occupant isn't on the list" {
   var db = office()
   seat(edit db, "3", "bo")
-  expect not soundness.test_all_rows(db)
+  expect not start_check.are_rows_sound(db)
 }

@@ -11,6 +11,7 @@ import ../share/words { Area, Label, Name, Team }
 import ./roles { Role }
 import ./rules
 import ./soundness
+import ./start_check
 import ./steps { follows_the_gap, Step }
 
 // ## People and desks

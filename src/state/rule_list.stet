@@ -183,7 +183,7 @@ pub State is saved_state.Stored {
 
     // Every change is proved to keep the rows sound, so they're only walked at a start, when
     // `before` is empty.
-    if before.people.size() == 0 { soundness.guard_all_rows(after, edit checks) }
+    if before.people.size() == 0 { start_check.guard(after, edit checks) }
     proved require if soundness.is_sound(before) and checks.have_passed() {
       soundness.is_sound(after)
     }
