@@ -5,9 +5,9 @@ import ../share/words { Area, Label, tidy }
 import ./access
 import ./floor { ShownDesk }
 import ./moves
-import ./requests
 import ./history
 import ./state { Desk, State }
+import ./stranding
 import ./turn_downs
 
 pub type DeskCount = Int where 1 <= it <= 100, "Add from 1 to 100 desks at a time."
@@ -88,7 +88,9 @@ pub fn vacate(edit db: State, id: Str) {
   desk = access.desk(db, id)
   person_id = desk.occupant_id else return
   moves.check_not_moving(db, person_id)
-  requests.mark_successor(edit db, person_id, :going)  // An undo could bring them back.
+
+  // If an undo brings them back to this desk, they mustn't strand anyone again.
+  stranding.lift(edit db, person_id)
   db.desks.put(id, Desk { ..desk, occupant_id: none })
   turn_downs.forget_desk(edit db, id)
 }

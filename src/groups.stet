@@ -6,7 +6,7 @@ import ./linking { is_circle }
 import ./planning { Plan }
 import ./requests { ShownRequest }
 import ./standing { Standing }
-import ./state { State }
+import ./state { State, Stranding }
 import ./steps { Step }
 
 pub type Shape = single | chain | swap | circle
@@ -58,7 +58,7 @@ fn shown_blocker(db: State, plan: Plan) -> Blocker? {
   Blocker {
     person: named_person(db, id),
     request: requests.shown_for(db, id),
-    has_declined: first.stranded_by == id and first.is_behind_a_decline,
+    has_declined: first.stranding == Stranding { occupant_id: id, cause: :decline },
   }
 }
 

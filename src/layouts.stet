@@ -78,7 +78,7 @@ fn offer_all(edit db: State, edit tx: Tx, planner_id: Str, placements: [Placemen
     is_promised_once(db, done)
   }
 
-  ready = planning.ready_people(db)
+  ready = planning.people_who_are(db, :ready)
   for at, placement in placements {
     invariant offers_only(old db, db, placements[..at])
     invariant if is_sound(old db) { is_sound(db) }
@@ -119,7 +119,7 @@ spec fn offers_only(before: State, after: State, placements: [Placement]) -> Boo
 // by having the same person or desk.
 fn examine(db: State, pasted: Str) -> Preview {
   Sheet { rows, mistakes } = read_sheet(pasted)
-  ready = planning.ready_people(db)
+  ready = planning.people_who_are(db, :ready)
   var found = Preview { mistakes }
   var person_lines = Map<Text, Int>(), desk_lines = Map<Text, Int>()
   for Row { line, name, label } in rows {

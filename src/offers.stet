@@ -10,6 +10,7 @@ import ./notices
 import ./planning
 import ./requests { ShownRequest }
 import ./state { Decline, Offer, Request, State }
+import ./stranding
 import ./turn_downs
 
 // Lists the unanswered offers, oldest first.
@@ -22,7 +23,7 @@ export query list(_: Staff, db: State) -> List<ShownRequest> {
 
 export mutation make(staff: Staff, edit db: State, edit tx: Tx, person_id: Text, desk_id: Text) {
   planner = access.viewer(db, User.of_staff(staff))
-  add(edit db, edit tx, planning.ready_people(db), planner.id, person_id, desk_id)
+  add(edit db, edit tx, planning.people_who_are(db, :ready), planner.id, person_id, desk_id)
 }
 
 // Returns why this desk can't be offered to this person, or none if it can.
@@ -80,19 +81,12 @@ export mutation withdraw(_: Staff, edit db: State, edit tx: Tx, seen: Seen<Shown
 
   ShownRequest { person, to, .. } = seen.value
   (request, _) = unchanged(db, seen)
-  stranded_before = planning.stranded_people(db)
+  stranded_before = planning.people_who_are(db, :stranded)
   remove(edit db, person.id, request)
   history.record(edit db, edit tx, "withdrew the offer of {to.name} to {person.name}")
   notices.tell(edit db, edit tx, person.id, "Your offer of {to.name} has been withdrawn.")
-  for id in planning.stranded_people(db) {
-    if stranded_before.has(id) { continue }
-    notices.tell(
-      edit db,
-      edit tx,
-      id,
-      "Your move is stranded, since {person.name}'s offer has been withdrawn.",
-    )
-  }
+  why = "{person.name}'s offer has been withdrawn"
+  stranding.tell_the_newly_stranded(edit db, edit tx, stranded_before, why)
 }
 
 export mutation accept(user: User, edit db: State, edit tx: Tx, seen: Seen<ShownRequest>) {
@@ -101,7 +95,7 @@ export mutation accept(user: User, edit db: State, edit tx: Tx, seen: Seen<Shown
   (request, _) = unchanged(db, seen)
   db.requests.put(person.id, Request { ..request, status: :pending })
   db.notes.remove(person.id)
-  requests.mark_successor(edit db, person.id, :going)
+  stranding.lift(edit db, person.id)
   history.record(edit db, edit tx, "accepted the offer of {to.name}")
   requests.tell_manager(edit db, edit tx, person.id)
 }
@@ -129,7 +123,7 @@ export mutation decline(
   access.viewer(db, user).check_is(person.id)
   (request, offer) = unchanged(db, seen)
   remove(edit db, person.id, request)
-  requests.mark_successor(edit db, person.id, :declined)
+  stranding.note_decline(edit db, person.id)
   declined = Decline {
     desk_id: to.id,
     offered_by: offer.by,
@@ -140,14 +134,7 @@ export mutation decline(
   db.declines.put(person.id, Private(person.id, declined))
   history.record(edit db, edit tx, "declined the offer of {to.name}")
   notices.tell(edit db, edit tx, offer.by, "{person.name} has declined your offer of {to.name}.")
-  for id in planning.depending_on(db, person.id) {
-    notices.tell(
-      edit db,
-      edit tx,
-      id,
-      "Your move is stranded, since {person.name} has declined an offer.",
-    )
-  }
+  stranding.tell_everyone_behind(edit db, edit tx, person.id, "{person.name} has declined an offer")
 }
 
 // Puts back whatever the person had before the offer.

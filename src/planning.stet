@@ -33,26 +33,15 @@ pub fn plan_with(db: State, person_id: Str) -> Plan? {
   plan(db, try line_with(lines(db), person_id), spare_desks(db))
 }
 
-// Returns everyone who is in a group that's ready.
-pub fn ready_people(db: State) -> Set<Text> {
+// Returns everyone who is in a group that has this standing.
+pub fn people_who_are(db: State, wanted: Standing) -> Set<Text> {
   claim every id: Text {
     result.has(id)
-      == any found in plans(db) { found.standing is :ready and has_person(found.line, id) }
+      == any found in plans(db) { found.standing == wanted and has_person(found.line, id) }
   }
 
-  ready = plans(db).filter(found => found.standing is :ready)
-  Set.of(ready.flat_map(found => found.line.map(wish => wish.person_id)))
-}
-
-// Returns everyone who is in a group that's stranded.
-pub fn stranded_people(db: State) -> Set<Text> {
-  claim every id: Text {
-    result.has(id)
-      == any found in plans(db) { found.standing is :stranded and has_person(found.line, id) }
-  }
-
-  stranded = plans(db).filter(found => found.standing is :stranded)
-  Set.of(stranded.flat_map(found => found.line.map(wish => wish.person_id)))
+  matching = plans(db).filter(found => found.standing == wanted)
+  Set.of(matching.flat_map(found => found.line.map(wish => wish.person_id)))
 }
 
 // Returns the line that someone would be in if they asked for this desk.
@@ -141,8 +130,9 @@ fn way_through(db: State, line: [Wish], spare: [(Text, Desk)]) -> (Opening, List
 fn blocked_by(db: State, person_id: Str, first: Wish) -> Opening {
   match db.requests.get(person_id) {
     some(request) if request.is_open() => :occupant_moving
-    some(_) => :occupant_refused
-    none if db.requests.get(first.person_id)?.stranded_by == person_id => :occupant_refused
+    some(_) => :occupant_stranding
+    none if db.requests.get(first.person_id)?.stranding?.occupant_id == person_id =>
+      :occupant_stranding
     none => :occupant_staying
   }
 }

@@ -20,8 +20,9 @@ pub spec fn is_whole_group(db: State, line: [Wish]) -> Bool {
 }
 
 // A group is ready just when everyone is signed off, and its first person has somewhere to go. Just
-// one refusal can strand it: that of whoever has the desk at its front. Any other waits for that
-// desk, its answers, its sign-offs, a temporary desk or the move ahead, in that order.
+// one person can strand it: whoever has the desk at its front, by being refused or canceled, or by
+// declining an offer. Any other group waits for that desk, its answers, its sign-offs, a temporary
+// desk or the move ahead, in that order.
 pub spec fn stands_as_it_should(db: State, found: Plan) -> Bool {
   first = found.line.first() else return false
   has_room = if is_circle(found.line) {

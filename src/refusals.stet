@@ -6,7 +6,7 @@ import ./linking { is_circle, Wish }
 import ./planning {
   group_has_the_wish, has_person, is_right, is_whole_group, is_wish, neighbors_stay_together, Plan,
 }
-import ./state { Request, State }
+import ./state { Request, State, Stranding }
 
 // This person, who isn't in a released move, is turned down. No other request changes, and nor does
 // any person, desk or move.
@@ -100,7 +100,8 @@ pub spec fn clears(before: State, after: State, person_id: Text) -> Bool {
     id == person_id
       or after.requests.row(id)
         == if is_behind and was is some(request) {
-          some(Request { ..request, stranded_by: person_id })
+          cause = request.stranding?.cause else :turn_down
+          some(Request { ..request, stranding: Stranding { occupant_id: person_id, cause } })
         } else {
           was
         }

@@ -13,6 +13,7 @@ import ./notices
 import ./planning
 import ./refusals
 import ./state { Notes, Request, State }
+import ./stranding
 import ./turn_downs
 
 pub type Stage = pending | approved | refused | canceled | released | offered
@@ -130,7 +131,7 @@ export mutation ask(
   replacing.check_unchanged(shown_for(db, viewer.id))
   if obstacle_to_asking(db, viewer.id, desk_id) is some(why) { fail calls.invalid(why) }
   db.requests.put(viewer.id, Request { desk_id, asked_at: tx.now })
-  mark_successor(edit db, viewer.id, :going)
+  stranding.lift(edit db, viewer.id)
   db.declines.remove(viewer.id)
   db.notes.put(viewer.id, Private(viewer.id, Notes { reason: unicode.trim(reason) }))
   history.record(edit db, edit tx, "asked for {db.label_of(desk_id)}")
@@ -159,21 +160,9 @@ export mutation withdraw(user: User, edit db: State, edit tx: Tx, seen: Seen<Sho
   viewer = access.viewer(db, user)
   viewer.check_is(seen.value.person.id)
   request = unchanged(db, seen)
-  if not request.is_open() { mark_successor(edit db, viewer.id, :cleared_a_turn_down) }
+  if not request.is_open() { stranding.note_clearing(edit db, viewer.id) }
   forget(edit db, [viewer.id])
   history.record(edit db, edit tx, "withdrew their request for {db.label_of(request.desk_id)}")
-}
-
-pub type Intent = going | cleared_a_turn_down | declined
-
-// Notes on the request or the offer for this person's desk whether they've stranded it.
-pub fn mark_successor(edit db: State, person_id: Text, intent: Intent) {
-  desk_id = db.desk_of(person_id) else return
-  successor_id = db.promised_to(desk_id) else return
-  _ = db.requests.update(successor_id, request => {
-    request.stranded_by = if intent is :going { none } else { person_id }
-    if intent is not :cleared_a_turn_down { request.is_behind_a_decline = intent is :declined }
-  })
 }
 
 pub fn forget(edit db: State, person_ids: [Text]) {
@@ -249,7 +238,7 @@ fn obstacle_to_asking(db: State, person_id: Str, desk_id: Str) -> Text? {
 
   // This saves working out the groups.
   if not db.turn_downs.has((desk_id, person_id)) { return none }
-  why = try turn_downs.obstacle(db, planning.ready_people(db), person_id, desk_id)
+  why = try turn_downs.obstacle(db, planning.people_who_are(db, :ready), person_id, desk_id)
   "You were {why}. You can ask again once it has been released."
 }
 

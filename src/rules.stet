@@ -158,7 +158,7 @@ pub fn turn_downs_are_remembered(before: State, after: State) -> Bool {
 // The groups are worked out at most once, however many offers a layout makes.
 pub fn ready_groups_are_left_alone(before: State, after: State) -> Bool {
   if all_repeats(before, after, _ => false) { return true }
-  ready = planning.ready_people(before)
+  ready = planning.people_who_are(before, :ready)
   all_repeats(before, after, occupant_id => not ready.has(occupant_id))
 }
 

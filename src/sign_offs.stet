@@ -11,6 +11,7 @@ import ./requests { RequestWithNotes, ShownRequest }
 import ./history
 import ./notices
 import ./state { Decision, Notes, Request, State }
+import ./stranding
 import ./turn_downs
 
 // Naming everyone for each request would make the list grow with the square of a group's size.
@@ -59,7 +60,7 @@ export mutation approve(user: User, edit db: State, edit tx: Tx, seen: Seen<Show
 
   decision = Decision { by: viewer.id, at: tx.now }
   db.requests.put(person_id, Request { ..request, status: :approved(decision) })
-  if not request.is_open() { requests.mark_successor(edit db, person_id, :going) }
+  if not request.is_open() { stranding.lift(edit db, person_id) }
   turn_downs.forget(edit db, person_id, request.desk_id)
   save_answer(edit db, viewer, person_id, "")
   history.record(edit db, edit tx, "approved {described(seen.value)}")
@@ -83,7 +84,7 @@ export mutation refuse(
   (viewer, person_id) = (access.viewer(db, user), seen.value.person.id)
   request = for_manager(db, viewer, seen)
   decision = Decision { by: viewer.id, at: tx.now }
-  db.requests.put(person_id, Request { ..request.unstranded(), status: :refused(decision) })
+  db.requests.put(person_id, Request { ..request, status: :refused(decision), stranding: none })
   turn_downs.remember(edit db, person_id, request.desk_id)
   save_answer(edit db, viewer, person_id, answer)
   history.record(edit db, edit tx, "refused {described(seen.value)}")
@@ -108,7 +109,7 @@ export mutation cancel(
   (viewer, person_id) = (access.viewer(db, User.of_staff(staff)), seen.value.person.id)
   request = requests.unchanged(db, seen)
   decision = Decision { by: viewer.id, at: tx.now }
-  db.requests.put(person_id, Request { ..request.unstranded(), status: :canceled(decision) })
+  db.requests.put(person_id, Request { ..request, status: :canceled(decision), stranding: none })
   turn_downs.remember(edit db, person_id, request.desk_id)
   save_answer(edit db, viewer, person_id, answer)
   history.record(edit db, edit tx, "canceled {described(seen.value)}")
@@ -135,14 +136,12 @@ fn tell_those_held_up(edit db: State, edit tx: Tx, request: ShownRequest) {
     person.id,
     "Your request for {request.to.name} has been turned down.",
   )
-  for id in planning.depending_on(db, person.id) {
-    notices.tell(
-      edit db,
-      edit tx,
-      id,
-      "Your move is stranded, since {person.name}'s has been turned down.",
-    )
-  }
+  stranding.tell_everyone_behind(
+    edit db,
+    edit tx,
+    person.id,
+    "{person.name}'s has been turned down",
+  )
 }
 
 fn described(request: ShownRequest) -> Text {

@@ -1,5 +1,5 @@
 // What the server saves. This module's other parts are in state/.
-part state/rule_list, state/lookups, state/claim_words
+part state/rule_list, state/lookups, state/claim_words, state/upgrades
 
 import time
 import unicode
@@ -72,15 +72,18 @@ pub type Status =
   | canceled(Decision)
   | offered(Offer)
 
-// `stranded_by` is the desk's occupant, if they cleared a turned-down request of their own, or
-// declined an offer, while this one was waiting. It's reset when this one is turned down, or they
-// leave the desk or have an open request again.
+pub type StrandingCause = turn_down | decline
+
+// The occupant of a request's desk cleared a turned-down request of their own, or declined an
+// offer, while this one was waiting. stranding.stet keeps it up to date, and it goes if this one is
+// turned down.
+pub data Stranding { occupant_id: Text, cause: StrandingCause }
+
 pub data Request {
   desk_id: Text,
   asked_at: Moment,
   status: Status = :pending,
-  stranded_by: Text? = none,
-  is_behind_a_decline: Bool = false,  // This says which of the two it was.
+  stranding: Stranding? = none,
   offer_number: Int = 0,  // Offers are numbered from 1, which orders those made at the same time.
 }
 
@@ -88,10 +91,6 @@ pub data Request {
 pub fn Request.is_open(self) -> Bool { @status is :pending | :approved(_) | :offered(_) }
 
 pub fn Request.is_offer(self) -> Bool { @status is :offered(_) }
-
-pub fn Request.unstranded(self) -> Request {
-  Request { ..self, stranded_by: none, is_behind_a_decline: false }
-}
 
 pub fn Request.decision(self) -> Decision? {
   match @status {

@@ -4,7 +4,7 @@ import server/rules
 import ./state { database, State }
 
 // Returns why a turn-down keeps this person from this desk, or none if it doesn't. The words go on
-// from "You were". `ready` is from `planning.ready_people`, which a layout calls just once.
+// from "You were". `ready` is from `planning.people_who_are`, which a layout calls just once.
 pub fn obstacle(db: State, ready: Set<Text>, person_id: Str, desk_id: Str) -> Text? {
   if not db.turn_downs.has((desk_id, person_id)) { return none }
   occupant_id = try db.desks.get(desk_id)?.occupant_id

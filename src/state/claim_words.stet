@@ -22,7 +22,8 @@ pub spec fn State.is_turned_down(self, person_id: Text) -> Bool {
 // waited for their desk.
 pub spec fn State.is_stranded_by(self, person_id: Text, occupant_id: Text) -> Bool {
   @is_turned_down(occupant_id)
-    or (@requests.row(occupant_id) is none and @requests.row(person_id)?.stranded_by == occupant_id)
+    or (@requests.row(occupant_id) is none
+      and @requests.row(person_id)?.stranding?.occupant_id == occupant_id)
 }
 
 pub spec fn State.has_sign_off(self, person_id: Text) -> Bool {
