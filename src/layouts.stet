@@ -6,6 +6,7 @@ import server/backend { Staff, Tx, User }
 import ../share/words { tidy }
 import ./access
 import ./floor { Named, named_desk, named_person }
+import ./obstacles
 import ./offers
 import ./planning
 import ./soundness { is_sound }
@@ -143,7 +144,7 @@ fn examine(db: State, pasted: Str) -> Preview {
     if (person, desk) is (some(who), some(to)) {
       if db.desk_of(who.id) == to.id or db.promised_to(to.id) == who.id {
         found.skipped += 1
-      } else if offers.obstacle(db, ready, who.id, to.id) is some(why) {
+      } else if obstacles.to_offering(db, ready, who.id, to.id) is some(why) {
         problems.push(why)
       } else if problems.is_empty() {
         found.placements.push(Placement { person: who, desk: to })

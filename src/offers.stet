@@ -7,11 +7,11 @@ import ../share/words { Note }
 import ./access
 import ./history
 import ./notices
+import ./obstacles
 import ./planning
 import ./requests { ShownRequest }
 import ./state { Decline, Offer, Request, State }
 import ./stranding
-import ./turn_downs
 
 // Lists the unanswered offers, oldest first.
 export query list(_: Staff, db: State) -> List<ShownRequest> {
@@ -26,18 +26,6 @@ export mutation make(staff: Staff, edit db: State, edit tx: Tx, person_id: Text,
   add(edit db, edit tx, planning.people_who_are(db, :ready), planner.id, person_id, desk_id)
 }
 
-// Returns why this desk can't be offered to this person, or none if it can.
-pub fn obstacle(db: State, ready: Set<Text>, person_id: Str, desk_id: Str) -> Text? {
-  name = db.people.get(person_id)?.name else return "That person is no longer on the list."
-  if db.open_request(person_id) is some(request) {
-    verb = if request.is_offer() { "been offered" } else { "asked for" }
-    return "{name} has already {verb} {db.label_of(request.desk_id)}."
-  }
-
-  if requests.obstacle(db, person_id, desk_id) is some(why) { return why }
-  "{name} was {try turn_downs.obstacle(db, ready, person_id, desk_id)}."
-}
-
 pub fn add(
   edit db: State,
   edit tx: Tx,
@@ -46,7 +34,7 @@ pub fn add(
   person_id: Text,
   desk_id: Text,
 ) {
-  if obstacle(db, ready, person_id, desk_id) is some(why) { fail calls.invalid(why) }
+  if obstacles.to_offering(db, ready, person_id, desk_id) is some(why) { fail calls.invalid(why) }
   offer = Offer { by: planner_id, earlier: db.requests.get(person_id)?.turned_down() }
   db.offers_made += 1
   db.requests.put(person_id, Request {

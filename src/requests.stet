@@ -10,11 +10,10 @@ import ./groups { Outlook }
 import ./moves
 import ./history
 import ./notices
-import ./planning
+import ./obstacles
 import ./refusals
 import ./state { Notes, Request, State }
 import ./stranding
-import ./turn_downs
 
 pub type Stage = pending | approved | refused | canceled | released | offered
 
@@ -114,8 +113,6 @@ fn successor_of(db: State, person_id: Str) -> ShownRequest? {
   shown_for(db, try db.promised_to(try db.desk_of(person_id)))
 }
 
-const answer_first = "You've been offered a desk. Accept or decline it on My move first."
-
 // `replacing` is the request that the caller knew they had, so that an old tab can't throw away a
 // newer one.
 export mutation ask(
@@ -127,9 +124,10 @@ export mutation ask(
   reason: Note,
 ) {
   viewer = access.viewer(db, user)
-  if db.has_offer(viewer.id) { fail calls.invalid(answer_first) }
-  replacing.check_unchanged(shown_for(db, viewer.id))
-  if obstacle_to_asking(db, viewer.id, desk_id) is some(why) { fail calls.invalid(why) }
+
+  // An offer can't be replaced. Its person is told below to answer it, and not that it has changed.
+  if not db.has_offer(viewer.id) { replacing.check_unchanged(shown_for(db, viewer.id)) }
+  if obstacles.to_asking(db, viewer.id, desk_id) is some(why) { fail calls.invalid(why) }
   db.requests.put(viewer.id, Request { desk_id, asked_at: tx.now })
   stranding.lift(edit db, viewer.id)
   db.declines.remove(viewer.id)
@@ -225,38 +223,8 @@ pub data Prospect { obstacle: Text?, outlook: Outlook?, replacing: ShownRequest?
 export query prospect(user: User, db: State, desk_id: Text) -> Prospect {
   viewer = access.viewer(db, user)
   Prospect {
-    obstacle: obstacle_to_asking(db, viewer.id, desk_id),
+    obstacle: obstacles.to_asking(db, viewer.id, desk_id),
     outlook: groups.outlook(db, viewer.id, desk_id),
     replacing: shown_for(db, viewer.id),
   }
-}
-
-// A turn-down only stops its person, and not a manager who reverses it.
-fn obstacle_to_asking(db: State, person_id: Str, desk_id: Str) -> Text? {
-  if db.has_offer(person_id) { return answer_first }
-  if obstacle(db, person_id, desk_id) is some(why) { return why }
-
-  // This saves working out the groups.
-  if not db.turn_downs.has((desk_id, person_id)) { return none }
-  why = try turn_downs.obstacle(db, planning.people_who_are(db, :ready), person_id, desk_id)
-  "You were {why}. You can ask again once it has been released."
-}
-
-// Returns why this desk can't be promised to this person, or none if it can.
-pub fn obstacle(db: State, person_id: Str, desk_id: Str) -> Text? {
-  if moves.hold_on_person(db, person_id) is some(why) { return why }
-  desk = db.desks.get(desk_id) else return "That desk has been removed."
-  if desk.occupant_id == person_id {
-    return "{db.name_of(person_id)} already sits at {desk.label}."
-  }
-
-  if desk.is_temporary {
-    return "{desk.label} is a temporary desk, so nobody can have it for good."
-  }
-
-  if db.promised_to(desk_id) is some(other_id) {
-    return "{desk.label} is already promised to {db.name_of(other_id)}."
-  }
-
-  moves.hold_on_desk(db, desk_id)
 }

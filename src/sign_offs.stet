@@ -5,6 +5,7 @@ import server/backend { Staff, Tx, User }
 import server/private_rows { Private }
 import ../share/words { Note }
 import ./access { Viewer }
+import ./obstacles
 import ./planning
 import ./refusals
 import ./requests { RequestWithNotes, ShownRequest }
@@ -54,7 +55,8 @@ export mutation approve(user: User, edit db: State, edit tx: Tx, seen: Seen<Show
   request = for_manager(db, viewer, seen)
 
   // A refusal let the desk go, so someone else may have it by now.
-  if not request.is_open() and requests.obstacle(db, person_id, request.desk_id) is some(why) {
+  if not request.is_open()
+      and obstacles.to_any_promise(db, person_id, request.desk_id) is some(why) {
     fail calls.invalid(why)
   }
 

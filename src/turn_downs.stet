@@ -3,14 +3,9 @@
 import server/rules
 import ./state { database, State }
 
-// Returns why a turn-down keeps this person from this desk, or none if it doesn't. The words go on
-// from "You were". `ready` is from `planning.people_who_are`, which a layout calls just once.
-pub fn obstacle(db: State, ready: Set<Text>, person_id: Str, desk_id: Str) -> Text? {
-  if not db.turn_downs.has((desk_id, person_id)) { return none }
-  occupant_id = try db.desks.get(desk_id)?.occupant_id
-  if not ready.has(occupant_id) { return none }
-  (label, occupant) = (db.label_of(desk_id), db.name_of(occupant_id))
-  "turned down for {label}, and {occupant}'s group is ready to move"
+// Returns whoever sits at this desk, if this person has been turned down for it.
+pub fn protected_occupant(db: State, person_id: Str, desk_id: Str) -> Text? {
+  if db.turn_downs.has((desk_id, person_id)) { db.desks.get(desk_id)?.occupant_id } else { none }
 }
 
 // An empty desk has nobody to hold up, and its turn-downs would be forgotten as soon as it did.
