@@ -83,14 +83,10 @@ export mutation refuse(
 ) {
   claim if succeeds { refusals.turns_down(old db, db, seen.value.person.id) }
 
-  (viewer, person_id) = (access.viewer(db, user), seen.value.person.id)
+  viewer = access.viewer(db, user)
   request = for_manager(db, viewer, seen)
-  decision = Decision { by: viewer.id, at: tx.now }
-  db.requests.put(person_id, Request { ..request, status: :refused(decision), stranding: none })
-  turn_downs.remember(edit db, person_id, request.desk_id)
-  save_answer(edit db, viewer, person_id, answer)
-  history.record(edit db, edit tx, "refused {described(seen.value)}")
-  tell_those_held_up(edit db, edit tx, seen.value)
+  refused = Request { ..request, status: :refused(Decision { by: viewer.id, at: tx.now }) }
+  turn_down(edit db, edit tx, viewer, seen.value, refused, answer)
 }
 
 // Lets a planner read someone's reason before canceling their request.
@@ -108,14 +104,30 @@ export mutation cancel(
 ) {
   claim if succeeds { refusals.turns_down(old db, db, seen.value.person.id) }
 
-  (viewer, person_id) = (access.viewer(db, User.of_staff(staff)), seen.value.person.id)
+  viewer = access.viewer(db, User.of_staff(staff))
   request = requests.unchanged(db, seen)
-  decision = Decision { by: viewer.id, at: tx.now }
-  db.requests.put(person_id, Request { ..request, status: :canceled(decision), stranding: none })
-  turn_downs.remember(edit db, person_id, request.desk_id)
-  save_answer(edit db, viewer, person_id, answer)
-  history.record(edit db, edit tx, "canceled {described(seen.value)}")
-  tell_those_held_up(edit db, edit tx, seen.value)
+  canceled = Request { ..request, status: :canceled(Decision { by: viewer.id, at: tx.now }) }
+  turn_down(edit db, edit tx, viewer, seen.value, canceled, answer)
+}
+
+// Saves a request that has just been refused or canceled, and tells those whom that affects.
+fn turn_down(
+  edit db: State,
+  edit tx: Tx,
+  viewer: Viewer,
+  shown: ShownRequest,
+  decided: Request,
+  answer: Str,
+) {
+  ShownRequest { person, to, .. } = shown
+  db.requests.put(person.id, Request { ..decided, stranding: none })
+  turn_downs.remember(edit db, person.id, decided.desk_id)
+  save_answer(edit db, viewer, person.id, answer)
+  verb = if decided.status is :canceled(_) { "canceled" } else { "refused" }
+  history.record(edit db, edit tx, "{verb} {described(shown)}")
+  notices.tell(edit db, edit tx, person.id, "Your request for {to.name} has been turned down.")
+  why = "{person.name}'s has been turned down"
+  stranding.tell_everyone_behind(edit db, edit tx, person.id, why)
 }
 
 fn for_manager(db: State, viewer: Viewer, seen: Seen<ShownRequest>) -> Request {
@@ -128,22 +140,6 @@ fn for_manager(db: State, viewer: Viewer, seen: Seen<ShownRequest>) -> Request {
 fn save_answer(edit db: State, viewer: Viewer, person_id: Str, answer: Str) {
   notes = access.notes(db, viewer, person_id) else Notes {}
   db.notes.put(person_id, Private(person_id, Notes { ..notes, answer: unicode.trim(answer) }))
-}
-
-fn tell_those_held_up(edit db: State, edit tx: Tx, request: ShownRequest) {
-  person = request.person
-  notices.tell(
-    edit db,
-    edit tx,
-    person.id,
-    "Your request for {request.to.name} has been turned down.",
-  )
-  stranding.tell_everyone_behind(
-    edit db,
-    edit tx,
-    person.id,
-    "{person.name}'s has been turned down",
-  )
 }
 
 fn described(request: ShownRequest) -> Text {
