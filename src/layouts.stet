@@ -108,7 +108,7 @@ spec fn offers_only(before: State, after: State, placements: [Placement]) -> Boo
       and after.requests.row(it.person.id) is some(request)
       and request.desk_id == it.desk.id
       and request.status is :offered(offer)
-      and offer.earlier == before.requests.row(it.person.id)?.turned_down()
+      and offer.earlier == before.requests.row(it.person.id)?.set_aside()
   }
 
   are_made and every id: Text {

@@ -35,7 +35,7 @@ pub fn add(
   desk_id: Text,
 ) {
   if obstacles.to_offering(db, ready, person_id, desk_id) is some(why) { fail calls.invalid(why) }
-  offer = Offer { by: planner_id, earlier: db.requests.get(person_id)?.turned_down() }
+  offer = Offer { by: planner_id, earlier: db.requests.get(person_id)?.set_aside() }
   db.offers_made += 1
   db.requests.put(person_id, Request {
     desk_id,

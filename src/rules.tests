@@ -181,7 +181,7 @@ test "asking again after a turn-down doesn't hold up a ready group" {
 // ## Offers
 
 fn put_offer(edit db: State, person_id: Str, desk_id: Str) {
-  earlier = db.requests.get(person_id)?.turned_down()
+  earlier = db.requests.get(person_id)?.set_aside()
   put_request(edit db, person_id, desk_id, :offered(Offer { by: "pat", earlier }))
 }
 

@@ -53,9 +53,10 @@ pub DeskIndexes is store.Indexes<Text, Desk> {
 pub data Decision { by: Text, at: Moment }
 
 // `by` is the planner. `earlier` is the person's own request, which comes back unless they accept.
-pub data Offer { by: Text, earlier: TurnedDown? }
+pub data Offer { by: Text, earlier: SetAsideRequest? }
 
-pub data TurnedDown {
+// A refused or canceled request, as it's kept while an offer has its place.
+pub data SetAsideRequest {
   desk_id: Text,
   asked_at: Moment,
   decision: Decision,
@@ -99,10 +100,11 @@ pub fn Request.decision(self) -> Decision? {
   }
 }
 
-pub fn Request.turned_down(self) -> TurnedDown? {
+// Returns none unless this request has been refused or canceled.
+pub fn Request.set_aside(self) -> SetAsideRequest? {
   :refused(decision) | :canceled(decision) = @status else return none
   is_canceled = @status is :canceled(_)
-  TurnedDown {
+  SetAsideRequest {
     desk_id: @desk_id,
     asked_at: @asked_at,
     decision,
@@ -114,7 +116,7 @@ pub fn Request.turned_down(self) -> TurnedDown? {
 // Returns what its person has asked for themselves. For an offer, that's the earlier request.
 pub fn Request.own(self) -> Request? {
   :offered(offer) = @status else return self
-  TurnedDown { desk_id, asked_at, decision, is_canceled, offer_number } = try offer.earlier
+  SetAsideRequest { desk_id, asked_at, decision, is_canceled, offer_number } = try offer.earlier
   status: Status = if is_canceled { :canceled(decision) } else { :refused(decision) }
   Request { desk_id, asked_at, status, offer_number }
 }
