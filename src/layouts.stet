@@ -8,12 +8,12 @@ import ./access
 import ./floor { Named, named_desk, named_person }
 import ./obstacles
 import ./offers
+import ./pasted_rows { Mistake, Row, Sheet }
 import ./planning
 import ./soundness { is_sound }
 import ./state { State }
 
 pub data Placement { person: Named, desk: Named }
-pub data Mistake { line: Int, message: Text }
 
 // `staying` are those who sit at an offered desk, and would have no open request or offer.
 pub data Preview {
@@ -119,11 +119,11 @@ spec fn offers_only(before: State, after: State, placements: [Placement]) -> Boo
 // Each row is judged by the office as it is. One row's offer can only stand in the way of another's
 // by having the same person or desk.
 fn examine(db: State, pasted: Str) -> Preview {
-  Sheet { rows, mistakes } = read_sheet(pasted)
+  Sheet { rows, mistakes } = pasted_rows.read_sheet(pasted, pasted_rows.layout)
   ready = planning.people_who_are(db, :ready)
   var found = Preview { mistakes }
   var person_lines = Map<Text, Int>(), desk_lines = Map<Text, Int>()
-  for Row { line, name, label } in rows {
+  for Row { line, name, desk: label, .. } in rows {
     person = look_up(name, it => db.person_named(it)).map(id => named_person(db, id))
     desk = look_up(label, it => db.desk_labeled(it)).map(id => named_desk(db, id))
     var problems = List<Text>()
@@ -178,57 +178,4 @@ fn staying(db: State, placements: [Placement]) -> List<Placement> {
     if placed.has(id) or db.open_request(id) is not none { return none }
     Placement { person: named_person(db, id), desk: placement.desk }
   })
-}
-
-// ## Reading the rows
-
-data Row { line: Int, name: Text, label: Text }
-data Sheet { rows: List<Row> = [], mistakes: List<Mistake> = [] }
-
-fn read_sheet(pasted: Str) -> Sheet {
-  var sheet = Sheet {}
-  read_into(edit sheet, pasted) catch csv.ParseError(problem) {
-    message = "This can't be read, since {problem.kind.message()}."
-    sheet.mistakes.push(Mistake { line: problem.line, message })
-  }
-
-  sheet
-}
-
-fn read_into(edit sheet: Sheet, pasted: Str) {
-  // Only the headings show the separator for sure, since a name may have any of them.
-  separator = csv.guess_separator(pasted.trim().cut('\n').0)
-  leniency = csv.Leniency { quotes: :allow_stray, trim_around_quotes: true }
-  repaired = csv.repair(pasted, separator, leniency)
-  var reader = csv.reader(repaired, separator), headings = List<Text>()
-  while headings.all(it => it.is_empty()) and reader.next() {
-    headings = reader.row.map(heading => tidy(heading).lower_ascii())
-  }
-
-  (some(name_at), some(label_at), 2) = (
-    headings.find("name"),
-    headings.find("desk"),
-    headings.count(it => not it.is_empty()),
-  ) else {
-    sheet.mistakes.push(Mistake {
-      line: reader.line,
-      message: "The headings have to be Name and Desk.",
-    })
-
-    return
-  }
-
-  while reader.next() {
-    (line, cells) = (reader.line, reader.row)
-    filled = List.filled_by(cells.size, at => at).filter(at => not tidy(cells[at]).is_empty())
-    if filled.any(at => at != name_at and at != label_at) {
-      sheet.mistakes.push(Mistake { line, message: "There are more cells than headings." })
-    } else if not filled.is_empty() {
-      sheet.rows.push(Row {
-        line,
-        name: cells.get(name_at) else "",
-        label: cells.get(label_at) else "",
-      })
-    }
-  }
 }
