@@ -1,4 +1,6 @@
 // A layout is pasted rows of who should sit where, which become offers all at once.
+part layouts_spec
+
 import calls { Seen }
 import csv
 import unicode
@@ -13,15 +15,7 @@ import ./planning
 import ./soundness { is_sound }
 import ./state { State }
 
-pub data Placement { person: Named, desk: Named }
-
-// `staying` are those who sit at an offered desk, and would have no open request or offer.
-pub data Preview {
-  placements: List<Placement> = [],
-  skipped: Int = 0,
-  staying: List<Placement> = [],
-  mistakes: List<Mistake> = [],
-}
+// ## Downloading today's seating
 
 // Returns today's seating as a layout's file, in the order of the floor plan.
 export query download(_: Staff, db: State) -> Text { as_file(db) }
@@ -36,84 +30,22 @@ fn as_file(db: State) -> Text {
   "\u{feff}{sheet.take_text()}"  // Excel needs this mark to show accents.
 }
 
+// ## Previewing
+
+pub data Placement { person: Named, desk: Named }
+
+// `staying` are those who sit at an offered desk, and would have no open request or offer.
+pub data Preview {
+  placements: List<Placement> = [],
+  skipped: Int = 0,
+  staying: List<Placement> = [],
+  mistakes: List<Mistake> = [],
+}
+
 export query preview(_: Staff, db: State, pasted: Text) -> Preview {
   found = examine(db, pasted)
   if not found.mistakes.is_empty() { return Preview { mistakes: found.mistakes } }
   Preview { ..found, staying: staying(db, found.placements) }
-}
-
-// The offers are worked out afresh, and have to be just those that the planner saw.
-export mutation save(
-  staff: Staff,
-  edit db: State,
-  edit tx: Tx,
-  pasted: Text,
-  seen: Seen<List<Placement>>,
-) {
-  planner = access.viewer(db, User.of_staff(staff))
-  check_unchanged(db, pasted, seen)
-  offer_all(edit db, edit tx, planner.id, seen.value)
-}
-
-fn check_unchanged(db: State, pasted: Str, seen: Seen<List<Placement>>) {
-  found = examine(db, pasted)
-  if found.mistakes.first() is some(mistake) {
-    fail calls.invalid("Nothing was saved. Line {mistake.line}: {mistake.message}")
-  }
-
-  seen.check_unchanged(
-    found.placements,
-    "Nothing was saved, since the offers have changed. Preview them again.",
-  )
-}
-
-// If one of these failed, the store would save none of them.
-fn offer_all(edit db: State, edit tx: Tx, planner_id: Str, placements: [Placement]) {
-  claim if succeeds { offers_only(old db, db, placements) }
-  claim identical(db.desks, (old db).desks)
-  claim if succeeds {
-    every done in placements {
-      db.requests.count_by(it => it.promised_desk, done.desk.id) <= 1
-    }
-  } by {
-    is_promised_once(db, done)
-  }
-
-  ready = planning.people_who_are(db, :ready)
-  for at, placement in placements {
-    invariant offers_only(old db, db, placements[..at])
-    invariant if is_sound(old db) { is_sound(db) }
-    invariant every done in placements[..at] { is_only_for(db, done) }
-
-    offers.add(edit db, edit tx, ready, planner_id, placement.person.id, placement.desk.id)
-  }
-}
-
-spec fn is_only_for(db: State, placement: Placement) -> Bool {
-  every id: Text {
-    id == placement.person.id or db.wanted_by(id) != placement.desk.id
-  }
-}
-
-proof fn is_promised_once(db: State, placement: Placement) {
-  require is_only_for(db, placement)
-  claim db.requests.count_by(it => it.promised_desk, placement.desk.id) <= 1
-}
-
-// Each of these people has been offered their desk, and keeps any request that was turned down.
-// Nobody else's row has changed.
-spec fn offers_only(before: State, after: State, placements: [Placement]) -> Bool {
-  are_made = every it in placements {
-    before.wanted_by(it.person.id) is none
-      and after.requests.row(it.person.id) is some(request)
-      and request.desk_id == it.desk.id
-      and request.status is :offered(offer)
-      and offer.earlier == before.requests.row(it.person.id)?.set_aside()
-  }
-
-  are_made and every id: Text {
-    after.requests.row(id) == before.requests.row(id) or any it in placements { it.person.id == id }
-  }
 }
 
 // Each row is judged by the office as it is. One row's offer can only stand in the way of another's
@@ -178,4 +110,53 @@ fn staying(db: State, placements: [Placement]) -> List<Placement> {
     if placed.has(id) or db.open_request(id) is not none { return none }
     Placement { person: named_person(db, id), desk: placement.desk }
   })
+}
+
+// ## Saving
+
+// The offers are worked out afresh, and have to be just those that the planner saw.
+export mutation save(
+  staff: Staff,
+  edit db: State,
+  edit tx: Tx,
+  pasted: Text,
+  seen: Seen<List<Placement>>,
+) {
+  planner = access.viewer(db, User.of_staff(staff))
+  check_unchanged(db, pasted, seen)
+  offer_all(edit db, edit tx, planner.id, seen.value)
+}
+
+fn check_unchanged(db: State, pasted: Str, seen: Seen<List<Placement>>) {
+  found = examine(db, pasted)
+  if found.mistakes.first() is some(mistake) {
+    fail calls.invalid("Nothing was saved. Line {mistake.line}: {mistake.message}")
+  }
+
+  seen.check_unchanged(
+    found.placements,
+    "Nothing was saved, since the offers have changed. Preview them again.",
+  )
+}
+
+// If one of these failed, the store would save none of them.
+fn offer_all(edit db: State, edit tx: Tx, planner_id: Str, placements: [Placement]) {
+  claim if succeeds { offers_only(old db, db, placements) }
+  claim identical(db.desks, (old db).desks)
+  claim if succeeds {
+    every done in placements {
+      db.requests.count_by(it => it.promised_desk, done.desk.id) <= 1
+    }
+  } by {
+    soundness.a_lone_promise_is_counted_once(db, done.person.id, done.desk.id)
+  }
+
+  ready = planning.people_who_are(db, :ready)
+  for at, placement in placements {
+    invariant offers_only(old db, db, placements[..at])
+    invariant if is_sound(old db) { is_sound(db) }
+    invariant every done in placements[..at] { db.is_only_for(done.person.id, done.desk.id) }
+
+    offers.add(edit db, edit tx, ready, planner_id, placement.person.id, placement.desk.id)
+  }
 }

@@ -52,7 +52,7 @@ pub fn give_back(edit db: State, number: Int, person_ids: [Text]) {
     }
   } by {
     if person_ids.has(id) and db.wanted_by(id) is some(desk_id) {
-      is_promised_once(db, id, desk_id)
+      soundness.a_lone_promise_is_counted_once(db, id, desk_id)
     }
   }
 
@@ -83,11 +83,6 @@ spec fn gives_back(before: State, after: State, number: Int, person_ids: [Text])
       identical(after.past_requests.row(key), before.past_requests.row(key))
     }
   }
-}
-
-proof fn is_promised_once(db: State, person_id: Text, desk_id: Text) {
-  require every id: Text { id == person_id or db.wanted_by(id) != desk_id }
-  claim db.requests.count_by(it => it.promised_desk, desk_id) <= 1
 }
 
 fn kept(db: State, number: Int, person_id: Str) -> Request {

@@ -1,4 +1,4 @@
-// Why releasing a group, doing a step and undoing one keep the rows sound.
+// Why releasing a group, doing a step, undoing one and promising desks keep the rows sound.
 part of soundness
 
 pub proof fn releasing_keeps_it_sound(before: State, after: State, number: Int, plan: Plan) {
@@ -189,4 +189,11 @@ proof fn reopening_keeps_it_sound(before: State, after: State, number: Int, was:
       desks_have_only_its_people(before, earlier)
     }
   }
+}
+
+// The rule against promising a desk twice counts by an index, so a loop that makes promises needs
+// this.
+pub proof fn a_lone_promise_is_counted_once(db: State, person_id: Text, desk_id: Text) {
+  require db.is_only_for(person_id, desk_id)
+  claim db.requests.count_by(it => it.promised_desk, desk_id) <= 1
 }

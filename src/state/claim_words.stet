@@ -10,6 +10,11 @@ pub spec fn State.wanted_by(self, person_id: Text) -> Text? {
   if request.status is :pending | :approved(_) | :offered(_) { request.desk_id } else { none }
 }
 
+// Nobody else has been promised this desk.
+pub spec fn State.is_only_for(self, person_id: Text, desk_id: Text) -> Bool {
+  every id: Text { id == person_id or @wanted_by(id) != desk_id }
+}
+
 pub spec fn State.is_offered(self, person_id: Text) -> Bool {
   @requests.row(person_id)?.status is some(:offered(_))
 }
