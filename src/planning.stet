@@ -40,7 +40,15 @@ pub fn people_who_are(db: State, wanted: Standing) -> Set<Text> {
       == any found in plans(db) { found.standing == wanted and has_person(found.line, id) }
   }
 
-  matching = plans(db).filter(found => found.standing == wanted)
+  people_in(plans(db), wanted)
+}
+
+fn people_in(all: [Plan], wanted: Standing) -> Set<Text> {
+  claim every id: Text {
+    result.has(id) == any found in all { found.standing == wanted and has_person(found.line, id) }
+  }
+
+  matching = all.filter(found => found.standing == wanted)
   Set.of(matching.flat_map(found => found.line.map(wish => wish.person_id)))
 }
 
