@@ -46,11 +46,11 @@ There are no open questions. README.md says who may do what, and what the words 
 - Until an offer is answered, its person can't ask for a desk, and their manager has nothing to decide. An earlier turn-down stays, with its notes, and nobody can reverse, change or clear it.
 - Any planner can withdraw an unanswered offer, which leaves everyone as they'd stand without it.
 - Accepting makes an offer a pending request, which replaces any that was turned down. It counts as asked when it was offered, and a layout's offers count in the order of its rows.
-- Declining frees the desk, and isn't a turn-down. The decline is listed, with its reason, until that person's next offer or request.
+- Declining frees the desk, and isn't a turn-down. The decline is listed, with its reason, for its person, their manager and the planners, until that person's next offer or request.
 
 ### Stranding
 - A turned-down request strands whoever is behind its person. Once it's cleared, or after a decline, only those who were already waiting are stranded. Someone who asks for the desk afterward sees "Desk still taken".
-- That lasts while the request that was waiting for the desk stays open, and its occupant sits there and has no open request again. So a new request, an accepted offer or a reversed refusal ends it, and an unanswered offer doesn't.
+- That lasts while the request that was waiting for the desk stays open, and its occupant sits there and has no open request again. So a new request, an accepted offer or a reversed refusal ends it. An unanswered offer only suspends it, as it does the stranding by a turned-down request.
 - If someone both declines and clears a turn-down, the screens blame the decline.
 - A manager sees the names of the ten nearest people whom a refusal would strand. The board shows them all.
 - Releasing a stranded group fails with "This group is stranded.", whatever stranded it.
