@@ -3,7 +3,7 @@ import server/scenarios { TestClient }
 import ./layouts
 import ./main { play }
 import ./office { open_office }
-import ./people { add_person, find_person }
+import ./people { find_person }
 import ./spreadsheet
 
 // Returns what a seating list adds, or its mistake.

@@ -1,6 +1,6 @@
 import tasks
 import test_tabs { css }
-import server/scenarios { TestClient, becomes_true, kill, start }
+import server/scenarios { becomes_true, kill, start }
 import ./desks { seating }
 import ./main { play }
 import ./office { approve_for, ask_for, board, march, Office, open_office, releasing, tick, undo }

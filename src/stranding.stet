@@ -4,7 +4,7 @@
 import server/backend { Tx }
 import ./notices
 import ./planning
-import ./state { Request, State, Stranding, StrandingCause }
+import ./state { State, Stranding }
 
 // ## The note on the waiting request
 
